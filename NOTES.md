@@ -1,0 +1,33 @@
+# Notes
+
+## Open questions about the spec
+- **What does the cook accept if something changed after she loaded the page?** We accept the shelves as her page showed them, and the later changes stay in her report. Refusing would fit the brief too.
+- **Does a container that's used up leave the shelf?** The visitor says which. If it's gone, those to its right count one place further left. If it stays there empty, nothing shifts.
+- **Who is a visitor?** Anyone who has checked in, has reported a change, or whom the cook has noted as here. The app can't know of someone who does none of those. Helpers and housemates are treated alike.
+
+## Rules that must always hold
+Who may do what:
+1. Anyone can create an account and set up one kitchen, and is then its cook. Nobody is in charge of the whole site.
+2. A kitchen is seen only by its cook and the people she has let in. They see its shelves, what's out of place and their own visit. Only she sees who else comes, and the history.
+3. Only the cook lets people in, by inviting their email address. She can remove them, and they can leave.
+4. Only the cook adds, renames or removes a shelf, renames a container, or changes her notes of what feels alike.
+5. Nobody changes a kitchen that they don't belong to.
+
+The report:
+
+6. Positions are counted from the left, starting at one.
+7. A move loses no container, and leaves the others in their order.
+8. Every container that isn't where the cook expects it is reported, whether it was moved or only shifted.
+9. The report leads with every place where a container sits in the spot of another that feels like it.
+10. Every visitor who hasn't checked out is named. Only their own check-out, or the cook's crossing them off, ends that.
+11. Whoever reports a change is a visitor until they check out, and can't then say that nothing changed.
+
+Accepting:
+
+12. Only the cook can accept an arrangement as normal.
+13. Her acceptance never covers a change that was made after she loaded the report.
+14. A change that she makes herself never hides one that someone else made.
+
+The history:
+
+15. Nothing in the history is ever changed or removed.
