@@ -1,0 +1,27 @@
+import test_tabs { open_tab }
+import server/scenarios { TestClient }
+import ./account { join_by_form, joined }
+import ./main { play }
+
+// Someone who has joined and set up a kitchen.
+pub fn new_cook(name: Str) -> TestClient {
+  cook = joined(name)
+  cook.send(Server.home.set_up_kitchen())
+  cook
+}
+
+test "someone joins and sets up their kitchen" with scenarios, test_tabs {
+  play(() => {
+    tab = open_tab("/")
+    join_by_form(tab, "Mara")
+    tab.click("Set up my kitchen")
+    expect tab.is_visible("Report")
+  })
+}
+
+test "setting up a second time doesn't replace the kitchen" with scenarios {
+  play(() => {
+    expect new_cook("Mara").send(Server.home.set_up_kitchen()) fails e
+      and e.message == "You have already set up your kitchen."
+  })
+}

@@ -1,0 +1,3 @@
+// One cook's kitchen.
+
+pub data Kitchen { revision: Int = 0 }
