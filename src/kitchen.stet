@@ -1,3 +1,5 @@
 // One cook's kitchen.
 
-pub data Kitchen { revision: Int = 0 }
+import ./arrangement { Arrangement }
+
+pub data Kitchen { current: Arrangement = Arrangement {}, revision: Int = 0 }
