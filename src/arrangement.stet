@@ -29,6 +29,8 @@ pub data Placed { container: Container, spot: Spot }
 // The shelves are by id, in the order that the cook listed them.
 pub data Arrangement { shelves: Map<Int, Shelf> = Map() }
 
+pub fn Arrangement.shelf_name(self, shelf_id: Int) -> Text { @shelves.get(shelf_id)?.name else "" }
+
 // A shelf's containers, from the left. There are none if there's no such shelf.
 pub fn Arrangement.row(self, shelf_id: Int) -> List<Container> {
   @shelves.get(shelf_id)?.containers else []

@@ -1,0 +1,118 @@
+// Puts the differences into short sentences for a screen reader. A container's name may be singular
+// or plural, so no sentence has a verb that would have to agree with it.
+import ../share/words { capitalized, from_the_left, ordinal }
+import ./arrangement { Arrangement, Container, Placed, Spot }
+import ./differences { Difference, MixUp, differences, mix_ups }
+
+// `order` gives the whole row as it is now.
+pub data ShelfFindings { key id: Int, name: Text, sentences: List<Text>, order: Text }
+
+// `shelves` has only those on which something has changed.
+pub data Findings { summary: Text, mix_ups: List<Text>, shelves: List<ShelfFindings> }
+
+pub fn findings(normal: Arrangement, current: Arrangement) -> Findings {
+  changed = differences(normal, current)
+  certain_first = mix_ups(normal, current).sorted_by(mix_up => not mix_up.is_certain())
+  Findings {
+    summary: summary(certain_first.size, changed.size),
+    mix_ups: certain_first.map(mix_up => warning(current, mix_up)),
+    shelves: current.shelves.keys().filter_map(id => shelf_findings(current, id, changed)),
+  }
+}
+
+fn summary(mix_up_count: Int, changed_count: Int) -> Text {
+  changed = "{changed_count.with_noun("container is", "containers are")} not as you expect."
+  if changed_count == 0 { return "No changes have been reported." }
+  if mix_up_count == 0 { return changed }
+  "{mix_up_count.with_noun("place", "places")} could fool your fingers. {changed}"
+}
+
+pub fn spot_in_words(arrangement: Arrangement, spot: Spot) -> Text {
+  "{arrangement.shelf_name(spot.shelf_id)}, {from_the_left(spot.position)}"
+}
+
+// ## Mix-ups
+
+fn warning(current: Arrangement, mix_up: MixUp) -> Text {
+  place = capitalized(spot_in_words(current, mix_up.spot))
+  swap = "{place}, now holds {mix_up.found.name} instead of {mix_up.expected.name}."
+  likeness = if mix_up.is_certain() { "They feel alike." } else { "They may feel alike." }
+  "{swap} {likeness} {whereabouts(current, mix_up)}"
+}
+
+// This goes by name, in case the container that she expects has been replaced by a new one.
+fn whereabouts(current: Arrangement, mix_up: MixUp) -> Text {
+  name = mix_up.expected.name
+  Placed { spot, .. } = current.placements()
+      .first_where(it => it.container.name == name and not it.container.is_empty)
+    else return "You're out of {name}."
+
+  if spot.shelf_id == mix_up.spot.shelf_id {
+    "Look for {name} {from_the_left(spot.position)}."
+  } else {
+    "Look for {name} on {spot_in_words(current, spot)}."
+  }
+}
+
+// ## One shelf
+
+// A move between shelves is told under both, each time before the containers that it shifted there.
+fn shelf_findings(current: Arrangement, id: Int, changed: [Difference]) -> ShelfFindings? {
+  here =
+    changed.filter(it => it.expected()?.spot.shelf_id == id or it.actual()?.spot.shelf_id == id)
+  if here.is_empty() { return none }
+  ShelfFindings {
+    id,
+    name: current.shelf_name(id),
+    sentences: here.sorted_by(was_only_shifted).map(it => sentence(current, id, it)),
+    order: order(current.row(id)),
+  }
+}
+
+fn was_only_shifted(difference: Difference) -> Bool {
+  difference is :changed(expected, actual)
+    and expected.container.times_moved == actual.container.times_moved
+}
+
+fn order(row: [Container]) -> Text {
+  if row.is_empty() { return "There's nothing on this shelf now." }
+  "From the left, it's now: {row.map(container => Text(container.name)).join(", ")}."
+}
+
+fn sentence(current: Arrangement, shelf_id: Int, difference: Difference) -> Text {
+  match difference {
+    :added(Placed { container, spot }) => "New: {container.name}, {from_the_left(spot.position)}.{contents_note(false, container.is_empty)}"
+    :gone(Placed { container, spot }) => "{capitalized(container.name)} ran out. The container that was {from_the_left(spot.position)} is gone."
+    :changed(expected, actual) if expected.spot == actual.spot => emptied_or_refilled(actual)
+    :changed(expected, actual) => {
+      verb = if was_only_shifted(difference) { "shifted" } else { "moved" }
+      path = route(current, shelf_id, expected.spot, actual.spot)
+      note = contents_note(expected.container.is_empty, actual.container.is_empty)
+      "{capitalized(actual.container.name)} {verb} {path}.{note}"
+    }
+  }
+}
+
+fn route(current: Arrangement, shelf_id: Int, from: Spot, to: Spot) -> Text {
+  if to.shelf_id != shelf_id { return "away to {spot_in_words(current, to)}" }
+  if from.shelf_id != shelf_id {
+    return "here from {current.shelf_name(from.shelf_id)}, to {from_the_left(to.position)}"
+  }
+
+  "from {ordinal(from.position)} to {from_the_left(to.position)}"
+}
+
+fn emptied_or_refilled(placed: Placed) -> Text {
+  (name, position) = (placed.container.name, from_the_left(placed.spot.position))
+  if placed.container.is_empty {
+    "{capitalized(name)} ran out. The empty container is still {position}."
+  } else {
+    "Refilled: {name}, still {position}."
+  }
+}
+
+table contents_note(was_empty: Bool, is_empty: Bool) -> Str {
+  false | true  => " The container is empty."
+  true  | false => " The container has been refilled."
+  _     | _     => ""
+}
