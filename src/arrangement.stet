@@ -15,8 +15,8 @@ pub data Container {
   name: ContainerName,
   feel: Feel,
   is_empty: Bool = false,
-  // This tells a container that somebody moved from one that was only shifted along.
-  times_moved: Int = 0,
+  // The revision at which somebody last moved it, which doesn't change when it's only shifted.
+  moved_at: Int = 0,
 }
 
 pub data Shelf { name: ShelfName, containers: List<Container> = [] }

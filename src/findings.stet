@@ -71,7 +71,7 @@ fn shelf_findings(current: Arrangement, id: Int, changed: [Difference]) -> Shelf
 
 fn was_only_shifted(difference: Difference) -> Bool {
   difference is :changed(expected, actual)
-    and expected.container.times_moved == actual.container.times_moved
+    and expected.container.moved_at == actual.container.moved_at
 }
 
 fn order(row: [Container]) -> Text {

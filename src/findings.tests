@@ -1,6 +1,6 @@
 import ./arrangement { acid, baking, cumin, jar, pepper, salt, sample, spices, spot }
 
-fn moved(container: Container) -> Container { Container { ..container, times_moved: 1 } }
+fn moved(container: Container) -> Container { Container { ..container, moved_at: 1 } }
 
 fn emptied(container: Container) -> Container { Container { ..container, is_empty: true } }
 

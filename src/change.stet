@@ -1,0 +1,130 @@
+// What someone can report about one container, and what that does to the shelves.
+import calls
+import unicode
+import ../share/limits { max_per_shelf }
+import ./arrangement { Arrangement, Container, ContainerName, Feel, Placed, Spot }
+import ./findings { spot_in_words }
+
+// What a new container feels like, according to whoever adds it.
+pub type Likeness = like(container_id: Int) | nothing_else | not_sure
+
+pub type Change =
+  | add(name: ContainerName, likeness: Likeness, to: Spot)
+  | move(id: Int, to: Spot)  // This also puts back a container that was reported as gone.
+  | remove(id: Int)          // It's used up, and has left the shelf.
+  | empty(id: Int)           // It's used up, and still stands in its place.
+  | refill(id: Int)
+
+// Makes the change, and returns what was done, in words that can follow a person's name. `revision`
+// is new to this kitchen, so it can serve as a new container's id.
+pub fn Change.apply(self, edit current: Arrangement, normal: Arrangement, revision: Int) -> Text {
+  match self {
+    :add(name, likeness, to) => {
+      check_name_is_free(current, name)
+      feel = feel_of_newcomer(current, normal, likeness, revision)
+      put(edit current, Container { id: revision, name, feel }, to)
+      "added {name} at {spot_in_words(current, to)}"
+    }
+    :move(id, to) if current.find(id) is none => put_back(edit current, normal, id, to, revision)
+    :move(id, to) => move(edit current, normal, id, to, revision)
+    :remove(id) => {
+      Placed { container, spot } = standing(current, id)
+      current.take_off(id)
+      "used up {container.name}, and took its container from {spot_in_words(current, spot)}"
+    }
+    :empty(id) => "used up {set_empty(edit current, id, true)}, and left its container in place"
+    :refill(id) => "refilled {set_empty(edit current, id, false)}"
+  }
+}
+
+// The shelves that a change concerns: where the container is expected, is now, and is going.
+pub fn Change.shelf_ids(self, current: Arrangement, normal: Arrangement) -> List<Int> {
+  match self {
+    :add(_, _, to) => [to.shelf_id]
+    :move(id, to) => shelves_with(id, current, normal) + [to.shelf_id]
+    :remove(id) | :empty(id) | :refill(id) => shelves_with(id, current, normal)
+  }
+}
+
+fn shelves_with(id: Int, current: Arrangement, normal: Arrangement) -> List<Int> {
+  [current.find(id), normal.find(id)].filter_map(placed => placed?.spot.shelf_id)
+}
+
+// The report tells containers apart by name, so no two on the shelves may share one.
+pub fn check_name_is_free(current: Arrangement, name: Str, for_id: Int? = none) {
+  key = unicode.name_key(name)
+  for Placed { container, spot } in current.placements() {
+    if container.id != for_id and unicode.name_key(container.name) == key {
+      fail calls.invalid(
+        "There's already {container.name} at {spot_in_words(current, spot)}. Use a name that tells them apart, such as “spare {container.name}”."
+      )
+    }
+  }
+}
+
+pub fn standing(current: Arrangement, id: Int) -> Placed {
+  current.find(id) else fail calls.invalid("That container is no longer on the shelves.")
+}
+
+fn feel_of_newcomer(
+  current: Arrangement,
+  normal: Arrangement,
+  likeness: Likeness,
+  id: Int,
+) -> Feel {
+  match likeness {
+    :like(other) => (current.find(other) else standing(normal, other)).container.feel
+    :nothing_else => :group(id)
+    :not_sure => :unknown
+  }
+}
+
+fn move(edit current: Arrangement, normal: Arrangement, id: Int, to: Spot, revision: Int) -> Text {
+  Placed { container, spot: from } = standing(current, id)
+  if from == to {
+    fail calls.invalid("That's where it already is. Choose its new place.")
+  }
+
+  put(edit current, as_moved(container, normal.at(to), revision), to)
+  "moved {container.name} from {spot_in_words(current, from)}, to {spot_in_words(current, to)}"
+}
+
+fn put_back(
+  edit current: Arrangement,
+  normal: Arrangement,
+  id: Int,
+  to: Spot,
+  revision: Int,
+) -> Text {
+  container = standing(normal, id).container
+  check_name_is_free(current, container.name)
+  put(edit current, as_moved(container, normal.at(to), revision), to)
+  "put {container.name} back at {spot_in_words(current, to)}"
+}
+
+// `usual` is what she expects where it's going. One that's back in its spot no longer counts as
+// moved.
+fn as_moved(container: Container, usual: Container?, revision: Int) -> Container {
+  moved_at = if usual is some(it) and it.id == container.id { it.moved_at } else { revision }
+  Container { ..container, moved_at }
+}
+
+fn put(edit current: Arrangement, container: Container, to: Spot) {
+  if not current.has_spot_for(container.id, to) {
+    fail calls.invalid("That place isn't on the shelves. Choose another.")
+  }
+
+  if current.row_without(to.shelf_id, container.id).size >= max_per_shelf {
+    fail calls.invalid("That shelf is full. A shelf can have {max_per_shelf} containers.")
+  }
+
+  current.place(container, to)
+}
+
+// Returns the container's name.
+fn set_empty(edit current: Arrangement, id: Int, is_empty: Bool) -> Text {
+  Placed { container, spot } = standing(current, id)
+  if container.is_empty == is_empty { fail calls.invalid("That has already been reported.") }
+  put(edit current, Container { ..container, is_empty }, spot)
+  container.name
+}
