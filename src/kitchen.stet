@@ -1,5 +1,89 @@
-// One cook's kitchen.
-
+// One cook's kitchen: what she expects, what's there now, and how one becomes the other.
+import calls
 import ./arrangement { Arrangement }
+import ./change { Change }
 
-pub data Kitchen { current: Arrangement = Arrangement {}, revision: Int = 0 }
+// A report can be accepted until this many changes have come after it.
+const kept_revisions = 20
+
+pub data Kitchen {
+  normal: Arrangement = Arrangement {},
+  current: Arrangement = Arrangement {},
+  // This goes up whenever either arrangement changes. New shelves and containers take their ids
+  // from it.
+  revision: Int = 0,
+  // What `current` was at recent revisions, since a page that she loaded earlier may still show
+  // one.
+  earlier: Map<Int, Arrangement> = Map(),
+}
+
+// The shelves that a report with this revision showed, or none if it's too old to accept.
+pub fn Kitchen.shown_at(self, revision: Int) -> Arrangement? {
+  if revision == @revision { return @current }
+  if revision < @revision { @earlier.get(revision) } else { none }
+}
+
+// Records someone's change for the cook's report, and returns it in words.
+pub fn Kitchen.record(edit self, change: Change) -> Text {
+  claim identical(@normal, old @normal)
+
+  // It makes no difference to what an earlier report stands for.
+  claim every revision: Int {
+    if revision <= old @revision and @shown_at(revision) is some(shown) {
+      (old self).shown_at(revision) == shown
+    }
+  }
+
+  var changed = copy @current
+  words = change.apply(edit changed, @normal, @revision + 1)
+  @earlier[@revision] = replace(edit @current, changed)
+  @revision += 1
+  oldest = @revision - kept_revisions
+  @earlier.retain((revision, _) => revision >= oldest)
+  words
+}
+
+// Makes normal what the cook's page showed at `revision`. Any later change stays in her report.
+pub fn Kitchen.accept(edit self, revision: Int) {
+  claim succeeds == ((old self).shown_at(revision) is not none)
+  claim if succeeds { (old self).shown_at(revision) == @normal }
+  claim identical(@current, old @current)
+
+  @normal = @shown_at(revision) else fail calls.invalid(
+    "This report is out of date, so nothing was accepted. Load the new one."
+  )
+  @outdate_reports()
+}
+
+// The cook knows what she has done herself, so her own change is normal at once. But on a shelf
+// that has changes she hasn't accepted, it goes in her report with those.
+pub fn Kitchen.record_own(edit self, change: Change) -> Text {
+  // It never hides what someone else has done.
+  claim every shelf_id: Int {
+    (old self).is_as_expected(shelf_id) or @normal.row(shelf_id) == (old @normal).row(shelf_id)
+  }
+
+  shelf_ids = change.shelf_ids(@current, @normal)
+  is_only_hers = shelf_ids.all(id => @is_as_expected(id))
+  words = @record(change)
+  if is_only_hers {
+    for id in shelf_ids {
+      if @current.shelves.get(id) is some(shelf) { @normal.shelves[id] = shelf }
+    }
+  }
+
+  @outdate_reports()
+  words
+}
+
+pub fn Kitchen.is_as_expected(self, shelf_id: Int) -> Bool {
+  @normal.row(shelf_id).map(it => (it.id, it.is_empty))
+    == @current.row(shelf_id).map(it => (it.id, it.is_empty))
+}
+
+// Call this after anything that the cook does to the shelves. A page that she loaded before it can
+// then no longer be accepted, which would undo what she has just done.
+pub fn Kitchen.outdate_reports(edit self) {
+  @revision += 1
+  @earlier.clear()
+}

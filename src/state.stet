@@ -44,6 +44,14 @@ pub State is saved_state.Stored {
     kept_only_insiders =
       tx.keeps_rule("nobody changes a kitchen that they don't belong to", only_insiders)
     proved require kept_only_insiders
+
+    only_cook_accepts = kitchens.all_changes(before.kitchens, (cook_id, old_row, new_row) => {
+      reader = private_rows.read_as(cook_id)
+      cook_id == tx.user_id or new_row?.read(reader)?.normal == old_row?.read(reader)?.normal
+    })
+
+    kept_only_cook_accepts = tx.keeps_rule("only the cook changes what's normal", only_cook_accepts)
+    proved require kept_only_cook_accepts
   }
 }
 

@@ -1,0 +1,70 @@
+import ./arrangement { baking, cumin, flour, names_on, pepper, salt, sample, spices, spot }
+import ./differences { differences }
+
+pub fn sample_kitchen() -> Kitchen {
+  Kitchen { normal: sample(), current: sample(), revision: 100 }
+}
+
+test "accepting makes the reported shelves normal" {
+  var kitchen = sample_kitchen()
+  _ = kitchen.record(:move(salt.id, spot(spices, 1)))
+  expect kitchen.normal == sample()
+  kitchen.accept(kitchen.revision)
+  expect names_on(kitchen.normal, spices) == "salt, pepper, cumin, sugar"
+}
+
+test "accepting leaves out what was changed after the report was loaded" {
+  var kitchen = sample_kitchen()
+  _ = kitchen.record(:move(salt.id, spot(spices, 1)))
+  loaded = copy kitchen.revision
+  _ = kitchen.record(:remove(cumin.id))
+  kitchen.accept(loaded)
+  expect names_on(kitchen.normal, spices) == "salt, pepper, cumin, sugar"
+  expect names_on(kitchen.current, spices) == "salt, pepper, sugar"
+}
+
+test "a move that's undone after she has read it is news again" {
+  var kitchen = sample_kitchen()
+  _ = kitchen.record(:move(cumin.id, spot(spices, 1)))
+  loaded = copy kitchen.revision
+  _ = kitchen.record(:move(cumin.id, spot(spices, 2)))
+  kitchen.accept(loaded)
+  expect differences(kitchen.normal, kitchen.current).size == 2
+}
+
+test "a report can't be accepted twice, or after a newer one, or before it exists" {
+  var kitchen = sample_kitchen()
+  _ = kitchen.record(:empty(salt.id))
+  _ = kitchen.record(:empty(cumin.id))
+  kitchen.accept(102)
+  expect kitchen.accept(each(100, 101, 102, 104)) fails e and e.message.contains("out of date")
+}
+
+test "a report can be accepted until twenty changes have followed it" {
+  var kitchen = sample_kitchen()
+  for _ in 0..10 {
+    _ = kitchen.record(:empty(salt.id))
+    _ = kitchen.record(:refill(salt.id))
+  }
+
+  expect kitchen.shown_at(100) == sample()
+  _ = kitchen.record(:empty(salt.id))
+  expect kitchen.shown_at(100) is none
+}
+
+test "the cook's own change is normal at once, and someone else's on another shelf isn't" {
+  var kitchen = sample_kitchen()
+  _ = kitchen.record(:remove(flour.id))
+  _ = kitchen.record_own(:move(salt.id, spot(spices, 1)))
+  expect names_on(kitchen.normal, spices) == "salt, pepper, cumin, sugar"
+  expect names_on(kitchen.normal, baking) == "flour, citric acid"
+}
+
+test "her own change waits with the others if it concerns a shelf that someone has changed" {
+  var kitchen = sample_kitchen()
+  _ = kitchen.record(:remove(flour.id))
+  _ = kitchen.record_own(
+    each(Change.move(pepper.id, spot(baking, 1)), Change.move(flour.id, spot(spices, 1)))
+  )
+  expect kitchen.normal == sample()
+}
