@@ -81,6 +81,11 @@ pub fn Kitchen.is_as_expected(self, shelf_id: Int) -> Bool {
     == @current.row(shelf_id).map(it => (it.id, it.is_empty))
 }
 
+pub fn Kitchen.new_id(edit self) -> Int {
+  @revision += 1
+  @revision
+}
+
 // Call this after anything that the cook does to the shelves. A page that she loaded before it can
 // then no longer be accepted, which would undo what she has just done.
 pub fn Kitchen.outdate_reports(edit self) {
