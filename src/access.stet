@@ -1,5 +1,6 @@
 // Who may see and do what. Queries and mutations get their rows from these functions, and don't
 // test the user themselves.
+import calls
 import server/backend { User }
 import server/private_rows { Private }
 import ./kitchen { Kitchen }
@@ -18,4 +19,9 @@ pub fn read_as_cook<T>(user: User, stored: Private<T>) -> read T? {
 pub fn find_own_kitchen(db: State, user: User) -> Kitchen? {
   stored = try db.kitchens.get(user.id)
   read_as_cook(user, stored)
+}
+
+pub fn own_kitchen(db: State, user: User) -> Kitchen {
+  find_own_kitchen(db, user)
+    else fail calls.forbidden("That's only for a cook, and you haven't set up a kitchen.")
 }

@@ -1,7 +1,7 @@
 import server/access_test { Customer }
 import server/scenarios
 import ./account { joined }
-import ./home { new_cook }
+import ./shelves { cook_with_shelves }
 import ./main { play }
 
 // This finds each export by itself, and fails if one lets a user see or change another's kitchen.
@@ -12,7 +12,7 @@ test "each route keeps kitchens apart" with scenarios {
 
 // This is called for each of two kitchens, on one server.
 fn set_up_users(name: Str) -> Customer {
-  (cook, signed_out) = (new_cook(name), joined("old-{name}"))
+  (cook, signed_out) = (cook_with_shelves(name), joined("old-{name}"))
   expect signed_out.post("/_calls/sign_out", "").status() == 204
   Customer { people: [cook], refused: [(signed_out, "/_calls/home/me")] }
 }

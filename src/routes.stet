@@ -5,6 +5,7 @@ import ./account
 import ./account_mail
 import ./home
 import ./reset
+import ./shelves
 import ./state { database }
 
 pub fn config() -> http.Config { http.Config {} }
@@ -14,6 +15,7 @@ pub fn add(edit router: backend.Router) {
   account.add_routes(edit router)
   home.add_routes(edit router)
   reset.add_routes(edit router)
+  shelves.add_routes(edit router)
   backend.add_sign_out(edit router, database)
   router.background(() => account_mail.send_codes(database))
   router.background(() => account_mail.send_links(database))

@@ -4,6 +4,7 @@ import ./layout { Layout }
 import ./account_screen
 import ./home_screen
 import ./reset_screens
+import ./shelves_screen
 import ./sign_in { Welcome }
 
 // This takes a screen's place if there's no such address, or if a query that the screen awaits is

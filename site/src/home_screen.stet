@@ -1,4 +1,5 @@
 // The first screen.
+import router
 import ../../src/home
 import ./layout { Shell }
 
@@ -9,6 +10,13 @@ view HomeScreen() at "/" in Shell {
     <h1>"Your kitchen"</h1>
   } else {
     <h1>"Hello, {@me.name}"</h1>
-    <button on.click={await Server.home.set_up_kitchen()}>"Set up my kitchen"</button>
+    <button
+      on.click={
+        await Server.home.set_up_kitchen()
+        router.push("/shelves")
+      }
+    >
+      "Set up my kitchen"
+    </button>
   }
 }

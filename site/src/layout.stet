@@ -35,6 +35,7 @@ pub view Shell(children: view()) in Layout {
       <nav aria-label="Main">
         if @me.is_cook {
           <NavLink path="" icon={icons.clipboard_list} label="Report"/>
+          <NavLink path="shelves" icon={icons.rows_3} label="Shelves"/>
         }
       </nav>
       <div class="row">

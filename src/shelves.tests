@@ -1,0 +1,67 @@
+import test_tabs { BrowserTab, css }
+import server/scenarios { TestClient }
+import ./account { joined }
+import ./home { new_cook }
+import ./main { play }
+
+// A cook with two shelves.
+pub fn cook_with_shelves(name: Str = "Mara") -> TestClient {
+  cook = new_cook(name)
+  cook.send(Server.shelves.add("Spice shelf", "pepper, cumin, salt, sugar"))
+  cook.send(Server.shelves.add("Baking shelf", "flour, citric acid"))
+  cook
+}
+
+// The containers that a tab shows on a shelf.
+pub fn shown_on(tab: BrowserTab, shelf: Str) -> Text {
+  tab.texts(css(".jars[aria-label='{shelf}'] .jar-name")).join(", ")
+}
+
+test "the cook lists a shelf, and hears each container's position" with scenarios, test_tabs {
+  play(() => {
+    tab = new_cook("Mara").open_tab("/shelves")
+    expect tab.is_visible("List your first shelf")
+    tab.type("Shelf name", "Tins")
+    tab.type("Containers, from left to right", "tea, coffee, tea")
+    tab.click("Add shelf")
+    expect tab.has_text(css("form"), "There's already tea at Tins, first from the left.")
+    tab.type("Containers, from left to right", "tea, coffee, cocoa")
+    tab.click("Add shelf")
+    expect shown_on(tab, "Tins") == "tea, coffee, cocoa"
+    expect tab.texts(css(".jar-position")) == ["1", "2", "3"]
+    expect tab.is_visible("cocoa, third from the left") and tab.is_focused("Shelf name")
+  })
+}
+
+test "the cook finds a container by part of its name" with scenarios, test_tabs {
+  play(() => {
+    tab = cook_with_shelves().open_tab("/shelves")
+    tab.type("Find a container", "ACID")
+    tab.click("Find")
+    expect tab.is_visible("Citric acid: Baking shelf, second from the left.")
+    tab.type("Find a container", "tea")
+    tab.click("Find")
+    expect tab.is_visible("Nothing on your shelves is called tea.")
+  })
+}
+
+test "the cook renames one shelf and removes another" with scenarios, test_tabs {
+  play(() => {
+    tab = cook_with_shelves().open_tab("/shelves")
+    tab.click("Edit Spice shelf")
+    tab.type("Name", "Rack")
+    tab.click("Save")
+    tab.click("Edit Baking shelf")
+    tab.click("Remove this shelf")
+    expect tab.is_visible("Remove Baking shelf and its 2 containers?")
+    tab.click("Remove")
+    expect tab.texts(css(".shelf h2")) == ["Rack"]
+  })
+}
+
+test "someone with no kitchen is told why they have no shelves" with scenarios, test_tabs {
+  play(() => {
+    tab = joined("Ann").open_tab("/shelves")
+    expect tab.is_visible("That's only for a cook, and you haven't set up a kitchen.")
+  })
+}
