@@ -4,7 +4,9 @@ import calls
 import server/backend { User }
 import server/private_rows { Private }
 import ./kitchen { Kitchen }
-import ./state { State }
+import ./state { Invitation, State }
+
+// ## For the cook
 
 // Looks inside a row that's only for the cook. It's none if the row is another kitchen's.
 pub fn read_as_cook<T>(user: User, stored: Private<T>) -> read T? {
@@ -24,4 +26,32 @@ pub fn find_own_kitchen(db: State, user: User) -> Kitchen? {
 pub fn own_kitchen(db: State, user: User) -> Kitchen {
   find_own_kitchen(db, user)
     else fail calls.forbidden("That's only for a cook, and you haven't set up a kitchen.")
+}
+
+// The ids of the people whom this cook has let in.
+pub fn own_members(db: State, user: User) -> List<Text> {
+  db.memberships.all().under(user.id).keys().map(key => key.1)
+}
+
+// This cook's invitations, by address. Some may have expired.
+pub fn own_invitations(db: State, user: User) -> List<(Text, Invitation)> {
+  db.invitations.all().under(user.id).map(row => (row.key().1, row.value()))
+}
+
+// ## For helpers and housemates
+
+// The kitchens that this user has been let into.
+pub fn visited_kitchens(db: State, user: User) -> List<Text> {
+  db.memberships.all_with_key(it => it.person, user.id).keys().map(key => key.0)
+}
+
+// The kitchens that this user has an open invitation to.
+pub fn inviting_kitchens(db: State, user: User, now: Moment) -> List<Text> {
+  keys = db.invitations.all_with_key(it => it.address, db.email_of(user.id)).keys()
+  keys.map(key => key.0).filter(cook_id => is_invited(db, user, cook_id, now))
+}
+
+pub fn is_invited(db: State, user: User, cook_id: Str, now: Moment) -> Bool {
+  db.invitations.get((cook_id, db.email_of(user.id))) is some(invitation)
+    and now < invitation.expires
 }

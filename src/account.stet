@@ -1,7 +1,7 @@
 // Joining, signing in, and a user's own account.
 import server/backend { Password, Session, User }
 import ./account_mail
-import ./state { database }
+import ./state { Account, database }
 
 pub type UserName = state.UserName
 
@@ -19,7 +19,7 @@ export mutation join(
 
   account_mail.check_can_send()
   backend.sign_up_with_code(edit session, email, password, code, database, (draft, user) => {
-    draft.state.names.insert(user.id, name)
+    draft.state.accounts.insert(user.id, Account { name, email: user.name.lower_ascii() })
   })
 }
 

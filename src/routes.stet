@@ -4,8 +4,10 @@ import server/http
 import ./account
 import ./account_mail
 import ./home
+import ./people
 import ./reset
 import ./shelves
+import ./visiting
 import ./state { database }
 
 pub fn config() -> http.Config { http.Config {} }
@@ -14,8 +16,10 @@ pub fn config() -> http.Config { http.Config {} }
 pub fn add(edit router: backend.Router) {
   account.add_routes(edit router)
   home.add_routes(edit router)
+  people.add_routes(edit router)
   reset.add_routes(edit router)
   shelves.add_routes(edit router)
+  visiting.add_routes(edit router)
   backend.add_sign_out(edit router, database)
   router.background(() => account_mail.send_codes(database))
   router.background(() => account_mail.send_links(database))

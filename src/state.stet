@@ -10,10 +10,36 @@ import ./kitchen { Kitchen }
 pub type UserName = Text
   where not it.is_blank() and it.char_count() <= 60, "Enter a name of up to 60 characters."
 
+// The address has been confirmed by a mailed code, and is in lower case.
+pub data Account { name: UserName, email: Text }
+
+// A helper or a housemate whom the cook has let in.
+pub data Member { since: Moment }
+
+pub data Invitation { expires: Moment }
+
+pub data ByPerson { person: store.Index<Text> }
+
+pub ByPerson is store.Indexes<(Text, Text), Member> {
+  fn add_keys(edit self, key: (Text, Text), _member: Member) { @person.add(key.1) }
+}
+
+pub data ByAddress { address: store.Index<Text> }
+
+pub ByAddress is store.Indexes<(Text, Text), Invitation> {
+  fn add_keys(edit self, key: (Text, Text), _invitation: Invitation) { @address.add(key.1) }
+}
+
 // A kitchen goes by its cook's user id, which is also the owner of its private rows.
 pub type State {
-  pub names: store.Table<Text, UserName> = store.Table(),  // by user id
+  pub accounts: store.Table<Text, Account> = store.Table(),  // by user id
   pub kitchens: store.Table<Text, Private<Kitchen>> = store.Table(),
+
+  // By kitchen and user id.
+  pub memberships: store.Table<(Text, Text), Member, store.InMemory, ByPerson> = store.Table(),
+
+  // By kitchen and email address.
+  pub invitations: store.Table<(Text, Text), Invitation, store.InMemory, ByAddress> = store.Table(),
 }
 
 pub State is store.Tables
@@ -32,10 +58,35 @@ pub State is saved_state.Stored {
   // This runs after every change, and nothing is saved if a rule is broken. Each `proved require`
   // shows that no mutation breaks that rule, including any that's added later.
   fn rules(before: State, after: State, edit tx: saved_state.Tx) {
-    State { names, kitchens } = after
+    State { accounts, kitchens, memberships, invitations } = after
 
-    only_own_name = names.all_changes(before.names, (user_id, _, _) => user_id == tx.user_id)
-    tx.guard_rule("nobody sets someone else's name", only_own_name)
+    only_own_account = accounts.all_changes(before.accounts, (id, old_account, _) => {
+      id == tx.user_id and old_account is none
+    })
+
+    tx.guard_rule("an account is made by its owner, and keeps its address", only_own_account)
+
+    only_cook_invites = invitations.all_changes(
+      before.invitations,
+      ((cook_id, email), _, invitation) => {
+        cook_id == tx.user_id or (invitation is none and email == before.email_of(tx.user_id))
+      },
+    )
+
+    kept_only_cook_invites = tx.keeps_rule("only the cook invites people", only_cook_invites)
+    proved require kept_only_cook_invites
+
+    only_invited = memberships.all_changes(before.memberships, ((cook_id, user_id), _, member) => {
+      if member is none { return tx.user_id == cook_id or tx.user_id == user_id }
+      invitation = before.invitations.get((cook_id, before.email_of(user_id))) else return false
+      tx.user_id == user_id and tx.now < invitation.expires
+    })
+
+    kept_only_invited = tx.keeps_rule(
+      "people come in by an open invitation, and only they or the cook can end that",
+      only_invited,
+    )
+    proved require kept_only_invited
 
     only_insiders = kitchens.all_changes(before.kitchens, (cook_id, _, stored) => {
       cook_id == tx.user_id and stored?.owner == cook_id
@@ -55,7 +106,9 @@ pub State is saved_state.Stored {
   }
 }
 
-pub fn State.name_of(self, user_id: Str) -> Text { @names.get(user_id) else "" }
+pub fn State.name_of(self, user_id: Str) -> Text { @accounts.get(user_id)?.name else "" }
+
+pub fn State.email_of(self, user_id: Str) -> Text { @accounts.get(user_id)?.email else "" }
 
 pub fn State.save_kitchen(edit self, cook_id: Str, take kitchen: Kitchen) {
   @kitchens.put(cook_id, Private(cook_id, kitchen))

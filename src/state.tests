@@ -1,10 +1,17 @@
 // These tests break each rule in `State.rules` on purpose. The mutations never do, so nothing else
 // would notice if a rule were weakened or removed.
 
-// Mara has a kitchen.
+// Mara has a kitchen, and has let Ann in. Bo's invitation is open, and Late's has just expired.
 fn sample_state() -> State {
   var sample = State {}
   sample.save_kitchen("mara", Kitchen {})
+  for id in ["mara", "ann", "bo", "late", "stranger"] {
+    sample.accounts.put(id, Account { name: "Someone", email: "{id}@example.com" })
+  }
+
+  sample.memberships.put(("mara", "ann"), Member { since: Moment.epoch() })
+  sample.invitations.put(("mara", "bo@example.com"), Invitation { expires: Moment.epoch() + 1h })
+  sample.invitations.put(("mara", "late@example.com"), Invitation { expires: Moment.epoch() })
   sample
 }
 
@@ -16,9 +23,29 @@ fn is_allowed(user_id: Str, make_edit: fn(edit State)) -> Bool {
   tx.broken_rule is none
 }
 
-test "nobody sets someone else's name" {
-  expect is_allowed("ann", db => db.names.put("ann", "Ann"))
-  expect not is_allowed("bo", db => db.names.put("ann", "Ann"))
+test "an account is made by its owner, and keeps its address" {
+  account = Account { name: "Someone", email: "someone@example.com" }
+  expect is_allowed("cy", db => db.accounts.put("cy", account))
+  expect not is_allowed("ann", db => db.accounts.put(each("cy", "ann"), account))
+}
+
+test "only the cook invites people" {
+  invitation = Invitation { expires: Moment.epoch() + 99h }
+  expect is_allowed("mara", db => db.invitations.put(("mara", "cy@example.com"), invitation))
+  expect not is_allowed("ann", db => db.invitations.put(("mara", "cy@example.com"), invitation))
+  expect not is_allowed("bo", db => db.invitations.put(("mara", "bo@example.com"), invitation))
+  expect is_allowed(each("mara", "bo"), db => db.invitations.remove(("mara", "bo@example.com")))
+  expect not is_allowed("ann", db => db.invitations.remove(("mara", "bo@example.com")))
+}
+
+test "people come in by an open invitation, and only they or the cook can end that" {
+  member = Member { since: Moment.epoch() }
+  expect is_allowed("bo", db => db.memberships.put(("mara", "bo"), member))
+  expect not is_allowed("ann", db => db.memberships.put(("mara", "bo"), member))
+  outsider = each("late", "stranger")
+  expect not is_allowed(outsider, db => db.memberships.put(("mara", outsider), member))
+  expect is_allowed(each("mara", "ann"), db => db.memberships.remove(("mara", "ann")))
+  expect not is_allowed("bo", db => db.memberships.remove(("mara", "ann")))
 }
 
 test "nobody changes a kitchen that they don't belong to" {

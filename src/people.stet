@@ -1,0 +1,62 @@
+// The cook decides who may see her kitchen and report changes in it.
+import calls
+import email { Email }
+import server/backend { Now, Tx, User }
+import ../share/limits { invitation_days, max_people }
+import ./access
+import ./state { Invitation, State }
+
+pub data Person { key id: Text, name: Text, email: Text }
+pub data Invited { key email: Text, is_expired: Bool }
+pub data People { members: List<Person>, invited: List<Invited> }
+
+export query list(user: User, db: State, now: Now) -> People {
+  _ = access.own_kitchen(db, user)
+  People {
+    members: access.own_members(db, user)
+      .map(id => Person { id, name: db.name_of(id), email: db.email_of(id) })
+      .sorted_by(person => person.name),
+    invited: access.own_invitations(db, user)
+      .map(((email, invitation)) => Invited { email, is_expired: now >= invitation.expires }),
+  }
+}
+
+// The answer is the same whether or not the address has an account. Inviting it again renews the
+// invitation.
+export mutation invite(user: User, edit db: State, edit tx: Tx, address: Email) {
+  _ = access.own_kitchen(db, user)
+  email = "{address}".lower_ascii()
+  check_may_invite(db, user, email)
+  db.invitations.put((user.id, email), Invitation { expires: tx.now + 24h * invitation_days })
+}
+
+fn check_may_invite(db: State, user: User, email: Str) {
+  members = access.own_members(db, user)
+  if email == db.email_of(user.id) {
+    fail calls.invalid("That's your own address.", field: "address")
+  }
+
+  if members.first_where(id => db.email_of(id) == email) is some(id) {
+    fail calls.invalid("{db.name_of(id)} is already one of your people.", field: "address")
+  }
+
+  others_invited = access.own_invitations(db, user).count(((address, _)) => address != email)
+  if members.size + others_invited >= max_people {
+    fail calls.invalid("A kitchen can have {max_people} people, counting those who are invited.")
+  }
+}
+
+export mutation withdraw(user: User, edit db: State, email: Text) {
+  if not db.invitations.has((user.id, email)) {
+    fail calls.invalid(
+      "That invitation has already been answered or withdrawn. Check your list of people."
+    )
+  }
+
+  db.invitations.remove((user.id, email))
+}
+
+export mutation remove(user: User, edit db: State, id: Text) {
+  if not db.memberships.has((user.id, id)) { fail calls.not_found("They have already left.") }
+  db.memberships.remove((user.id, id))
+}

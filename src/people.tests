@@ -1,0 +1,97 @@
+import email { Email }
+import server/scenarios { TestClient, wait }
+import ./account { joined }
+import ./home { new_cook }
+import ./main { play }
+import ./shelves
+import ./visiting
+
+pub fn invite_by_name(cook: TestClient, name: Str) {
+  cook.send(Server.people.invite(Email.read("{name}@example.com") else never))
+}
+
+pub fn id_of(cook: TestClient) -> Text { cook.send(Server.shelves.mine()).cook_id }
+
+// Someone who has joined, and has taken up the cook's invitation.
+pub fn helper_of(cook: TestClient, name: Str) -> TestClient {
+  helper = joined(name)
+  invite_by_name(cook, name)
+  helper.send(Server.visiting.join(id_of(cook)))
+  helper
+}
+
+pub fn member_id(cook: TestClient, name: Str) -> Text {
+  (cook.send(Server.people.list()).members.first_where(it => it.name == name) else never).id
+}
+
+test "an invitation is for one address, however it's capitalized, and can come first"
+    with scenarios {
+  play(() => {
+    mara = new_cook("Mara")
+    invite_by_name(mara, "ANN")
+    expect joined("Bo").send(Server.visiting.join(id_of(mara))) fails e and e.kind is :not_found
+    joined("Ann").send(Server.visiting.join(id_of(mara)))
+    people = mara.send(Server.people.list())
+    expect people.members.map(it => it.email) == ["ann@example.com"] and people.invited.is_empty()
+  })
+}
+
+test "an invitation lasts for two weeks, and can be renewed" with scenarios {
+  play(() => {
+    (mara, ann) = (new_cook("Mara"), joined("Ann"))
+    invite_by_name(mara, "Ann")
+    wait(24h * 14 - 1m)
+    expect ann.send(Server.visiting.hosts()).inviting.size == 1
+    wait(1m)
+    expect ann.send(Server.visiting.hosts()).inviting.is_empty()
+    expect ann.send(Server.visiting.join(id_of(mara))) fails e
+      and e.message.contains("no longer open")
+    expect mara.send(Server.people.list()).invited[0].is_expired
+    invite_by_name(mara, "Ann")
+    ann.send(Server.visiting.join(id_of(mara)))
+  })
+}
+
+test "a withdrawn, declined or used invitation lets nobody in" with scenarios {
+  play(() => {
+    mara = new_cook("Mara")
+    (ann, bo, cy) = (joined("Ann"), joined("Bo"), helper_of(mara, "Cy"))
+    for name in ["Ann", "Bo"] { invite_by_name(mara, name) }
+    mara.send(Server.people.withdraw("ann@example.com"))
+    bo.send(Server.visiting.decline(id_of(mara)))
+    mara.send(Server.people.remove(member_id(mara, "Cy")))
+    for person in [ann, bo, cy] {
+      expect person.send(Server.visiting.join(id_of(mara))) fails e and e.kind is :not_found
+    }
+  })
+}
+
+test "withdrawing too late doesn't seem to have worked" with scenarios {
+  play(() => {
+    mara = new_cook("Mara")
+    _ = helper_of(mara, "Ann")
+    expect mara.send(Server.people.withdraw("ann@example.com")) fails e
+      and e.message.contains("already been answered")
+  })
+}
+
+test "a helper can't invite or remove anyone" with scenarios {
+  play(() => {
+    mara = new_cook("Mara")
+    (ann, _) = (helper_of(mara, "Ann"), helper_of(mara, "Bo"))
+    expect invite_by_name(ann, "Cy") fails e and e.kind is :forbidden
+    expect ann.send(Server.people.remove(member_id(mara, "Bo"))) fails e and e.kind is :not_found
+  })
+}
+
+test "the cook can't invite herself, a member or a thirty-first person" with scenarios {
+  play(() => {
+    mara = new_cook("Mara")
+    _ = helper_of(mara, "Ann")
+    expect invite_by_name(mara, "Mara") fails e and e.message == "That's your own address."
+    expect invite_by_name(mara, "Ann") fails e and e.message == "Ann is already one of your people."
+    for number in 2..=30 { invite_by_name(mara, "guest{number}") }
+    expect invite_by_name(mara, "Bo") fails e and e.message.contains("30 people")
+    invite_by_name(mara, "guest2")
+  })
+}
