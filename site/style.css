@@ -103,3 +103,8 @@ fieldset[name=code] { display: contents }
 .jar.is-empty { border-style: dashed }
 .jar.is-changed { --edge: var(--warning-mark); background: var(--warning-soft) }
 .jar.is-mix-up { --edge: var(--destructive); background: var(--destructive-soft) }
+
+/* Visits */
+
+.list:empty { display: none }
+.host { font-family: var(--font-heading); font-size: 1.375rem }

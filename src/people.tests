@@ -1,5 +1,6 @@
 import email { Email }
-import server/scenarios { TestClient, wait }
+import test_tabs { css }
+import server/scenarios { TestClient, becomes_true, wait }
 import ./account { joined }
 import ./home { new_cook }
 import ./main { play }
@@ -93,5 +94,37 @@ test "the cook can't invite herself, a member or a thirty-first person" with sce
     for number in 2..=30 { invite_by_name(mara, "guest{number}") }
     expect invite_by_name(mara, "Bo") fails e and e.message.contains("30 people")
     invite_by_name(mara, "guest2")
+  })
+}
+
+// ## Through the page
+
+test "the cook invites a helper, who joins and is later removed" with scenarios, test_tabs {
+  play(() => {
+    (mara, ann) = (new_cook("Mara").open_tab("/people"), joined("Ann").open_tab("/"))
+    expect mara.is_visible("You haven't invited anyone yet.")
+    mara.type("Their email address", "ann@example.com")
+    mara.click("Invite")
+    expect mara.has_text(css("main li"), "Invited, and hasn't answered yet")
+
+    expect becomes_true(5s, () => ann.is_visible("Mara has invited you"))
+    wait(1s)
+    ann.click("Join Mara's kitchen")
+    expect becomes_true(5s, () => mara.texts(css("main li")) == ["Ann ann@example.com Remove"])
+
+    wait(1s)
+    mara.click("Remove Ann")
+    mara.click(css("dialog button", text: "Remove"))
+    expect becomes_true(5s, () => mara.is_visible("You haven't invited anyone yet."))
+  })
+}
+
+test "a helper can stop visiting" with scenarios, test_tabs {
+  play(() => {
+    mara = new_cook("Mara")
+    tab = helper_of(mara, "Ann").open_tab("/")
+    tab.click("Stop visiting Mara")
+    tab.click(css("dialog button", text: "Stop visiting"))
+    expect mara.send(Server.people.list()).members.is_empty()
   })
 }

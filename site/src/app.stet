@@ -3,6 +3,8 @@ import calls { CallError }
 import ./layout { Layout }
 import ./account_screen
 import ./home_screen
+import ./hosts_screen
+import ./people_screen
 import ./reset_screens
 import ./shelves_screen
 import ./sign_in { Welcome }

@@ -1,22 +1,16 @@
-// The first screen.
-import router
+// The first screen. For a cook that's her report, so that she hears it with no further step.
 import ../../src/home
+import ../../src/visiting
+import ./hosts_screen { HostList }
 import ./layout { Shell }
 
 view HomeScreen() at "/" in Shell {
   live me = await Server.home.me()
+  live hosts = await Server.visiting.hosts()
 
   if @me.is_cook {
     <h1>"Your kitchen"</h1>
   } else {
-    <h1>"Hello, {@me.name}"</h1>
-    <button
-      on.click={
-        await Server.home.set_up_kitchen()
-        router.push("/shelves")
-      }
-    >
-      "Set up my kitchen"
-    </button>
+    <HostList hosts={@hosts} is_cook={false}/>
   }
 }

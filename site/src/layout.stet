@@ -4,6 +4,7 @@ import router
 import widgets/dialog
 import widgets/toasts
 import ../../src/home
+import ../../src/visiting
 import ./sign_in { SignInAgain }
 
 // Goes around every screen.
@@ -26,6 +27,7 @@ pub view Plain(children: view()) in Layout { <main class="flow narrow">children(
 // Goes around the screens that need an account.
 pub view Shell(children: view()) in Layout {
   live me = await Server.home.me()
+  live hosts = await Server.visiting.hosts()
 
   task live { await Server.follow_changes() }
 
@@ -36,6 +38,10 @@ pub view Shell(children: view()) in Layout {
         if @me.is_cook {
           <NavLink path="" icon={icons.clipboard_list} label="Report"/>
           <NavLink path="shelves" icon={icons.rows_3} label="Shelves"/>
+          <NavLink path="people" icon={icons.users} label="People"/>
+        }
+        if not (@me.is_cook and @hosts.joined.is_empty() and @hosts.inviting.is_empty()) {
+          <NavLink path="kitchens" icon={icons.door_open} label="Visits"/>
         }
       </nav>
       <div class="row">
