@@ -40,6 +40,26 @@ pub fn own_invitations(db: State, user: User) -> List<(Text, Invitation)> {
 
 // ## For helpers and housemates
 
+pub fn is_cook(user: User, cook_id: Str) -> Bool { user.id == cook_id }
+
+// A kitchen whose cook is this user, or has let them in. To anyone else it doesn't exist.
+pub fn kitchen(db: State, user: User, cook_id: Str) -> Kitchen {
+  claim if succeeds { user.id == cook_id or db.memberships.row((cook_id, user.id)) is not none }
+
+  if is_cook(user, cook_id) or db.memberships.has((cook_id, user.id)) {
+    if db.kitchens.get(cook_id) is some(stored) and stored.read(private_rows.read_as(cook_id)) is some(found) {
+      return found
+    }
+  }
+
+  fail calls.not_found("This isn't a kitchen that you've been let into.")
+}
+
+pub fn visited_kitchen(db: State, user: User, cook_id: Str) -> Kitchen {
+  if is_cook(user, cook_id) { fail calls.forbidden("You aren't a visitor in your own kitchen.") }
+  kitchen(db, user, cook_id)
+}
+
 // The kitchens that this user has been let into.
 pub fn visited_kitchens(db: State, user: User) -> List<Text> {
   db.memberships.all_with_key(it => it.person, user.id).keys().map(key => key.0)

@@ -6,6 +6,11 @@ import ./change { Change }
 // A report can be accepted until this many changes have come after it.
 const kept_revisions = 20
 
+const max_changes_per_visit = 200
+
+// Someone who has come and hasn't checked out. `changes` has what they've reported, in words.
+pub data Visit { name: Text, since: Moment, changes: List<Text> = [] }
+
 pub data Kitchen {
   normal: Arrangement = Arrangement {},
   current: Arrangement = Arrangement {},
@@ -15,6 +20,7 @@ pub data Kitchen {
   // What `current` was at recent revisions, since a page that she loaded earlier may still show
   // one.
   earlier: Map<Int, Arrangement> = Map(),
+  visits: Map<Text, Visit> = Map(),  // by user id, or by a new id for a guest with no account
 }
 
 // The shelves that a report with this revision showed, or none if it's too old to accept.
@@ -25,7 +31,7 @@ pub fn Kitchen.shown_at(self, revision: Int) -> Arrangement? {
 
 // Records someone's change for the cook's report, and returns it in words.
 pub fn Kitchen.record(edit self, change: Change) -> Text {
-  claim identical(@normal, old @normal)
+  claim identical(@normal, old @normal) and identical(@visits, old @visits)
 
   // It makes no difference to what an earlier report stands for.
   claim every revision: Int {
@@ -47,7 +53,7 @@ pub fn Kitchen.record(edit self, change: Change) -> Text {
 pub fn Kitchen.accept(edit self, revision: Int) {
   claim succeeds == ((old self).shown_at(revision) is not none)
   claim if succeeds { (old self).shown_at(revision) == @normal }
-  claim identical(@current, old @current)
+  claim identical(@current, old @current) and identical(@visits, old @visits)
 
   @normal = @shown_at(revision) else fail calls.invalid(
     "This report is out of date, so nothing was accepted. Load the new one."
@@ -92,3 +98,27 @@ pub fn Kitchen.outdate_reports(edit self) {
   @revision += 1
   @earlier.clear()
 }
+
+// ## Visits
+
+// If they're already here, their visit carries on.
+pub fn Kitchen.begin_visit(edit self, visitor_id: Str, name: Str, now: Moment) {
+  if not @visits.has(visitor_id) { @visits[visitor_id] = Visit { name, since: now } }
+}
+
+// Whoever reports a change is here, whether or not they checked in.
+pub fn Kitchen.record_for_visitor(edit self, visitor_id: Str, name: Str, now: Moment, change: Change) -> Text {
+  if @changes_by(visitor_id).size >= max_changes_per_visit {
+    fail calls.invalid("That's a lot for one visit. Check out, and then carry on reporting.")
+  }
+
+  words = @record(change)
+  @visits.get_or_insert(visitor_id, Visit { name, since: now }).changes.push(words)
+  words
+}
+
+pub fn Kitchen.changes_by(self, visitor_id: Str) -> List<Text> {
+  @visits.get(visitor_id)?.changes else []
+}
+
+pub fn Kitchen.end_visit(edit self, visitor_id: Str) { @visits.retain((id, _) => id != visitor_id) }

@@ -8,6 +8,7 @@ import ./people
 import ./reset
 import ./shelves
 import ./visiting
+import ./visits
 import ./state { database }
 
 pub fn config() -> http.Config { http.Config {} }
@@ -20,6 +21,7 @@ pub fn add(edit router: backend.Router) {
   reset.add_routes(edit router)
   shelves.add_routes(edit router)
   visiting.add_routes(edit router)
+  visits.add_routes(edit router)
   backend.add_sign_out(edit router, database)
   router.background(() => account_mail.send_codes(database))
   router.background(() => account_mail.send_links(database))

@@ -89,21 +89,48 @@ pub State is saved_state.Stored {
     proved require kept_only_invited
 
     only_insiders = kitchens.all_changes(before.kitchens, (cook_id, _, stored) => {
-      cook_id == tx.user_id and stored?.owner == cook_id
+      stored?.owner == cook_id
+        and (cook_id == tx.user_id or before.memberships.has((cook_id, tx.user_id)))
     })
 
     kept_only_insiders =
       tx.keeps_rule("nobody changes a kitchen that they don't belong to", only_insiders)
     proved require kept_only_insiders
 
-    only_cook_accepts = kitchens.all_changes(before.kitchens, (cook_id, old_row, new_row) => {
-      reader = private_rows.read_as(cook_id)
-      cook_id == tx.user_id or new_row?.read(reader)?.normal == old_row?.read(reader)?.normal
+    normal_stays = visitor_keeps(before, after, tx.user_id, (was, now) => now.normal == was.normal)
+    kept_normal_stays = tx.keeps_rule("only the cook changes what's normal", normal_stays)
+    proved require kept_normal_stays
+
+    others_stay = visitor_keeps(before, after, tx.user_id, (was, now) => {
+      was.visits.all((id, _) => id == tx.user_id or now.visits.has(id))
     })
 
-    kept_only_cook_accepts = tx.keeps_rule("only the cook changes what's normal", only_cook_accepts)
-    proved require kept_only_cook_accepts
+    kept_others_stay = tx.keeps_rule("only its visitor or the cook ends a visit", others_stay)
+    proved require kept_others_stay
+
+    is_named = visitor_keeps(before, after, tx.user_id, (was, now) => {
+      now.current == was.current or now.visits.has(tx.user_id)
+    })
+
+    kept_is_named = tx.keeps_rule("whoever changes the shelves has to check out", is_named)
+    proved require kept_is_named
   }
+}
+
+// Whether `rule` holds of each kitchen that someone other than its cook has changed.
+fn visitor_keeps(
+  before: State,
+  after: State,
+  user_id: Str,
+  rule: fn(Kitchen, Kitchen) -> Bool,
+) -> Bool {
+  after.kitchens.all_changes(before.kitchens, (cook_id, old_row, new_row) => {
+    reader = private_rows.read_as(cook_id)
+    cook_id == user_id
+      or (old_row?.read(reader) is some(was)
+        and new_row?.read(reader) is some(now)
+        and rule(was, now))
+  })
 }
 
 pub fn State.name_of(self, user_id: Str) -> Text { @accounts.get(user_id)?.name else "" }

@@ -1,10 +1,19 @@
 // These tests break each rule in `State.rules` on purpose. The mutations never do, so nothing else
 // would notice if a rule were weakened or removed.
+import ./arrangement { salt }
+import ./kitchen { sample_kitchen }
+
+// A guest is in it.
+fn visited_kitchen() -> Kitchen {
+  var kitchen = sample_kitchen()
+  kitchen.begin_visit("guest", "The plumber", Moment.epoch())
+  kitchen
+}
 
 // Mara has a kitchen, and has let Ann in. Bo's invitation is open, and Late's has just expired.
 fn sample_state() -> State {
   var sample = State {}
-  sample.save_kitchen("mara", Kitchen {})
+  sample.save_kitchen("mara", visited_kitchen())
   for id in ["mara", "ann", "bo", "late", "stranger"] {
     sample.accounts.put(id, Account { name: "Someone", email: "{id}@example.com" })
   }
@@ -48,9 +57,33 @@ test "people come in by an open invitation, and only they or the cook can end th
   expect not is_allowed("bo", db => db.memberships.remove(("mara", "ann")))
 }
 
+fn may_edit_kitchen(user_id: Str, make_edit: fn(edit Kitchen)) -> Bool {
+  var kitchen = visited_kitchen()
+  make_edit(edit kitchen)
+  is_allowed(user_id, db => db.save_kitchen("mara", kitchen))
+}
+
 test "nobody changes a kitchen that they don't belong to" {
-  expect is_allowed("mara", db => db.save_kitchen("mara", Kitchen { revision: 1 }))
-  expect not is_allowed("stranger", db => db.save_kitchen("mara", Kitchen { revision: 1 }))
+  expect may_edit_kitchen("ann", it => it.begin_visit("ann", "Ann", Moment.epoch()))
+  expect not may_edit_kitchen("bo", it => it.begin_visit("bo", "Bo", Moment.epoch()))
   expect not is_allowed("stranger", db => db.save_kitchen("ann", Kitchen {}))
   expect not is_allowed("mara", db => db.kitchens.put("mara", Private("stranger", Kitchen {})))
+}
+
+test "only the cook changes what's normal" {
+  expect may_edit_kitchen("mara", it => it.normal.take_off(salt.id))
+  expect not may_edit_kitchen("ann", it => it.normal.take_off(salt.id))
+}
+
+test "only its visitor or the cook ends a visit" {
+  expect may_edit_kitchen("mara", it => it.end_visit("guest"))
+  expect not may_edit_kitchen("ann", it => it.end_visit("guest"))
+}
+
+test "whoever changes the shelves has to check out" {
+  expect not may_edit_kitchen("ann", it => it.current.take_off(salt.id))
+  expect may_edit_kitchen("ann", it => {
+    it.current.take_off(salt.id)
+    it.begin_visit("ann", "Ann", Moment.epoch())
+  })
 }

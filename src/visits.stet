@@ -1,0 +1,73 @@
+// A visit runs from checking in, or reporting a change, to checking out.
+import calls { Seen }
+import server/backend { Tx, User }
+import ./access
+import ./change { Change }
+import ./findings { Findings, findings }
+import ./shelf_views { ShelvesView, shelves_view }
+import ./state { State }
+
+// What a visitor sees of a kitchen. It has nothing of anyone else's visit. `since` is none unless
+// they have yet to check out, and `findings` is what the cook's report would say now.
+pub data VisitView {
+  cook_name: Text,
+  kitchen: ShelvesView,
+  findings: Findings,
+  since: Moment?,
+  changes: List<Text>,
+}
+
+export query mine(user: User, db: State, cook_id: Text) -> VisitView {
+  kitchen = access.visited_kitchen(db, user, cook_id)
+  VisitView {
+    cook_name: db.name_of(cook_id),
+    kitchen: shelves_view(cook_id, kitchen),
+    findings: findings(kitchen.normal, kitchen.current),
+    since: kitchen.visits.get(user.id)?.since,
+    changes: kitchen.changes_by(user.id),
+  }
+}
+
+export mutation check_in(user: User, edit db: State, edit tx: Tx, cook_id: Text) {
+  var kitchen = access.visited_kitchen(db, user, cook_id)
+  kitchen.begin_visit(user.id, db.name_of(user.id), tx.now)
+  db.save_kitchen(cook_id, kitchen)
+}
+
+// Returns the change in words. A position only makes sense on the shelves that the person saw, so
+// this is refused if they've changed since `revision`.
+export mutation report(
+  user: User,
+  edit db: State,
+  edit tx: Tx,
+  cook_id: Text,
+  revision: Seen<Int>,
+  change: Change,
+) -> Text {
+  var kitchen = access.kitchen(db, user, cook_id)
+  revision.check_unchanged(
+    kitchen.revision,
+    "The shelves have just changed. Look at them again, and then repeat that if it's still needed.",
+  )
+  words = if access.is_cook(user, cook_id) {
+    kitchen.record_own(change)
+  } else {
+    kitchen.record_for_visitor(user.id, db.name_of(user.id), tx.now, change)
+  }
+
+  db.save_kitchen(cook_id, kitchen)
+  words
+}
+
+// The visitor confirms that the changes they were shown are all that they made, so 0 says that
+// nothing changed. This needs no check-in, since a housemate is seldom going to make one.
+export mutation check_out(user: User, edit db: State, cook_id: Text, change_count: Seen<Int>) {
+  var kitchen = access.visited_kitchen(db, user, cook_id)
+  change_count.check_unchanged(
+    kitchen.changes_by(user.id).size,
+    "Your list of changes is different now. Read it, and then check out.",
+  )
+
+  kitchen.end_visit(user.id)
+  db.save_kitchen(cook_id, kitchen)
+}
