@@ -108,3 +108,11 @@ fieldset[name=code] { display: contents }
 
 .list:empty { display: none }
 .host { font-family: var(--font-heading); font-size: 1.375rem }
+
+/* Reporting a change */
+
+dialog.change { width: 30rem }
+dialog.change[open] { display: grid; grid-template-columns: minmax(0, 1fr); gap: 0.75rem }
+dialog.change > header { display: flex; align-items: center; justify-content: space-between; gap: 0.5rem; overflow-wrap: anywhere }
+dialog.change > :is(form, .stack) { gap: 0.75rem; padding-top: 0.75rem; border-top: 1px solid var(--border) }
+dialog.change > * { margin: 0 }

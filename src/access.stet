@@ -44,10 +44,13 @@ pub fn is_cook(user: User, cook_id: Str) -> Bool { user.id == cook_id }
 
 // A kitchen whose cook is this user, or has let them in. To anyone else it doesn't exist.
 pub fn kitchen(db: State, user: User, cook_id: Str) -> Kitchen {
-  claim if succeeds { user.id == cook_id or db.memberships.row((cook_id, user.id)) is not none }
+  claim if succeeds {
+    user.id == cook_id or db.memberships.row((cook_id, user.id)) is not none
+  }
 
   if is_cook(user, cook_id) or db.memberships.has((cook_id, user.id)) {
-    if db.kitchens.get(cook_id) is some(stored) and stored.read(private_rows.read_as(cook_id)) is some(found) {
+    if db.kitchens.get(cook_id) is some(stored)
+        and stored.read(private_rows.read_as(cook_id)) is some(found) {
       return found
     }
   }
@@ -56,7 +59,10 @@ pub fn kitchen(db: State, user: User, cook_id: Str) -> Kitchen {
 }
 
 pub fn visited_kitchen(db: State, user: User, cook_id: Str) -> Kitchen {
-  if is_cook(user, cook_id) { fail calls.forbidden("You aren't a visitor in your own kitchen.") }
+  if is_cook(user, cook_id) {
+    fail calls.forbidden("You aren't a visitor in your own kitchen.")
+  }
+
   kitchen(db, user, cook_id)
 }
 

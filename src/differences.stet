@@ -49,7 +49,7 @@ pub fn differences(normal: Arrangement, current: Arrangement) -> List<Difference
     + gone.map(placed => Difference.gone(placed))
 }
 
-fn among(placements: [Placed], id: Int) -> Placed? {
+pub fn among(placements: [Placed], id: Int) -> Placed? {
   placements.first_where(placed => placed.container.id == id)
 }
 

@@ -107,7 +107,13 @@ pub fn Kitchen.begin_visit(edit self, visitor_id: Str, name: Str, now: Moment) {
 }
 
 // Whoever reports a change is here, whether or not they checked in.
-pub fn Kitchen.record_for_visitor(edit self, visitor_id: Str, name: Str, now: Moment, change: Change) -> Text {
+pub fn Kitchen.record_for_visitor(
+  edit self,
+  visitor_id: Str,
+  name: Str,
+  now: Moment,
+  change: Change,
+) -> Text {
   if @changes_by(visitor_id).size >= max_changes_per_visit {
     fail calls.invalid("That's a lot for one visit. Check out, and then carry on reporting.")
   }

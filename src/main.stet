@@ -17,7 +17,11 @@ import ./routes
 import ./state { database }
 
 // Only these can look inside a kitchen's private rows. This doesn't cover a copy that they return.
-claim never uses private_rows.read_as except [access.read_as_cook, access.kitchen, state.State.rules]
+claim never uses private_rows.read_as except [
+  access.read_as_cook,
+  access.kitchen,
+  state.State.rules,
+]
 
 fn main() {
   system.private_file_modes()  // so that this machine's other users can't read what it saves

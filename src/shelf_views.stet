@@ -1,16 +1,16 @@
 // The shelves as the screens show them, to the cook and to her visitors.
 import ./arrangement { ContainerName, Placed, ShelfName, Spot }
-import ./differences { Difference, MixUp, differences, mix_ups }
-import ./findings { spot_in_words }
+import ./differences { MixUp, among, mix_ups }
 import ./kitchen { Kitchen }
 
-// How a container compares with what the cook expects. `usual` is where she expects it, in words.
-pub type Standing = in_place | new | out_of_place(usual: Text)
+// How a container compares with what the cook expects.
+pub type Standing = in_place | out_of_place | new | gone
 
 pub data ContainerView {
   key id: Int,
   name: ContainerName,
   spot: Spot,
+  usual: Spot?,  // where she expects it
   is_empty: Bool,
   standing: Standing,
   mistaken_for: Text?,  // what she expects in this spot, if the two may feel alike
@@ -28,10 +28,9 @@ pub data ShelvesView {
 }
 
 pub fn shelves_view(cook_id: Str, kitchen: Kitchen) -> ShelvesView {
-  changed = differences(kitchen.normal, kitchen.current)
+  (expected, actual) = (kitchen.normal.placements(), kitchen.current.placements())
   mixed_up = mix_ups(kitchen.normal, kitchen.current)
-  containers =
-    kitchen.current.placements().map(it => container_view(kitchen, it, changed, mixed_up))
+  containers = actual.map(it => on_shelf(it, among(expected, it.container.id)?.spot, mixed_up))
   ShelvesView {
     cook_id,
     revision: kitchen.revision,
@@ -40,31 +39,21 @@ pub fn shelves_view(cook_id: Str, kitchen: Kitchen) -> ShelvesView {
       name: shelf.name,
       containers: containers.filter(container => container.spot.shelf_id == id),
     }),
-    gone: changed.filter_map(difference => match difference {
-      :gone(expected) => container_view(kitchen, expected, [], [])
-      else => none
-    }),
+    gone: expected
+      .filter(it => among(actual, it.container.id) is none)
+      .map(it => ContainerView { ..on_shelf(it, it.spot, []), standing: :gone }),
   }
 }
 
-fn container_view(
-  kitchen: Kitchen,
-  placed: Placed,
-  changed: [Difference],
-  mixed_up: [MixUp],
-) -> ContainerView {
+fn on_shelf(placed: Placed, usual: Spot?, mixed_up: [MixUp]) -> ContainerView {
   Placed { container, spot } = placed
   ContainerView {
     id: container.id,
     name: container.name,
     spot,
+    usual,
     is_empty: container.is_empty,
-    standing: match changed.first_where(it => it.actual()?.spot == spot) {
-      some(:added(_)) => :new
-      some(:changed(expected, _)) if expected.spot != spot =>
-        :out_of_place(spot_in_words(kitchen.normal, expected.spot))
-      else => :in_place
-    },
+    standing: if usual is none { :new } else if usual == spot { :in_place } else { :out_of_place },
     mistaken_for: mixed_up.first_where(it => it.spot == spot)?.expected.name,
   }
 }

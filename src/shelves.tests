@@ -59,6 +59,40 @@ test "the cook renames one shelf and removes another" with scenarios, test_tabs 
   })
 }
 
+test "the cook moves, adds, renames and uses up containers, and it's all normal at once"
+    with scenarios, test_tabs {
+  play(() => {
+    tab = cook_with_shelves().open_tab("/shelves")
+    tab.click("salt, third from the left")
+    expect tab.texts(css("select[required] option")) == [
+      "Choose a position",
+      "First from the left, before pepper",
+      "Second from the left, between pepper and cumin",
+      "Third from the left, between cumin and sugar (its usual spot)",
+      "Fourth from the left, after sugar",
+    ]
+    tab.type("Shelf", "Baking shelf")
+    tab.type("Position", "Second from the left, between flour and citric acid")
+    tab.click("It's there now")
+    expect shown_on(tab, "Baking shelf") == "flour, salt, citric acid"
+    expect tab.is_focused(css("h2", text: "Baking shelf"))
+
+    tab.click("Add to Spice shelf")
+    tab.type("What's in it", "cloves")
+    tab.type("Position", "First from the left, before pepper")
+    tab.click("Add it")
+    expect tab.is_visible("You added cloves at Spice shelf, first from the left.")
+
+    tab.click("cumin, third from the left")
+    tab.click("Used up, and the container is gone")
+    tab.click("pepper, second from the left")
+    tab.type("Name", "black pepper")
+    tab.click("Rename")
+    expect shown_on(tab, "Spice shelf") == "cloves, black pepper, sugar"
+    expect tab.count(css(".is-changed")) == 0 and tab.count(css(".gone")) == 0
+  })
+}
+
 test "someone with no kitchen is told why they have no shelves" with scenarios, test_tabs {
   play(() => {
     tab = joined("Ann").open_tab("/shelves")

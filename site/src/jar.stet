@@ -12,9 +12,9 @@ fn notes_on(container: ContainerView) -> List<Text> {
   var notes = List<Text>()
   if container.is_empty { notes.push("empty") }
   match container.standing {
-    :in_place => {}
+    :in_place | :gone => {}
     :new => notes.push("new")
-    :out_of_place(_) => notes.push("out of place")
+    :out_of_place => notes.push("out of place")
   }
 
   if container.mistaken_for is some(other) { notes.push("could pass for {other}") }
@@ -36,4 +36,18 @@ pub view Jar(container: ContainerView, on.open) {
     <span class="jar-name">{container.name}</span>
     for note in notes_on(container) { <small>{note}</small> }
   </button>
+}
+
+// The containers that have been reported as gone, any of which can be put back.
+pub view GoneList(gone: [ContainerView], on.open: Int) {
+  if not gone.is_empty() {
+    <div class="row gone">
+      <span class="muted">"Gone from this shelf:"</span>
+      for container in gone {
+        <button class="small" aria-haspopup="dialog" on.click={on.open(container.id)}>
+          "Put back {container.name}"
+        </button>
+      }
+    </div>
+  }
 }

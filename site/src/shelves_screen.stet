@@ -3,12 +3,14 @@ import text_search
 import ../../share/words { capitalized, from_the_left }
 import ../../src/shelf_views { ShelfView, ShelvesView }
 import ../../src/shelves
-import ./jar { Jar }
+import ./change_dialogs { ChangeDialogs, Opened }
+import ./jar { GoneList, Jar }
 import ./layout { Shell }
 import ./shelf_forms { NewShelfForm, ShelfDialog }
 
 view ShelvesScreen() at "/shelves" in Shell {
   live kitchen = await Server.shelves.mine()
+  var opened = Opened.nothing
 
   <title>"Your shelves"</title>
   <hgroup>
@@ -17,8 +19,11 @@ view ShelvesScreen() at "/shelves" in Shell {
   </hgroup>
   if not @kitchen.shelves.is_empty() { <Finder kitchen={@kitchen}/> }
   <div class="shelves" tabindex="-1">
-    for shelf in @kitchen.shelves { <OwnShelf kitchen={@kitchen} shelf={shelf}/> }
+    for shelf in @kitchen.shelves {
+      <OwnShelf kitchen={@kitchen} shelf={shelf} on.open={@opened = value}/>
+    }
   </div>
+  <ChangeDialogs kitchen={@kitchen} is_cook={true} opened={edit @opened}/>
   <NewShelfForm is_first={@kitchen.shelves.is_empty()}/>
 }
 
@@ -51,20 +56,33 @@ fn whereabouts(kitchen: ShelvesView, sought: Str) -> Text {
   if answers.is_empty() { "Nothing on your shelves is called {sought}." } else { answers.join(" ") }
 }
 
-view OwnShelf(kitchen: ShelvesView, shelf: ShelfView) {
+view OwnShelf(kitchen: ShelvesView, shelf: ShelfView, on.open: Opened) {
   var is_editing = false
 
   <section class="shelf">
     <header>
-      <h2>{shelf.name}</h2>
+      <h2 id="shelf-{shelf.id}" tabindex="-1">{shelf.name}</h2>
+      <button
+        class="ghost"
+        aria-label="Add to {shelf.name}"
+        on.click={on.open(:newcomer(shelf.id))}
+      >
+        "Add"
+      </button>
       <button class="ghost" aria-label="Edit {shelf.name}" on.click={@is_editing = true}>
         "Edit"
       </button>
     </header>
     <ol class="jars" aria-label={shelf.name} tabindex="-1">
-      for container in shelf.containers { <li><Jar container={container} on.open={}/></li> }
+      for container in shelf.containers {
+        <li><Jar container={container} on.open={on.open(:container(container.id))}/></li>
+      }
     </ol>
     if shelf.containers.is_empty() { <p class="muted">"There's nothing on this shelf."</p> }
+    <GoneList
+      gone={kitchen.gone.filter(it => it.spot.shelf_id == shelf.id)}
+      on.open={on.open(:container(value))}
+    />
     if @is_editing {
       <ShelfDialog shelf={shelf} revision={kitchen.revision} on.close={@is_editing = false}/>
     }
