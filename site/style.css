@@ -116,3 +116,33 @@ dialog.change[open] { display: grid; grid-template-columns: minmax(0, 1fr); gap:
 dialog.change > header { display: flex; align-items: center; justify-content: space-between; gap: 0.5rem; overflow-wrap: anywhere }
 dialog.change > :is(form, .stack) { gap: 0.75rem; padding-top: 0.75rem; border-top: 1px solid var(--border) }
 dialog.change > * { margin: 0 }
+
+/* The report. Color only repeats what the words say. */
+
+.news:empty { position: absolute }
+.summary { display: grid; gap: 0.25rem; font-size: 1.25rem }
+.summary .outcome { color: var(--success); font-weight: 600 }
+
+main .notice {
+  --edge: var(--primary-text);
+  display: grid;
+  justify-items: start;
+  gap: 0.75rem;
+  padding: 1rem 1.25rem;
+  border: 0;
+  border-inline-start: 0.375rem solid var(--edge);
+  border-radius: var(--radius);
+  background: var(--selected);
+}
+
+main .notice > * { margin: 0 }
+main .notice h2 { display: flex; align-items: center; gap: 0.5rem }
+main .notice h2 svg { flex: none; color: var(--edge) }
+main .notice.mix-ups { --edge: var(--destructive); background: var(--destructive-soft) }
+main .notice.visitors { --edge: var(--warning); background: var(--warning-soft) }
+
+.sentences { display: grid; gap: 0.5rem; width: 100%; margin: 0; padding: 0; list-style: none; font-size: 1.125rem; overflow-wrap: anywhere }
+.mix-ups .sentences { gap: 0.875rem }
+.visitors li { display: flex; flex-wrap: wrap; align-items: center; justify-content: space-between; gap: 0.25rem 1rem }
+.by-shelf > div { display: grid; gap: 0.5rem; padding-inline-start: 1.25rem; border-inline-start: 0.375rem solid var(--wood) }
+.accept { display: flex; flex-wrap: wrap; align-items: center; gap: 0.5rem 1rem }

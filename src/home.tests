@@ -15,7 +15,7 @@ test "someone joins and sets up their kitchen" with scenarios, test_tabs {
     tab = open_tab("/")
     join_by_form(tab, "Mara")
     tab.click("Set up my kitchen")
-    expect tab.is_visible("Report")
+    expect tab.is_visible("List your first shelf")
   })
 }
 

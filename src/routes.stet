@@ -5,6 +5,7 @@ import ./account
 import ./account_mail
 import ./home
 import ./people
+import ./report
 import ./reset
 import ./shelves
 import ./visiting
@@ -18,6 +19,7 @@ pub fn add(edit router: backend.Router) {
   account.add_routes(edit router)
   home.add_routes(edit router)
   people.add_routes(edit router)
+  report.add_routes(edit router)
   reset.add_routes(edit router)
   shelves.add_routes(edit router)
   visiting.add_routes(edit router)

@@ -1,0 +1,72 @@
+// The cook's report.
+import widgets/dialog
+import ../../share/words { listed }
+import ../../src/report { Report, Visitor }
+import ./findings_view { MixUps, ShelfByShelf }
+import ./visitors_view { Visitors }
+
+// `latest` follows the server, but the changes on the page stay as they were when it was loaded,
+// until she asks for the new ones. So the text never shifts under her screen reader, and what she
+// accepts is what she was told.
+pub view ReportView(latest: Report) {
+  var loaded = latest.changes
+  var outcome = ""
+  live has_news = latest.changes.revision > @loaded.revision
+
+  fn load_latest() {
+    fresh = (await Server.report.mine()) else return
+    @loaded = fresh.changes
+    @outcome = ""
+    Window.focus("summary")
+  }
+
+  fn accept() {
+    detail = "From now on, your report will compare the shelves with this order."
+    if not await dialog.confirm("Accept this as normal?", detail, accept: "Accept") { return }
+    await Server.report.accept(@loaded.revision)
+    await load_latest()
+    @outcome = if @loaded.findings.shelves.is_empty() {
+      "Accepted."
+    } else {
+      "Accepted, apart from what changed after you loaded the report. Here's what is left."
+    }
+  }
+
+  <title>"Your kitchen"</title>
+  <h1>"Your kitchen"</h1>
+  <div role="alert" class="news">
+    if @has_news {
+      <div class="notice">
+        <p>"There's a newer report, which says: {latest.changes.findings.summary}"</p>
+        <button on.click={await load_latest()}>"Load the new report"</button>
+      </div>
+    }
+  </div>
+  <div id="summary" class="summary" tabindex="-1">
+    if not @outcome.is_empty() { <p class="outcome">{@outcome}</p> }
+    <p>
+      if @has_news { "Out of date: " } {@loaded.findings.summary}
+    </p>
+    <p role="status">{who_is_here(latest.visitors)}</p>
+  </div>
+  if not latest.has_shelves {
+    <p class="empty"><a href="/shelves">"Begin by listing your shelves."</a></p>
+  }
+  <MixUps findings={@loaded.findings}/>
+  <Visitors visitors={latest.visitors}/>
+  <ShelfByShelf findings={@loaded.findings}/>
+  if not @loaded.findings.shelves.is_empty() {
+    <div class="accept">
+      <button class="primary" on.click={await accept()}>"Accept this as normal"</button>
+      <p class="muted">
+        "Or ask someone to put things back. What's back in place leaves the report."
+      </p>
+    </div>
+  }
+}
+
+fn who_is_here(visitors: [Visitor]) -> Text {
+  if visitors.is_empty() { return "Nobody is still checked in." }
+  verb = if visitors.size == 1 { "hasn't" } else { "haven't" }
+  "{listed(visitors.map(it => it.name))} {verb} checked out, so something may be unreported."
+}

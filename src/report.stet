@@ -1,0 +1,54 @@
+// The cook's report, and her acceptance of it.
+import server/backend { User }
+import ./access
+import ./findings { Findings, findings }
+import ./kitchen { Kitchen }
+import ./state { State }
+
+// What she can accept, which `revision` stands for.
+pub data Changes { revision: Int, findings: Findings }
+
+pub data Visitor { key id: Text, name: Text, since: Moment, change_count: Int }
+
+pub data Report { has_shelves: Bool, changes: Changes, visitors: List<Visitor> }
+
+// It's none for someone who isn't a cook.
+export query mine(user: User, db: State) -> Report? {
+  kitchen = try access.find_own_kitchen(db, user)
+  report_on(kitchen)
+}
+
+fn report_on(kitchen: Kitchen) -> Report {
+  // Everyone who hasn't checked out is named.
+  claim every id, visit in kitchen.visits {
+    result.visitors.any(visitor => visitor.id == id and visitor.name == visit.name)
+  }
+
+  // The revision that her page sends back is the one for the shelves that it told her about.
+  claim kitchen.shown_at(result.changes.revision) == kitchen.current
+
+  Report {
+    has_shelves: not kitchen.current.shelves.is_empty(),
+    changes: Changes {
+      revision: kitchen.revision,
+      findings: findings(kitchen.normal, kitchen.current),
+    },
+    visitors: visitors_in(kitchen),
+  }
+}
+
+pub fn visitors_in(kitchen: Kitchen) -> List<Visitor> {
+  kitchen.visits.map((id, visit) => Visitor {
+    id,
+    name: visit.name,
+    since: visit.since,
+    change_count: visit.changes.size,
+  })
+}
+
+// `revision` is that of the report on her page, which may no longer be the newest.
+export mutation accept(user: User, edit db: State, revision: Int) {
+  var kitchen = access.own_kitchen(db, user)
+  kitchen.accept(revision)
+  db.save_kitchen(user.id, kitchen)
+}

@@ -1,0 +1,132 @@
+import test_tabs { BrowserTab, css }
+import server/scenarios { TestClient, becomes_true, wait }
+import ./main { play }
+import ./people { helper_of, id_of }
+import ./shelves { cook_with_shelves }
+import ./visits { container_id, moving, reporting }
+import ./home
+
+pub fn report_of(cook: TestClient) -> Report { cook.send(Server.report.mine()) else never }
+
+pub fn summary_in(tab: BrowserTab) -> List<Text> { tab.texts(css("#summary p")) }
+
+fn sentences_in(tab: BrowserTab) -> List<Text> { tab.texts(css(".by-shelf li")) }
+
+fn press_accept(tab: BrowserTab) {
+  tab.click("Accept this as normal")
+  tab.click("Accept")
+}
+
+test "with nothing reported there's nothing to accept" with scenarios, test_tabs {
+  play(() => {
+    tab = cook_with_shelves().open_tab("/")
+    expect summary_in(tab) == ["No changes have been reported.", "Nobody is still checked in."]
+    expect not tab.is_visible("Accept this as normal")
+  })
+}
+
+test "accepting clears the changes, but not the visitors" with scenarios, test_tabs {
+  play(() => {
+    mara = cook_with_shelves()
+    _ = helper_of(mara, "Ann").send(moving(mara, "cumin", "Spice shelf", 1))
+    helper_of(mara, "Bo").send(Server.visits.check_in(id_of(mara)))
+    wait(2h)
+    tab = mara.open_tab("/")
+    expect sentences_in(tab) == [
+      "Cumin moved from second to first from the left.",
+      "Pepper shifted from first to second from the left.",
+    ]
+    expect tab.texts(css(".visitors li p")) == [
+      "Ann came 2 hours ago, and has reported 1 change so far.",
+      "Bo came 2 hours ago, and has reported nothing so far.",
+    ]
+
+    press_accept(tab)
+    expect summary_in(tab) == [
+      "Accepted.",
+      "No changes have been reported.",
+      "Ann and Bo haven't checked out, so something may be unreported.",
+    ]
+    expect tab.is_focused(css("#summary")) and sentences_in(tab).is_empty()
+  })
+}
+
+test "her acceptance leaves out a change made after she loaded the page" with scenarios, test_tabs {
+  play(() => {
+    mara = cook_with_shelves()
+    ann = helper_of(mara, "Ann")
+    _ = ann.send(moving(mara, "cumin", "Spice shelf", 1))
+    tab = mara.open_tab("/")
+
+    // Each of these has the page fetch the report again.
+    is_hidden = each(false, true)
+    if is_hidden { tab.hide() }
+    _ = ann.send(reporting(mara, :empty(container_id(mara, "flour"))))
+    if is_hidden { tab.show() }
+    expect becomes_true(5s, () => tab.is_visible("Load the new report"))
+    expect sentences_in(tab).size == 2
+
+    wait(1s)
+    press_accept(tab)
+    expect summary_in(tab)[0].starts_with("Accepted, apart from what changed after you loaded")
+    expect sentences_in(tab) == ["Flour ran out. The empty container is still first from the left."]
+  })
+}
+
+test "nor does it cover one that overtakes it on a slow network" with scenarios, test_tabs {
+  play(() => {
+    mara = cook_with_shelves()
+    ann = helper_of(mara, "Ann")
+    _ = ann.send(moving(mara, "cumin", "Spice shelf", 1))
+    tab = mara.open_tab("/")
+    tab.set_network(each(:late_request(3s), :lost_request(1), :lost_reply(1), :repeat(3s)))
+    press_accept(tab)
+    _ = ann.send(reporting(mara, :empty(container_id(mara, "flour"))))
+    wait(45s)
+    expect report_of(mara).changes.findings.shelves.map(it => it.name) == ["Baking shelf"]
+  })
+}
+
+test "she's told of news, and can load it and then accept it" with scenarios, test_tabs {
+  play(() => {
+    mara = cook_with_shelves()
+    tab = mara.open_tab("/")
+    _ = helper_of(mara, "Ann").send(moving(mara, "sugar", "Spice shelf", 3))
+    news = "There's a newer report, which says: 2 containers are not as you expect."
+    expect becomes_true(5s, () => tab.has_text(css(".news"), news))
+    expect summary_in(tab)[0] == "Out of date: No changes have been reported."
+    wait(1s)
+    tab.click("Load the new report")
+    press_accept(tab)
+    expect report_of(mara).changes.findings.shelves.is_empty()
+  })
+}
+
+test "an old page can't undo what she has accepted on another" with scenarios, test_tabs {
+  play(() => {
+    mara = cook_with_shelves()
+    ann = helper_of(mara, "Ann")
+    _ = ann.send(moving(mara, "cumin", "Spice shelf", 1))
+    old_tab = mara.open_tab("/")
+    _ = ann.send(moving(mara, "salt", "Spice shelf", 1))
+    press_accept(mara.open_tab("/", browser: "phone"))
+    wait(2s)
+    press_accept(old_tab)
+    expect old_tab.has_text(css("body"), "This report is out of date, so nothing was accepted.")
+    expect report_of(mara).changes.findings.shelves.is_empty()
+  })
+}
+
+test "a helper can't accept, even one who is a cook elsewhere" with scenarios {
+  play(() => {
+    mara = cook_with_shelves()
+    ann = helper_of(mara, "Ann")
+    _ = ann.send(moving(mara, "cumin", "Spice shelf", 1))
+    before = report_of(mara)
+    accepting = Server.report.accept(before.changes.revision)
+    expect ann.send(accepting) fails e and e.kind is :forbidden
+    ann.send(Server.home.set_up_kitchen())
+    expect ann.send(accepting) fails e and e.kind is :invalid
+    expect report_of(mara) == before
+  })
+}
