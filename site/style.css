@@ -146,3 +146,5 @@ main .notice.visitors { --edge: var(--warning); background: var(--warning-soft) 
 .visitors li { display: flex; flex-wrap: wrap; align-items: center; justify-content: space-between; gap: 0.25rem 1rem }
 .by-shelf > div { display: grid; gap: 0.5rem; padding-inline-start: 1.25rem; border-inline-start: 0.375rem solid var(--wood) }
 .accept { display: flex; flex-wrap: wrap; align-items: center; gap: 0.5rem 1rem }
+main .notice.visit.is-open { --edge: var(--warning); background: var(--warning-soft) }
+.reported { display: grid; gap: 0.5rem; padding-inline-start: 1.5rem }

@@ -116,6 +116,7 @@ test "the cook invites a helper, who joins and is later removed" with scenarios,
     mara.click("Remove Ann")
     mara.click(css("dialog button", text: "Remove"))
     expect becomes_true(5s, () => mara.is_visible("You haven't invited anyone yet."))
+    expect becomes_true(5s, () => ann.is_visible("This isn't a kitchen that you've been let into."))
   })
 }
 

@@ -3,16 +3,16 @@ import calls { Seen }
 import server/backend { Tx, User }
 import ./access
 import ./change { Change }
-import ./findings { Findings, findings }
+import ./findings { findings }
 import ./shelf_views { ShelvesView, shelves_view }
 import ./state { State }
 
 // What a visitor sees of a kitchen. It has nothing of anyone else's visit. `since` is none unless
-// they have yet to check out, and `findings` is what the cook's report would say now.
+// they have yet to check out, and `mix_ups` are the warnings in the cook's report.
 pub data VisitView {
   cook_name: Text,
   kitchen: ShelvesView,
-  findings: Findings,
+  mix_ups: List<Text>,
   since: Moment?,
   changes: List<Text>,
 }
@@ -22,7 +22,7 @@ export query mine(user: User, db: State, cook_id: Text) -> VisitView {
   VisitView {
     cook_name: db.name_of(cook_id),
     kitchen: shelves_view(cook_id, kitchen),
-    findings: findings(kitchen.normal, kitchen.current),
+    mix_ups: findings(kitchen.normal, kitchen.current).mix_ups,
     since: kitchen.visits.get(user.id)?.since,
     changes: kitchen.changes_by(user.id),
   }
@@ -61,12 +61,11 @@ export mutation report(
 
 // The visitor confirms that the changes they were shown are all that they made, so 0 says that
 // nothing changed. This needs no check-in, since a housemate is seldom going to make one.
-export mutation check_out(user: User, edit db: State, cook_id: Text, change_count: Seen<Int>) {
+export mutation check_out(user: User, edit db: State, cook_id: Text, change_count: Int) {
   var kitchen = access.visited_kitchen(db, user, cook_id)
-  change_count.check_unchanged(
-    kitchen.changes_by(user.id).size,
-    "Your list of changes is different now. Read it, and then check out.",
-  )
+  if change_count != kitchen.changes_by(user.id).size {
+    fail calls.invalid("Your list of changes is different now. Read it, and then check out.")
+  }
 
   kitchen.end_visit(user.id)
   db.save_kitchen(cook_id, kitchen)

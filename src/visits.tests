@@ -1,11 +1,13 @@
 import calls { ExportCall }
 import tasks
-import server/scenarios { TestClient, anonymous, kill, start }
+import test_tabs { BrowserTab, css }
+import server/scenarios { TestClient, anonymous, becomes_true, kill, start, wait }
 import ./account { joined }
 import ./arrangement { Spot }
 import ./main { play }
 import ./people { helper_of, id_of, member_id }
-import ./shelves { cook_with_shelves }
+import ./report { report_of }
+import ./shelves { cook_with_shelves, shown_on }
 
 // The id of one of the cook's containers.
 pub fn container_id(cook: TestClient, name: Str) -> Int {
@@ -38,10 +40,10 @@ test "someone who has reported a change can't say that nothing changed" with sce
     (ann, kitchen) = (helper_of(mara, "Ann"), id_of(mara))
     _ = ann.send(moving(mara, "salt", "Spice shelf", 1))
     ann.send(Server.visits.check_in(kitchen))
-    expect ann.send(Server.visits.check_out(kitchen, Seen.of(0))) fails e
+    expect ann.send(Server.visits.check_out(kitchen, 0)) fails e
       and e.message.starts_with("Your list of changes is different now.")
     expect ann.send(Server.visits.mine(kitchen)).since is not none
-    ann.send(Server.visits.check_out(kitchen, Seen.of(1)))
+    ann.send(Server.visits.check_out(kitchen, 1))
     expect ann.send(Server.visits.mine(kitchen)).since is none
   })
 }
@@ -90,8 +92,7 @@ test "a stranger or someone who was removed can't see or change a kitchen" with 
       expect outsider.send(Server.visits.mine(kitchen)) fails e and e.kind is :not_found
       expect outsider.send(Server.visits.check_in(kitchen)) fails e and e.kind is :not_found
       expect outsider.send(moving(mara, "salt", "Spice shelf", 1)) fails e and e.kind is :not_found
-      expect outsider.send(Server.visits.check_out(kitchen, Seen.of(0))) fails e
-        and e.kind is :not_found
+      expect outsider.send(Server.visits.check_out(kitchen, 0)) fails e and e.kind is :not_found
     }
   })
 }
@@ -100,5 +101,118 @@ test "the cook isn't a visitor in her own kitchen" with scenarios {
   play(() => {
     mara = cook_with_shelves()
     expect mara.send(Server.visits.check_in(id_of(mara))) fails e and e.kind is :forbidden
+  })
+}
+
+// ## Through the page
+
+pub fn visit_tab(cook: TestClient, name: Str) -> BrowserTab {
+  helper_of(cook, name).open_tab("/kitchens/{id_of(cook)}")
+}
+
+fn visitor_names(cook: TestClient) -> List<Text> { report_of(cook).visitors.map(it => it.name) }
+
+test "a helper checks in, and confirms that nothing changed" with scenarios, test_tabs {
+  play(() => {
+    mara = cook_with_shelves()
+    tab = visit_tab(mara, "Ann")
+    tab.click("I'm here, check me in")
+    expect visitor_names(mara) == ["Ann"]
+    wait(1s)
+    tab.click("Nothing changed, check me out")
+    expect tab.is_visible("You're checked out.") and visitor_names(mara).is_empty()
+  })
+}
+
+test "a helper reports changes, reads them back and checks out" with scenarios, test_tabs {
+  play(() => {
+    mara = cook_with_shelves()
+    tab = visit_tab(mara, "Ann")
+    tab.click("flour, first from the left")
+    tab.click("Used up, and the container stays")
+    tab.click("Add to Baking shelf")
+    tab.type("What's in it", "baking soda")
+    tab.type("Position", "Second from the left, between flour and citric acid")
+    tab.type("By touch alone, it feels like", "citric acid")
+    tab.click("Add it")
+    expect tab.is_visible("flour, first from the left, empty")
+    expect tab.is_visible("baking soda, second from the left, new, could pass for citric acid")
+    expect tab.is_visible("citric acid, third from the left, out of place")
+    expect not tab.is_visible("Nothing changed, check me out") and visitor_names(mara) == ["Ann"]
+
+    tab.click("Check out with 2 changes")
+    expect tab.texts(css("dialog li")) == [
+      "You used up flour, and left its container in place.",
+      "You added baking soda at Baking shelf, second from the left.",
+      "Baking shelf, second from the left, now holds baking soda instead of citric acid. They feel alike. Look for citric acid third from the left.",
+    ]
+    tab.click("That's everything, check me out")
+    expect tab.is_visible("You're checked out.") and visitor_names(mara).is_empty()
+  })
+}
+
+test "a container that was reported as gone by mistake can be put back" with scenarios, test_tabs {
+  play(() => {
+    mara = cook_with_shelves()
+    tab = visit_tab(mara, "Ann")
+    tab.click("cumin, second from the left")
+    expect not tab.is_visible("Rename")
+    tab.click("Used up, and the container is gone")
+    expect shown_on(tab, "Spice shelf") == "pepper, salt, sugar"
+    tab.click("Put back cumin")
+    tab.type("Position", "Second from the left, between pepper and salt (its usual spot)")
+    tab.click("It's there now")
+    expect report_of(mara).changes.findings.shelves.is_empty()
+  })
+}
+
+test "a helper moves a container by its handle" with scenarios, test_tabs {
+  play(() => {
+    mara = cook_with_shelves()
+    tab = visit_tab(mara, "Ann")
+    tab.press_in("Move pepper", "space")
+    for key in ["right", "right", "space"] { tab.press(key) }
+    expect spice_shelf(mara) == "cumin, salt, pepper, sugar"
+    expect shown_on(tab, "Spice shelf") == "cumin, salt, pepper, sugar"
+  })
+}
+
+test "a position isn't saved if the shelf changed while it was being chosen"
+    with scenarios, test_tabs {
+  play(() => {
+    mara = cook_with_shelves()
+    (tab, bo) = (visit_tab(mara, "Ann"), helper_of(mara, "Bo"))
+    tab.click("pepper, first from the left")
+    tab.type("Position", "Second from the left, between cumin and salt")
+    _ = bo.send(moving(mara, "sugar", "Spice shelf", 1))
+    wait(2s)
+    tab.click("It's there now")
+    expect tab.has_text(css("dialog"), "changed since")
+    expect spice_shelf(mara) == "sugar, pepper, cumin, salt"
+  })
+}
+
+test "a change is reported once, whatever the network does" with scenarios, test_tabs {
+  play(() => {
+    mara = cook_with_shelves()
+    tab = visit_tab(mara, "Ann")
+    tab.click("cumin, second from the left")
+    tab.set_network(each(:lost_request(1), :lost_reply(1), :repeat(5s)))
+    tab.click("Used up, and the container is gone")
+    wait(45s)
+    expect tab.is_visible("Check out with 1 change") and tab.count(css("dialog")) == 0
+  })
+}
+
+test "a check-out that can't be sent doesn't seem to have been" with scenarios, test_tabs {
+  play(() => {
+    mara = cook_with_shelves()
+    tab = visit_tab(mara, "Ann")
+    tab.click("I'm here, check me in")
+    wait(1s)
+    tab.set_network(:offline)
+    tab.click("Nothing changed, check me out")
+    expect becomes_true(1m, () => tab.has_text(css("body"), "The server can't be reached"))
+    expect tab.is_visible("You're checked in.") and visitor_names(mara) == ["Ann"]
   })
 }

@@ -8,6 +8,7 @@ import ./people_screen
 import ./reset_screens
 import ./shelves_screen
 import ./sign_in { Welcome }
+import ./visit_screen
 
 // This takes a screen's place if there's no such address, or if a query that the screen awaits is
 // refused.

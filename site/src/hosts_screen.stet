@@ -34,7 +34,13 @@ view InvitationCard(inviter: Inviter) {
       "The invitation is from {inviter.email}. If you join, you can tell her what you move, add or use up."
     </p>
     <div class="row">
-      <button class="primary" on.click={await Server.visiting.join(inviter.cook_id)}>
+      <button
+        class="primary"
+        on.click={
+          await Server.visiting.join(inviter.cook_id)
+          router.push("/kitchens/{inviter.cook_id}")
+        }
+      >
         "Join {inviter.name}'s kitchen"
       </button>
       <button
