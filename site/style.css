@@ -143,7 +143,7 @@ main .notice.visitors { --edge: var(--warning); background: var(--warning-soft) 
 
 .sentences { display: grid; gap: 0.5rem; width: 100%; margin: 0; padding: 0; list-style: none; font-size: 1.125rem; overflow-wrap: anywhere }
 .mix-ups .sentences { gap: 0.875rem }
-.visitors li { display: flex; flex-wrap: wrap; align-items: center; justify-content: space-between; gap: 0.25rem 1rem }
+:is(.visitors, .unknown) li { display: flex; flex-wrap: wrap; align-items: center; justify-content: space-between; gap: 0.25rem 1rem }
 .by-shelf > div { display: grid; gap: 0.5rem; padding-inline-start: 1.25rem; border-inline-start: 0.375rem solid var(--wood) }
 .accept { display: flex; flex-wrap: wrap; align-items: center; gap: 0.5rem 1rem }
 main .notice.visit.is-open { --edge: var(--warning); background: var(--warning-soft) }

@@ -3,7 +3,7 @@
 import calls
 import unicode
 import ../share/limits { max_per_shelf, max_shelves }
-import ./arrangement { Arrangement, Container, ContainerName, Shelf, ShelfName }
+import ./arrangement { Arrangement, Container, ContainerName, Feel, Shelf, ShelfName }
 import ./change { check_name_is_free, standing }
 import ./kitchen { Kitchen }
 
@@ -96,8 +96,32 @@ fn check_container_name_is_free(kitchen: Kitchen, name: Str, for_id: Int? = none
   }
 }
 
+// Whatever already felt like one of them now feels like them all.
+pub fn note_alike(edit kitchen: Kitchen, ids: Set<Int>) {
+  if ids.size < 2 { fail calls.invalid("Pick two or more containers.") }
+  var known_feels = List<Feel>()
+  for id in ids {
+    feel = standing(kitchen.current, id).container.feel
+    if feel is not :unknown { known_feels.push(feel) }
+  }
+
+  group = kitchen.new_id()
+  describe(edit kitchen, container => {
+    if ids.has(container.id) or known_feels.has(container.feel) { container.feel = :group(group) }
+  })
+}
+
+// Notes that a container feels like no other.
+pub fn note_distinct(edit kitchen: Kitchen, id: Int) {
+  _ = standing(kitchen.current, id)
+  group = kitchen.new_id()
+  describe(edit kitchen, container => {
+    if container.id == id { container.feel = :group(group) }
+  })
+}
+
 // Edits each container in both arrangements.
-pub fn describe(edit kitchen: Kitchen, edit_container: fn(edit Container)) {
+fn describe(edit kitchen: Kitchen, edit_container: fn(edit Container)) {
   describe_in(edit kitchen.normal, edit_container)
   describe_in(edit kitchen.current, edit_container)
   kitchen.outdate_reports()

@@ -50,3 +50,12 @@ test "a shelf can't be removed while it has news" {
   remove_shelf(edit kitchen, spices)
   expect kitchen.normal.shelves.keys() == [baking] and kitchen.current.shelves.keys() == [baking]
 }
+
+test "noting one likeness doesn't make every unknown container alike" {
+  var kitchen = sample_kitchen()
+  for name in ["rice", "oats"] { _ = kitchen.record(:add(name, :not_sure, spot(baking, 1))) }
+  (oats, rice) = (kitchen.current.row(baking)[0].id, kitchen.current.row(baking)[1].id)
+  note_alike(edit kitchen, Set.of([rice, flour.id]))
+  expect kitchen.current.find(oats)?.container.feel is some(:unknown)
+  expect kitchen.current.find(rice)?.container.feel == kitchen.normal.find(flour.id)?.container.feel
+}

@@ -3,6 +3,7 @@ import server/backend
 import server/http
 import ./account
 import ./account_mail
+import ./alike
 import ./home
 import ./people
 import ./report
@@ -17,6 +18,7 @@ pub fn config() -> http.Config { http.Config {} }
 // A file's add_routes serves its queries and mutations.
 pub fn add(edit router: backend.Router) {
   account.add_routes(edit router)
+  alike.add_routes(edit router)
   home.add_routes(edit router)
   people.add_routes(edit router)
   report.add_routes(edit router)

@@ -38,6 +38,7 @@ pub view Shell(children: view()) in Layout {
         if @me.is_cook {
           <NavLink path="" icon={icons.clipboard_list} label="Report"/>
           <NavLink path="shelves" icon={icons.rows_3} label="Shelves"/>
+          <NavLink path="alike" icon={icons.hand} label="Alike"/>
           <NavLink path="people" icon={icons.users} label="People"/>
         }
         if not (@me.is_cook and @hosts.joined.is_empty() and @hosts.inviting.is_empty()) {
