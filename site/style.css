@@ -119,7 +119,7 @@ dialog.change > * { margin: 0 }
 
 /* The report. Color only repeats what the words say. */
 
-.news:empty { position: absolute }
+:is(.news, .keeps-focus):empty { position: absolute }
 .summary { display: grid; gap: 0.25rem; font-size: 1.25rem }
 .summary .outcome { color: var(--success); font-weight: 600 }
 

@@ -6,15 +6,20 @@ import ../share/limits { invitation_days, max_people }
 import ./access
 import ./state { Invitation, State }
 
-pub data Person { key id: Text, name: Text, email: Text }
+pub data Person { key id: Text, name: Text, email: Text, is_here: Bool }
 pub data Invited { key email: Text, is_expired: Bool }
 pub data People { members: List<Person>, invited: List<Invited> }
 
 export query list(user: User, db: State, now: Now) -> People {
-  _ = access.own_kitchen(db, user)
+  kitchen = access.own_kitchen(db, user)
   People {
     members: access.own_members(db, user)
-      .map(id => Person { id, name: db.name_of(id), email: db.email_of(id) })
+      .map(id => Person {
+        id,
+        name: db.name_of(id),
+        email: db.email_of(id),
+        is_here: kitchen.visits.has(id),
+      })
       .sorted_by(person => person.name),
     invited: access.own_invitations(db, user)
       .map(((email, invitation)) => Invited { email, is_expired: now >= invitation.expires }),

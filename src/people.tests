@@ -110,7 +110,10 @@ test "the cook invites a helper, who joins and is later removed" with scenarios,
     expect becomes_true(5s, () => ann.is_visible("Mara has invited you"))
     wait(1s)
     ann.click("Join Mara's kitchen")
-    expect becomes_true(5s, () => mara.texts(css("main li")) == ["Ann ann@example.com Remove"])
+    expect becomes_true(
+      5s,
+      () => mara.texts(css("main li")) == ["Ann ann@example.com Is here Remove"],
+    )
 
     wait(1s)
     mara.click("Remove Ann")

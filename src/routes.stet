@@ -4,6 +4,7 @@ import server/http
 import ./account
 import ./account_mail
 import ./alike
+import ./door
 import ./home
 import ./people
 import ./report
@@ -19,6 +20,7 @@ pub fn config() -> http.Config { http.Config {} }
 pub fn add(edit router: backend.Router) {
   account.add_routes(edit router)
   alike.add_routes(edit router)
+  door.add_routes(edit router)
   home.add_routes(edit router)
   people.add_routes(edit router)
   report.add_routes(edit router)

@@ -36,13 +36,13 @@ pub view Shell(children: view()) in Layout {
       <span class="brand"><Icon name={icons.amphora}/>"Third Jar"</span>
       <nav aria-label="Main">
         if @me.is_cook {
-          <NavLink path="" icon={icons.clipboard_list} label="Report"/>
-          <NavLink path="shelves" icon={icons.rows_3} label="Shelves"/>
-          <NavLink path="alike" icon={icons.hand} label="Alike"/>
-          <NavLink path="people" icon={icons.users} label="People"/>
+          <NavLink to="/" icon={icons.clipboard_list} label="Report"/>
+          <NavLink to="/shelves" icon={icons.rows_3} label="Shelves"/>
+          <NavLink to="/alike" icon={icons.hand} label="Alike"/>
+          <NavLink to="/people" icon={icons.users} label="People"/>
         }
         if not (@me.is_cook and @hosts.joined.is_empty() and @hosts.inviting.is_empty()) {
-          <NavLink path="kitchens" icon={icons.door_open} label="Visits"/>
+          <NavLink to="/kitchens" icon={icons.door_open} label="Visits"/>
         }
       </nav>
       <div class="row">
@@ -54,10 +54,10 @@ pub view Shell(children: view()) in Layout {
   </div>
 }
 
-view NavLink(path: Str, icon: icons.Drawing, label: Str) {
-  live is_here = (router.segments().first() else "") == path
+view NavLink(to: Href, icon: icons.Drawing, label: Str) {
+  live is_here = "{to}" == "/{router.segments().first() else ""}"
 
-  <a href="/{path}" aria-current={if @is_here { "page" }}>
+  <a href={to} aria-current={if @is_here { "page" }}>
     <Icon name={icon}/>{label}
   </a>
 }

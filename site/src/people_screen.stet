@@ -2,6 +2,7 @@
 import widgets/dialog
 import widgets/toasts
 import ../../share/limits { invitation_days }
+import ../../src/door
 import ../../src/people { Invited, Person }
 import ./layout { Field, Shell }
 
@@ -22,7 +23,10 @@ view PeopleScreen() at "/people" in Shell {
     for person in @everyone.members { <PersonRow person={person}/> }
     for invited in @everyone.invited { <InvitedRow invited={invited}/> }
   </ul>
-  <InviteForm/>
+  <div class="columns">
+    <InviteForm/>
+    <GuestForm/>
+  </div>
 }
 
 view PersonRow(person: Person) {
@@ -41,8 +45,21 @@ view PersonRow(person: Person) {
     }
   }
 
-  <li>
+  <li tabindex="-1">
     <div>{person.name} <small>{person.email}</small></div>
+    if person.is_here {
+      <span class="badge warning">"Not checked out"</span>
+    } else {
+      <button
+        aria-label="Note that {person.name} is here"
+        on.click={
+          await Server.door.note_member(person.id)
+          toasts.show("Your report will name {person.name} until they check out.")
+        }
+      >
+        "Is here"
+      </button>
+    }
     <button class="ghost" aria-label="Remove {person.name}" on.click={remove()}>"Remove"</button>
   </li>
 }
@@ -85,5 +102,24 @@ view InviteForm() {
     </p>
     <Field label="Their email address" name="address" type="email" required autocomplete="off"/>
     <footer><button class="primary">"Invite"</button></footer>
+  </form>
+}
+
+view GuestForm() {
+  <form
+    class="card"
+    aria-labelledby="guest"
+    on.submit={
+      await Server.door.note_guest(form)
+      form.reset()
+      toasts.show("Your report will name them until you cross them off.", kind: :success)
+    }
+  >
+    <h2 id="guest">"Is a guest here?"</h2>
+    <p class="muted">
+      "Someone with no account, such as a plumber. Your report will remind you that they came."
+    </p>
+    <Field label="The guest's name" name="name" required autocomplete="off"/>
+    <footer><button>"Note this guest"</button></footer>
   </form>
 }

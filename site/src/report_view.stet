@@ -53,7 +53,7 @@ pub view ReportView(latest: Report) {
     <p class="empty"><a href="/shelves">"Begin by listing your shelves."</a></p>
   }
   <MixUps findings={@loaded.findings}/>
-  <Visitors visitors={latest.visitors}/>
+  <div class="keeps-focus" tabindex="-1"><Visitors visitors={latest.visitors}/></div>
   <ShelfByShelf findings={@loaded.findings}/>
   if not @loaded.findings.shelves.is_empty() {
     <div class="accept">

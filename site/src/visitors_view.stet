@@ -1,6 +1,9 @@
 // The visitors who haven't checked out.
+import calls
 import icons { Icon }
+import widgets/dialog
 import widgets/relative_time { RelativeTime }
+import ../../src/door
 import ../../src/report { Visitor }
 
 pub view Visitors(visitors: [Visitor]) {
@@ -21,11 +24,23 @@ view VisitorRow(visitor: Visitor) {
     visitor.change_count.with_noun("change", "changes")
   }
 
+  live decision = calls.deciding_on(visitor)
+
+  fn cross_off() {
+    detail = "Do this once you've asked them, or have checked the shelves yourself."
+    if await dialog.confirm("Cross off {visitor.name}?", detail, accept: "Cross off") {
+      await Server.door.cross_off(@decision.seen)
+    }
+  }
+
   <li>
     <p>
       "{visitor.name} came "
       <RelativeTime at={visitor.since} is_past={true}/>
       ", and has reported {@changes} so far."
     </p>
+    <button class="small" aria-label="Cross off {visitor.name}" on.click={await cross_off()}>
+      "Cross off"
+    </button>
   </li>
 }

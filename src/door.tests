@@ -1,0 +1,71 @@
+import test_tabs { css }
+import server/scenarios { wait }
+import ./main { play }
+import ./people { helper_of, id_of, member_id }
+import ./report { report_of, summary_in }
+import ./shelves { cook_with_shelves }
+import ./visits { moving, visit_tab }
+import ./visiting
+
+test "a helper whom the cook notes as here is named until they check out"
+    with scenarios, test_tabs {
+  play(() => {
+    mara = cook_with_shelves()
+    (ann, tab) = (visit_tab(mara, "Ann"), mara.open_tab("/people"))
+    tab.click("Note that Ann is here")
+    tab.click("Report")
+    expect summary_in(tab)[1] == "Ann hasn't checked out, so something may be unreported."
+    wait(2s)
+    ann.click("Nothing changed, check me out")
+    wait(2s)
+    expect summary_in(tab)[1] == "Nobody is still checked in."
+  })
+}
+
+test "a guest is named until the cook crosses them off" with scenarios, test_tabs {
+  play(() => {
+    tab = cook_with_shelves().open_tab("/people")
+    tab.type("The guest's name", "The plumber")
+    tab.click("Note this guest")
+    wait(72h)
+    tab.click("Report")
+    expect tab.texts(css(".visitors li p"))
+      == ["The plumber came 3 days ago, and has reported nothing so far."]
+    tab.click("Cross off The plumber")
+    tab.click(css("dialog button", text: "Cross off"))
+    expect summary_in(tab)[1] == "Nobody is still checked in."
+  })
+}
+
+test "a visitor who is removed, or stops visiting, is still named" with scenarios {
+  play(() => {
+    mara = cook_with_shelves()
+    (ann, bo) = (helper_of(mara, "Ann"), helper_of(mara, "Bo"))
+    ann.send(Server.visits.check_in(id_of(mara)))
+    bo.send(Server.visits.check_in(id_of(mara)))
+    mara.send(Server.people.remove(member_id(mara, "Ann")))
+    bo.send(Server.visiting.leave(id_of(mara)))
+    expect report_of(mara).visitors.map(it => it.name) == ["Ann", "Bo"]
+  })
+}
+
+test "only the cook crosses someone off, and not if they've reported more since" with scenarios {
+  play(() => {
+    mara = cook_with_shelves()
+    (ann, bo) = (helper_of(mara, "Ann"), helper_of(mara, "Bo"))
+    ann.send(Server.visits.check_in(id_of(mara)))
+    crossing_off = Server.door.cross_off(Seen.of(report_of(mara).visitors[0]))
+    expect bo.send(crossing_off) fails e and e.kind is :forbidden
+    _ = ann.send(moving(mara, "salt", "Spice shelf", 1))
+    expect mara.send(crossing_off) fails e and e.code == "changed_elsewhere"
+    expect report_of(mara).visitors.size == 1
+  })
+}
+
+test "the cook can't note a stranger's account as here, which would tell her its name"
+    with scenarios {
+  play(() => {
+    (mara, other) = (cook_with_shelves(), cook_with_shelves("Zoe"))
+    expect mara.send(Server.door.note_member(id_of(other))) fails e and e.kind is :not_found
+  })
+}
