@@ -49,7 +49,7 @@ test "the report leads with the mix-ups, then the visitors, then the shelves"
     expect summary_in(tab)[0]
       == "1 place could fool your fingers. 4 containers are not as you expect."
     expect tab.texts(css("main h2"))
-      == ["Check before you use these", "Not checked out", "Shelf by shelf"]
+      == ["Check before you use these", "Not checked out", "Shelf by shelf", "Lately"]
     expect tab.texts(css(".mix-ups li")) == [
       "Spice shelf, third from the left, now holds sugar instead of salt. They feel alike. Look for salt second from the left.",
     ]

@@ -14,6 +14,7 @@ export mutation note_member(user: User, edit db: State, edit tx: Tx, id: Text) {
 
   kitchen.begin_visit(id, db.name_of(id), tx.now)
   db.save_kitchen(user.id, kitchen)
+  db.tell_cook(edit tx, user.id, "You noted that {db.name_of(id)} was here.")
 }
 
 // A guest can't check out, so they're named until she crosses them off.
@@ -25,14 +26,16 @@ export mutation note_guest(user: User, edit db: State, edit tx: Tx, name: UserNa
 
   kitchen.begin_visit(tx.new_id(), name.trim(), tx.now)
   db.save_kitchen(user.id, kitchen)
+  db.tell_cook(edit tx, user.id, "You noted that {name.trim()} was here.")
 }
 
 // This is refused if they've reported more, or left and come back, since she was told about them.
-export mutation cross_off(user: User, edit db: State, seen: Seen<Visitor>) {
+export mutation cross_off(user: User, edit db: State, edit tx: Tx, seen: Seen<Visitor>) {
   var kitchen = access.own_kitchen(db, user)
   visitor = visitors_in(kitchen).first_where(it => it.id == seen.value.id)
     else fail calls.not_found("They're no longer checked in.")
   seen.check_unchanged(visitor)
   kitchen.end_visit(visitor.id)
   db.save_kitchen(user.id, kitchen)
+  db.tell_cook(edit tx, user.id, "You crossed off {visitor.name}, who hadn't checked out.")
 }

@@ -61,7 +61,8 @@ export mutation withdraw(user: User, edit db: State, email: Text) {
   db.invitations.remove((user.id, email))
 }
 
-export mutation remove(user: User, edit db: State, id: Text) {
+export mutation remove(user: User, edit db: State, edit tx: Tx, id: Text) {
   if not db.memberships.has((user.id, id)) { fail calls.not_found("They have already left.") }
   db.memberships.remove((user.id, id))
+  db.tell_cook(edit tx, user.id, "You removed {db.name_of(id)} from your people.")
 }

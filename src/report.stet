@@ -1,7 +1,9 @@
 // The cook's report, and her acceptance of it.
-import server/backend { User }
+import server/backend { Tx, User }
 import ./access
 import ./findings { Findings, findings }
+import ./history
+import ./history { Event }
 import ./kitchen { Kitchen }
 import ./state { State }
 
@@ -10,15 +12,22 @@ pub data Changes { revision: Int, findings: Findings }
 
 pub data Visitor { key id: Text, name: Text, since: Moment, change_count: Int }
 
-pub data Report { has_shelves: Bool, changes: Changes, visitors: List<Visitor> }
+pub data Report {
+  has_shelves: Bool,
+  changes: Changes,
+  visitors: List<Visitor>,
+  lately: List<Event>,
+}
+
+const lately_count = 3
 
 // It's none for someone who isn't a cook.
 export query mine(user: User, db: State) -> Report? {
   kitchen = try access.find_own_kitchen(db, user)
-  report_on(kitchen)
+  report_on(kitchen, history.events_before(db, user, none, lately_count).events)
 }
 
-fn report_on(kitchen: Kitchen) -> Report {
+fn report_on(kitchen: Kitchen, lately: [Event]) -> Report {
   // Everyone who hasn't checked out is named.
   claim every id, visit in kitchen.visits {
     result.visitors.any(visitor => visitor.id == id and visitor.name == visit.name)
@@ -34,6 +43,7 @@ fn report_on(kitchen: Kitchen) -> Report {
       findings: findings(kitchen.normal, kitchen.current),
     },
     visitors: visitors_in(kitchen),
+    lately,
   }
 }
 
@@ -47,8 +57,9 @@ pub fn visitors_in(kitchen: Kitchen) -> List<Visitor> {
 }
 
 // `revision` is that of the report on her page, which may no longer be the newest.
-export mutation accept(user: User, edit db: State, revision: Int) {
+export mutation accept(user: User, edit db: State, edit tx: Tx, revision: Int) {
   var kitchen = access.own_kitchen(db, user)
   kitchen.accept(revision)
   db.save_kitchen(user.id, kitchen)
+  db.tell_cook(edit tx, user.id, "You accepted the shelves as normal.")
 }

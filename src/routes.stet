@@ -5,6 +5,7 @@ import ./account
 import ./account_mail
 import ./alike
 import ./door
+import ./history
 import ./home
 import ./people
 import ./report
@@ -21,6 +22,7 @@ pub fn add(edit router: backend.Router) {
   account.add_routes(edit router)
   alike.add_routes(edit router)
   door.add_routes(edit router)
+  history.add_routes(edit router)
   home.add_routes(edit router)
   people.add_routes(edit router)
   report.add_routes(edit router)

@@ -18,6 +18,8 @@ pub data Member { since: Moment }
 
 pub data Invitation { expires: Moment }
 
+pub data Entry { at: Moment, sentence: Text }
+
 pub data ByPerson { person: store.Index<Text> }
 
 pub ByPerson is store.Indexes<(Text, Text), Member> {
@@ -40,6 +42,9 @@ pub type State {
 
   // By kitchen and email address.
   pub invitations: store.Table<(Text, Text), Invitation, store.InMemory, ByAddress> = store.Table(),
+
+  // By kitchen and an id that sorts by time.
+  pub history: store.Table<(Text, Text), Private<Entry>> = store.Table(),
 }
 
 pub State is store.Tables
@@ -58,7 +63,7 @@ pub State is saved_state.Stored {
   // This runs after every change, and nothing is saved if a rule is broken. Each `proved require`
   // shows that no mutation breaks that rule, including any that's added later.
   fn rules(before: State, after: State, edit tx: saved_state.Tx) {
-    State { accounts, kitchens, memberships, invitations } = after
+    State { accounts, kitchens, memberships, invitations, history } = after
 
     only_own_account = accounts.all_changes(before.accounts, (id, old_account, _) => {
       id == tx.user_id and old_account is none
@@ -114,6 +119,10 @@ pub State is saved_state.Stored {
 
     kept_is_named = tx.keeps_rule("whoever changes the shelves has to check out", is_named)
     proved require kept_is_named
+
+    history_is_fixed = history.all_old_rows(before.history, _ => false)
+    kept_history_is_fixed = tx.keeps_rule("the history is never changed", history_is_fixed)
+    proved require kept_history_is_fixed
   }
 }
 
@@ -139,4 +148,9 @@ pub fn State.email_of(self, user_id: Str) -> Text { @accounts.get(user_id)?.emai
 
 pub fn State.save_kitchen(edit self, cook_id: Str, take kitchen: Kitchen) {
   @kitchens.put(cook_id, Private(cook_id, kitchen))
+}
+
+// Adds a sentence, addressed to the cook, to her history.
+pub fn State.tell_cook(edit self, edit tx: saved_state.Tx, cook_id: Str, sentence: Str) {
+  @history.insert((cook_id, tx.new_id()), Private(cook_id, Entry { at: tx.now, sentence }))
 }

@@ -21,6 +21,11 @@ fn sample_state() -> State {
   sample.memberships.put(("mara", "ann"), Member { since: Moment.epoch() })
   sample.invitations.put(("mara", "bo@example.com"), Invitation { expires: Moment.epoch() + 1h })
   sample.invitations.put(("mara", "late@example.com"), Invitation { expires: Moment.epoch() })
+  sample.history.put(("mara", "1"), Private("mara", Entry {
+    at: Moment.epoch(),
+    sentence: "Ann checked in.",
+  }))
+
   sample
 }
 
@@ -86,4 +91,11 @@ test "whoever changes the shelves has to check out" {
     it.current.take_off(salt.id)
     it.begin_visit("ann", "Ann", Moment.epoch())
   })
+}
+
+test "the history is never changed" {
+  entry = Private("mara", Entry { at: Moment.epoch(), sentence: "Ann checked out." })
+  expect is_allowed("ann", db => db.history.put(("mara", "2"), entry))
+  expect not is_allowed(each("ann", "mara"), db => db.history.put(("mara", "1"), entry))
+  expect not is_allowed(each("ann", "mara"), db => db.history.remove(("mara", "1")))
 }

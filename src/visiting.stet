@@ -22,6 +22,7 @@ export query hosts(user: User, db: State, now: Now) -> Hosts {
 export mutation join(user: User, edit db: State, edit tx: Tx, cook_id: Text) {
   use_invitation(edit db, user, cook_id, tx.now)
   db.memberships.put((cook_id, user.id), Member { since: tx.now })
+  db.tell_cook(edit tx, cook_id, "{db.name_of(user.id)} joined your kitchen.")
 }
 
 export mutation decline(user: User, edit db: State, edit tx: Tx, cook_id: Text) {
@@ -36,7 +37,8 @@ fn use_invitation(edit db: State, user: User, cook_id: Str, now: Moment) {
   db.invitations.remove((cook_id, db.email_of(user.id)))
 }
 
-export mutation leave(user: User, edit db: State, cook_id: Text) {
+export mutation leave(user: User, edit db: State, edit tx: Tx, cook_id: Text) {
   if not db.memberships.has((cook_id, user.id)) { fail calls.not_found("You have already left.") }
   db.memberships.remove((cook_id, user.id))
+  db.tell_cook(edit tx, cook_id, "{db.name_of(user.id)} stopped visiting your kitchen.")
 }

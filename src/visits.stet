@@ -30,8 +30,10 @@ export query mine(user: User, db: State, cook_id: Text) -> VisitView {
 
 export mutation check_in(user: User, edit db: State, edit tx: Tx, cook_id: Text) {
   var kitchen = access.visited_kitchen(db, user, cook_id)
-  kitchen.begin_visit(user.id, db.name_of(user.id), tx.now)
+  name = db.name_of(user.id)
+  kitchen.begin_visit(user.id, name, tx.now)
   db.save_kitchen(cook_id, kitchen)
+  db.tell_cook(edit tx, cook_id, "{name} checked in.")
 }
 
 // Returns the change in words. A position only makes sense on the shelves that the person saw, so
@@ -49,19 +51,28 @@ export mutation report(
     kitchen.revision,
     "The shelves have just changed. Look at them again, and then repeat that if it's still needed.",
   )
-  words = if access.is_cook(user, cook_id) {
+  is_cook = access.is_cook(user, cook_id)
+  name = if is_cook { "You" } else { db.name_of(user.id) }
+  words = if is_cook {
     kitchen.record_own(change)
   } else {
-    kitchen.record_for_visitor(user.id, db.name_of(user.id), tx.now, change)
+    kitchen.record_for_visitor(user.id, name, tx.now, change)
   }
 
   db.save_kitchen(cook_id, kitchen)
+  db.tell_cook(edit tx, cook_id, "{name} {words}.")
   words
 }
 
 // The visitor confirms that the changes they were shown are all that they made, so 0 says that
 // nothing changed. This needs no check-in, since a housemate is seldom going to make one.
-export mutation check_out(user: User, edit db: State, cook_id: Text, change_count: Int) {
+export mutation check_out(
+  user: User,
+  edit db: State,
+  edit tx: Tx,
+  cook_id: Text,
+  change_count: Int,
+) {
   var kitchen = access.visited_kitchen(db, user, cook_id)
   if change_count != kitchen.changes_by(user.id).size {
     fail calls.invalid("Your list of changes is different now. Read it, and then check out.")
@@ -69,4 +80,13 @@ export mutation check_out(user: User, edit db: State, cook_id: Text, change_coun
 
   kitchen.end_visit(user.id)
   db.save_kitchen(cook_id, kitchen)
+  db.tell_cook(edit tx, cook_id, check_out_sentence(db.name_of(user.id), change_count))
+}
+
+fn check_out_sentence(name: Str, change_count: Int) -> Text {
+  if change_count == 0 {
+    return "{name} checked out, and confirmed that nothing changed."
+  }
+
+  "{name} checked out after {change_count.with_noun("change", "changes")}."
 }

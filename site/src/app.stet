@@ -3,6 +3,7 @@ import calls { CallError }
 import ./layout { Layout }
 import ./account_screen
 import ./alike_screen
+import ./history_screen
 import ./home_screen
 import ./hosts_screen
 import ./people_screen

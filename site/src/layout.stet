@@ -40,6 +40,7 @@ pub view Shell(children: view()) in Layout {
           <NavLink to="/shelves" icon={icons.rows_3} label="Shelves"/>
           <NavLink to="/alike" icon={icons.hand} label="Alike"/>
           <NavLink to="/people" icon={icons.users} label="People"/>
+          <NavLink to="/history" icon={icons.history} label="History"/>
         }
         if not (@me.is_cook and @hosts.joined.is_empty() and @hosts.inviting.is_empty()) {
           <NavLink to="/kitchens" icon={icons.door_open} label="Visits"/>

@@ -3,6 +3,7 @@ import widgets/dialog
 import ../../share/words { listed }
 import ../../src/report { Report, Visitor }
 import ./findings_view { MixUps, ShelfByShelf }
+import ./history_screen { EventList }
 import ./visitors_view { Visitors }
 
 // `latest` follows the server, but the changes on the page stay as they were when it was loaded,
@@ -62,6 +63,12 @@ pub view ReportView(latest: Report) {
         "Or ask someone to put things back. What's back in place leaves the report."
       </p>
     </div>
+  }
+  if not latest.lately.is_empty() {
+    <section>
+      <h2>"Lately"</h2>
+      <EventList events={latest.lately}/>
+    </section>
   }
 }
 
