@@ -17,6 +17,8 @@ main.flow { max-width: 58rem }
 h1 { font-size: 2rem }
 h2 { font-size: 1.375rem }
 h3 { font-size: 1.125rem }
+form.card > :is(h2, p) { margin: 0 }
+.group h2 { font-size: 1.125rem }
 
 /* Signing in */
 
@@ -33,6 +35,9 @@ h3 { font-size: 1.125rem }
 }
 
 .welcome h1 { font-size: clamp(2rem, 6vw, 3rem); line-height: 1.1 }
+.welcome .shelves { margin: 0 }
+.welcome .shelves .jars { grid-template-columns: repeat(4, 1fr) }
+.welcome blockquote { margin: 0; padding: 0; font-style: italic }
 .lead { font-size: 1.25rem }
 .sign-in { width: 100%; max-width: 24rem; margin-inline: auto }
 .signed-out { visibility: hidden }
@@ -45,26 +50,43 @@ fieldset[name=code] { display: contents }
 /* Shelves */
 
 .finder { display: grid; grid-template-columns: minmax(0, 22rem) auto; justify-content: start; align-items: end; gap: 0.5rem }
+.finder button { align-self: end }
 .finder p { grid-column: 1 / -1; font-weight: 600 }
 
-.shelves { display: grid; gap: 2rem }
+.shelves { display: grid; gap: 2rem; margin-bottom: 2rem }
 .shelves:empty { display: none }
 .shelf { display: grid; gap: 0.75rem; min-width: 0 }
 .shelf > header { display: flex; flex-wrap: wrap; align-items: center; gap: 0.25rem }
 .shelf h2, .shelf h3 { margin-inline-end: auto; overflow-wrap: anywhere }
 
-.jars {
-  display: flex;
-  flex-flow: row wrap;
-  align-items: end;
-  gap: 0.75rem 0.5rem;
+/* A long shelf wraps, so each jar brings its own piece of the plank, and the list finishes the last row. */
+.shelves .jars {
+  display: grid;
+  grid-template-columns: repeat(auto-fill, minmax(6.25rem, 1fr));
+  gap: 0.625rem 0;
   min-height: 2.5rem;
   margin: 0;
-  padding: 0 0.5rem;
-  border-bottom: 0.5rem solid var(--wood);
-  border-radius: 0 0 0.25rem 0.25rem;
+  padding: 0;
+  border-radius: 0;
+  box-shadow: inset 0 -0.5rem var(--wood);
   list-style: none;
 }
+
+.shelves .jars > li {
+  position: relative;
+  display: grid;
+  align-items: end;
+  margin: 0;
+  padding: 0 0.25rem;
+  border: 0;
+  border-bottom: 0.5rem solid var(--wood);
+  border-radius: 0;
+  background: none;
+}
+
+/* The handle that a visitor drags a jar by. */
+.shelves .jars > li > button:not(.jar) { position: absolute; z-index: 1; inset: auto 0 0; margin-inline: auto; rotate: 90deg }
+.board .jar { padding-bottom: 1.75rem }
 
 .jar {
   --edge: var(--input);
@@ -74,7 +96,7 @@ fieldset[name=code] { display: contents }
   align-items: center;
   justify-content: start;
   gap: 0.125rem;
-  width: 6.25rem;
+  width: 100%;
   height: auto;
   min-height: 6rem;
   margin-top: 0.625rem;
@@ -96,7 +118,7 @@ fieldset[name=code] { display: contents }
   background: var(--edge);
 }
 
-.jar:hover { background: var(--selected) }
+button.jar:hover { background: var(--selected) }
 .jar-position { color: var(--muted-foreground); font-size: 0.875rem; font-variant-numeric: tabular-nums }
 .jar-name { font-size: 0.9375rem; font-weight: 600; overflow-wrap: anywhere }
 .jar small { color: inherit; font-size: 0.75rem }
@@ -115,12 +137,14 @@ dialog.change { width: 30rem }
 dialog.change[open] { display: grid; grid-template-columns: minmax(0, 1fr); gap: 0.75rem }
 dialog.change > header { display: flex; align-items: center; justify-content: space-between; gap: 0.5rem; overflow-wrap: anywhere }
 dialog.change > :is(form, .stack) { gap: 0.75rem; padding-top: 0.75rem; border-top: 1px solid var(--border) }
+dialog.change .sentences { font-size: 1rem }
 dialog.change > * { margin: 0 }
 
 /* The report. Color only repeats what the words say. */
 
 :is(.news, .keeps-focus):empty { position: absolute }
 .summary { display: grid; gap: 0.25rem; font-size: 1.25rem }
+.summary p, .sentences p, .by-shelf > div > * { margin: 0 }
 .summary .outcome { color: var(--success); font-weight: 600 }
 
 main .notice {
@@ -144,7 +168,7 @@ main .notice.visitors { --edge: var(--warning); background: var(--warning-soft) 
 .sentences { display: grid; gap: 0.5rem; width: 100%; margin: 0; padding: 0; list-style: none; font-size: 1.125rem; overflow-wrap: anywhere }
 .mix-ups .sentences { gap: 0.875rem }
 :is(.visitors, .unknown) li { display: flex; flex-wrap: wrap; align-items: center; justify-content: space-between; gap: 0.25rem 1rem }
-.by-shelf > div { display: grid; gap: 0.5rem; padding-inline-start: 1.25rem; border-inline-start: 0.375rem solid var(--wood) }
+.by-shelf > div { display: grid; gap: 0.5rem; margin-block: 1.25rem 1.75rem; padding-inline-start: 1.25rem; border-inline-start: 0.375rem solid var(--wood) }
 .accept { display: flex; flex-wrap: wrap; align-items: center; gap: 0.5rem 1rem }
 main .notice.visit.is-open { --edge: var(--warning); background: var(--warning-soft) }
 .reported { display: grid; gap: 0.5rem; padding-inline-start: 1.5rem }

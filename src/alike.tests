@@ -24,7 +24,7 @@ test "the cook notes what feels alike, and later takes one out" with scenarios, 
     }
 
     expect tab.texts(css(".group h2")) == ["Salt, sugar and citric acid feel alike."]
-    tab.click("Take out sugar")
+    tab.click("Ungroup sugar")
     expect tab.texts(css(".group h2")) == ["Salt and citric acid feel alike."]
   })
 }

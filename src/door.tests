@@ -12,7 +12,7 @@ test "a helper whom the cook notes as here is named until they check out"
   play(() => {
     mara = cook_with_shelves()
     (ann, tab) = (visit_tab(mara, "Ann"), mara.open_tab("/people"))
-    tab.click("Note that Ann is here")
+    tab.click("Note Ann as here")
     tab.click("Report")
     expect summary_in(tab)[1] == "Ann hasn't checked out, so something may be unreported."
     wait(2s)

@@ -112,7 +112,7 @@ test "the cook invites a helper, who joins and is later removed" with scenarios,
     ann.click("Join Mara's kitchen")
     expect becomes_true(
       5s,
-      () => mara.texts(css("main li")) == ["Ann ann@example.com Is here Remove"],
+      () => mara.texts(css("main li")) == ["Ann ann@example.com Note as here Remove"],
     )
 
     wait(1s)

@@ -77,7 +77,7 @@ test "the cook moves, adds, renames and uses up containers, and it's all normal 
     expect shown_on(tab, "Baking shelf") == "flour, salt, citric acid"
     expect tab.is_focused(css("h2", text: "Baking shelf"))
 
-    tab.click("Add to Spice shelf")
+    tab.click("Add a container to Spice shelf")
     tab.type("What's in it", "cloves")
     tab.type("Position", "First from the left, before pepper")
     tab.click("Add it")

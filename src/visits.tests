@@ -130,7 +130,7 @@ test "a helper reports changes, reads them back and checks out" with scenarios, 
     tab = visit_tab(mara, "Ann")
     tab.click("flour, first from the left")
     tab.click("Used up, and the container stays")
-    tab.click("Add to Baking shelf")
+    tab.click("Add a container to Baking shelf")
     tab.type("What's in it", "baking soda")
     tab.type("Position", "Second from the left, between flour and citric acid")
     tab.type("By touch alone, it feels like", "citric acid")
@@ -174,6 +174,20 @@ test "a helper moves a container by its handle" with scenarios, test_tabs {
     for key in ["right", "right", "space"] { tab.press(key) }
     expect spice_shelf(mara) == "cumin, salt, pepper, sugar"
     expect shown_on(tab, "Spice shelf") == "cumin, salt, pepper, sugar"
+  })
+}
+
+test "a helper drags a container to another shelf" with scenarios, test_tabs {
+  play(() => {
+    mara = cook_with_shelves()
+    tab = visit_tab(mara, "Ann")
+    tab.hover("Move cumin")
+    tab.pointer_down()
+    tab.point_at("salt, third from the left", 5.0, 40.0)
+    tab.point_at(css(".jar", showing: "citric acid"), 5.0, 40.0)
+    tab.pointer_up()
+    expect shown_on(tab, "Baking shelf") == "flour, cumin, citric acid"
+    expect spice_shelf(mara) == "pepper, salt, sugar"
   })
 }
 

@@ -35,7 +35,7 @@ view GroupCard(group: Group) {
     <div class="row">
       for container in group.containers {
         <button class="small" on.click={await note_distinct(container)}>
-          "Take out {container.name}"
+          "Ungroup {container.name}"
         </button>
       }
     </div>

@@ -51,13 +51,13 @@ view PersonRow(person: Person) {
       <span class="badge warning">"Not checked out"</span>
     } else {
       <button
-        aria-label="Note that {person.name} is here"
+        aria-label="Note {person.name} as here"
         on.click={
           await Server.door.note_member(person.id)
           toasts.show("Your report will name {person.name} until they check out.")
         }
       >
-        "Is here"
+        "Note as here"
       </button>
     }
     <button class="ghost" aria-label="Remove {person.name}" on.click={remove()}>"Remove"</button>

@@ -33,7 +33,7 @@ pub view ReportView(latest: Report) {
     }
   }
 
-  <title>"Your kitchen"</title>
+  <title>"Your kitchen. {latest.changes.findings.summary}"</title>
   <h1>"Your kitchen"</h1>
   <div role="alert" class="news">
     if @has_news {

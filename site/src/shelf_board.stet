@@ -29,17 +29,17 @@ pub view ShelfBoard(kitchen: ShelvesView) {
     await report(seen.cook_id, Seen.of(seen.revision), :move(move.id, to))
   }
 
-  <div class="shelves">
+  <div class="shelves board">
     for index, shelf in kitchen.shelves {
       <section class="shelf">
         <header>
           <h3 id="shelf-{shelf.id}" tabindex="-1">{shelf.name}</h3>
           <button
             class="ghost"
-            aria-label="Add to {shelf.name}"
+            aria-label="Add a container to {shelf.name}"
             on.click={@opened = :newcomer(shelf.id)}
           >
-            "Add"
+            "Add a container"
           </button>
         </header>
         <sortable.Column board={@board} index={index} label={shelf.name} class="jars">

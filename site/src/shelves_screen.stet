@@ -64,10 +64,10 @@ view OwnShelf(kitchen: ShelvesView, shelf: ShelfView, on.open: Opened) {
       <h2 id="shelf-{shelf.id}" tabindex="-1">{shelf.name}</h2>
       <button
         class="ghost"
-        aria-label="Add to {shelf.name}"
+        aria-label="Add a container to {shelf.name}"
         on.click={on.open(:newcomer(shelf.id))}
       >
-        "Add"
+        "Add a container"
       </button>
       <button class="ghost" aria-label="Edit {shelf.name}" on.click={@is_editing = true}>
         "Edit"

@@ -11,12 +11,29 @@ pub view Welcome() {
       <p class="lead">
         "A kitchen check-out for helpers. It tells a blind cook, in plain text, which containers are no longer where her fingers expect them."
       </p>
+      <SampleShelf/>
       <blockquote>
         "Spice shelf, third from the left, now holds sugar instead of salt. They feel alike."
       </blockquote>
     </div>
     <SignInForm/>
   </main>
+}
+
+// The quotation below it says the same in words.
+view SampleShelf() {
+  <div class="shelves" aria-hidden="true">
+    <ol class="jars">
+      for index, name in ["pepper", "salt", "sugar", "cumin"] key index {
+        <li>
+          <div class="jar" class.is-mix-up={name == "sugar"}>
+            <span class="jar-position">{index + 1}</span>
+            <span class="jar-name">{name}</span>
+          </div>
+        </li>
+      }
+    </ol>
+  </div>
 }
 
 view SignInForm() {

@@ -22,6 +22,11 @@ view VisitScreen(cook_id: Text) at "/kitchens/{cook_id}" in Shell {
   </hgroup>
   <ShelfBoard kitchen={@visit.kitchen}/>
   <Warnings visit={@visit}/>
+  if @visit.since is not none {
+    <div class="row">
+      <button on.click={Window.focus("check-out")}>"Done? Go to the check-out"</button>
+    </div>
+  }
 }
 
 view VisitCard(visit: VisitView) {
@@ -35,7 +40,7 @@ view VisitCard(visit: VisitView) {
     @has_checked_out = true
   }
 
-  <div class="notice visit" class.is-open={visit.since is not none} tabindex="-1">
+  <div id="check-out" class="notice visit" class.is-open={visit.since is not none} tabindex="-1">
     <p role="status">
       if visit.since is not none {
         <strong>"You're checked in."</strong>
@@ -73,7 +78,7 @@ view VisitCard(visit: VisitView) {
   </div>
   if @is_reviewing {
     <dialog.Dialog class="change" aria-labelledby="review-title" on.close={@is_reviewing = false}>
-      <h2 id="review-title">"Is that everything?"</h2>
+      <h2 id="review-title" tabindex="-1" autofocus>"Is that everything?"</h2>
       <ol class="reported">
         for i, change in visit.changes key i { <li>"You {change}."</li> }
       </ol>
@@ -93,7 +98,7 @@ view Warnings(visit: VisitView) {
   if not visit.mix_ups.is_empty() {
     <div class="notice mix-ups">
       <h3>"Can you put these right before you go?"</h3>
-      <p>"Otherwise {visit.cook_name} will have to be warned:"</p>
+      <p>"If you do, report that here too. Otherwise {visit.cook_name} will be warned:"</p>
       <ul class="sentences">
         for warning in visit.mix_ups { <li>{warning}</li> }
       </ul>
