@@ -21,6 +21,7 @@ pub data Kitchen {
   // one.
   earlier: Map<Int, Arrangement> = Map(),
   visits: Map<Text, Visit> = Map(),  // by user id, or by a new id for a guest with no account
+  invited_at: List<Moment> = [],     // when she sent her latest invitations
 }
 
 // The shelves that a report with this revision showed, or none if it's too old to accept.

@@ -4,7 +4,10 @@ import email { Email }
 import server/backend { Now, Tx, User }
 import ../share/limits { invitation_days, max_people }
 import ./access
+import ./invitation_mail
 import ./state { Invitation, State }
+
+const max_invitations_a_day = 40
 
 pub data Person { key id: Text, name: Text, email: Text, is_here: Bool }
 pub data Invited { key email: Text, is_expired: Bool }
@@ -29,10 +32,22 @@ export query list(user: User, db: State, now: Now) -> People {
 // The answer is the same whether or not the address has an account. Inviting it again renews the
 // invitation.
 export mutation invite(user: User, edit db: State, edit tx: Tx, address: Email) {
-  _ = access.own_kitchen(db, user)
+  var kitchen = access.own_kitchen(db, user)
   email = "{address}".lower_ascii()
   check_may_invite(db, user, email)
   db.invitations.put((user.id, email), Invitation { expires: tx.now + 24h * invitation_days })
+
+  // Anyone can be a cook, so this keeps the server from being used to flood an inbox.
+  kitchen.invited_at.retain(at => tx.now - at < 24h)
+  if kitchen.invited_at.size >= max_invitations_a_day {
+    fail calls.invalid(
+      "You've sent {max_invitations_a_day} invitations in a day. Try again tomorrow."
+    )
+  }
+
+  kitchen.invited_at.push(tx.now)
+  db.save_kitchen(user.id, kitchen)
+  invitation_mail.send_later(edit tx, user.id, email)
 }
 
 fn check_may_invite(db: State, user: User, email: Str) {

@@ -1,6 +1,6 @@
 import email { Email }
 import test_tabs { css }
-import server/scenarios { TestClient, becomes_true, wait }
+import server/scenarios { TestClient, becomes_true, checkpoint, last_as_reply, wait }
 import ./account { joined }
 import ./home { new_cook }
 import ./main { play }
@@ -94,6 +94,28 @@ test "the cook can't invite herself, a member or a thirty-first person" with sce
     for number in 2..=30 { invite_by_name(mara, "guest{number}") }
     expect invite_by_name(mara, "Bo") fails e and e.message.contains("30 people")
     invite_by_name(mara, "guest2")
+  })
+}
+
+test "an invitation is mailed, and says who it's from and where to go" with scenarios {
+  play(() => {
+    (mara, since) = (new_cook("Mara"), checkpoint())
+    invite_by_name(mara, "Ann")
+    expect becomes_true(20s, () => since.outgoing_calls("MAIL ann@example.com").size == 1)
+    body = copy last_as_reply(since.outgoing_calls("MAIL ann@example.com")).body
+    expect body.starts_with("Mara (mara@example.com)")
+      and body.contains("https://app.example/kitchens")
+  })
+}
+
+test "a cook can send forty invitations in a day" with scenarios {
+  play(() => {
+    mara = new_cook("Mara")
+    for _ in 0..40 { invite_by_name(mara, "Ann") }
+    expect invite_by_name(mara, "Bo") fails e and e.message.contains("Try again tomorrow.")
+    expect mara.send(Server.people.list()).invited.size == 1
+    wait(24h)
+    invite_by_name(mara, "Bo")
   })
 }
 

@@ -7,6 +7,7 @@ import ./alike
 import ./door
 import ./history
 import ./home
+import ./invitation_mail
 import ./people
 import ./report
 import ./reset
@@ -33,6 +34,7 @@ pub fn add(edit router: backend.Router) {
   backend.add_sign_out(edit router, database)
   router.background(() => account_mail.send_codes(database))
   router.background(() => account_mail.send_links(database))
+  router.background(() => invitation_mail.send_queued())
 }
 
 // Says who sent each request.

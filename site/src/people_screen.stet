@@ -98,7 +98,7 @@ view InviteForm() {
   >
     <h2 id="invite">"Invite someone"</h2>
     <p class="muted">
-      "They have {invitation_days} days to sign in with this address and say yes."
+      "We'll email them. They have {invitation_days} days to sign in with this address and say yes."
     </p>
     <Field label="Their email address" name="address" type="email" required autocomplete="off"/>
     <footer><button class="primary">"Invite"</button></footer>
