@@ -67,6 +67,7 @@ fn check_may_invite(db: State, user: User, email: Str) {
 }
 
 export mutation withdraw(user: User, edit db: State, email: Text) {
+  _ = access.own_kitchen(db, user)
   if not db.invitations.has((user.id, email)) {
     fail calls.invalid(
       "That invitation has already been answered or withdrawn. Check your list of people."
@@ -77,7 +78,8 @@ export mutation withdraw(user: User, edit db: State, email: Text) {
 }
 
 export mutation remove(user: User, edit db: State, edit tx: Tx, id: Text) {
-  if not db.memberships.has((user.id, id)) { fail calls.not_found("They have already left.") }
+  _ = access.own_kitchen(db, user)
+  if not db.memberships.has((user.id, id)) { return }  // They have already left.
   db.memberships.remove((user.id, id))
   db.tell_cook(edit tx, user.id, "You removed {db.name_of(id)} from your people.")
 }

@@ -81,7 +81,7 @@ test "a helper can't invite or remove anyone" with scenarios {
     mara = new_cook("Mara")
     (ann, _) = (helper_of(mara, "Ann"), helper_of(mara, "Bo"))
     expect invite_by_name(ann, "Cy") fails e and e.kind is :forbidden
-    expect ann.send(Server.people.remove(member_id(mara, "Bo"))) fails e and e.kind is :not_found
+    expect ann.send(Server.people.remove(member_id(mara, "Bo"))) fails e and e.kind is :forbidden
   })
 }
 
