@@ -30,16 +30,28 @@ pub fn Kitchen.shown_at(self, revision: Int) -> Arrangement? {
   if revision < @revision { @earlier.get(revision) } else { none }
 }
 
+// Whether each revision that `before` had reached still stands for the same shelves, or else can no
+// longer be accepted.
+pub fn Kitchen.follows(self, before: Kitchen) -> Bool {
+  claim if result {
+    every revision: Int {
+      if revision <= before.revision and @shown_at(revision) is some(shown) {
+        before.shown_at(revision) == shown
+      }
+    }
+  }
+
+  @revision >= before.revision
+    and (@revision > before.revision or @current == before.current)
+    and @earlier.all((revision, _) => {
+      revision > before.revision or @shown_at(revision) == before.shown_at(revision)
+    })
+}
+
 // Records someone's change for the cook's report, and returns it in words.
 pub fn Kitchen.record(edit self, change: Change) -> Text {
   claim identical(@normal, old @normal) and identical(@visits, old @visits)
-
-  // It makes no difference to what an earlier report stands for.
-  claim every revision: Int {
-    if revision <= old @revision and @shown_at(revision) is some(shown) {
-      (old self).shown_at(revision) == shown
-    }
-  }
+  claim if succeeds { @follows(old self) }
 
   var changed = copy @current
   words = change.apply(edit changed, @normal, @revision + 1)
@@ -55,6 +67,7 @@ pub fn Kitchen.accept(edit self, revision: Int) {
   claim succeeds == ((old self).shown_at(revision) is not none)
   claim if succeeds { (old self).shown_at(revision) == @normal }
   claim identical(@current, old @current) and identical(@visits, old @visits)
+  claim if succeeds { @follows(old self) }
 
   @normal = @shown_at(revision) else fail calls.invalid(
     "This report is out of date, so nothing was accepted. Load the new one."
@@ -65,6 +78,8 @@ pub fn Kitchen.accept(edit self, revision: Int) {
 // The cook knows what she has done herself, so her own change is normal at once. But on a shelf
 // that has changes she hasn't accepted, it goes in her report with those.
 pub fn Kitchen.record_own(edit self, change: Change) -> Text {
+  claim if succeeds { @follows(old self) }
+
   // It never hides what someone else has done.
   claim every shelf_id: Int {
     (old self).is_as_expected(shelf_id) or @normal.row(shelf_id) == (old @normal).row(shelf_id)
@@ -115,6 +130,8 @@ pub fn Kitchen.record_for_visitor(
   now: Moment,
   change: Change,
 ) -> Text {
+  claim if succeeds { @visits.has(visitor_id) and @follows(old self) }
+
   if @changes_by(visitor_id).size >= max_changes_per_visit {
     fail calls.invalid("That's a lot for one visit. Check out, and then carry on reporting.")
   }

@@ -58,6 +58,14 @@ pub fn visitors_in(kitchen: Kitchen) -> List<Visitor> {
 
 // `revision` is that of the report on her page, which may no longer be the newest.
 export mutation accept(user: User, edit db: State, edit tx: Tx, revision: Int) {
+  claim if succeeds {
+    access.find_own_kitchen(old db, user) is some(was)
+      and access.find_own_kitchen(db, user) is some(now)
+      and was.shown_at(revision) == now.normal
+      and identical(now.current, was.current)
+      and now.follows(was)
+  }
+
   var kitchen = access.own_kitchen(db, user)
   kitchen.accept(revision)
   db.save_kitchen(user.id, kitchen)

@@ -120,6 +120,16 @@ pub State is saved_state.Stored {
     kept_is_named = tx.keeps_rule("whoever changes the shelves has to check out", is_named)
     proved require kept_is_named
 
+    // The cook accepts a revision, so a later change mustn't slip into one that she was shown.
+    past_stays = kitchens.all_changes(before.kitchens, (cook_id, old_row, new_row) => {
+      reader = private_rows.read_as(cook_id)
+      was = old_row?.read(reader) else return true
+      new_row?.read(reader) is some(now) and now.follows(was)
+    })
+
+    kept_past_stays = tx.keeps_rule("a revision always stands for the same shelves", past_stays)
+    proved require kept_past_stays
+
     history_is_fixed = history.all_old_rows(before.history, _ => false)
     kept_history_is_fixed = tx.keeps_rule("the history is never changed", history_is_fixed)
     proved require kept_history_is_fixed

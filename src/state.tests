@@ -86,10 +86,20 @@ test "only its visitor or the cook ends a visit" {
 }
 
 test "whoever changes the shelves has to check out" {
-  expect not may_edit_kitchen("ann", it => it.current.take_off(salt.id))
+  expect not may_edit_kitchen("ann", it => { _ = it.record(:remove(salt.id)) })
   expect may_edit_kitchen("ann", it => {
-    it.current.take_off(salt.id)
+    _ = it.record(:remove(salt.id))
     it.begin_visit("ann", "Ann", Moment.epoch())
+  })
+}
+
+test "a revision always stands for the same shelves" {
+  expect may_edit_kitchen("mara", it => { _ = it.record(:remove(salt.id)) })
+  expect not may_edit_kitchen("mara", it => it.current.take_off(salt.id))
+  expect not may_edit_kitchen("mara", it => { it.revision -= 1 })
+  expect not may_edit_kitchen("mara", it => {
+    _ = it.record(:remove(salt.id))
+    it.earlier[it.revision - 1] = it.current
   })
 }
 
