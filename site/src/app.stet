@@ -1,5 +1,6 @@
 // The page. Each screen is a view with an address, in one of the files that's imported here.
 import calls { CallError }
+import site
 import ./layout { Layout }
 import ./account_screen
 import ./alike_screen
@@ -11,6 +12,10 @@ import ./reset_screens
 import ./shelves_screen
 import ./sign_in { Welcome }
 import ./visit_screen
+
+// If the server drew the report first, a slow script could swap it for a newer one while she was
+// listening, and she would then accept changes that she hadn't heard.
+const config = site.Config { render: :in_browser }
 
 // This takes a screen's place if there's no such address, or if a query that the screen awaits is
 // refused.
