@@ -19,7 +19,8 @@ pub type Change =
 // is new to this kitchen, so it can serve as a new container's id.
 pub fn Change.apply(self, edit current: Arrangement, normal: Arrangement, revision: Int) -> Text {
   match self {
-    :add(name, likeness, to) => {
+    :add(typed, likeness, to) => {
+      name = as_she_spells_it(normal, typed)
       check_name_is_free(current, name)
       feel = feel_of_newcomer(current, normal, likeness, revision)
       put(edit current, Container { id: revision, name, feel }, to)
@@ -60,6 +61,13 @@ pub fn check_name_is_free(current: Arrangement, name: Str, for_id: Int? = none) 
       )
     }
   }
+}
+
+// A phone may capitalize what's typed. "Salt" that replaces her "salt" is still the same thing.
+fn as_she_spells_it(normal: Arrangement, typed: ContainerName) -> ContainerName {
+  key = unicode.name_key(typed)
+  namesake = normal.placements().first_where(it => unicode.name_key(it.container.name) == key)
+  namesake?.container.name else typed
 }
 
 pub fn standing(current: Arrangement, id: Int) -> Placed {

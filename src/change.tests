@@ -33,6 +33,11 @@ test "a new container can feel like the one that it replaces" {
   expect findings(sample(), current).mix_ups.size == 1
 }
 
+test "a replacement isn't a mix-up with the container that it replaces, however it's typed" {
+  current = after([:remove(salt.id), :add(each("Salt", " SALT "), :not_sure, spot(spices, 3))])
+  expect findings(sample(), current).mix_ups.is_empty()
+}
+
 test "each mistaken report can be taken back" {
   expect after([:remove(salt.id), :move(salt.id, spot(spices, 3))]) == sample()
   expect after([:move(salt.id, spot(baking, 1)), :move(salt.id, spot(spices, 3))]) == sample()
