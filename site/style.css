@@ -13,7 +13,9 @@
 
 :focus-visible { outline-width: 3px }
 [tabindex="-1"]:focus { outline: none }
-main.flow { max-width: 58rem }
+main.flow { max-width: 58rem; overflow-wrap: anywhere }
+.account-link { max-width: min(14rem, 22vw); overflow: hidden; text-overflow: ellipsis; white-space: nowrap }
+main :is(.small, .primary) { height: auto; max-width: 100%; white-space: normal }
 h1 { font-size: 2rem }
 h2 { font-size: 1.375rem }
 h3 { font-size: 1.125rem }

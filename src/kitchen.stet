@@ -25,7 +25,7 @@ pub data Kitchen {
 }
 
 // The shelves that a report with this revision showed, or none if it's too old to accept.
-pub fn Kitchen.shown_at(self, revision: Int) -> Arrangement? {
+pub fn Kitchen.shown_at(self, revision: Int) -> read Arrangement? {
   if revision == @revision { return @current }
   if revision < @revision { @earlier.get(revision) } else { none }
 }

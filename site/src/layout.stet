@@ -47,7 +47,7 @@ pub view Shell(children: view()) in Layout {
         }
       </nav>
       <div class="row">
-        <a href="/account" aria-label="{@me.name}, your account">{@me.name}</a>
+        <a class="account-link" href="/account" aria-label="{@me.name}, your account">{@me.name}</a>
         <button class="ghost" on.click={Server.sign_out("/")}>"Sign out"</button>
       </div>
     </header>
