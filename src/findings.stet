@@ -13,9 +13,10 @@ pub data Findings { summary: Text, mix_ups: List<Text>, shelves: List<ShelfFindi
 pub fn findings(normal: Arrangement, current: Arrangement) -> Findings {
   changed = differences(normal, current)
   certain_first = mix_ups(normal, current).sorted_by(mix_up => not mix_up.is_certain())
+  placements = current.placements()
   Findings {
     summary: summary(certain_first.size, changed.size),
-    mix_ups: certain_first.map(mix_up => warning(current, mix_up)),
+    mix_ups: certain_first.map(mix_up => warning(current, placements, mix_up)),
     shelves: current.shelves.keys().filter_map(id => shelf_findings(current, id, changed)),
   }
 }
@@ -33,19 +34,19 @@ pub fn spot_in_words(arrangement: Arrangement, spot: Spot) -> Text {
 
 // ## Mix-ups
 
-fn warning(current: Arrangement, mix_up: MixUp) -> Text {
+fn warning(current: Arrangement, placements: [Placed], mix_up: MixUp) -> Text {
   place = capitalized(spot_in_words(current, mix_up.spot))
   swap = "{place}, now holds {mix_up.found.name} instead of {mix_up.expected.name}."
   likeness = if mix_up.is_certain() { "They feel alike." } else { "They may feel alike." }
-  "{swap} {likeness} {whereabouts(current, mix_up)}"
+  "{swap} {likeness} {whereabouts(current, placements, mix_up)}"
 }
 
 // This goes by name, in case the container that she expects has been replaced by a new one.
-fn whereabouts(current: Arrangement, mix_up: MixUp) -> Text {
+fn whereabouts(current: Arrangement, placements: [Placed], mix_up: MixUp) -> Text {
   name = mix_up.expected.name
-  Placed { spot, .. } = current.placements()
-      .first_where(it => it.container.name == name and not it.container.is_empty)
-    else return "You're out of {name}."
+  Placed { spot, .. } = placements.first_where(
+    it => it.container.name == name and not it.container.is_empty
+  ) else return "You're out of {name}."
 
   if spot.shelf_id == mix_up.spot.shelf_id {
     "Look for {name} {from_the_left(spot.position)}."
