@@ -23,7 +23,7 @@ pub fn findings(normal: Arrangement, current: Arrangement) -> Findings {
 
 fn summary(mix_up_count: Int, changed_count: Int) -> Text {
   changed = "{changed_count.with_noun("container is", "containers are")} not as you expect."
-  if changed_count == 0 { return "No changes have been reported." }
+  if changed_count == 0 { return "Nothing is reported out of place." }
   if mix_up_count == 0 { return changed }
   "{mix_up_count.with_noun("place", "places")} could fool your fingers. {changed}"
 }

@@ -12,7 +12,7 @@ fn after(make_changes: fn(edit Arrangement)) -> Findings {
 
 test "with no changes there's one sentence" {
   expect after(_ => {})
-    == Findings { summary: "No changes have been reported.", mix_ups: [], shelves: [] }
+    == Findings { summary: "Nothing is reported out of place.", mix_ups: [], shelves: [] }
 }
 
 test "the moved container is told first, and then each one that it shifted" {

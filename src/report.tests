@@ -20,7 +20,7 @@ fn press_accept(tab: BrowserTab) {
 test "with nothing reported there's nothing to accept" with scenarios, test_tabs {
   play(() => {
     tab = cook_with_shelves().open_tab("/")
-    expect summary_in(tab) == ["No changes have been reported.", "Nobody is still checked in."]
+    expect summary_in(tab) == ["Nothing is reported out of place.", "Nobody is still checked in."]
     expect not tab.is_visible("Accept this as normal")
   })
 }
@@ -44,7 +44,7 @@ test "accepting clears the changes, but not the visitors" with scenarios, test_t
     press_accept(tab)
     expect summary_in(tab) == [
       "Accepted.",
-      "No changes have been reported.",
+      "Nothing is reported out of place.",
       "Ann and Bo haven't checked out, so something may be unreported.",
     ]
     expect tab.is_focused(css("#summary")) and sentences_in(tab).is_empty()
@@ -94,7 +94,7 @@ test "she's told of news, and can load it and then accept it" with scenarios, te
     _ = helper_of(mara, "Ann").send(moving(mara, "sugar", "Spice shelf", 3))
     news = "There's a newer report, which says: 2 containers are not as you expect."
     expect becomes_true(5s, () => tab.has_text(css(".news"), news))
-    expect summary_in(tab)[0] == "Out of date: No changes have been reported."
+    expect summary_in(tab)[0] == "Out of date: Nothing is reported out of place."
     wait(1s)
     tab.click("Load the new report")
     press_accept(tab)
