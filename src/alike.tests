@@ -1,10 +1,10 @@
 import test_tabs { css, role }
 import server/scenarios { TestClient }
 import ./main { play }
-import ./people { helper_of }
+import ./people { helper_of, id_of }
 import ./report { report_of, summary_in }
 import ./shelves { cook_with_shelves }
-import ./visits { container_id, moving, reporting, spot_on }
+import ./visits { container_id, moving }
 
 pub fn note_alike_by_name(cook: TestClient, names: [Str]) {
   cook.send(Server.alike.note_alike(names.map(name => container_id(cook, name))))
@@ -66,7 +66,13 @@ test "a helper's doubt is a warning until the cook settles it" with scenarios, t
   play(() => {
     mara = cook_with_shelves()
     ann = helper_of(mara, "Ann")
-    _ = ann.send(reporting(mara, :add("cornstarch", :not_sure, spot_on(mara, "Baking shelf", 1))))
+
+    // Ann skips the question of what it feels like.
+    tab = ann.open_tab("/kitchens/{id_of(mara)}")
+    tab.click("Add a container to Baking shelf")
+    tab.type("What's in it", "cornstarch")
+    tab.type("Position", "First from the left, before flour")
+    tab.click("Add it")
     expect report_of(mara).changes.findings.mix_ups.size == 1
     expect ann.send(Server.alike.note_distinct(container_id(mara, "cornstarch"))) fails e
       and e.kind is :forbidden

@@ -13,6 +13,7 @@ test "a helper whom the cook notes as here is named until they check out"
     mara = cook_with_shelves()
     (ann, tab) = (visit_tab(mara, "Ann"), mara.open_tab("/people"))
     tab.click("Note Ann as here")
+    expect tab.has_text(css("main li"), "Not checked out")
     tab.click("Report")
     expect summary_in(tab)[1] == "Ann hasn't checked out, so something may be unreported."
     wait(2s)

@@ -78,3 +78,8 @@ test "certain mix-ups come before uncertain ones" {
   ]
   expect found.shelves[0].sentences[0] == "New: cloves, first from the left."
 }
+
+test "a warning doesn't send her to an empty container" {
+  found = after(current => current.place(emptied(moved(salt)), spot(spices, 4)))
+  expect found.mix_ups[0].ends_with("They feel alike. You're out of salt.")
+}

@@ -3,6 +3,8 @@ import server/scenarios { TestClient }
 import ./account { joined }
 import ./home { new_cook }
 import ./main { play }
+import ./people { helper_of }
+import ./visits { container_id, reporting }
 
 // A cook with two shelves.
 pub fn cook_with_shelves(name: Str = "Mara") -> TestClient {
@@ -90,6 +92,33 @@ test "the cook moves, adds, renames and uses up containers, and it's all normal 
     tab.click("Rename")
     expect shown_on(tab, "Spice shelf") == "cloves, black pepper, sugar"
     expect tab.count(css(".is-changed")) == 0 and tab.count(css(".gone")) == 0
+  })
+}
+
+test "the cook's shelves show a helper's changes, and she can put them right"
+    with scenarios, test_tabs {
+  play(() => {
+    mara = cook_with_shelves()
+    ann = helper_of(mara, "Ann")
+    _ = ann.send(reporting(mara, :remove(container_id(mara, "cumin"))))
+    _ = ann.send(reporting(mara, :empty(container_id(mara, "flour"))))
+    tab = mara.open_tab("/shelves")
+    expect tab.texts(css(".shelf:first-child .jar"))
+      == ["1 pepper", "2 salt out of place", "3 sugar out of place"]
+    expect tab.texts(css(".shelf:first-child .gone button")) == ["Put back cumin"]
+
+    tab.click("salt, second from the left, out of place")
+    expect tab.is_visible(
+      "It's listed at Spice shelf, second from the left. Its usual spot is Spice shelf, third from the left."
+    )
+    tab.click("Close")
+    tab.click("Put back cumin")
+    tab.type("Position", "Second from the left, between pepper and salt (its usual spot)")
+    tab.click("It's there now")
+    tab.click("flour, first from the left, empty")
+    tab.click("It's been refilled")
+    tab.click("Report")
+    expect tab.is_visible("Nothing is reported out of place.")
   })
 }
 
