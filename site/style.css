@@ -174,3 +174,6 @@ main .notice.visitors { --edge: var(--warning); background: var(--warning-soft) 
 .accept { display: flex; flex-wrap: wrap; align-items: center; gap: 0.5rem 1rem }
 main .notice.visit.is-open { --edge: var(--warning); background: var(--warning-soft) }
 .reported { display: grid; gap: 0.5rem; padding-inline-start: 1.5rem }
+
+/* The check-out's buttons stay in sight however long its list is. */
+dialog.change > .row { position: sticky; bottom: 0; padding-top: 0.75rem; background: var(--popover); box-shadow: 0 2rem 0 var(--popover) }
