@@ -31,3 +31,21 @@ Accepting:
 The history:
 
 15. Nothing in the history is ever changed or removed.
+
+## Other rules that a user would notice
+- An open report doesn't change under the cook. She's told that there's a newer one, and loads it when she likes. The list of visitors does stay up to date.
+- After she accepts, the report is loaded again. It has whatever changed in the meantime, and she can accept that separately.
+- A loaded report can't be accepted once more than 20 changes have followed it, or once she has changed her shelves or her notes, or accepted another. She's asked to load the new one.
+- The report compares the shelves with what's normal, so something that was moved and put back isn't in it. It's still in the history.
+- Her own change is normal at once, unless it concerns a shelf that has changes she hasn't accepted. Then it goes in her report with those.
+- Feeling alike comes in groups: if salt feels like sugar, and sugar like citric acid, all three feel alike.
+- Whoever adds a container says what it feels like. If they aren't sure, she's warned as if it could pass for anything, until she settles it.
+- A new container with the same name as the one that it replaces isn't a mix-up.
+- No two containers on the shelves share a name, and nor do two shelves, ignoring capitals.
+- A container that was reported as gone can be put back until she has accepted that.
+- A change is refused if anything on the shelves has changed since the person's screen showed them.
+- Checking out needs no check-in. Accepting a report, removing a person or their leaving doesn't check them out.
+- She can note a guest who has no account. Only she can cross them off.
+- An invitation lasts 14 days, and she can send 40 in a day.
+- A kitchen has up to 30 shelves of 30 containers, and 30 people. A visit has up to 200 changes.
+- There's no way yet to delete a kitchen or an account, or to change an account's name or address.
