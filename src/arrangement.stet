@@ -79,6 +79,12 @@ pub fn Arrangement.placements(self) -> List<Placed> {
 }
 
 pub fn Arrangement.find(self, id: Int) -> Placed? {
+  claim if result is some(found) {
+    found.container.id == id and @at(found.spot) == found.container
+  }
+
+  claim every spot: Spot { @at(spot)?.id != id or result is not none }
+
   @placements().first_where(placed => placed.container.id == id)
 }
 

@@ -99,6 +99,14 @@ pub fn Kitchen.record_own(edit self, change: Change) -> Text {
 }
 
 pub fn Kitchen.is_as_expected(self, shelf_id: Int) -> Bool {
+  // Other claims call this, so only this one would notice if it overlooked a change.
+  spec expected = @normal.row(shelf_id)
+  spec actual = @current.row(shelf_id)
+  claim result
+    == (expected.size == actual.size and every i in 0..expected.size {
+      expected[i].id == actual[i].id and expected[i].is_empty == actual[i].is_empty
+    })
+
   @normal.row(shelf_id).map(it => (it.id, it.is_empty))
     == @current.row(shelf_id).map(it => (it.id, it.is_empty))
 }

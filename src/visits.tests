@@ -50,10 +50,10 @@ test "someone who has reported a change can't say that nothing changed" with sce
 
 test "of several people who report from the same shelves at once, one succeeds" with scenarios {
   play(() => {
+    mara = cook_with_shelves()
+    helpers = ["Ann", "Bo", "Cy"].map(name => helper_of(mara, name))
+    moves = ["cumin", "salt", "sugar"].map(name => moving(mara, name, "Spice shelf", 1))
     simulate(only: [], () => {
-      mara = cook_with_shelves()
-      helpers = ["Ann", "Bo", "Cy"].map(name => helper_of(mara, name))
-      moves = ["cumin", "salt", "sugar"].map(name => moving(mara, name, "Spice shelf", 1))
       replies = tasks.map_index(3, i => helpers[i].post_call(moves[i]))
       expect replies.count(reply => reply.contains("The shelves have just changed")) == 2
       winner = replies.find_where(reply => reply.status() == 200) else never
