@@ -46,9 +46,21 @@ pub fn Arrangement.at(self, spot: Spot) -> Container? {
   shelf.containers.get(spot.position - 1)
 }
 
+// Whether an id picks out one container.
+pub spec fn Arrangement.has_distinct_ids(self) -> Bool {
+  every one: Spot, other: Spot {
+    if @at(one) is some(a) and @at(other) is some(b) and a.id == b.id { one == other }
+  }
+}
+
+pub spec fn Arrangement.has_container(self, id: Int) -> Bool {
+  any spot: Spot { @at(spot)?.id == id }
+}
+
 // Every container with its spot, a shelf at a time and from the left.
 pub fn Arrangement.placements(self) -> List<Placed> {
   claim every placed in result { @at(placed.spot) == placed.container }
+  claim result.all_distinct(placed => placed.spot)
   claim every spot: Spot {
     if @at(spot) is some(container) { result.has(Placed { container, spot }) }
   }
@@ -61,8 +73,16 @@ pub fn Arrangement.placements(self) -> List<Placed> {
       }
     }
 
+    invariant every placed in placements { not _rest.has(placed.spot.shelf_id) }
+    invariant placements.all_distinct(placed => placed.spot)
+
     spec earlier = placements
     for index, container in shelf.containers {
+      invariant placements.all_distinct(placed => placed.spot)
+      invariant every placed in placements {
+        earlier.has(placed) or (placed.spot.shelf_id == shelf_id and placed.spot.position <= index)
+      }
+
       invariant every placed in earlier { placements.has(placed) }
       invariant every position in 1..=index {
         placements.has(Placed {

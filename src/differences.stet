@@ -20,6 +20,25 @@ pub fn Difference.expected(self) -> Placed? {
   }
 }
 
+pub spec fn Difference.container(self) -> Container {
+  match self {
+    :added(placed) | :gone(placed) | :changed(_, placed) => placed.container
+  }
+}
+
+pub spec fn Difference.is_true_of(self, normal: Arrangement, current: Arrangement) -> Bool {
+  match self {
+    :added(now) =>
+      current.at(now.spot) == now.container and not normal.has_container(now.container.id)
+    :gone(was) =>
+      normal.at(was.spot) == was.container and not current.has_container(was.container.id)
+    :changed(was, now) => normal.at(was.spot) == was.container
+      and current.at(now.spot) == now.container
+      and was.container.id == now.container.id
+      and (was.spot != now.spot or was.container.is_empty != now.container.is_empty)
+  }
+}
+
 // The containers that are on the shelves come first, from the left, and then those that are gone.
 pub fn differences(normal: Arrangement, current: Arrangement) -> List<Difference> {
   // Whatever isn't as she expects is listed with its spot, whether it was moved or only shifted.
@@ -38,9 +57,21 @@ pub fn differences(normal: Arrangement, current: Arrangement) -> List<Difference
     }
   }
 
-  // She's never sent to a spot that doesn't have the container.
-  claim every difference in result {
-    if difference.actual() is some(actual) { current.at(actual.spot) == actual.container }
+  // None of it is false news.
+  claim every difference in result { difference.is_true_of(normal, current) }
+
+  // Nor is a container listed that's just as she expects.
+  claim if normal.has_distinct_ids() {
+    every difference in result {
+      if difference.actual() is some(Placed { container, spot }) {
+        normal.at(spot)?.id != container.id or normal.at(spot)?.is_empty != container.is_empty
+      }
+    }
+  }
+
+  // No container is listed twice, which would make the summary's count too high.
+  claim if normal.has_distinct_ids() and current.has_distinct_ids() {
+    result.all_distinct(difference => difference.container().id)
   }
 
   (expected, actual) = (normal.placements(), current.placements())
@@ -83,6 +114,7 @@ pub fn mix_ups(normal: Arrangement, current: Arrangement) -> List<MixUp> {
     }
   }
 
+  claim result.all_distinct(mix_up => mix_up.spot)
   claim every mix_up in result {
     normal.at(mix_up.spot) == mix_up.expected and current.at(mix_up.spot) == mix_up.found
   }
