@@ -34,7 +34,16 @@ pub fn listed(names: [Text]) -> Text {
   if names.size == 1 { last } else { "{names[..names.size - 1].join(", ")} and {last}" }
 }
 
-expect ordinal(3) == "third" and ordinal(20) == "twentieth" and ordinal(22) == "twenty-second"
+// The claims about the report call `ordinal`, so only this would notice a wrong word.
+expect List.filled_by(30, index => ordinal(index + 1)).join(" ")
+  == """
+    first second third fourth fifth sixth seventh eighth ninth tenth eleventh twelfth thirteenth
+    fourteenth fifteenth sixteenth seventeenth eighteenth nineteenth twentieth twenty-first
+    twenty-second twenty-third twenty-fourth twenty-fifth twenty-sixth twenty-seventh twenty-eighth
+    twenty-ninth thirtieth
+    """.replace("\n", " ")
+
+expect from_the_left(3) == "third from the left"
 expect capitalized("épices de Noël") == "Épices de Noël"
 expect listed(["a"]) == "a" and listed(["a", "b"]) == "a and b"
 expect listed(["a", "b", "c"]) == "a, b and c"

@@ -57,6 +57,10 @@ pub spec fn Arrangement.has_container(self, id: Int) -> Bool {
   any spot: Spot { @at(spot)?.id == id }
 }
 
+pub spec fn Arrangement.has_shelves_of(self, other: Arrangement) -> Bool {
+  every shelf_id: Int { @shelves.has(shelf_id) == other.shelves.has(shelf_id) }
+}
+
 // Every container with its spot, a shelf at a time and from the left.
 pub fn Arrangement.placements(self) -> List<Placed> {
   claim every placed in result { @at(placed.spot) == placed.container }

@@ -69,6 +69,13 @@ pub fn differences(normal: Arrangement, current: Arrangement) -> List<Difference
     }
   }
 
+  // Whatever is true is listed.
+  claim if normal.has_distinct_ids() {
+    every difference: Difference {
+      if difference.is_true_of(normal, current) { result.has(difference) }
+    }
+  }
+
   // No container is listed twice, which would make the summary's count too high.
   claim if normal.has_distinct_ids() and current.has_distinct_ids() {
     result.all_distinct(difference => difference.container().id)

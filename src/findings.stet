@@ -3,6 +3,7 @@
 import ../share/words { capitalized, from_the_left, ordinal }
 import ./arrangement { Arrangement, Container, Placed, Spot }
 import ./differences { Difference, MixUp, differences, mix_ups }
+import ./promises { concerns, tells }
 
 // `order` gives the whole row as it is now.
 pub data ShelfFindings { key id: Int, name: Text, sentences: List<Text>, order: Text }
@@ -11,17 +12,50 @@ pub data ShelfFindings { key id: Int, name: Text, sentences: List<Text>, order: 
 pub data Findings { summary: Text, mix_ups: List<Text>, shelves: List<ShelfFindings> }
 
 pub fn findings(normal: Arrangement, current: Arrangement) -> Findings {
+  claim promises.warns_of_each_mix_up(result.mix_ups, normal, current)
+  claim promises.warns_of_nothing_else(result.mix_ups, normal, current)
+  claim promises.tells_nothing_else(result, normal, current)
+  claim if normal.has_distinct_ids() and normal.has_shelves_of(current) {
+    promises.tells_each_difference(result, normal, current)
+  }
+
+  // She only hears that all is well if every spot has what she expects.
+  claim if result.summary == "Nothing is reported out of place." {
+    every spot: Spot {
+      if current.at(spot) is some(container) {
+        normal.at(spot)?.id == container.id and normal.at(spot)?.is_empty == container.is_empty
+      }
+    }
+  }
+
+  claim if result.summary == "Nothing is reported out of place." {
+    every id: Int {
+      if normal.has_container(id) { current.has_container(id) }
+    }
+  }
+
   changed = differences(normal, current)
   certain_first = mix_ups(normal, current).sorted_by(mix_up => not mix_up.is_certain())
   placements = current.placements()
+  warnings = certain_first.map(mix_up => warning(current, placements, mix_up))
+  prove every mix_up: MixUp {
+    if promises.is_real(mix_up, normal, current) { certain_first.has(mix_up) }
+  }
+
+  prove every i in 0..certain_first.size {
+    promises.warns_of(warnings[i], current, certain_first[i])
+  }
+
   Findings {
     summary: summary(certain_first.size, changed.size),
-    mix_ups: certain_first.map(mix_up => warning(current, placements, mix_up)),
-    shelves: current.shelves.keys().filter_map(id => shelf_findings(current, id, changed)),
+    mix_ups: warnings,
+    shelves: shelf_by_shelf(current, changed),
   }
 }
 
 fn summary(mix_up_count: Int, changed_count: Int) -> Text {
+  claim (result == "Nothing is reported out of place.") == (changed_count == 0)
+
   changed = "{changed_count.with_noun("container is", "containers are")} not as you expect."
   if changed_count == 0 { return "Nothing is reported out of place." }
   if mix_up_count == 0 { return changed }
@@ -29,12 +63,19 @@ fn summary(mix_up_count: Int, changed_count: Int) -> Text {
 }
 
 pub fn spot_in_words(arrangement: Arrangement, spot: Spot) -> Text {
+  // promises.stet calls this, so only this claim would notice if it gave the wrong place.
+  claim if arrangement.shelves.get(spot.shelf_id) is some(shelf) {
+    result == "{shelf.name}, {from_the_left(spot.position)}"
+  }
+
   "{arrangement.shelf_name(spot.shelf_id)}, {from_the_left(spot.position)}"
 }
 
 // ## Mix-ups
 
 fn warning(current: Arrangement, placements: [Placed], mix_up: MixUp) -> Text {
+  claim if placements == current.placements() { promises.warns_of(result, current, mix_up) }
+
   place = capitalized(spot_in_words(current, mix_up.spot))
   swap = "{place}, now holds {mix_up.found.name} instead of {mix_up.expected.name}."
   likeness = if mix_up.is_certain() { "They feel alike." } else { "They may feel alike." }
@@ -55,10 +96,52 @@ fn whereabouts(current: Arrangement, placements: [Placed], mix_up: MixUp) -> Tex
   }
 }
 
-// ## One shelf
+// ## Shelf by shelf
+
+fn shelf_by_shelf(current: Arrangement, changed: [Difference]) -> List<ShelfFindings> {
+  claim every difference in changed {
+    every id: Int {
+      if current.shelves.has(id) and concerns(difference, id) {
+        any shelf in result {
+          shelf.id == id
+            and shelf.name == current.shelf_name(id)
+            and any text in shelf.sentences { tells(text, current, id, difference) }
+        }
+      }
+    }
+  }
+
+  claim every shelf in result {
+    every text in shelf.sentences {
+      any difference in changed {
+        concerns(difference, shelf.id) and tells(text, current, shelf.id, difference)
+      }
+    }
+  }
+
+  current.shelves.keys().filter_map(id => shelf_findings(current, id, changed))
+}
 
 // A move between shelves is told under both, each time before the containers that it shifted there.
 fn shelf_findings(current: Arrangement, id: Int, changed: [Difference]) -> ShelfFindings? {
+  claim (result is not none) == any difference in changed { concerns(difference, id) }
+  claim if result is some(shelf) { shelf.id == id and shelf.name == current.shelf_name(id) }
+  claim if result is some(shelf) {
+    every difference in changed {
+      if concerns(difference, id) {
+        any text in shelf.sentences { tells(text, current, id, difference) }
+      }
+    }
+  }
+
+  claim if result is some(shelf) {
+    every text in shelf.sentences {
+      any difference in changed {
+        concerns(difference, id) and tells(text, current, id, difference)
+      }
+    }
+  }
+
   here =
     changed.filter(it => it.expected()?.spot.shelf_id == id or it.actual()?.spot.shelf_id == id)
   if here.is_empty() { return none }
@@ -81,6 +164,8 @@ fn order(row: [Container]) -> Text {
 }
 
 fn sentence(current: Arrangement, shelf_id: Int, difference: Difference) -> Text {
+  claim tells(result, current, shelf_id, difference)
+
   match difference {
     :added(Placed { container, spot }) => "New: {container.name}, {from_the_left(spot.position)}.{contents_note(false, container.is_empty)}"
     :gone(Placed { container, spot }) => "{capitalized(container.name)} ran out. The container that was {from_the_left(spot.position)} is gone."

@@ -5,6 +5,7 @@ import ./findings { Findings, findings }
 import ./history
 import ./history { Event }
 import ./kitchen { Kitchen }
+import ./promises
 import ./state { State }
 
 // What she can accept, which `revision` stands for.
@@ -23,15 +24,34 @@ const lately_count = 3
 
 // It's none for someone who isn't a cook.
 export query mine(user: User, db: State) -> Report? {
+  claim if succeeds {
+    (result is none) == (access.find_own_kitchen(db, user) is none)
+  }
+
+  // What she's sent has a warning for each mix-up and a sentence for each difference, and no
+  // others.
+  claim if succeeds and result is some(sent) and access.find_own_kitchen(db, user) is some(saved) {
+    promises.is_faithful(sent.changes.findings, saved.normal, saved.current)
+      and names_each_visitor(sent, saved)
+      and saved.shown_at(sent.changes.revision) == saved.current
+  }
+
   kitchen = try access.find_own_kitchen(db, user)
   report_on(kitchen, history.events_before(db, user, none, lately_count).events)
 }
 
+spec fn names_each_visitor(report: Report, kitchen: Kitchen) -> Bool {
+  report.visitors.size == kitchen.visits.size and every id, visit in kitchen.visits {
+    report.visitors.any(visitor => {
+      visitor.id == id and visitor.name == visit.name and visitor.change_count == visit.changes.size
+    })
+  }
+}
+
 fn report_on(kitchen: Kitchen, lately: [Event]) -> Report {
   // Everyone who hasn't checked out is named.
-  claim every id, visit in kitchen.visits {
-    result.visitors.any(visitor => visitor.id == id and visitor.name == visit.name)
-  }
+  claim names_each_visitor(result, kitchen)
+  claim result.changes.findings == findings(kitchen.normal, kitchen.current)
 
   // The revision that her page sends back is the one for the shelves that it told her about.
   claim kitchen.shown_at(result.changes.revision) == kitchen.current

@@ -1,0 +1,165 @@
+// What the cook's report has to say, for claims to use. None of this is built. It repeats the
+// wording in findings.stet on purpose, so that one slip can't change both.
+import ../share/words { capitalized, from_the_left, ordinal }
+import ./arrangement { Arrangement, Placed, Spot }
+import ./differences { Difference, MixUp }
+import ./findings { Findings, spot_in_words }
+
+// All that a report on those shelves promises. A saved kitchen always meets the condition.
+pub spec fn is_faithful(found: Findings, normal: Arrangement, current: Arrangement) -> Bool {
+  warns_of_each_mix_up(found.mix_ups, normal, current)
+    and warns_of_nothing_else(found.mix_ups, normal, current)
+    and tells_nothing_else(found, normal, current)
+    and if normal.has_distinct_ids() and normal.has_shelves_of(current) {
+      tells_each_difference(found, normal, current)
+    }
+}
+
+// ## Mix-ups
+
+pub spec fn warns_of_each_mix_up(
+  warnings: [Text],
+  normal: Arrangement,
+  current: Arrangement,
+) -> Bool {
+  every mix_up: MixUp {
+    if is_real(mix_up, normal, current) {
+      any text in warnings { warns_of(text, current, mix_up) }
+    }
+  }
+}
+
+pub spec fn warns_of_nothing_else(
+  warnings: [Text],
+  normal: Arrangement,
+  current: Arrangement,
+) -> Bool {
+  every text in warnings {
+    any mix_up: MixUp {
+      is_real(mix_up, normal, current) and warns_of(text, current, mix_up)
+    }
+  }
+}
+
+pub spec fn is_real(mix_up: MixUp, normal: Arrangement, current: Arrangement) -> Bool {
+  (expected, found) = (mix_up.expected, mix_up.found)
+  normal.at(mix_up.spot) == expected
+    and current.at(mix_up.spot) == found
+    and expected.name != found.name
+    and (expected.feel == found.feel or expected.feel is :unknown or found.feel is :unknown)
+}
+
+// Whether the text gives the spot, what's there now, what she expects there, and where that is.
+pub spec fn warns_of(text: Text, current: Arrangement, mix_up: MixUp) -> Bool {
+  opaque
+
+  place = capitalized(spot_in_words(current, mix_up.spot))
+  text.starts_with("{place}, now holds {mix_up.found.name} instead of {mix_up.expected.name}.")
+    and directs_her(text, current, mix_up.expected.name, mix_up.spot)
+}
+
+// Whether the text ends by sending her to a container of that name with something in it, or else
+// truly says that there's none.
+spec fn directs_her(text: Text, current: Arrangement, name: Text, from: Spot) -> Bool {
+  if not any spot: Spot { is_stocked(current, spot, name) } {
+    return text.ends_with("You're out of {name}.")
+  }
+
+  any spot: Spot {
+    is_stocked(current, spot, name)
+      and if spot.shelf_id == from.shelf_id {
+        text.ends_with("Look for {name} {from_the_left(spot.position)}.")
+      } else {
+        text.ends_with("Look for {name} on {spot_in_words(current, spot)}.")
+      }
+  }
+}
+
+spec fn is_stocked(current: Arrangement, spot: Spot, name: Text) -> Bool {
+  current.at(spot) is some(container) and container.name == name and not container.is_empty
+}
+
+// ## Differences
+
+// Whether the container has left that shelf, or is on it.
+pub spec fn concerns(difference: Difference, shelf_id: Int) -> Bool {
+  match difference {
+    :added(placed) | :gone(placed) => placed.spot.shelf_id == shelf_id
+    :changed(was, now) => was.spot.shelf_id == shelf_id or now.spot.shelf_id == shelf_id
+  }
+}
+
+// Whether the text, under that shelf's heading, names the container, its place and what happened.
+pub spec fn tells(text: Text, current: Arrangement, shelf_id: Int, difference: Difference) -> Bool {
+  opaque
+
+  match difference {
+    :added(Placed { container, spot }) => text.starts_with(
+      "New: {container.name}, {from_the_left(spot.position)}."
+    ) and (not container.is_empty or text.ends_with("is empty."))
+    :gone(Placed { container, spot }) => text.starts_with("{capitalized(container.name)} ran out.")
+      and text.ends_with("was {from_the_left(spot.position)} is gone.")
+    :changed(was, now) => tells_place(text, current, shelf_id, was.spot, now)
+      and tells_contents(text, was.container.is_empty, now.container.is_empty)
+  }
+}
+
+spec fn tells_place(
+  text: Text,
+  current: Arrangement,
+  shelf_id: Int,
+  from: Spot,
+  now: Placed,
+) -> Bool {
+  (name, to, position) = (now.container.name, now.spot, from_the_left(now.spot.position))
+  if from == to {
+    return (text.starts_with(capitalized(name)) or text.starts_with("Refilled: {name}"))
+      and text.ends_with("still {position}.")
+  }
+
+  text.starts_with(capitalized(name))
+    and if to.shelf_id != shelf_id {
+      text.contains("away to {current.shelf_name(to.shelf_id)}, {position}.")
+    } else if from.shelf_id != shelf_id {
+      text.contains("here from {current.shelf_name(from.shelf_id)}, to {position}.")
+    } else {
+      text.contains("from {ordinal(from.position)} to {position}.")
+    }
+}
+
+spec fn tells_contents(text: Text, was_empty: Bool, is_empty: Bool) -> Bool {
+  if was_empty == is_empty { return text.ends_with(".") }
+  if is_empty {
+    text.contains("ran out") or text.ends_with("is empty.")
+  } else {
+    text.starts_with("Refilled") or text.ends_with("refilled.")
+  }
+}
+
+pub spec fn tells_each_difference(
+  found: Findings,
+  normal: Arrangement,
+  current: Arrangement,
+) -> Bool {
+  every difference: Difference, shelf_id: Int {
+    if difference.is_true_of(normal, current) and concerns(difference, shelf_id) {
+      any shelf in found.shelves {
+        shelf.id == shelf_id
+          and shelf.name == current.shelf_name(shelf_id)
+          and any text in shelf.sentences { tells(text, current, shelf_id, difference) }
+      }
+    }
+  }
+}
+
+pub spec fn tells_nothing_else(found: Findings, normal: Arrangement, current: Arrangement) -> Bool {
+  every shelf in found.shelves {
+    every text in shelf.sentences {
+      any difference: Difference {
+        difference.is_true_of(normal, current)
+          and concerns(difference, shelf.id)
+          and tells(text, current, shelf.id, difference)
+      }
+    }
+  }
+}
