@@ -1,4 +1,5 @@
 // Where everything in a kitchen stands: shelves, each a row of containers from left to right.
+import unicode
 
 pub type ShelfName = Text
   where not it.is_blank() and it.char_count() <= 40, "Name the shelf, in up to 40 characters."
@@ -55,6 +56,30 @@ pub spec fn Arrangement.has_distinct_ids(self) -> Bool {
 
 pub spec fn Arrangement.has_container(self, id: Int) -> Bool {
   any spot: Spot { @at(spot)?.id == id }
+}
+
+pub spec fn Arrangement.has_name(self, name: Str) -> Bool {
+  any spot: Spot {
+    @at(spot) is some(it) and unicode.name_key(it.name) == unicode.name_key(name)
+  }
+}
+
+pub spec fn Arrangement.holds(self, container: Container) -> Bool {
+  any spot: Spot { @at(spot) == container }
+}
+
+// Whether the shelves are the same apart from that container: none is lost, altered or put out of
+// order, and no shelf is added, removed or renamed.
+pub spec fn Arrangement.differs_only_in(self, id: Int, before: Arrangement) -> Bool {
+  every shelf_id: Int {
+    @row_without(shelf_id, id) == before.row_without(shelf_id, id)
+      and @shelves.get(shelf_id)?.name == before.shelves.get(shelf_id)?.name
+  }
+}
+
+// Whether that container is at that spot and nowhere else.
+pub spec fn Arrangement.has_only_at(self, id: Int, spot: Spot) -> Bool {
+  every other: Spot { (@at(other)?.id == id) == (other == spot) }
 }
 
 pub spec fn Arrangement.has_shelves_of(self, other: Arrangement) -> Bool {
@@ -121,6 +146,7 @@ pub fn Arrangement.row_without(self, shelf_id: Int, id: Int) -> List<Container> 
 pub fn Arrangement.take_off(edit self, id: Int) {
   claim every shelf_id: Int { @row(shelf_id) == (old self).row_without(shelf_id, id) }
   claim every shelf_id: Int { @shelves.has(shelf_id) == (old @shelves).has(shelf_id) }
+  claim @differs_only_in(id, old self) and not @has_container(id)
 
   for _, edit shelf in @shelves { shelf.containers.retain(container => container.id != id) }
 }
@@ -140,9 +166,7 @@ pub fn Arrangement.place(edit self, container: Container, spot: Spot) {
     @row(shelf_id).count(other => other.id == container.id) == Int(shelf_id == spot.shelf_id)
   }
 
-  claim every shelf_id: Int {
-    @row_without(shelf_id, container.id) == (old self).row_without(shelf_id, container.id)
-  }
+  claim @has_only_at(container.id, spot) and @differs_only_in(container.id, old self)
 
   @take_off(container.id)
   edit shelf = @shelves.get(spot.shelf_id) else panic("has_spot_for has found the shelf")

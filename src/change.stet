@@ -18,6 +18,17 @@ pub type Change =
 // Makes the change, and returns what was done, in words that can follow a person's name. `revision`
 // is new to this kitchen, so it can serve as a new container's id.
 pub fn Change.apply(self, edit current: Arrangement, normal: Arrangement, revision: Int) -> Text {
+  // It affects the container that it names, in the way that it says, and nothing else.
+  claim if succeeds { @has_happened(old current, current, normal, revision) }
+  claim if succeeds {
+    current.differs_only_in(@container_id(revision), old current)
+  }
+
+  claim if fails { identical(current, old current) }
+
+  // Nothing that really happened is turned away.
+  claim if @is_possible(old current, revision) { succeeds }
+
   match self {
     :add(typed, likeness, to) => {
       name = as_she_spells_it(normal, typed)
@@ -38,6 +49,67 @@ pub fn Change.apply(self, edit current: Arrangement, normal: Arrangement, revisi
   }
 }
 
+pub spec fn Change.container_id(self, new_id: Int) -> Int {
+  match self {
+    :add(_, _, _) => new_id
+    :move(id, _) | :remove(id) | :empty(id) | :refill(id) => id
+  }
+}
+
+// Whether its container is now as this change says. Only its spot or its contents may differ.
+pub spec fn Change.has_happened(
+  self,
+  was: Arrangement,
+  now: Arrangement,
+  normal: Arrangement,
+  new_id: Int,
+) -> Bool {
+  match self {
+    :add(name, likeness, to) => now.has_only_at(new_id, to)
+      and now.at(to) is some(added)
+      and unicode.name_key(added.name) == unicode.name_key(name)
+      and not added.is_empty
+      and match likeness {
+        :like(other) => as_known(other, was, normal)?.feel == added.feel
+        :nothing_else => added.feel == :group(new_id)
+        :not_sure => added.feel is :unknown
+      }
+    :move(id, to) => now.has_only_at(id, to)
+      and now.at(to) is some(moved)
+      and as_known(id, was, normal) is some(known)
+      and moved == Container { ..known, moved_at: moved.moved_at }
+    :remove(id) => was.has_container(id) and not now.has_container(id)
+    :empty(id) | :refill(id) => was.find(id) is some(Placed { container, spot })
+      and now.has_only_at(id, spot)
+      and now.at(spot) == Container { ..container, is_empty: self is :empty(_) }
+  }
+}
+
+// A container as it stands, or if it's gone, as she remembers it.
+spec fn as_known(id: Int, current: Arrangement, normal: Arrangement) -> Container? {
+  if current.find(id) is some(placed) { placed.container } else { normal.find(id)?.container }
+}
+
+// This leaves out putting back a container that's gone, and one that feels like such a container.
+spec fn Change.is_possible(self, current: Arrangement, new_id: Int) -> Bool {
+  match self {
+    :add(name, likeness, to) => has_room(current, new_id, to)
+      and not current.has_name(name)
+      and if likeness is :like(other) { current.has_container(other) }
+    :move(id, to) =>
+      current.find(id) is some(placed) and placed.spot != to and has_room(current, id, to)
+    :remove(id) => current.has_container(id)
+    :empty(id) | :refill(id) => current.find(id) is some(placed)
+      and placed.container.is_empty == (self is :refill(_))
+      and has_room(current, id, placed.spot)
+  }
+}
+
+spec fn has_room(current: Arrangement, id: Int, to: Spot) -> Bool {
+  others = current.row(to.shelf_id).count(container => container.id != id)
+  current.shelves.has(to.shelf_id) and 1 <= to.position <= others + 1 <= max_per_shelf
+}
+
 // The shelves that a change concerns: where the container is expected, is now, and is going.
 pub fn Change.shelf_ids(self, current: Arrangement, normal: Arrangement) -> List<Int> {
   match self {
@@ -53,6 +125,12 @@ fn shelves_with(id: Int, current: Arrangement, normal: Arrangement) -> List<Int>
 
 // The report tells containers apart by name, so no two on the shelves may share one.
 pub fn check_name_is_free(current: Arrangement, name: Str, for_id: Int? = none) {
+  claim fails == any spot: Spot {
+    current.at(spot) is some(other)
+      and other.id != for_id
+      and unicode.name_key(other.name) == unicode.name_key(name)
+  }
+
   key = unicode.name_key(name)
   for Placed { container, spot } in current.placements() {
     if container.id != for_id and unicode.name_key(container.name) == key {
