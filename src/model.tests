@@ -1,145 +1,377 @@
-// Compares the kitchen and its report with a plain model, which keeps each shelf as a list of names
-// and shares no code with them.
-import ./arrangement { Arrangement, Shelf, jar, spot }
-import ./change { Change }
+// Compares the kitchen and its report with a plain model, which is written from NOTES.md and shares
+// no code with them.
+import ./arrangement { Arrangement, ContainerName, Shelf, jar, spot }
+import ./change { Change, Likeness }
 import ./findings { findings }
 import ./kitchen { Kitchen }
+import ./listing
 
-type Food = a | b | c | d | e | f
+// There are few of each, so that steps often concern the same jar, name or place.
+type Pick = Int where 0 <= it <= 9
 type Row = Int where 0 <= it <= 1
 type Position = Int where 1 <= it <= 5
+type Tab = Int where 0 <= it <= 2
+type Word = Int where 0 <= it <= 5
+type Feels = like(Pick) | nothing_else | not_sure
+
+const words: List<ContainerName> = ["salt", "SALT", "sugar", "rice", "Rice", "oats"]
 
 type Step =
-  | put(food: Food, row: Row, position: Position, by_cook: Bool)
-  | use_up(food: Food, by_cook: Bool)
-  | load_report
-  | accept_report
+  | add(name: Word, feels: Feels, row: Row, position: Position, by_cook: Bool)
+  | put(pick: Pick, row: Row, position: Position, by_cook: Bool)
+  | use_up(pick: Pick, by_cook: Bool)
+  | set_empty(pick: Pick, is_empty: Bool, by_cook: Bool)
+  | empty_and_refill_nine_times(Pick)  // This brings a loaded report close to its limit.
+  | rename(pick: Pick, name: Word)
+  | note_alike(Pick, Pick)
+  | note_distinct(Pick)
+  | load_report(Tab)
+  | accept_report(Tab)
 
-type Rows = List<List<Text>>
+// ## The model
 
-// a, b and c feel alike, and so do d and e.
-fn feel_of(name: Str) -> Int {
-  if name <= "c" { 1 } else if name <= "e" { 2 } else { 3 }
+// A jar that's on a shelf. `jar` is an index into the model's jars.
+data Stood { jar: Int, is_empty: Bool = false }
+type Rows = List<List<Stood>>
+
+// `group` is none if nobody has said what it feels like.
+data Jar { id: Int, name: Text, group: Int?, has_been_moved: Bool = false }
+
+// A report that the cook has open.
+data Page { revision: Int, shown: Rows, changes_since: Int = 0, is_outdated: Bool = false }
+
+type Model {
+  jars: List<Jar>,  // every one that there has ever been
+  real: Rows,
+  expected: Rows,
+  pages: Map<Int, Page> = Map(),
+  next_group: Int = 10,
 }
 
-fn place_in(rows: Rows, name: Str) -> (Int, Int)? {
-  for row, names in rows {
-    if names.find_where(it => it == name) is some(index) { return (row, index + 1) }
+data Place { row: Int, position: Int, is_empty: Bool }
+
+fn place_in(rows: Rows, jar: Int) -> Place? {
+  for row, stood in rows {
+    if stood.find_where(it => it.jar == jar) is some(index) {
+      return Place { row, position: index + 1, is_empty: stood[index].is_empty }
+    }
   }
 
   none
 }
 
-fn rows_of(arrangement: Arrangement) -> Rows {
-  [arrangement.row(0), arrangement.row(1)].map(row => row.map(container => Text(container.name)))
+fn Model.namesake(self, rows: Rows, name: Str, other_than: Int) -> Jar? {
+  others = (rows[0] + rows[1]).filter(it => it.jar != other_than).map(it => @jars[it.jar])
+  others.first_where(it => it.name.lower_ascii() == name.lower_ascii())
 }
 
-fn model_kitchen() -> Kitchen {
+// This and the next few return false if what's asked makes no sense. `to` is none for a jar that
+// leaves the shelves.
+fn Model.report(edit self, jar: Int, to: Place?, by_cook: Bool) -> Bool {
+  (from, usual) = (place_in(@real, jar), place_in(@expected, jar))
+  if from == to { return false }
+  var changed = copy @real
+  for edit stood in changed { stood.retain(it => it.jar != jar) }
+  if to is some(Place { row, position, is_empty }) {
+    if position > changed[row].size + 1 { return false }
+    if @namesake(@real, @jars[jar].name, jar) is not none { return false }
+    changed[row].insert(position - 1, Stood { jar, is_empty })
+  }
+
+  touched = [from, usual, to].filter_map(place => place?.row)
+  if by_cook and touched.all(row => @real[row] == @expected[row]) {
+    for row in touched { @expected[row] = changed[row] }
+  }
+
+  @real = changed
+  for _, edit page in @pages { page.changes_since += 1 }
+  if by_cook { @outdate_pages() }
+  true
+}
+
+fn Model.add(edit self, id: Int, typed: Str, feels: Feels, to: Place, by_cook: Bool) -> Bool {
+  if feels is :like(pick) and @last_place(@picked(pick)) is none { return false }
+  group: Int? = match feels {
+    :like(pick) => @jars[@picked(pick)].group
+    :nothing_else => @new_group()
+    :not_sure => none
+  }
+
+  name = @namesake(@expected, typed, -1)?.name else Text(typed)
+  @jars.push(Jar { id, name, group })
+  is_added = @report(@jars.size - 1, to, by_cook)
+  if not is_added { _ = @jars.pop() }
+  is_added
+}
+
+fn Model.put(edit self, jar: Int, row: Int, position: Int, by_cook: Bool) -> Bool {
+  last = @last_place(jar) else return false
+  is_moved = @report(jar, Place { row, position, is_empty: last.is_empty }, by_cook)
+  if is_moved { @jars[jar].has_been_moved = true }
+  is_moved
+}
+
+fn Model.rename(edit self, jar: Int, name: Str) -> Bool {
+  if place_in(@real, jar) is none { return false }
+  if @jars[jar].name == name { return true }
+  if [@real, @expected].any(rows => @namesake(rows, name, jar) is not none) { return false }
+  @jars[jar].name = name
+  @outdate_pages()
+  true
+}
+
+// The chosen jars get a group of their own. If `with_their_groups`, so does whatever was like them.
+fn Model.regroup(edit self, chosen: [Int], with_their_groups: Bool) -> Bool {
+  if chosen.any(jar => place_in(@real, jar) is none) { return false }
+  (old_groups, group) = (chosen.filter_map(jar => @jars[jar].group), @new_group())
+  for index, edit each_jar in @jars {
+    is_alike = with_their_groups and each_jar.group is some(it) and old_groups.has(it)
+    if is_alike or chosen.has(index) { each_jar.group = group }
+  }
+
+  @outdate_pages()
+  true
+}
+
+fn Model.accept(edit self, page: Page) -> Bool {
+  if page.is_outdated or page.changes_since > 20 { return false }
+  @expected = page.shown
+  @outdate_pages()
+  true
+}
+
+fn Model.outdate_pages(edit self) {
+  for _, edit page in @pages { page.is_outdated = true }
+}
+
+fn Model.new_group(edit self) -> Int {
+  @next_group += 1
+  @next_group
+}
+
+// The newest jars come first, since generated numbers tend to be small.
+fn Model.picked(self, pick: Pick) -> Int { @jars.size - 1 - pick % @jars.size }
+
+fn Model.id_of(self, pick: Pick) -> Int { @jars[@picked(pick)].id }
+
+fn Model.last_place(self, jar: Int) -> Place? {
+  if place_in(@real, jar) is some(place) { place } else { place_in(@expected, jar) }
+}
+
+// ## What the model says that she should hear
+
+const ordinals: List<Text> = [
+  "first", "second", "third", "fourth", "fifth", "sixth", "seventh", "eighth", "ninth", "tenth",
+]
+
+fn nth(position: Int) -> Text { "{ordinals[position - 1]} from the left" }
+
+fn with_capital(name: Str) -> Text { name[..1].upper_ascii() + name[1..] }
+
+// The certain ones come first.
+fn Model.warnings(self) -> List<Text> {
+  var certain = List<Text>(), uncertain = List<Text>()
+  for row, stood in @real {
+    for index, it in stood {
+      (found, usual) = (@jars[it.jar], @jars[(@expected[row].get(index) else continue).jar])
+      if found.name == usual.name { continue }
+      swap = "Shelf {row}, {nth(index + 1)}, now holds {found.name} instead of {usual.name}."
+      if found.group is none or usual.group is none {
+        uncertain.push("{swap} They may feel alike. {@directions(usual.name, row)}")
+      } else if found.group == usual.group {
+        certain.push("{swap} They feel alike. {@directions(usual.name, row)}")
+      }
+    }
+  }
+
+  certain + uncertain
+}
+
+fn Model.directions(self, name: Str, from_row: Int) -> Text {
+  for row, stood in @real {
+    index = stood.find_where(it => @jars[it.jar].name == name and not it.is_empty) else continue
+    shelf = if row == from_row { "" } else { "on Shelf {row}, " }
+    return "Look for {name} {shelf}{nth(index + 1)}."
+  }
+
+  "You're out of {name}."
+}
+
+// What she's told about a jar under one shelf's heading. `verb` is "moved" or "shifted".
+fn Model.sentence(self, jar: Int, row: Int, verb: Str) -> Text? {
+  (usual, place, name) = (place_in(@expected, jar), place_in(@real, jar), @jars[jar].name)
+  if usual == place or (usual?.row != row and place?.row != row) { return none }
+  title = with_capital(name)
+  now = place
+    else return "{title} ran out. The container that was {nth((try usual).position)} is gone."
+  here = nth(now.position)
+  was = usual
+    else return "New: {name}, {here}.{if now.is_empty { " The container is empty." } else { "" }}"
+  if (was.row, was.position) == (now.row, now.position) {
+    if now.is_empty {
+      return "{title} ran out. The empty container is still {here}."
+    }
+
+    return "Refilled: {name}, still {here}."
+  }
+
+  path = if now.row != row {
+    "away to Shelf {now.row}, {here}"
+  } else if was.row != row {
+    "here from Shelf {was.row}, to {here}"
+  } else {
+    "from {ordinals[was.position - 1]} to {here}"
+  }
+
+  if was.is_empty == now.is_empty { return "{title} {verb} {path}." }
+  "{title} {verb} {path}. The container {if now.is_empty { "is empty" } else { "has been refilled" }}."
+}
+
+// ## Taking each step in both
+
+type Both { kitchen: Kitchen, model: Model }
+
+// Salt, sugar and citric acid feel alike, and so do tea and cocoa.
+fn Both.new() -> Both {
+  listed: List<(ContainerName, Int)> = [
+    ("salt", 1), ("sugar", 1), ("tea", 2), ("citric acid", 1), ("cocoa", 2), ("flour", 3),
+  ]
+  rows: Rows = List.filled_by(2, row => List.filled_by(3, i => Stood { jar: row * 3 + i }))
   var shelves = Arrangement {}
-  for row, foods in [[Food.a, :b, :d], [Food.c, :e, :f]] {
-    containers = foods.map(food => jar(Int(food), Text(food.name), :group(feel_of(food.name))))
+  for row, stood in rows {
+    containers = stood.map(it => jar(it.jar, listed[it.jar].0, :group(listed[it.jar].1)))
     shelves.shelves[row] = Shelf { name: "Shelf {row}", containers }
   }
 
-  Kitchen { normal: shelves, current: shelves, revision: 100 }
+  jars = List.filled_by(6, id => Jar { id, name: listed[id].0, group: listed[id].1 })
+  Both {
+    kitchen: Kitchen { normal: shelves, current: shelves, revision: 100 },
+    model: Model { jars, real: rows, expected: rows },
+  }
 }
 
-type Model {
-  real: Rows = [["a", "b", "d"], ["c", "e", "f"]],
-  expected: Rows = [["a", "b", "d"], ["c", "e", "f"]],
-  page: Page? = none,
-}
-
-// The report that the cook has open.
-type Page { revision: Int, shown: Rows, changes_since: Int = 0 }
-
-// `to` is none for a container that's used up. Returns false if the change makes no sense.
-fn Model.report(edit self, name: Str, to: (Int, Int)?, by_cook: Bool) -> Bool {
-  (from, usual) = (place_in(@real, name), place_in(@expected, name))
-  if from == to or (from is none and usual is none) { return false }
-  var moved = copy @real
-  for edit names in moved { names.retain(other => other != name) }
-  if to is some((row, position)) {
-    if position > moved[row].size + 1 { return false }
-    moved[row].insert(position - 1, name)
+// As in a mutation, nothing is kept of an edit that's refused.
+fn Both.expect_outcome<E>(edit self, is_possible: Bool, make_edit: fn(edit Kitchen) fails E) {
+  var edited = copy @kitchen
+  make_edit(edit edited) catch _ {
+    expect not is_possible
+    return
   }
 
-  touched = [from, usual, to].filter_map(place => place?.0)
-  if by_cook and touched.all(row => @real[row] == @expected[row]) {
-    for row in touched { @expected[row] = moved[row] }
-  }
-
-  @real = moved
-  if by_cook { @page = none }
-  if edit @page is some(page) { page.changes_since += 1 }
-  true
+  expect is_possible
+  @kitchen = edited
 }
 
-fn is_recorded(edit kitchen: Kitchen, change: Change, by_cook: Bool) -> Bool {
-  _ = (if by_cook { kitchen.record_own(change) } else { kitchen.record(change) }) catch _ {
-    return false
-  }
-
-  true
+fn Both.expect_recorded(edit self, is_possible: Bool, change: Change, by_cook: Bool) {
+  @expect_outcome(is_possible, it => {
+    _ = if by_cook { it.record_own(change) } else { it.record(change) }
+  })
 }
 
-test "any series of changes and acceptances agrees with the model" (steps: List<Step>) {
-  var kitchen = model_kitchen(), model = Model {}
+fn Both.set_empty(edit self, pick: Pick, is_empty: Bool, by_cook: Bool) {
+  (jar, id) = (@model.picked(pick), @model.id_of(pick))
+  to = place_in(@model.real, jar).map(place => Place { ..place, is_empty })
+  change: Change = if is_empty { :empty(id) } else { :refill(id) }
+  @expect_recorded(@model.report(jar, to, by_cook), change, by_cook)
+}
+
+fn Both.take_step(edit self, step: Step) {
+  match step {
+    :add(word, feels, row, position, by_cook) => {
+      likeness: Likeness = match feels {
+        :like(pick) => :like(@model.id_of(pick))
+        :nothing_else => :nothing_else
+        :not_sure => :not_sure
+      }
+
+      to = Place { row, position, is_empty: false }
+      is_possible = @model.add(@kitchen.revision + 1, words[word], feels, to, by_cook)
+      @expect_recorded(is_possible, :add(words[word], likeness, spot(row, position)), by_cook)
+    }
+    :put(pick, row, position, by_cook) => {
+      is_possible = @model.put(@model.picked(pick), row, position, by_cook)
+      @expect_recorded(is_possible, :move(@model.id_of(pick), spot(row, position)), by_cook)
+      if is_possible { @expect_verb(@model.picked(pick), "moved") }
+    }
+    :use_up(pick, by_cook) => {
+      is_possible = @model.report(@model.picked(pick), none, by_cook)
+      @expect_recorded(is_possible, :remove(@model.id_of(pick)), by_cook)
+    }
+    :set_empty(pick, is_empty, by_cook) => @set_empty(pick, is_empty, by_cook)
+    :empty_and_refill_nine_times(pick) => for turn in 0..18 {
+      @set_empty(pick, turn % 2 == 0, false)
+    }
+    :rename(pick, word) => {
+      (id, is_possible) = (@model.id_of(pick), @model.rename(@model.picked(pick), words[word]))
+      @expect_outcome(is_possible, it => listing.rename_container(edit it, id, words[word]))
+    }
+    :note_alike(one, other) => {
+      ids = Set.of([@model.id_of(one), @model.id_of(other)])
+      chosen = [@model.picked(one), @model.picked(other)]
+      is_possible = ids.size == 2 and @model.regroup(chosen, true)
+      @expect_outcome(is_possible, it => listing.note_alike(edit it, ids))
+    }
+    :note_distinct(pick) => {
+      (id, is_possible) = (@model.id_of(pick), @model.regroup([@model.picked(pick)], false))
+      @expect_outcome(is_possible, it => listing.note_distinct(edit it, id))
+    }
+    :load_report(tab) => {
+      @model.pages[tab] = Page { revision: @kitchen.revision, shown: @model.real }
+    }
+    :accept_report(tab) => {
+      page = copy @model.pages.get(tab) else return
+      @expect_outcome(@model.accept(page), it => it.accept(page.revision))
+    }
+  }
+}
+
+fn Both.expect_verb(self, jar: Int, verb: Str) {
+  shelves = findings(@kitchen.normal, @kitchen.current).shelves
+  for row in 0..2 {
+    sentence = @model.sentence(jar, row, verb) else continue
+    expect shelves.any(shelf => shelf.id == row and shelf.sentences.has(sentence))
+  }
+}
+
+fn Both.expect_rows(self, arrangement: Arrangement, rows: Rows) {
+  for row, stood in rows {
+    expect arrangement.row(row).map(it => (it.id, Text(it.name), it.is_empty))
+      == stood.map(it => (@model.jars[it.jar].id, @model.jars[it.jar].name, it.is_empty))
+  }
+}
+
+fn Both.expect_to_agree(self) {
+  @expect_rows(@kitchen.normal, @model.expected)
+  @expect_rows(@kitchen.current, @model.real)
+
+  found = findings(@kitchen.normal, @kitchen.current)
+  expect found.mix_ups == @model.warnings()
+  jars = List.filled_by(@model.jars.size, jar => jar)
+  for row in 0..2 {
+    told = found.shelves.filter(shelf => shelf.id == row).flat_map(shelf => shelf.sentences)
+    expect told.map(it => it.replace(" shifted ", " moved ")).sorted()
+      == jars.filter_map(jar => @model.sentence(jar, row, "moved")).sorted()
+  }
+
+  for jar in jars {
+    if not @model.jars[jar].has_been_moved { @expect_verb(jar, "shifted") }
+  }
+
+  count = jars.count(jar => place_in(@model.expected, jar) != place_in(@model.real, jar))
+  expect found.summary.contains(if count == 0 { "Nothing is" } else { "{count} container" })
+}
+
+fn take_steps(steps: [Step]) {
+  var both = Both()
   for step in steps {
-    match step {
-      :put(food, row, position, by_cook) => {
-        is_possible = model.report(food.name, (Int(row), Int(position)), by_cook)
-        expect is_recorded(edit kitchen, :move(Int(food), spot(row, position)), by_cook)
-          == is_possible
-      }
-      :use_up(food, by_cook) => {
-        is_possible = model.report(food.name, none, by_cook)
-        expect is_recorded(edit kitchen, :remove(Int(food)), by_cook) == is_possible
-      }
-      :load_report => model.page = Page { revision: kitchen.revision, shown: model.real }
-      :accept_report => if model.page.take() is some(page) and page.changes_since <= 20 {
-        kitchen.accept(page.revision)
-        model.expected = page.shown
-      }
-    }
-
-    expect_report(kitchen, model.expected, model.real)
+    both.take_step(step)
+    both.expect_to_agree()
   }
 }
 
-// Reads the sentences back, and compares them with what the model says has changed.
-fn expect_report(kitchen: Kitchen, expected: Rows, real: Rows) {
-  expect rows_of(kitchen.normal) == expected and rows_of(kitchen.current) == real
-  found = findings(kitchen.normal, kitchen.current)
-  sentences = found.shelves.flat_map(shelf => shelf.sentences)
-  for food in Food.all {
-    (usual, now) = (place_in(expected, food.name), place_in(real, food.name))
-    about_it = sentences.filter(it => {
-      it.starts_with("{food.name.upper_ascii()} ") or it.starts_with("New: {food.name},")
-    })
-
-    expect about_it.is_empty() == (usual == now)
-    ending = if now is some((_, position)) {
-      "{ordinals[position]} from the left."
-    } else {
-      "is gone."
-    }
-
-    expect about_it.all(it => it.ends_with(ending))
-  }
-
-  var warnings = List<Text>()
-  for row, names in real {
-    for index, name in names {
-      usual = expected[row].get(index) else continue
-      if usual == name or feel_of(usual) != feel_of(name) { continue }
-      warnings.push(
-        "Shelf {row}, {ordinals[index + 1]} from the left, now holds {name} instead of {usual}"
-      )
-    }
-  }
-
-  expect found.mix_ups.map(warning => Text(warning.cut('.').0)) == warnings
+test "any series of changes, notes and acceptances agrees with the model" (steps: List<Step>) {
+  take_steps(steps)
 }
 
-const ordinals: List<Text> = ["", "first", "second", "third", "fourth", "fifth", "sixth"]
+// Generated lists tend to be short, and some states take many steps to reach.
+test "so does a long series" (steps: [Step; 40]) { take_steps(steps) }
