@@ -54,6 +54,56 @@ pub spec fn Arrangement.has_distinct_ids(self) -> Bool {
   }
 }
 
+// Whether a name picks out one container, ignoring capitals.
+pub spec fn Arrangement.has_distinct_names(self) -> Bool {
+  opaque
+
+  every one: Spot, other: Spot {
+    if @at(one) is some(a) and @at(other) is some(b) and key_of(a.name) == key_of(b.name) {
+      a.id == b.id
+    }
+  }
+}
+
+// Tests `has_distinct_names` without comparing every pair.
+pub fn Arrangement.names_differ(self) -> Bool {
+  claim result == @has_distinct_names()
+
+  var by_name = Map<Text, Placed>()
+  placements = @placements()
+  for index, placed in placements {
+    invariant every done in placements[..index] {
+      key_of(done.container.name) is some(key)
+        and by_name.get(key)?.container.id == done.container.id
+    }
+
+    invariant every key, other in by_name {
+      key_of(other.container.name) == key and @at(other.spot) == other.container
+    }
+
+    key = key_of(placed.container.name) else panic("every name has a key")
+    if by_name.get(key) is some(namesake) and namesake.container.id != placed.container.id {
+      prove @at(namesake.spot) == namesake.container and @at(placed.spot) == placed.container
+      return false
+    }
+
+    by_name[key] = placed
+  }
+
+  true
+}
+
+// To a proof this is none if memory runs out, so that it needn't rule that out.
+fn key_of(name: Str) -> Text? { unicode.name_key(name) }
+
+// Whether any higher id is free for a new shelf or container.
+pub spec fn Arrangement.has_ids_up_to(self, highest: Int) -> Bool {
+  shelves_are_low = every id: Int { not @shelves.has(id) or id <= highest }
+  shelves_are_low and every spot: Spot {
+    if @at(spot) is some(container) { container.id <= highest }
+  }
+}
+
 pub spec fn Arrangement.has_container(self, id: Int) -> Bool {
   any spot: Spot { @at(spot)?.id == id }
 }
@@ -147,8 +197,14 @@ pub fn Arrangement.take_off(edit self, id: Int) {
   claim every shelf_id: Int { @row(shelf_id) == (old self).row_without(shelf_id, id) }
   claim every shelf_id: Int { @shelves.has(shelf_id) == (old @shelves).has(shelf_id) }
   claim @differs_only_in(id, old self) and not @has_container(id)
+  claim every spot: Spot {
+    if @at(spot) is some(other) { (old self).holds(other) }
+  }
+
+  claim if (old self).has_distinct_ids() { @has_distinct_ids() }
 
   for _, edit shelf in @shelves { shelf.containers.retain(container => container.id != id) }
+  proof others_are_kept(old self, self, id)
 }
 
 // Whether a container could go there, once it's been taken from wherever it is now.
@@ -167,8 +223,106 @@ pub fn Arrangement.place(edit self, container: Container, spot: Spot) {
   }
 
   claim @has_only_at(container.id, spot) and @differs_only_in(container.id, old self)
+  claim every other: Spot {
+    if other != spot and @at(other) is some(it) { (old self).holds(it) }
+  }
+
+  claim if (old self).has_distinct_ids() { @has_distinct_ids() }
 
   @take_off(container.id)
   edit shelf = @shelves.get(spot.shelf_id) else panic("has_spot_for has found the shelf")
   shelf.containers.insert(spot.position - 1, container)
+  proof others_are_kept(old self, self, container.id)
+}
+
+// Makes those shelves as they are in `source`.
+pub fn Arrangement.copy_shelves(edit self, source: Arrangement, shelf_ids: [Int]) {
+  claim every id: Int {
+    @shelves.get(id)
+      == if shelf_ids.has(id) and source.shelves.has(id) {
+        source.shelves.get(id)
+      } else {
+        (old @shelves).get(id)
+      }
+  }
+
+  for id in shelf_ids {
+    if source.shelves.get(id) is some(shelf) { @shelves[id] = shelf }
+  }
+}
+
+// ## Lemmas
+
+proof fn others_are_kept(was: Arrangement, now: Arrangement, id: Int) {
+  require now.differs_only_in(id, was)
+  claim every spot: Spot {
+    if now.at(spot) is some(other) and other.id != id { was.holds(other) }
+  }
+
+  claim if was.has_distinct_ids() {
+    every one: Spot, other: Spot {
+      if now.at(one) is some(a) and now.at(other) is some(b) and a.id == b.id and a.id != id {
+        one == other
+      }
+    }
+  }
+
+  prove every spot: Spot {
+    if now.at(spot) is some(other) and other.id != id { was.holds(other) }
+  } by {
+    was_on_that_shelf(was, now, id, spot)
+  }
+
+  prove every one: Spot, other: Spot {
+    if was.has_distinct_ids()
+        and now.at(one) is some(a)
+        and now.at(other) is some(b)
+        and a.id == b.id
+        and a.id != id {
+      one == other
+    }
+  } by {
+    was_on_that_shelf(was, now, id, one)
+    was_on_that_shelf(was, now, id, other)
+    row_has_distinct_ids(was, one.shelf_id)
+    distinct_apart_from(
+      was.row(one.shelf_id),
+      now.row(one.shelf_id),
+      id,
+      one.position - 1,
+      other.position - 1,
+    )
+  }
+}
+
+pub proof fn was_on_that_shelf(was: Arrangement, now: Arrangement, id: Int, spot: Spot) {
+  require now.differs_only_in(id, was)
+  claim if now.at(spot) is some(other) and other.id != id {
+    was.row(spot.shelf_id).find(other) is some(index)
+      and was.at(Spot { shelf_id: spot.shelf_id, position: index + 1 }) == other
+  }
+
+  if now.at(spot) is some(other) and other.id != id {
+    prove now.row_without(spot.shelf_id, id).has(other)
+    prove was.row_without(spot.shelf_id, id).has(other)
+    prove was.row(spot.shelf_id).has(other)
+  }
+}
+
+proof fn row_has_distinct_ids(arrangement: Arrangement, shelf_id: Int) {
+  require arrangement.has_distinct_ids()
+  claim arrangement.row(shelf_id).all_distinct(container => container.id)
+
+  row = arrangement.row(shelf_id)
+  prove every i in 0..row.size { arrangement.at(Spot { shelf_id, position: i + 1 }) == row[i] }
+}
+
+proof fn distinct_apart_from(was: [Container], now: [Container], id: Int, i: Int, j: Int) {
+  require was.all_distinct(it => it.id)
+  require was.filter(it => it.id != id) == now.filter(it => it.id != id)
+  claim if 0 <= i < now.size and 0 <= j < now.size and now[i].id == now[j].id and now[i].id != id {
+    i == j
+  }
+
+  prove now.filter(it => it.id != id).all_distinct(it => it.id)
 }

@@ -26,6 +26,13 @@ pub fn Change.apply(self, edit current: Arrangement, normal: Arrangement, revisi
 
   claim if fails { identical(current, old current) }
 
+  // No two containers come to share an id or a name.
+  claim if (old current).has_distinct_ids() { current.has_distinct_ids() }
+  claim if (old current).has_distinct_names() { current.has_distinct_names() }
+  claim if (old current).has_ids_up_to(revision) and normal.has_ids_up_to(revision) {
+    current.has_ids_up_to(revision)
+  }
+
   // Nothing that really happened is turned away.
   claim if @is_possible(old current, revision) { succeeds }
 
@@ -112,6 +119,12 @@ spec fn has_room(current: Arrangement, id: Int, to: Spot) -> Bool {
 
 // The shelves that a change concerns: where the container is expected, is now, and is going.
 pub fn Change.shelf_ids(self, current: Arrangement, normal: Arrangement) -> List<Int> {
+  claim if self is :add(_, _, to) | :move(_, to) { result.has(to.shelf_id) }
+  claim if self is :move(id, _) | :remove(id) | :empty(id) | :refill(id) {
+    (if current.find(id) is some(placed) { result.has(placed.spot.shelf_id) })
+      and (if normal.find(id) is some(placed) { result.has(placed.spot.shelf_id) })
+  }
+
   match self {
     :add(_, _, to) => [to.shelf_id]
     :move(id, to) => shelves_with(id, current, normal) + [to.shelf_id]

@@ -1,6 +1,6 @@
 // One cook's kitchen: what she expects, what's there now, and how one becomes the other.
 import calls
-import ./arrangement { Arrangement }
+import ./arrangement { Arrangement, Spot }
 import ./change { Change }
 
 // A report can be accepted until this many changes have come after it.
@@ -22,6 +22,28 @@ pub data Kitchen {
   earlier: Map<Int, Arrangement> = Map(),
   visits: Map<Text, Visit> = Map(),  // by user id, or by a new id for a guest with no account
   invited_at: List<Moment> = [],     // when she sent her latest invitations
+}
+
+// What the report relies on: ids are distinct, new ones are unused, and every arrangement has the
+// same shelves. state.stet proves this of every kitchen that's saved.
+pub spec fn Kitchen.is_sound(self) -> Bool { are_sound(@normal, @current, @earlier, @revision) }
+
+// This takes just the fields that matter, so that it's plainly still true when a visit changes.
+spec fn are_sound(
+  normal: Arrangement,
+  current: Arrangement,
+  earlier: Map<Int, Arrangement>,
+  revision: Int,
+) -> Bool {
+  fits(current, current, revision)
+    and fits(normal, current, revision)
+    and every _, shown in earlier { fits(shown, current, revision) }
+}
+
+spec fn fits(arrangement: Arrangement, current: Arrangement, revision: Int) -> Bool {
+  arrangement.has_distinct_ids()
+    and arrangement.has_ids_up_to(revision)
+    and arrangement.has_shelves_of(current)
 }
 
 // The shelves that a report with this revision showed, or none if it's too old to accept.
@@ -51,12 +73,32 @@ pub fn Kitchen.follows(self, before: Kitchen) -> Bool {
 // Records someone's change for the cook's report, and returns it in words.
 pub fn Kitchen.record(edit self, change: Change) -> Text {
   claim identical(@normal, old @normal) and identical(@visits, old @visits)
+  claim if succeeds {
+    @revision == old @revision + 1
+      and change.has_happened(old @current, @current, @normal, @revision)
+      and @current.differs_only_in(change.container_id(@revision), old @current)
+  }
+
   claim if succeeds { @follows(old self) }
+  claim if succeeds and (old self).is_sound() { @is_sound() }
+  claim if succeeds and (old @current).has_distinct_names() { @current.has_distinct_names() }
 
   var changed = copy @current
-  words = change.apply(edit changed, @normal, @revision + 1)
+  next = @revision + 1
+  words = change.apply(edit changed, @normal, next)
+  prove changed.has_shelves_of(@current)
+  prove if @is_sound() { fits(changed, changed, next) }
+
+  prove if @is_sound() {
+    fits(@current, changed, next) and fits(@normal, changed, next)
+  }
+
+  prove if @is_sound() {
+    every _, shown in @earlier { fits(shown, changed, next) }
+  }
+
   @earlier[@revision] = replace(edit @current, changed)
-  @revision += 1
+  @revision = next
   oldest = @revision - kept_revisions
   @earlier.retain((revision, _) => revision >= oldest)
   words
@@ -68,6 +110,7 @@ pub fn Kitchen.accept(edit self, revision: Int) {
   claim if succeeds { (old self).shown_at(revision) == @normal }
   claim identical(@current, old @current) and identical(@visits, old @visits)
   claim if succeeds { @follows(old self) }
+  claim if succeeds and (old self).is_sound() { @is_sound() }
 
   @normal = @shown_at(revision) else fail calls.invalid(
     "This report is out of date, so nothing was accepted. Load the new one."
@@ -78,7 +121,10 @@ pub fn Kitchen.accept(edit self, revision: Int) {
 // The cook knows what she has done herself, so her own change is normal at once. But on a shelf
 // that has changes she hasn't accepted, it goes in her report with those.
 pub fn Kitchen.record_own(edit self, change: Change) -> Text {
+  claim identical(@visits, old @visits)
   claim if succeeds { @follows(old self) }
+  claim if succeeds and (old self).is_sound() { @is_sound() }
+  claim if succeeds and (old @current).has_distinct_names() { @current.has_distinct_names() }
 
   // It never hides what someone else has done.
   claim every shelf_id: Int {
@@ -89,13 +135,46 @@ pub fn Kitchen.record_own(edit self, change: Change) -> Text {
   is_only_hers = shelf_ids.all(id => @is_as_expected(id))
   words = @record(change)
   if is_only_hers {
-    for id in shelf_ids {
-      if @current.shelves.get(id) is some(shelf) { @normal.shelves[id] = shelf }
+    @normal.copy_shelves(@current, shelf_ids)
+    proof if (old self).is_sound() {
+      own_change_keeps_ids_distinct(old self, self, change.container_id(@revision), shelf_ids)
     }
   }
 
   @outdate_reports()
   words
+}
+
+proof fn own_change_keeps_ids_distinct(was: Kitchen, now: Kitchen, id: Int, shelf_ids: [Int]) {
+  require was.is_sound() and now.current.has_distinct_ids()
+  require now.current.differs_only_in(id, was.current)
+  require every shelf_id in shelf_ids { was.is_as_expected(shelf_id) }
+  require every spot: Spot {
+    if was.normal.at(spot)?.id == id { shelf_ids.has(spot.shelf_id) }
+  }
+
+  require every spot: Spot {
+    now.normal.at(spot)
+      == if shelf_ids.has(spot.shelf_id) { now.current.at(spot) } else { was.normal.at(spot) }
+  }
+
+  claim now.normal.has_distinct_ids()
+
+  // Each other container on a copied shelf was already expected on that shelf.
+  prove every copied: Spot, kept: Spot {
+    if shelf_ids.has(copied.shelf_id)
+        and not shelf_ids.has(kept.shelf_id)
+        and now.current.at(copied) is some(container) {
+      was.normal.at(kept)?.id != container.id
+    }
+  } by {
+    arrangement.was_on_that_shelf(was.current, now.current, id, copied)
+    if now.current.at(copied) is some(other)
+        and was.current.row(copied.shelf_id).find(other) is some(index) {
+      prove was.is_as_expected(copied.shelf_id)
+      prove was.normal.at(Spot { shelf_id: copied.shelf_id, position: index + 1 })?.id == other.id
+    }
+  }
 }
 
 pub fn Kitchen.is_as_expected(self, shelf_id: Int) -> Bool {
@@ -139,6 +218,10 @@ pub fn Kitchen.record_for_visitor(
   change: Change,
 ) -> Text {
   claim if succeeds { @visits.has(visitor_id) and @follows(old self) }
+  claim identical(@normal, old @normal)
+  claim every id: Text { id == visitor_id or @visits.get(id) == (old @visits).get(id) }
+  claim if succeeds and (old self).is_sound() { @is_sound() }
+  claim if succeeds and (old @current).has_distinct_names() { @current.has_distinct_names() }
 
   if @changes_by(visitor_id).size >= max_changes_per_visit {
     fail calls.invalid("That's a lot for one visit. Check out, and then carry on reporting.")

@@ -3,12 +3,22 @@
 import calls
 import unicode
 import ../share/limits { max_per_shelf, max_shelves }
-import ./arrangement { Arrangement, Container, ContainerName, Feel, Shelf, ShelfName }
+import ./arrangement { Arrangement, Container, ContainerName, Feel, Shelf, ShelfName, Spot }
 import ./change { check_name_is_free, standing }
 import ./kitchen { Kitchen }
 
+// What each edit here has to keep to.
+spec fn only_describes(was: Kitchen, now: Kitchen) -> Bool {
+  identical(now.visits, was.visits)
+    and now.follows(was)
+    and (if was.is_sound() { now.is_sound() })
+    and (if was.current.has_distinct_names() { now.current.has_distinct_names() })
+}
+
 // `contents` names its containers from the left, with commas or line breaks between them.
 pub fn add_shelf(edit kitchen: Kitchen, name: ShelfName, contents: Str) {
+  claim if succeeds { only_describes(old kitchen, kitchen) }
+
   if kitchen.current.shelves.size >= max_shelves {
     fail calls.invalid("A kitchen can have {max_shelves} shelves.")
   }
@@ -18,6 +28,21 @@ pub fn add_shelf(edit kitchen: Kitchen, name: ShelfName, contents: Str) {
   kitchen.current.shelves[shelf_id] = Shelf { name }
   var containers = List<Container>()
   for container_name in read_names(contents) {
+    invariant identical(kitchen.visits, old kitchen.visits)
+    invariant kitchen.revision >= shelf_id and identical(kitchen.normal, old kitchen.normal)
+    invariant every id: Int {
+      kitchen.current.shelves.get(id)
+        == if id == shelf_id {
+          Shelf { name, containers }
+        } else {
+          (old kitchen.current).shelves.get(id)
+        }
+    }
+
+    invariant every container in containers { shelf_id < container.id <= kitchen.revision }
+    invariant containers.all_distinct(container => container.id)
+    invariant if (old kitchen.current).has_distinct_names() { kitchen.current.has_distinct_names() }
+
     check_container_name_is_free(kitchen, container_name)
     id = kitchen.new_id()
     containers.push(Container { id, name: container_name, feel: :group(id) })
@@ -26,6 +51,16 @@ pub fn add_shelf(edit kitchen: Kitchen, name: ShelfName, contents: Str) {
 
   kitchen.normal.shelves[shelf_id] = Shelf { name, containers }
   kitchen.outdate_reports()
+  prove if (old kitchen).is_sound() {
+    kitchen.current.has_distinct_ids() and kitchen.normal.has_distinct_ids()
+  }
+
+  prove if (old kitchen).is_sound() {
+    kitchen.current.has_ids_up_to(kitchen.revision)
+      and kitchen.normal.has_ids_up_to(kitchen.revision)
+  }
+
+  prove if (old kitchen).is_sound() { kitchen.normal.has_shelves_of(kitchen.current) }
 }
 
 fn read_names(contents: Str) -> List<ContainerName> {
@@ -58,6 +93,8 @@ pub fn shelf(kitchen: Kitchen, id: Int) -> Shelf {
 }
 
 pub fn rename_shelf(edit kitchen: Kitchen, id: Int, name: ShelfName) {
+  claim if succeeds { only_describes(old kitchen, kitchen) }
+
   check_shelf_name_is_free(kitchen.current, name, for_id: id)
   if edit kitchen.normal.shelves.get(id) is some(renamed) { renamed.name = name }
   if edit kitchen.current.shelves.get(id) is some(renamed) { renamed.name = name }
@@ -66,6 +103,8 @@ pub fn rename_shelf(edit kitchen: Kitchen, id: Int, name: ShelfName) {
 
 // Its containers go with it.
 pub fn remove_shelf(edit kitchen: Kitchen, id: Int) {
+  claim if succeeds { only_describes(old kitchen, kitchen) }
+
   // She can't lose the news of a change by removing the shelf that it happened on.
   claim succeeds == (old kitchen).is_as_expected(id)
 
@@ -76,18 +115,45 @@ pub fn remove_shelf(edit kitchen: Kitchen, id: Int) {
   kitchen.normal.shelves.retain((other, _) => other != id)
   kitchen.current.shelves.retain((other, _) => other != id)
   kitchen.outdate_reports()
+  prove every spot: Spot {
+    kitchen.normal.at(spot)
+        == (if spot.shelf_id == id { none } else { (old kitchen.normal).at(spot) })
+      and kitchen.current.at(spot)
+        == (if spot.shelf_id == id { none } else { (old kitchen.current).at(spot) })
+  }
+
+  prove if (old kitchen.current).has_distinct_names() { kitchen.current.has_distinct_names() }
+  prove if (old kitchen).is_sound() {
+    kitchen.current.has_distinct_ids() and kitchen.normal.has_distinct_ids()
+  }
+
+  prove if (old kitchen).is_sound() {
+    kitchen.current.has_ids_up_to(kitchen.revision)
+      and kitchen.normal.has_ids_up_to(kitchen.revision)
+  }
+
+  prove if (old kitchen).is_sound() { (old kitchen.normal).has_shelves_of(old kitchen.current) }
+  prove if (old kitchen).is_sound() { kitchen.normal.has_shelves_of(kitchen.current) }
 }
 
 pub fn rename_container(edit kitchen: Kitchen, id: Int, name: ContainerName) {
+  claim if succeeds { only_describes(old kitchen, kitchen) }
+
   if standing(kitchen.current, id).container.name == name { return }
   check_container_name_is_free(kitchen, name, for_id: id)
-  describe(edit kitchen, container => {
-    if container.id == id { container.name = name }
-  })
+  describe(edit kitchen, it => if it.id == id { Container { ..it, name } } else { it })
 }
 
 // A container that's gone keeps its name until she has accepted that.
 fn check_container_name_is_free(kitchen: Kitchen, name: Str, for_id: Int? = none) {
+  claim if succeeds {
+    every spot: Spot {
+      if kitchen.current.at(spot) is some(other) and other.id != for_id {
+        unicode.name_key(other.name) != unicode.name_key(name)
+      }
+    }
+  }
+
   check_name_is_free(kitchen.current, name, for_id)
   check_name_is_free(kitchen.normal, name, for_id) catch _ {
     fail calls.invalid(
@@ -98,6 +164,8 @@ fn check_container_name_is_free(kitchen: Kitchen, name: Str, for_id: Int? = none
 
 // Whatever already felt like one of them now feels like them all.
 pub fn note_alike(edit kitchen: Kitchen, ids: Set<Int>) {
+  claim if succeeds { only_describes(old kitchen, kitchen) }
+
   if ids.size < 2 { fail calls.invalid("Pick two or more containers.") }
   var known_feels = List<Feel>()
   for id in ids {
@@ -106,29 +174,43 @@ pub fn note_alike(edit kitchen: Kitchen, ids: Set<Int>) {
   }
 
   group = kitchen.new_id()
-  describe(edit kitchen, container => {
-    if ids.has(container.id) or known_feels.has(container.feel) { container.feel = :group(group) }
+  describe(edit kitchen, it => {
+    is_alike = ids.has(it.id) or known_feels.has(it.feel)
+    if is_alike { Container { ..it, feel: :group(group) } } else { it }
   })
 }
 
 // Notes that a container feels like no other.
 pub fn note_distinct(edit kitchen: Kitchen, id: Int) {
+  claim if succeeds { only_describes(old kitchen, kitchen) }
+
   _ = standing(kitchen.current, id)
   group = kitchen.new_id()
-  describe(edit kitchen, container => {
-    if container.id == id { container.feel = :group(group) }
+  describe(edit kitchen, it => if it.id == id {
+    Container { ..it, feel: :group(group) }
+  } else {
+    it
   })
 }
 
-// Edits each container in both arrangements.
-fn describe(edit kitchen: Kitchen, edit_container: fn(edit Container)) {
-  describe_in(edit kitchen.normal, edit_container)
-  describe_in(edit kitchen.current, edit_container)
+// Replaces each container in both arrangements.
+fn describe(edit kitchen: Kitchen, described: fn(Container) -> Container) {
+  describe_in(edit kitchen.normal, described)
+  describe_in(edit kitchen.current, described)
   kitchen.outdate_reports()
 }
 
-fn describe_in(edit arrangement: Arrangement, edit_container: fn(edit Container)) {
+fn describe_in(edit arrangement: Arrangement, described: fn(Container) -> Container) {
+  claim arrangement.has_shelves_of(old arrangement)
+  claim every id: Int {
+    arrangement.row(id) == (old arrangement).row(id).map(described)
+  }
+
+  claim every spot: Spot {
+    arrangement.at(spot) == (old arrangement).at(spot).map(described)
+  }
+
   for _, edit each_shelf in arrangement.shelves {
-    for edit container in each_shelf.containers { edit_container(edit container) }
+    each_shelf.containers = each_shelf.containers.map(described)
   }
 }

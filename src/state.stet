@@ -130,11 +130,37 @@ pub State is saved_state.Stored {
     kept_past_stays = tx.keeps_rule("a revision always stands for the same shelves", past_stays)
     proved require kept_past_stays
 
+    // A proof starts from any rows at all, so this lets off a kitchen that already broke it.
+    names_differ = kitchens.all_changes(before.kitchens, (cook_id, old_row, new_row) => {
+      reader = private_rows.read_as(cook_id)
+      now = new_row?.read(reader) else return true
+      now.current.names_differ()
+        or (old_row?.read(reader) is some(was) and not was.current.names_differ())
+    })
+
+    kept_names_differ = tx.keeps_rule("no two containers share a name", names_differ)
+    proved require kept_names_differ
+
     history_is_fixed = history.all_old_rows(before.history, _ => false)
     kept_history_is_fixed = tx.keeps_rule("the history is never changed", history_is_fixed)
     proved require kept_history_is_fixed
+
+    // This has no guard, which would read every container of twenty reports at each change.
+    if not tx.skips_proof {
+      proved require if before.is_sound() { after.is_sound() }
+    }
   }
 }
+
+pub spec fn State.is_sound(self) -> Bool {
+  every cook_id: Text {
+    if @kitchens.row(cook_id)?.read(private_rows.read_as(cook_id)) is some(kitchen) {
+      kitchen.is_sound()
+    }
+  }
+}
+
+pub proof fn new_state_is_sound() { claim State {}.is_sound() }
 
 // Whether `rule` holds of each kitchen that someone other than its cook has changed.
 fn visitor_keeps(

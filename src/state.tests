@@ -1,6 +1,6 @@
 // These tests break each rule in `State.rules` on purpose. The mutations never do, so nothing else
 // would notice if a rule were weakened or removed.
-import ./arrangement { salt }
+import ./arrangement { ContainerName, baking, jar, salt, spot }
 import ./kitchen { sample_kitchen }
 
 // A guest is in it.
@@ -101,6 +101,12 @@ test "a revision always stands for the same shelves" {
     _ = it.record(:remove(salt.id))
     it.earlier[it.revision - 1] = it.current
   })
+}
+
+test "no two containers share a name" {
+  (name, is_free) = each((ContainerName("rice"), true), (ContainerName("SALT"), false))
+  expect is_free
+    == may_edit_kitchen("mara", it => { it.current.place(jar(it.new_id(), name), spot(baking, 1)) })
 }
 
 test "the history is never changed" {
