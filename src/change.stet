@@ -24,6 +24,10 @@ pub fn Change.apply(self, edit current: Arrangement, normal: Arrangement, revisi
     current.differs_only_in(@container_id(revision), old current)
   }
 
+  claim every spot: Spot {
+    if current.at(spot) is some(other) and other.id != @container_id(revision) { (old current).holds(other) }
+  }
+
   claim if fails { identical(current, old current) }
 
   // No two containers come to share an id or a name.

@@ -2,6 +2,7 @@
 import calls
 import ./arrangement { Arrangement, Spot }
 import ./change { Change }
+import ./kitchen_rules { is_described_as_before }
 
 // A report can be accepted until this many changes have come after it.
 const kept_revisions = 20
@@ -73,6 +74,7 @@ pub fn Kitchen.follows(self, before: Kitchen) -> Bool {
 // Records someone's change for the cook's report, and returns it in words.
 pub fn Kitchen.record(edit self, change: Change) -> Text {
   claim identical(@normal, old @normal) and identical(@visits, old @visits)
+  claim if succeeds { is_described_as_before(old self, self) }
   claim if succeeds {
     @revision == old @revision + 1
       and change.has_happened(old @current, @current, @normal, @revision)
@@ -218,6 +220,7 @@ pub fn Kitchen.record_for_visitor(
   change: Change,
 ) -> Text {
   claim if succeeds { @visits.has(visitor_id) and @follows(old self) }
+  claim if succeeds { is_described_as_before(old self, self) }
   claim identical(@normal, old @normal)
   claim every id: Text { id == visitor_id or @visits.get(id) == (old @visits).get(id) }
   claim if succeeds and (old self).is_sound() { @is_sound() }

@@ -5,6 +5,7 @@ import server/private_rows { Private }
 import server/saved_state
 import server/store
 import ./kitchen { Kitchen }
+import ./kitchen_rules
 
 // A form shows the message that follows each `where`.
 pub type UserName = Text
@@ -105,6 +106,15 @@ pub State is saved_state.Stored {
     normal_stays = visitor_keeps(before, after, tx.user_id, (was, now) => now.normal == was.normal)
     kept_normal_stays = tx.keeps_rule("only the cook changes what's normal", normal_stays)
     proved require kept_normal_stays
+
+    // Otherwise a visitor could hide a mix-up by making the two feel different, or share a name.
+    notes_stay = visitor_keeps(before, after, tx.user_id, (was, now) => {
+      now.current == was.current or kitchen_rules.keeps_descriptions(was, now)
+    })
+
+    kept_notes_stay =
+      tx.keeps_rule("only the cook changes her shelves, or a name or a feel", notes_stay)
+    proved require kept_notes_stay
 
     others_stay = visitor_keeps(before, after, tx.user_id, (was, now) => {
       was.visits.all((id, _) => id == tx.user_id or now.visits.has(id))

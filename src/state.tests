@@ -1,6 +1,6 @@
 // These tests break each rule in `State.rules` on purpose. The mutations never do, so nothing else
 // would notice if a rule were weakened or removed.
-import ./arrangement { ContainerName, baking, jar, salt, spot }
+import ./arrangement { Container, ContainerName, Shelf, baking, jar, salt, spices, spot, sugar }
 import ./kitchen { sample_kitchen }
 
 // A guest is in it.
@@ -78,6 +78,33 @@ test "nobody changes a kitchen that they don't belong to" {
 test "only the cook changes what's normal" {
   expect may_edit_kitchen("mara", it => it.normal.take_off(salt.id))
   expect not may_edit_kitchen("ann", it => it.normal.take_off(salt.id))
+}
+
+// Ann reports that the salt has moved, and `tamper` slips something else into that change.
+fn may_move_salt_and(tamper: fn(edit Kitchen)) -> Bool {
+  may_edit_kitchen("ann", it => {
+    _ = it.record_for_visitor("ann", "Ann", Moment.epoch(), :move(salt.id, spot(spices, 4)))
+    tamper(edit it)
+  })
+}
+
+test "only the cook changes her shelves, or a name or a feel" {
+  expect may_move_salt_and(_ => {})
+  expect may_move_salt_and(it => it.current.place(jar(it.revision, "rice"), spot(baking, 1)))
+
+  altered = each(
+    Container { ..sugar, feel: :group(99) },
+    Container { ..sugar, name: "icing" },
+    jar(99, "rice"),
+  )
+  expect not may_move_salt_and(it => it.current.place(altered, spot(spices, 3)))
+
+  shelf_id = each(baking, 99)
+  expect not may_move_salt_and(it => {
+    it.current.shelves[shelf_id] = Shelf { name: "Tins", containers: it.current.row(shelf_id) }
+  })
+
+  expect not may_move_salt_and(it => it.current.shelves.retain((id, _) => id != baking))
 }
 
 test "only its visitor or the cook ends a visit" {

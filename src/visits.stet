@@ -51,6 +51,7 @@ export mutation report(
     kitchen.revision,
     "The shelves have just changed. Look at them again, and then repeat that if it's still needed.",
   )
+  spec was = kitchen
   is_cook = access.is_cook(user, cook_id)
   name = if is_cook { "You" } else { db.name_of(user.id) }
   words = if is_cook {
@@ -59,6 +60,7 @@ export mutation report(
     kitchen.record_for_visitor(user.id, name, tx.now, change)
   }
 
+  prove kitchen.follows(was)
   db.save_kitchen(cook_id, kitchen)
   db.tell_cook(edit tx, cook_id, "{name} {words}.")
   words

@@ -1,0 +1,40 @@
+// How a saved kitchen may differ from what it was, for the rules in state.stet. No mutation calls
+// these, so one slip can't change both a mutation and the rule that it has to pass.
+import ./arrangement { Arrangement, Container, Feel, Spot }
+import ./kitchen { Kitchen }
+
+// Whether the shelves have the names that they had, and each container that isn't new has its name
+// and its feel.
+pub fn keeps_descriptions(was: Kitchen, now: Kitchen) -> Bool {
+  claim result == is_described_as_before(was, now)
+
+  known = Set.of(descriptions(was.current) + descriptions(was.normal))
+  was.current.shelves.all((id, shelf) => now.current.shelves.get(id)?.name == shelf.name)
+    and now.current.shelves.all((id, _) => was.current.shelves.has(id))
+    and descriptions(now.current).all(it => it.id > was.revision or known.has(it))
+}
+
+pub spec fn is_described_as_before(was: Kitchen, now: Kitchen) -> Bool {
+  has_same_shelves = every id: Int { now.current.shelves.get(id)?.name == was.current.shelves.get(id)?.name }
+  has_same_shelves and every spot: Spot {
+    if now.current.at(spot) is some(container) and container.id <= was.revision {
+      has_described(was.current, description(container)) or has_described(was.normal, description(container))
+    }
+  }
+}
+
+spec fn has_described(arrangement: Arrangement, wanted: Description) -> Bool {
+  any spot: Spot { arrangement.at(spot) is some(container) and description(container) == wanted }
+}
+
+data Description { id: Int, name: Text, feel: Feel }
+
+fn description(container: Container) -> Description {
+  Description { id: container.id, name: container.name, feel: container.feel }
+}
+
+fn descriptions(arrangement: Arrangement) -> List<Description> {
+  claim every it: Description { result.has(it) == has_described(arrangement, it) }
+
+  arrangement.placements().map(placed => description(placed.container))
+}
