@@ -25,7 +25,9 @@ pub fn Change.apply(self, edit current: Arrangement, normal: Arrangement, revisi
   }
 
   claim every spot: Spot {
-    if current.at(spot) is some(other) and other.id != @container_id(revision) { (old current).holds(other) }
+    if current.at(spot) is some(other) and other.id != @container_id(revision) {
+      (old current).holds(other)
+    }
   }
 
   claim if fails { identical(current, old current) }

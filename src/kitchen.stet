@@ -221,6 +221,11 @@ pub fn Kitchen.record_for_visitor(
 ) -> Text {
   claim if succeeds { @visits.has(visitor_id) and @follows(old self) }
   claim if succeeds { is_described_as_before(old self, self) }
+  claim if succeeds {
+    @changes_by(visitor_id) == (old self).changes_by(visitor_id) + [result]
+  }
+
+  claim if succeeds { kitchen_rules.keeps_open_visits(old self, self, visitor_id) }
   claim identical(@normal, old @normal)
   claim every id: Text { id == visitor_id or @visits.get(id) == (old @visits).get(id) }
   claim if succeeds and (old self).is_sound() { @is_sound() }

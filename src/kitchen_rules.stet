@@ -1,7 +1,9 @@
 // How a saved kitchen may differ from what it was, for the rules in state.stet. No mutation calls
 // these, so one slip can't change both a mutation and the rule that it has to pass.
 import ./arrangement { Arrangement, Container, Feel, Spot }
-import ./kitchen { Kitchen }
+import ./kitchen { Kitchen, Visit }
+
+// ## Names and feels
 
 // Whether the shelves have the names that they had, and each container that isn't new has its name
 // and its feel.
@@ -15,16 +17,22 @@ pub fn keeps_descriptions(was: Kitchen, now: Kitchen) -> Bool {
 }
 
 pub spec fn is_described_as_before(was: Kitchen, now: Kitchen) -> Bool {
-  has_same_shelves = every id: Int { now.current.shelves.get(id)?.name == was.current.shelves.get(id)?.name }
+  has_same_shelves = every id: Int {
+    now.current.shelves.get(id)?.name == was.current.shelves.get(id)?.name
+  }
+
   has_same_shelves and every spot: Spot {
     if now.current.at(spot) is some(container) and container.id <= was.revision {
-      has_described(was.current, description(container)) or has_described(was.normal, description(container))
+      has_described(was.current, description(container))
+        or has_described(was.normal, description(container))
     }
   }
 }
 
 spec fn has_described(arrangement: Arrangement, wanted: Description) -> Bool {
-  any spot: Spot { arrangement.at(spot) is some(container) and description(container) == wanted }
+  any spot: Spot {
+    arrangement.at(spot) is some(container) and description(container) == wanted
+  }
 }
 
 data Description { id: Int, name: Text, feel: Feel }
@@ -37,4 +45,35 @@ fn descriptions(arrangement: Arrangement) -> List<Description> {
   claim every it: Description { result.has(it) == has_described(arrangement, it) }
 
   arrangement.placements().map(placed => description(placed.container))
+}
+
+// ## Visits
+
+// Whether each visit that's still open is as it was, apart from more changes in this user's own.
+pub fn keeps_open_visits(was: Kitchen, now: Kitchen, user_id: Str) -> Bool {
+  was.visits.all((id, visit) => {
+    later = now.visits.get(id) else return true
+    later == visit or (id == user_id and carries_on(visit, later))
+  })
+}
+
+pub fn carries_on(visit: Visit, later: Visit) -> Bool {
+  later.name == visit.name
+    and later.since == visit.since
+    and later.changes.size >= visit.changes.size
+    and later.changes[..visit.changes.size] == visit.changes
+}
+
+// What her history has to say when she ends a visit.
+pub fn crossing_off(visit: Visit) -> Text {
+  "You crossed off {visit.name}, who hadn't checked out."
+}
+
+// What it has to say when the visitor does.
+pub fn checking_out(name: Str, visit: Visit) -> Text {
+  if visit.changes.is_empty() {
+    return "{name} checked out, and confirmed that nothing changed."
+  }
+
+  "{name} checked out after {visit.changes.size.with_noun("change", "changes")}."
 }

@@ -13,8 +13,11 @@ import server/http
 import server/private_rows
 import server/saved_state
 import ./access
+import ./door
+import ./kitchen
 import ./routes
 import ./state { database }
+import ./visits
 
 // Only these can look inside a kitchen's private rows. This doesn't cover a copy that they return.
 claim never uses private_rows.read_as except [
@@ -22,6 +25,8 @@ claim never uses private_rows.read_as except [
   access.kitchen,
   state.State.rules,
 ]
+
+claim never uses kitchen.Kitchen.end_visit except [visits.check_out, door.cross_off]
 
 fn main() {
   system.private_file_modes()  // so that this machine's other users can't read what it saves

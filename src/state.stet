@@ -124,19 +124,42 @@ pub State is saved_state.Stored {
     proved require kept_others_stay
 
     is_named = visitor_keeps(before, after, tx.user_id, (was, now) => {
-      now.current == was.current or now.visits.has(tx.user_id)
+      now.current == was.current
+        or now.changes_by(tx.user_id).size > was.changes_by(tx.user_id).size
     })
 
-    kept_is_named = tx.keeps_rule("whoever changes the shelves has to check out", is_named)
+    kept_is_named =
+      tx.keeps_rule("whoever changes the shelves has it listed in their visit", is_named)
     proved require kept_is_named
 
-    // The cook accepts a revision, so a later change mustn't slip into one that she was shown.
-    past_stays = kitchens.all_changes(before.kitchens, (cook_id, old_row, new_row) => {
-      reader = private_rows.read_as(cook_id)
-      was = old_row?.read(reader) else return true
-      new_row?.read(reader) is some(now) and now.follows(was)
+    lists_stay = each_kitchen_keeps(before, after, (_, was, now) => {
+      kitchen_rules.keeps_open_visits(was, now, tx.user_id)
     })
 
+    kept_lists_stay =
+      tx.keeps_rule("an open visit only grows, by its visitor's changes", lists_stay)
+    proved require kept_lists_stay
+
+    // A rule can't tell which mutation ran, so this goes by what the cook is told.
+    endings_are_told = each_kitchen_keeps(before, after, (cook_id, was, now) => {
+      was.visits.all((id, visit) => {
+        if now.visits.has(id) { return true }
+        ending = if cook_id == tx.user_id {
+          kitchen_rules.crossing_off(visit)
+        } else {
+          kitchen_rules.checking_out(before.name_of(id), visit)
+        }
+
+        tells_cook(before, after, cook_id, ending)
+      })
+    })
+
+    kept_endings_are_told =
+      tx.keeps_rule("a visit ends by a true check-out or a crossing off", endings_are_told)
+    proved require kept_endings_are_told
+
+    // The cook accepts a revision, so a later change mustn't slip into one that she was shown.
+    past_stays = each_kitchen_keeps(before, after, (_, was, now) => now.follows(was))
     kept_past_stays = tx.keeps_rule("a revision always stands for the same shelves", past_stays)
     proved require kept_past_stays
 
@@ -171,6 +194,26 @@ pub spec fn State.is_sound(self) -> Bool {
 }
 
 pub proof fn new_state_is_sound() { claim State {}.is_sound() }
+
+// Whether `rule` holds of each kitchen that was there and has changed. It's given the cook's id.
+fn each_kitchen_keeps(
+  before: State,
+  after: State,
+  rule: fn(Str, Kitchen, Kitchen) -> Bool,
+) -> Bool {
+  after.kitchens.all_changes(before.kitchens, (cook_id, old_row, new_row) => {
+    reader = private_rows.read_as(cook_id)
+    was = old_row?.read(reader) else return true
+    new_row?.read(reader) is some(now) and rule(cook_id, was, now)
+  })
+}
+
+// Whether this change has added that sentence to her history.
+fn tells_cook(before: State, after: State, cook_id: Str, sentence: Str) -> Bool {
+  not after.history.all_changes(before.history, (key, _, new_row) => {
+    key.0 != cook_id or new_row?.read(private_rows.read_as(cook_id))?.sentence != sentence
+  })
+}
 
 // Whether `rule` holds of each kitchen that someone other than its cook has changed.
 fn visitor_keeps(

@@ -1,24 +1,31 @@
 // These tests break each rule in `State.rules` on purpose. The mutations never do, so nothing else
 // would notice if a rule were weakened or removed.
-import ./arrangement { Container, ContainerName, Shelf, baking, jar, salt, spices, spot, sugar }
+import ./arrangement {
+  Container, ContainerName, Shelf, baking, flour, jar, salt, spices, spot, sugar,
+}
 import ./kitchen { sample_kitchen }
 
-// A guest is in it.
+// A guest is in it, and so is Di, who has used up the flour.
 fn visited_kitchen() -> Kitchen {
   var kitchen = sample_kitchen()
   kitchen.begin_visit("guest", "The plumber", Moment.epoch())
+  _ = kitchen.record_for_visitor("di", "Di", Moment.epoch(), :empty(flour.id))
   kitchen
 }
 
-// Mara has a kitchen, and has let Ann in. Bo's invitation is open, and Late's has just expired.
+// Mara has a kitchen, and has let Ann and Di in. Bo's invitation is open, and Late's has just
+// expired.
 fn sample_state() -> State {
   var sample = State {}
   sample.save_kitchen("mara", visited_kitchen())
-  for id in ["mara", "ann", "bo", "late", "stranger"] {
+  for id in ["mara", "ann", "bo", "di", "late", "stranger"] {
     sample.accounts.put(id, Account { name: "Someone", email: "{id}@example.com" })
   }
 
-  sample.memberships.put(("mara", "ann"), Member { since: Moment.epoch() })
+  for id in ["ann", "di"] {
+    sample.memberships.put(("mara", id), Member { since: Moment.epoch() })
+  }
+
   sample.invitations.put(("mara", "bo@example.com"), Invitation { expires: Moment.epoch() + 1h })
   sample.invitations.put(("mara", "late@example.com"), Invitation { expires: Moment.epoch() })
   sample.history.put(("mara", "1"), Private("mara", Entry {
@@ -107,16 +114,57 @@ test "only the cook changes her shelves, or a name or a feel" {
   expect not may_move_salt_and(it => it.current.shelves.retain((id, _) => id != baking))
 }
 
-test "only its visitor or the cook ends a visit" {
-  expect may_edit_kitchen("mara", it => it.end_visit("guest"))
-  expect not may_edit_kitchen("ann", it => it.end_visit("guest"))
+// Whether that user may end a visit, and give the cook those sentences.
+fn may_end_visit(user_id: Str, visitor_id: Str, sentences: [Str], told_id: Str = "mara") -> Bool {
+  var kitchen = visited_kitchen()
+  kitchen.end_visit(visitor_id)
+  is_allowed(user_id, db => {
+    db.save_kitchen("mara", kitchen)
+    for sentence in sentences {
+      db.history.put((told_id, "2"), Private(told_id, Entry { at: Moment.epoch(), sentence }))
+    }
+  })
 }
 
-test "whoever changes the shelves has to check out" {
-  expect not may_edit_kitchen("ann", it => { _ = it.record(:remove(salt.id)) })
-  expect may_edit_kitchen("ann", it => {
+const crossed_off = "You crossed off The plumber, who hadn't checked out."
+const nothing_changed = "Someone checked out, and confirmed that nothing changed."
+const one_change = "Someone checked out after 1 change."
+
+test "only its visitor or the cook ends a visit" {
+  expect may_end_visit("mara", "guest", [crossed_off]) and may_end_visit("di", "di", [one_change])
+  expect not may_end_visit("ann", "guest", [crossed_off])
+  expect not may_end_visit("ann", "di", [one_change])
+}
+
+test "a visit ends by a true check-out or a crossing off" {
+  expect not may_end_visit("mara", "guest", []) and not may_end_visit("di", "di", [])
+  expect not may_end_visit("mara", "guest", ["You accepted the shelves as normal."])
+  expect not may_end_visit("mara", "guest", [crossed_off], told_id: "zoe")
+  expect not may_end_visit("mara", "di", [each(crossed_off, one_change)])
+  expect not may_end_visit("di", "di", [nothing_changed])
+}
+
+test "an open visit only grows, by its visitor's changes" {
+  expect may_edit_kitchen("di", it => it.visits["di"].changes.push("refilled flour"))
+  expect not may_edit_kitchen(each("ann", "mara"), it => it.visits["di"].changes.push("lied"))
+
+  user_id = each("di", "ann", "mara")
+  expect not may_edit_kitchen(user_id, it => it.visits["di"].changes.clear())
+  expect not may_edit_kitchen(user_id, it => { it.visits["di"].changes[0] = "did nothing" })
+  expect not may_edit_kitchen(user_id, it => { it.visits["di"].name = "Nobody" })
+  expect not may_edit_kitchen(user_id, it => { it.visits["di"].since += 1h })
+}
+
+test "whoever changes the shelves has it listed in their visit" {
+  user_id = each("ann", "di")
+  expect may_edit_kitchen(user_id, it => {
+    _ = it.record_for_visitor(user_id, "Someone", Moment.epoch(), :remove(salt.id))
+  })
+
+  expect not may_edit_kitchen(user_id, it => { _ = it.record(:remove(salt.id)) })
+  expect not may_edit_kitchen(user_id, it => {
     _ = it.record(:remove(salt.id))
-    it.begin_visit("ann", "Ann", Moment.epoch())
+    it.begin_visit(user_id, "Someone", Moment.epoch())
   })
 }
 
