@@ -44,10 +44,6 @@ pub fn is_cook(user: User, cook_id: Str) -> Bool { user.id == cook_id }
 
 // A kitchen whose cook is this user, or has let them in. To anyone else it doesn't exist.
 pub fn kitchen(db: State, user: User, cook_id: Str) -> Kitchen {
-  claim if succeeds {
-    user.id == cook_id or db.memberships.row((cook_id, user.id)) is not none
-  }
-
   if is_cook(user, cook_id) or db.memberships.has((cook_id, user.id)) {
     if db.kitchens.get(cook_id) is some(stored)
         and stored.read(private_rows.read_as(cook_id)) is some(found) {
@@ -56,6 +52,13 @@ pub fn kitchen(db: State, user: User, cook_id: Str) -> Kitchen {
   }
 
   fail calls.not_found("This isn't a kitchen that you've been let into.")
+}
+
+// As a claim on `kitchen`, this would hide from the rules' proofs which row it returns.
+pub proof fn only_insiders_open_a_kitchen(db: State, user: User, cook_id: Str) {
+  claim if kitchen(db, user, cook_id) returns _ {
+    user.id == cook_id or db.memberships.row((cook_id, user.id)) is not none
+  }
 }
 
 pub fn visited_kitchen(db: State, user: User, cook_id: Str) -> Kitchen {

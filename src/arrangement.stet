@@ -121,6 +121,8 @@ pub spec fn Arrangement.holds(self, container: Container) -> Bool {
 // Whether the shelves are the same apart from that container: none is lost, altered or put out of
 // order, and no shelf is added, removed or renamed.
 pub spec fn Arrangement.differs_only_in(self, id: Int, before: Arrangement) -> Bool {
+  opaque
+
   every shelf_id: Int {
     @row_without(shelf_id, id) == before.row_without(shelf_id, id)
       and @shelves.get(shelf_id)?.name == before.shelves.get(shelf_id)?.name

@@ -77,6 +77,8 @@ pub spec fn Change.has_happened(
   normal: Arrangement,
   new_id: Int,
 ) -> Bool {
+  opaque
+
   match self {
     :add(name, likeness, to) => now.has_only_at(new_id, to)
       and now.at(to) is some(added)

@@ -2,7 +2,7 @@
 import calls
 import ./arrangement { Arrangement, Spot }
 import ./change { Change }
-import ./kitchen_rules { is_described_as_before }
+import ./kitchen_rules { is_described_as_before, is_news_kept }
 
 // A report can be accepted until this many changes have come after it.
 const kept_revisions = 20
@@ -109,7 +109,11 @@ pub fn Kitchen.record(edit self, change: Change) -> Text {
 // Makes normal what the cook's page showed at `revision`. Any later change stays in her report.
 pub fn Kitchen.accept(edit self, revision: Int) {
   claim succeeds == ((old self).shown_at(revision) is not none)
-  claim if succeeds { (old self).shown_at(revision) == @normal }
+  claim if succeeds {
+    (old self).shown_at(revision) is some(shown) and identical(@normal, shown)
+  }
+
+  claim if succeeds { kitchen_rules.is_acceptance(old self, self) }
   claim identical(@current, old @current) and identical(@visits, old @visits)
   claim if succeeds { @follows(old self) }
   claim if succeeds and (old self).is_sound() { @is_sound() }
@@ -128,7 +132,13 @@ pub fn Kitchen.record_own(edit self, change: Change) -> Text {
   claim if succeeds and (old self).is_sound() { @is_sound() }
   claim if succeeds and (old @current).has_distinct_names() { @current.has_distinct_names() }
 
-  // It never hides what someone else has done.
+  // It affects one container, and never hides what someone else has done.
+  claim if succeeds {
+    change.has_happened(old @current, @current, old @normal, old @revision + 1)
+      and @current.differs_only_in(change.container_id(old @revision + 1), old @current)
+  }
+
+  claim is_news_kept(old self, self)
   claim every shelf_id: Int {
     (old self).is_as_expected(shelf_id) or @normal.row(shelf_id) == (old @normal).row(shelf_id)
   }
@@ -244,4 +254,13 @@ pub fn Kitchen.changes_by(self, visitor_id: Str) -> List<Text> {
   @visits.get(visitor_id)?.changes else []
 }
 
-pub fn Kitchen.end_visit(edit self, visitor_id: Str) { @visits.retain((id, _) => id != visitor_id) }
+pub fn Kitchen.end_visit(edit self, visitor_id: Str) {
+  claim every id: Text {
+    @visits.get(id) == if id == visitor_id { none } else { (old @visits).get(id) }
+  }
+
+  claim identical(self, Kitchen { ..old self, visits: @visits })
+  claim every user_id: Text { kitchen_rules.keeps_open_visits(old self, self, user_id) }
+
+  @visits.retain((id, _) => id != visitor_id)
+}

@@ -17,6 +17,8 @@ pub fn keeps_descriptions(was: Kitchen, now: Kitchen) -> Bool {
 }
 
 pub spec fn is_described_as_before(was: Kitchen, now: Kitchen) -> Bool {
+  opaque
+
   has_same_shelves = every id: Int {
     now.current.shelves.get(id)?.name == was.current.shelves.get(id)?.name
   }
@@ -45,6 +47,38 @@ fn descriptions(arrangement: Arrangement) -> List<Description> {
   claim every it: Description { result.has(it) == has_described(arrangement, it) }
 
   arrangement.placements().map(placed => description(placed.container))
+}
+
+// ## What's normal
+
+// Whether she still expects the same on each shelf that has changes she hasn't accepted.
+pub fn keeps_news(was: Kitchen, now: Kitchen) -> Bool {
+  claim result == is_news_kept(was, now)
+
+  was.current.shelves.all((id, _) => {
+    expected = layout(was.normal, id)
+    expected == layout(was.current, id) or expected == layout(now.normal, id)
+  })
+}
+
+pub spec fn is_news_kept(was: Kitchen, now: Kitchen) -> Bool {
+  opaque
+
+  every id, _ in was.current.shelves {
+    layout(was.normal, id) == layout(was.current, id)
+      or layout(was.normal, id) == layout(now.normal, id)
+  }
+}
+
+// Which containers a shelf has, in order, and which of them are empty.
+pub fn layout(arrangement: Arrangement, shelf_id: Int) -> List<(Int, Bool)> {
+  arrangement.row(shelf_id).map(container => (container.id, container.is_empty))
+}
+
+// Whether what's normal is now what some report showed her, and nothing on the shelves has changed.
+pub fn is_acceptance(was: Kitchen, now: Kitchen) -> Bool {
+  now.current == was.current
+    and (now.normal == was.current or was.earlier.any((_, shown) => now.normal == shown))
 }
 
 // ## Visits

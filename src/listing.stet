@@ -6,12 +6,13 @@ import ../share/limits { max_per_shelf, max_shelves }
 import ./arrangement { Arrangement, Container, ContainerName, Feel, Shelf, ShelfName, Spot }
 import ./change { check_name_is_free, standing }
 import ./kitchen { Kitchen }
+import ./kitchen_rules
 
 // What each edit here has to keep to.
 spec fn only_describes(was: Kitchen, now: Kitchen) -> Bool {
   identical(now.visits, was.visits)
     and now.follows(was)
-    and (if was.is_sound() { now.is_sound() })
+    and (if was.is_sound() { now.is_sound() and kitchen_rules.is_news_kept(was, now) })
     and (if was.current.has_distinct_names() { now.current.has_distinct_names() })
 }
 

@@ -78,16 +78,31 @@ pub fn visitors_in(kitchen: Kitchen) -> List<Visitor> {
 
 // `revision` is that of the report on her page, which may no longer be the newest.
 export mutation accept(user: User, edit db: State, edit tx: Tx, revision: Int) {
-  claim if succeeds {
-    access.find_own_kitchen(old db, user) is some(was)
-      and access.find_own_kitchen(db, user) is some(now)
-      and was.shown_at(revision) == now.normal
-      and identical(now.current, was.current)
-      and now.follows(was)
-  }
-
   var kitchen = access.own_kitchen(db, user)
   kitchen.accept(revision)
   db.save_kitchen(user.id, kitchen)
   db.tell_cook(edit tx, user.id, "You accepted the shelves as normal.")
+}
+
+// Nothing calls this. As a claim on `accept`, it would hide that one's body from the rules' proofs.
+pub fn accepts_just_what_was_shown(
+  user: User,
+  edit db: State,
+  edit tx: Tx,
+  revision: Int,
+) -> ProofOnly<Bool> {
+  claim result
+
+  was = access.find_own_kitchen(db, user) else return proof_only(true)
+  accept(user, edit db, edit tx, revision) catch _ {
+    return proof_only(was.shown_at(revision) is none)
+  }
+
+  now = access.find_own_kitchen(db, user) else return proof_only(false)
+  proof_only(
+    was.shown_at(revision) == now.normal
+      and identical(now.current, was.current)
+      and identical(now.visits, was.visits)
+      and now.follows(was)
+  )
 }

@@ -133,7 +133,7 @@ pub State is saved_state.Stored {
     proved require kept_is_named
 
     lists_stay = each_kitchen_keeps(before, after, (_, was, now) => {
-      kitchen_rules.keeps_open_visits(was, now, tx.user_id)
+      now.visits == was.visits or kitchen_rules.keeps_open_visits(was, now, tx.user_id)
     })
 
     kept_lists_stay =
@@ -163,6 +163,14 @@ pub State is saved_state.Stored {
     kept_past_stays = tx.keeps_rule("a revision always stands for the same shelves", past_stays)
     proved require kept_past_stays
 
+    news_stays = each_kitchen_keeps(before, after, (cook_id, was, now) => {
+      kitchen_rules.keeps_news(was, now)
+        or (kitchen_rules.is_acceptance(was, now)
+          and tells_cook(before, after, cook_id, "You accepted the shelves as normal."))
+    })
+
+    tx.guard_rule("a reported change only becomes normal by her acceptance", news_stays)
+
     // A proof starts from any rows at all, so this lets off a kitchen that already broke it.
     names_differ = kitchens.all_changes(before.kitchens, (cook_id, old_row, new_row) => {
       reader = private_rows.read_as(cook_id)
@@ -178,9 +186,10 @@ pub State is saved_state.Stored {
     kept_history_is_fixed = tx.keeps_rule("the history is never changed", history_is_fixed)
     proved require kept_history_is_fixed
 
-    // This has no guard, which would read every container of twenty reports at each change.
+    // Soundness has no guard, which would read every container of twenty reports at each change.
     if not tx.skips_proof {
       proved require if before.is_sound() { after.is_sound() }
+      proved require if before.is_sound() { news_stays }
     }
   }
 }

@@ -178,6 +178,29 @@ test "a revision always stands for the same shelves" {
   })
 }
 
+// Whether Mara may make that edit, and add that sentence to her history.
+fn may_cook(sentence: Str, make_edit: fn(edit Kitchen)) -> Bool {
+  var kitchen = visited_kitchen()
+  make_edit(edit kitchen)
+  is_allowed("mara", db => {
+    db.save_kitchen("mara", kitchen)
+    db.history.put(("mara", "2"), Private("mara", Entry { at: Moment.epoch(), sentence }))
+  })
+}
+
+// Di's change is on the baking shelf.
+test "a reported change only becomes normal by her acceptance" {
+  accepted = "You accepted the shelves as normal."
+  expect may_cook(accepted, it => it.accept(each(100, 101)))
+  expect may_cook("You tidied.", it => it.normal.take_off(salt.id))
+  expect not may_cook("You tidied.", it => it.accept(101))
+  expect not may_cook(accepted, it => it.normal.take_off(flour.id))
+  expect not may_cook(accepted, it => {
+    it.accept(101)
+    _ = it.record(:remove(salt.id))
+  })
+}
+
 test "no two containers share a name" {
   (name, is_free) = each((ContainerName("rice"), true), (ContainerName("SALT"), false))
   expect is_free

@@ -4,6 +4,8 @@ import server/backend { Tx, User }
 import ./access
 import ./change { Change }
 import ./findings { findings }
+import ./kitchen { Kitchen }
+import ./kitchen_rules
 import ./shelf_views { ShelvesView, shelves_view }
 import ./state { State }
 
@@ -51,19 +53,45 @@ export mutation report(
     kitchen.revision,
     "The shelves have just changed. Look at them again, and then repeat that if it's still needed.",
   )
-  spec was = kitchen
   is_cook = access.is_cook(user, cook_id)
   name = if is_cook { "You" } else { db.name_of(user.id) }
-  words = if is_cook {
-    kitchen.record_own(change)
-  } else {
-    kitchen.record_for_visitor(user.id, name, tx.now, change)
-  }
+  words = record(edit kitchen, is_cook, user.id, name, tx.now, change)
 
-  prove kitchen.follows(was)
   db.save_kitchen(cook_id, kitchen)
   db.tell_cook(edit tx, cook_id, "{name} {words}.")
   words
+}
+
+// Its claims are just what `State.rules` needs, which keeps the proof for `report` short.
+fn record(
+  edit kitchen: Kitchen,
+  is_cook: Bool,
+  user_id: Str,
+  name: Str,
+  now: Moment,
+  change: Change,
+) -> Text {
+  spec was = old kitchen
+  claim if succeeds {
+    kitchen.follows(was)
+      and kitchen_rules.keeps_open_visits(was, kitchen, user_id)
+      and kitchen_rules.is_news_kept(was, kitchen)
+  }
+
+  claim every id, _ in was.visits { kitchen.visits.has(id) }
+  claim if succeeds and was.is_sound() { kitchen.is_sound() }
+  claim if succeeds and was.current.has_distinct_names() { kitchen.current.has_distinct_names() }
+  claim if succeeds and not is_cook {
+    identical(kitchen.normal, was.normal)
+      and kitchen_rules.is_described_as_before(was, kitchen)
+      and kitchen.changes_by(user_id).size > was.changes_by(user_id).size
+  }
+
+  if is_cook {
+    kitchen.record_own(change)
+  } else {
+    kitchen.record_for_visitor(user_id, name, now, change)
+  }
 }
 
 // The visitor confirms that the changes they were shown are all that they made, so 0 says that
