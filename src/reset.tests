@@ -4,6 +4,13 @@ import ./account { joined, mailed_code, sign_in_by_form }
 import ./main { play }
 import ./home
 
+// Asks for a link for someone who has forgotten their password, and returns its code.
+pub fn reset_code(name: Str) -> Text {
+  since = checkpoint()
+  anonymous().send(Server.reset.send_link("{name}@example.com"))
+  mailed_code(name, since)
+}
+
 test "a mailed link replaces a forgotten password, and works once" with scenarios, test_tabs {
   play(() => {
     (old_session, tab, since) = (joined("ann"), open_tab("/"), checkpoint())
