@@ -16,6 +16,13 @@ spec fn only_describes(was: Kitchen, now: Kitchen) -> Bool {
     and (if was.current.has_distinct_names() { now.current.has_distinct_names() })
 }
 
+spec fn changes_no_other(was: Kitchen, now: Kitchen, id: Int) -> Bool {
+  every spot: Spot {
+    (was.current.at(spot)?.id == id or now.current.at(spot) == was.current.at(spot))
+      and (was.normal.at(spot)?.id == id or now.normal.at(spot) == was.normal.at(spot))
+  }
+}
+
 // `contents` names its containers from the left, with commas or line breaks between them.
 pub fn add_shelf(edit kitchen: Kitchen, name: ShelfName, contents: Str) {
   claim if succeeds { only_describes(old kitchen, kitchen) }
@@ -138,6 +145,7 @@ pub fn remove_shelf(edit kitchen: Kitchen, id: Int) {
 }
 
 pub fn rename_container(edit kitchen: Kitchen, id: Int, name: ContainerName) {
+  claim changes_no_other(old kitchen, kitchen, id)
   claim if succeeds { only_describes(old kitchen, kitchen) }
 
   if standing(kitchen.current, id).container.name == name { return }
@@ -165,6 +173,18 @@ fn check_container_name_is_free(kitchen: Kitchen, name: Str, for_id: Int? = none
 
 // Whatever already felt like one of them now feels like them all.
 pub fn note_alike(edit kitchen: Kitchen, ids: Set<Int>) {
+  // She's now warned if one of them takes another's spot.
+  claim if succeeds {
+    every one: Spot, other: Spot {
+      if kitchen.current.at(one) is some(a)
+          and kitchen.normal.at(other) is some(b)
+          and ids.has(a.id)
+          and ids.has(b.id) {
+        a.feel == b.feel
+      }
+    }
+  }
+
   claim if succeeds { only_describes(old kitchen, kitchen) }
 
   if ids.size < 2 { fail calls.invalid("Pick two or more containers.") }
@@ -183,6 +203,7 @@ pub fn note_alike(edit kitchen: Kitchen, ids: Set<Int>) {
 
 // Notes that a container feels like no other.
 pub fn note_distinct(edit kitchen: Kitchen, id: Int) {
+  claim changes_no_other(old kitchen, kitchen, id)
   claim if succeeds { only_describes(old kitchen, kitchen) }
 
   _ = standing(kitchen.current, id)
