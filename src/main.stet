@@ -15,6 +15,7 @@ import server/saved_state
 import ./access
 import ./door
 import ./kitchen
+import ./privacy
 import ./routes
 import ./state { database }
 import ./visits
