@@ -8,6 +8,7 @@ import ./main { play }
 import ./people { helper_of, id_of, member_id }
 import ./report { report_of }
 import ./shelves { cook_with_shelves, shown_on }
+import ./door
 
 // The id of one of the cook's containers.
 pub fn container_id(cook: TestClient, name: Str) -> Int {
@@ -63,6 +64,29 @@ test "of several people who report from the same shelves at once, one succeeds" 
         "sugar, pepper, cumin, salt",
       ]
       expect spice_shelf(mara) == outcomes[winner]
+    })
+  })
+}
+
+test "a change that races with the end of its visit leaves its visitor named" with scenarios {
+  play(() => {
+    mara = cook_with_shelves()
+    ann = helper_of(mara, "Ann")
+    ann.send(Server.visits.check_in(id_of(mara)))
+    move = moving(mara, "salt", "Spice shelf", 1)
+    check_out = Server.visits.check_out(id_of(mara), 0)
+    cross_off = Server.door.cross_off(Seen.of(report_of(mara).visitors[0]))
+    simulate(only: [], () => {
+      replies = tasks.map_index(3, i => match i {
+        0 => ann.post_call(move)
+        1 => ann.post_call(check_out)
+        else => mara.post_call(cross_off)
+      })
+
+      expect replies[0].status() == 200
+      report = report_of(mara)
+      expect report.visitors.map(it => (it.name, it.change_count)) == [("Ann", 1)]
+      expect report.lately[0].sentence.starts_with("Ann moved salt")
     })
   })
 }
