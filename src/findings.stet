@@ -19,20 +19,7 @@ pub fn findings(normal: Arrangement, current: Arrangement) -> Findings {
     promises.tells_each_difference(result, normal, current)
   }
 
-  // She only hears that all is well if every spot has what she expects.
-  claim if result.summary == "Nothing is reported out of place." {
-    every spot: Spot {
-      if current.at(spot) is some(container) {
-        normal.at(spot)?.id == container.id and normal.at(spot)?.is_empty == container.is_empty
-      }
-    }
-  }
-
-  claim if result.summary == "Nothing is reported out of place." {
-    every id: Int {
-      if normal.has_container(id) { current.has_container(id) }
-    }
-  }
+  claim promises.gives_no_false_all_clear(result, normal, current)
 
   changed = differences(normal, current)
   certain_first = mix_ups(normal, current).sorted_by(mix_up => not mix_up.is_certain())

@@ -10,9 +10,25 @@ pub spec fn is_faithful(found: Findings, normal: Arrangement, current: Arrangeme
   warns_of_each_mix_up(found.mix_ups, normal, current)
     and warns_of_nothing_else(found.mix_ups, normal, current)
     and tells_nothing_else(found, normal, current)
+    and gives_no_false_all_clear(found, normal, current)
     and if normal.has_distinct_ids() and normal.has_shelves_of(current) {
       tells_each_difference(found, normal, current)
     }
+}
+
+// She only hears that all is well if every container is as she expects, and none is gone.
+pub spec fn gives_no_false_all_clear(
+  found: Findings,
+  normal: Arrangement,
+  current: Arrangement,
+) -> Bool {
+  if found.summary != "Nothing is reported out of place." { return true }
+  none_is_gone = every id: Int { not normal.has_container(id) or current.has_container(id) }
+  none_is_gone and every spot: Spot {
+    if current.at(spot) is some(container) {
+      normal.at(spot)?.id == container.id and normal.at(spot)?.is_empty == container.is_empty
+    }
+  }
 }
 
 // ## Mix-ups
