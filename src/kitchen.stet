@@ -90,7 +90,6 @@ pub fn Kitchen.record(edit self, change: Change) -> Text {
   words = change.apply(edit changed, @normal, next)
   prove changed.has_shelves_of(@current)
   prove if @is_sound() { fits(changed, changed, next) }
-
   prove if @is_sound() {
     fits(@current, changed, next) and fits(@normal, changed, next)
   }

@@ -176,11 +176,9 @@ pub fn note_alike(edit kitchen: Kitchen, ids: Set<Int>) {
   // She's now warned if one of them takes another's spot.
   claim if succeeds {
     every one: Spot, other: Spot {
-      if kitchen.current.at(one) is some(a)
-          and kitchen.normal.at(other) is some(b)
-          and ids.has(a.id)
-          and ids.has(b.id) {
-        a.feel == b.feel
+      if kitchen.current.at(one) is some(a) and ids.has(a.id) {
+        (if kitchen.current.at(other) is some(b) and ids.has(b.id) { a.feel == b.feel })
+          and (if kitchen.normal.at(other) is some(b) and ids.has(b.id) { a.feel == b.feel })
       }
     }
   }
