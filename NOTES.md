@@ -16,8 +16,8 @@ Who may do what:
 The report:
 
 6. Positions are counted from the left, starting at one.
-7. A move loses no container, and leaves the others in their order.
-8. Every container that isn't where the cook expects it is reported, whether it was moved or only shifted.
+7. A change affects only the container that it names. It loses no other, and leaves them in their order.
+8. Every container that isn't where the cook expects it is reported, whether it was moved or only shifted. None is reported that's just as she expects.
 9. The report leads with every place where a container sits in the spot of another that feels like it.
 10. Every visitor who hasn't checked out is named. Only their own check-out, or the cook's crossing them off, ends that.
 11. Whoever reports a change is a visitor until they check out, and can't then say that nothing changed.

@@ -13,30 +13,54 @@ The cook lists her shelves, notes which containers feel alike, and invites her h
 It needs no settings. Create an account with the code that's printed, and press "Set up my kitchen". To try a helper's side, invite a second address and sign up with it in a private window.
 
 ## What's proved
+Each proof is about calls that return, and takes the store's word for how rows are saved.
+
 For every mutation, including any that's added later (src/state.stet):
 - Only the cook changes what's normal. Nobody but her and the people she has let in changes her kitchen.
 - Only she invites people. They come in only by an unexpired invitation to their address, and only they or she can end that.
-- A visitor who changes the shelves has an open visit afterward, and nobody but they or the cook can end one.
+- A visitor can't add, remove or rename a shelf, or change the name or the feel of a container that's already there.
+- A visitor who changes the shelves has an open visit afterward, with a longer list of changes. While a visit is open, its list is only added to, and only by its visitor.
+- Only its visitor or the cook ends a visit, and her history then says so. It says that she crossed them off, or that they checked out, with the true number of changes. So someone whose visit lists a change can't end it by saying that nothing changed.
+- On a shelf with changes that she hasn't accepted, the order and the contents that she expects change only to what a recent report showed, with the current shelves left alone and an acceptance in her history.
 - A report's revision number never comes to stand for other shelves.
+- No two containers on the shelves share an id, or a name, ignoring capitals. Nor do two in what's normal share an id, and that has the same shelves.
 - Nothing in the history is changed or removed.
 
-For the functions that work out the report and accept it:
-- Accepting a revision makes normal exactly the shelves that it stood for, and leaves the current ones alone. That the page sends the revision which it loaded is only tested.
-- Positions are counted from the left. Placing a container puts it at the position given and nowhere else, loses no other, and keeps the others in order. That each reported change places the right one is only tested.
-- The list of differences has every container that's in a spot where she doesn't expect it, moved or only shifted, and every one that was emptied, refilled or is gone. Each new spot that it gives is right.
-- The list of mix-ups has exactly the spots where she expects one container and there's another, with a different name, that feels alike or whose feel is unknown.
-- The report's list of visitors has every open visit.
-- Her own move, addition or using up doesn't change what's normal on a shelf that has changes she hasn't accepted, and she can't remove such a shelf.
+Those are also checked at each save, apart from ids and the same shelves. They're about changes, starting from an empty store, so they don't vouch for rows that another release saved.
 
-Kitchens and their history are private rows. A query can open a kitchen only for its cook or someone she has let in, and the history only for her.
+For the report that the server sends her (src/promises.stet):
+- It has a warning for every spot where she expects one container and there's another, with a different name, that feels alike or whose feel is unknown. It has no other warnings. Each names the spot and both containers. It then sends her to a container of the right name that isn't empty, or truly says that she's out.
+- It has a sentence for every container that was moved, shifted, added, emptied or refilled, or is gone, under each shelf concerned. The sentence names the container and its true position, and says if it was emptied or refilled. There's no sentence about a difference that isn't real.
+- It only says that nothing is out of place if that's so.
+- It lists every open visit, with its name and its number of changes, and no others.
+- Its revision is the one for the shelves that it describes. Accepting a revision makes normal exactly those shelves, and leaves the current ones and the visits alone. It's refused only if that revision can no longer be accepted.
+
+For a reported change (src/change.stet and kitchen.stet):
+- Positions are counted from the left. The container that the change names ends up as it says, at the position given and nowhere else. No other container is lost, altered or put out of order, and a change that's refused alters nothing.
+- The function that makes a change refuses none that's possible. That leaves out putting back a container that's gone, and adding one that feels like it. A mutation may still refuse a stale screen or a full visit.
+- Her own change doesn't alter what's normal on a shelf that has changes she hasn't accepted, and she can't remove such a shelf.
+- Renaming or ungrouping a container alters no other, and the containers that she notes as alike then have the same feel, both on the shelves and in what's normal.
+
+For who sees what (src/access.stet and privacy.stet):
+- A query can open a kitchen only for its cook or someone she has let in, and the history only for her.
+- The visitor's screen gets the same reply or refusal whoever else has a visit. For someone who hasn't been let in, it's the same whatever is in the kitchen. That doesn't cover how long a reply takes, or the other routes.
+
+## What's checked at run time
+An account is made only by its owner, and keeps its name and address. That's checked at each save, and isn't proved.
 
 ## What's only tested
-Turning those lists into sentences, their order, keeping the groups that feel alike, and everything on the page. The sentences are compared with hand-written ones, and with a plain model over random series of moves and acceptances. It's also only tested that a helper can't tell who else has checked in, that someone who reported a change can't say that nothing changed, and what happens with stale screens, simultaneous reports, lost replies and crashes.
+- **The rest of the wording:** the order of the sentences, "moved" or "shifted", "feel alike" or "may feel alike", the summary's counts, a shelf's new order, and the words for a change in a visit and in the history. The proofs also take on trust the words for positions, capital letters, and Stet's comparison of names.
+- **The rest of her notes:** that groups merge, that a container is described the same way in what's normal and on the shelves, and that no two shelves share a name.
+- **Everything on the page,** including that it leads with the mix-ups, and sends the revision that it loaded.
+- **That no other route leaks** a kitchen, a visit or an invitation, by its reply or its refusal.
+- **That a mutation passes on the change that it was sent,** and what happens with stale screens, simultaneous reports, lost replies and crashes.
+
+src/model.tests compares the kitchen and each warning and sentence with a plain model. Its random series move, add, use up, empty, refill, rename and regroup containers, with up to three reports open at once.
 
 The tests check labels, roles and focus, but **nobody has tried it with a real screen reader.** The app knows only what people tell it.
 
 ## The code
-Start with src/arrangement.stet, differences.stet, findings.stet and kitchen.stet, which are plain functions. src/state.stet has the saved data and its rules, and src/access.stet says who may see what. src/routes.stet lists the files that the screens in site/src/ call. After changing a saved type, run `stet accept`.
+Start with src/arrangement.stet, differences.stet, findings.stet and kitchen.stet, which are plain functions. src/state.stet has the saved data and its rules, with their details in kitchen_rules.stet, and src/access.stet says who may see what. src/promises.stet and privacy.stet are only for proofs. src/routes.stet lists the files that the screens in site/src/ call. After changing a saved type, run `stet accept`.
 
 The page uses Stet's look, icons, dialog, toasts, relative_time, MultiSelect and, for a visitor's shelves, extra/sortable. It leaves out these:
 - extra/sortable on the cook's own shelves, where a handle on every jar would double what she has to listen through.
