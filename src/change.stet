@@ -217,6 +217,20 @@ fn as_moved(container: Container, usual: Container?, revision: Int) -> Container
 }
 
 fn put(edit current: Arrangement, container: Container, to: Spot) {
+  claim succeeds == has_room(old current, container.id, to)
+  claim if fails { identical(current, old current) }
+  claim if succeeds {
+    current.at(to) == container
+      and current.has_only_at(container.id, to)
+      and current.differs_only_in(container.id, old current)
+  }
+
+  claim every spot: Spot {
+    if current.at(spot) is some(other) and other.id != container.id { (old current).holds(other) }
+  }
+
+  claim if (old current).has_distinct_ids() { current.has_distinct_ids() }
+
   if not current.has_spot_for(container.id, to) {
     fail calls.invalid("That place isn't on the shelves. Choose another.")
   }
