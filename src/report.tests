@@ -87,6 +87,27 @@ test "nor does it cover one that overtakes it on a slow network" with scenarios,
   })
 }
 
+test "nor one that a slow load brings while she's being asked" with scenarios, test_tabs {
+  play(() => {
+    mara = cook_with_shelves()
+    ann = helper_of(mara, "Ann")
+    _ = ann.send(moving(mara, "cumin", "Spice shelf", 1))
+    tab = mara.open_tab("/")
+    _ = ann.send(reporting(mara, :empty(container_id(mara, "flour"))))
+    wait(2s)
+    tab.set_network(:late_reply(1500ms), only: "report/mine")
+    tab.click("Load the new report")
+    if not tab.is_disabled("Accept this as normal") {
+      tab.click("Accept this as normal")
+      wait(2s)
+      tab.click("Accept")
+    }
+
+    wait(2s)
+    expect sentences_in(tab).has("Flour ran out. The empty container is still first from the left.")
+  })
+}
+
 test "she's told of news, and can load it and then accept it" with scenarios, test_tabs {
   play(() => {
     mara = cook_with_shelves()
