@@ -151,3 +151,77 @@ test "a helper can't accept, even one who is a cook elsewhere" with scenarios {
     expect report_of(mara) == before
   })
 }
+
+// ## Whatever she presses, in any order
+
+type Step =
+  | use_up  // by Ann, as are the other changes
+  | load(is_slow: Bool)
+  | accept(changes_meanwhile: Bool, agrees: Bool)
+  | listen
+
+// `is_loading` is whether she has asked for a report that has yet to come.
+type Sitting { mara: TestClient, ann: TestClient, tab: BrowserTab, is_loading: Bool = false }
+
+// Each change gets a sentence of its own, which stays the same until it's accepted.
+fn Sitting.use_up(self) {
+  containers = @mara.send(Server.shelves.mine()).shelves.flat_map(shelf => shelf.containers)
+  full = containers.first_where(container => not container.is_empty) else return
+  _ = @ann.send(reporting(@mara, :empty(full.id)))
+}
+
+fn Sitting.unaccepted(self) -> List<Text> {
+  report_of(@mara).changes.findings.shelves.flat_map(shelf => shelf.sentences)
+}
+
+fn Sitting.can_press(self, label: Str) -> Bool {
+  @tab.is_visible(label) and not @tab.is_disabled(label)
+}
+
+fn Sitting.listen(edit self) {
+  heard = sentences_in(@tab)
+  wait(2s)
+  expect @is_loading or sentences_in(@tab) == heard
+  @is_loading = false
+}
+
+fn Sitting.take_step(edit self, step: Step) {
+  match step {
+    :use_up => {
+      @use_up()
+      @listen()
+    }
+    :load(is_slow) => if not @is_loading and @can_press("Load the new report") {
+      if is_slow { @tab.set_network(:late_reply(1500ms), only: "report/mine") }
+      @tab.click("Load the new report")
+      @is_loading = is_slow
+    }
+    :accept(changes_meanwhile, agrees) => if @can_press("Accept this as normal") {
+      heard = sentences_in(@tab)
+      @tab.click("Accept this as normal")
+      if changes_meanwhile { @use_up() }
+      @listen()
+
+      // The question hides the page from her, so nothing on it may change.
+      expect sentences_in(@tab) == heard
+      left = @unaccepted().filter(sentence => not (agrees and heard.has(sentence)))
+      @tab.click(if agrees { "Accept" } else { "Cancel" })
+      wait(1s)
+      expect @unaccepted() == left
+    }
+    :listen => @listen()
+  }
+}
+
+test "her report changes only when she asks, and she accepts just what it said" (steps: [Step; 8])
+    with scenarios, test_tabs {
+  set_time_limit(2m)
+  play(() => {
+    mara = cook_with_shelves()
+    ann = helper_of(mara, "Ann")
+    _ = ann.send(reporting(mara, :empty(container_id(mara, "flour"))))
+    var sitting = Sitting { mara: copy mara, ann, tab: mara.open_tab("/") }
+    sitting.take_step(:use_up)
+    for step in steps { sitting.take_step(step) }
+  })
+}
