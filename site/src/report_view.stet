@@ -21,10 +21,17 @@ pub view ReportView(latest: Report) {
     Window.focus("summary")
   }
 
-  fn accept() {
+  // She can't accept while this runs, or the new report could arrive unheard behind the question.
+  action load_news() {
+    skip if running
+
+    await load_latest()
+  }
+
+  fn accept(heard_revision: Int) {
     detail = "From now on, your report will compare the shelves with this order."
     if not await dialog.confirm("Accept this as normal?", detail, accept: "Accept") { return }
-    await Server.report.accept(@loaded.revision)
+    await Server.report.accept(heard_revision)
     await load_latest()
     @outcome = if @loaded.findings.shelves.is_empty() {
       "Accepted."
@@ -39,7 +46,7 @@ pub view ReportView(latest: Report) {
     if @has_news {
       <div class="notice">
         <p>"There's a newer report, which says: {latest.changes.findings.summary}"</p>
-        <button on.click={await load_latest()}>"Load the new report"</button>
+        <button on.click={load_news()}>"Load the new report"</button>
       </div>
     }
   </div>
@@ -58,7 +65,13 @@ pub view ReportView(latest: Report) {
   <ShelfByShelf findings={@loaded.findings}/>
   if not @loaded.findings.shelves.is_empty() {
     <div class="accept">
-      <button class="primary" on.click={await accept()}>"Accept this as normal"</button>
+      <button
+        class="primary"
+        disabled={load_news.running}
+        on.click={await accept(@loaded.revision)}
+      >
+        "Accept this as normal"
+      </button>
       <p class="muted">
         "Or ask someone to put things back. What's back in place leaves the report."
       </p>
