@@ -123,6 +123,22 @@ test "she's told of news, and can load it and then accept it" with scenarios, te
   })
 }
 
+test "after Back, a newer report isn't swapped in while she listens" with scenarios, test_tabs {
+  play(() => {
+    mara = cook_with_shelves()
+    ann = helper_of(mara, "Ann")
+    _ = ann.send(moving(mara, "cumin", "Spice shelf", 1))
+    tab = mara.open_tab("/")
+    tab.click("Shelves")
+    _ = ann.send(reporting(mara, :empty(container_id(mara, "flour"))))
+    tab.set_network(:late_reply(1500ms), only: "report/mine")
+    tab.back()
+    expect sentences_in(tab).size == 2
+    wait(5s)
+    expect sentences_in(tab).size == 2 and tab.is_visible("Load the new report")
+  })
+}
+
 test "an old page can't undo what she has accepted on another" with scenarios, test_tabs {
   play(() => {
     mara = cook_with_shelves()
