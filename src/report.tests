@@ -174,6 +174,7 @@ type Step =
   | use_up  // by Ann, as are the other changes
   | load(is_slow: Bool)
   | accept(changes_meanwhile: Bool, agrees: Bool)
+  | leave_and_return(by_back: Bool, is_slow: Bool)
   | listen
 
 // `is_loading` is whether she has asked for a report that has yet to come.
@@ -198,6 +199,7 @@ fn Sitting.listen(edit self) {
   heard = sentences_in(@tab)
   wait(2s)
   expect @is_loading or sentences_in(@tab) == heard
+  expect sentences_in(@tab) == @unaccepted() or @tab.is_visible("Load the new report")
   @is_loading = false
 }
 
@@ -224,6 +226,16 @@ fn Sitting.take_step(edit self, step: Step) {
       @tab.click(if agrees { "Accept" } else { "Cancel" })
       wait(1s)
       expect @unaccepted() == left
+    }
+    :leave_and_return(by_back, is_slow) => {
+      @listen()
+      @tab.click("Shelves")
+      @use_up()
+      if is_slow { @tab.set_network(:late_reply(1500ms), only: "report/mine") }
+      if by_back { @tab.back() } else { @tab.click("Report") }
+      expect becomes_true(5s, () => @tab.is_visible("Your kitchen"))
+      expect by_back or sentences_in(@tab) == @unaccepted()
+      @listen()
     }
     :listen => @listen()
   }
