@@ -33,7 +33,7 @@ The history:
 15. Nothing in the history is ever changed or removed.
 
 ## Other rules that a user would notice
-- An open report doesn't change under the cook. She's told that there's a newer one, and loads it when she likes. She can't accept while it's loading. The list of visitors does stay up to date.
+- An open report doesn't change under the cook. She's told that there's a newer one, and loads it when she likes. She can't accept while it's loading. Back returns to the report that she last loaded, and a link loads the newest. The list of visitors does stay up to date.
 - After she accepts, the report is loaded again. It has whatever changed in the meantime, and she can accept that separately.
 - A loaded report can't be accepted once more than 20 changes have followed it, or once she has changed her shelves or her notes, or accepted another. She's asked to load the new one.
 - The report compares the shelves with what's normal, so something that was moved and put back isn't in it. It's still in the history.

@@ -1,18 +1,34 @@
 // The cook's report.
+import router
 import widgets/dialog
 import ../../share/words { listed }
-import ../../src/report { Report, Visitor }
+import ../../src/report { Changes, Report, Visitor }
 import ./findings_view { MixUps, ShelfByShelf }
 import ./history_screen { EventList }
 import ./visitors_view { Visitors }
+
+// Back and Forward return to this. They draw a screen from its last results and then start it over
+// with fresh ones, which would otherwise swap the report while she listens.
+var last_loaded: Changes? = none
 
 // `latest` follows the server, but the changes on the page stay as they were when it was loaded,
 // until she asks for the new ones. So the text never shifts under her screen reader, and what she
 // accepts is what she was told.
 pub view ReportView(latest: Report) {
-  var loaded = latest.changes
+  var loaded = if router.arrival is :back_forward {
+    @last_loaded else latest.changes
+  } else {
+    latest.changes
+  }
+
   var outcome = ""
   live has_news = latest.changes.revision > @loaded.revision
+
+  task remember {
+    restart on @loaded
+
+    @last_loaded = @loaded
+  }
 
   fn load_latest() {
     fresh = (await Server.report.mine()) else return
