@@ -190,6 +190,21 @@ test "a container that was reported as gone by mistake can be put back" with sce
   })
 }
 
+test "putting back an empty container doesn't hide that it ran out" with scenarios, test_tabs {
+  play(() => {
+    mara = cook_with_shelves()
+    (ann, flour) = (helper_of(mara, "Ann"), container_id(mara, "flour"))
+    _ = ann.send(reporting(mara, :empty(flour)))
+    _ = ann.send(reporting(mara, :remove(flour)))
+    tab = visit_tab(mara, "Bo")
+    tab.click("Put back flour")
+    tab.type("Position", "First from the left, before citric acid (its usual spot)")
+    tab.click("It's there now")
+    expect report_of(mara).changes.findings.shelves
+      .any(shelf => { shelf.sentences[0].starts_with("Flour ran out.") })
+  })
+}
+
 test "a helper moves a container by its handle" with scenarios, test_tabs {
   play(() => {
     mara = cook_with_shelves()
