@@ -32,6 +32,14 @@ pub fn Change.apply(self, edit current: Arrangement, normal: Arrangement, revisi
 
   claim if fails { identical(current, old current) }
 
+  // What was used up, whether its container stayed or went, isn't back unless someone says so.
+  claim every spot: Spot {
+    if current.at(spot) is some(container) and not container.is_empty {
+      is_stocked(old current, container.id)
+        or (container.id == @container_id(revision) and @says_it_is_stocked())
+    }
+  }
+
   // No two containers come to share an id or a name.
   claim if (old current).has_distinct_ids() { current.has_distinct_ids() }
   claim if (old current).has_distinct_names() { current.has_distinct_names() }
@@ -66,6 +74,15 @@ pub spec fn Change.container_id(self, new_id: Int) -> Int {
   match self {
     :add(_, _, _) => new_id
     :move(id, _) | :remove(id) | :empty(id) | :refill(id) => id
+  }
+}
+
+spec fn Change.says_it_is_stocked(self) -> Bool { self is :add(_, _, _) | :refill(_) }
+
+// Whether that container is on the shelves, with something in it.
+spec fn is_stocked(current: Arrangement, id: Int) -> Bool {
+  any spot: Spot {
+    current.at(spot) is some(it) and it.id == id and not it.is_empty
   }
 }
 
