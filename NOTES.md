@@ -42,7 +42,7 @@ The history:
 - Whoever adds a container says what it feels like. If they aren't sure, she's warned as if it could pass for anything, until she settles it.
 - A new container with the same name as the one that it replaces isn't a mix-up.
 - No two containers on the shelves share a name, and nor do two shelves, ignoring capitals.
-- A container that was reported as gone can be put back until she has accepted that.
+- A container that was reported as gone can be put back while she still expects it. Whoever does so has to say whether it's empty.
 - A change is refused if anything on the shelves has changed since the person's screen showed them.
 - Checking out needs no check-in. Accepting a report, removing a person or their leaving doesn't check them out.
 - She can note a guest who has no account. Only she can cross them off.

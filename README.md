@@ -37,7 +37,8 @@ For the report that the server sends her (src/promises.stet):
 
 For a reported change (src/change.stet and kitchen.stet):
 - Positions are counted from the left. The container that the change names ends up as it says, at the position given and nowhere else. No other container is lost, altered or put out of order, and a change that's refused alters nothing.
-- The function that makes a change refuses none that's possible. That leaves out putting back a container that's gone, and adding one that feels like it. A mutation may still refuse a stale screen or a full visit.
+- A container that was used up only counts as stocked again if someone says that they refilled it, or put it back with some in it.
+- The function that makes a change refuses none that's possible. A mutation may still refuse a stale screen or a full visit.
 - Her own change doesn't alter what's normal on a shelf that has changes she hasn't accepted, and she can't remove such a shelf.
 - Renaming or ungrouping a container alters no other, and the containers that she notes as alike then have the same feel, both on the shelves and in what's normal.
 
@@ -55,7 +56,7 @@ An account is made only by its owner, and keeps its name and address. That's che
 - **That no other route leaks** a kitchen, a visit or an invitation, by its reply or its refusal.
 - **That a mutation passes on the change that it was sent,** and what happens with stale screens, simultaneous reports, lost replies and crashes.
 
-src/model.tests compares the kitchen and each warning and sentence with a plain model. Its random series move, add, use up, empty, refill, rename and regroup containers, with up to three reports open at once.
+src/model.tests compares the kitchen and each warning and sentence with a plain model. Its random series move, add, use up, put back, empty, refill, rename and regroup containers, with up to three reports open at once.
 
 The tests check labels, roles and focus, but **nobody has tried it with a real screen reader.** The app knows only what people tell it.
 

@@ -10,10 +10,11 @@ pub type Likeness = like(container_id: Int) | nothing_else | not_sure
 
 pub type Change =
   | add(name: ContainerName, likeness: Likeness, to: Spot)
-  | move(id: Int, to: Spot)  // This also puts back a container that was reported as gone.
-  | remove(id: Int)          // It's used up, and has left the shelf.
-  | empty(id: Int)           // It's used up, and still stands in its place.
+  | move(id: Int, to: Spot)
+  | remove(id: Int)  // It's used up, and has left the shelf.
+  | empty(id: Int)   // It's used up, and still stands in its place.
   | refill(id: Int)
+  | put_back(id: Int, to: Spot, is_empty: Bool)  // It was reported as gone.
 
 // Makes the change, and returns what was done, in words that can follow a person's name. `revision`
 // is new to this kitchen, so it can serve as a new container's id.
@@ -48,7 +49,7 @@ pub fn Change.apply(self, edit current: Arrangement, normal: Arrangement, revisi
   }
 
   // Nothing that really happened is turned away.
-  claim if @is_possible(old current, revision) { succeeds }
+  claim if @is_possible(old current, normal, revision) { succeeds }
 
   match self {
     :add(typed, likeness, to) => {
@@ -58,7 +59,6 @@ pub fn Change.apply(self, edit current: Arrangement, normal: Arrangement, revisi
       put(edit current, Container { id: revision, name, feel }, to)
       "added {name} at {spot_in_words(current, to)}"
     }
-    :move(id, to) if current.find(id) is none => put_back(edit current, normal, id, to, revision)
     :move(id, to) => move(edit current, normal, id, to, revision)
     :remove(id) => {
       Placed { container, spot } = standing(current, id)
@@ -67,17 +67,20 @@ pub fn Change.apply(self, edit current: Arrangement, normal: Arrangement, revisi
     }
     :empty(id) => "used up {set_empty(edit current, id, true)}, and left its container in place"
     :refill(id) => "refilled {set_empty(edit current, id, false)}"
+    :put_back(id, to, is_empty) => put_back(edit current, normal, id, to, is_empty, revision)
   }
 }
 
 pub spec fn Change.container_id(self, new_id: Int) -> Int {
   match self {
     :add(_, _, _) => new_id
-    :move(id, _) | :remove(id) | :empty(id) | :refill(id) => id
+    :move(id, _) | :remove(id) | :empty(id) | :refill(id) | :put_back(id, _, _) => id
   }
 }
 
-spec fn Change.says_it_is_stocked(self) -> Bool { self is :add(_, _, _) | :refill(_) }
+spec fn Change.says_it_is_stocked(self) -> Bool {
+  self is :add(_, _, _) | :refill(_) | :put_back(_, _, false)
+}
 
 // Whether that container is on the shelves, with something in it.
 spec fn is_stocked(current: Arrangement, id: Int) -> Bool {
@@ -108,12 +111,17 @@ pub spec fn Change.has_happened(
       }
     :move(id, to) => now.has_only_at(id, to)
       and now.at(to) is some(moved)
-      and as_known(id, was, normal) is some(known)
-      and moved == Container { ..known, moved_at: moved.moved_at }
+      and was.find(id) is some(placed)
+      and moved == Container { ..placed.container, moved_at: moved.moved_at }
     :remove(id) => was.has_container(id) and not now.has_container(id)
     :empty(id) | :refill(id) => was.find(id) is some(Placed { container, spot })
       and now.has_only_at(id, spot)
       and now.at(spot) == Container { ..container, is_empty: self is :empty(_) }
+    :put_back(id, to, is_empty) => now.has_only_at(id, to)
+      and not was.has_container(id)
+      and now.at(to) is some(returned)
+      and normal.find(id) is some(placed)
+      and returned == Container { ..placed.container, is_empty, moved_at: returned.moved_at }
   }
 }
 
@@ -122,18 +130,23 @@ spec fn as_known(id: Int, current: Arrangement, normal: Arrangement) -> Containe
   if current.find(id) is some(placed) { placed.container } else { normal.find(id)?.container }
 }
 
-// This leaves out putting back a container that's gone, and one that feels like such a container.
-spec fn Change.is_possible(self, current: Arrangement, new_id: Int) -> Bool {
+spec fn Change.is_possible(self, current: Arrangement, normal: Arrangement, new_id: Int) -> Bool {
   match self {
     :add(name, likeness, to) => has_room(current, new_id, to)
       and not current.has_name(name)
-      and if likeness is :like(other) { current.has_container(other) }
+      and if likeness is :like(other) {
+        current.has_container(other) or normal.has_container(other)
+      }
     :move(id, to) =>
       current.find(id) is some(placed) and placed.spot != to and has_room(current, id, to)
     :remove(id) => current.has_container(id)
     :empty(id) | :refill(id) => current.find(id) is some(placed)
       and placed.container.is_empty == (self is :refill(_))
       and has_room(current, id, placed.spot)
+    :put_back(id, to, _) => not current.has_container(id)
+      and normal.find(id) is some(placed)
+      and not current.has_name(placed.container.name)
+      and has_room(current, id, to)
   }
 }
 
@@ -144,15 +157,15 @@ spec fn has_room(current: Arrangement, id: Int, to: Spot) -> Bool {
 
 // The shelves that a change concerns: where the container is expected, is now, and is going.
 pub fn Change.shelf_ids(self, current: Arrangement, normal: Arrangement) -> List<Int> {
-  claim if self is :add(_, _, to) | :move(_, to) { result.has(to.shelf_id) }
-  claim if self is :move(id, _) | :remove(id) | :empty(id) | :refill(id) {
+  claim if self is :add(_, _, to) | :move(_, to) | :put_back(_, to, _) { result.has(to.shelf_id) }
+  claim if self is :move(id, _) | :remove(id) | :empty(id) | :refill(id) | :put_back(id, _, _) {
     (if current.find(id) is some(placed) { result.has(placed.spot.shelf_id) })
       and (if normal.find(id) is some(placed) { result.has(placed.spot.shelf_id) })
   }
 
   match self {
     :add(_, _, to) => [to.shelf_id]
-    :move(id, to) => shelves_with(id, current, normal) + [to.shelf_id]
+    :move(id, to) | :put_back(id, to, _) => shelves_with(id, current, normal) + [to.shelf_id]
     :remove(id) | :empty(id) | :refill(id) => shelves_with(id, current, normal)
   }
 }
@@ -218,12 +231,15 @@ fn put_back(
   normal: Arrangement,
   id: Int,
   to: Spot,
+  is_empty: Bool,
   revision: Int,
 ) -> Text {
-  container = standing(normal, id).container
+  if current.find(id) is not none { fail calls.invalid("That has already been put back.") }
+  container = Container { ..standing(normal, id).container, is_empty }
   check_name_is_free(current, container.name)
   put(edit current, as_moved(container, normal.at(to), revision), to)
-  "put {container.name} back at {spot_in_words(current, to)}"
+  note = if is_empty { ", with its container empty" } else { "" }
+  "put {container.name} back at {spot_in_words(current, to)}{note}"
 }
 
 // `usual` is what she expects where it's going. One that's back in its spot no longer counts as

@@ -39,7 +39,7 @@ test "a replacement isn't a mix-up with the container that it replaces, however 
 }
 
 test "each mistaken report can be taken back" {
-  expect after([:remove(salt.id), :move(salt.id, spot(spices, 3))]) == sample()
+  expect after([:remove(salt.id), :put_back(salt.id, spot(spices, 3), false)]) == sample()
   expect after([:move(salt.id, spot(baking, 1)), :move(salt.id, spot(spices, 3))]) == sample()
   expect after([:empty(salt.id), :refill(salt.id)]) == sample()
   expect after([:add("rice", :not_sure, spot(baking, 1)), :remove(100)]) == sample()
@@ -51,7 +51,7 @@ test "no two containers on the shelves share a name" {
 
   replaced: List<Change> = [:remove(salt.id), :add("salt", :not_sure, spot(baking, 1))]
   expect names_on(after(replaced), baking) == "salt, flour, citric acid"
-  expect after(replaced + [:move(salt.id, spot(spices, 3))]) fails e
+  expect after(replaced + [:put_back(salt.id, spot(spices, 3), false)]) fails e
     and e.message.starts_with("There's already salt")
 }
 
@@ -62,6 +62,10 @@ test "a change that makes no sense is refused" {
   ) fails e and e.message.contains("isn't on the shelves")
   expect in_words(:remove(999)) fails e and e.message.contains("no longer on the shelves")
   expect in_words(:refill(salt.id)) fails e and e.message.contains("already been reported")
+  expect in_words(:put_back(salt.id, spot(baking, 1), false)) fails e
+    and e.message.contains("already been put back")
+  expect after([:remove(salt.id), :move(salt.id, spot(spices, 3))]) fails e
+    and e.message.contains("no longer on the shelves")
 }
 
 test "a full shelf takes no newcomer, but can be put in another order" {

@@ -64,7 +64,7 @@ test "her own change waits with the others if it concerns a shelf that someone h
   var kitchen = sample_kitchen()
   _ = kitchen.record(:remove(flour.id))
   _ = kitchen.record_own(
-    each(Change.move(pepper.id, spot(baking, 1)), Change.move(flour.id, spot(spices, 1)))
+    each(Change.move(pepper.id, spot(baking, 1)), Change.put_back(flour.id, spot(spices, 1), false))
   )
   expect kitchen.normal == sample()
 }

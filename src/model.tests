@@ -19,6 +19,7 @@ const words: List<ContainerName> = ["salt", "SALT", "sugar", "rice", "Rice", "oa
 type Step =
   | add(name: Word, feels: Feels, row: Row, position: Position, by_cook: Bool)
   | put(pick: Pick, row: Row, position: Position, by_cook: Bool)
+  | put_back(pick: Pick, row: Row, position: Position, is_empty: Bool, by_cook: Bool)
   | use_up(pick: Pick, by_cook: Bool)
   | set_empty(pick: Pick, is_empty: Bool, by_cook: Bool)
   | empty_and_refill_nine_times(Pick)  // This brings a loaded report close to its limit.
@@ -105,8 +106,17 @@ fn Model.add(edit self, id: Int, typed: Str, feels: Feels, to: Place, by_cook: B
 }
 
 fn Model.put(edit self, jar: Int, row: Int, position: Int, by_cook: Bool) -> Bool {
-  last = @last_place(jar) else return false
-  is_moved = @report(jar, Place { row, position, is_empty: last.is_empty }, by_cook)
+  from = place_in(@real, jar) else return false
+  @move(jar, Place { row, position, is_empty: from.is_empty }, by_cook)
+}
+
+fn Model.put_back(edit self, jar: Int, to: Place, by_cook: Bool) -> Bool {
+  is_gone = place_in(@real, jar) is none and place_in(@expected, jar) is not none
+  is_gone and @move(jar, to, by_cook)
+}
+
+fn Model.move(edit self, jar: Int, to: Place, by_cook: Bool) -> Bool {
+  is_moved = @report(jar, to, by_cook)
   if is_moved { @jars[jar].has_been_moved = true }
   is_moved
 }
@@ -292,6 +302,12 @@ fn Both.take_step(edit self, step: Step) {
       is_possible = @model.put(@model.picked(pick), row, position, by_cook)
       @expect_recorded(is_possible, :move(@model.id_of(pick), spot(row, position)), by_cook)
       if is_possible { @expect_verb(@model.picked(pick), "moved") }
+    }
+    :put_back(pick, row, position, is_empty, by_cook) => {
+      (jar, id) = (@model.picked(pick), @model.id_of(pick))
+      is_possible = @model.put_back(jar, Place { row, position, is_empty }, by_cook)
+      @expect_recorded(is_possible, :put_back(id, spot(row, position), is_empty), by_cook)
+      if is_possible { @expect_verb(jar, "moved") }
     }
     :use_up(pick, by_cook) => {
       is_possible = @model.report(@model.picked(pick), none, by_cook)

@@ -114,6 +114,7 @@ test "the cook's shelves show a helper's changes, and she can put them right"
     tab.click("Close")
     tab.click("Put back cumin")
     tab.type("Position", "Second from the left, between pepper and salt (its usual spot)")
+    tab.type("Is there anything in it?", "Yes, it has some in it")
     tab.click("It's there now")
     tab.click("flour, first from the left, empty")
     tab.click("It's been refilled")

@@ -185,6 +185,7 @@ test "a container that was reported as gone by mistake can be put back" with sce
     expect shown_on(tab, "Spice shelf") == "pepper, salt, sugar"
     tab.click("Put back cumin")
     tab.type("Position", "Second from the left, between pepper and salt (its usual spot)")
+    tab.type("Is there anything in it?", "Yes, it has some in it")
     tab.click("It's there now")
     expect report_of(mara).changes.findings.shelves.is_empty()
   })
@@ -202,6 +203,15 @@ test "putting back an empty container doesn't hide that it ran out" with scenari
     tab.click("It's there now")
     expect report_of(mara).changes.findings.shelves
       .any(shelf => { shelf.sentences[0].starts_with("Flour ran out.") })
+
+    wait(1s)
+    tab.type("Is there anything in it?", "No, it's empty")
+    tab.click("It's there now")
+    expect tab.is_visible(
+      "You put flour back at Baking shelf, first from the left, with its container empty."
+    )
+    expect report_of(mara).changes.findings.shelves[0].sentences
+      == ["Flour ran out. The empty container is still first from the left."]
   })
 }
 

@@ -12,6 +12,8 @@ import ./change_dialogs { DialogHeader, report }
 import ./layout { Field }
 import ./place_fields { PlaceFields }
 
+type Contents = stocked | empty
+
 pub view ContainerDialog(
   kitchen: ShelvesView,
   container: ContainerView,
@@ -21,6 +23,7 @@ pub view ContainerDialog(
 ) {
   var shelf_id = container.spot.shelf_id
   var position: Int? = none
+  var contents: Contents? = none
   live decision = calls.deciding_on(kitchen.revision)
   live is_gone = container.standing is :gone
 
@@ -31,7 +34,13 @@ pub view ContainerDialog(
 
   fn send_move() {
     to = Spot { shelf_id: @shelf_id, position: @position else return }
-    await send(:move(container.id, to), to.shelf_id)
+    change: Change = if @is_gone {
+      :put_back(container.id, to, (@contents else return) is :empty)
+    } else {
+      :move(container.id, to)
+    }
+
+    await send(change, to.shelf_id)
   }
 
   <dialog.Dialog class="change" aria-labelledby="change-title" on.close={on.close()}>
@@ -48,6 +57,7 @@ pub view ContainerDialog(
         shelf_id={edit @shelf_id}
         position={edit @position}
       />
+      if @is_gone { <ContentsField contents={edit @contents}/> }
       <button class="primary">"It's there now"</button>
     </form>
     if not @is_gone {
@@ -72,6 +82,20 @@ pub view ContainerDialog(
       }
     }
   </dialog.Dialog>
+}
+
+// This has no default, since a container that went may have been washed, or reported by mistake.
+view ContentsField(edit contents: Contents?) {
+  <div>
+    <label>
+      "Is there anything in it?"
+      <select value={edit @contents} required>
+        <option value="">"Choose an answer"</option>
+        <option value="empty">"No, it's empty"</option>
+        <option value="stocked">"Yes, it has some in it"</option>
+      </select>
+    </label>
+  </div>
 }
 
 fn where_it_is(kitchen: ShelvesView, container: ContainerView) -> Text {
