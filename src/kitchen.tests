@@ -1,5 +1,6 @@
 import ./arrangement { baking, cumin, flour, names_on, pepper, salt, sample, spices, spot }
 import ./differences { differences }
+import ./findings { findings }
 
 pub fn sample_kitchen() -> Kitchen {
   Kitchen { normal: sample(), current: sample(), revision: 100 }
@@ -30,6 +31,20 @@ test "a move that's undone after she has read it is news again" {
   _ = kitchen.record(:move(cumin.id, spot(spices, 2)))
   kitchen.accept(loaded)
   expect differences(kitchen.normal, kitchen.current).size == 2
+}
+
+test "a replacement isn't a mix-up, even if she accepts the first one after it came" {
+  var kitchen = sample_kitchen()
+  _ = kitchen.record(:add("Rice", :not_sure, spot(baking, 3)))
+  loaded = copy kitchen.revision
+  _ = kitchen.record(:remove(loaded))
+  _ = kitchen.record(:add("rice", :not_sure, spot(baking, 3)))
+  kitchen.accept(loaded)
+  expect findings(kitchen.normal, kitchen.current).mix_ups == []
+
+  _ = kitchen.record(:move(flour.id, spot(baking, 3)))
+  expect findings(kitchen.normal, kitchen.current).mix_ups
+    .any(warning => warning.ends_with("Look for Rice second from the left."))
 }
 
 test "a report can't be accepted twice, or after a newer one, or before it exists" {
