@@ -61,9 +61,11 @@ fn place_in(rows: Rows, jar: Int) -> Place? {
   none
 }
 
+fn is_same_thing(name: Str, other: Str) -> Bool { name.lower_ascii() == other.lower_ascii() }
+
 fn Model.namesake(self, rows: Rows, name: Str, other_than: Int) -> Jar? {
   others = (rows[0] + rows[1]).filter(it => it.jar != other_than).map(it => @jars[it.jar])
-  others.first_where(it => it.name.lower_ascii() == name.lower_ascii())
+  others.first_where(it => is_same_thing(it.name, name))
 }
 
 // This and the next few return false if what's asked makes no sense. `to` is none for a jar that
@@ -184,7 +186,7 @@ fn Model.warnings(self) -> List<Text> {
   for row, stood in @real {
     for index, it in stood {
       (found, usual) = (@jars[it.jar], @jars[(@expected[row].get(index) else continue).jar])
-      if found.name == usual.name { continue }
+      if is_same_thing(found.name, usual.name) { continue }
       swap = "Shelf {row}, {nth(index + 1)}, now holds {found.name} instead of {usual.name}."
       if found.group is none or usual.group is none {
         uncertain.push("{swap} They may feel alike. {@directions(usual.name, row)}")
@@ -199,7 +201,8 @@ fn Model.warnings(self) -> List<Text> {
 
 fn Model.directions(self, name: Str, from_row: Int) -> Text {
   for row, stood in @real {
-    index = stood.find_where(it => @jars[it.jar].name == name and not it.is_empty) else continue
+    index = stood.find_where(it => is_same_thing(@jars[it.jar].name, name) and not it.is_empty)
+      else continue
     shelf = if row == from_row { "" } else { "on Shelf {row}, " }
     return "Look for {name} {shelf}{nth(index + 1)}."
   }

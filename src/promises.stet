@@ -1,5 +1,6 @@
 // What the cook's report has to say, for claims to use. None of this is built. It repeats the
 // wording in findings.stet on purpose, so that one slip can't change both.
+import unicode
 import ../share/words { capitalized, from_the_left, ordinal }
 import ./arrangement { Arrangement, Placed, Spot }
 import ./differences { Difference, MixUp }
@@ -61,7 +62,7 @@ pub spec fn is_real(mix_up: MixUp, normal: Arrangement, current: Arrangement) ->
   (expected, found) = (mix_up.expected, mix_up.found)
   normal.at(mix_up.spot) == expected
     and current.at(mix_up.spot) == found
-    and expected.name != found.name
+    and not is_same_thing(expected.name, found.name)
     and (expected.feel == found.feel or expected.feel is :unknown or found.feel is :unknown)
 }
 
@@ -92,7 +93,14 @@ spec fn directs_her(text: Text, current: Arrangement, name: Text, from: Spot) ->
 }
 
 spec fn is_stocked(current: Arrangement, spot: Spot, name: Text) -> Bool {
-  current.at(spot) is some(container) and container.name == name and not container.is_empty
+  current.at(spot) is some(container)
+    and is_same_thing(container.name, name)
+    and not container.is_empty
+}
+
+// Capitals make no difference to what she hears.
+spec fn is_same_thing(name: Str, other: Str) -> Bool {
+  unicode.name_key(name) == unicode.name_key(other)
 }
 
 // ## Differences
