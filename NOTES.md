@@ -40,7 +40,7 @@ The history:
 - Her own change is normal at once, unless it concerns a shelf that has changes she hasn't accepted. Then it goes in her report with those.
 - Feeling alike comes in groups: if salt feels like sugar, and sugar like citric acid, all three feel alike.
 - Whoever adds a container says what it feels like. If they aren't sure, she's warned as if it could pass for anything, until she settles it.
-- A new container with the same name as the one that it replaces isn't a mix-up.
+- A new container with the same name as the one that it replaces, ignoring capitals, isn't a mix-up.
 - No two containers on the shelves share a name, and nor do two shelves, ignoring capitals.
 - A container that was reported as gone can be put back while she still expects it. Whoever does so has to say whether it's empty.
 - A change is refused if anything on the shelves has changed since the person's screen showed them.

@@ -192,7 +192,7 @@ pub fn check_name_is_free(current: Arrangement, name: Str, for_id: Int? = none) 
   }
 }
 
-// A phone may capitalize what's typed. "Salt" that replaces her "salt" is still the same thing.
+// A phone may capitalize what's typed. "Salt" that replaces her "salt" keeps her spelling.
 fn as_she_spells_it(normal: Arrangement, typed: ContainerName) -> ContainerName {
   key = unicode.name_key(typed)
   namesake = normal.placements().first_where(it => unicode.name_key(it.container.name) == key)

@@ -1,4 +1,5 @@
 // How the shelves as they are now differ from the normal ones, which the cook's fingers know.
+import unicode
 import ./arrangement { Arrangement, Container, Feel, Placed, Spot }
 
 pub type Difference =
@@ -116,7 +117,7 @@ pub fn mix_ups(normal: Arrangement, current: Arrangement) -> List<MixUp> {
   claim every spot: Spot {
     if normal.at(spot) is some(expected) and current.at(spot) is some(found) {
       result.has(MixUp { spot, expected, found })
-        == (expected.name != found.name
+        == (unicode.name_key(expected.name) != unicode.name_key(found.name)
           and (expected.feel == found.feel or expected.feel is :unknown or found.feel is :unknown))
     }
   }
@@ -131,6 +132,7 @@ pub fn mix_ups(normal: Arrangement, current: Arrangement) -> List<MixUp> {
 
 fn mix_up_at(normal: Arrangement, placed: Placed) -> MixUp? {
   (expected, found) = (try normal.at(placed.spot), placed.container)
-  if expected.name == found.name or not may_feel_alike(expected.feel, found.feel) { return none }
+  if not may_feel_alike(expected.feel, found.feel) { return none }
+  if unicode.name_key(expected.name) == unicode.name_key(found.name) { return none }
   MixUp { spot: placed.spot, expected, found }
 }
