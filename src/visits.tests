@@ -175,6 +175,24 @@ test "a helper reports changes, reads them back and checks out" with scenarios, 
   })
 }
 
+test "someone who is crossed off as they read back isn't taken to say that nothing changed"
+    with scenarios, test_tabs {
+  play(() => {
+    mara = cook_with_shelves()
+    tab = visit_tab(mara, "Ann")
+    tab.click("flour, first from the left")
+    tab.click("Used up, and the container stays")
+    tab.click("Check out with 1 change")
+    mara.send(Server.door.cross_off(Seen.of(report_of(mara).visitors[0])))
+    wait(2s)
+    if tab.is_visible("That's everything, check me out") {
+      tab.click("That's everything, check me out")
+    }
+
+    expect report_of(mara).lately[0].sentence == "You crossed off Ann, who hadn't checked out."
+  })
+}
+
 test "a container that was reported as gone by mistake can be put back" with scenarios, test_tabs {
   play(() => {
     mara = cook_with_shelves()
