@@ -297,3 +297,39 @@ test "a check-out that can't be sent doesn't seem to have been" with scenarios, 
     expect tab.is_visible("You're checked in.") and visitor_names(mara) == ["Ann"]
   })
 }
+
+type Meanwhile = crossed_off | checks_out_elsewhere | reports_elsewhere
+
+test "whatever happens as they read back, a check-out confirms the changes that are listed" (
+  events: [Meanwhile; 2],
+) with scenarios, test_tabs {
+  play(() => {
+    mara = cook_with_shelves()
+    (ann, kitchen) = (helper_of(mara, "Ann"), id_of(mara))
+    _ = ann.send(reporting(mara, :empty(container_id(mara, "flour"))))
+    tab = ann.open_tab("/kitchens/{kitchen}")
+    tab.click("Check out with 1 change")
+    for index, event in events {
+      visitor = report_of(mara).visitors.first()
+      match event {
+        :crossed_off => if visitor is some(it) { mara.send(Server.door.cross_off(Seen.of(it))) }
+        :checks_out_elsewhere =>
+          ann.send(Server.visits.check_out(kitchen, visitor?.change_count else 0))
+        :reports_elsewhere => {
+          _ = ann.send(reporting(mara, :empty(container_id(mara, ["salt", "sugar"][index]))))
+        }
+      }
+
+      wait(2s)
+    }
+
+    // The list stays open for as long as their visit does.
+    is_open = tab.is_visible("That's everything, check me out")
+    expect is_open or events.any(event => event is not :reports_elsewhere)
+    if not is_open { return }
+    count = tab.count(css(".reported li"))
+    tab.click("That's everything, check me out")
+    expect report_of(mara).lately[0].sentence
+      == "Ann checked out after {count.with_noun("change", "changes")}."
+  })
+}
