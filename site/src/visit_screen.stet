@@ -34,6 +34,13 @@ view VisitCard(visit: VisitView) {
   var is_reviewing = false
   live cook_id = visit.kitchen.cook_id
 
+  // If their visit has been ended from elsewhere, "That's everything" would say nothing changed.
+  task stop_reviewing {
+    run while visit.changes.is_empty()
+
+    @is_reviewing = false
+  }
+
   fn check_out() {
     await Server.visits.check_out(@cook_id, visit.changes.size)
     @is_reviewing = false
