@@ -237,10 +237,29 @@ test "a helper moves a container by its handle" with scenarios, test_tabs {
   play(() => {
     mara = cook_with_shelves()
     tab = visit_tab(mara, "Ann")
-    tab.press_in("Move pepper", "space")
-    for key in ["right", "right", "space"] { tab.press(key) }
+    move_by_keys(tab, "pepper", "right", 2)
     expect spice_shelf(mara) == "cumin, salt, pepper, sugar"
     expect shown_on(tab, "Spice shelf") == "cumin, salt, pepper, sugar"
+  })
+}
+
+// Lifts a container by its handle, presses that arrow key some times, and drops it.
+fn move_by_keys(tab: BrowserTab, name: Str, arrow: Str, times: Int) {
+  tab.press_in("Move {name}", "space")
+  for _ in 0..times { tab.press(arrow) }
+  tab.press("space")
+}
+
+test "a container that's dropped while another is being saved is saved too"
+    with scenarios, test_tabs {
+  play(() => {
+    mara = cook_with_shelves()
+    tab = visit_tab(mara, "Ann")
+    tab.set_network(:late_request(1500ms))
+    move_by_keys(tab, "pepper", "right", 2)
+    move_by_keys(tab, "salt", "left", 1)
+    wait(5s)
+    expect spice_shelf(mara) == "salt, cumin, pepper, sugar"
   })
 }
 
