@@ -1,5 +1,6 @@
 import calls { ExportCall }
 import tasks
+import test_server { NetworkMode }
 import test_tabs { BrowserTab, css }
 import server/scenarios { TestClient, anonymous, becomes_true, kill, start, wait }
 import ./account { joined }
@@ -260,6 +261,34 @@ test "a container that's dropped while another is being saved is saved too"
     move_by_keys(tab, "salt", "left", 1)
     wait(5s)
     expect spice_shelf(mara) == "salt, cumin, pepper, sugar"
+  })
+}
+
+test "whatever the network does, drops are saved as the board showed them, or else refused"
+    with scenarios, test_tabs {
+  set_time_limit(2m)
+  play(() => {
+    mara = cook_with_shelves()
+    (tab, bo) = (visit_tab(mara, "Ann"), helper_of(mara, "Bo"))
+    (network, is_overtaken) = each(
+      (NetworkMode.late_request(1500ms), false),
+      (NetworkMode.late_reply(1500ms), false),
+      (NetworkMode.lost_request(1), false),
+      (NetworkMode.lost_reply(1), false),
+      (NetworkMode.late_request(1500ms), true),
+    )
+    tab.set_network(network)
+    move_by_keys(tab, "pepper", "right", 2)
+    move_by_keys(tab, "salt", "left", 1)
+    move_by_keys(tab, "sugar", "left", 2)
+    expect shown_on(tab, "Spice shelf") == "salt, sugar, cumin, pepper"
+    if is_overtaken { _ = bo.send(moving(mara, "cumin", "Spice shelf", 1)) }
+    wait(10s)
+
+    // The later drops were placed among jars that had moved, so they fall with the first.
+    saved = if is_overtaken { "cumin, pepper, salt, sugar" } else { "salt, sugar, cumin, pepper" }
+    expect spice_shelf(mara) == saved and shown_on(tab, "Spice shelf") == saved
+    expect tab.has_text(css("body"), "The shelves have just changed.") == is_overtaken
   })
 }
 
