@@ -43,7 +43,7 @@ The history:
 - A new container with the same name as the one that it replaces, ignoring capitals, isn't a mix-up.
 - No two containers on the shelves share a name, and nor do two shelves, ignoring capitals.
 - A container that was reported as gone can be put back while she still expects it. Whoever does so has to say whether it's empty.
-- A change is refused if anything on the shelves has changed since the person's screen showed them.
+- A change is refused if anything on the shelves has changed since the person's screen showed them. Jars that they drag while an earlier drag is being saved are saved in turn, and spring back with it if it's refused.
 - Checking out needs no check-in. Accepting a report, removing a person or their leaving doesn't check them out.
 - She can note a guest who has no account. Only she can cross them off.
 - An invitation lasts 14 days, and she can send 40 in a day.

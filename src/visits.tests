@@ -259,6 +259,7 @@ test "a container that's dropped while another is being saved is saved too"
     tab.set_network(:late_request(1500ms))
     move_by_keys(tab, "pepper", "right", 2)
     move_by_keys(tab, "salt", "left", 1)
+    if each(false, true) { tab.click("Visits") }
     wait(5s)
     expect spice_shelf(mara) == "salt, cumin, pepper, sugar"
   })

@@ -6,27 +6,39 @@ import ../../src/shelf_views { ContainerView, ShelfView, ShelvesView }
 import ./change_dialogs { ChangeDialogs, Opened, report }
 import ./jar { GoneList, Jar }
 
+data Drop { id: Int, to: Spot }
+
 pub view ShelfBoard(kitchen: ShelvesView) {
   var opened = Opened.nothing
-  var unsaved: sortable.Move<Int>? = none  // so that a dropped jar stays put while it's being saved
+  var unsaved = List<Drop>()  // so that dropped jars stay put while they're being saved
   live rows = rows_after(kitchen.shelves, @unsaved)
   live board = sortable.board(
     @rows,
     container => container.id,
     container => Text(container.name),
     flow: :across,
-    on.move: save_move(value, kitchen),
+    on.move: add_drop(value, kitchen),
   )
 
-  action save_move(move: sortable.Move<Int>, seen: ShelvesView) {
-    queue if running
-
-    @unsaved = move
-    on_exit(() => { @unsaved = none })
+  fn add_drop(move: sortable.Move<Int>, seen: ShelvesView) {
     to = Spot { shelf_id: seen.shelves[move.to.list].id, position: move.to.index + 1 }
+    @unsaved.push(Drop { id: move.id, to })
+    save_drops(seen.cook_id, seen.revision)
+  }
 
-    // allow(unchecked-edit): they dropped it between the jars that the board showed at that moment.
-    await report(seen.cook_id, Seen.of(seen.revision), :move(move.id, to))
+  // Each drop was made on a board that showed those before it, so it's for the revision that they
+  // lead to, and is given up if one of them is refused.
+  action save_drops(cook_id: Text, first_revision: Int) {
+    skip if running
+
+    on_exit(() => { @unsaved.clear() })
+    var revision = first_revision
+    while @unsaved.first() is some(Drop { id, to }) {
+      // allow(unchecked-edit): they dropped it between the jars that the board showed at the time.
+      await report(cook_id, Seen.of(revision), :move(id, to))
+      _ = @unsaved.remove(0)
+      revision += 1
+    }
   }
 
   <div class="shelves board">
@@ -57,13 +69,14 @@ pub view ShelfBoard(kitchen: ShelvesView) {
   <ChangeDialogs kitchen={kitchen} is_cook={false} opened={edit @opened}/>
 }
 
-fn rows_after(shelves: [ShelfView], unsaved: sortable.Move<Int>?) -> List<List<ContainerView>> {
+fn rows_after(shelves: [ShelfView], unsaved: [Drop]) -> List<List<ContainerView>> {
   var rows = shelves.map(shelf => shelf.containers)
-  move = unsaved else return rows
-  moved = rows.flat_map(row => row).first_where(it => it.id == move.id) else return rows
-  for index, edit row in rows {
-    row.retain(container => container.id != move.id)
-    if index == move.to.list { row.insert(min(move.to.index, row.size), moved) }
+  for Drop { id, to } in unsaved {
+    moved = rows.flat_map(row => row).first_where(it => it.id == id) else continue
+    for index, edit row in rows {
+      row.retain(container => container.id != id)
+      if shelves[index].id == to.shelf_id { row.insert(min(to.position - 1, row.size), moved) }
+    }
   }
 
   rows
