@@ -54,6 +54,18 @@ test "a container that's gone is told before the ones that closed up" {
   ]
 }
 
+test "a replacement is told after the container that it replaces" {
+  found = after(current => {
+    current.take_off(salt.id)
+    current.place(jar(30, "salt"), spot(spices, 3))
+  })
+
+  expect found.shelves[0].sentences == [
+    "Salt ran out. The container that was third from the left is gone.",
+    "New: salt, third from the left.",
+  ]
+}
+
 test "an empty container that stays shifts nothing" {
   var current = sample()
   current.place(emptied(cumin), spot(spices, 2))
