@@ -370,6 +370,10 @@ fn Both.expect_to_agree(self) {
     told = found.shelves.filter(shelf => shelf.id == row).flat_map(shelf => shelf.sentences)
     expect told.map(it => it.replace(" shifted ", " moved ")).sorted()
       == jars.filter_map(jar => @model.sentence(jar, row, "moved")).sorted()
+
+    // What's gone is told by its old place, so it mustn't follow what's there now. And what was
+    // done comes before what it shifted.
+    expect told == told.sorted_by(it => (not it.ends_with(" is gone."), it.contains(" shifted ")))
   }
 
   for jar in jars {
