@@ -37,6 +37,7 @@ The history:
 - After she accepts, the report is loaded again. It has whatever changed in the meantime, and she can accept that separately.
 - A loaded report can't be accepted once more than 20 changes have followed it, or once she has changed her shelves or her notes, or accepted another. She's asked to load the new one.
 - The report compares the shelves with what's normal, so something that was moved and put back isn't in it. It's still in the history.
+- Under each shelf, she hears first what's gone. What was added or moved comes before what only shifted.
 - Her own change is normal at once, unless it concerns a shelf that has changes she hasn't accepted. Then it goes in her report with those.
 - Feeling alike comes in groups: if salt feels like sugar, and sugar like citric acid, all three feel alike.
 - Whoever adds a container says what it feels like. If they aren't sure, she's warned as if it could pass for anything, until she settles it.

@@ -120,6 +120,7 @@ fn shelf_by_shelf(current: Arrangement, changed: [Difference]) -> List<ShelfFind
 }
 
 // A move between shelves is told under both, each time before the containers that it shifted there.
+// What's gone comes first, so that a replacement doesn't sound as if it has run out.
 fn shelf_findings(current: Arrangement, id: Int, changed: [Difference]) -> ShelfFindings? {
   claim (result is not none) == any difference in changed { concerns(difference, id) }
   claim if result is some(shelf) { shelf.id == id and shelf.name == current.shelf_name(id) }
@@ -145,7 +146,9 @@ fn shelf_findings(current: Arrangement, id: Int, changed: [Difference]) -> Shelf
   ShelfFindings {
     id,
     name: current.shelf_name(id),
-    sentences: here.sorted_by(was_only_shifted).map(it => sentence(current, id, it)),
+    sentences: here
+      .sorted_by(it => (it is not :gone(_), was_only_shifted(it)))
+      .map(it => sentence(current, id, it)),
     order: order(current.row(id)),
   }
 }

@@ -240,6 +240,13 @@ fn Model.sentence(self, jar: Int, row: Int, verb: Str) -> Text? {
   "{title} {verb} {path}. The container {if now.is_empty { "is empty" } else { "has been refilled" }}."
 }
 
+// What's gone is told by its old place, so it mustn't follow what's there now. And what was added
+// or moved comes before what it shifted. One that's still in its place may come at any point.
+fn turn_of(sentence: Str) -> Int? {
+  if sentence.contains(" still ") { return none }
+  if sentence.ends_with(" is gone.") { 0 } else if sentence.contains(" shifted ") { 2 } else { 1 }
+}
+
 // ## Taking each step in both
 
 type Both { kitchen: Kitchen, model: Model }
@@ -371,9 +378,8 @@ fn Both.expect_to_agree(self) {
     expect told.map(it => it.replace(" shifted ", " moved ")).sorted()
       == jars.filter_map(jar => @model.sentence(jar, row, "moved")).sorted()
 
-    // What's gone is told by its old place, so it mustn't follow what's there now. And what was
-    // done comes before what it shifted.
-    expect told == told.sorted_by(it => (not it.ends_with(" is gone."), it.contains(" shifted ")))
+    turns = told.filter_map(turn_of)
+    expect turns == turns.sorted()
   }
 
   for jar in jars {
