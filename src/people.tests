@@ -145,6 +145,18 @@ test "the cook invites a helper, who joins and is later removed" with scenarios,
   })
 }
 
+test "the focus stays on the screen when the cook removes her last helper"
+    with scenarios, test_tabs {
+  play(() => {
+    mara = new_cook("Mara")
+    _ = helper_of(mara, "Ann")
+    tab = mara.open_tab("/people")
+    tab.click("Remove Ann")
+    tab.click(css("dialog button", text: "Remove"))
+    expect tab.count(css("main:focus-within")) == 1
+  })
+}
+
 test "a helper can stop visiting" with scenarios, test_tabs {
   play(() => {
     mara = new_cook("Mara")
