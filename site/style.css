@@ -13,6 +13,9 @@
 
 :focus-visible { outline-width: 3px }
 [tabindex="-1"]:focus { outline: none }
+
+/* With display: none, these couldn't take the focus when their last row goes, or be announced. */
+:is(.news, .keeps-focus, .shelves, .list):empty { position: absolute; opacity: 0 }
 main.flow { max-width: 58rem; overflow-wrap: anywhere }
 .account-link { max-width: min(14rem, 22vw); overflow: hidden; text-overflow: ellipsis; white-space: nowrap }
 main :is(.small, .primary) { height: auto; max-width: 100%; white-space: normal }
@@ -56,7 +59,6 @@ fieldset[name=code] { display: contents }
 .finder p { grid-column: 1 / -1; font-weight: 600 }
 
 .shelves { display: grid; gap: 2rem; margin-bottom: 2rem }
-.shelves:empty { display: none }
 .shelf { display: grid; gap: 0.75rem; min-width: 0 }
 .shelf > header { display: flex; flex-wrap: wrap; align-items: center; gap: 0.25rem }
 .shelf h2, .shelf h3 { margin-inline-end: auto; overflow-wrap: anywhere }
@@ -130,7 +132,7 @@ button.jar:hover { background: var(--selected) }
 
 /* Visits */
 
-.list:empty { display: none }
+.list:empty:not([tabindex]) { display: none }
 .host { font-family: var(--font-heading); font-size: 1.375rem }
 
 /* Reporting a change */
@@ -144,7 +146,6 @@ dialog.change > * { margin: 0 }
 
 /* The report. Color only repeats what the words say. */
 
-:is(.news, .keeps-focus):empty { position: absolute }
 .summary { display: grid; gap: 0.25rem; font-size: 1.25rem }
 .summary p, .sentences p, .by-shelf > div > * { margin: 0 }
 .summary .outcome { color: var(--success); font-weight: 600 }

@@ -51,7 +51,8 @@ pub view Shell(children: view()) in Layout {
         <button class="ghost" on.click={Server.sign_out("/")}>"Sign out"</button>
       </div>
     </header>
-    <main class="flow">children()</main>
+    // This takes the focus when a press removes what had it, and nothing nearer can.
+    <main class="flow" tabindex="-1">children()</main>
   </div>
 }
 
