@@ -120,7 +120,7 @@ pub spec fn tells(text: Text, current: Arrangement, shelf_id: Int, difference: D
   match difference {
     :added(Placed { container, spot }) => text.starts_with(
       "New: {container.name}, {from_the_left(spot.position)}."
-    ) and (not container.is_empty or text.ends_with("is empty."))
+    ) and text.ends_with(if container.is_empty { "is empty." } else { " from the left." })
     :gone(Placed { container, spot }) => text.starts_with("{capitalized(container.name)} ran out.")
       and text.ends_with("was {from_the_left(spot.position)} is gone.")
     :changed(was, now) => tells_place(text, current, shelf_id, was.spot, now)
@@ -152,7 +152,7 @@ spec fn tells_place(
 }
 
 spec fn tells_contents(text: Text, was_empty: Bool, is_empty: Bool) -> Bool {
-  if was_empty == is_empty { return text.ends_with(".") }
+  if was_empty == is_empty { return text.ends_with(" from the left.") }
   if is_empty {
     text.contains("ran out") or text.ends_with("is empty.")
   } else {
