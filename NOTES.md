@@ -4,6 +4,11 @@
 - **What does the cook accept if something changed after she loaded the page?** We accept the shelves as her page showed them, and the later changes stay in her report. Refusing would fit the brief too.
 - **Does a container that's used up leave the shelf?** The visitor says which. If it's gone, those to its right count one place further left. If it stays there empty, nothing shifts.
 - **Who is a visitor?** Anyone who has checked in, has reported a change, or whom the cook has noted as here. The app can't know of someone who does none of those. Helpers and housemates are treated alike.
+- **Should the report say what a new container feels like?** It doesn't. If a helper replaces the sugar and says that it feels like nothing else, her note that sugar feels like salt ends with the old jar. She isn't told so, and isn't warned when the new one takes the salt's spot.
+- **May someone who was crossed off then confirm that nothing changed?** They may, since that's a new visit with an empty list. Their earlier changes stay in her report and her history. The alternative is to let them confirm those.
+- **May a container's name have a comma?** It may, if it's added or renamed by itself. In a shelf's new order, "beans, black" then sounds like two containers, though each sentence has the true position. We could refuse commas, or number the order.
+- **Must helpers have different names?** They needn't, so two Anns sound the same in her report, and a helper called "You" sounds like her in the history. Her list of people has their addresses.
+- **Should one account's use of the server be limited?** Anyone can join, and the history is in memory and is never removed. One account can add 100,000 entries a day, which is about 30 MB, and once memory is full nobody can report a change. It can also send all 40 of a day's invitations to one address. We could set quotas, move the history to disk, or limit who joins.
 
 ## Rules that must always hold
 Who may do what:
@@ -38,6 +43,7 @@ The history:
 - A loaded report can't be accepted once more than 20 changes have followed it, or once she has changed her shelves or her notes, or accepted another. She's asked to load the new one.
 - The report compares the shelves with what's normal, so something that was moved and put back isn't in it. It's still in the history.
 - Under each shelf, she hears first what's gone. What was added or moved comes before what only shifted.
+- "Moved" and "shifted" are a best guess, and only the positions are exact. A container that was moved and then slid back into its spot is called moved the next time that it shifts, unless she has accepted a report in between.
 - Her own change is normal at once, unless it concerns a shelf that has changes she hasn't accepted. Then it goes in her report with those.
 - Feeling alike comes in groups: if salt feels like sugar, and sugar like citric acid, all three feel alike.
 - Whoever adds a container says what it feels like. If they aren't sure, she's warned as if it could pass for anything, until she settles it.

@@ -29,11 +29,11 @@ For every mutation, including any that's added later (src/state.stet):
 Those are also checked at each save, apart from ids and the same shelves. They're about changes, starting from an empty store, so they don't vouch for rows that another release saved.
 
 For the report that the server sends her (src/promises.stet):
-- It has a warning for every spot where she expects one container and there's another, with a different name, that feels alike or whose feel is unknown. It has no other warnings. Each names the spot and both containers. It then sends her to a container of the right name that isn't empty, or truly says that she's out.
+- It has a warning for every spot where she expects one container and there's another, with a different name (ignoring capitals), that feels alike or whose feel is unknown. It has no other warnings. Each names the spot and both containers. It then sends her to a container of the right name that isn't empty, or truly says that she's out.
 - It has a sentence for every container that was moved, shifted, added, emptied or refilled, or is gone, under each shelf concerned. The sentence names the container and its true position, and says if it was emptied or refilled. There's no sentence about a difference that isn't real.
 - It only says that nothing is out of place if that's so.
 - It lists every open visit, with its name and its number of changes, and no others.
-- Its revision is the one for the shelves that it describes. Accepting a revision makes normal exactly those shelves, and leaves the current ones and the visits alone. It's refused only if that revision can no longer be accepted.
+- Its revision is the one for the shelves that it describes. Accepting a revision makes normal exactly those shelves, and leaves the current ones and the visits alone. It's refused only if that revision can no longer be accepted. How long one lasts is only tested.
 
 For a reported change (src/change.stet and kitchen.stet):
 - Positions are counted from the left. The container that the change names ends up as it says, at the position given and nowhere else. No other container is lost, altered or put out of order, and a change that's refused alters nothing.
@@ -51,12 +51,12 @@ An account is made only by its owner, and keeps its name and address. That's che
 
 ## What's only tested
 - **The rest of the wording:** the order of the sentences, "moved" or "shifted", "feel alike" or "may feel alike", the summary's counts, a shelf's new order, and the words for a change in a visit and in the history. The proofs also take on trust the words for positions, capital letters, and Stet's comparison of names.
-- **The rest of her notes:** that groups merge, that a container is described the same way in what's normal and on the shelves, and that no two shelves share a name.
+- **The rest of her notes:** that groups merge and other groups are left alone, that a renaming or an ungrouping takes effect, that a container is described the same way in what's normal and on the shelves, and that no two shelves share a name.
 - **Everything on the page,** including that it leads with the mix-ups, and sends the revision that it loaded.
 - **That no other route leaks** a kitchen, a visit or an invitation, by its reply or its refusal.
 - **That a mutation passes on the change that it was sent,** and what happens with stale screens, simultaneous reports, lost replies and crashes.
 
-src/model.tests compares the kitchen and each warning and sentence with a plain model. Its random series move, add, use up, put back, empty, refill, rename and regroup containers, with up to three reports open at once.
+src/model.tests compares the kitchen and each warning and sentence with a plain model. Its random series move, add, use up, put back, empty, refill, rename and regroup containers, with up to three reports open at once. src/report.tests presses the report's buttons, its link and Back in random orders on a slow network, and compares what she accepts with what she heard.
 
 The tests check labels, roles and focus, but **nobody has tried it with a real screen reader.** The app knows only what people tell it.
 
