@@ -1,13 +1,8 @@
 # Notes
 
 ## Open questions about the spec
-- **What does the cook accept if something changed after she loaded the page?** We accept the shelves as her page showed them, and the later changes stay in her report. Refusing would fit the brief too.
-- **Does a container that's used up leave the shelf?** The visitor says which. If it's gone, those to its right count one place further left. If it stays there empty, nothing shifts.
-- **Who is a visitor?** Anyone who has checked in, has reported a change, or whom the cook has noted as here. The app can't know of someone who does none of those. Helpers and housemates are treated alike.
 - **Should the report say what a new container feels like?** It doesn't. If a helper replaces the sugar and says that it feels like nothing else, her note that sugar feels like salt ends with the old jar. She isn't told so, and isn't warned when the new one takes the salt's spot.
-- **May someone who was crossed off then confirm that nothing changed?** They may, since that's a new visit with an empty list. Their earlier changes stay in her report and her history. The alternative is to let them confirm those.
 - **May a container's name have a comma?** It may, if it's added or renamed by itself. In a shelf's new order, "beans, black" then sounds like two containers, though each sentence has the true position. We could refuse commas, or number the order.
-- **Must helpers have different names?** They needn't, so two Anns sound the same in her report, and a helper called "You" sounds like her in the history. Her list of people has their addresses.
 - **Should one account's use of the server be limited?** Anyone can join, and the history is in memory and is never removed. One account can add 100,000 entries a day, which is about 30 MB, and once memory is full nobody can report a change. It can also send all 40 of a day's invitations to one address. We could set quotas, move the history to disk, or limit who joins.
 
 ## Rules that must always hold
@@ -39,7 +34,7 @@ The history:
 
 ## Other rules that a user would notice
 - An open report doesn't change under the cook. She's told that there's a newer one, and loads it when she likes. She can't accept while it's loading. Back returns to the report that she last loaded, and a link loads the newest. The list of visitors does stay up to date.
-- After she accepts, the report is loaded again. It has whatever changed in the meantime, and she can accept that separately.
+- She accepts the shelves as she loaded them, and the report is then loaded again. It has whatever changed in the meantime, and she can accept that separately.
 - A loaded report can't be accepted once more than 20 changes have followed it, or once she has changed her shelves or her notes, or accepted another. She's asked to load the new one.
 - The report compares the shelves with what's normal, so something that was moved and put back isn't in it. It's still in the history.
 - Under each shelf, she hears first what's gone. What was added or moved comes before what only shifted.
@@ -49,9 +44,13 @@ The history:
 - Whoever adds a container says what it feels like. If they aren't sure, she's warned as if it could pass for anything, until she settles it.
 - A new container with the same name as the one that it replaces, ignoring capitals, isn't a mix-up.
 - No two containers on the shelves share a name, and nor do two shelves, ignoring capitals.
+- Whoever uses a container up says whether it stays. If it's gone, those to its right count one place further left. If it stays there empty, nothing shifts.
 - A container that was reported as gone can be put back while she still expects it. Whoever does so has to say whether it's empty.
 - A change is refused if anything on the shelves has changed since the person's screen showed them. Jars that they drag while an earlier drag is being saved are saved in turn, and spring back with it if it's refused.
+- A visitor is anyone who has checked in, has reported a change, or whom the cook has noted as here. Helpers and housemates are treated alike.
 - Checking out needs no check-in. Accepting a report, removing a person or their leaving doesn't check them out.
+- Someone who was crossed off may then confirm that nothing changed, since that's a new visit with an empty list. Their earlier changes stay in her report and her history.
+- People may share a name, so two Anns sound the same in her report, and a helper called "You" sounds like her in the history. Her list of people has their addresses.
 - She can note a guest who has no account. Only she can cross them off.
 - An invitation lasts 14 days, and she can send 40 in a day.
 - A kitchen has up to 30 shelves of 30 containers, and 30 people. A visit has up to 200 changes.
