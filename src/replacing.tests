@@ -1,0 +1,95 @@
+// What becomes of the cook's notes when a container is replaced, and what she hears of a new one.
+import calls { ExportCall }
+import server/scenarios { TestClient }
+import ./alike { note_alike_by_name }
+import ./arrangement { ContainerName }
+import ./change { Likeness }
+import ./findings { Findings }
+import ./home { new_cook }
+import ./main { play }
+import ./people { helper_of }
+import ./report { report_of }
+import ./shelves
+import ./visits { container_id, moving, reporting, spot_on }
+
+// She has one shelf, and has noted that sugar and salt feel alike.
+pub fn baker() -> TestClient {
+  cook = new_cook("Mara")
+  cook.send(Server.shelves.add("Baking", "flour, sugar, salt, rice"))
+  note_alike_by_name(cook, ["sugar", "salt"])
+  cook
+}
+
+pub fn adding(
+  cook: TestClient,
+  name: ContainerName,
+  likeness: Likeness,
+  position: Int,
+) -> ExportCall<Text> {
+  reporting(cook, :add(name, likeness, spot_on(cook, "Baking", position)))
+}
+
+fn removing(cook: TestClient, name: Str) -> ExportCall<Text> {
+  reporting(cook, :remove(container_id(cook, name)))
+}
+
+fn findings_of(cook: TestClient) -> Findings { report_of(cook).changes.findings }
+
+const salt_for_sugar = "Baking, second from the left, now holds salt instead of sugar. They feel alike. Look for sugar third from the left."
+
+test "a helper's replacement that leaves her group is in doubt until she settles it"
+    with scenarios {
+  play(() => {
+    mara = baker()
+    ann = helper_of(mara, "Ann")
+    _ = ann.send(removing(mara, "sugar"))
+    likeness = each(Likeness.nothing_else, Likeness.like(container_id(mara, "rice")))
+    _ = ann.send(adding(mara, "Sugar", likeness, 3))
+    expect findings_of(mara).summary
+      == "2 places could fool your fingers. 3 containers are not as you expect."
+    expect findings_of(mara).mix_ups == [
+      salt_for_sugar,
+      "Baking, third from the left, now holds sugar instead of salt. They may feel alike. Look for salt second from the left.",
+    ]
+
+    mara.send(Server.report.accept(report_of(mara).changes.revision))
+    _ = ann.send(moving(mara, "sugar", "Baking", 2))
+    expect findings_of(mara).mix_ups.map(it => it.contains("They may feel alike.")) == [true, true]
+    mara.send(Server.alike.note_distinct(container_id(mara, "sugar")))
+    expect findings_of(mara).mix_ups.is_empty()
+  })
+}
+
+test "a replacement stays in her group if the helper says that it feels like one of them"
+    with scenarios {
+  play(() => {
+    mara = baker()
+    (ann, like) = (helper_of(mara, "Ann"), container_id(mara, each("sugar", "salt")))
+    _ = ann.send(removing(mara, "sugar"))
+    _ = ann.send(adding(mara, "Sugar", :like(like), 3))
+    expect findings_of(mara).mix_ups == [
+      salt_for_sugar,
+      "Baking, third from the left, now holds sugar instead of salt. They feel alike. Look for salt second from the left.",
+    ]
+  })
+}
+
+test "her own answer about a replacement stands" with scenarios {
+  play(() => {
+    mara = baker()
+    _ = helper_of(mara, "Ann").send(removing(mara, "sugar"))
+    _ = mara.send(adding(mara, "sugar", :nothing_else, 3))
+    expect findings_of(mara).mix_ups == [salt_for_sugar]
+  })
+}
+
+test "so does a helper's, if the old one felt like nothing else" with scenarios {
+  play(() => {
+    mara = baker()
+    ann = helper_of(mara, "Ann")
+    _ = ann.send(removing(mara, "rice"))
+    _ = ann.send(adding(mara, "rice", :nothing_else, 4))
+    expect findings_of(mara).mix_ups.is_empty()
+    expect mara.send(Server.alike.mine()).unknown.is_empty()
+  })
+}
