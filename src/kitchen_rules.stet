@@ -1,6 +1,7 @@
 // How a saved kitchen may differ from what it was, for the rules in state.stet. No mutation calls
 // these, so one slip can't change both a mutation and the rule that it has to pass.
-import ./arrangement { Arrangement, Container, Feel, Spot }
+import unicode
+import ./arrangement { Arrangement, Container, Feel, Placed, Spot }
 import ./kitchen { Kitchen, Visit }
 
 // ## Names and feels
@@ -47,6 +48,63 @@ fn descriptions(arrangement: Arrangement) -> List<Description> {
   claim every it: Description { result.has(it) == has_described(arrangement, it) }
 
   arrangement.placements().map(placed => description(placed.container))
+}
+
+// Whether each new container that replaces one in a group of hers is in that group, or "not sure".
+pub fn keeps_groups(was: Kitchen, now: Kitchen) -> Bool {
+  claim result == are_groups_kept(was, now)
+
+  known_ids =
+    Set.of((was.current.placements() + was.normal.placements()).map(it => it.container.id))
+  prove every id: Int {
+    known_ids.has(id) == (was.current.has_container(id) or was.normal.has_container(id))
+  }
+
+  for Placed { container, spot } in now.current.placements() {
+    if not known_ids.has(container.id) and not keeps_group(was.normal, container) {
+      prove now.current.at(spot) == container
+      return false
+    }
+  }
+
+  true
+}
+
+pub spec fn are_groups_kept(was: Kitchen, now: Kitchen) -> Bool {
+  opaque
+
+  every spot: Spot {
+    if now.current.at(spot) is some(it) {
+      was.current.has_container(it.id)
+        or was.normal.has_container(it.id)
+        or is_group_kept(was.normal, it)
+    }
+  }
+}
+
+pub spec fn is_group_kept(normal: Arrangement, added: Container) -> Bool {
+  every usual: Spot, elsewhere: Spot {
+    if normal.at(usual) is some(replaced)
+        and unicode.name_key(replaced.name) == unicode.name_key(added.name)
+        and replaced.feel is :group(_)
+        and elsewhere != usual
+        and normal.at(elsewhere)?.feel == replaced.feel {
+      added.feel == replaced.feel or added.feel is :unknown
+    }
+  }
+}
+
+fn keeps_group(normal: Arrangement, added: Container) -> Bool {
+  claim result == is_group_kept(normal, added)
+
+  expected = normal.placements()
+  added.feel is :unknown or expected.all(replaced => {
+    feel = replaced.container.feel
+    unicode.name_key(replaced.container.name) != unicode.name_key(added.name)
+      or feel == added.feel
+      or feel is :unknown
+      or expected.all(other => other.spot == replaced.spot or other.container.feel != feel)
+  })
 }
 
 // ## What's normal

@@ -18,6 +18,7 @@ const words: List<ContainerName> = ["salt", "SALT", "sugar", "rice", "Rice", "oa
 
 type Step =
   | add(name: Word, feels: Feels, row: Row, position: Position, by_cook: Bool)
+  | replace(pick: Pick, feels: Feels, row: Row, position: Position, by_cook: Bool)
   | put(pick: Pick, row: Row, position: Position, by_cook: Bool)
   | put_back(pick: Pick, row: Row, position: Position, is_empty: Bool, by_cook: Bool)
   | use_up(pick: Pick, by_cook: Bool)
@@ -94,11 +95,18 @@ fn Model.report(edit self, jar: Int, to: Place?, by_cook: Bool) -> Bool {
 
 fn Model.add(edit self, id: Int, typed: Str, feels: Feels, to: Place, by_cook: Bool) -> Bool {
   if feels is :like(pick) and @last_place(@picked(pick)) is none { return false }
-  group: Int? = match feels {
+  said: Int? = match feels {
     :like(pick) => @jars[@picked(pick)].group
     :nothing_else => @new_group()
     :not_sure => none
   }
+
+  // Only she can say that a replacement has left a group of hers.
+  usual = (@expected[0] + @expected[1]).map(it => @jars[it.jar])
+  replaced_groups = usual.filter(it => is_same_thing(it.name, typed)).filter_map(it => it.group)
+  leaves_a_group =
+    replaced_groups.any(group => said != group and usual.count(it => it.group == group) > 1)
+  group = if leaves_a_group and not by_cook { none } else { said }
 
   name = @namesake(@expected, typed, -1)?.name else Text(typed)
   @jars.push(Jar { id, name, group })
@@ -284,7 +292,13 @@ fn Both.expect_outcome<E>(edit self, is_possible: Bool, make_edit: fn(edit Kitch
 
 fn Both.expect_recorded(edit self, is_possible: Bool, change: Change, by_cook: Bool) {
   @expect_outcome(is_possible, it => {
-    _ = if by_cook { it.record_own(change) } else { it.record(change) }
+    // Each has a visit to itself, so that none reaches the limit on its changes.
+    it.visits.clear()
+    _ = if by_cook {
+      it.record_own(change)
+    } else {
+      it.record_for_visitor("ann", "Ann", Moment.epoch(), change)
+    }
   })
 }
 
@@ -295,18 +309,25 @@ fn Both.set_empty(edit self, pick: Pick, is_empty: Bool, by_cook: Bool) {
   @expect_recorded(@model.report(jar, to, by_cook), change, by_cook)
 }
 
+fn Both.add(edit self, name: ContainerName, feels: Feels, row: Int, position: Int, by_cook: Bool) {
+  likeness: Likeness = match feels {
+    :like(pick) => :like(@model.id_of(pick))
+    :nothing_else => :nothing_else
+    :not_sure => :not_sure
+  }
+
+  to = Place { row, position, is_empty: false }
+  is_possible = @model.add(@kitchen.revision + 1, name, feels, to, by_cook)
+  @expect_recorded(is_possible, :add(name, likeness, spot(row, position)), by_cook)
+}
+
 fn Both.take_step(edit self, step: Step) {
   match step {
-    :add(word, feels, row, position, by_cook) => {
-      likeness: Likeness = match feels {
-        :like(pick) => :like(@model.id_of(pick))
-        :nothing_else => :nothing_else
-        :not_sure => :not_sure
-      }
-
-      to = Place { row, position, is_empty: false }
-      is_possible = @model.add(@kitchen.revision + 1, words[word], feels, to, by_cook)
-      @expect_recorded(is_possible, :add(words[word], likeness, spot(row, position)), by_cook)
+    :add(word, feels, row, position, by_cook) => @add(words[word], feels, row, position, by_cook)
+    :replace(pick, feels, row, position, by_cook) => {
+      name = ContainerName.of(@model.jars[@model.picked(pick)].name.upper_ascii()) else never
+      @take_step(:use_up(pick, false))
+      @add(name, feels, row, position, by_cook)
     }
     :put(pick, row, position, by_cook) => {
       is_possible = @model.put(@model.picked(pick), row, position, by_cook)

@@ -116,6 +116,15 @@ pub State is saved_state.Stored {
       tx.keeps_rule("only the cook changes her shelves, or a name or a feel", notes_stay)
     proved require kept_notes_stay
 
+    // Nor can they end her note by replacing the container that it's about.
+    groups_stay = visitor_keeps(before, after, tx.user_id, (was, now) => {
+      now.current == was.current or kitchen_rules.keeps_groups(was, now)
+    })
+
+    kept_groups_stay =
+      tx.keeps_rule("a visitor's replacement stays in its group, or is in doubt", groups_stay)
+    proved require kept_groups_stay
+
     others_stay = visitor_keeps(before, after, tx.user_id, (was, now) => {
       was.visits.all((id, _) => id == tx.user_id or now.visits.has(id))
     })

@@ -1,7 +1,7 @@
 // These tests break each rule in `State.rules` on purpose. The mutations never do, so nothing else
 // would notice if a rule were weakened or removed.
 import ./arrangement {
-  Container, ContainerName, Shelf, baking, flour, jar, salt, spices, spot, sugar,
+  Container, ContainerName, Feel, Shelf, baking, flour, jar, salt, spices, spot, sugar,
 }
 import ./kitchen { sample_kitchen }
 
@@ -112,6 +112,20 @@ test "only the cook changes her shelves, or a name or a feel" {
   })
 
   expect not may_move_salt_and(it => it.current.shelves.retain((id, _) => id != baking))
+}
+
+// Ann takes a container away, and another that's like this takes its place.
+fn may_replace(replaced: Container, name: ContainerName, feel: Feel) -> Bool {
+  may_move_salt_and(it => {
+    it.current.take_off(replaced.id)
+    it.current.place(jar(it.revision, name, feel), spot(baking, 1))
+  })
+}
+
+test "a visitor's replacement stays in its group, or is in doubt" {
+  expect may_replace(sugar, "sugar", each(sugar.feel, Feel.unknown))
+  expect not may_replace(sugar, each("sugar", "SUGAR"), each(flour.feel, Feel.group(99)))
+  expect may_replace(sugar, "icing", :group(99)) and may_replace(flour, "flour", :group(99))
 }
 
 // Whether that user may end a visit, and give the cook those sentences.
