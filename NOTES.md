@@ -1,7 +1,7 @@
 # Notes
 
 ## Open questions about the spec
-- **Should the report say what a new container feels like?** It doesn't. If a helper replaces the sugar and says that it feels like nothing else, her note that sugar feels like salt ends with the old jar. She isn't told so, and isn't warned when the new one takes the salt's spot.
+- **May a visitor say what a replacement feels like, if the old container was itself "not sure"?** They may, since that one is in no group. So if she accepts a doubtful sugar and never settles it, the next helper to replace it can say that it feels like nothing else. Her report tells her so. The alternative is to pass the doubt on until she settles it.
 - **May a container's name have a comma?** It may, if it's added or renamed by itself. In a shelf's new order, "beans, black" then sounds like two containers, though each sentence has the true position. We could refuse commas, or number the order.
 - **Should one account's use of the server be limited?** Anyone can join, and the history is in memory and is never removed. One account can add 100,000 entries a day, which is about 30 MB, and once memory is full nobody can report a change. It can also send all 40 of a day's invitations to one address. We could set quotas, move the history to disk, or limit who joins.
 
@@ -21,16 +21,17 @@ The report:
 9. The report leads with every place where a container sits in the spot of another that feels like it.
 10. Every visitor who hasn't checked out is named. Only their own check-out, or the cook's crossing them off, ends that.
 11. Whoever reports a change is a visitor until they check out, and can't then say that nothing changed.
+12. When a visitor replaces a container that she expects, and that feels like another, the new one is either in the same group or "not sure".
 
 Accepting:
 
-12. Only the cook can accept an arrangement as normal.
-13. Her acceptance never covers a change that was made after she loaded the report.
-14. A change that she makes herself never hides one that someone else made.
+13. Only the cook can accept an arrangement as normal.
+14. Her acceptance never covers a change that was made after she loaded the report.
+15. A change that she makes herself never hides one that someone else made.
 
 The history:
 
-15. Nothing in the history is ever changed or removed.
+16. Nothing in the history is ever changed or removed.
 
 ## Other rules that a user would notice
 - An open report doesn't change under the cook. She's told that there's a newer one, and loads it when she likes. She can't accept while it's loading. Back returns to the report that she last loaded, and a link loads the newest. The list of visitors does stay up to date.
@@ -42,6 +43,7 @@ The history:
 - Her own change is normal at once, unless it concerns a shelf that has changes she hasn't accepted. Then it goes in her report with those.
 - Feeling alike comes in groups: if salt feels like sugar, and sugar like citric acid, all three feel alike.
 - Whoever adds a container says what it feels like. If they aren't sure, she's warned as if it could pass for anything, until she settles it.
+- A visitor replaces a container by adding one with the name of one that she expects, ignoring capitals. If the old one feels like another that she expects, the new one is "not sure" unless they say that it feels like one of that group, the old one included. Accepting doesn't settle that. Her own answer always stands.
 - A new container with the same name as the one that it replaces, ignoring capitals, isn't a mix-up.
 - No two containers on the shelves share a name, and nor do two shelves, ignoring capitals.
 - Whoever uses a container up says whether it stays. If it's gone, those to its right count one place further left. If it stays there empty, nothing shifts.

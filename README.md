@@ -19,6 +19,7 @@ For every mutation, including any that's added later (src/state.stet):
 - Only the cook changes what's normal. Nobody but her and the people she has let in changes her kitchen.
 - Only she invites people. They come in only by an unexpired invitation to their address, and only they or she can end that.
 - A visitor can't add, remove or rename a shelf, or change the name or the feel of a container that's already there.
+- If a visitor adds a container with the name of one that she expects, and the old one feels like another that she expects, the new one is in that group or is "not sure".
 - A visitor who changes the shelves has an open visit afterward, with a longer list of changes. While a visit is open, its list is only added to, and only by its visitor.
 - Only its visitor or the cook ends a visit, and her history then says so. It says that she crossed them off, or that they checked out, with the true number of changes. So someone whose visit lists a change can't end it by saying that nothing changed.
 - On a shelf with changes that she hasn't accepted, the order and the contents that she expects change only to what a recent report showed, with the current shelves left alone and an acceptance in her history.
@@ -51,7 +52,7 @@ An account is made only by its owner, and keeps its name and address. That's che
 
 ## What's only tested
 - **The rest of the wording:** the order of the sentences, "moved" or "shifted", "feel alike" or "may feel alike", the summary's counts, a shelf's new order, and the words for a change in a visit and in the history. The proofs also take on trust the words for positions, capital letters, and Stet's comparison of names.
-- **The rest of her notes:** that groups merge and other groups are left alone, that a renaming or an ungrouping takes effect, that a container is described the same way in what's normal and on the shelves, and that no two shelves share a name.
+- **The rest of her notes:** that groups merge and other groups are left alone, that a visitor's word for a feel is doubted in no other case, that a renaming or an ungrouping takes effect, that a container is described the same way in what's normal and on the shelves, and that no two shelves share a name.
 - **Everything on the page,** including that it leads with the mix-ups, and sends the revision that it loaded.
 - **That no other route leaks** a kitchen, a visit or an invitation, by its reply or its refusal.
 - **That a mutation passes on the change that it was sent,** and what happens with stale screens, simultaneous reports, lost replies and crashes.

@@ -255,7 +255,7 @@ pub fn Arrangement.copy_shelves(edit self, source: Arrangement, shelf_ids: [Int]
 
 // ## Lemmas
 
-proof fn others_are_kept(was: Arrangement, now: Arrangement, id: Int) {
+pub proof fn others_are_kept(was: Arrangement, now: Arrangement, id: Int) {
   require now.differs_only_in(id, was)
   claim every spot: Spot {
     if now.at(spot) is some(other) and other.id != id { was.holds(other) }

@@ -4,6 +4,7 @@ import unicode
 import ../share/limits { max_per_shelf }
 import ./arrangement { Arrangement, Container, ContainerName, Feel, Placed, Spot }
 import ./findings { spot_in_words }
+import ./kitchen_rules { is_group_kept }
 
 // What a new container feels like, according to whoever adds it.
 pub type Likeness = like(container_id: Int) | nothing_else | not_sure
@@ -69,6 +70,34 @@ pub fn Change.apply(self, edit current: Arrangement, normal: Arrangement, revisi
     :refill(id) => "refilled {set_empty(edit current, id, false)}"
     :put_back(id, to, is_empty) => put_back(edit current, normal, id, to, is_empty, revision)
   }
+}
+
+// The change to make when it's a visitor who reports this one. Only the cook can end a note of
+// hers, so a replacement that would leave the old container's group counts as "not sure".
+pub fn Change.by_visitor(self, current: Arrangement, normal: Arrangement, revision: Int) -> Change {
+  claim every now: Arrangement, spot: Spot {
+    if succeeds
+        and result.has_happened(current, now, normal, revision)
+        and now.at(spot) is some(it)
+        and it.id == result.container_id(revision) {
+      current.has_container(it.id) or normal.has_container(it.id) or is_group_kept(normal, it)
+    }
+  }
+
+  :add(name, likeness, to) = self else return self
+  feel = feel_of_newcomer(current, normal, likeness, revision)
+  if leaves_a_group(normal, name, feel) { :add(name, :not_sure, to) } else { self }
+}
+
+// She may expect two of that name, if she added one while the report still had the other as gone.
+fn leaves_a_group(normal: Arrangement, name: Str, feel: Feel) -> Bool {
+  (expected, key) = (normal.placements(), unicode.name_key(name))
+  expected.any(it => {
+    unicode.name_key(it.container.name) == key
+      and it.container.feel is :group(_)
+      and it.container.feel != feel
+      and expected.any(other => other.spot != it.spot and other.container.feel == it.container.feel)
+  })
 }
 
 pub spec fn Change.container_id(self, new_id: Int) -> Int {

@@ -230,6 +230,7 @@ pub fn Kitchen.record_for_visitor(
 ) -> Text {
   claim if succeeds { @visits.has(visitor_id) and @follows(old self) }
   claim if succeeds { is_described_as_before(old self, self) }
+  claim if succeeds { kitchen_rules.are_groups_kept(old self, self) }
   claim if succeeds {
     @changes_by(visitor_id) == (old self).changes_by(visitor_id) + [result]
   }
@@ -244,7 +245,9 @@ pub fn Kitchen.record_for_visitor(
     fail calls.invalid("That's a lot for one visit. Check out, and then carry on reporting.")
   }
 
-  words = @record(change)
+  reported = change.by_visitor(@current, @normal, @revision + 1)
+  words = @record(reported)
+  proof arrangement.others_are_kept(old @current, @current, reported.container_id(@revision))
   @visits.get_or_insert(visitor_id, Visit { name, since: now }).changes.push(words)
   words
 }

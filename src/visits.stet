@@ -84,6 +84,7 @@ fn record(
   claim if succeeds and not is_cook {
     identical(kitchen.normal, was.normal)
       and kitchen_rules.is_described_as_before(was, kitchen)
+      and kitchen_rules.are_groups_kept(was, kitchen)
       and kitchen.changes_by(user_id).size > was.changes_by(user_id).size
   }
 
