@@ -1,5 +1,6 @@
 // What becomes of the cook's notes when a container is replaced, and what she hears of a new one.
 import calls { ExportCall }
+import test_tabs { css }
 import server/scenarios { TestClient }
 import ./alike { note_alike_by_name }
 import ./arrangement { ContainerName }
@@ -35,6 +36,11 @@ fn removing(cook: TestClient, name: Str) -> ExportCall<Text> {
 
 fn findings_of(cook: TestClient) -> Findings { report_of(cook).changes.findings }
 
+// What her report says about the new containers, from the left.
+fn news_for(cook: TestClient) -> List<Text> {
+  findings_of(cook).shelves[0].sentences.filter(sentence => sentence.starts_with("New: "))
+}
+
 const salt_for_sugar = "Baking, second from the left, now holds salt instead of sugar. They feel alike. Look for sugar third from the left."
 
 test "a helper's replacement that leaves her group is in doubt until she settles it"
@@ -51,6 +57,8 @@ test "a helper's replacement that leaves her group is in doubt until she settles
       salt_for_sugar,
       "Baking, third from the left, now holds sugar instead of salt. They may feel alike. Look for salt second from the left.",
     ]
+    expect news_for(mara)
+      == ["New: sugar, third from the left. Check what the container feels like."]
 
     mara.send(Server.report.accept(report_of(mara).changes.revision))
     _ = ann.send(moving(mara, "sugar", "Baking", 2))
@@ -71,6 +79,7 @@ test "a replacement stays in her group if the helper says that it feels like one
       salt_for_sugar,
       "Baking, third from the left, now holds sugar instead of salt. They feel alike. Look for salt second from the left.",
     ]
+    expect news_for(mara) == ["New: sugar, third from the left. The container feels like salt."]
   })
 }
 
@@ -80,6 +89,8 @@ test "her own answer about a replacement stands" with scenarios {
     _ = helper_of(mara, "Ann").send(removing(mara, "sugar"))
     _ = mara.send(adding(mara, "sugar", :nothing_else, 3))
     expect findings_of(mara).mix_ups == [salt_for_sugar]
+    expect news_for(mara)
+      == ["New: sugar, third from the left. The container feels like nothing else on your shelves."]
   })
 }
 
@@ -91,5 +102,29 @@ test "so does a helper's, if the old one felt like nothing else" with scenarios 
     _ = ann.send(adding(mara, "rice", :nothing_else, 4))
     expect findings_of(mara).mix_ups.is_empty()
     expect mara.send(Server.alike.mine()).unknown.is_empty()
+    expect news_for(mara)
+      == ["New: rice, fourth from the left. The container feels like nothing else on your shelves."]
+  })
+}
+
+test "she hears which others a new container feels like, or two and a count"
+    with scenarios, test_tabs {
+  play(() => {
+    mara = baker()
+    (ann, like_salt) = (helper_of(mara, "Ann"), Likeness.like(container_id(mara, "salt")))
+    _ = ann.send(adding(mara, "cocoa", like_salt, 5))
+    _ = ann.send(reporting(mara, :empty(container_id(mara, "cocoa"))))
+    expect news_for(mara) == [
+      "New: cocoa, fifth from the left. The container feels like sugar and salt. The container is empty.",
+    ]
+    _ = ann.send(adding(mara, "bran", like_salt, 6))
+    expect news_for(mara)[1]
+      == "New: bran, sixth from the left. The container feels like sugar, salt and cocoa."
+    _ = ann.send(adding(mara, "tea", like_salt, 7))
+    expect mara.open_tab("/").texts(css(".by-shelf li")) == [
+      "New: cocoa, fifth from the left. The container feels like sugar, salt and 2 others. The container is empty.",
+      "New: bran, sixth from the left. The container feels like sugar, salt and 2 others.",
+      "New: tea, seventh from the left. The container feels like sugar, salt and 2 others.",
+    ]
   })
 }
