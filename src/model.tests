@@ -227,7 +227,7 @@ fn Model.sentence(self, jar: Int, row: Int, verb: Str) -> Text? {
     else return "{title} ran out. The container that was {nth((try usual).position)} is gone."
   here = nth(now.position)
   was = usual
-    else return "New: {name}, {here}.{if now.is_empty { " The container is empty." } else { "" }}"
+    else return "New: {name}, {here}. {@feel_of(jar)}{if now.is_empty { " The container is empty." } else { "" }}"
   if (was.row, was.position) == (now.row, now.position) {
     if now.is_empty {
       return "{title} ran out. The empty container is still {here}."
@@ -246,6 +246,18 @@ fn Model.sentence(self, jar: Int, row: Int, verb: Str) -> Text? {
 
   if was.is_empty == now.is_empty { return "{title} {verb} {path}." }
   "{title} {verb} {path}. The container {if now.is_empty { "is empty" } else { "has been refilled" }}."
+}
+
+fn Model.feel_of(self, jar: Int) -> Text {
+  group = @jars[jar].group else return "Check what the container feels like."
+  var names = List<Text>()
+  for it in @real[0] + @real[1] {
+    if it.jar != jar and @jars[it.jar].group == group { names.push(@jars[it.jar].name) }
+  }
+
+  if names.size > 3 { names = [names[0], names[1], "{names.size - 2} others"] }
+  last = names.pop() else return "The container feels like nothing else on your shelves."
+  "The container feels like {names.join(", ")}{if names.is_empty() { "" } else { " and " }}{last}."
 }
 
 // What's gone is told by its old place, so it mustn't follow what's there now. And what was added

@@ -2,7 +2,7 @@
 // wording in findings.stet on purpose, so that one slip can't change both.
 import unicode
 import ../share/words { capitalized, from_the_left, ordinal }
-import ./arrangement { Arrangement, Placed, Spot }
+import ./arrangement { Arrangement, Container, Placed, Spot }
 import ./differences { Difference, MixUp }
 import ./findings { Findings, spot_in_words }
 
@@ -118,14 +118,30 @@ pub spec fn tells(text: Text, current: Arrangement, shelf_id: Int, difference: D
   opaque
 
   match difference {
-    :added(Placed { container, spot }) => text.starts_with(
-      "New: {container.name}, {from_the_left(spot.position)}."
-    ) and text.ends_with(if container.is_empty { "is empty." } else { " from the left." })
+    :added(Placed { container, spot }) => {
+      feel = feel_in_words(current, container, spot)
+      contents = if container.is_empty { " The container is empty." } else { "" }
+      text == "New: {container.name}, {from_the_left(spot.position)}. {feel}{contents}"
+    }
     :gone(Placed { container, spot }) => text.starts_with("{capitalized(container.name)} ran out.")
       and text.ends_with("was {from_the_left(spot.position)} is gone.")
     :changed(was, now) => tells_place(text, current, shelf_id, was.spot, now)
       and tells_contents(text, was.container.is_empty, now.container.is_empty)
   }
+}
+
+pub spec fn feel_in_words(current: Arrangement, container: Container, spot: Spot) -> Text {
+  if container.feel is :unknown { return "Check what the container feels like." }
+  alike = current.placements().filter(it => it.spot != spot and it.container.feel == container.feel)
+  names = match alike.map(it => it.container.name) {
+    [] => "nothing else on your shelves"
+    [only] => "{only}"
+    [first, second] => "{first} and {second}"
+    [first, second, third] => "{first}, {second} and {third}"
+    [first, second, ..] => "{first}, {second} and {alike.size - 2} others"
+  }
+
+  "The container feels like {names}."
 }
 
 spec fn tells_place(
