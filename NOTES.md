@@ -22,16 +22,17 @@ The report:
 10. Every visitor who hasn't checked out is named. Only their own check-out, or the cook's crossing them off, ends that.
 11. Whoever reports a change is a visitor until they check out, and can't then say that nothing changed.
 12. When a visitor replaces a container that she expects, and that feels like another, the new one is either in the same group or "not sure".
+13. She's told what every new container feels like, or to check it.
 
 Accepting:
 
-13. Only the cook can accept an arrangement as normal.
-14. Her acceptance never covers a change that was made after she loaded the report.
-15. A change that she makes herself never hides one that someone else made.
+14. Only the cook can accept an arrangement as normal.
+15. Her acceptance never covers a change that was made after she loaded the report.
+16. A change that she makes herself never hides one that someone else made.
 
 The history:
 
-16. Nothing in the history is ever changed or removed.
+17. Nothing in the history is ever changed or removed.
 
 ## Other rules that a user would notice
 - An open report doesn't change under the cook. She's told that there's a newer one, and loads it when she likes. She can't accept while it's loading. Back returns to the report that she last loaded, and a link loads the newest. The list of visitors does stay up to date.
@@ -44,6 +45,7 @@ The history:
 - Feeling alike comes in groups: if salt feels like sugar, and sugar like citric acid, all three feel alike.
 - Whoever adds a container says what it feels like. If they aren't sure, she's warned as if it could pass for anything, until she settles it.
 - A visitor replaces a container by adding one with the name of one that she expects, ignoring capitals. If the old one feels like another that she expects, the new one is "not sure" unless they say that it feels like one of that group, the old one included. Accepting doesn't settle that. Her own answer always stands.
+- A "New" sentence gives the feel after the position, and before any "The container is empty." It names the others on the shelves now that have that feel, in the order of the shelves and from the left. With more than three it names two, as in "basil, bay and 10 others". Otherwise it says "nothing else on your shelves", or for "not sure", "Check what the container feels like."
 - A new container with the same name as the one that it replaces, ignoring capitals, isn't a mix-up.
 - No two containers on the shelves share a name, and nor do two shelves, ignoring capitals.
 - Whoever uses a container up says whether it stays. If it's gone, those to its right count one place further left. If it stays there empty, nothing shifts.

@@ -32,6 +32,7 @@ Those are also checked at each save, apart from ids and the same shelves. They'r
 For the report that the server sends her (src/promises.stet):
 - It has a warning for every spot where she expects one container and there's another, with a different name (ignoring capitals), that feels alike or whose feel is unknown. It has no other warnings. Each names the spot and both containers. It then sends her to a container of the right name that isn't empty, or truly says that she's out.
 - It has a sentence for every container that was moved, shifted, added, emptied or refilled, or is gone, under each shelf concerned. The sentence names the container and its true position, and says if it was emptied or refilled. There's no sentence about a difference that isn't real.
+- The sentence for a new container says which others on the shelves have its feel, or that none has, or tells her to check if it's "not sure". With more than three others, it names two and counts the rest.
 - It only says that nothing is out of place if that's so.
 - It lists every open visit, with its name and its number of changes, and no others.
 - Its revision is the one for the shelves that it describes. Accepting a revision makes normal exactly those shelves, and leaves the current ones and the visits alone. It's refused only if that revision can no longer be accepted. How long one lasts is only tested.
@@ -51,13 +52,13 @@ For who sees what (src/access.stet and privacy.stet):
 An account is made only by its owner, and keeps its name and address. That's checked at each save, and isn't proved.
 
 ## What's only tested
-- **The rest of the wording:** the order of the sentences, "moved" or "shifted", "feel alike" or "may feel alike", the summary's counts, a shelf's new order, and the words for a change in a visit and in the history. The proofs also take on trust the words for positions, capital letters, and Stet's comparison of names.
+- **The rest of the wording:** the order of the sentences, "moved" or "shifted", "feel alike" or "may feel alike", the summary's counts, a shelf's new order, the order of the names that a new container feels like, and the words for a change in a visit and in the history. The proofs also take on trust the words for positions, capital letters, and Stet's comparison of names.
 - **The rest of her notes:** that groups merge and other groups are left alone, that a visitor's word for a feel is doubted in no other case, that a renaming or an ungrouping takes effect, that a container is described the same way in what's normal and on the shelves, and that no two shelves share a name.
 - **Everything on the page,** including that it leads with the mix-ups, and sends the revision that it loaded.
 - **That no other route leaks** a kitchen, a visit or an invitation, by its reply or its refusal.
 - **That a mutation passes on the change that it was sent,** and what happens with stale screens, simultaneous reports, lost replies and crashes.
 
-src/model.tests compares the kitchen and each warning and sentence with a plain model. Its random series move, add, use up, put back, empty, refill, rename and regroup containers, with up to three reports open at once. src/report.tests presses the report's buttons, its link and Back in random orders on a slow network, and compares what she accepts with what she heard.
+src/model.tests compares the kitchen and each warning and sentence with a plain model. Its random series move, add, replace, use up, put back, empty, refill, rename and regroup containers, with up to three reports open at once. src/report.tests presses the report's buttons, its link and Back in random orders on a slow network, and compares what she accepts with what she heard.
 
 The tests check labels, roles and focus, but **nobody has tried it with a real screen reader.** The app knows only what people tell it.
 

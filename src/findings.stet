@@ -1,7 +1,7 @@
 // Puts the differences into short sentences for a screen reader. A container's name may be singular
 // or plural, so no sentence has a verb that would have to agree with it.
 import unicode
-import ../share/words { capitalized, from_the_left, ordinal }
+import ../share/words { capitalized, from_the_left, listed, ordinal }
 import ./arrangement { Arrangement, Container, Placed, Spot }
 import ./differences { Difference, MixUp, differences, mix_ups }
 import ./promises { concerns, tells }
@@ -143,12 +143,13 @@ fn shelf_findings(current: Arrangement, id: Int, changed: [Difference]) -> Shelf
   here =
     changed.filter(it => it.expected()?.spot.shelf_id == id or it.actual()?.spot.shelf_id == id)
   if here.is_empty() { return none }
+  placements = current.placements()
   ShelfFindings {
     id,
     name: current.shelf_name(id),
     sentences: here
       .sorted_by(it => (it is not :gone(_), was_only_shifted(it)))
-      .map(it => sentence(current, id, it)),
+      .map(it => sentence(current, placements, id, it)),
     order: order(current.row(id)),
   }
 }
@@ -163,11 +164,21 @@ fn order(row: [Container]) -> Text {
   "From the left, it's now: {row.map(container => Text(container.name)).join(", ")}."
 }
 
-fn sentence(current: Arrangement, shelf_id: Int, difference: Difference) -> Text {
-  claim tells(result, current, shelf_id, difference)
+// `placements` is worked out once, for all of a shelf's sentences.
+fn sentence(
+  current: Arrangement,
+  placements: [Placed],
+  shelf_id: Int,
+  difference: Difference,
+) -> Text {
+  claim if placements == current.placements() { tells(result, current, shelf_id, difference) }
 
   match difference {
-    :added(Placed { container, spot }) => "New: {container.name}, {from_the_left(spot.position)}.{contents_note(false, container.is_empty)}"
+    :added(Placed { container, spot }) => {
+      feel = feel_note(current, placements, container, spot)
+      note = contents_note(false, container.is_empty)
+      "New: {container.name}, {from_the_left(spot.position)}. {feel}{note}"
+    }
     :gone(Placed { container, spot }) => "{capitalized(container.name)} ran out. The container that was {from_the_left(spot.position)} is gone."
     :changed(expected, actual) if expected.spot == actual.spot => emptied_or_refilled(actual)
     :changed(expected, actual) => {
@@ -177,6 +188,22 @@ fn sentence(current: Arrangement, shelf_id: Int, difference: Difference) -> Text
       "{capitalized(actual.container.name)} {verb} {path}.{note}"
     }
   }
+}
+
+fn feel_note(current: Arrangement, placements: [Placed], container: Container, spot: Spot) -> Text {
+  claim if placements == current.placements() {
+    result == promises.feel_in_words(current, container, spot)
+  }
+
+  if container.feel is :unknown { return "Check what the container feels like." }
+  others = placements.filter(it => it.spot != spot and it.container.feel == container.feel)
+  if others.is_empty() {
+    return "The container feels like nothing else on your shelves."
+  }
+
+  var names = others[..min(others.size, 3)].map(it => Text(it.container.name))
+  if others.size > 3 { names[2] = "{others.size - 2} others" }
+  "The container feels like {listed(names)}."
 }
 
 fn route(current: Arrangement, shelf_id: Int, from: Spot, to: Spot) -> Text {

@@ -62,7 +62,7 @@ test "a replacement is told after the container that it replaces" {
 
   expect found.shelves[0].sentences == [
     "Salt ran out. The container that was third from the left is gone.",
-    "New: salt, third from the left.",
+    "New: salt, third from the left. The container feels like nothing else on your shelves.",
   ]
 }
 
@@ -88,7 +88,8 @@ test "certain mix-ups come before uncertain ones" {
     "Spice shelf, fourth from the left, now holds salt instead of sugar. They feel alike. Look for sugar fifth from the left.",
     "Spice shelf, first from the left, now holds cloves instead of pepper. They may feel alike. Look for pepper second from the left.",
   ]
-  expect found.shelves[0].sentences[0] == "New: cloves, first from the left."
+  expect found.shelves[0].sentences[0]
+    == "New: cloves, first from the left. Check what the container feels like."
 }
 
 test "a warning doesn't send her to an empty container" {
