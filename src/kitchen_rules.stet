@@ -1,7 +1,7 @@
 // How a saved kitchen may differ from what it was, for the rules in state.stet. No mutation calls
 // these, so one slip can't change both a mutation and the rule that it has to pass.
 import unicode
-import ./arrangement { Arrangement, Container, Feel, Placed, Spot }
+import ./arrangement { Arrangement, Container, ContainerName, Feel, Placed, Spot }
 import ./kitchen { Kitchen, Visit }
 
 // ## Names and feels
@@ -48,6 +48,34 @@ fn descriptions(arrangement: Arrangement) -> List<Description> {
   claim every it: Description { result.has(it) == has_described(arrangement, it) }
 
   arrangement.placements().map(placed => description(placed.container))
+}
+
+// Whether each name with a comma was already there. A shelf's order is told with commas between.
+pub fn adds_no_comma(was: Kitchen, now: Kitchen) -> Bool {
+  claim result == has_no_new_comma(was, now)
+
+  known = (was.current.placements() + was.normal.placements()).map(it => it.container.name)
+  prove every name: ContainerName { known.has(name) == is_known_name(was, name) }
+  for Placed { container, spot } in now.current.placements() {
+    if container.name.has(',') and not known.has(container.name) {
+      prove now.current.at(spot) == container
+      return false
+    }
+  }
+
+  true
+}
+
+pub spec fn has_no_new_comma(was: Kitchen, now: Kitchen) -> Bool {
+  opaque
+
+  every spot: Spot {
+    if now.current.at(spot) is some(it) and it.name.has(',') { is_known_name(was, it.name) }
+  }
+}
+
+spec fn is_known_name(kitchen: Kitchen, name: ContainerName) -> Bool {
+  any spot: Spot { kitchen.current.at(spot)?.name == name or kitchen.normal.at(spot)?.name == name }
 }
 
 // Whether each new container that replaces one in a group of hers is in that group, or "not sure".

@@ -11,10 +11,12 @@ type Pick = Int where 0 <= it <= 9
 type Row = Int where 0 <= it <= 1
 type Position = Int where 1 <= it <= 5
 type Tab = Int where 0 <= it <= 2
-type Word = Int where 0 <= it <= 5
+type Word = Int where 0 <= it <= 7
 type Feels = like(Pick) | nothing_else | not_sure
 
-const words: List<ContainerName> = ["salt", "SALT", "sugar", "rice", "Rice", "oats"]
+const words: List<ContainerName> = [
+  "salt", "SALT", "sugar", "rice", "Rice", "oats", "oats,", "acid, citric",
+]
 
 type Step =
   | add(name: Word, feels: Feels, row: Row, position: Position, by_cook: Bool)
@@ -94,6 +96,7 @@ fn Model.report(edit self, jar: Int, to: Place?, by_cook: Bool) -> Bool {
 }
 
 fn Model.add(edit self, id: Int, typed: Str, feels: Feels, to: Place, by_cook: Bool) -> Bool {
+  if typed.contains(",") { return false }
   if feels is :like(pick) and @last_place(@picked(pick)) is none { return false }
   said: Int? = match feels {
     :like(pick) => @jars[@picked(pick)].group
@@ -134,6 +137,7 @@ fn Model.move(edit self, jar: Int, to: Place, by_cook: Bool) -> Bool {
 fn Model.rename(edit self, jar: Int, name: Str) -> Bool {
   if place_in(@real, jar) is none { return false }
   if @jars[jar].name == name { return true }
+  if name.contains(",") { return false }
   if [@real, @expected].any(rows => @namesake(rows, name, jar) is not none) { return false }
   @jars[jar].name = name
   @outdate_pages()
@@ -271,10 +275,11 @@ fn turn_of(sentence: Str) -> Int? {
 
 type Both { kitchen: Kitchen, model: Model }
 
-// Salt, sugar and citric acid feel alike, and so do tea and cocoa.
+// Salt, sugar and citric acid feel alike, and so do tea and cocoa. The acid's name was saved when a
+// comma was allowed.
 fn Both.new() -> Both {
   listed: List<(ContainerName, Int)> = [
-    ("salt", 1), ("sugar", 1), ("tea", 2), ("citric acid", 1), ("cocoa", 2), ("flour", 3),
+    ("salt", 1), ("sugar", 1), ("tea", 2), ("acid, citric", 1), ("cocoa", 2), ("flour", 3),
   ]
   rows: Rows = List.filled_by(2, row => List.filled_by(3, i => Stood { jar: row * 3 + i }))
   var shelves = Arrangement {}

@@ -191,6 +191,13 @@ pub State is saved_state.Stored {
     kept_names_differ = tx.keeps_rule("no two containers share a name", names_differ)
     proved require kept_names_differ
 
+    no_commas = each_kitchen_keeps(before, after, (_, was, now) => {
+      now.current == was.current or kitchen_rules.adds_no_comma(was, now)
+    })
+
+    kept_no_commas = tx.keeps_rule("no name with a comma is added", no_commas)
+    proved require kept_no_commas
+
     history_is_fixed = history.all_old_rows(before.history, _ => false)
     kept_history_is_fixed = tx.keeps_rule("the history is never changed", history_is_fixed)
     proved require kept_history_is_fixed

@@ -221,6 +221,16 @@ test "no two containers share a name" {
     == may_edit_kitchen("mara", it => { it.current.place(jar(it.new_id(), name), spot(baking, 1)) })
 }
 
+test "no name with a comma is added" {
+  id = each(sugar.id, 102)
+  (name, is_plain) =
+    each((ContainerName("brown rice"), true), (ContainerName("rice, brown"), false))
+  expect is_plain == may_edit_kitchen("mara", it => {
+    it.outdate_reports()
+    it.current.place(jar(id, name), spot(baking, 1))
+  })
+}
+
 test "the history is never changed" {
   entry = Private("mara", Entry { at: Moment.epoch(), sentence: "Ann checked out." })
   expect is_allowed("ann", db => db.history.put(("mara", "2"), entry))
