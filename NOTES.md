@@ -2,7 +2,6 @@
 
 ## Open questions about the spec
 - **May a visitor say what a replacement feels like, if the old container was itself "not sure"?** They may, since that one is in no group. So if she accepts a doubtful sugar and never settles it, the next helper to replace it can say that it feels like nothing else. Her report tells her so. The alternative is to pass the doubt on until she settles it.
-- **May a container's name have a comma?** It may, if it's added or renamed by itself. In a shelf's new order, "beans, black" then sounds like two containers, though each sentence has the true position. We could refuse commas, or number the order.
 - **Should one account's use of the server be limited?** Anyone can join, and the history is in memory and is never removed. One account can add 100,000 entries a day, which is about 30 MB, and once memory is full nobody can report a change. It can also send all 40 of a day's invitations to one address. We could set quotas, move the history to disk, or limit who joins.
 
 ## Rules that must always hold
@@ -47,6 +46,7 @@ The history:
 - A visitor replaces a container by adding one with the name of one that she expects, ignoring capitals. If the old one feels like another that she expects, the new one is "not sure" unless they say that it feels like one of that group, the old one included. Accepting doesn't settle that. Her own answer always stands.
 - A "New" sentence gives the feel after the position, and before any "The container is empty." It names the others on the shelves now that have that feel, in the order of the shelves and from the left. With more than three it names two, as in "basil, bay and 10 others". Otherwise it says "nothing else on your shelves", or for "not sure", "Check what the container feels like."
 - A new container with the same name as the one that it replaces, ignoring capitals, isn't a mix-up.
+- A comma (",") is refused when a container is added or renamed. A name that was already saved with one stays, and its container can still be moved, used up, put back and renamed.
 - No two containers on the shelves share a name, and nor do two shelves, ignoring capitals.
 - Whoever uses a container up says whether it stays. If it's gone, those to its right count one place further left. If it stays there empty, nothing shifts.
 - A container that was reported as gone can be put back while she still expects it. Whoever does so has to say whether it's empty.

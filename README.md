@@ -25,6 +25,7 @@ For every mutation, including any that's added later (src/state.stet):
 - On a shelf with changes that she hasn't accepted, the order and the contents that she expects change only to what a recent report showed, with the current shelves left alone and an acceptance in her history.
 - A report's revision number never comes to stand for other shelves.
 - No two containers on the shelves share an id, or a name, ignoring capitals. Nor do two in what's normal share an id, and that has the same shelves.
+- No container gets a name with a comma, unless that name was already on the shelves or in what's normal.
 - Nothing in the history is changed or removed.
 
 Those are also checked at each save, apart from ids and the same shelves. They're about changes, starting from an empty store, so they don't vouch for rows that another release saved.
@@ -40,7 +41,7 @@ For the report that the server sends her (src/promises.stet):
 For a reported change (src/change.stet and kitchen.stet):
 - Positions are counted from the left. The container that the change names ends up as it says, at the position given and nowhere else. No other container is lost, altered or put out of order, and a change that's refused alters nothing.
 - A container that was used up only counts as stocked again if someone says that they refilled it, or put it back with some in it.
-- The function that makes a change refuses none that's possible. A mutation may still refuse a stale screen or a full visit.
+- The function that makes a change refuses none that's possible, apart from adding a name with a comma. A mutation may still refuse a stale screen or a full visit.
 - Her own change doesn't alter what's normal on a shelf that has changes she hasn't accepted, and she can't remove such a shelf.
 - Renaming or ungrouping a container alters no other, and the containers that she notes as alike then have the same feel, both on the shelves and in what's normal.
 

@@ -42,6 +42,15 @@ pub fn Change.apply(self, edit current: Arrangement, normal: Arrangement, revisi
     }
   }
 
+  // A name with a comma is one that was already there.
+  claim every spot: Spot {
+    if current.at(spot) is some(container) and container.name.has(',') {
+      any other: Spot {
+        (old current).at(other)?.name == container.name or normal.at(other)?.name == container.name
+      }
+    }
+  }
+
   // No two containers come to share an id or a name.
   claim if (old current).has_distinct_ids() { current.has_distinct_ids() }
   claim if (old current).has_distinct_names() { current.has_distinct_names() }
@@ -54,6 +63,7 @@ pub fn Change.apply(self, edit current: Arrangement, normal: Arrangement, revisi
 
   match self {
     :add(typed, likeness, to) => {
+      check_has_no_comma(typed)
       name = as_she_spells_it(normal, typed)
       check_name_is_free(current, name)
       feel = feel_of_newcomer(current, normal, likeness, revision)
@@ -162,6 +172,7 @@ spec fn as_known(id: Int, current: Arrangement, normal: Arrangement) -> Containe
 spec fn Change.is_possible(self, current: Arrangement, normal: Arrangement, new_id: Int) -> Bool {
   match self {
     :add(name, likeness, to) => has_room(current, new_id, to)
+      and not name.has(',')
       and not current.has_name(name)
       and if likeness is :like(other) {
         current.has_container(other) or normal.has_container(other)
@@ -201,6 +212,12 @@ pub fn Change.shelf_ids(self, current: Arrangement, normal: Arrangement) -> List
 
 fn shelves_with(id: Int, current: Arrangement, normal: Arrangement) -> List<Int> {
   [current.find(id), normal.find(id)].filter_map(placed => placed?.spot.shelf_id)
+}
+
+// In a shelf's order, "beans, black" would sound like two containers. This isn't part of
+// ContainerName, since a name that was saved with a comma stays.
+pub fn check_has_no_comma(name: Str) {
+  if name.has(',') { fail calls.invalid("A container's name can't have a comma.") }
 }
 
 // The report tells containers apart by name, so no two on the shelves may share one.

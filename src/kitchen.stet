@@ -2,7 +2,7 @@
 import calls
 import ./arrangement { Arrangement, Spot }
 import ./change { Change }
-import ./kitchen_rules { is_described_as_before, is_news_kept }
+import ./kitchen_rules { has_no_new_comma, is_described_as_before, is_news_kept }
 
 // A report can be accepted until this many changes have come after it.
 const kept_revisions = 20
@@ -75,6 +75,7 @@ pub fn Kitchen.follows(self, before: Kitchen) -> Bool {
 pub fn Kitchen.record(edit self, change: Change) -> Text {
   claim identical(@normal, old @normal) and identical(@visits, old @visits)
   claim if succeeds { is_described_as_before(old self, self) }
+  claim if succeeds { has_no_new_comma(old self, self) }
   claim if succeeds {
     @revision == old @revision + 1
       and change.has_happened(old @current, @current, @normal, @revision)
@@ -128,6 +129,7 @@ pub fn Kitchen.accept(edit self, revision: Int) {
 pub fn Kitchen.record_own(edit self, change: Change) -> Text {
   claim identical(@visits, old @visits)
   claim if succeeds { @follows(old self) }
+  claim if succeeds { has_no_new_comma(old self, self) }
   claim if succeeds and (old self).is_sound() { @is_sound() }
   claim if succeeds and (old @current).has_distinct_names() { @current.has_distinct_names() }
 
@@ -231,6 +233,7 @@ pub fn Kitchen.record_for_visitor(
   claim if succeeds { @visits.has(visitor_id) and @follows(old self) }
   claim if succeeds { is_described_as_before(old self, self) }
   claim if succeeds { kitchen_rules.are_groups_kept(old self, self) }
+  claim if succeeds { has_no_new_comma(old self, self) }
   claim if succeeds {
     @changes_by(visitor_id) == (old self).changes_by(visitor_id) + [result]
   }

@@ -75,7 +75,9 @@ pub spec fn has_no_new_comma(was: Kitchen, now: Kitchen) -> Bool {
 }
 
 spec fn is_known_name(kitchen: Kitchen, name: ContainerName) -> Bool {
-  any spot: Spot { kitchen.current.at(spot)?.name == name or kitchen.normal.at(spot)?.name == name }
+  any spot: Spot {
+    kitchen.current.at(spot)?.name == name or kitchen.normal.at(spot)?.name == name
+  }
 }
 
 // Whether each new container that replaces one in a group of hers is in that group, or "not sure".

@@ -4,7 +4,7 @@ import calls
 import unicode
 import ../share/limits { max_per_shelf, max_shelves }
 import ./arrangement { Arrangement, Container, ContainerName, Feel, Shelf, ShelfName, Spot }
-import ./change { check_name_is_free, standing }
+import ./change { check_has_no_comma, check_name_is_free, standing }
 import ./kitchen { Kitchen }
 import ./kitchen_rules
 
@@ -12,6 +12,7 @@ import ./kitchen_rules
 spec fn only_describes(was: Kitchen, now: Kitchen) -> Bool {
   identical(now.visits, was.visits)
     and now.follows(was)
+    and kitchen_rules.has_no_new_comma(was, now)
     and (if was.is_sound() { now.is_sound() and kitchen_rules.is_news_kept(was, now) })
     and (if was.current.has_distinct_names() { now.current.has_distinct_names() })
 }
@@ -48,6 +49,7 @@ pub fn add_shelf(edit kitchen: Kitchen, name: ShelfName, contents: Str) {
     }
 
     invariant every container in containers { shelf_id < container.id <= kitchen.revision }
+    invariant every container in containers { not container.name.has(',') }
     invariant containers.all_distinct(container => container.id)
     invariant if (old kitchen.current).has_distinct_names() { kitchen.current.has_distinct_names() }
 
@@ -72,6 +74,10 @@ pub fn add_shelf(edit kitchen: Kitchen, name: ShelfName, contents: Str) {
 }
 
 fn read_names(contents: Str) -> List<ContainerName> {
+  claim if succeeds {
+    every name in result { not name.has(',') }
+  }
+
   var names = List<ContainerName>()
   for part in contents.replace("\n", ",").split(',') {
     typed = unicode.trim(part)
@@ -149,6 +155,7 @@ pub fn rename_container(edit kitchen: Kitchen, id: Int, name: ContainerName) {
   claim if succeeds { only_describes(old kitchen, kitchen) }
 
   if standing(kitchen.current, id).container.name == name { return }
+  check_has_no_comma(name)
   check_container_name_is_free(kitchen, name, for_id: id)
   describe(edit kitchen, it => if it.id == id { Container { ..it, name } } else { it })
 }

@@ -76,6 +76,7 @@ fn record(
     kitchen.follows(was)
       and kitchen_rules.keeps_open_visits(was, kitchen, user_id)
       and kitchen_rules.is_news_kept(was, kitchen)
+      and kitchen_rules.has_no_new_comma(was, kitchen)
   }
 
   claim every id, _ in was.visits { kitchen.visits.has(id) }
