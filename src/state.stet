@@ -21,6 +21,12 @@ pub data Invitation { expires: Moment }
 
 pub data Entry { at: Moment, sentence: Text }
 
+// How many history entries an account caused on the last day that it caused any. See `day_of`.
+pub data Tally { day: Int, entries: Int }
+
+// The history is in memory and is never removed, so no account may fill it.
+pub const max_entries_a_day = 2000
+
 pub data ByPerson { person: store.Index<Text> }
 
 pub ByPerson is store.Indexes<(Text, Text), Member> {
@@ -46,6 +52,8 @@ pub type State {
 
   // By kitchen and an id that sorts by time.
   pub history: store.Table<(Text, Text), Private<Entry>> = store.Table(),
+
+  pub tallies: store.Table<Text, Tally> = store.Table(),  // by user id
 }
 
 pub State is store.Tables
@@ -64,7 +72,7 @@ pub State is saved_state.Stored {
   // This runs after every change, and nothing is saved if a rule is broken. Each `proved require`
   // shows that no mutation breaks that rule, including any that's added later.
   fn rules(before: State, after: State, edit tx: saved_state.Tx) {
-    State { accounts, kitchens, memberships, invitations, history } = after
+    State { accounts, kitchens, memberships, invitations, history, tallies } = after
 
     only_own_account = accounts.all_changes(before.accounts, (id, old_account, _) => {
       id == tx.user_id and old_account is none
@@ -207,6 +215,21 @@ pub State is saved_state.Stored {
       proved require if before.is_sound() { after.is_sound() }
       proved require if before.is_sound() { news_stays }
     }
+
+    added = history.size() - before.history.size()
+    caused = after.entries_today(tx.user_id, tx.now)
+    is_counted = caused == before.entries_today(tx.user_id, tx.now) + added
+      and tallies.all_changes(before.tallies, (id, _, _) => id == tx.user_id)
+    kept_is_counted = tx.keeps_rule("an entry counts toward its author's day", is_counted)
+    proved require kept_is_counted
+
+    within_limit =
+      added == 0 or caused <= max_entries_a_day or (added == 1 and ends_a_stay(before, after))
+    kept_within_limit = tx.keeps_rule(
+      "past the daily limit, an entry only ends a visit or a membership",
+      within_limit,
+    )
+    proved require kept_within_limit
   }
 }
 
@@ -240,6 +263,16 @@ fn tells_cook(before: State, after: State, cook_id: Str, sentence: Str) -> Bool 
   })
 }
 
+// Whether this change has ended someone's visit or their membership.
+fn ends_a_stay(before: State, after: State) -> Bool {
+  not after.memberships.all_changes(before.memberships, (_, _, member) => member is not none)
+    or not each_kitchen_keeps(
+      before,
+      after,
+      (_, was, now) => was.visits.all((id, _) => now.visits.has(id)),
+    )
+}
+
 // Whether `rule` holds of each kitchen that someone other than its cook has changed.
 fn visitor_keeps(
   before: State,
@@ -264,7 +297,17 @@ pub fn State.save_kitchen(edit self, cook_id: Str, take kitchen: Kitchen) {
   @kitchens.put(cook_id, Private(cook_id, kitchen))
 }
 
+// Numbers the calendar days in UTC. With `time.date`, the rules' proofs run out of steps.
+fn day_of(now: Moment) -> Int { now.ms().floor_div(24h.ms()) }
+
+pub fn State.entries_today(self, user_id: Str, now: Moment) -> Int {
+  tally = @tallies.get(user_id) else return 0
+  if tally.day == day_of(now) { tally.entries } else { 0 }
+}
+
 // Adds a sentence, addressed to the cook, to her history.
 pub fn State.tell_cook(edit self, edit tx: saved_state.Tx, cook_id: Str, sentence: Str) {
+  entries = @entries_today(tx.user_id, tx.now) + 1
   @history.insert((cook_id, tx.new_id()), Private(cook_id, Entry { at: tx.now, sentence }))
+  @tallies.put(tx.user_id, Tally { day: day_of(tx.now), entries })
 }

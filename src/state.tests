@@ -37,7 +37,20 @@ fn sample_state() -> State {
 }
 
 fn is_allowed(user_id: Str, make_edit: fn(edit State)) -> Bool {
-  before = sample_state()
+  is_allowed_after(0, user_id, db => {
+    make_edit(edit db)
+    set_tally(edit db, user_id, db.history.size() - sample_state().history.size())
+  })
+}
+
+fn set_tally(edit db: State, user_id: Str, entries: Int) {
+  db.tallies.put(user_id, Tally { day: 0, entries })
+}
+
+// The user has already caused that many entries today, and it's up to the edit to count any more.
+fn is_allowed_after(entries: Int, user_id: Str, make_edit: fn(edit State)) -> Bool {
+  var before = sample_state()
+  set_tally(edit before, user_id, entries)
   var after = copy before, tx = saved_state.fake_tx(user_id, Moment.epoch())
   make_edit(edit after)
   saved_state.run_rules(before, after, edit tx)
@@ -236,4 +249,41 @@ test "the history is never changed" {
   expect is_allowed("ann", db => db.history.put(("mara", "2"), entry))
   expect not is_allowed(each("ann", "mara"), db => db.history.put(("mara", "1"), entry))
   expect not is_allowed(each("ann", "mara"), db => db.history.remove(("mara", "1")))
+}
+
+fn add_entry(edit db: State, id: Str, sentence: Str = "Someone checked in.") {
+  db.history.put(("mara", id), Private("mara", Entry { at: Moment.epoch(), sentence }))
+}
+
+test "an entry counts toward its author's day" {
+  (counted_id, entries) = each(("ann", 6), ("ann", 5), ("ann", 7), ("di", 6))
+  expect (counted_id == "ann" and entries == 6) == is_allowed_after(5, "ann", db => {
+    add_entry(edit db, "2")
+    set_tally(edit db, counted_id, entries)
+  })
+
+  expect not is_allowed_after(5, "ann", db => set_tally(edit db, each("ann", "di"), 0))
+}
+
+// Whether Di, who has caused that many entries today, may make that edit along with one more.
+fn may_add_entry(entries: Int, make_edit: fn(edit State)) -> Bool {
+  is_allowed_after(entries, "di", db => {
+    add_entry(edit db, "2", one_change)
+    set_tally(edit db, "di", entries + 1)
+    make_edit(edit db)
+  })
+}
+
+test "past the daily limit, an entry only ends a visit or a membership" {
+  expect may_add_entry(1999, _ => {}) and not may_add_entry(2000, _ => {})
+  expect may_add_entry(2000, db => db.memberships.remove(("mara", "di")))
+
+  var kitchen = visited_kitchen()
+  kitchen.end_visit("di")
+  expect may_add_entry(2000, db => db.save_kitchen("mara", kitchen))
+  expect not may_add_entry(2000, db => {
+    db.save_kitchen("mara", kitchen)
+    add_entry(edit db, "3")
+    set_tally(edit db, "di", 2002)
+  })
 }
