@@ -2,7 +2,6 @@
 
 ## Open questions about the spec
 - **May a visitor say what a replacement feels like, if the old container was itself "not sure"?** They may, since that one is in no group. So if she accepts a doubtful sugar and never settles it, the next helper to replace it can say that it feels like nothing else. Her report tells her so. The alternative is to pass the doubt on until she settles it.
-- **Should one account's use of the server be limited?** Anyone can join, and the history is in memory and is never removed. One account can add 100,000 entries a day, which is about 30 MB, and once memory is full nobody can report a change. It can also send all 40 of a day's invitations to one address. We could set quotas, move the history to disk, or limit who joins.
 
 ## Rules that must always hold
 Who may do what:
@@ -33,6 +32,10 @@ The history:
 
 17. Nothing in the history is ever changed or removed.
 
+Limits:
+
+18. No limit keeps a visit open, or keeps someone in her kitchen.
+
 ## Other rules that a user would notice
 - An open report doesn't change under the cook. She's told that there's a newer one, and loads it when she likes. She can't accept while it's loading. Back returns to the report that she last loaded, and a link loads the newest. The list of visitors does stay up to date.
 - She accepts the shelves as she loaded them, and the report is then loaded again. It has whatever changed in the meantime, and she can accept that separately.
@@ -57,5 +60,6 @@ The history:
 - People may share a name, so two Anns sound the same in her report, and a helper called "You" sounds like her in the history. Her list of people has their addresses.
 - She can note a guest who has no account. Only she can cross them off.
 - An invitation lasts 14 days, and she can send 40 in a day.
+- README.md gives the daily limits. Every history entry counts against whoever caused it, including one that ends a visit or a membership. At the limit, checking out with no visit open is refused, and so are joining a kitchen and accepting a report. What adds no entry, such as listing a shelf, still works.
 - A kitchen has up to 30 shelves of 30 containers, and 30 people. A visit has up to 200 changes.
 - There's no way yet to delete a kitchen or an account, or to change an account's name or address.

@@ -12,6 +12,11 @@ The cook lists her shelves, notes which containers feel alike, and invites her h
 
 It needs no settings. Create an account with the code that's printed, and press "Set up my kitchen". To try a helper's side, invite a second address and sign up with it in a private window.
 
+## Daily limits
+- An account may cause 2,000 history entries in a calendar day (UTC), over all kitchens. After that, anything of theirs that would add one is refused with "That's a lot for one day. Try again tomorrow.", and changes nothing. Checking out of an open visit, crossing someone off, leaving a kitchen and removing a person still work.
+
+A restart doesn't reset the count. **It doesn't stop someone with many accounts,** and anyone can create one.
+
 ## What's proved
 Each proof is about calls that return, and takes the store's word for how rows are saved.
 
@@ -27,6 +32,7 @@ For every mutation, including any that's added later (src/state.stet):
 - No two containers on the shelves share an id, or a name, ignoring capitals. Nor do two in what's normal share an id, and that has the same shelves.
 - No container gets a name with a comma, unless that name was already on the shelves or in what's normal.
 - Nothing in the history is changed or removed.
+- Each history entry counts toward the day of the account that caused it. Past 2,000, a change can only add one if it ends a visit or a membership.
 
 Those are also checked at each save, apart from ids and the same shelves. They're about changes, starting from an empty store, so they don't vouch for rows that another release saved.
 
@@ -36,12 +42,12 @@ For the report that the server sends her (src/promises.stet):
 - The sentence for a new container says which others on the shelves have its feel, or that none has, or tells her to check if it's "not sure". With more than three others, it names two and counts the rest.
 - It only says that nothing is out of place if that's so.
 - It lists every open visit, with its name and its number of changes, and no others.
-- Its revision is the one for the shelves that it describes. Accepting a revision makes normal exactly those shelves, and leaves the current ones and the visits alone. It's refused only if that revision can no longer be accepted. How long one lasts is only tested.
+- Its revision is the one for the shelves that it describes. Accepting a revision makes normal exactly those shelves, and leaves the current ones and the visits alone. It's refused only if that revision can no longer be accepted, or she has reached her daily limit. How long one lasts is only tested.
 
 For a reported change (src/change.stet and kitchen.stet):
 - Positions are counted from the left. The container that the change names ends up as it says, at the position given and nowhere else. No other container is lost, altered or put out of order, and a change that's refused alters nothing.
 - A container that was used up only counts as stocked again if someone says that they refilled it, or put it back with some in it.
-- The function that makes a change refuses none that's possible, apart from adding a name with a comma. A mutation may still refuse a stale screen or a full visit.
+- The function that makes a change refuses none that's possible, apart from adding a name with a comma. A mutation may still refuse a stale screen, a full visit or someone at their daily limit.
 - Her own change doesn't alter what's normal on a shelf that has changes she hasn't accepted, and she can't remove such a shelf.
 - Renaming or ungrouping a container alters no other, and the containers that she notes as alike then have the same feel, both on the shelves and in what's normal.
 
@@ -55,6 +61,7 @@ An account is made only by its owner, and keeps its name and address. That's che
 ## What's only tested
 - **The rest of the wording:** the order of the sentences, "moved" or "shifted", "feel alike" or "may feel alike", the summary's counts, a shelf's new order, the order of the names that a new container feels like, and the words for a change in a visit and in the history. The proofs also take on trust the words for positions, capital letters, and Stet's comparison of names.
 - **The rest of her notes:** that groups merge and other groups are left alone, that a visitor's word for a feel is doubted in no other case, that a renaming or an ungrouping takes effect, that a container is described the same way in what's normal and on the shelves, and that no two shelves share a name.
+- **The rest of the daily limits:** that a day ends at midnight UTC, that a restart keeps the count, and that the 2,000th entry is still taken.
 - **Everything on the page,** including that it leads with the mix-ups, and sends the revision that it loaded.
 - **That no other route leaks** a kitchen, a visit or an invitation, by its reply or its refusal.
 - **That a mutation passes on the change that it was sent,** and what happens with stale screens, simultaneous reports, lost replies and crashes.

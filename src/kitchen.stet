@@ -219,6 +219,10 @@ pub fn Kitchen.outdate_reports(edit self) {
 
 // If they're already here, their visit carries on.
 pub fn Kitchen.begin_visit(edit self, visitor_id: Str, name: Str, now: Moment) {
+  claim identical(self, Kitchen { ..old self, visits: @visits }) and @follows(old self)
+  claim every id, _ in old @visits { @visits.has(id) }
+  claim every user_id: Text { kitchen_rules.keeps_open_visits(old self, self, user_id) }
+
   if not @visits.has(visitor_id) { @visits[visitor_id] = Visit { name, since: now } }
 }
 

@@ -81,5 +81,5 @@ export mutation remove(user: User, edit db: State, edit tx: Tx, id: Text) {
   _ = access.own_kitchen(db, user)
   if not db.memberships.has((user.id, id)) { return }  // They have already left.
   db.memberships.remove((user.id, id))
-  db.tell_cook(edit tx, user.id, "You removed {db.name_of(id)} from your people.")
+  db.tell_cook(edit tx, user.id, "You removed {db.name_of(id)} from your people.", is_ending: true)
 }

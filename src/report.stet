@@ -94,8 +94,9 @@ pub fn accepts_just_what_was_shown(
   claim result
 
   was = access.find_own_kitchen(db, user) else return proof_only(true)
+  is_at_limit = db.entries_today(tx.user_id, tx.now) >= 2000
   accept(user, edit db, edit tx, revision) catch _ {
-    return proof_only(was.shown_at(revision) is none)
+    return proof_only(was.shown_at(revision) is none or is_at_limit)
   }
 
   now = access.find_own_kitchen(db, user) else return proof_only(false)

@@ -1,5 +1,6 @@
 // What the server saves, and the rules that every change has to follow. access.stet says who may
 // see what.
+import calls
 import server/members
 import server/private_rows { Private }
 import server/saved_state
@@ -305,9 +306,23 @@ pub fn State.entries_today(self, user_id: Str, now: Moment) -> Int {
   if tally.day == day_of(now) { tally.entries } else { 0 }
 }
 
-// Adds a sentence, addressed to the cook, to her history.
-pub fn State.tell_cook(edit self, edit tx: saved_state.Tx, cook_id: Str, sentence: Str) {
+// Adds a sentence, addressed to the cook, to her history, or fails at the user's daily limit.
+// `is_ending` is for the end of a visit or a membership, which no limit may stop. Those can't fill
+// the history, since each began with an entry that was within the limit.
+pub fn State.tell_cook(
+  edit self,
+  edit tx: saved_state.Tx,
+  cook_id: Str,
+  sentence: Str,
+  is_ending: Bool = false,
+) {
   entries = @entries_today(tx.user_id, tx.now) + 1
+  if is_ending {
+    tx.allow_when_full()
+  } else if entries > max_entries_a_day {
+    fail calls.invalid("That's a lot for one day. Try again tomorrow.")
+  }
+
   @history.insert((cook_id, tx.new_id()), Private(cook_id, Entry { at: tx.now, sentence }))
   @tallies.put(tx.user_id, Tally { day: day_of(tx.now), entries })
 }

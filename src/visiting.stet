@@ -40,5 +40,10 @@ fn use_invitation(edit db: State, user: User, cook_id: Str, now: Moment) {
 export mutation leave(user: User, edit db: State, edit tx: Tx, cook_id: Text) {
   if not db.memberships.has((cook_id, user.id)) { fail calls.not_found("You have already left.") }
   db.memberships.remove((cook_id, user.id))
-  db.tell_cook(edit tx, cook_id, "{db.name_of(user.id)} stopped visiting your kitchen.")
+  db.tell_cook(
+    edit tx,
+    cook_id,
+    "{db.name_of(user.id)} stopped visiting your kitchen.",
+    is_ending: true,
+  )
 }

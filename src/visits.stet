@@ -110,9 +110,10 @@ export mutation check_out(
     fail calls.invalid("Your list of changes is different now. Read it, and then check out.")
   }
 
+  is_ending = kitchen.visits.has(user.id)
   kitchen.end_visit(user.id)
   db.save_kitchen(cook_id, kitchen)
-  db.tell_cook(edit tx, cook_id, check_out_sentence(db.name_of(user.id), change_count))
+  db.tell_cook(edit tx, cook_id, check_out_sentence(db.name_of(user.id), change_count), is_ending)
 }
 
 fn check_out_sentence(name: Str, change_count: Int) -> Text {
