@@ -51,6 +51,9 @@ For a reported change (src/change.stet and kitchen.stet):
 - Her own change doesn't alter what's normal on a shelf that has changes she hasn't accepted, and she can't remove such a shelf.
 - Renaming or ungrouping a container alters no other, and the containers that she notes as alike then have the same feel, both on the shelves and in what's normal.
 
+For leaving (src/endings.stet), however many entries anyone has caused:
+- A member can check out of their open visit, by confirming its list, and can leave the kitchen. The cook can cross off any visitor as her report lists them, and can remove anyone. That's about this app's own refusals. The server can still turn a request away, as it does after 100,000 saves by one account in a day.
+
 For who sees what (src/access.stet and privacy.stet):
 - A query can open a kitchen only for its cook or someone she has let in, and the history only for her.
 - The visitor's screen gets the same reply or refusal whoever else has a visit. For someone who hasn't been let in, it's the same whatever is in the kitchen. That doesn't cover how long a reply takes, or the other routes.
@@ -71,7 +74,7 @@ src/model.tests compares the kitchen and each warning and sentence with a plain 
 The tests check labels, roles and focus, but **nobody has tried it with a real screen reader.** The app knows only what people tell it.
 
 ## The code
-Start with src/arrangement.stet, differences.stet, findings.stet and kitchen.stet, which are plain functions. src/state.stet has the saved data and its rules, with their details in kitchen_rules.stet, and src/access.stet says who may see what. src/promises.stet and privacy.stet are only for proofs. src/routes.stet lists the files that the screens in site/src/ call. After changing a saved type, run `stet accept`.
+Start with src/arrangement.stet, differences.stet, findings.stet and kitchen.stet, which are plain functions. src/state.stet has the saved data and its rules, with their details in kitchen_rules.stet, and src/access.stet says who may see what. src/promises.stet, endings.stet and privacy.stet are only for proofs. src/routes.stet lists the files that the screens in site/src/ call. After changing a saved type, run `stet accept`.
 
 The page uses Stet's look, icons, dialog, toasts, relative_time, MultiSelect and, for a visitor's shelves, extra/sortable. It leaves out these:
 - extra/sortable on the cook's own shelves, where a handle on every jar would double what she has to listen through.

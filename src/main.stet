@@ -14,6 +14,7 @@ import server/private_rows
 import server/saved_state
 import ./access
 import ./door
+import ./endings
 import ./kitchen
 import ./privacy
 import ./routes
