@@ -1,6 +1,6 @@
 import email { Email }
 import test_tabs { css }
-import server/scenarios { TestClient, becomes_true, checkpoint, last_as_reply, wait }
+import server/scenarios { TestClient, becomes_true, checkpoint, consistently, last_as_reply, wait }
 import ./account { joined }
 import ./home { new_cook }
 import ./main { play }
@@ -116,6 +116,29 @@ test "a cook can send forty invitations in a day" with scenarios {
     expect mara.send(Server.people.list()).invited.size == 1
     wait(24h)
     invite_by_name(mara, "Bo")
+  })
+}
+
+const too_often = "You've invited that address 3 times in a day. Try again tomorrow."
+
+test "a cook can invite one address three times in a day" with scenarios, test_tabs {
+  play(() => {
+    (mara, pat, since) = (new_cook("Mara"), joined("pat"), checkpoint())
+    for count in 1..=3 {
+      if count == 3 { mara.send(Server.people.withdraw("pat@example.com")) }
+      invite_by_name(mara, "pat")
+      expect becomes_true(20s, () => since.outgoing_calls("MAIL pat@example.com").size == count)
+    }
+
+    tab = mara.open_tab("/people")
+    tab.type("Their email address", "Pat@example.com")
+    tab.click("Invite")
+    expect tab.has_text(css("main"), too_often)
+    expect consistently(20s, () => since.outgoing_calls("MAIL pat@example.com").size == 3)
+
+    pat.send(Server.visiting.join(id_of(mara)))
+    invite_by_name(mara, "Bo")
+    invite_by_name(new_cook("Zoe"), "pat")
   })
 }
 
