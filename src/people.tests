@@ -1,6 +1,8 @@
 import email { Email }
 import test_tabs { css }
-import server/scenarios { TestClient, becomes_true, checkpoint, consistently, last_as_reply, wait }
+import server/scenarios {
+  TestClient, becomes_true, checkpoint, consistently, kill, last_as_reply, move_clock, start, wait,
+}
 import ./account { joined }
 import ./home { new_cook }
 import ./main { play }
@@ -139,6 +141,61 @@ test "a cook can invite one address three times in a day" with scenarios, test_t
     pat.send(Server.visiting.join(id_of(mara)))
     invite_by_name(mara, "Bo")
     invite_by_name(new_cook("Zoe"), "pat")
+  })
+}
+
+type Invitee = pat | bo
+
+type Meanwhile =
+  | nothing
+  | withdrawn
+  | declined
+  | joined_and_removed
+  | restart
+  | five_hours
+  | thirteen_hours
+
+test "whatever happens in between, an address is mailed at most three times in 24 hours" (
+  steps: [(Invitee, Meanwhile); 12],
+) with scenarios {
+  set_time_limit(5m)
+  play(() => {
+    (mara, people, since) = (new_cook("Mara"), Invitee.all.map(it => joined(it.name)), checkpoint())
+    var hour = 0, sent = List<(Invitee, Int)>()
+    for (invitee, meanwhile) in steps {
+      if sent.count(((to, at)) => to == invitee and hour - at < 24) < 3 {
+        invite_by_name(mara, invitee.name)
+        sent.push((invitee, hour))
+      } else {
+        expect invite_by_name(mara, invitee.name.upper_ascii()) fails e and e.message == too_often
+      }
+
+      wait(5s)
+      expect since.outgoing_calls("MAIL").size == sent.size
+
+      // The invitation may have ended already, and these are then refused.
+      person = people[Int(invitee)]
+      match meanwhile {
+        :nothing => {}
+        :withdrawn => _ = mara.post_call(Server.people.withdraw("{invitee.name}@example.com"))
+        :declined => _ = person.post_call(Server.visiting.decline(id_of(mara)))
+        :joined_and_removed => {
+          _ = person.post_call(Server.visiting.join(id_of(mara)))
+          for member in mara.send(Server.people.list()).members {
+            mara.send(Server.people.remove(member.id))
+          }
+        }
+        :restart => {
+          kill()
+          start([])
+        }
+        :five_hours | :thirteen_hours => {
+          hours = if meanwhile is :five_hours { 5 } else { 13 }
+          move_clock(1h * hours)
+          hour += hours
+        }
+      }
+    }
   })
 }
 
