@@ -59,7 +59,7 @@ Limits:
 - Someone who was crossed off may then confirm that nothing changed, since that's a new visit with an empty list. Their earlier changes stay in her report and her history.
 - People may share a name, so two Anns sound the same in her report, and a helper called "You" sounds like her in the history. Her list of people has their addresses.
 - She can note a guest who has no account. Only she can cross them off.
-- An invitation lasts 14 days, and she can send 40 in a day.
+- An invitation lasts 14 days. For the limit on one address, capitals make no difference, but pat+1@example.com is another address than pat@example.com. An invitation that was declined or used still counts.
 - README.md gives the daily limits. Every history entry counts against whoever caused it, including one that ends a visit or a membership. At the limit, checking out with no visit open is refused, and so are joining a kitchen and accepting a report. What adds no entry, such as listing a shelf, still works.
 - A kitchen has up to 30 shelves of 30 containers, and 30 people. A visit has up to 200 changes.
 - There's no way yet to delete a kitchen or an account, or to change an account's name or address.

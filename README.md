@@ -14,8 +14,9 @@ It needs no settings. Create an account with the code that's printed, and press 
 
 ## Daily limits
 - An account may cause 2,000 history entries in a calendar day (UTC), over all kitchens. After that, anything of theirs that would add one is refused with "That's a lot for one day. Try again tomorrow.", and changes nothing. Checking out of an open visit, crossing someone off, leaving a kitchen and removing a person still work.
+- A cook may invite one address three times in 24 hours, within her 40 invitations. A fourth is refused with "You've invited that address 3 times in a day. Try again tomorrow.", and sends no mail. Withdrawing an invitation doesn't reset this.
 
-A restart doesn't reset the count. **It doesn't stop someone with many accounts,** and anyone can create one.
+A restart resets neither count. **These limits don't stop someone with many accounts,** and anyone can create one.
 
 ## What's proved
 Each proof is about calls that return, and takes the store's word for how rows are saved.
@@ -64,7 +65,7 @@ An account is made only by its owner, and keeps its name and address. That's che
 ## What's only tested
 - **The rest of the wording:** the order of the sentences, "moved" or "shifted", "feel alike" or "may feel alike", the summary's counts, a shelf's new order, the order of the names that a new container feels like, and the words for a change in a visit and in the history. The proofs also take on trust the words for positions, capital letters, and Stet's comparison of names.
 - **The rest of her notes:** that groups merge and other groups are left alone, that a visitor's word for a feel is doubted in no other case, that a renaming or an ungrouping takes effect, that a container is described the same way in what's normal and on the shelves, and that no two shelves share a name.
-- **The rest of the daily limits:** that a day ends at midnight UTC, that a restart keeps the count, and that the 2,000th entry is still taken.
+- **The rest of the daily limits:** that a day ends at midnight UTC, that a restart keeps the counts, that the 2,000th entry is still taken, and both limits on invitations.
 - **Everything on the page,** including that it leads with the mix-ups, and sends the revision that it loaded.
 - **That no other route leaks** a kitchen, a visit or an invitation, by its reply or its refusal.
 - **That a mutation passes on the change that it was sent,** and what happens with stale screens, simultaneous reports, lost replies and crashes.

@@ -23,6 +23,8 @@ pub data Kitchen {
   earlier: Map<Int, Arrangement> = Map(),
   visits: Map<Text, Visit> = Map(),  // by user id, or by a new id for a guest with no account
   invited_at: List<Moment> = [],     // when she sent her latest invitations
+  // The same with their addresses. It lacks any that were sent before this was kept.
+  invited_addresses: List<(Text, Moment)> = [],
 }
 
 // What the report relies on: ids are distinct, new ones are unused, and every arrangement has the

@@ -8,6 +8,7 @@ import ./invitation_mail
 import ./state { Invitation, State }
 
 const max_invitations_a_day = 40
+const max_invitations_to_an_address = 3
 
 pub data Person { key id: Text, name: Text, email: Text, is_here: Bool }
 pub data Invited { key email: Text, is_expired: Bool }
@@ -36,21 +37,45 @@ export mutation invite(user: User, edit db: State, edit tx: Tx, address: Email) 
   email = "{address}".lower_ascii()
   check_may_invite(db, user, email)
   db.invitations.put((user.id, email), Invitation { expires: tx.now + 24h * invitation_days })
+  count_invitation(edit kitchen.invited_at, edit kitchen.invited_addresses, email, tx.now)
+  db.save_kitchen(user.id, kitchen)
+  invitation_mail.send_later(edit tx, user.id, email)
+}
 
-  // Anyone can be a cook, so this keeps the server from being used to flood an inbox.
-  kitchen.invited_at.retain(at => tx.now - at < 24h)
-  if kitchen.invited_at.size >= max_invitations_a_day {
+// Anyone can be a cook, so this keeps the server from being used to flood an inbox.
+fn count_invitation(
+  edit invited_at: List<Moment>,
+  edit invited_addresses: List<(Text, Moment)>,
+  email: Str,
+  now: Moment,
+) {
+  claim if succeeds { invited_at.size <= 40 }
+  claim if succeeds {
+    invited_addresses.count(((address, _)) => address == email) <= 3
+  }
+
+  invited_addresses.retain(((_, at)) => now - at < 24h)
+  if invited_addresses.count(((address, _)) => address == email) >= max_invitations_to_an_address {
+    fail calls.invalid(
+      "You've invited that address {max_invitations_to_an_address} times in a day. Try again tomorrow."
+    )
+  }
+
+  invited_at.retain(at => now - at < 24h)
+  if invited_at.size >= max_invitations_a_day {
     fail calls.invalid(
       "You've sent {max_invitations_a_day} invitations in a day. Try again tomorrow."
     )
   }
 
-  kitchen.invited_at.push(tx.now)
-  db.save_kitchen(user.id, kitchen)
-  invitation_mail.send_later(edit tx, user.id, email)
+  invited_addresses.push((email, now))
+  invited_at.push(now)
 }
 
 fn check_may_invite(db: State, user: User, email: Str) {
+  // Having a claim also keeps this body out of the rules' proofs for `invite`.
+  claim if succeeds { email != db.email_of(user.id) }
+
   members = access.own_members(db, user)
   if email == db.email_of(user.id) {
     fail calls.invalid("That's your own address.", field: "address")

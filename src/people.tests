@@ -113,9 +113,10 @@ test "an invitation is mailed, and says who it's from and where to go" with scen
 test "a cook can send forty invitations in a day" with scenarios {
   play(() => {
     mara = new_cook("Mara")
-    for _ in 0..40 { invite_by_name(mara, "Ann") }
-    expect invite_by_name(mara, "Bo") fails e and e.message.contains("Try again tomorrow.")
-    expect mara.send(Server.people.list()).invited.size == 1
+    for number in 0..40 { invite_by_name(mara, "guest{number / 2}") }
+    expect invite_by_name(mara, "Bo") fails e
+      and e.message == "You've sent 40 invitations in a day. Try again tomorrow."
+    expect mara.send(Server.people.list()).invited.size == 20
     wait(24h)
     invite_by_name(mara, "Bo")
   })
