@@ -70,3 +70,12 @@ test "the cook can't note a stranger's account as here, which would tell her its
     expect mara.send(Server.door.note_member(id_of(other))) fails e and e.kind is :not_found
   })
 }
+
+test "someone who has just checked in came just now" with scenarios, test_tabs {
+  play(() => {
+    mara = cook_with_shelves()
+    helper_of(mara, "Ann").send(Server.visits.check_in(id_of(mara)))
+    expect mara.open_tab("/").texts(css(".visitors li p"))
+      == ["Ann came just now, and has reported nothing so far."]
+  })
+}
