@@ -1,5 +1,5 @@
 import test_tabs { css }
-import server/scenarios { wait }
+import server/scenarios { checkpoint, wait }
 import ./main { play }
 import ./people { helper_of, id_of, member_id }
 import ./report { report_of, summary_in }
@@ -77,5 +77,35 @@ test "someone who has just checked in came just now" with scenarios, test_tabs {
     helper_of(mara, "Ann").send(Server.visits.check_in(id_of(mara)))
     expect mara.open_tab("/").texts(css(".visitors li p"))
       == ["Ann came just now, and has reported nothing so far."]
+  })
+}
+
+type Seconds = Int where 0 <= it <= 100
+
+test "whenever she opens her report, and however long it's open, it says when they came" (
+  before_opening: Seconds,
+) with scenarios, test_tabs {
+  set_time_limit(2m)
+  play(() => {
+    mara = cook_with_shelves()
+
+    // An earlier visitor's time is on the screen too, and is kept up to date meanwhile.
+    mara.send(Server.door.note_guest("The plumber"))
+    wait(100s)
+    helper_of(mara, "Ann").send(Server.visits.check_in(id_of(mara)))
+    since = report_of(mara).visitors[1].since
+    wait(1s * before_opening)
+    tab = mara.open_tab("/")
+    for _ in 0..12 {
+      heard = tab.texts(css(".visitors li p"))[1]
+      age = Duration.from_ms(checkpoint().at - since.ms())
+      if age < 59s { expect heard.starts_with("Ann came just now, ") }
+      if age > 61s {
+        expect heard.contains(" minute") and heard.contains(" ago, ")
+      }
+
+      expect not heard.starts_with("Ann came now")
+      wait(7s)
+    }
   })
 }
