@@ -55,6 +55,7 @@ Limits:
 - A container that was reported as gone can be put back while she still expects it. Whoever does so has to say whether it's empty.
 - A change is refused if anything on the shelves has changed since the person's screen showed them. Jars that they drag while an earlier drag is being saved are saved in turn, and spring back with it if it's refused.
 - A visitor is anyone who has checked in, has reported a change, or whom the cook has noted as here. Helpers and housemates are treated alike.
+- For a visit's first minute, her report says that the visitor "came just now".
 - Checking out needs no check-in. Accepting a report, removing a person or their leaving doesn't check them out.
 - Someone who was crossed off may then confirm that nothing changed, since that's a new visit with an empty list. Their earlier changes stay in her report and her history.
 - People may share a name, so two Anns sound the same in her report, and a helper called "You" sounds like her in the history. Her list of people has their addresses.

@@ -36,11 +36,25 @@ view VisitorRow(visitor: Visitor) {
   <li>
     <p>
       "{visitor.name} came "
-      <RelativeTime at={visitor.since} is_past={true}/>
+      <Arrival key={visitor.since} at={visitor.since}/>
       ", and has reported {@changes} so far."
     </p>
     <button class="small" aria-label="Cross off {visitor.name}" on.click={await cross_off()}>
       "Cross off"
     </button>
   </li>
+}
+
+// For the first minute RelativeTime says "now", which can't follow "came".
+view Arrival(at: Moment) {
+  var is_recent = Clock.now() < at + 1m
+
+  task grow_old {
+    while @is_recent {
+      await sleep(1s)
+      @is_recent = Clock.now() < at + 1m
+    }
+  }
+
+  if @is_recent { "just now" } else { <RelativeTime at={at} is_past={true}/> }
 }
