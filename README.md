@@ -31,7 +31,7 @@ For every mutation, including any that's added later (src/state.stet):
 - On a shelf with changes that she hasn't accepted, the order and the contents that she expects change only to what a recent report showed, with the current shelves left alone and an acceptance in her history.
 - A report's revision number never comes to stand for other shelves.
 - No two containers on the shelves share an id, or a name, ignoring capitals. Nor do two in what's normal share an id, and that has the same shelves.
-- No container gets a name with a comma, unless that name was already on the shelves or in what's normal.
+- No container on the shelves gets a name with a comma, unless that name was already on the shelves or in what's normal.
 - Nothing in the history is changed or removed.
 - Each history entry counts toward the day of the account that caused it. Past 2,000, a change can only add one if it ends a visit or a membership.
 
@@ -47,6 +47,7 @@ For the report that the server sends her (src/promises.stet):
 
 For a reported change (src/change.stet and kitchen.stet):
 - Positions are counted from the left. The container that the change names ends up as it says, at the position given and nowhere else. No other container is lost, altered or put out of order, and a change that's refused alters nothing.
+- A visitor's change is taken as they gave it, except that a new container's feel may become "not sure".
 - A container that was used up only counts as stocked again if someone says that they refilled it, or put it back with some in it.
 - The function that makes a change refuses none that's possible, apart from adding a name with a comma. A mutation may still refuse a stale screen, a full visit or someone at their daily limit.
 - Her own change doesn't alter what's normal on a shelf that has changes she hasn't accepted, and she can't remove such a shelf.

@@ -85,6 +85,12 @@ pub fn Change.apply(self, edit current: Arrangement, normal: Arrangement, revisi
 // The change to make when it's a visitor who reports this one. Only the cook can end a note of
 // hers, so a replacement that would leave the old container's group counts as "not sure".
 pub fn Change.by_visitor(self, current: Arrangement, normal: Arrangement, revision: Int) -> Change {
+  // Only a new container's feel can differ from what they said, and then it's "not sure".
+  claim if succeeds and result != self {
+    self is :add(name, _, to) and result == :add(name, :not_sure, to)
+  }
+
+  // A new container stays in the group of any that it replaces, or is "not sure".
   claim every now: Arrangement, spot: Spot {
     if succeeds
         and result.has_happened(current, now, normal, revision)
