@@ -1,12 +1,13 @@
 # Notes
 
 ## Open questions about the spec
-- **May a visitor say what a replacement feels like, if the old container was itself "not sure"?** They may, since that one is in no group. So if she accepts a doubtful sugar and never settles it, the next helper to replace it can say that it feels like nothing else. Her report tells her so. The alternative is to pass the doubt on until she settles it.
+- **Should a full shelf stop the steps for the other shelves too?** It does, since the ticket says that the list ends there. So if two full shelves have swapped a container, there's no step, and someone has to make room first. The alternative is to reorder the steps, or to go on with the other shelves.
+- **Should "Nothing changed, check me out" show the steps first?** It's still one press, with her requests beside it and the steps on the same screen. Only a check-out that has changes to read back repeats them.
 
 ## Rules that must always hold
 Who may do what:
 1. Anyone can create an account and set up one kitchen, and is then its cook. Nobody is in charge of the whole site.
-2. A kitchen is seen only by its cook and the people she has let in. They see its shelves, what's out of place and their own visit. Only she sees who else comes, and the history.
+2. A kitchen is seen only by its cook and the people she has let in. They see its shelves, what's out of place, her requests and their own visit. Only she sees who else comes, and the history.
 3. Only the cook lets people in, by inviting their email address. She can remove them, and they can leave.
 4. Only the cook adds, renames or removes a shelf, renames a container, or changes her notes of what feels alike.
 5. Nobody changes a kitchen that they don't belong to.
@@ -19,7 +20,7 @@ The report:
 9. The report leads with every place where a container sits in the spot of another that feels like it.
 10. Every visitor who hasn't checked out is named. Only their own check-out, or the cook's crossing them off, ends that.
 11. Whoever reports a change is a visitor until they check out, and can't then say that nothing changed.
-12. When a visitor replaces a container that she expects, and that feels like another, the new one is either in the same group or "not sure".
+12. When a visitor replaces a container that she expects, and that feels like another, the new one is either in the same group or "not sure". If the old one is "not sure", so is the new one.
 13. She's told what every new container feels like, or to check it.
 
 Accepting:
@@ -36,6 +37,11 @@ Limits:
 
 18. No limit keeps a visit open, or keeps someone in her kitchen.
 
+Putting things back:
+
+19. Following the steps as worded puts every shelf without a gap in order, unless the list says that there's no room.
+20. Only the cook makes or withdraws a request. Otherwise it stands until its shelf is in order.
+
 ## Other rules that a user would notice
 - An open report doesn't change under the cook. She's told that there's a newer one, and loads it when she likes. She can't accept while it's loading. Back returns to the report that she last loaded, and a link loads the newest. The list of visitors does stay up to date.
 - She accepts the shelves as she loaded them, and the report is then loaded again. It has whatever changed in the meantime, and she can accept that separately.
@@ -46,13 +52,24 @@ Limits:
 - Her own change is normal at once, unless it concerns a shelf that has changes she hasn't accepted. Then it goes in her report with those.
 - Feeling alike comes in groups: if salt feels like sugar, and sugar like citric acid, all three feel alike.
 - Whoever adds a container says what it feels like. If they aren't sure, she's warned as if it could pass for anything, until she settles it.
-- A visitor replaces a container by adding one with the name of one that she expects, ignoring capitals. If the old one feels like another that she expects, the new one is "not sure" unless they say that it feels like one of that group, the old one included. Accepting doesn't settle that. Her own answer always stands.
+- A visitor replaces a container by adding one with the name of one that she expects, ignoring capitals. If the old one feels like another that she expects, the new one is "not sure" unless they say that it feels like one of that group, the old one included. If the old one is "not sure", so is the new one, whatever they say. Accepting doesn't settle that. Her own answer always stands.
 - A "New" sentence gives the feel after the position, and before any "The container is empty." It names the others on the shelves now that have that feel, in the order of the shelves and from the left. With more than three it names two, as in "basil, bay and 10 others". Otherwise it says "nothing else on your shelves", or for "not sure", "Check what the container feels like."
 - A new container with the same name as the one that it replaces, ignoring capitals, isn't a mix-up.
 - A comma (",") is refused when a container is added or renamed. A name that was already saved with one stays, and its container can still be moved, used up, put back and renamed.
 - No two containers on the shelves share a name, and nor do two shelves, ignoring capitals.
 - Whoever uses a container up says whether it stays. If it's gone, those to its right count one place further left. If it stays there empty, nothing shifts.
 - A container that was reported as gone can be put back while she still expects it. Whoever does so has to say whether it's empty.
+- A shelf is in order when each container that she expects there is in its spot, with only new ones to their right. Being empty doesn't matter. A replacement counts as the container that it replaces, whoever added it.
+- She can come to expect two containers of one name, by adding one while her report has the other as gone. Hers isn't a replacement if it's normal at once. If both are gone, a replacement counts as the one whose shelf it's on, or else as the first.
+- "How to put things back" lists the fewest moves that put the shelves in order. It's on the visitor's screen, on her shelves screen and, without buttons, at the check-out. It shows ten steps and counts the rest. Positions assume that the earlier steps are done.
+- Her container goes directly after the one that she expects before it, or first. A new one that's in the way goes to its shelf's right end. Steps go by destination shelf, then in her order, then new containers from the left. Among equally short lists, it leaves alone the container that she expects furthest left, then the next, and new ones last.
+- A shelf has a gap if one of its containers is gone and unreplaced. It isn't rearranged: other shelves' containers are taken home from it, and its own are brought to its right end. A sentence after the steps names each one that's gone.
+- If a step would overfill a shelf, the list ends there by saying that there's no room, even if that's past the tenth step.
+- Only the first step has "Done", which reports an ordinary move. Her report links to the steps, and counts them as of when it was loaded, up to any that there's no room for.
+- She can ask for a shelf to be put back if it wasn't in order when her report was loaded, and is refused if it's in order by then. Her requests stay up to date in an open report, and her people see them above the shelves and at the check-out.
+- Asking and withdrawing each add a history entry, within the daily limit, and don't make a report out of date. Asking again, or withdrawing a request that has ended, changes nothing.
+- A request ends for good, with no entry, once its shelf is in order. That can be by a change, by her accepting, or by her renaming another shelf's replacement that stands on it. Before accepting, she's told of each request that it may end.
+- On a phone a shelf is one row, which scrolls sideways.
 - A change is refused if anything on the shelves has changed since the person's screen showed them. Jars that they drag while an earlier drag is being saved are saved in turn, and spring back with it if it's refused.
 - A visitor is anyone who has checked in, has reported a change, or whom the cook has noted as here. Helpers and housemates are treated alike.
 - For a visit's first minute, her report says that the visitor "came just now".
