@@ -25,7 +25,7 @@ For every mutation, including any that's added later (src/state.stet):
 - Only the cook changes what's normal. Nobody but her and the people she has let in changes her kitchen.
 - Only she invites people. They come in only by an unexpired invitation to their address, and only they or she can end that.
 - A visitor can't add, remove or rename a shelf, or change the name or the feel of a container that's already there.
-- If a visitor adds a container with the name of one that she expects, and the old one feels like another that she expects, the new one is in that group or is "not sure".
+- If a visitor adds a container with the name of one that she expects, and the old one feels like another that she expects, the new one is in that group or is "not sure". If the old one is "not sure", so is the new one.
 - A visitor who changes the shelves has an open visit afterward, with a longer list of changes. While a visit is open, its list is only added to, and only by its visitor.
 - Only its visitor or the cook ends a visit, and her history then says so. It says that she crossed them off, or that they checked out, with the true number of changes. So someone whose visit lists a change can't end it by saying that nothing changed.
 - On a shelf with changes that she hasn't accepted, the order and the contents that she expects change only to what a recent report showed, with the current shelves left alone and an acceptance in her history.

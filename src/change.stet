@@ -83,14 +83,14 @@ pub fn Change.apply(self, edit current: Arrangement, normal: Arrangement, revisi
 }
 
 // The change to make when it's a visitor who reports this one. Only the cook can end a note of
-// hers, so a replacement that would leave the old container's group counts as "not sure".
+// hers or settle a doubt, so a replacement that would do either counts as "not sure".
 pub fn Change.by_visitor(self, current: Arrangement, normal: Arrangement, revision: Int) -> Change {
   // Only a new container's feel can differ from what they said, and then it's "not sure".
   claim if succeeds and result != self {
     self is :add(name, _, to) and result == :add(name, :not_sure, to)
   }
 
-  // A new container stays in the group of any that it replaces, or is "not sure".
+  // A new container stays in the group, or the doubt, of any that it replaces, or is "not sure".
   claim every now: Arrangement, spot: Spot {
     if succeeds
         and result.has_happened(current, now, normal, revision)
@@ -102,17 +102,17 @@ pub fn Change.by_visitor(self, current: Arrangement, normal: Arrangement, revisi
 
   :add(name, likeness, to) = self else return self
   feel = feel_of_newcomer(current, normal, likeness, revision)
-  if leaves_a_group(normal, name, feel) { :add(name, :not_sure, to) } else { self }
+  if overrules_her(normal, name, feel) { :add(name, :not_sure, to) } else { self }
 }
 
 // She may expect two of that name, if she added one while the report still had the other as gone.
-fn leaves_a_group(normal: Arrangement, name: Str, feel: Feel) -> Bool {
+fn overrules_her(normal: Arrangement, name: Str, feel: Feel) -> Bool {
   (expected, key) = (normal.placements(), unicode.name_key(name))
   expected.any(it => {
     unicode.name_key(it.container.name) == key
-      and it.container.feel is :group(_)
       and it.container.feel != feel
-      and expected.any(other => other.spot != it.spot and other.container.feel == it.container.feel)
+      and (it.container.feel is :unknown
+        or expected.any(other => other.spot != it.spot and other.container.feel == it.container.feel))
   })
 }
 

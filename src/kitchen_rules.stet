@@ -81,6 +81,7 @@ spec fn is_known_name(kitchen: Kitchen, name: ContainerName) -> Bool {
 }
 
 // Whether each new container that replaces one in a group of hers is in that group, or "not sure".
+// If the old one was "not sure", the new one has to be too.
 pub fn keeps_groups(was: Kitchen, now: Kitchen) -> Bool {
   claim result == are_groups_kept(was, now)
 
@@ -116,9 +117,8 @@ pub spec fn is_group_kept(normal: Arrangement, added: Container) -> Bool {
   every usual: Spot, elsewhere: Spot {
     if normal.at(usual) is some(replaced)
         and unicode.name_key(replaced.name) == unicode.name_key(added.name)
-        and replaced.feel is :group(_)
-        and elsewhere != usual
-        and normal.at(elsewhere)?.feel == replaced.feel {
+        and (replaced.feel is :unknown
+          or (elsewhere != usual and normal.at(elsewhere)?.feel == replaced.feel)) {
       added.feel == replaced.feel or added.feel is :unknown
     }
   }
@@ -132,8 +132,8 @@ fn keeps_group(normal: Arrangement, added: Container) -> Bool {
     feel = replaced.container.feel
     unicode.name_key(replaced.container.name) != unicode.name_key(added.name)
       or feel == added.feel
-      or feel is :unknown
-      or expected.all(other => other.spot == replaced.spot or other.container.feel != feel)
+      or (feel is :group(_)
+        and expected.all(other => other.spot == replaced.spot or other.container.feel != feel))
   })
 }
 

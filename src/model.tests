@@ -104,12 +104,13 @@ fn Model.add(edit self, id: Int, typed: Str, feels: Feels, to: Place, by_cook: B
     :not_sure => none
   }
 
-  // Only she can say that a replacement has left a group of hers.
+  // Only she can say that a replacement has left a group of hers, or settle a doubt.
   usual = (@expected[0] + @expected[1]).map(it => @jars[it.jar])
   replaced_groups = usual.filter(it => is_same_thing(it.name, typed)).filter_map(it => it.group)
   leaves_a_group =
     replaced_groups.any(group => said != group and usual.count(it => it.group == group) > 1)
-  group = if leaves_a_group and not by_cook { none } else { said }
+  was_in_doubt = usual.any(it => is_same_thing(it.name, typed) and it.group is none)
+  group = if (leaves_a_group or was_in_doubt) and not by_cook { none } else { said }
 
   name = @namesake(@expected, typed, -1)?.name else Text(typed)
   @jars.push(Jar { id, name, group })

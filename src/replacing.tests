@@ -68,6 +68,31 @@ test "a helper's replacement that leaves her group is in doubt until she settles
   })
 }
 
+test "a doubt that she has accepted passes to a helper's next replacement, but not to hers"
+    with scenarios {
+  play(() => {
+    mara = baker()
+    ann = helper_of(mara, "Ann")
+    _ = ann.send(removing(mara, "sugar"))
+    _ = ann.send(adding(mara, "sugar", :nothing_else, 2))
+    mara.send(Server.report.accept(report_of(mara).changes.revision))
+
+    _ = ann.send(removing(mara, "sugar"))
+    (likeness, her_words) = each(
+      (Likeness.nothing_else, "nothing else on your shelves"),
+      (Likeness.like(container_id(mara, "salt")), "salt"),
+    )
+    _ = ann.send(adding(mara, "sugar", likeness, 2))
+    expect news_for(mara)
+      == ["New: sugar, second from the left. Check what the container feels like."]
+
+    _ = ann.send(removing(mara, "sugar"))
+    _ = mara.send(adding(mara, "sugar", likeness, 2))
+    expect news_for(mara)
+      == ["New: sugar, second from the left. The container feels like {her_words}."]
+  })
+}
+
 test "a replacement stays in her group if the helper says that it feels like one of them"
     with scenarios {
   play(() => {

@@ -125,7 +125,7 @@ pub State is saved_state.Stored {
       tx.keeps_rule("only the cook changes her shelves, or a name or a feel", notes_stay)
     proved require kept_notes_stay
 
-    // Nor can they end her note by replacing the container that it's about.
+    // Nor can they end her note, or settle a doubt, by replacing the container that it's about.
     groups_stay = visitor_keeps(before, after, tx.user_id, (was, now) => {
       now.current == was.current or kitchen_rules.keeps_groups(was, now)
     })

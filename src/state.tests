@@ -141,6 +141,17 @@ test "a visitor's replacement stays in its group, or is in doubt" {
   expect may_replace(sugar, "icing", :group(99)) and may_replace(flour, "flour", :group(99))
 }
 
+test "a visitor's replacement for a container that's in doubt is in doubt too" {
+  var was = sample_kitchen()
+  was.normal.place(Container { ..flour, feel: :unknown }, spot(baking, 1))
+  was.current = was.normal
+  var now = copy was
+  feel = each(Feel.unknown, salt.feel, Feel.group(101))
+  now.current.take_off(flour.id)
+  now.current.place(jar(101, "Flour", feel), spot(baking, 1))
+  expect kitchen_rules.keeps_groups(was, now) == (feel is :unknown)
+}
+
 // Whether that user may end a visit, and give the cook those sentences.
 fn may_end_visit(user_id: Str, visitor_id: Str, sentences: [Str], told_id: Str = "mara") -> Bool {
   var kitchen = visited_kitchen()
