@@ -179,6 +179,12 @@ pub fn Arrangement.placements(self) -> List<Placed> {
   placements
 }
 
+pub fn Arrangement.ids(self) -> Set<Int> {
+  claim every id: Int { result.has(id) == @has_container(id) }
+
+  Set.of(@placements().map(placed => placed.container.id))
+}
+
 pub fn Arrangement.find(self, id: Int) -> Placed? {
   claim if result is some(found) {
     found.container.id == id and @at(found.spot) == found.container

@@ -1,0 +1,60 @@
+import ./arrangement { ContainerName, Shelf, jar }
+
+// Reads shelves such as "Baking: flour salt; Drinks: tea". The same word is the same container, and
+// a capital makes it another of that name. The shelves' ids count from 0.
+pub fn shelves_of(text: Str) -> Arrangement {
+  var arrangement = Arrangement {}
+  for index, part in text.split(';').list() {
+    (name, some(words)) = part.cut(':') else never
+    containers = words.words()
+      .list()
+      .map(word => jar(id_for(word), ContainerName.of(word.lower_ascii()) else never))
+    arrangement.shelves[index] = Shelf { name: name.trim(), containers }
+  }
+
+  arrangement
+}
+
+fn id_for(word: Str) -> Int {
+  var id = 0
+  for byte in word.bytes { id = (id * 131 + byte) % 1_000_000_007 }
+  id
+}
+
+fn untidy(normal: Str, current: Str) -> Text {
+  shelves = shelves_of(current)
+  out_of_order(shelves_of(normal), shelves).map(id => shelves.shelf_name(id)).join(" ")
+}
+
+const usual = "A: flour sugar salt; B: tea; C:"
+
+test untidy {
+  usual, usual                                  => ""
+  usual, "A: flour salt sugar; B: tea; C:"      => "A"
+  usual, "A: flour sugar; B: tea; C:"           => "A"
+  usual, "A: flour sugar; B: tea; C: salt"      => "A C"
+  usual, "A: flour sugar salt oats rice; B: tea; C: cocoa" => ""
+  usual, "A: flour sugar oats salt; B: tea; C:" => "A"
+  usual, "A: flour sugar salt oats tea; B:; C:" => "A B"
+}
+
+test "a replacement counts as the container that it replaces" {
+  expect untidy(usual, "A: flour Sugar salt; B: tea; C:") == ""
+  expect untidy(usual, "A: flour salt Sugar; B: tea; C:") == "A"
+  expect untidy(usual, "A: flour salt; B: tea Sugar; C:") == "A B"
+}
+
+test "if she expects two of a name, a replacement counts as the one whose shelf it's on" {
+  twice = "A: sugar; B: SUGAR; C:"
+  expect untidy(twice, "A:; B: SUGAR; C:") == "A"
+  expect untidy(twice, "A: SUGAR; B:; C:") == "A B"
+  expect untidy(twice, "A: Sugar; B:; C:") == "B"
+  expect untidy(twice, "A:; B: Sugar; C:") == "A"
+  expect untidy(twice, "A:; B:; C: Sugar") == "A B C"
+}
+
+test "being empty doesn't matter" {
+  var current = shelves_of(usual)
+  current.shelves[0].containers[1].is_empty = true
+  expect out_of_order(shelves_of(usual), current) == []
+}
