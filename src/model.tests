@@ -5,6 +5,8 @@ import ./change { Change, Likeness }
 import ./findings { findings }
 import ./kitchen { Kitchen }
 import ./listing
+import ./order { out_of_order }
+import ./putting_back { putting_back }
 
 // There are few of each, so that steps often concern the same jar, name or place.
 type Pick = Int where 0 <= it <= 9
@@ -272,6 +274,90 @@ fn turn_of(sentence: Str) -> Int? {
   if sentence.ends_with(" is gone.") { 0 } else if sentence.contains(" shifted ") { 2 } else { 1 }
 }
 
+// ## How the model puts things back
+
+// Where a jar on the shelves belongs. It's none for a new one that replaces nothing.
+fn Model.home(self, jar: Int) -> Place? {
+  if place_in(@expected, jar) is some(usual) { return usual }
+  replaced = (@expected[0] + @expected[1])
+    .filter(
+      it => place_in(@real, it.jar) is none and is_same_thing(@jars[it.jar].name, @jars[jar].name)
+    )
+    .filter_map(it => place_in(@expected, it.jar))
+  replaced.min_by(place => place.row != place_in(@real, jar)?.row)
+}
+
+// What belongs in each spot of a shelf. It's none where there's a gap.
+fn Model.belonging(self, row: Int) -> List<Int?> {
+  List.filled_by(@expected[row].size, index => {
+    (@real[0] + @real[1]).first_where(
+      it => @home(it.jar) is some(home) and home.row == row and home.position == index + 1
+    )?.jar
+  })
+}
+
+fn Model.is_in_order(self, row: Int) -> Bool {
+  homes = @real[row].map(it => @home(it.jar).map(home => (home.row, home.position)))
+  count = @expected[row].size
+  homes.size >= count
+    and homes == List.filled_by(homes.size, i => if i < count { some((row, i + 1)) } else { none })
+}
+
+// Tries every choice of jars to leave alone. `wanted` is hers in order, and then the new ones.
+fn Model.left_alone(self, row: Int, wanted: [Int]) -> List<Int> {
+  var best = List<Int>()
+  for choice in 0..(1 << wanted.size) {
+    chosen =
+      wanted.filter(jar => (choice >> (wanted.size - 1 - (wanted.find(jar) else never))) & 1 == 1)
+    stand_in_order = @real[row].map(it => it.jar).filter(jar => chosen.has(jar)) == chosen
+    if stand_in_order and chosen.size >= best.size { best = chosen }
+  }
+
+  best
+}
+
+// Moves a jar to just after another, or to the left end, and says so.
+fn Model.move_after(self, edit rows: Rows, jar: Int, row: Int, left: Int?) -> Text {
+  from = place_in(rows, jar) else never
+  _ = rows[from.row].remove(from.position - 1)
+  position = if left is some(it) { (place_in(rows, it) else never).position + 1 } else { 1 }
+  rows[row].insert(position - 1, Stood { jar })
+  after = if left is some(it) { ", after {@jars[it].name}" } else { "" }
+  "Move {@jars[jar].name} from Shelf {from.row}, {nth(from.position)}, to Shelf {row}, {nth(position)}{after}."
+}
+
+// Its shelves never fill up, and never need more than ten steps.
+fn Model.how_to_put_back(self) -> List<Text> {
+  var rows = copy @real, steps = List<Text>(), gaps = List<Text>()
+  for row in 0..2 {
+    belonging = @belonging(row)
+    for index, jar in belonging {
+      if jar is not none { continue }
+      name = @jars[@expected[row][index].jar].name
+      gaps.push(
+        "Shelf {row} can't be put back while {name} is gone. If you have its container, put it back empty."
+      )
+    }
+
+    (hers, here) = (belonging.filter_map(jar => jar), @real[row].map(it => it.jar))
+    wanted = hers + here.filter(jar => @home(jar) is none)
+    has_gap = hers.size < belonging.size
+    staying = if has_gap { here } else { @left_alone(row, wanted) }
+    for index, jar in wanted {
+      if staying.has(jar) { continue }
+      left = if has_gap or index >= hers.size {
+        rows[row].last_where(it => it.jar != jar)?.jar
+      } else {
+        hers.get(index - 1)
+      }
+
+      steps.push(@move_after(edit rows, jar, row, left))
+    }
+  }
+
+  steps + gaps
+}
+
 // ## Taking each step in both
 
 type Both { kitchen: Kitchen, model: Model }
@@ -427,6 +513,11 @@ fn Both.expect_to_agree(self) {
 
   count = jars.count(jar => place_in(@model.expected, jar) != place_in(@model.real, jar))
   expect found.summary.contains(if count == 0 { "Nothing is" } else { "{count} container" })
+
+  how = putting_back(@kitchen.normal, @kitchen.current)
+  expect how.steps.map(it => it.sentence) + how.notes == @model.how_to_put_back()
+  expect out_of_order(@kitchen.normal, @kitchen.current)
+    == [0, 1].filter(row => not @model.is_in_order(row))
 }
 
 fn take_steps(steps: [Step]) {

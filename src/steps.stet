@@ -26,7 +26,9 @@ pub fn plan(normal: Arrangement, current: Arrangement) -> Plan {
       } else {
         tidying.put_in_order(shelf_id, present, wanted_ids)
       }
-    } catch no_room { return Plan { steps: tidying.steps, no_room, gone } }
+    } catch no_room {
+      return Plan { steps: tidying.steps, no_room, gone }
+    }
   }
 
   Plan { steps: tidying.steps, no_room: none, gone }
@@ -43,11 +45,16 @@ fn Tidying.bring_home(edit self, shelf_id: Int, hers: [Int]) {
 
 // Other shelves' containers stay where they are until their own shelf's turn.
 fn Tidying.put_in_order(edit self, shelf_id: Int, hers: [Int], wanted_ids: Set<Int>) {
-  belonging = @shelves.row(shelf_id).map(it => it.id).filter(id => hers.has(id) or not wanted_ids.has(id))
+  belonging =
+    @shelves.row(shelf_id).map(it => it.id).filter(id => hers.has(id) or not wanted_ids.has(id))
   staying = longest_run(belonging.map(id => hers.find(id) else hers.size)).map(at => belonging[at])
   for index, id in hers {
     if staying.has(id) { continue }
-    if index == 0 { @move(id, Spot { shelf_id, position: 1 }) } else { @move_after(id, shelf_id, hers[index - 1]) }
+    if index == 0 {
+      @move(id, Spot { shelf_id, position: 1 })
+    } else {
+      @move_after(id, shelf_id, hers[index - 1])
+    }
   }
 
   for id in belonging {
