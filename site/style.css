@@ -144,6 +144,13 @@ dialog.change > :is(form, .stack) { gap: 0.75rem; padding-top: 0.75rem; border-t
 dialog.change .sentences { font-size: 1rem }
 dialog.change > * { margin: 0 }
 
+/* Putting things back */
+
+.steps { display: grid; gap: 0.75rem; padding-inline-start: 2rem }
+.steps p { margin: 0 }
+.steps button { margin-top: 0.5rem }
+.to-steps, :not(dialog) > .put-back { font-size: 1.125rem }
+
 /* The report. Color only repeats what the words say. */
 
 .summary { display: grid; gap: 0.25rem; font-size: 1.25rem }

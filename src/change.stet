@@ -112,7 +112,9 @@ fn overrules_her(normal: Arrangement, name: Str, feel: Feel) -> Bool {
     unicode.name_key(it.container.name) == key
       and it.container.feel != feel
       and (it.container.feel is :unknown
-        or expected.any(other => other.spot != it.spot and other.container.feel == it.container.feel))
+        or expected.any(
+          other => other.spot != it.spot and other.container.feel == it.container.feel
+        ))
   })
 }
 

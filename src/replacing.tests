@@ -30,7 +30,7 @@ pub fn adding(
   reporting(cook, :add(name, likeness, spot_on(cook, "Baking", position)))
 }
 
-fn removing(cook: TestClient, name: Str) -> ExportCall<Text> {
+pub fn removing(cook: TestClient, name: Str) -> ExportCall<Text> {
   reporting(cook, :remove(container_id(cook, name)))
 }
 

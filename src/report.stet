@@ -7,9 +7,10 @@ import ./history { Event }
 import ./kitchen { Kitchen }
 import ./promises
 import ./state { State }
+import ./steps { plan }
 
-// What she can accept, which `revision` stands for.
-pub data Changes { revision: Int, findings: Findings }
+// What she can accept, which `revision` stands for. `step_count` moves would put it back.
+pub data Changes { revision: Int, findings: Findings, step_count: Int }
 
 pub data Visitor { key id: Text, name: Text, since: Moment, change_count: Int }
 
@@ -61,6 +62,7 @@ fn report_on(kitchen: Kitchen, lately: [Event]) -> Report {
     changes: Changes {
       revision: kitchen.revision,
       findings: findings(kitchen.normal, kitchen.current),
+      step_count: plan(kitchen.normal, kitchen.current).steps.size,
     },
     visitors: visitors_in(kitchen),
     lately,

@@ -2,6 +2,7 @@
 import ./arrangement { ContainerName, Placed, ShelfName, Spot }
 import ./differences { MixUp, among, mix_ups }
 import ./kitchen { Kitchen }
+import ./putting_back { PuttingBack, putting_back }
 
 // How a container compares with what the cook expects.
 pub type Standing = in_place | out_of_place | new | gone
@@ -25,6 +26,7 @@ pub data ShelvesView {
   revision: Int,
   shelves: List<ShelfView>,
   gone: List<ContainerView>,
+  putting_back: PuttingBack,
 }
 
 pub fn shelves_view(cook_id: Str, kitchen: Kitchen) -> ShelvesView {
@@ -42,6 +44,7 @@ pub fn shelves_view(cook_id: Str, kitchen: Kitchen) -> ShelvesView {
     gone: expected
       .filter(it => among(actual, it.container.id) is none)
       .map(it => ContainerView { ..on_shelf(it, it.spot, []), standing: :gone }),
+    putting_back: putting_back(kitchen.normal, kitchen.current),
   }
 }
 

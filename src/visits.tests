@@ -169,6 +169,7 @@ test "a helper reports changes, reads them back and checks out" with scenarios, 
     expect tab.texts(css("dialog li")) == [
       "You used up flour, and left its container in place.",
       "You added baking soda at Baking shelf, second from the left.",
+      "Move baking soda from Baking shelf, second from the left, to Baking shelf, third from the left, after citric acid.",
       "Baking shelf, second from the left, now holds baking soda instead of citric acid. They feel alike. Look for citric acid third from the left.",
     ]
     tab.click("That's everything, check me out")

@@ -77,6 +77,13 @@ pub view ReportView(latest: Report) {
     <p class="empty"><a href="/shelves">"Begin by listing your shelves."</a></p>
   }
   <MixUps findings={@loaded.findings}/>
+  if @loaded.step_count > 0 {
+    <p class="to-steps">
+      <a href="/shelves#put-back">
+        "{@loaded.step_count.with_noun("move", "moves")} would put things back."
+      </a>
+    </p>
+  }
   <div class="keeps-focus" tabindex="-1"><Visitors visitors={latest.visitors}/></div>
   <ShelfByShelf findings={@loaded.findings}/>
   if not @loaded.findings.shelves.is_empty() {

@@ -7,6 +7,7 @@ import ./change_dialogs { ChangeDialogs, Opened }
 import ./jar { GoneList, Jar }
 import ./layout { Shell }
 import ./shelf_forms { NewShelfForm, ShelfDialog }
+import ./steps_view { HowToPutBack }
 
 view ShelvesScreen() at "/shelves" in Shell {
   live kitchen = await Server.shelves.mine()
@@ -17,6 +18,7 @@ view ShelvesScreen() at "/shelves" in Shell {
     <h1>"Your shelves"</h1>
     <p>"As they are now, with every change that has been reported."</p>
   </hgroup>
+  <HowToPutBack kitchen={@kitchen}/>
   if not @kitchen.shelves.is_empty() { <Finder kitchen={@kitchen}/> }
   <div class="shelves" tabindex="-1">
     for shelf in @kitchen.shelves {

@@ -3,6 +3,7 @@ import widgets/dialog
 import ../../src/visits { VisitView }
 import ./layout { Shell }
 import ./shelf_board { ShelfBoard }
+import ./steps_view { HowToPutBack, StepsToRead }
 
 view VisitScreen(cook_id: Text) at "/kitchens/{cook_id}" in Shell {
   live visit = await Server.visits.mine(cook_id)
@@ -21,6 +22,7 @@ view VisitScreen(cook_id: Text) at "/kitchens/{cook_id}" in Shell {
     </p>
   </hgroup>
   <ShelfBoard kitchen={@visit.kitchen}/>
+  <HowToPutBack kitchen={@visit.kitchen}/>
   <Warnings visit={@visit}/>
   if @visit.since is not none {
     <div class="row">
@@ -89,6 +91,7 @@ view VisitCard(visit: VisitView) {
       <ol class="reported">
         for i, change in visit.changes key i { <li>"You {change}."</li> }
       </ol>
+      <StepsToRead how={visit.kitchen.putting_back}/>
       <Warnings visit={visit}/>
       <div class="row">
         <button class="primary" on.click={await check_out()}>

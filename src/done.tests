@@ -1,0 +1,218 @@
+// The steps on each screen, and their "Done" button.
+import test_tabs { BrowserTab, css, role }
+import server/scenarios { TestClient, wait }
+import ./alike { note_alike_by_name }
+import ./home { new_cook }
+import ./main { play }
+import ./people { helper_of, id_of }
+import ./replacing { adding, baker, removing }
+import ./report { report_of, summary_in }
+import ./shelves { shown_on }
+import ./visits { container_id, moving, reporting, spot_on }
+
+// Mara has Baking and Drinks, and Ann is her helper.
+pub fn mara_and_ann() -> (TestClient, TestClient) {
+  mara = baker()
+  mara.send(Server.shelves.add("Drinks", "tea, coffee"))
+  ann = helper_of(mara, "Ann")
+  (mara, ann)
+}
+
+pub fn steps_in(tab: BrowserTab) -> List<Text> { tab.texts(css("#put-back p")) }
+
+pub fn press_done(tab: BrowserTab) {
+  wait(1s)
+  tab.click("Done")
+}
+
+const spices: List<Text> = [
+  "basil", "bay", "cayenne", "cinnamon", "cloves", "cumin", "ginger", "nutmeg", "oregano",
+  "paprika", "pepper", "thyme",
+]
+
+fn cook_with_rack() -> TestClient {
+  cook = new_cook("Mara")
+  cook.send(Server.shelves.add("Spice rack", spices.join(", ")))
+  note_alike_by_name(cook, spices.map(name => name[..]))
+  cook
+}
+
+test "one move mends twelve warnings" with scenarios, test_tabs {
+  play(() => {
+    mara = cook_with_rack()
+    ann = helper_of(mara, "Ann")
+    _ = ann.send(moving(mara, "thyme", "Spice rack", 1))
+    (report, tab) = (mara.open_tab("/"), ann.open_tab("/kitchens/{id_of(mara)}"))
+    expect report.count(css(".mix-ups li")) == 12
+    expect report.texts(css(".mix-ups + p a")) == ["1 move would put things back."]
+    expect steps_in(tab) == [
+      "Move thyme from Spice rack, first from the left, to Spice rack, twelfth from the left, after pepper.",
+    ]
+
+    press_done(tab)
+    expect tab.is_visible("Check out with 2 changes")
+      and not tab.is_visible("How to put things back")
+    expect tab.is_focused(css("#put-back"))
+
+    // Her link is counted as of when she loaded the report.
+    wait(2s)
+    expect report.is_visible("1 move would put things back.")
+    report.click("Load the new report")
+    expect summary_in(report)[0] == "Nothing is reported out of place."
+    expect report.count(css(".to-steps")) == 0
+  })
+}
+
+test "a reversed rack shows ten steps, to her by the link and to a visitor at the check-out"
+    with scenarios, test_tabs {
+  play(() => {
+    mara = cook_with_rack()
+    ann = helper_of(mara, "Ann")
+    for name in spices[1..] { _ = ann.send(moving(mara, name, "Spice rack", 1)) }
+    tab = mara.open_tab("/")
+    tab.click("11 moves would put things back.")
+    lines = steps_in(tab)
+    expect tab.is_focused(css("#put-back")) and lines[10..] == ["And 1 more."]
+    expect lines[0]
+      == "Move bay from Spice rack, eleventh from the left, to Spice rack, twelfth from the left, after basil."
+    expect tab.count(css("#put-back button")) == 1
+      and tab.count(css(".steps li:first-child button")) == 1
+
+    visit = ann.open_tab("/kitchens/{id_of(mara)}")
+    visit.click("Check out with 11 changes")
+    expect visit.texts(css("dialog .put-back p")) == lines
+    expect visit.count(css("dialog .put-back button")) == 0
+  })
+}
+
+test "the steps that are left read as they did, whoever presses Done" with scenarios, test_tabs {
+  play(() => {
+    (mara, ann) = mara_and_ann()
+    _ = ann.send(moving(mara, "salt", "Drinks", 1))
+    _ = ann.send(moving(mara, "tea", "Baking", 2))
+    _ = ann.send(adding(mara, "cocoa", :nothing_else, 1))
+    tab = if each(true, false) {
+      ann.open_tab("/kitchens/{id_of(mara)}")
+    } else {
+      mara.open_tab("/shelves")
+    }
+
+    steps: List<Text> = [
+      "Move salt from Drinks, first from the left, to Baking, fifth from the left, after sugar.",
+      "Move cocoa from Baking, first from the left, to Baking, sixth from the left, after rice.",
+      "Move tea from Baking, second from the left, to Drinks, first from the left.",
+    ]
+    for done in 0..3 {
+      expect steps_in(tab) == steps[done..]
+      press_done(tab)
+      expect tab.is_focused(css("#put-back"))
+    }
+
+    report = mara.open_tab("/")
+    expect steps_in(tab) == []
+      and report.texts(css(".by-shelf li")) == [
+        "New: cocoa, fifth from the left. The container feels like nothing else on your shelves.",
+      ]
+    expect report.count(css(".to-steps, .by-shelf button")) == 0
+  })
+}
+
+test "the step is the same however salt came to be before sugar" with scenarios, test_tabs {
+  play(() => {
+    (mara, ann) = mara_and_ann()
+    match each(0..3) {
+      0 => { _ = ann.send(moving(mara, "salt", "Baking", 2)) }
+      1 => { _ = ann.send(moving(mara, "sugar", "Baking", 3)) }
+      else => {
+        _ = ann.send(removing(mara, "sugar"))
+        _ = ann.send(adding(mara, "Sugar", :nothing_else, 3))
+      }
+    }
+
+    expect steps_in(ann.open_tab("/kitchens/{id_of(mara)}")) == [
+      "Move salt from Baking, second from the left, to Baking, third from the left, after sugar.",
+    ]
+  })
+}
+
+test "Done is refused if someone else's change came first, whether or not the screen has it"
+    with scenarios, test_tabs {
+  play(() => {
+    (mara, ann) = mara_and_ann()
+    bo = helper_of(mara, "Bo")
+    _ = ann.send(moving(mara, "salt", "Baking", 2))
+    tab = ann.open_tab("/kitchens/{id_of(mara)}")
+    (change, is_shown) = (moving(mara, each("flour", "coffee"), "Drinks", 1), each(true, false))
+    if not is_shown {
+      tab.set_network(:late_request(1500ms), only: "visits/report")
+      tab.click("Done")
+    }
+
+    _ = bo.send(change)
+    wait(3s)
+    if is_shown { tab.click("Done") }
+    expect tab.has_text(
+      css("body"),
+      if is_shown { "changed since" } else { "The shelves have just changed." },
+    )
+    expect tab.is_visible("Check out with 1 change")
+
+    press_done(tab)
+    expect tab.is_visible("Check out with 2 changes")
+  })
+}
+
+test "a double click, or a lost reply, doesn't take the next step too" with scenarios, test_tabs {
+  play(() => {
+    (mara, ann) = mara_and_ann()
+    _ = ann.send(moving(mara, "rice", "Baking", 1))
+    _ = ann.send(moving(mara, "coffee", "Drinks", 1))
+    tab = ann.open_tab("/kitchens/{id_of(mara)}")
+    tab.set_network(each(:ok, :lost_reply(1)))
+    tab.double_click("Done")
+    wait(45s)
+    expect steps_in(tab) == [
+      "Move coffee from Drinks, first from the left, to Drinks, second from the left, after tea.",
+    ]
+  })
+}
+
+test "a shelf with a gap waits for its container to be put back" with scenarios, test_tabs {
+  play(() => {
+    (mara, ann) = mara_and_ann()
+    sugar = container_id(mara, "sugar")
+    _ = ann.send(removing(mara, "sugar"))
+    _ = ann.send(moving(mara, "salt", "Baking", 1))
+    _ = ann.send(moving(mara, "rice", "Drinks", 2))
+    tab = ann.open_tab("/kitchens/{id_of(mara)}")
+    gap =
+      "Baking can't be put back while sugar is gone. If you have its container, put it back empty."
+    expect steps_in(tab) == [
+      "Move rice from Drinks, second from the left, to Baking, third from the left, after flour.",
+      gap,
+    ]
+    press_done(tab)
+    expect steps_in(tab) == [gap] and shown_on(tab, "Baking") == "salt, flour, rice"
+
+    _ = ann.send(reporting(mara, :put_back(sugar, spot_on(mara, "Baking", 1), true)))
+    wait(2s)
+    expect steps_in(tab)
+      == ["Move flour from Baking, third from the left, to Baking, first from the left."]
+  })
+}
+
+test "with no room for the first step, there's no button and no link" with scenarios, test_tabs {
+  play(() => {
+    mara = new_cook("Mara")
+    names = List.filled_by(30, index => if index == 2 { "salt" } else { "jar {index}" })
+    mara.send(Server.shelves.add("Baking", names.join(", ")))
+    mara.send(Server.shelves.add("Drinks", "tea, coffee"))
+    ann = helper_of(mara, "Ann")
+    _ = ann.send(moving(mara, "salt", "Drinks", 1))
+    _ = ann.send(adding(mara, "cocoa", :nothing_else, 30))
+    tab = ann.open_tab("/kitchens/{id_of(mara)}")
+    expect steps_in(tab) == ["There's no room on Baking for salt."]
+      and not tab.is_visible(role(:button, "Done"))
+    expect mara.open_tab("/").count(css(".to-steps")) == 0
+  })
+}
