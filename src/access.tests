@@ -9,6 +9,7 @@ import ./door
 import ./home { new_cook }
 import ./main { play }
 import ./people { helper_of, id_of, invite_by_name, member_id }
+import ./requests { asking }
 import ./reset { reset_code }
 import ./shelves { cook_with_shelves }
 import ./visits { container_id, moving }
@@ -38,6 +39,7 @@ fn set_up_kitchen(name: Str) -> Customer {
   cook.send(Server.door.note_member(member_id(cook, "helper-{name}")))
   helper.send(Server.visits.check_out(id_of(cook), 0))
   _ = helper.send(moving(cook, "{name} sugar", "{name} shelf", 1))
+  cook.send(asking(cook, "{name} shelf"))
 
   invited = joined("invited-{name}")
   invite_by_name(cook, "invited-{name}")
@@ -79,6 +81,7 @@ test "a helper can't tell who else has come or been invited" with scenarios {
     (ann, bo) = (helper_of(mara, "Ann"), helper_of(mara, "bo"))
     ann.send(Server.home.set_up_kitchen())
     ann.send(Server.shelves.add("Tins", "tea, coffee"))
+    _ = helper_of(ann, "dee").send(moving(ann, "coffee", "Tins", 1))
     invite_by_name(ann, "nurse")
     ids = [container_id(ann, "tea"), container_id(ann, "coffee")]
     (check_in, code) = (Server.visits.check_in(id_of(mara)), reset_code("bo"))
@@ -100,6 +103,7 @@ test "a stranger can't tell what's on the shelves, or what feels alike" with sce
   set_time_limit(5m)
   two_worlds.run(play, worlds => {
     (mara, stranger, _) = (cook_with_shelves(), cook_with_shelves("Mal"), joined("cy"))
+    _ = helper_of(stranger, "dee").send(moving(stranger, "salt", "Spice shelf", 1))
     invite_by_name(stranger, "nurse")
 
     // Ids count up in each kitchen, so Mal's have the same ones, and can guess her next.

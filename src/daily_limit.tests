@@ -8,6 +8,7 @@ import ./door
 import ./main { play }
 import ./people { helper_of, id_of, invite_by_name, member_id }
 import ./report { report_of }
+import ./requests { asking, withdrawing }
 import ./shelves { cook_with_shelves }
 import ./visiting
 import ./visits { moving, spice_shelf }
@@ -70,8 +71,9 @@ test "at the limit, all that adds an entry is refused, apart from what ends a vi
     (mara, zoe, yan) = (cook_with_shelves(), cook_with_shelves("Zoe"), cook_with_shelves("Yan"))
     for cook in [copy zoe, copy yan] { invite_by_name(cook, "Mara") }
     mara.send(Server.visiting.join(id_of(zoe)))
-    _ = helper_of(mara, "Ann").send(moving(mara, "salt", "Spice shelf", 1))
-    check_in_often(mara, zoe, 1997)
+    _ = helper_of(mara, "Ann").send(moving(mara, "salt", "Baking shelf", 1))
+    mara.send(asking(mara, "Spice shelf"))
+    check_in_often(mara, zoe, 1996)
 
     // Of five at once, just two are taken.
     check_in = Server.visits.check_in(id_of(zoe))
@@ -83,6 +85,8 @@ test "at the limit, all that adds an entry is refused, apart from what ends a vi
     for reply in [
       mara.post_call(moving(mara, "cumin", "Spice shelf", 1)),
       mara.post_call(Server.report.accept(report_of(mara).changes.revision)),
+      mara.post_call(asking(mara, "Baking shelf")),
+      mara.post_call(withdrawing(mara, "Spice shelf")),
       mara.post_call(Server.door.note_member(ann_id)),
       mara.post_call(Server.door.note_guest("The plumber")),
       mara.post_call(Server.visiting.join(id_of(yan))),
@@ -111,5 +115,6 @@ test "at the limit, all that adds an entry is refused, apart from what ends a vi
 
     // What adds no entry isn't limited.
     mara.send(Server.shelves.add("Tins", "tea"))
+    mara.send(asking(mara, "Spice shelf"))
   })
 }

@@ -3,6 +3,7 @@ import calls
 import ./arrangement { Arrangement, Spot }
 import ./change { Change }
 import ./kitchen_rules { has_no_new_comma, is_described_as_before, is_news_kept }
+import ./order { out_of_order }
 
 // A report can be accepted until this many changes have come after it.
 const kept_revisions = 20
@@ -25,6 +26,7 @@ pub data Kitchen {
   invited_at: List<Moment> = [],     // when she sent her latest invitations
   // The same with their addresses. It lacks any that were sent before this was kept.
   invited_addresses: List<(Text, Moment)> = [],
+  requests: List<Int> = [],  // the shelves that she has asked to have put back, by id
 }
 
 // What the report relies on: ids are distinct, new ones are unused, and every arrangement has the
@@ -211,10 +213,19 @@ pub fn Kitchen.new_id(edit self) -> Int {
 }
 
 // Call this after anything that the cook does to the shelves. A page that she loaded before it can
-// then no longer be accepted, which would undo what she has just done.
+// then no longer be accepted, which would undo what she has just done. It may also have put a shelf
+// in order, as even a renaming can.
 pub fn Kitchen.outdate_reports(edit self) {
   @revision += 1
   @earlier.clear()
+  @requests = unmet(@requests, @normal, @current)
+}
+
+// A request ends for good once its shelf is in order.
+fn unmet(requests: [Int], normal: Arrangement, current: Arrangement) -> List<Int> {
+  if requests.is_empty() { return [] }
+  untidy = out_of_order(normal, current)
+  requests.filter(id => untidy.has(id))
 }
 
 // ## Visits
@@ -257,6 +268,7 @@ pub fn Kitchen.record_for_visitor(
   reported = change.by_visitor(@current, @normal, @revision + 1)
   words = @record(reported)
   proof arrangement.others_are_kept(old @current, @current, reported.container_id(@revision))
+  @requests = unmet(@requests, @normal, @current)
   @visits.get_or_insert(visitor_id, Visit { name, since: now }).changes.push(words)
   words
 }

@@ -7,6 +7,7 @@ import ./kitchen { Kitchen }
 import ./listing
 import ./order { out_of_order }
 import ./putting_back { putting_back }
+import ./requests { drop_request, make_request }
 
 // There are few of each, so that steps often concern the same jar, name or place.
 type Pick = Int where 0 <= it <= 9
@@ -33,6 +34,9 @@ type Step =
   | note_distinct(Pick)
   | load_report(Tab)
   | accept_report(Tab)
+  | ask(Row)
+  | withdraw(Row)
+  | do_first_step(by_cook: Bool)
 
 // ## The model
 
@@ -52,6 +56,7 @@ type Model {
   expected: Rows,
   pages: Map<Int, Page> = Map(),
   next_group: Int = 10,
+  requests: List<Int> = [],
 }
 
 data Place { row: Int, position: Int, is_empty: Bool }
@@ -392,6 +397,7 @@ fn Both.expect_outcome<E>(edit self, is_possible: Bool, make_edit: fn(edit Kitch
 
   expect is_possible
   @kitchen = edited
+  @model.requests = @model.requests.filter(row => not @model.is_in_order(row))
 }
 
 fn Both.expect_recorded(edit self, is_possible: Bool, change: Change, by_cook: Bool) {
@@ -473,6 +479,23 @@ fn Both.take_step(edit self, step: Step) {
       page = copy @model.pages.get(tab) else return
       @expect_outcome(@model.accept(page), it => it.accept(page.revision))
     }
+    :ask(row) => if not @model.requests.has(row) {
+      is_possible = not @model.is_in_order(row)
+      if is_possible { @model.requests.push(row) }
+      @expect_outcome(is_possible, it => { _ = make_request(edit it, row) })
+    }
+    :withdraw(row) => {
+      @model.requests.retain(it => it != row)
+      _ = drop_request(edit @kitchen, row)
+    }
+    :do_first_step(by_cook) => {
+      first = putting_back(@kitchen.normal, @kitchen.current).steps.first() else return
+      (jar, left) =
+        (@model.jars.find_where(it => it.id == first.id) else never, @model.how_to_put_back())
+      expect @model.put(jar, first.to.shelf_id, first.to.position, by_cook)
+      @expect_recorded(true, :move(first.id, first.to), by_cook)
+      expect @model.how_to_put_back() == left[1..]
+    }
   }
 }
 
@@ -514,6 +537,7 @@ fn Both.expect_to_agree(self) {
   count = jars.count(jar => place_in(@model.expected, jar) != place_in(@model.real, jar))
   expect found.summary.contains(if count == 0 { "Nothing is" } else { "{count} container" })
 
+  expect @kitchen.requests == @model.requests
   how = putting_back(@kitchen.normal, @kitchen.current)
   expect how.steps.map(it => it.sentence) + how.notes == @model.how_to_put_back()
   expect out_of_order(@kitchen.normal, @kitchen.current)

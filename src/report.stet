@@ -6,6 +6,7 @@ import ./history
 import ./history { Event }
 import ./kitchen { Kitchen }
 import ./promises
+import ./requests { Request, requests_in }
 import ./state { State }
 import ./steps { plan }
 
@@ -18,6 +19,7 @@ pub data Report {
   has_shelves: Bool,
   changes: Changes,
   visitors: List<Visitor>,
+  requests: List<Request>,
   lately: List<Event>,
 }
 
@@ -65,6 +67,7 @@ fn report_on(kitchen: Kitchen, lately: [Event]) -> Report {
       step_count: plan(kitchen.normal, kitchen.current).steps.size,
     },
     visitors: visitors_in(kitchen),
+    requests: requests_in(kitchen),
     lately,
   }
 }

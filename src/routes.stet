@@ -10,6 +10,7 @@ import ./home
 import ./invitation_mail
 import ./people
 import ./report
+import ./requests
 import ./reset
 import ./shelves
 import ./visiting
@@ -27,6 +28,7 @@ pub fn add(edit router: backend.Router) {
   home.add_routes(edit router)
   people.add_routes(edit router)
   report.add_routes(edit router)
+  requests.add_routes(edit router)
   reset.add_routes(edit router)
   shelves.add_routes(edit router)
   visiting.add_routes(edit router)
