@@ -149,6 +149,8 @@ dialog.change > * { margin: 0 }
 .steps { display: grid; gap: 0.75rem; padding-inline-start: 2rem }
 .steps p { margin: 0 }
 .steps button { margin-top: 0.5rem }
+.request { font-weight: 600 }
+.request p { margin: 0 }
 .to-steps, :not(dialog) > .put-back { font-size: 1.125rem }
 
 /* The report. Color only repeats what the words say. */

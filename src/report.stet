@@ -5,13 +5,15 @@ import ./findings { Findings, findings }
 import ./history
 import ./history { Event }
 import ./kitchen { Kitchen }
+import ./order { out_of_order }
 import ./promises
 import ./requests { Request, requests_in }
 import ./state { State }
 import ./steps { plan }
 
-// What she can accept, which `revision` stands for. `step_count` moves would put it back.
-pub data Changes { revision: Int, findings: Findings, step_count: Int }
+// What she can accept, which `revision` stands for. `step_count` moves would put it back, and
+// `out_of_order` has the ids of the shelves that she can ask about.
+pub data Changes { revision: Int, findings: Findings, step_count: Int, out_of_order: List<Int> }
 
 pub data Visitor { key id: Text, name: Text, since: Moment, change_count: Int }
 
@@ -65,6 +67,7 @@ fn report_on(kitchen: Kitchen, lately: [Event]) -> Report {
       revision: kitchen.revision,
       findings: findings(kitchen.normal, kitchen.current),
       step_count: plan(kitchen.normal, kitchen.current).steps.size,
+      out_of_order: out_of_order(kitchen.normal, kitchen.current),
     },
     visitors: visitors_in(kitchen),
     requests: requests_in(kitchen),

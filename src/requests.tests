@@ -1,9 +1,11 @@
 import calls { Edit, ExportCall }
 import tasks
-import server/scenarios { TestClient, kill, start }
-import ./done { mara_and_ann }
+import test_tabs { BrowserTab, css }
+import server/scenarios { TestClient, becomes_true, kill, start, wait }
+import ./done { mara_and_ann, press_done, steps_in }
 import ./history
 import ./main { play }
+import ./people { helper_of, id_of }
 import ./replacing { removing }
 import ./report { report_of }
 import ./shelves
@@ -119,5 +121,129 @@ test "two askings that race with the move that meets them leave no request" with
       expect replies[0].status() == 200 and replies.count(it => it.status() < 300) == 3 - refusals
       expect asked_for(mara) == [] and own_history(mara).size == Int(refusals < 2)
     })
+  })
+}
+
+// ## Through the page
+
+const ask_for_baking = "Ask for Baking to be put back"
+const has_asked = "Mara has asked for Baking to be put back."
+
+fn requests_in_report(tab: BrowserTab) -> List<Text> { tab.texts(css(".request p")) }
+
+test "her people see a request until one of them has met it" with scenarios, test_tabs {
+  play(() => {
+    (mara, ann) = mara_and_ann()
+    _ = ann.send(moving(mara, "rice", "Baking", 1))
+    _ = ann.send(moving(mara, "coffee", "Drinks", 1))
+    report = mara.open_tab("/")
+    report.double_click(ask_for_baking)
+    expect report.texts(css(":focus p")) == ["You've asked for Baking to be put back."]
+    expect own_history(mara) == [asked] and not report.is_visible("Load the new report")
+    expect report.texts(css(".by-shelf button")) == ["Withdraw", "Ask for Drinks to be put back"]
+
+    tab = ann.open_tab("/kitchens/{id_of(mara)}")
+    expect tab.texts(css("#check-out .request")) == [has_asked]
+    tab.click("Check out with 2 changes")
+    expect tab.texts(css("dialog .request")) == [has_asked]
+    tab.click("That's everything, check me out")
+    expect tab.is_visible("You're checked out.")
+
+    kill()
+    start([])
+    later = helper_of(mara, "Bo").open_tab("/kitchens/{id_of(mara)}")
+    later.click("See how to put things back")
+    expect later.is_visible(has_asked)
+      and later.texts(css(":focus p"))[0]
+        == "Move rice from Baking, first from the left, to Baking, fourth from the left, after salt."
+    press_done(later)
+    expect becomes_true(1m, () => requests_in_report(report) == [])
+      and not later.is_visible(has_asked)
+    report.click(ask_for_baking)
+    expect report.has_text(css("body"), "Baking is already in order.")
+
+    _ = ann.send(moving(mara, "rice", "Baking", 1))
+    wait(2s)
+    expect requests_in_report(report) == [] and not later.is_visible(has_asked)
+  })
+}
+
+test "accepting ends a request, as she's warned, unless the shelf has changed since"
+    with scenarios, test_tabs {
+  play(() => {
+    (mara, ann) = mara_and_ann()
+    _ = ann.send(moving(mara, "rice", "Baking", 1))
+    (report, has_changed) = (mara.open_tab("/"), each(false, true))
+    report.click(ask_for_baking)
+    if has_changed { _ = ann.send(moving(mara, "flour", "Baking", 4)) }
+    wait(2s)
+    report.click("Accept this as normal")
+    expect report.has_text(css("dialog"), "This may end your request for Baking.")
+    report.click("Accept")
+
+    shelves = mara.open_tab("/shelves")
+    if not has_changed {
+      expect steps_in(shelves) == []
+        and requests_in_report(report) == []
+        and own_history(mara).size == 2
+      return
+    }
+
+    step =
+      "Move flour from Baking, fourth from the left, to Baking, second from the left, after rice."
+    expect steps_in(shelves) == [step] and asked_for(mara) == ["Baking"]
+    wait(1s)
+    report.click("Withdraw your request for Baking")
+    expect report.texts(css(":focus button")) == [ask_for_baking] and asked_for(mara) == []
+    wait(2s)
+    expect steps_in(shelves) == [step]
+  })
+}
+
+test "the warning names each request, even one that's slow to be saved" with scenarios, test_tabs {
+  play(() => {
+    (mara, ann) = mara_and_ann()
+    _ = ann.send(moving(mara, "rice", "Drinks", 1))
+    report = mara.open_tab("/")
+    report.set_network(each(:late_request(1500ms), :late_reply(1500ms)), only: "requests/ask")
+    report.click(ask_for_baking)
+    report.click("Ask for Drinks to be put back")
+    expect becomes_true(10s, () => report.is_enabled("Accept this as normal"))
+    report.click("Accept this as normal")
+    expect report.has_text(
+      css("dialog"),
+      "This may end your request for Baking. This may end your request for Drinks.",
+    )
+  })
+}
+
+test "an open report has a request for a shelf that was in order when it was loaded"
+    with scenarios, test_tabs {
+  play(() => {
+    (mara, ann) = mara_and_ann()
+    if each(false, true) {
+      _ = ann.send(reporting(mara, :empty(container_id(mara, "flour"))))
+    }
+
+    report = mara.open_tab("/")
+    _ = ann.send(moving(mara, "rice", "Baking", 1))
+    mara.send(asking(mara, "Baking"))
+    wait(2s)
+    expect requests_in_report(report) == ["You've asked for Baking to be put back."]
+    report.click("Withdraw your request for Baking")
+    expect asked_for(mara) == [] and report.count(css("main:focus-within")) == 1
+    expect not report.is_visible(ask_for_baking)
+  })
+}
+
+test "a request doesn't slow a check-out with no changes" with scenarios, test_tabs {
+  play(() => {
+    (mara, ann) = mara_and_ann()
+    _ = ann.send(moving(mara, "rice", "Baking", 1))
+    mara.send(asking(mara, "Baking"))
+    tab = helper_of(mara, "Bo").open_tab("/kitchens/{id_of(mara)}")
+    expect tab.texts(css("#check-out .request")) == [has_asked]
+    tab.click("Nothing changed, check me out")
+    expect tab.is_visible("You're checked out.") and asked_for(mara) == ["Baking"]
   })
 }

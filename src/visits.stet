@@ -6,6 +6,7 @@ import ./change { Change }
 import ./findings { findings }
 import ./kitchen { Kitchen }
 import ./kitchen_rules
+import ./requests { Request, requests_in }
 import ./shelf_views { ShelvesView, shelves_view }
 import ./state { State }
 
@@ -15,6 +16,7 @@ pub data VisitView {
   cook_name: Text,
   kitchen: ShelvesView,
   mix_ups: List<Text>,
+  requests: List<Request>,
   since: Moment?,
   changes: List<Text>,
 }
@@ -25,6 +27,7 @@ export query mine(user: User, db: State, cook_id: Text) -> VisitView {
     cook_name: db.name_of(cook_id),
     kitchen: shelves_view(cook_id, kitchen),
     mix_ups: findings(kitchen.normal, kitchen.current).mix_ups,
+    requests: requests_in(kitchen),
     since: kitchen.visits.get(user.id)?.since,
     changes: kitchen.changes_by(user.id),
   }

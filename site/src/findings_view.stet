@@ -1,7 +1,7 @@
 // The report's sentences. They're paragraphs and lists under headings, so that a screen reader can
 // read straight through or jump from one shelf to the next.
 import icons { Icon }
-import ../../src/findings { Findings }
+import ../../src/findings { Findings, ShelfFindings }
 
 pub view MixUps(findings: Findings) {
   if not findings.mix_ups.is_empty() {
@@ -14,7 +14,7 @@ pub view MixUps(findings: Findings) {
   }
 }
 
-pub view ShelfByShelf(findings: Findings) {
+pub view ShelfByShelf(findings: Findings, after_shelf: view(ShelfFindings)) {
   if not findings.shelves.is_empty() {
     <section class="by-shelf">
       <h2>"Shelf by shelf"</h2>
@@ -25,6 +25,7 @@ pub view ShelfByShelf(findings: Findings) {
             for i, sentence in shelf.sentences key i { <li>{sentence}</li> }
           </ul>
           <p class="muted">{shelf.order}</p>
+          after_shelf(shelf)
         </div>
       }
     </section>

@@ -3,8 +3,10 @@ import router
 import widgets/dialog
 import ../../share/words { listed }
 import ../../src/report { Changes, Report, Visitor }
+import ../../src/requests
 import ./findings_view { MixUps, ShelfByShelf }
 import ./history_screen { EventList }
+import ./requests_view { OwnRequest }
 import ./visitors_view { Visitors }
 
 // Back and Forward return to this. They draw a screen from its last results and then start it over
@@ -44,8 +46,16 @@ pub view ReportView(latest: Report) {
     await load_latest()
   }
 
+  // Nor while this runs, or the question would leave out the new request.
+  action ask(shelf_id: Int) {
+    queue if running
+
+    await Server.requests.ask(shelf_id)
+  }
+
   fn accept(heard_revision: Int) {
-    detail = "From now on, your report will compare the shelves with this order."
+    warnings = latest.requests.map(it => " This may end your request for {it.shelf_name}.")
+    detail = "From now on, your report will compare the shelves with this order.{warnings.join("")}"
     if not await dialog.confirm("Accept this as normal?", detail, accept: "Accept") { return }
     await Server.report.accept(heard_revision)
     await load_latest()
@@ -85,12 +95,32 @@ pub view ReportView(latest: Report) {
     </p>
   }
   <div class="keeps-focus" tabindex="-1"><Visitors visitors={latest.visitors}/></div>
-  <ShelfByShelf findings={@loaded.findings}/>
+  <ShelfByShelf findings={@loaded.findings}>
+    view after_shelf(shelf) {
+      <div class="keeps-focus" tabindex="-1">
+        if latest.requests.first_where(it => it.shelf_id == shelf.id) is some(request) {
+          <OwnRequest request={request}/>
+        } else if @loaded.out_of_order.has(shelf.id) {
+          <button class="small" on.click={ask(shelf.id)}>
+            "Ask for {shelf.name} to be put back"
+          </button>
+        }
+      </div>
+    }
+  </ShelfByShelf>
+
+  // On another page she may have asked about a shelf that this report doesn't have.
+  <div class="keeps-focus" tabindex="-1">
+    for request in latest.requests
+        if not @loaded.findings.shelves.any(it => it.id == request.shelf_id) {
+      <OwnRequest request={request}/>
+    }
+  </div>
   if not @loaded.findings.shelves.is_empty() {
     <div class="accept">
       <button
         class="primary"
-        disabled={load_news.running}
+        disabled={load_news.running or ask.running}
         on.click={await accept(@loaded.revision)}
       >
         "Accept this as normal"

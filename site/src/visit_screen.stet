@@ -2,6 +2,7 @@
 import widgets/dialog
 import ../../src/visits { VisitView }
 import ./layout { Shell }
+import ./requests_view { RequestsBy }
 import ./shelf_board { ShelfBoard }
 import ./steps_view { HowToPutBack, StepsToRead }
 
@@ -62,6 +63,10 @@ view VisitCard(visit: VisitView) {
         " Check in when you arrive, and out before you leave."
       }
     </p>
+    <RequestsBy cook_name={visit.cook_name} requests={visit.requests}/>
+    if not visit.requests.is_empty() {
+      <button class="link" on.click={Window.focus("put-back")}>"See how to put things back"</button>
+    }
     <div class="row">
       if visit.since is none {
         <button
@@ -91,6 +96,7 @@ view VisitCard(visit: VisitView) {
       <ol class="reported">
         for i, change in visit.changes key i { <li>"You {change}."</li> }
       </ol>
+      <RequestsBy cook_name={visit.cook_name} requests={visit.requests}/>
       <StepsToRead how={visit.kitchen.putting_back}/>
       <Warnings visit={visit}/>
       <div class="row">
