@@ -88,6 +88,18 @@ fieldset[name=code] { display: contents }
   background: none;
 }
 
+/* On a phone, either way up, it stays on one plank and scrolls. Half a jar shows that there's more. */
+@media (max-width: 40rem), (max-height: 30rem) {
+  .shelf .jars {
+    grid-template-columns: none;
+    grid-auto-flow: column;
+    grid-auto-columns: min(29%, 7.5rem);
+    padding-top: 0.375rem;
+    overflow-x: auto;
+    scroll-padding-inline: 2rem;
+  }
+}
+
 /* The handle that a visitor drags a jar by. */
 .shelves .jars > li > button:not(.jar) { position: absolute; z-index: 1; inset: auto 0 0; margin-inline: auto; rotate: 90deg }
 .board .jar { padding-bottom: 1.75rem }

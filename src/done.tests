@@ -30,7 +30,7 @@ const spices: List<Text> = [
   "paprika", "pepper", "thyme",
 ]
 
-fn cook_with_rack() -> TestClient {
+pub fn cook_with_rack() -> TestClient {
   cook = new_cook("Mara")
   cook.send(Server.shelves.add("Spice rack", spices.join(", ")))
   note_alike_by_name(cook, spices.map(name => name[..]))

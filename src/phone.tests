@@ -1,0 +1,48 @@
+// A shelf that's longer than a phone is wide.
+import test_tabs { css }
+import server/scenarios { wait }
+import ./done { cook_with_rack }
+import ./main { play }
+import ./people { helper_of, id_of }
+import ./shelves { shown_on }
+
+test "on a phone a long shelf is one row, which scrolls to its last jar" with scenarios, test_tabs {
+  set_time_limit(2m)
+  play(() => {
+    mara = cook_with_rack()
+    for tab in [
+      mara.open_tab("/shelves"),
+      helper_of(mara, "Ann").open_tab("/kitchens/{id_of(mara)}"),
+    ] {
+      for (width, height) in [(340, 700), (844, 390)] {
+        tab.resize(width, height)
+        jars = tab.bounding_boxes(css(".jar"))
+        expect jars.size == 12 and not tab.overflows_horizontally(css("html"))
+        for i in 1..12 {
+          expect jars[i].x > jars[i - 1].x
+            and jars[i].y + jars[i].height == jars[0].y + jars[0].height
+        }
+
+        tab.scroll_by(css(".jars"), 2000.0, 0.0)
+        last = tab.bounding_box("thyme, twelfth from the left")
+        expect last.x > 0.0 and last.x + last.width <= F64(width)
+      }
+    }
+  })
+}
+
+test "a jar that's dragged to the phone's edge scrolls its shelf" with scenarios, test_tabs {
+  set_time_limit(2m)
+  play(() => {
+    mara = cook_with_rack()
+    tab = helper_of(mara, "Ann").open_tab("/kitchens/{id_of(mara)}")
+    tab.resize(390, 800)
+    tab.hover("Move basil")
+    tab.pointer_down()
+    shelf = tab.bounding_box(css(".jars"))
+    for x in [shelf.width / 2.0, shelf.width - 5.0] { tab.point_at(css(".jars"), x, 60.0) }
+    wait(5s)
+    tab.pointer_up()
+    expect shown_on(tab, "Spice rack").ends_with("thyme, basil")
+  })
+}
