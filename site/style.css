@@ -158,6 +158,7 @@ dialog.change > * { margin: 0 }
 
 /* Putting things back */
 
+#put-back { scroll-margin-top: 5rem }
 .steps { display: grid; gap: 0.75rem; padding-inline-start: 2rem }
 .steps p { margin: 0 }
 .steps button { margin-top: 0.5rem }

@@ -6,6 +6,7 @@ import ./home { new_cook }
 import ./main { play }
 import ./people { helper_of, id_of }
 import ./report { report_of }
+import ./requests { asking }
 import ./shelves
 import ./visits { moving }
 
@@ -43,6 +44,7 @@ test "long names don't push any screen off a small phone" with scenarios, test_t
     note_alike_by_name(mara, [first, second])
     ann = helper_of(mara, "A".repeat(60))
     _ = ann.send(moving(mara, first, shelf, 2))
+    if each(false, true) { mara.send(asking(mara, shelf)) }
 
     (cook_tab, visit_tab) = (mara.open_tab("/"), ann.open_tab("/"))
     cook_tab.resize(340, 700)

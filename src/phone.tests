@@ -5,6 +5,7 @@ import ./done { cook_with_rack }
 import ./main { play }
 import ./people { helper_of, id_of }
 import ./shelves { shown_on }
+import ./visits { moving }
 
 test "on a phone a long shelf is one row, which scrolls to its last jar" with scenarios, test_tabs {
   set_time_limit(2m)
@@ -44,5 +45,18 @@ test "a jar that's dragged to the phone's edge scrolls its shelf" with scenarios
     wait(5s)
     tab.pointer_up()
     expect shown_on(tab, "Spice rack").ends_with("thyme, basil")
+  })
+}
+
+test "her link doesn't leave the steps' heading under the top bar" with scenarios, test_tabs {
+  set_time_limit(2m)
+  play(() => {
+    mara = cook_with_rack()
+    _ = helper_of(mara, "Ann").send(moving(mara, "thyme", "Spice rack", 1))
+    tab = mara.open_tab("/")
+    tab.resize(390, 600)
+    tab.click("1 move would put things back.")
+    bar = tab.bounding_box(css(".shell > header"))
+    expect tab.bounding_box(css("#put-back h2")).y >= bar.y + bar.height
   })
 }
