@@ -192,7 +192,18 @@ pub fn Arrangement.find(self, id: Int) -> Placed? {
 
   claim every spot: Spot { @at(spot)?.id != id or result is not none }
 
-  @placements().first_where(placed => placed.container.id == id)
+  // Planning the steps calls this for each one, so it doesn't list the placements.
+  for shelf_id, shelf in @shelves {
+    invariant every spot: Spot { _rest.has(spot.shelf_id) or @at(spot)?.id != id }
+
+    index = shelf.containers.find_where(container => container.id == id) else continue
+    return Placed {
+      container: shelf.containers[index],
+      spot: Spot { shelf_id, position: index + 1 },
+    }
+  }
+
+  none
 }
 
 // A shelf's containers, leaving one out.
