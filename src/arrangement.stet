@@ -94,7 +94,7 @@ pub fn Arrangement.names_differ(self) -> Bool {
 }
 
 // To a proof this is none if memory runs out, so that it needn't rule that out.
-fn key_of(name: Str) -> Text? { unicode.name_key(name) }
+pub fn key_of(name: Str) -> Text? { unicode.name_key(name) }
 
 // Whether any higher id is free for a new shelf or container.
 pub spec fn Arrangement.has_ids_up_to(self, highest: Int) -> Bool {

@@ -1,39 +1,125 @@
 // Whether a shelf is in order: each container that the cook expects there is in its spot, with only
 // new ones to their right. A replacement counts as the container that it replaces.
-import unicode
-import ./arrangement { Arrangement, Placed, Spot }
+import ./arrangement { Arrangement, Container, Placed, Spot, key_of }
 
-// What she expects, with each replacement in the spot of the container that it replaces.
-pub fn with_replacements(normal: Arrangement, current: Arrangement) -> Arrangement {
-  (expected_ids, present_ids) = (normal.ids(), current.ids())
-  var gone_by_name = Map<Text, List<Spot>>()
-  for Placed { container, spot } in normal.placements() {
+pub spec fn is_in_order(normal: Arrangement, current: Arrangement, shelf_id: Int) -> Bool {
+  opaque
+
+  (hers, row) = (normal.row(shelf_id), current.row(shelf_id))
+  row.size >= hers.size and every i in 0..row.size {
+    if i < hers.size {
+      row[i].id == hers[i].id or replaces(normal, current, row[i], hers[i])
+    } else {
+      is_new(normal, current, row[i])
+    }
+  }
+}
+
+pub spec fn replaces(
+  normal: Arrangement,
+  current: Arrangement,
+  added: Container,
+  expected: Container,
+) -> Bool {
+  not normal.has_container(added.id)
+    and not current.has_container(expected.id)
+    and key_of(added.name) == key_of(expected.name)
+}
+
+// Whether she doesn't expect it, and it replaces nothing.
+pub spec fn is_new(normal: Arrangement, current: Arrangement, container: Container) -> Bool {
+  not normal.has_container(container.id) and every spot: Spot {
+    if normal.at(spot) is some(expected) { not replaces(normal, current, container, expected) }
+  }
+}
+
+// The ids of the shelves that aren't in order.
+pub fn out_of_order(normal: Arrangement, current: Arrangement) -> List<Int> {
+  claim every id: Int {
+    result.has(id) == (current.shelves.has(id) and not is_in_order(normal, current, id))
+  }
+
+  (expected_ids, gone) = (normal.ids(), gone_by_name(normal, current))
+  current.shelves.keys()
+    .filter(shelf_id => not stands_in_order(normal, current, expected_ids, gone, shelf_id))
+}
+
+fn stands_in_order(
+  normal: Arrangement,
+  current: Arrangement,
+  expected_ids: Set<Int>,
+  gone: Map<Text?, List<Spot>>,
+  shelf_id: Int,
+) -> Bool {
+  proved require every id: Int { expected_ids.has(id) == normal.has_container(id) }
+  proved require lists_the_gone(gone, normal, current)
+  claim result == is_in_order(normal, current, shelf_id)
+
+  (hers, row) = (normal.row(shelf_id), current.row(shelf_id))
+  for index, container in row {
+    if hers.get(index)?.id == container.id { continue }
+    if expected_ids.has(container.id) { return false }
+    vacant = gone.get(key_of(container.name)) else []
+    fits = if index < hers.size {
+      vacant.has(Spot { shelf_id, position: index + 1 })
+    } else {
+      vacant.is_empty()
+    }
+
+    if not fits { return false }
+  }
+
+  row.size >= hers.size
+}
+
+// The spots of the containers that are gone, by their names' keys. She may expect two of one name,
+// if she added one while the report had the other as gone.
+fn gone_by_name(normal: Arrangement, current: Arrangement) -> Map<Text?, List<Spot>> {
+  claim lists_the_gone(result, normal, current)
+
+  present_ids = current.ids()
+  var gone = Map<Text?, List<Spot>>()
+  expected = normal.placements()
+  for index, Placed { container, spot } in expected {
+    invariant every key: Text?, listed: Spot {
+      (gone.get(key) is some(spots) and spots.has(listed)) == any it in expected[..index] {
+        it.spot == listed
+          and not present_ids.has(it.container.id)
+          and key_of(it.container.name) == key
+      }
+    }
+
     if not present_ids.has(container.id) {
-      gone_by_name.get_or_insert(unicode.name_key(container.name), []).push(spot)
+      gone.get_or_insert(key_of(container.name), []).push(spot)
     }
   }
 
+  gone
+}
+
+spec fn lists_the_gone(
+  gone: Map<Text?, List<Spot>>,
+  normal: Arrangement,
+  current: Arrangement,
+) -> Bool {
+  every key: Text?, spot: Spot {
+    (gone.get(key) is some(spots) and spots.has(spot))
+      == (normal.at(spot) is some(it)
+        and not current.has_container(it.id)
+        and key_of(it.name) == key)
+  }
+}
+
+// What she expects, with each replacement in the spot of the container that it replaces.
+pub fn with_replacements(normal: Arrangement, current: Arrangement) -> Arrangement {
+  (expected_ids, gone) = (normal.ids(), gone_by_name(normal, current))
   var wanted = normal
   for Placed { container, spot } in current.placements() {
     if expected_ids.has(container.id) { continue }
-
-    // She may expect two of that name, if she added one while the report had the other as gone.
-    vacant = gone_by_name.get(unicode.name_key(container.name)) else continue
+    vacant = gone.get(key_of(container.name)) else continue
     home = vacant.first_where(it => it.shelf_id == spot.shelf_id) else vacant[0]
     wanted.shelves[home.shelf_id].containers[home.position - 1] = container
   }
 
   wanted
-}
-
-// The ids of the shelves that aren't in order, in the order that she listed them.
-pub fn out_of_order(normal: Arrangement, current: Arrangement) -> List<Int> {
-  wanted = with_replacements(normal, current)
-  wanted_ids = wanted.ids()
-  current.shelves.keys().filter(id => {
-    (hers, row) = (wanted.row(id).map(it => it.id), current.row(id).map(it => it.id))
-    row.size < hers.size
-      or row[..hers.size] != hers
-      or row[hers.size..].any(it => wanted_ids.has(it))
-  })
 }
