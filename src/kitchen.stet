@@ -2,7 +2,7 @@
 import calls
 import ./arrangement { Arrangement, Spot }
 import ./change { Change }
-import ./kitchen_rules { has_no_new_comma, is_described_as_before, is_news_kept }
+import ./kitchen_rules { are_requests_kept, has_no_new_comma, is_described_as_before, is_news_kept }
 import ./order { out_of_order }
 
 // A report can be accepted until this many changes have come after it.
@@ -78,6 +78,7 @@ pub fn Kitchen.follows(self, before: Kitchen) -> Bool {
 // Records someone's change for the cook's report, and returns it in words.
 pub fn Kitchen.record(edit self, change: Change) -> Text {
   claim identical(@normal, old @normal) and identical(@visits, old @visits)
+  claim identical(@requests, old @requests)
   claim if succeeds { is_described_as_before(old self, self) }
   claim if succeeds { has_no_new_comma(old self, self) }
   claim if succeeds {
@@ -118,6 +119,10 @@ pub fn Kitchen.accept(edit self, revision: Int) {
   }
 
   claim if succeeds { kitchen_rules.is_acceptance(old self, self) }
+  claim if succeeds {
+    are_requests_kept(old @requests, @requests, @normal, @current)
+  }
+
   claim identical(@current, old @current) and identical(@visits, old @visits)
   claim if succeeds { @follows(old self) }
   claim if succeeds and (old self).is_sound() { @is_sound() }
@@ -132,6 +137,10 @@ pub fn Kitchen.accept(edit self, revision: Int) {
 // that has changes she hasn't accepted, it goes in her report with those.
 pub fn Kitchen.record_own(edit self, change: Change) -> Text {
   claim identical(@visits, old @visits)
+  claim if succeeds {
+    are_requests_kept(old @requests, @requests, @normal, @current)
+  }
+
   claim if succeeds { @follows(old self) }
   claim if succeeds { has_no_new_comma(old self, self) }
   claim if succeeds and (old self).is_sound() { @is_sound() }
@@ -223,6 +232,8 @@ pub fn Kitchen.outdate_reports(edit self) {
 
 // A request ends for good once its shelf is in order.
 fn unmet(requests: [Int], normal: Arrangement, current: Arrangement) -> List<Int> {
+  claim are_requests_kept(requests, result, normal, current)
+
   if requests.is_empty() { return [] }
   untidy = out_of_order(normal, current)
   requests.filter(id => untidy.has(id))
@@ -250,6 +261,10 @@ pub fn Kitchen.record_for_visitor(
   claim if succeeds { @visits.has(visitor_id) and @follows(old self) }
   claim if succeeds { is_described_as_before(old self, self) }
   claim if succeeds { kitchen_rules.are_groups_kept(old self, self) }
+  claim if succeeds {
+    are_requests_kept(old @requests, @requests, @normal, @current)
+  }
+
   claim if succeeds { has_no_new_comma(old self, self) }
   claim if succeeds {
     @changes_by(visitor_id) == (old self).changes_by(visitor_id) + [result]

@@ -3,6 +3,7 @@
 import unicode
 import ./arrangement { Arrangement, Container, ContainerName, Feel, Placed, Spot }
 import ./kitchen { Kitchen, Visit }
+import ./order { is_in_order, out_of_order }
 
 // ## Names and feels
 
@@ -167,6 +168,48 @@ pub fn layout(arrangement: Arrangement, shelf_id: Int) -> List<(Int, Bool)> {
 pub fn is_acceptance(was: Kitchen, now: Kitchen) -> Bool {
   now.current == was.current
     and (now.normal == was.current or was.earlier.any((_, shown) => now.normal == shown))
+}
+
+// ## Requests
+
+// Whether her requests are those that she had, less any whose shelf is now in order.
+pub fn keeps_requests(was: Kitchen, now: Kitchen) -> Bool {
+  claim result == are_requests_kept(was.requests, now.requests, now.normal, now.current)
+
+  if was.requests.is_empty() { return now.requests.is_empty() }
+  untidy = out_of_order(now.normal, now.current)
+  was.requests.all(id => now.requests.has(id) == untidy.has(id))
+    and now.requests.all(id => was.requests.has(id))
+}
+
+// This takes just the fields that matter, so that it's plainly still true when a visit changes.
+pub spec fn are_requests_kept(
+  was: [Int],
+  now: [Int],
+  normal: Arrangement,
+  current: Arrangement,
+) -> Bool {
+  opaque
+
+  (every id in now { was.has(id) }) and every id in was {
+    now.has(id) == (current.shelves.has(id) and not is_in_order(normal, current, id))
+  }
+}
+
+// What her history has to say if she has made or withdrawn a request. It's none if any other
+// request has changed too, or she has asked for a shelf that's in order.
+pub fn request_news(was: Kitchen, now: Kitchen) -> Text? {
+  // Having a claim also keeps this body out of the rules' proofs.
+  claim if result is not none { now.requests != was.requests }
+
+  if now.requests.last() is some(id) and now.requests[..now.requests.size - 1] == was.requests {
+    if not out_of_order(now.normal, now.current).has(id) { return none }
+    return "You asked for {now.current.shelf_name(id)} to be put back."
+  }
+
+  dropped = try was.requests.first_where(id => not now.requests.has(id))
+  if now.requests != was.requests.filter(id => id != dropped) { return none }
+  "You withdrew your request for {now.current.shelf_name(dropped)}."
 }
 
 // ## Visits

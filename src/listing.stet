@@ -13,6 +13,8 @@ spec fn only_describes(was: Kitchen, now: Kitchen) -> Bool {
   identical(now.visits, was.visits)
     and now.follows(was)
     and kitchen_rules.has_no_new_comma(was, now)
+    and (identical(now, was)
+      or kitchen_rules.are_requests_kept(was.requests, now.requests, now.normal, now.current))
     and (if was.is_sound() { now.is_sound() and kitchen_rules.is_news_kept(was, now) })
     and (if was.current.has_distinct_names() { now.current.has_distinct_names() })
 }
@@ -38,6 +40,7 @@ pub fn add_shelf(edit kitchen: Kitchen, name: ShelfName, contents: Str) {
   var containers = List<Container>()
   for container_name in read_names(contents) {
     invariant identical(kitchen.visits, old kitchen.visits)
+    invariant identical(kitchen.requests, old kitchen.requests)
     invariant kitchen.revision >= shelf_id and identical(kitchen.normal, old kitchen.normal)
     invariant every id: Int {
       kitchen.current.shelves.get(id)

@@ -484,7 +484,7 @@ fn Both.take_step(edit self, step: Step) {
       if is_possible { @model.requests.push(row) }
       @expect_outcome(is_possible, it => { _ = make_request(edit it, row) })
     }
-    :withdraw(row) => {
+    :withdraw(row) => if @model.requests.has(row) {
       @model.requests.retain(it => it != row)
       _ = drop_request(edit @kitchen, row)
     }

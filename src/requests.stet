@@ -4,6 +4,7 @@ import calls
 import server/backend { Tx, User }
 import ./access
 import ./kitchen { Kitchen }
+import ./kitchen_rules { request_news }
 import ./listing
 import ./order { out_of_order }
 import ./state { State }
@@ -33,6 +34,9 @@ export mutation withdraw(user: User, edit db: State, edit tx: Tx, shelf_id: Int)
 // This and the next return what to tell her. They leave the revision alone, so that the report on
 // her page can still be accepted.
 pub fn make_request(edit kitchen: Kitchen, shelf_id: Int) -> Text {
+  claim identical(kitchen, Kitchen { ..old kitchen, requests: kitchen.requests })
+  claim if succeeds { request_news(old kitchen, kitchen) == result }
+
   name = Text(listing.shelf(kitchen, shelf_id).name)
   if not out_of_order(kitchen.normal, kitchen.current).has(shelf_id) {
     fail calls.invalid("{name} is already in order.")
@@ -43,6 +47,10 @@ pub fn make_request(edit kitchen: Kitchen, shelf_id: Int) -> Text {
 }
 
 pub fn drop_request(edit kitchen: Kitchen, shelf_id: Int) -> Text {
+  proved require kitchen.requests.has(shelf_id)
+  claim identical(kitchen, Kitchen { ..old kitchen, requests: kitchen.requests })
+  claim request_news(old kitchen, kitchen) == result
+
   kitchen.requests.retain(id => id != shelf_id)
   "You withdrew your request for {kitchen.current.shelf_name(shelf_id)}."
 }

@@ -189,6 +189,26 @@ pub State is saved_state.Stored {
 
     tx.guard_rule("a reported change only becomes normal by her acceptance", news_stays)
 
+    requests_stand = each_kitchen_keeps(before, after, (cook_id, was, now) => {
+      if cook_id == tx.user_id and kitchen_rules.request_news(was, now) is some(news) {
+        if tells_cook(before, after, cook_id, news) { return true }
+      }
+
+      now.requests == was.requests or kitchen_rules.keeps_requests(was, now)
+    })
+
+    kept_requests_stand =
+      tx.keeps_rule("only the cook makes or withdraws a request", requests_stand)
+    proved require kept_requests_stand
+
+    requests_end = each_kitchen_keeps(before, after, (_, was, now) => {
+      (now.current == was.current and now.normal == was.normal)
+        or kitchen_rules.keeps_requests(was, now)
+    })
+
+    kept_requests_end = tx.keeps_rule("a request ends once its shelf is in order", requests_end)
+    proved require kept_requests_end
+
     // A proof starts from any rows at all, so this lets off a kitchen that already broke it.
     names_differ = kitchens.all_changes(before.kitchens, (cook_id, old_row, new_row) => {
       reader = private_rows.read_as(cook_id)

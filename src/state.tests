@@ -239,6 +239,53 @@ test "a reported change only becomes normal by her acceptance" {
   })
 }
 
+// The salt is on the baking shelf, so neither shelf is in order, and she has asked for the spices.
+// Whether that user may then make that edit, and add that sentence to her history.
+fn may_change_requests(user_id: Str, sentence: Str, make_edit: fn(edit Kitchen)) -> Bool {
+  var before = sample_state(), kitchen = visited_kitchen()
+  kitchen.normal.shelves[3] = Shelf { name: "Tins" }
+  kitchen.current.shelves[3] = Shelf { name: "Tins" }
+  _ = kitchen.record(:move(salt.id, spot(baking, 1)))
+  kitchen.requests = [spices]
+  before.save_kitchen("mara", kitchen)
+
+  var after = copy before, tx = saved_state.fake_tx(user_id, Moment.epoch())
+  make_edit(edit kitchen)
+  after.save_kitchen("mara", kitchen)
+  add_entry(edit after, "2", sentence)
+  set_tally(edit after, user_id, 1)
+  saved_state.run_rules(before, after, edit tx)
+  tx.broken_rule is none
+}
+
+test "only the cook makes or withdraws a request, and her history says so" {
+  (user_id, is_told) = (each("mara", "ann"), each(true, false))
+  asked = if is_told { "You asked for Baking shelf to be put back." } else { "You tidied." }
+  withdrew = if is_told { "You withdrew your request for Spice shelf." } else { "You tidied." }
+  is_fine = user_id == "mara" and is_told
+  expect may_change_requests(user_id, asked, it => it.requests.push(baking)) == is_fine
+  expect may_change_requests(user_id, withdrew, it => it.requests.clear()) == is_fine
+  expect not may_change_requests(user_id, each(asked, withdrew), it => { it.requests = [baking] })
+  expect not may_change_requests(
+    user_id,
+    "You asked for Tins to be put back.",
+    it => it.requests.push(3),
+  )
+}
+
+test "a request ends once its shelf is in order, and no sooner" {
+  (position, is_left) = (each(3, 4), each(true, false))
+  expect (is_left == (position == 4)) == may_change_requests("ann", "Ann moved salt.", it => {
+    _ = it.record_for_visitor("ann", "Ann", Moment.epoch(), :move(salt.id, spot(spices, position)))
+    it.requests = if is_left { [spices] } else { [] }
+  })
+
+  expect is_left != may_change_requests("mara", "You accepted the shelves as normal.", it => {
+    it.accept(it.revision)
+    it.requests = if is_left { [spices] } else { [] }
+  })
+}
+
 test "no two containers share a name" {
   (name, is_free) = each((ContainerName("rice"), true), (ContainerName("SALT"), false))
   expect is_free

@@ -80,6 +80,9 @@ fn record(
       and kitchen_rules.keeps_open_visits(was, kitchen, user_id)
       and kitchen_rules.is_news_kept(was, kitchen)
       and kitchen_rules.has_no_new_comma(was, kitchen)
+      and kitchen_rules.are_requests_kept(
+        was.requests, kitchen.requests, kitchen.normal, kitchen.current,
+      )
   }
 
   claim every id, _ in was.visits { kitchen.visits.has(id) }
