@@ -112,14 +112,63 @@ spec fn lists_the_gone(
 
 // What she expects, with each replacement in the spot of the container that it replaces.
 pub fn with_replacements(normal: Arrangement, current: Arrangement) -> Arrangement {
+  claim result.has_shelves_of(normal) and is_filled_in(result, normal, current)
+  claim if normal.has_distinct_ids() and current.has_distinct_ids() { result.has_distinct_ids() }
+
+  // No replacement is left out.
+  claim if current.has_distinct_names() {
+    every spot: Spot {
+      if current.at(spot) is some(it) { result.has_container(it.id) or is_new(normal, current, it) }
+    }
+  }
+
   (expected_ids, gone) = (normal.ids(), gone_by_name(normal, current))
   var wanted = normal
-  for Placed { container, spot } in current.placements() {
+  present = current.placements()
+  for index, Placed { container, spot } in present {
+    invariant wanted.has_shelves_of(normal) and is_filled_in(wanted, normal, current)
+    invariant every usual: Spot {
+      wanted.at(usual) == normal.at(usual)
+        or any it in present[..index] { wanted.at(usual) == it.container }
+    }
+
+    invariant if normal.has_distinct_ids() and current.has_distinct_ids() {
+      wanted.has_distinct_ids()
+    }
+
+    invariant if current.has_distinct_names() {
+      every it in present[..index] {
+        normal.has_container(it.container.id)
+          or wanted.has_container(it.container.id)
+          or is_new(normal, current, it.container)
+      }
+    }
+
     if expected_ids.has(container.id) { continue }
     vacant = gone.get(key_of(container.name)) else continue
     home = vacant.first_where(it => it.shelf_id == spot.shelf_id) else vacant[0]
-    wanted.shelves[home.shelf_id].containers[home.position - 1] = container
+    overwrite(edit wanted, home, container)
   }
 
   wanted
+}
+
+// Whether each spot has what she expects there, or else its replacement.
+pub spec fn is_filled_in(wanted: Arrangement, normal: Arrangement, current: Arrangement) -> Bool {
+  every spot: Spot {
+    wanted.at(spot) == normal.at(spot)
+      or (wanted.at(spot) is some(added)
+        and normal.at(spot) is some(expected)
+        and current.holds(added)
+        and replaces(normal, current, added, expected))
+  }
+}
+
+fn overwrite(edit wanted: Arrangement, spot: Spot, container: Container) {
+  claim wanted.has_shelves_of(old wanted) and (old wanted).at(spot) is not none
+  claim every other: Spot {
+    wanted.at(other) == if other == spot { container } else { (old wanted).at(other) }
+  }
+
+  wanted.shelves[spot.shelf_id].containers[spot.position - 1] = container
 }
