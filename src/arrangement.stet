@@ -235,6 +235,9 @@ pub fn Arrangement.has_spot_for(self, id: Int, spot: Spot) -> Bool {
 pub fn Arrangement.place(edit self, container: Container, spot: Spot) {
   require @has_spot_for(container.id, spot)
   claim @at(spot) == container
+  spec others = (old self).row_without(spot.shelf_id, container.id)
+  claim @row(spot.shelf_id)
+    == others[..spot.position - 1] + [container] + others[spot.position - 1..]
 
   // It's there once and nowhere else, and no other container is lost or put out of order.
   claim every shelf_id: Int {

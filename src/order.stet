@@ -28,6 +28,8 @@ pub spec fn replaces(
 
 // Whether she doesn't expect it, and it replaces nothing.
 pub spec fn is_new(normal: Arrangement, current: Arrangement, container: Container) -> Bool {
+  opaque
+
   not normal.has_container(container.id) and every spot: Spot {
     if normal.at(spot) is some(expected) { not replaces(normal, current, container, expected) }
   }
@@ -114,13 +116,7 @@ spec fn lists_the_gone(
 pub fn with_replacements(normal: Arrangement, current: Arrangement) -> Arrangement {
   claim result.has_shelves_of(normal) and is_filled_in(result, normal, current)
   claim if normal.has_distinct_ids() and current.has_distinct_ids() { result.has_distinct_ids() }
-
-  // No replacement is left out.
-  claim if current.has_distinct_names() {
-    every spot: Spot {
-      if current.at(spot) is some(it) { result.has_container(it.id) or is_new(normal, current, it) }
-    }
-  }
+  claim if current.has_distinct_names() { leaves_out_only_new(result, normal, current) }
 
   (expected_ids, gone) = (normal.ids(), gone_by_name(normal, current))
   var wanted = normal
@@ -161,6 +157,16 @@ pub spec fn is_filled_in(wanted: Arrangement, normal: Arrangement, current: Arra
         and normal.at(spot) is some(expected)
         and current.holds(added)
         and replaces(normal, current, added, expected))
+  }
+}
+
+pub spec fn leaves_out_only_new(
+  wanted: Arrangement,
+  normal: Arrangement,
+  current: Arrangement,
+) -> Bool {
+  every spot: Spot {
+    if current.at(spot) is some(it) { wanted.has_container(it.id) or is_new(normal, current, it) }
   }
 }
 
