@@ -1,6 +1,7 @@
 // "How to put things back", in words.
 import ./arrangement { Arrangement, Spot }
 import ./findings { spot_in_words }
+import ./step_promises
 import ./steps { Step, plan }
 
 // `id` is the container's, which no other step moves.
@@ -12,6 +13,8 @@ pub data PuttingBack { steps: List<StepView>, notes: List<Text> }
 const shown_steps = 10
 
 pub fn putting_back(normal: Arrangement, current: Arrangement) -> PuttingBack {
+  claim step_promises.tells_the_plan(result, plan(normal, current), current)
+
   planned = plan(normal, current)
   shown = planned.steps[..min(planned.steps.size, shown_steps)]
   var notes = List<Text>()

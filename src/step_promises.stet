@@ -1,7 +1,9 @@
 // What following the steps has to achieve, and the lemmas that show it. None of this is built.
+import ../share/words { from_the_left }
 import ./arrangement
 import ./arrangement { Arrangement, Container, Placed, Spot, key_of }
 import ./order { is_filled_in, is_in_order, is_new, leaves_out_only_new, replaces }
+import ./putting_back { PuttingBack }
 import ./steps { Plan, Step }
 
 // Whether following the steps leads to `end`, where every shelf is in order unless the plan names a
@@ -37,6 +39,37 @@ pub spec fn leaves_a_gap(gone: Placed, normal: Arrangement, current: Arrangement
         has_namesake
       }
     }
+}
+
+// Whether the screens are sent the plan's first ten steps, a count of the rest, and each reason that
+// a shelf may be left out of order. This repeats putting_back.stet's wording on purpose.
+pub spec fn tells_the_plan(sent: PuttingBack, plan: Plan, current: Arrangement) -> Bool {
+  opaque
+
+  sent.steps.size == min(plan.steps.size, 10)
+    and (every i in 0..sent.steps.size {
+      sent.steps[i].id == plan.steps[i].container.id
+        and sent.steps[i].to == plan.steps[i].to
+        and sent.steps[i].sentence == step_in_words(plan.steps[i], current)
+    })
+    and (if plan.steps.size > 10 { sent.notes.has("And {plan.steps.size - 10} more.") })
+    and (if plan.no_room is some(it) {
+      sent.notes.has("There's no room on {current.shelf_name(it.shelf_id)} for {it.name}.")
+    })
+    and every it in plan.gone { sent.notes.has(gap_in_words(it, current)) }
+}
+
+pub spec fn step_in_words(step: Step, current: Arrangement) -> Text {
+  from = "{current.shelf_name(step.from.shelf_id)}, {from_the_left(step.from.position)}"
+  to = "{current.shelf_name(step.to.shelf_id)}, {from_the_left(step.to.position)}"
+  match step.after {
+    some(left) => "Move {step.container.name} from {from}, to {to}, after {left}."
+    none => "Move {step.container.name} from {from}, to {to}."
+  }
+}
+
+spec fn gap_in_words(gone: Placed, current: Arrangement) -> Text {
+  "{current.shelf_name(gone.spot.shelf_id)} can't be put back while {gone.container.name} is gone. If you have its container, put it back empty."
 }
 
 // What's true of every saved kitchen.
