@@ -32,6 +32,10 @@ test "thirty full shelves survive a restart with twenty reports still open" with
     start([])
     mara.send(Server.report.accept(loaded))
     expect report_of(mara).changes.findings.summary == "600 containers are not as you expect."
+
+    for shelf in 1..=20 { mara.send(asking(mara, "Shelf {shelf}")) }
+    expect report_of(mara).changes.step_count == 20 and report_of(mara).requests.size == 20
+    expect mara.send(Server.shelves.mine()).putting_back.notes == ["And 10 more."]
   })
 }
 

@@ -73,3 +73,14 @@ test "a full shelf can be put in order, but takes nothing more, even if it has a
   expect lines_for("A: salt tea; B:", "A:{rest} oats; B: salt")[0]
     == "There's no room on A for salt."
 }
+
+test "thirty full shelves that are all reversed take 29 steps each" {
+  var normal = List<Text>(), current = List<Text>()
+  for shelf in 0..30 {
+    names = numbered("s{shelf}-", 30)
+    normal.push("{shelf}:{names}")
+    current.push("{shelf}: {names.words().list().reversed().join(" ")}")
+  }
+
+  expect lines_for(normal.join(";"), current.join(";"))[10..] == ["And 860 more."]
+}
