@@ -60,7 +60,7 @@ Putting things back:
 - Whoever uses a container up says whether it stays. If it's gone, those to its right count one place further left. If it stays there empty, nothing shifts.
 - A container that was reported as gone can be put back while she still expects it. Whoever does so has to say whether it's empty.
 - A shelf is in order when each container that she expects there is in its spot, with only new ones to their right. Being empty doesn't matter. A replacement counts as the container that it replaces, whoever added it.
-- She can come to expect two containers of one name, by adding one while her report has the other as gone. Hers isn't a replacement if it's normal at once. If both are gone, a replacement counts as the one whose shelf it's on, or else as the first.
+- She can come to expect two containers of one name, by adding one while her report has the other as gone. Hers isn't a replacement if it's normal at once, so the other shelf keeps its gap until she accepts, or the name is free again. If both are gone, a replacement counts as the one whose shelf it's on, or else as the first.
 - "How to put things back" lists the fewest moves that put the shelves in order. It's on the visitor's screen, on her shelves screen and, without buttons, at the check-out. It shows ten steps and counts the rest. Positions assume that the earlier steps are done.
 - Her container goes directly after the one that she expects before it, or first. A new one that's in the way goes to its shelf's right end. Steps go by destination shelf, then in her order, then new containers from the left. Among equally short lists, it leaves alone the container that she expects furthest left, then the next, and new ones last.
 - A shelf has a gap if one of its containers is gone and unreplaced. It isn't rearranged: other shelves' containers are taken home from it, and its own are brought to its right end. A sentence after the steps names each one that's gone.
@@ -69,7 +69,8 @@ Putting things back:
 - She can ask for a shelf to be put back if it wasn't in order when her report was loaded, and is refused if it's in order by then. Her requests stay up to date in an open report, and her people see them above the shelves and at the check-out.
 - Asking and withdrawing each add a history entry, within the daily limit, and don't make a report out of date. Asking again, or withdrawing a request that has ended, changes nothing.
 - A request ends for good, with no entry, once its shelf is in order. That can be by a change, by her accepting, or by her renaming another shelf's replacement that stands on it. Before accepting, she's told of each request that it may end.
-- On a phone a shelf is one row, which scrolls sideways.
+- She can't accept while a request is being sent.
+- On a phone a shelf is one row, which scrolls sideways. On a wider screen a long one wraps.
 - A change is refused if anything on the shelves has changed since the person's screen showed them. Jars that they drag while an earlier drag is being saved are saved in turn, and spring back with it if it's refused.
 - A visitor is anyone who has checked in, has reported a change, or whom the cook has noted as here. Helpers and housemates are treated alike.
 - For a visit's first minute, her report says that the visitor "came just now".

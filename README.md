@@ -4,7 +4,7 @@ A kitchen check-out for helpers that tells a blind cook, in plain text, which co
 
 > Spice shelf, third from the left, now holds sugar instead of salt. They feel alike. Look for salt second from the left.
 
-The cook lists her shelves, notes which containers feel alike, and invites her helpers and housemates. Before they leave, they report what they moved, added or used up, or confirm that nothing changed. Her first screen is the report: the mix-ups, then anyone who hasn't checked out, then each shelf's changes. She can accept what she has read as the new normal. NOTES.md has the rules.
+The cook lists her shelves, notes which containers feel alike, and invites her helpers and housemates. Before they leave, they report what they moved, added or used up, or confirm that nothing changed. Her first screen is the report: the mix-ups, then anyone who hasn't checked out, then each shelf's changes. She can accept what she has read as the new normal, or ask for a shelf to be put back. She and her people are told the fewest moves that would do it. NOTES.md has the rules.
 
     stet run --watch    # serves it at http://127.0.0.1:8081, and prints the mail that it would send
     stet prove          # proves the claims
@@ -32,6 +32,7 @@ For every mutation, including any that's added later (src/state.stet):
 - A report's revision number never comes to stand for other shelves.
 - No two containers on the shelves share an id, or a name, ignoring capitals. Nor do two in what's normal share an id, and that has the same shelves.
 - No container on the shelves gets a name with a comma, unless that name was already on the shelves or in what's normal.
+- Only the cook makes or withdraws a request, and her history then says so. She can't make one for a shelf that's in order. Otherwise a request ends only when its shelf is in order or no longer exists, and any change to the shelves or to what's normal that leaves it in order does end it.
 - Nothing in the history is changed or removed.
 - Each history entry counts toward the day of the account that caused it. Past 2,000, a change can only add one if it ends a visit or a membership.
 
@@ -53,6 +54,12 @@ For a reported change (src/change.stet and kitchen.stet):
 - Her own change doesn't alter what's normal on a shelf that has changes she hasn't accepted, and she can't remove such a shelf.
 - Renaming or ungrouping a container alters no other, and the containers that she notes as alike then have the same feel, both on the shelves and in what's normal.
 
+For putting things back (src/step_promises.stet and order.stet):
+- Each step can be done once those before it are. Its container is where it says, ends up where it says and after the neighbor that it names, and no other is lost or put out of order. None overfills a shelf.
+- Doing all the steps puts every shelf in order, apart from those that are said to have a gap, unless the list ends by saying that there's no room. It only says that of a shelf that's full by then.
+- A container that's said to leave a gap really is gone. Nothing replaces it, unless she expects another of that name too.
+- The list that's made for the screens has the first ten of those steps in words, the count of the rest, and the sentences for no room and for each gap.
+
 For leaving (src/endings.stet), however many entries anyone has caused:
 - A member can check out of their open visit, by confirming its list, and can leave the kitchen. The cook can cross off any visitor as her report lists them, and can remove anyone. That's about this app's own refusals. The server can still turn a request away, as it does after 100,000 saves by one account in a day.
 
@@ -66,17 +73,19 @@ An account is made only by its owner, and keeps its name and address. That's che
 ## What's only tested
 - **The rest of the wording:** the order of the sentences, "moved" or "shifted", "feel alike" or "may feel alike", the summary's counts, a shelf's new order, the order of the names that a new container feels like, and the words for a change in a visit and in the history. The proofs also take on trust the words for positions, capital letters, and Stet's comparison of names.
 - **The rest of her notes:** that groups merge and other groups are left alone, that a visitor's word for a feel is doubted in no other case, that a renaming or an ungrouping takes effect, that a container is described the same way in what's normal and on the shelves, and that no two shelves share a name.
+- **The rest of the steps:** that they're the fewest, their order, which containers are left alone, how a shelf with a gap is treated, which container there's no room for, the count in her report, and that those left read the same after "Done", which is how anyone gets past the tenth.
+- **The rest of her requests:** that she can make and withdraw one, that repeating either changes nothing, that neither makes a report out of date, that a restart keeps them, and who is shown them.
 - **The rest of the daily limits:** that a day ends at midnight UTC, that a restart keeps the counts, that the 2,000th entry is still taken, and both limits on invitations.
 - **Everything on the page,** including that it leads with the mix-ups, and sends the revision that it loaded.
 - **That no other route leaks** a kitchen, a visit or an invitation, by its reply or its refusal.
 - **That a mutation passes on the change that it was sent,** and what happens with stale screens, simultaneous reports, lost replies and crashes.
 
-src/model.tests compares the kitchen and each warning and sentence with a plain model. Its random series move, add, replace, use up, put back, empty, refill, rename and regroup containers, with up to three reports open at once. src/report.tests presses the report's buttons, its link and Back in random orders on a slow network, and compares what she accepts with what she heard.
+src/model.tests compares the kitchen and each warning, sentence, step and request with a plain model. Its random series move, add, replace, use up, put back, empty, refill, rename and regroup containers, with up to three reports open at once. src/steps.tests follows the steps by their words alone from all 5,040 ways to stand six containers on two shelves, and checks that no shorter list exists. src/report.tests presses the report's buttons, its link and Back in random orders on a slow network, and compares what she accepts with what she heard.
 
 The tests check labels, roles and focus, but **nobody has tried it with a real screen reader.** The app knows only what people tell it.
 
 ## The code
-Start with src/arrangement.stet, differences.stet, findings.stet and kitchen.stet, which are plain functions. src/state.stet has the saved data and its rules, with their details in kitchen_rules.stet, and src/access.stet says who may see what. src/promises.stet, endings.stet and privacy.stet are only for proofs. src/routes.stet lists the files that the screens in site/src/ call. After changing a saved type, run `stet accept`.
+Start with src/arrangement.stet, differences.stet, findings.stet and kitchen.stet, which are plain functions. So are order.stet, steps.stet and putting_back.stet, which say how to put things back. src/state.stet has the saved data and its rules, with their details in kitchen_rules.stet, and src/access.stet says who may see what. src/promises.stet, step_promises.stet, endings.stet and privacy.stet are only for proofs. src/routes.stet lists the files that the screens in site/src/ call. After changing a saved type, run `stet accept`.
 
 The page uses Stet's look, icons, dialog, toasts, relative_time, MultiSelect and, for a visitor's shelves, extra/sortable. It leaves out these:
 - extra/sortable on the cook's own shelves, where a handle on every jar would double what she has to listen through.

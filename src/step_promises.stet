@@ -41,8 +41,8 @@ pub spec fn leaves_a_gap(gone: Placed, normal: Arrangement, current: Arrangement
     }
 }
 
-// Whether the screens are sent the plan's first ten steps, a count of the rest, and each reason that
-// a shelf may be left out of order. This repeats putting_back.stet's wording on purpose.
+// Whether the screens are sent the plan's first ten steps, a count of the rest, and each reason
+// that a shelf may be left out of order. This repeats putting_back.stet's wording on purpose.
 pub spec fn tells_the_plan(sent: PuttingBack, plan: Plan, current: Arrangement) -> Bool {
   opaque
 

@@ -1,12 +1,13 @@
-// The fewest moves that put the shelves in order.
+// The fewest moves that put the shelves in order. `hers` is always the ids of the containers that
+// belong on a shelf, in her order. step_promises.stet has the terms that the claims use.
 import ../share/limits { max_per_shelf }
 import ./arrangement { Arrangement, Container, Placed, Spot }
 import ./order { with_replacements }
 import ./step_promises {
-  can_plan, all_end_in_order, gaps_are_real, has_gap, has_had_turn, has_same_containers,
-  hers_are_wanted, hers_on, leaves_a_gap, puts_in_order, turns_last, are_home, are_lined_up,
-  are_settled, has_moved, hers_settles, is_on, is_step, leads, leads_on, new_one_settles,
-  only_tends, position_of, rank, settled_are_lined_up, spot_of, step_has_moved, tends_on,
+  all_end_in_order, are_home, are_lined_up, are_settled, can_plan, gaps_are_real, has_gap,
+  has_had_turn, has_moved, has_same_containers, hers_are_wanted, hers_on, hers_settles, is_on,
+  is_step, leads, leads_on, leaves_a_gap, new_one_settles, only_tends, position_of, puts_in_order,
+  rank, settled_are_lined_up, spot_of, step_has_moved, tends_on, turns_last,
 }
 
 // The spots assume that the earlier steps are done. `after` names what's then to its left.
@@ -223,7 +224,7 @@ fn belonging_on(
 
 // As many of those as already stand in her order, with new ones last.
 fn left_alone(belonging: [Int], hers: [Int]) -> List<Int> {
-  claim every j in 0..result.size { belonging.has(result[j]) }
+  claim every id in result { belonging.has(id) }
   claim every a in result {
     every b in result {
       rank(hers, a) >= rank(hers, b) or any j in 0..belonging.size {
