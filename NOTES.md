@@ -1,8 +1,7 @@
 # Notes
 
 ## Open questions about the spec
-- **Should a full shelf stop the steps for the other shelves too?** It does, since the ticket says that the list ends there. So if two full shelves have swapped a container, there's no step, and someone has to make room first. The alternative is to reorder the steps, or to go on with the other shelves.
-- **Should "Nothing changed, check me out" show the steps first?** It's still one press, with her requests beside it and the steps on the same screen. Only a check-out that has changes to read back repeats them.
+- **What should accepting one shelf do when a container has moved between it and another?** The ticket doesn't say, so neither shelf can be accepted by itself, and her report says why. Say that salt has gone from Baking to Drinks. Accepting Drinks would have her expect salt twice, or else close its gap on Baking and drop warnings that she hasn't accepted (rules 8 and 9). Accepting Baking would have her expect it nowhere, so it would be called new, and she'd never hear if it then ran out (rules 8 and 15). She can still accept any other shelf, or the whole report. The alternative is one button that names and accepts both.
 
 ## Rules that must always hold
 Who may do what:
@@ -25,7 +24,7 @@ The report:
 
 Accepting:
 
-14. Only the cook can accept an arrangement as normal.
+14. Only the cook can accept an arrangement as normal, whole or a shelf at a time. That moves no container, and checks nobody out.
 15. Her acceptance never covers a change that was made after she loaded the report.
 16. A change that she makes herself never hides one that someone else made.
 
@@ -45,10 +44,12 @@ Putting things back:
 ## Other rules that a user would notice
 - An open report doesn't change under the cook. She's told that there's a newer one, and loads it when she likes. She can't accept while it's loading. Back returns to the report that she last loaded, and a link loads the newest. The list of visitors does stay up to date.
 - She accepts the shelves as she loaded them, and the report is then loaded again. It has whatever changed in the meantime, and she can accept that separately.
-- A loaded report can't be accepted once more than 20 changes have followed it, or once she has changed her shelves or her notes, or accepted another. She's asked to load the new one.
+- She can also accept one shelf as she loaded it, with whatever was added, used up or refilled there. What she expects on the others stays. Her history says "You accepted Drinks as normal.", and she hears "Accepted Drinks." and then the newest report, which lists that shelf again if it has changed in the meantime.
+- If her loaded report has a container on another shelf than she expects, neither shelf can be accepted by itself. In place of each one's button she reads "Drinks can't be accepted by itself, because salt moved from Baking to Drinks.", which names the first such container. A replacement that was added on another shelf hasn't moved, so it doesn't count.
+- A loaded report can't be accepted, whole or in part, once more than 20 changes have followed it, or once she has changed her shelves or her notes, or accepted a report or a shelf. She's asked to load the new one.
 - The report compares the shelves with what's normal, so something that was moved and put back isn't in it. It's still in the history.
 - Under each shelf, she hears first what's gone. What was added or moved comes before what only shifted.
-- "Moved" and "shifted" are a best guess, and only the positions are exact. A container that was moved and then slid back into its spot is called moved the next time that it shifts, unless she has accepted a report in between.
+- "Moved" and "shifted" are a best guess, and only the positions are exact. A container that was moved and then slid back into its spot is called moved the next time that it shifts, unless she has accepted its shelf in between.
 - Her own change is normal at once, unless it concerns a shelf that has changes she hasn't accepted. Then it goes in her report with those.
 - Feeling alike comes in groups: if salt feels like sugar, and sugar like citric acid, all three feel alike.
 - Whoever adds a container says what it feels like. If they aren't sure, she's warned as if it could pass for anything, until she settles it.
@@ -60,17 +61,18 @@ Putting things back:
 - Whoever uses a container up says whether it stays. If it's gone, those to its right count one place further left. If it stays there empty, nothing shifts.
 - A container that was reported as gone can be put back while she still expects it. Whoever does so has to say whether it's empty.
 - A shelf is in order when each container that she expects there is in its spot, with only new ones to their right. Being empty doesn't matter. A replacement counts as the container that it replaces, whoever added it.
-- She can come to expect two containers of one name, by adding one while her report has the other as gone. Hers isn't a replacement if it's normal at once, so the other shelf keeps its gap until she accepts, or the name is free again. If both are gone, a replacement counts as the one whose shelf it's on, or else as the first.
+- She can come to expect two containers of one name, by adding one while her report has the other as gone, or by accepting just the shelf where another shelf's replacement stands. One that's normal isn't a replacement, so the other shelf keeps its gap until she accepts that too, or the name is free again. If both are gone, a replacement counts as the one whose shelf it's on, or else as the first.
 - "How to put things back" lists the fewest moves that put the shelves in order. It's on the visitor's screen, on her shelves screen and, without buttons, at the check-out. It shows ten steps and counts the rest. Positions assume that the earlier steps are done.
 - Her container goes directly after the one that she expects before it, or first. A new one that's in the way goes to its shelf's right end. Steps go by destination shelf, then in her order, then new containers from the left. Among equally short lists, it leaves alone the container that she expects furthest left, then the next, and new ones last.
 - A shelf has a gap if one of its containers is gone and unreplaced. It isn't rearranged: other shelves' containers are taken home from it, and its own are brought to its right end. A sentence after the steps names each one that's gone.
-- If a step would overfill a shelf, the list ends there by saying that there's no room, even if that's past the tenth step.
+- If a step would overfill a shelf, the whole list ends there by saying that there's no room, even if that's past the tenth step. So if two full shelves have swapped a container, someone has to make room first.
 - Only the first step has "Done", which reports an ordinary move. Her report links to the steps, and counts them as of when it was loaded, up to any that there's no room for.
 - She can ask for a shelf to be put back if it wasn't in order when her report was loaded, and is refused if it's in order by then. Her requests stay up to date in an open report, and her people see them above the shelves and at the check-out.
 - Asking and withdrawing each add a history entry, within the daily limit, and don't make a report out of date. Asking again, or withdrawing a request that has ended, changes nothing.
-- A request ends for good, with no entry, once its shelf is in order. That can be by a change, by her accepting, or by her renaming another shelf's replacement that stands on it. Before accepting, she's told of each request that it may end.
-- She can't accept while a request is being sent.
-- On a phone a shelf is one row, which scrolls sideways. On a wider screen a long one wraps.
+- A request ends for good, with no entry, once its shelf is in order. That can be by a change, by her accepting, or by her renaming another shelf's replacement that stands on it. Before accepting the whole report, she's told of each request that it may end. Before accepting a shelf, she's told only of that shelf's, though another's ends too if all that kept it open was a replacement for a container that she no longer expects.
+- She can't accept while a request or another acceptance is being sent.
+- "Nothing changed, check me out" is one press, with her requests beside it. Only a check-out that has changes to read back repeats the steps.
+- On any screen a shelf is one row, which scrolls sideways if it's too long.
 - A change is refused if anything on the shelves has changed since the person's screen showed them. Jars that they drag while an earlier drag is being saved are saved in turn, and spring back with it if it's refused.
 - A visitor is anyone who has checked in, has reported a change, or whom the cook has noted as here. Helpers and housemates are treated alike.
 - For a visit's first minute, her report says that the visitor "came just now".
@@ -79,6 +81,6 @@ Putting things back:
 - People may share a name, so two Anns sound the same in her report, and a helper called "You" sounds like her in the history. Her list of people has their addresses.
 - She can note a guest who has no account. Only she can cross them off.
 - An invitation lasts 14 days. For the limit on one address, capitals make no difference, but pat+1@example.com is another address than pat@example.com. An invitation that was declined or used still counts.
-- README.md gives the daily limits. Every history entry counts against whoever caused it, including one that ends a visit or a membership. At the limit, checking out with no visit open is refused, and so are joining a kitchen and accepting a report. What adds no entry, such as listing a shelf, still works.
+- README.md gives the daily limits. Every history entry counts against whoever caused it, including one that ends a visit or a membership. At the limit, checking out with no visit open is refused, and so are joining a kitchen and accepting a report or a shelf. What adds no entry, such as listing a shelf, still works.
 - A kitchen has up to 30 shelves of 30 containers, and 30 people. A visit has up to 200 changes.
 - There's no way yet to delete a kitchen or an account, or to change an account's name or address.
