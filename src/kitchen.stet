@@ -4,11 +4,14 @@ import ./arrangement { Arrangement, Spot }
 import ./change { Change }
 import ./kitchen_rules { are_requests_kept, has_no_new_comma, is_described_as_before, is_news_kept }
 import ./order { out_of_order }
+import ./ties { ties }
 
 // A report can be accepted until this many changes have come after it.
 const kept_revisions = 20
 
 const max_changes_per_visit = 200
+
+const out_of_date = "This report is out of date, so nothing was accepted. Load the new one."
 
 // Someone who has come and hasn't checked out. `changes` has what they've reported, in words.
 pub data Visit { name: Text, since: Moment, changes: List<Text> = [] }
@@ -127,10 +130,19 @@ pub fn Kitchen.accept(edit self, revision: Int) {
   claim if succeeds { @follows(old self) }
   claim if succeeds and (old self).is_sound() { @is_sound() }
 
-  @normal = @shown_at(revision) else fail calls.invalid(
-    "This report is out of date, so nothing was accepted. Load the new one."
-  )
+  @normal = @shown_at(revision) else fail calls.invalid(out_of_date)
   @outdate_reports()
+}
+
+// The same for one shelf of that page. Returns what to put in her history.
+pub fn Kitchen.accept_shelf(edit self, revision: Int, shelf_id: Int) -> Text {
+  shown = @shown_at(revision) else fail calls.invalid(out_of_date)
+  shelf = shown.shelves.get(shelf_id) else fail calls.invalid("That shelf has been removed.")
+  if ties(@normal, shown).get(shelf_id) is some(reason) { fail calls.invalid(reason) }
+  sentence = "You accepted {shelf.name} as normal."
+  @normal.shelves[shelf_id] = shelf
+  @outdate_reports()
+  sentence
 }
 
 // The cook knows what she has done herself, so her own change is normal at once. But on a shelf

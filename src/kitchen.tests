@@ -67,6 +67,49 @@ test "a report can be accepted until twenty changes have followed it" {
   expect kitchen.shown_at(100) is none
 }
 
+test "accepting a shelf leaves out the others, and what was changed after the report was loaded" {
+  var kitchen = sample_kitchen()
+  _ = kitchen.record(:move(salt.id, spot(spices, 1)))
+  _ = kitchen.record(:remove(flour.id))
+  loaded = copy kitchen.revision
+  _ = kitchen.record(each(Change.remove(cumin.id), Change.move(cumin.id, spot(baking, 1))))
+  expect kitchen.accept_shelf(loaded, spices) == "You accepted Spice shelf as normal."
+  expect names_on(kitchen.normal, spices) == "salt, pepper, cumin, sugar"
+  expect names_on(kitchen.normal, baking) == "flour, citric acid"
+  expect names_on(kitchen.current, spices) == "salt, pepper, sugar"
+}
+
+test "a shelf can't be accepted if the report has a move to it or from it, even one that's undone" {
+  var kitchen = sample_kitchen()
+  _ = kitchen.record(:move(salt.id, spot(baking, 3)))
+  _ = kitchen.record(:move(flour.id, spot(spices, 1)))
+  loaded = copy kitchen.revision
+  if each(false, true) {
+    _ = kitchen.record(:move(flour.id, spot(baking, 1)))
+    _ = kitchen.record(:move(salt.id, spot(spices, 3)))
+  }
+
+  (id, name) = each((spices, "Spice shelf"), (baking, "Baking shelf"))
+  expect kitchen.accept_shelf(loaded, id) fails e
+    and e.message
+      == "{name} can't be accepted by itself, because flour moved from Baking shelf to Spice shelf."
+}
+
+test "a replacement on another shelf hasn't moved, and its old shelf keeps its warning" {
+  var kitchen = sample_kitchen()
+  _ = kitchen.record(:remove(salt.id))
+  _ = kitchen.record(:add("salt", :not_sure, spot(baking, 3)))
+  _ = kitchen.accept_shelf(kitchen.revision, baking)
+  expect findings(kitchen.normal, kitchen.current).mix_ups == [
+    "Spice shelf, third from the left, now holds sugar instead of salt. They feel alike. Look for salt on Baking shelf, third from the left.",
+  ]
+}
+
+test "a shelf that the report doesn't have can't be accepted" {
+  var kitchen = sample_kitchen()
+  expect kitchen.accept_shelf(100, 99) fails e and e.message == "That shelf has been removed."
+}
+
 test "the cook's own change is normal at once, and someone else's on another shelf isn't" {
   var kitchen = sample_kitchen()
   _ = kitchen.record(:remove(flour.id))

@@ -34,6 +34,8 @@ type Step =
   | note_distinct(Pick)
   | load_report(Tab)
   | accept_report(Tab)
+  | accept_shelf(Tab, Row)
+  | load_and_accept_shelf(Row)  // Most reports that are drawn are out of date by their turn.
   | ask(Row)
   | withdraw(Row)
   | do_first_step(by_cook: Bool)
@@ -170,6 +172,15 @@ fn Model.accept(edit self, page: Page) -> Bool {
   @expected = page.shown
   @outdate_pages()
   true
+}
+
+fn Model.accept_shelf(edit self, page: Page, row: Int) -> Bool {
+  arrived = page.shown[row].any(it => place_in(@expected, it.jar)?.row == 1 - row)
+  left = @expected[row].any(it => place_in(page.shown, it.jar)?.row == 1 - row)
+  if arrived or left { return false }
+  var rows = copy @expected
+  rows[row] = page.shown[row]
+  @accept(Page { ..page, shown: rows })
 }
 
 fn Model.outdate_pages(edit self) {
@@ -478,6 +489,15 @@ fn Both.take_step(edit self, step: Step) {
     :accept_report(tab) => {
       page = copy @model.pages.get(tab) else return
       @expect_outcome(@model.accept(page), it => it.accept(page.revision))
+    }
+    :accept_shelf(tab, row) => {
+      page = copy @model.pages.get(tab) else return
+      is_possible = @model.accept_shelf(page, row)
+      @expect_outcome(is_possible, it => { _ = it.accept_shelf(page.revision, row) })
+    }
+    :load_and_accept_shelf(row) => {
+      @take_step(:load_report(0))
+      @take_step(:accept_shelf(0, row))
     }
     :ask(row) => if not @model.requests.has(row) {
       is_possible = not @model.is_in_order(row)
