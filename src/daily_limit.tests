@@ -6,6 +6,7 @@ import time
 import server/scenarios { StoredRow, TestClient, kill, move_clock, start, stored_rows }
 import ./door
 import ./main { play }
+import ./one_shelf { accepting }
 import ./people { helper_of, id_of, invite_by_name, member_id }
 import ./report { report_of }
 import ./requests { asking, withdrawing }
@@ -73,6 +74,7 @@ test "at the limit, all that adds an entry is refused, apart from what ends a vi
     mara.send(Server.visiting.join(id_of(zoe)))
     _ = helper_of(mara, "Ann").send(moving(mara, "salt", "Baking shelf", 1))
     mara.send(asking(mara, "Spice shelf"))
+    mara.send(Server.shelves.add("Drinks", "coffee"))
     check_in_often(mara, zoe, 1996)
 
     // Of five at once, just two are taken.
@@ -85,6 +87,7 @@ test "at the limit, all that adds an entry is refused, apart from what ends a vi
     for reply in [
       mara.post_call(moving(mara, "cumin", "Spice shelf", 1)),
       mara.post_call(Server.report.accept(report_of(mara).changes.revision)),
+      mara.post_call(accepting(mara, "Drinks")),
       mara.post_call(asking(mara, "Baking shelf")),
       mara.post_call(withdrawing(mara, "Spice shelf")),
       mara.post_call(Server.door.note_member(ann_id)),

@@ -170,6 +170,19 @@ pub fn is_acceptance(was: Kitchen, now: Kitchen) -> Bool {
     and (now.normal == was.current or was.earlier.any((_, shown) => now.normal == shown))
 }
 
+// What her history has to say if she has accepted one shelf. It's none unless that shelf is now
+// expected as some report showed it, and nothing else has changed, there or on the shelves.
+pub fn shelf_acceptance_news(was: Kitchen, now: Kitchen) -> Text? {
+  id = try was.current.shelves.keys().first_where(id => was.normal.row(id) != now.normal.row(id))
+  shelf = try now.normal.shelves.get(id)
+  was_shown = was.current.shelves.get(id) == shelf
+    or was.earlier.any((_, shown) => shown.shelves.get(id) == shelf)
+  others_stay =
+    was.normal.shelves.all((other, kept) => other == id or now.normal.shelves.get(other) == kept)
+  if not (was_shown and others_stay and now.current == was.current) { return none }
+  "You accepted {shelf.name} as normal."
+}
+
 // ## Requests
 
 // Whether her requests are those that she had, less any whose shelf is now in order.

@@ -92,6 +92,19 @@ export mutation accept(user: User, edit db: State, edit tx: Tx, revision: Int) {
   db.tell_cook(edit tx, user.id, "You accepted the shelves as normal.")
 }
 
+export mutation accept_shelf(
+  user: User,
+  edit db: State,
+  edit tx: Tx,
+  revision: Int,
+  shelf_id: Int,
+) {
+  var kitchen = access.own_kitchen(db, user)
+  sentence = kitchen.accept_shelf(revision, shelf_id)
+  db.save_kitchen(user.id, kitchen)
+  db.tell_cook(edit tx, user.id, sentence)
+}
+
 // Nothing calls this. As a claim on `accept`, it would hide that one's body from the rules' proofs.
 pub fn accepts_just_what_was_shown(
   user: User,

@@ -23,7 +23,7 @@ pub fn withdrawing(cook: TestClient, shelf: Str) -> ExportCall<()> {
 fn asked_for(cook: TestClient) -> List<Text> { report_of(cook).requests.map(it => it.shelf_name) }
 
 // What she has done herself, newest first.
-fn own_history(cook: TestClient) -> List<Text> {
+pub fn own_history(cook: TestClient) -> List<Text> {
   cook.send(Server.history.page(none)).events
     .map(it => it.sentence)
     .filter(it => it.starts_with("You "))

@@ -185,6 +185,8 @@ pub State is saved_state.Stored {
       kitchen_rules.keeps_news(was, now)
         or (kitchen_rules.is_acceptance(was, now)
           and tells_cook(before, after, cook_id, "You accepted the shelves as normal."))
+        or (kitchen_rules.shelf_acceptance_news(was, now) is some(news)
+          and tells_cook(before, after, cook_id, news))
     })
 
     tx.guard_rule("a reported change only becomes normal by her acceptance", news_stays)

@@ -239,6 +239,25 @@ test "a reported change only becomes normal by her acceptance" {
   })
 }
 
+test "or by her acceptance of its shelf, which changes nothing else" {
+  accepted = "You accepted Baking shelf as normal."
+  expect may_cook(accepted, it => { _ = it.accept_shelf(101, baking) })
+  expect not may_cook(each("You tidied.", "You accepted Spice shelf as normal."), it => {
+    _ = it.accept_shelf(101, baking)
+  })
+
+  expect not may_cook(accepted, it => it.normal.take_off(flour.id))
+  expect not may_cook(each(accepted, "You accepted Spice shelf as normal."), it => {
+    _ = it.accept_shelf(101, baking)
+    it.normal.take_off(salt.id)
+  })
+
+  expect not may_cook(accepted, it => {
+    _ = it.accept_shelf(101, baking)
+    _ = it.record(:remove(salt.id))
+  })
+}
+
 // The salt is on the baking shelf, so neither shelf is in order, and she has asked for the spices.
 // Whether that user may then make that edit, and add that sentence to her history.
 fn may_change_requests(user_id: Str, sentence: Str, make_edit: fn(edit Kitchen)) -> Bool {
