@@ -113,7 +113,7 @@ test "the steps that are left read as they did, whoever presses Done" with scena
       and report.texts(css(".by-shelf li")) == [
         "New: cocoa, fifth from the left. The container feels like nothing else on your shelves.",
       ]
-    expect report.count(css(".to-steps, .by-shelf button")) == 0
+    expect report.texts(css(".to-steps, .by-shelf button")) == ["Accept Baking as normal"]
   })
 }
 

@@ -10,10 +10,18 @@ import ./promises
 import ./requests { Request, requests_in }
 import ./state { State }
 import ./steps { plan }
+import ./ties { ties }
 
 // What she can accept, which `revision` stands for. `step_count` moves would put it back, and
-// `out_of_order` has the ids of the shelves that she can ask about.
-pub data Changes { revision: Int, findings: Findings, step_count: Int, out_of_order: List<Int> }
+// `out_of_order` has the ids of the shelves that she can ask about. `ties` says why she can't
+// accept a shelf by itself.
+pub data Changes {
+  revision: Int,
+  findings: Findings,
+  step_count: Int,
+  out_of_order: List<Int>,
+  ties: Map<Int, Text>,
+}
 
 pub data Visitor { key id: Text, name: Text, since: Moment, change_count: Int }
 
@@ -68,6 +76,7 @@ fn report_on(kitchen: Kitchen, lately: [Event]) -> Report {
       findings: findings(kitchen.normal, kitchen.current),
       step_count: plan(kitchen.normal, kitchen.current).steps.size,
       out_of_order: out_of_order(kitchen.normal, kitchen.current),
+      ties: ties(kitchen.normal, kitchen.current),
     },
     visitors: visitors_in(kitchen),
     requests: requests_in(kitchen),

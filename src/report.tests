@@ -10,7 +10,7 @@ pub fn report_of(cook: TestClient) -> Report { cook.send(Server.report.mine()) e
 
 pub fn summary_in(tab: BrowserTab) -> List<Text> { tab.texts(css("#summary p")) }
 
-fn sentences_in(tab: BrowserTab) -> List<Text> { tab.texts(css(".by-shelf li")) }
+pub fn sentences_in(tab: BrowserTab) -> List<Text> { tab.texts(css(".by-shelf li")) }
 
 fn press_accept(tab: BrowserTab) {
   tab.click("Accept this as normal")

@@ -20,7 +20,9 @@ pub fn withdrawing(cook: TestClient, shelf: Str) -> ExportCall<()> {
   Server.requests.withdraw(spot_on(cook, shelf, 1).shelf_id)
 }
 
-fn asked_for(cook: TestClient) -> List<Text> { report_of(cook).requests.map(it => it.shelf_name) }
+pub fn asked_for(cook: TestClient) -> List<Text> {
+  report_of(cook).requests.map(it => it.shelf_name)
+}
 
 // What she has done herself, newest first.
 pub fn own_history(cook: TestClient) -> List<Text> {
@@ -140,7 +142,12 @@ test "her people see a request until one of them has met it" with scenarios, tes
     report.double_click(ask_for_baking)
     expect report.texts(css(":focus p")) == ["You've asked for Baking to be put back."]
     expect own_history(mara) == [asked] and not report.is_visible("Load the new report")
-    expect report.texts(css(".by-shelf button")) == ["Withdraw", "Ask for Drinks to be put back"]
+    expect report.texts(css(".by-shelf button")) == [
+      "Withdraw",
+      "Accept Baking as normal",
+      "Ask for Drinks to be put back",
+      "Accept Drinks as normal",
+    ]
 
     tab = ann.open_tab("/kitchens/{id_of(mara)}")
     expect tab.texts(css("#check-out .request")) == [has_asked]

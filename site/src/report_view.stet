@@ -2,8 +2,9 @@
 import router
 import widgets/dialog
 import ../../share/words { listed }
+import ../../src/findings { ShelfFindings }
 import ../../src/report { Changes, Report, Visitor }
-import ../../src/requests
+import ../../src/requests { Request }
 import ./findings_view { MixUps, ShelfByShelf }
 import ./history_screen { EventList }
 import ./requests_view { OwnRequest }
@@ -24,6 +25,7 @@ pub view ReportView(latest: Report) {
   }
 
   var outcome = ""
+  live is_busy = load_news.running or ask.running
   live has_news = latest.changes.revision > @loaded.revision
 
   task remember {
@@ -54,8 +56,7 @@ pub view ReportView(latest: Report) {
   }
 
   fn accept(heard_revision: Int) {
-    warnings = latest.requests.map(it => " This may end your request for {it.shelf_name}.")
-    detail = "From now on, your report will compare the shelves with this order.{warnings.join("")}"
+    detail = "From now on, your report will compare the shelves with this order.{warnings_for(latest.requests)}"
     if not await dialog.confirm("Accept this as normal?", detail, accept: "Accept") { return }
     await Server.report.accept(heard_revision)
     await load_latest()
@@ -64,6 +65,17 @@ pub view ReportView(latest: Report) {
     } else {
       "Accepted, apart from what changed after you loaded the report. Here's what is left."
     }
+  }
+
+  fn accept_shelf(heard_revision: Int, shelf: ShelfFindings) {
+    detail = warnings_for(latest.requests.filter(it => it.shelf_id == shelf.id)).trim()
+    if not await dialog.confirm("Accept {shelf.name} as normal?", detail, accept: "Accept") {
+      return
+    }
+
+    await Server.report.accept_shelf(heard_revision, shelf.id)
+    await load_latest()
+    @outcome = "Accepted {shelf.name}."
   }
 
   <title>"Your kitchen. {latest.changes.findings.summary}"</title>
@@ -106,6 +118,19 @@ pub view ReportView(latest: Report) {
           </button>
         }
       </div>
+      if @loaded.ties.get(shelf.id) is some(reason) {
+        <p class="muted">{reason}</p>
+      } else {
+        <div>
+          <button
+            class="small"
+            disabled={@is_busy}
+            on.click={await accept_shelf(@loaded.revision, shelf)}
+          >
+            "Accept {shelf.name} as normal"
+          </button>
+        </div>
+      }
     }
   </ShelfByShelf>
 
@@ -118,11 +143,7 @@ pub view ReportView(latest: Report) {
   </div>
   if not @loaded.findings.shelves.is_empty() {
     <div class="accept">
-      <button
-        class="primary"
-        disabled={load_news.running or ask.running}
-        on.click={await accept(@loaded.revision)}
-      >
+      <button class="primary" disabled={@is_busy} on.click={await accept(@loaded.revision)}>
         "Accept this as normal"
       </button>
       <p class="muted">
@@ -136,6 +157,10 @@ pub view ReportView(latest: Report) {
       <EventList events={latest.lately}/>
     </section>
   }
+}
+
+fn warnings_for(requests: [Request]) -> Text {
+  requests.map(it => " This may end your request for {it.shelf_name}.").join("")
 }
 
 fn who_is_here(visitors: [Visitor]) -> Text {
