@@ -241,3 +241,34 @@ test "a move between two shelves keeps either from being accepted, and she's tol
     expect summary_in(tab)[..2] == ["Accepted.", all_clear]
   })
 }
+
+test "while a shelf is being accepted, no question can hide the report that follows"
+    with scenarios, test_tabs {
+  play(() => {
+    (mara, _) = after_a_visit()
+    tab = mara.open_tab("/")
+    tab.set_network(:late_reply(1500ms), only: each("report/accept_shelf", "report/mine"))
+    press_accept(tab, "Drinks")
+    tab.click(each("Accept Baking as normal", "Accept this as normal"))
+    expect question_in(tab) == []
+    wait(5s)
+    expect summary_in(tab)[0] == "Accepted Drinks." and tab.is_focused(css("#summary"))
+    press_accept(tab, "Baking")
+    expect summary_in(tab)[..2] == ["Accepted Baking.", all_clear]
+  })
+}
+
+test "a shelf is accepted once on a bad network, without a change that overtakes it"
+    with scenarios, test_tabs {
+  play(() => {
+    (mara, ann) = after_a_visit()
+    tab = mara.open_tab("/")
+    tab.set_network(each(:late_request(3s), :lost_request(1), :lost_reply(1), :repeat(3s)))
+    press_accept(tab, "Drinks")
+    _ = ann.send(removing(mara, "coffee"))
+    wait(45s)
+    expect summary_in(tab)[0] == "Accepted Drinks." and own_history(mara).size == 1
+    expect report_of(mara).changes.findings.shelves[1].sentences
+      == ["Coffee ran out. The container that was third from the left is gone."]
+  })
+}

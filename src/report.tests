@@ -170,10 +170,16 @@ test "a helper can't accept, even one who is a cook elsewhere" with scenarios {
 
 // ## Whatever she presses, in any order
 
+table Scope | label: Str {
+  whole     | "Accept this as normal"
+  spices    | "Accept Spice shelf as normal"
+  baking    | "Accept Baking shelf as normal"
+}
+
 type Step =
   | use_up  // by Ann, as are the other changes
   | load(is_slow: Bool)
-  | accept(changes_meanwhile: Bool, agrees: Bool)
+  | accept(scope: Scope, changes_meanwhile: Bool, agrees: Bool)
   | leave_and_return(by_back: Bool, is_slow: Bool)
   | listen
 
@@ -185,6 +191,10 @@ fn Sitting.use_up(self) {
   containers = @mara.send(Server.shelves.mine()).shelves.flat_map(shelf => shelf.containers)
   full = containers.first_where(container => not container.is_empty) else return
   _ = @ann.send(reporting(@mara, :empty(full.id)))
+}
+
+fn is_about_baking(sentence: Str) -> Bool {
+  sentence.starts_with("Flour") or sentence.starts_with("Citric acid")
 }
 
 fn Sitting.unaccepted(self) -> List<Text> {
@@ -214,15 +224,16 @@ fn Sitting.take_step(edit self, step: Step) {
       @tab.click("Load the new report")
       @is_loading = is_slow
     }
-    :accept(changes_meanwhile, agrees) => if @can_press("Accept this as normal") {
+    :accept(scope, changes_meanwhile, agrees) => if @can_press(scope.label) {
       heard = sentences_in(@tab)
-      @tab.click("Accept this as normal")
+      covered = heard.filter(it => scope is :whole or is_about_baking(it) == (scope is :baking))
+      @tab.click(scope.label)
       if changes_meanwhile { @use_up() }
       @listen()
 
       // The question hides the page from her, so nothing on it may change.
       expect sentences_in(@tab) == heard
-      left = @unaccepted().filter(sentence => not (agrees and heard.has(sentence)))
+      left = @unaccepted().filter(sentence => not (agrees and covered.has(sentence)))
       @tab.click(if agrees { "Accept" } else { "Cancel" })
       wait(1s)
       expect @unaccepted() == left

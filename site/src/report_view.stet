@@ -25,6 +25,7 @@ pub view ReportView(latest: Report) {
   }
 
   var outcome = ""
+  var is_accepting = false
   live is_busy = load_news.running or ask.running
   live has_news = latest.changes.revision > @loaded.revision
 
@@ -55,7 +56,20 @@ pub view ReportView(latest: Report) {
     await Server.requests.ask(shelf_id)
   }
 
-  fn accept(heard_revision: Int) {
+  // One at a time, or the report that one loads could arrive behind the next one's question. This
+  // doesn't disable the buttons, since the one that she pressed has to keep the focus.
+  fn accept(heard_revision: Int, only: ShelfFindings?) {
+    if @is_accepting { return }
+    @is_accepting = true
+    on_exit(() => { @is_accepting = false })
+    if only is some(shelf) {
+      await accept_shelf(heard_revision, shelf)
+    } else {
+      await accept_all(heard_revision)
+    }
+  }
+
+  fn accept_all(heard_revision: Int) {
     detail = "From now on, your report will compare the shelves with this order.{warnings_for(latest.requests)}"
     if not await dialog.confirm("Accept this as normal?", detail, accept: "Accept") { return }
     await Server.report.accept(heard_revision)
@@ -125,7 +139,7 @@ pub view ReportView(latest: Report) {
           <button
             class="small"
             disabled={@is_busy}
-            on.click={await accept_shelf(@loaded.revision, shelf)}
+            on.click={await accept(@loaded.revision, copy shelf)}
           >
             "Accept {shelf.name} as normal"
           </button>
@@ -143,7 +157,7 @@ pub view ReportView(latest: Report) {
   </div>
   if not @loaded.findings.shelves.is_empty() {
     <div class="accept">
-      <button class="primary" disabled={@is_busy} on.click={await accept(@loaded.revision)}>
+      <button class="primary" disabled={@is_busy} on.click={await accept(@loaded.revision, none)}>
         "Accept this as normal"
       </button>
       <p class="muted">
