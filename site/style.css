@@ -63,11 +63,12 @@ fieldset[name=code] { display: contents }
 .shelf > header { display: flex; flex-wrap: wrap; align-items: center; gap: 0.25rem }
 .shelf h2, .shelf h3 { margin-inline-end: auto; overflow-wrap: anywhere }
 
-/* A long shelf wraps, so each jar brings its own piece of the plank, and the list finishes the last row. */
+/* A shelf is one row. Each jar brings its own piece of the plank, and the list finishes it. */
 .shelves .jars {
   display: grid;
-  grid-template-columns: repeat(auto-fill, minmax(6.25rem, 1fr));
-  gap: 0.625rem 0;
+  grid-auto-flow: column;
+  grid-auto-columns: max(11.75%, 6.125rem);
+  gap: 0;
   min-height: 2.5rem;
   margin: 0;
   padding: 0;
@@ -88,16 +89,11 @@ fieldset[name=code] { display: contents }
   background: none;
 }
 
-/* On a phone, either way up, it stays on one plank and scrolls. Half a jar shows that there's more. */
+/* A long one scrolls. Part of a jar shows that there's more, on a phone too, either way up. */
+.shelf .jars { padding-top: 0.375rem; overflow-x: auto; scroll-padding-inline: 2rem }
+
 @media (max-width: 40rem), (max-height: 30rem) {
-  .shelf .jars {
-    grid-template-columns: none;
-    grid-auto-flow: column;
-    grid-auto-columns: min(29%, 7.5rem);
-    padding-top: 0.375rem;
-    overflow-x: auto;
-    scroll-padding-inline: 2rem;
-  }
+  .shelf .jars { grid-auto-columns: min(29%, 7.5rem) }
 }
 
 /* The handle that a visitor drags a jar by. */

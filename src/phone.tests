@@ -1,4 +1,4 @@
-// A shelf that's longer than a phone is wide.
+// A shelf that's longer than a phone, or any other screen, is wide.
 import test_tabs { css }
 import server/scenarios { wait }
 import ./done { cook_with_rack }
@@ -7,7 +7,8 @@ import ./people { helper_of, id_of }
 import ./shelves { shown_on }
 import ./visits { moving }
 
-test "on a phone a long shelf is one row, which scrolls to its last jar" with scenarios, test_tabs {
+test "on any screen a long shelf is one row, which scrolls to its last jar"
+    with scenarios, test_tabs {
   set_time_limit(2m)
   play(() => {
     mara = cook_with_rack()
@@ -15,7 +16,7 @@ test "on a phone a long shelf is one row, which scrolls to its last jar" with sc
       mara.open_tab("/shelves"),
       helper_of(mara, "Ann").open_tab("/kitchens/{id_of(mara)}"),
     ] {
-      for (width, height) in [(340, 700), (844, 390)] {
+      for (width, height) in [(340, 700), (844, 390), (1280, 800)] {
         tab.resize(width, height)
         jars = tab.bounding_boxes(css(".jar"))
         expect jars.size == 12 and not tab.overflows_horizontally(css("html"))
@@ -32,12 +33,32 @@ test "on a phone a long shelf is one row, which scrolls to its last jar" with sc
   })
 }
 
-test "a jar that's dragged to the phone's edge scrolls its shelf" with scenarios, test_tabs {
+test "on a wide screen the twelfth jar can be reached and moved" with scenarios, test_tabs {
+  set_time_limit(2m)
+  play(() => {
+    mara = cook_with_rack()
+    tab = if each(true, false) {
+      mara.open_tab("/shelves")
+    } else {
+      helper_of(mara, "Ann").open_tab("/kitchens/{id_of(mara)}")
+    }
+
+    tab.resize(1280, 800)
+    twelfth = "thyme, twelfth from the left"
+    expect tab.bounding_box(twelfth).y == tab.bounding_box("basil, first from the left").y
+    tab.click(twelfth)
+    tab.type("Position", "First from the left, before basil")
+    tab.click("It's there now")
+    expect shown_on(tab, "Spice rack").starts_with("thyme, basil")
+  })
+}
+
+test "a jar that's dragged to the screen's edge scrolls its shelf" with scenarios, test_tabs {
   set_time_limit(2m)
   play(() => {
     mara = cook_with_rack()
     tab = helper_of(mara, "Ann").open_tab("/kitchens/{id_of(mara)}")
-    tab.resize(390, 800)
+    tab.resize(each(390, 1280), 800)
     tab.hover("Move basil")
     tab.pointer_down()
     shelf = tab.bounding_box(css(".jars"))
