@@ -134,8 +134,22 @@ pub fn Kitchen.accept(edit self, revision: Int) {
   @outdate_reports()
 }
 
-// The same for one shelf of that page. Returns what to put in her history.
+// The same for one shelf of that page. Returns what to put in her history. Its claims are just what
+// `State.rules` needs, and `report.accepts_just_that_shelf` has the rest.
 pub fn Kitchen.accept_shelf(edit self, revision: Int, shelf_id: Int) -> Text {
+  spec was = old self
+  claim if succeeds {
+    is_news_kept(was, self) or kitchen_rules.shelf_acceptance_news(was, self) == result
+  }
+
+  claim if succeeds {
+    are_requests_kept(was.requests, @requests, @normal, @current)
+  }
+
+  claim identical(@current, was.current) and identical(@visits, was.visits)
+  claim if succeeds { @follows(was) }
+  claim if succeeds and was.is_sound() { @is_sound() }
+
   shown = @shown_at(revision) else fail calls.invalid(out_of_date)
   shelf = shown.shelves.get(shelf_id) else fail calls.invalid("That shelf has been removed.")
   if ties(@normal, shown).get(shelf_id) is some(reason) { fail calls.invalid(reason) }

@@ -173,6 +173,9 @@ pub fn is_acceptance(was: Kitchen, now: Kitchen) -> Bool {
 // What her history has to say if she has accepted one shelf. It's none unless that shelf is now
 // expected as some report showed it, and nothing else has changed, there or on the shelves.
 pub fn shelf_acceptance_news(was: Kitchen, now: Kitchen) -> Text? {
+  // Having a claim also keeps this body out of the rules' proofs.
+  claim if result is not none { now.current == was.current }
+
   id = try was.current.shelves.keys().first_where(id => was.normal.row(id) != now.normal.row(id))
   shelf = try now.normal.shelves.get(id)
   was_shown = was.current.shelves.get(id) == shelf

@@ -182,11 +182,13 @@ pub State is saved_state.Stored {
     proved require kept_past_stays
 
     news_stays = each_kitchen_keeps(before, after, (cook_id, was, now) => {
-      kitchen_rules.keeps_news(was, now)
-        or (kitchen_rules.is_acceptance(was, now)
-          and tells_cook(before, after, cook_id, "You accepted the shelves as normal."))
-        or (kitchen_rules.shelf_acceptance_news(was, now) is some(news)
-          and tells_cook(before, after, cook_id, news))
+      if kitchen_rules.keeps_news(was, now) { return true }
+      if kitchen_rules.shelf_acceptance_news(was, now) is some(news) {
+        if tells_cook(before, after, cook_id, news) { return true }
+      }
+
+      kitchen_rules.is_acceptance(was, now)
+        and tells_cook(before, after, cook_id, "You accepted the shelves as normal.")
     })
 
     tx.guard_rule("a reported change only becomes normal by her acceptance", news_stays)
