@@ -4,6 +4,7 @@ import server/scenarios { kill, start }
 import ./alike { note_alike_by_name }
 import ./home { new_cook }
 import ./main { play }
+import ./one_shelf { accepting }
 import ./people { helper_of, id_of }
 import ./report { report_of }
 import ./requests { asking }
@@ -36,6 +37,10 @@ test "thirty full shelves survive a restart with twenty reports still open" with
     for shelf in 1..=20 { mara.send(asking(mara, "Shelf {shelf}")) }
     expect report_of(mara).changes.step_count == 20 and report_of(mara).requests.size == 20
     expect mara.send(Server.shelves.mine()).putting_back.notes == ["And 10 more."]
+
+    mara.send(accepting(mara, "Shelf 20"))
+    expect report_of(mara).changes.findings.summary == "570 containers are not as you expect."
+    expect report_of(mara).changes.step_count == 19 and report_of(mara).requests.size == 19
   })
 }
 
