@@ -4,7 +4,7 @@ A kitchen check-out for helpers that tells a blind cook, in plain text, which co
 
 > Spice shelf, third from the left, now holds sugar instead of salt. They feel alike. Look for salt second from the left.
 
-The cook lists her shelves, notes which containers feel alike, and invites her helpers and housemates. Before they leave, they report what they moved, added or used up, or confirm that nothing changed. Her first screen is the report: the mix-ups, then anyone who hasn't checked out, then each shelf's changes. She can accept what she has read as the new normal, or ask for a shelf to be put back. She and her people are told the fewest moves that would do it. NOTES.md has the rules.
+The cook lists her shelves, notes which containers feel alike, and invites her helpers and housemates. Before they leave, they report what they moved, added or used up, or confirm that nothing changed. Her first screen is the report: the mix-ups, then anyone who hasn't checked out, then each shelf's changes. She can accept what she has read as the new normal, whole or a shelf at a time, or ask for a shelf to be put back. She and her people are told the fewest moves that would do it. NOTES.md has the rules.
 
     stet run --watch    # serves it at http://127.0.0.1:8081, and prints the mail that it would send
     stet prove          # proves the claims
@@ -46,6 +46,11 @@ For the report that the server sends her (src/promises.stet):
 - It lists every open visit, with its name and its number of changes, and no others.
 - Its revision is the one for the shelves that it describes. Accepting a revision makes normal exactly those shelves, and leaves the current ones and the visits alone. It's refused only if that revision can no longer be accepted, or she has reached her daily limit. How long one lasts is only tested.
 
+For accepting one shelf (src/report.stet and ties.stet):
+- It makes that shelf normal exactly as that revision showed it. It leaves alone what she expects on the others, the current shelves and the visits.
+- She still expects every container that she did, unless that revision showed it as gone.
+- It's refused just if that revision can no longer be accepted, has no such shelf, or has a container that moved between it and another, or if she has reached her daily limit.
+
 For a reported change (src/change.stet and kitchen.stet):
 - Positions are counted from the left. The container that the change names ends up as it says, at the position given and nowhere else. No other container is lost, altered or put out of order, and a change that's refused alters nothing.
 - A visitor's change is taken as they gave it, except that a new container's feel may become "not sure".
@@ -75,17 +80,18 @@ An account is made only by its owner, and keeps its name and address. That's che
 - **The rest of her notes:** that groups merge and other groups are left alone, that a visitor's word for a feel is doubted in no other case, that a renaming or an ungrouping takes effect, that a container is described the same way in what's normal and on the shelves, and that no two shelves share a name.
 - **The rest of the steps:** that they're the fewest, their order, which containers are left alone, how a shelf with a gap is treated, which container there's no room for, the count in her report, and that those left read the same after "Done", which is how anyone gets past the tenth.
 - **The rest of her requests:** that she can make and withdraw one, that repeating either changes nothing, that neither makes a report out of date, that a restart keeps them, and who is shown them.
+- **The rest of accepting a shelf:** the words of its refusals, which shelves her report offers, that her history gains just one entry, and that her other reports are then out of date.
 - **The rest of the daily limits:** that a day ends at midnight UTC, that a restart keeps the counts, that the 2,000th entry is still taken, and both limits on invitations.
 - **Everything on the page,** including that it leads with the mix-ups, and sends the revision that it loaded.
 - **That no other route leaks** a kitchen, a visit or an invitation, by its reply or its refusal.
 - **That a mutation passes on the change that it was sent,** and what happens with stale screens, simultaneous reports, lost replies and crashes.
 
-src/model.tests compares the kitchen and each warning, sentence, step and request with a plain model. Its random series move, add, replace, use up, put back, empty, refill, rename and regroup containers, with up to three reports open at once. src/steps.tests follows the steps by their words alone from all 5,040 ways to stand six containers on two shelves, and checks that no shorter list exists. src/report.tests presses the report's buttons, its link and Back in random orders on a slow network, and compares what she accepts with what she heard.
+src/model.tests compares the kitchen and each warning, sentence, step and request with a plain model. Its random series move, add, replace, use up, put back, empty, refill, rename and regroup containers, and accept reports and single shelves, with up to three reports open at once. src/steps.tests follows the steps by their words alone from all 5,040 ways to stand six containers on two shelves, and checks that no shorter list exists. src/report.tests presses the report's buttons, its link and Back in random orders on a slow network, and compares what she accepts with what she heard.
 
 The tests check labels, roles and focus, but **nobody has tried it with a real screen reader.** The app knows only what people tell it.
 
 ## The code
-Start with src/arrangement.stet, differences.stet, findings.stet and kitchen.stet, which are plain functions. So are order.stet, steps.stet and putting_back.stet, which say how to put things back. src/state.stet has the saved data and its rules, with their details in kitchen_rules.stet, and src/access.stet says who may see what. src/promises.stet, step_promises.stet, endings.stet and privacy.stet are only for proofs. src/routes.stet lists the files that the screens in site/src/ call. After changing a saved type, run `stet accept`.
+Start with src/arrangement.stet, differences.stet, findings.stet, ties.stet and kitchen.stet, which are plain functions. So are order.stet, steps.stet and putting_back.stet, which say how to put things back. src/state.stet has the saved data and its rules, with their details in kitchen_rules.stet, and src/access.stet says who may see what. src/promises.stet, step_promises.stet, endings.stet and privacy.stet are only for proofs. src/routes.stet lists the files that the screens in site/src/ call. After changing a saved type, run `stet accept`.
 
 The page uses Stet's look, icons, dialog, toasts, relative_time, MultiSelect and, for a visitor's shelves, extra/sortable. It leaves out these:
 - extra/sortable on the cook's own shelves, where a handle on every jar would double what she has to listen through.
