@@ -56,8 +56,10 @@ test "the report leads with the mix-ups, then the visitors, then the shelves"
     expect tab.texts(css(".by-shelf h3, .by-shelf p")) == [
       "Spice shelf",
       "From the left, it's now: cumin, salt, sugar.",
+      "Spice shelf can't be accepted by itself, because pepper moved from Spice shelf to Baking shelf.",
       "Baking shelf",
       "From the left, it's now: flour, citric acid, pepper.",
+      "Baking shelf can't be accepted by itself, because pepper moved from Spice shelf to Baking shelf.",
     ]
   })
 }
