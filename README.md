@@ -4,7 +4,7 @@ A kitchen check-out for helpers that tells a blind cook, in plain text, which co
 
 > Spice shelf, third from the left, now holds sugar instead of salt. They feel alike. Look for salt second from the left.
 
-The cook lists her shelves, notes which containers feel alike, and invites her helpers and housemates. Before they leave, they report what they moved, added or used up, or confirm that nothing changed. Her first screen is the report: the mix-ups, then anyone who hasn't checked out, then each shelf's changes. She can accept what she has read as the new normal, whole or a shelf at a time, or ask for a shelf to be put back. She and her people are told the fewest moves that would do it. NOTES.md has the rules.
+The cook lists her shelves, notes which containers feel alike, and invites her helpers and housemates. Before they leave, they report what they moved, added or used up, or confirm that nothing changed. Her first screen is the report: the mix-ups, then anyone who hasn't checked out, then each shelf's changes. She can accept what she has read as the new normal, whole or a shelf at a time, or ask for a shelf to be put back. She and her people are told the fewest moves that would do it. NOTES.md has the rules, and REVIEWS.md has the known bugs.
 
     stet run --watch    # serves it at http://127.0.0.1:8081, and prints the mail that it would send
     stet prove          # proves the claims
@@ -19,49 +19,59 @@ It needs no settings. Create an account with the code that's printed, and press 
 A restart resets neither count. **These limits don't stop someone with many accounts,** and anyone can create one.
 
 ## What's proved
-Each proof is about calls that return, and takes the store's word for how rows are saved.
+The proofs are about the server, and nothing on the page is proved. They cover calls that return, and trust the store to save what it's given.
 
-For every mutation, including any that's added later (src/state.stet):
-- Only the cook changes what's normal. Nobody but her and the people she has let in changes her kitchen.
+Some words are used throughout:
+- What's *normal* is what the cook expects to find.
+- Two names are *the same* if they differ only in capitals, spaces at either end, or how an accent was typed. Names that only sound the same, such as za'atar and za’atar, count as different.
+- A *replacement* is a new container with the same name as one that she expects and that's gone.
+- A shelf is *in order* when each container that she expects there, or its replacement, is in its spot, with only new ones to their right. It has a *gap* if one is gone and unreplaced.
+
+For everything that the server saves, even by code that's added later (src/state.stet):
+- Only the cook changes what's normal. Nobody but her and the people she has let in changes the shelves or the visits.
 - Only she invites people. They come in only by an unexpired invitation to their address, and only they or she can end that.
 - A visitor can't add, remove or rename a shelf, or change the name or the feel of a container that's already there.
-- If a visitor adds a container with the name of one that she expects, and the old one feels like another that she expects, the new one is in that group or is "not sure". If the old one is "not sure", so is the new one.
+- If she expects two containers that feel alike, a visitor's replacement for one has that feel too, or is "not sure". If the one that she expects is "not sure", so is their replacement.
 - A visitor who changes the shelves has an open visit afterward, with a longer list of changes. While a visit is open, its list is only added to, and only by its visitor.
-- Only its visitor or the cook ends a visit, and her history then says so. It says that she crossed them off, or that they checked out, with the true number of changes. So someone whose visit lists a change can't end it by saying that nothing changed.
-- On a shelf with changes that she hasn't accepted, the order and the contents that she expects change only to what a recent report showed, with the current shelves left alone and an acceptance in her history.
-- A report's revision number never comes to stand for other shelves.
-- No two containers on the shelves share an id, or a name, ignoring capitals. Nor do two in what's normal share an id, and that has the same shelves.
+- Only its visitor or the cook ends a visit. Her history then says that she crossed them off, or that they checked out, with the true number of changes. So someone whose visit lists a change can't end it by saying that nothing changed.
+- If a shelf has changes that she hasn't accepted, only her acceptance alters which containers she expects there, their order, or which are empty. Her history records that acceptance.
+- Each report has a revision number, which never comes to stand for other shelves.
+- No two containers on the shelves have the same name. No container is in two places, either on the shelves or in what's normal, and both have the same shelves.
 - No container on the shelves gets a name with a comma, unless that name was already on the shelves or in what's normal.
-- Only the cook makes or withdraws a request, and her history then says so. She can't make one for a shelf that's in order. Otherwise a request ends only when its shelf is in order or no longer exists, and any change to the shelves or to what's normal that leaves it in order does end it.
+- Only the cook makes or withdraws a request, and her history then says so. She can't make one for a shelf that's in order. Unless she withdraws it, a request ends just when its shelf is in order or is removed.
 - Nothing in the history is changed or removed.
-- Each history entry counts toward the day of the account that caused it. Past 2,000, a change can only add one if it ends a visit or a membership.
+- Each history entry counts toward the day of the account that caused it. Past the daily limit, an entry is only added to end a visit or a membership.
 
-Those are also checked at each save, apart from ids and the same shelves. They're about changes, starting from an empty store, so they don't vouch for rows that another release saved.
+Those are also checked at each save, apart from being in two places and having the same shelves. They start from an empty store, so they don't vouch for data that another release saved.
 
 For the report that the server sends her (src/promises.stet):
-- It has a warning for every spot where she expects one container and there's another, with a different name (ignoring capitals), that feels alike or whose feel is unknown. It has no other warnings. Each names the spot and both containers. It then sends her to a container of the right name that isn't empty, or truly says that she's out.
+- It has a warning for every spot where she expects one container and finds another with a different name, if they feel alike or either is "not sure". It has no other warnings. Each names the spot and both containers. It then sends her to a container that has the name she wants and isn't empty, or says that she's out if there's none.
 - It has a sentence for every container that was moved, shifted, added, emptied or refilled, or is gone, under each shelf concerned. The sentence names the container and its true position, and says if it was emptied or refilled. There's no sentence about a difference that isn't real.
 - The sentence for a new container says which others on the shelves have its feel, or that none has, or tells her to check if it's "not sure". With more than three others, it names two and counts the rest.
 - It only says that nothing is out of place if that's so.
 - It lists every open visit, with its name and its number of changes, and no others.
-- Its revision is the one for the shelves that it describes. Accepting a revision makes normal exactly those shelves, and leaves the current ones and the visits alone. It's refused only if that revision can no longer be accepted, or she has reached her daily limit. How long one lasts is only tested.
+- Its revision number is the one for the shelves that it describes.
 
-For accepting one shelf (src/report.stet and ties.stet):
-- It makes that shelf normal exactly as that revision showed it. It leaves alone what she expects on the others, the current shelves and the visits.
-- She still expects every container that she did, unless that revision showed it as gone.
-- It's refused just if that revision can no longer be accepted, has no such shelf, or has a container that moved between it and another, or if she has reached her daily limit.
+For accepting (src/report.stet and ties.stet):
+- Accepting a report makes the shelves normal exactly as that report showed them. Accepting one shelf does that for just that shelf. Neither moves a container or checks anyone out.
+- After accepting a shelf she still expects every container that she did, unless that report showed it as gone.
+- Either is refused just if the report is too out of date, or she has reached her daily limit. One shelf is also refused if the report has no such shelf, or shows that a container moved between it and another. A replacement on another shelf isn't a move.
+- That the report she accepts is the one that she heard depends on the page, so it's only tested.
 
-For a reported change (src/change.stet and kitchen.stet):
+For the function that makes a change (src/change.stet and kitchen.stet). That it's handed the change that the person sent is only tested. The one intended exception is a visitor's replacement, whose feel may become "not sure".
 - Positions are counted from the left. The container that the change names ends up as it says, at the position given and nowhere else. No other container is lost, altered or put out of order, and a change that's refused alters nothing.
-- A visitor's change is taken as they gave it, except that a new container's feel may become "not sure".
 - A container that was used up only counts as stocked again if someone says that they refilled it, or put it back with some in it.
-- The function that makes a change refuses none that's possible, apart from adding a name with a comma. A mutation may still refuse a stale screen, a full visit or someone at their daily limit.
+- It takes any change that could have happened, unless that overfills a shelf, adds a name with a comma, repeats a name that's on the shelves, or puts back a container that she no longer expects. The server may still refuse a stale screen, a full visit or someone at their daily limit.
+
+For her own edits (src/kitchen.stet and listing.stet):
 - Her own change doesn't alter what's normal on a shelf that has changes she hasn't accepted, and she can't remove such a shelf.
-- Renaming or ungrouping a container alters no other, and the containers that she notes as alike then have the same feel, both on the shelves and in what's normal.
+- Renaming or ungrouping a container alters no other.
+- The containers that she notes as alike then have the same feel, both on the shelves and in what's normal.
 
 For putting things back (src/step_promises.stet and order.stet):
 - Each step can be done once those before it are. Its container is where it says, ends up where it says and after the neighbor that it names, and no other is lost or put out of order. None overfills a shelf.
-- Doing all the steps puts every shelf in order, apart from those that are said to have a gap, unless the list ends by saying that there's no room. It only says that of a shelf that's full by then.
+- Doing all the steps puts every shelf without a gap in order, unless the list ends by saying that there's no room. On a shelf with a gap, a step can put a container in the spot of one that feels like it.
+- It only says that there's no room on a shelf that's full by then. Another order of moves might still have worked.
 - A container that's said to leave a gap really is gone. Nothing replaces it, unless she expects another of that name too.
 - The list that's made for the screens has the first ten of those steps in words, the count of the rest, and the sentences for no room and for each gap.
 
@@ -69,7 +79,7 @@ For leaving (src/endings.stet), however many entries anyone has caused:
 - A member can check out of their open visit, by confirming its list, and can leave the kitchen. The cook can cross off any visitor as her report lists them, and can remove anyone. That's about this app's own refusals. The server can still turn a request away, as it does after 100,000 saves by one account in a day.
 
 For who sees what (src/access.stet and privacy.stet):
-- A query can open a kitchen only for its cook or someone she has let in, and the history only for her.
+- The server opens a kitchen only for its cook or someone she has let in, and the history only for her.
 - The visitor's screen gets the same reply or refusal whoever else has a visit. For someone who hasn't been let in, it's the same whatever is in the kitchen. That doesn't cover how long a reply takes, or the other routes.
 
 ## What's checked at run time
@@ -80,11 +90,11 @@ An account is made only by its owner, and keeps its name and address. That's che
 - **The rest of her notes:** that groups merge and other groups are left alone, that a visitor's word for a feel is doubted in no other case, that a renaming or an ungrouping takes effect, that a container is described the same way in what's normal and on the shelves, and that no two shelves share a name.
 - **The rest of the steps:** that they're the fewest, their order, which containers are left alone, how a shelf with a gap is treated, which container there's no room for, the count in her report, and that those left read the same after "Done", which is how anyone gets past the tenth.
 - **The rest of her requests:** that she can make and withdraw one, that repeating either changes nothing, that neither makes a report out of date, that a restart keeps them, and who is shown them.
-- **The rest of accepting a shelf:** the words of its refusals, which shelves her report offers, that her history gains just one entry, and that her other reports are then out of date.
-- **The rest of the daily limits:** that a day ends at midnight UTC, that a restart keeps the counts, that the 2,000th entry is still taken, and both limits on invitations.
-- **Everything on the page,** including that it leads with the mix-ups, and sends the revision that it loaded.
-- **That no other route leaks** a kitchen, a visit or an invitation, by its reply or its refusal.
-- **That a mutation passes on the change that it was sent,** and what happens with stale screens, simultaneous reports, lost replies and crashes.
+- **The rest of accepting:** how long a report can be accepted, the words of the refusals, which shelves her report offers, that her history gains just one entry, and that her other reports are then out of date. So is what her own change makes normal on a shelf with nothing to accept.
+- **The rest of the daily limits:** that a day ends at midnight UTC, that a restart keeps the counts, that the limit is exactly 2,000, and both limits on invitations.
+- **Everything on the page,** including that it leads with the mix-ups, and accepts the report that she heard. So are the positions and notes that the server sends for each jar on the other screens.
+- **That no other route leaks** a kitchen, a visit or an invitation, by its reply or its refusal, and that a stranger can't add to her history.
+- **What happens with stale screens,** simultaneous reports, lost replies and crashes.
 
 src/model.tests compares the kitchen and each warning, sentence, step and request with a plain model. Its random series move, add, replace, use up, put back, empty, refill, rename and regroup containers, and accept reports and single shelves, with up to three reports open at once. src/steps.tests follows the steps by their words alone from all 5,040 ways to stand six containers on two shelves, and checks that no shorter list exists. src/report.tests presses the report's buttons, its link and Back in random orders on a slow network, and compares what she accepts with what she heard.
 
