@@ -41,3 +41,31 @@ These look deliberate, and I saw each one. Any of them could hurt a user.
 - **"1 move would put things back." can be untrue.** She's told that even if a shelf has a gap, or the list ends with "There's no room". It also says that there's no room when taking another shelf's container home first would make some.
 - **The Alike screen can deny her note.** With the sugar reported gone, it says "You haven't noted any containers as feeling alike.", while her report says of salt and sugar "They feel alike."
 - **A helper called "You" sounds like her.** Her history then says "You moved salt…".
+
+## 2027-01-09, at 1e97fd6: a second look
+
+The code is the same as above, so those four bugs stand. The examples use the same kitchen.
+
+### What I tried
+- In scenes: her notes, renamings and own changes while a helper's are unaccepted, and odd ways of typing a shelf's list, an address or a guest's name. I tried an open report while offline, hidden or across a restart, checking out while a drag was being saved, double presses, two people on one browser, and Back after signing out. I also tried moving jars by touch on a scrolled shelf and to an empty one, random presses on five screens, and pictures at 320 wide.
+- On the built server: data from two earlier releases (97ccfa8 and 41d657c), a second server on the same folder, and a journal that was cut short or had a bit flipped. With 900 containers and 30 helpers making 200 changes each, the report survived `kill -9`, and the history's pages had each of its 6,032 entries once.
+
+I saw one more bug, and no lost data, leak, panic or proved rule broken.
+
+### Bug
+5. **Her note about a replacement gives no warning for its spot until she accepts it.**
+   - Input: Ann reports the rice gone, and adds a new rice fourth on Baking, as "not sure". Mara checks it, as her report tells her to, and notes that rice and tea feel alike. She doesn't accept yet. Ann moves tea to fourth on Baking.
+   - Right: "Baking, fourth from the left, now holds tea instead of rice. They feel alike. Look for rice fifth from the left." That's rule 9, and she gets it if she accepts Baking before the move. The Alike screen says "Rice and tea feel alike.", and "When one of these ends up in another's spot, your report begins with a warning." Fourth is where she expects rice, and where she last touched it.
+   - Seen: "4 containers are not as you expect.", with no warning. The move is only listed under the shelves. It's the same if Ann says what the new rice feels like and Mara notes it too.
+
+### For the owner to decide
+I saw each of these. The first two matter most.
+- **A helper can undo her own change, with nothing in the report's findings.** NOTES.md says that her change waits if its shelf has others. But she's told only "You moved salt…", as when it's normal at once.
+  - Ann empties the rice, and Mara then moves salt to second on purpose. Ann's screen asks her to put that right, and she presses "Done". Sugar is now where Mara left the salt, and the only finding is "Rice ran out." The move shows only in the history and "Lately".
+  - If Mara instead adds icing sugar fifth, as feeling like flour, there's no warning for that spot when flour takes it. Nor is there a sentence if Ann uses it up.
+- **A shelf's list can be misread, and she hears only "The shelf is listed."** `flour, plain`, `sugar` and `salt` on three lines make four containers, so sugar is third when it's second. `1,5 kg flour` makes two. `盐，糖，面粉` and `flour; sugar; salt` each make one. A closing period, as in the form's own hint, stays in the name. So after `pepper, cumin, paprika.`, a new paprika gives "now holds paprika instead of paprika.. They may feel alike. You're out of paprika..", much as in bug 1.
+- **Renaming a replacement tells her that she's out, and can't be undone before she accepts.** Ann replaces the salt in its spot, as feeling like sugar, and Mara renames it "sea salt". She reads "now holds sea salt instead of salt. They feel alike. You're out of salt.", and Baking has a gap. Renaming it back is refused with "Your report says that salt ran out."
+- **A position that was chosen can be dropped.** Ann has moved the salt and emptied it. In its dialog she chooses second, and presses "Used up, and the container stays". The dialog closes, and only the emptying is saved, so the swap with sugar gets no warning.
+- **Her own slip can't be taken back.** "Used up, and the container is gone" is one press, next to "Used up, and the container stays". On a shelf with nothing to accept, she isn't then offered "Put back salt", and her note about salt and sugar has gone.
+- **Two visitors with one name can't be told apart,** as NOTES.md says. With a guest Ann and her helper Ann, she hears "Ann and Ann haven't checked out", and two sentences and buttons that are the same. She could cross off the wrong one.
+- **A huge kitchen can take gigabytes of disk, within the daily limits.** A helper's move wrote 75 KB with 60 containers, and 1.6 MB with 900 that had the longest names. One helper's 1,990 moves took the data folder to 579 MB, and it then shrank to 3 MB. With names of emoji and 30 helpers, it reached 6 GB in under four minutes, and was still 3.4 GB a minute after a restart. Anyone can create such a kitchen.
