@@ -5,6 +5,7 @@ import ./done { mara_and_ann, press_done }
 import ./main { play }
 import ./one_shelf { accepting }
 import ./people { id_of }
+import ./replacing { adding, removing }
 import ./report { report_of }
 import ./visits { container_id, moving, reporting }
 
@@ -87,5 +88,87 @@ test "she doesn't if it's normal at once, or puts the container back, or is a st
     expect heard_in(tab)
       == "You moved tea from Baking, second from the left, to Drinks, second from the left."
     expect not tab.is_visible("Done")
+  })
+}
+
+// ## Every kind of change, after every kind of news
+
+type News = nothing | emptied | moved | moved_away | gone | replaced | neighbor_emptied | elsewhere
+type Deed = put_first | put_in_its_spot | put_away | empty_or_refill | use_up | add
+
+// Does that to the salt, from her shelves screen. Returns false if it can't be done.
+fn do_to_salt(tab: BrowserTab, deed: Deed) -> Bool {
+  is_there = tab.count(css(".jar[aria-label^='salt,']")) == 1
+  (shelf, position) = match deed {
+    :add => {
+      if not is_there { add_in(tab, "salt", "Drinks", 3) }
+      return not is_there
+    }
+    :empty_or_refill | :use_up => {
+      if not is_there { return false }
+      open_jar(tab, "salt")
+      tab.click(
+        if deed is :use_up {
+          "Used up, and the container is gone"
+        } else if tab.is_visible("It's been refilled") {
+          "It's been refilled"
+        } else {
+          "Used up, and the container stays"
+        }
+      )
+      return true
+    }
+    :put_first => ("Baking", 1)
+    :put_in_its_spot => ("Baking", 3)
+    :put_away => ("Drinks", 2)
+  }
+
+  if is_there {
+    move_in(tab, "salt", shelf, position)
+  } else {
+    tab.click("Put back salt")
+    tab.type("Is there anything in it?", "Yes, it has some in it")
+    tab.type("Shelf", shelf)
+    choose_position(tab, position)
+    tab.click("It's there now")
+  }
+
+  not tab.is_visible("That's where it already is. Choose its new place.")
+}
+
+test "she's told that it isn't normal just when her report then has that container"
+    with scenarios, test_tabs {
+  set_time_limit(2m)
+  play(() => {
+    (mara, ann) = mara_and_ann()
+    (news, deed) = (News.all[each(0..News.all.size)], Deed.all[each(0..Deed.all.size)])
+    match news {
+      :nothing => {}
+      :emptied => {
+        _ = ann.send(reporting(mara, :empty(container_id(mara, "salt"))))
+      }
+      :moved => { _ = ann.send(moving(mara, "salt", "Baking", 2)) }
+      :moved_away => { _ = ann.send(moving(mara, "salt", "Drinks", 1)) }
+      :gone | :replaced => { _ = ann.send(removing(mara, "salt")) }
+      :neighbor_emptied => {
+        _ = ann.send(reporting(mara, :empty(container_id(mara, "rice"))))
+      }
+      :elsewhere => { _ = ann.send(moving(mara, "coffee", "Drinks", 1)) }
+    }
+
+    if news is :replaced { _ = ann.send(adding(mara, "salt", :not_sure, 3)) }
+    tab = mara.open_tab("/shelves")
+    if not do_to_salt(tab, deed) { return }
+
+    // The salt that was replaced is another container than the one that she has changed.
+    sentences = report_of(mara).changes.findings.shelves.flat_map(shelf => shelf.sentences)
+    is_in_report = if news is :replaced or deed is :add {
+      sentences.any(it => it.starts_with("New: salt"))
+    } else {
+      sentences.any(it => it.starts_with("Salt") or it.starts_with("Refilled: salt"))
+    }
+
+    told = report_of(mara).lately[0].sentence
+    expect heard_in(tab) == if is_in_report { "{told} {not_normal}" } else { told }
   })
 }
