@@ -51,6 +51,7 @@ Putting things back:
 - Under each shelf, she hears first what's gone. What was added or moved comes before what only shifted.
 - "Moved" and "shifted" are a best guess, and only the positions are exact. A container that was moved and then slid back into its spot is called moved the next time that it shifts, unless she has accepted its shelf in between.
 - Her own change is normal at once, unless it concerns a shelf that has changes she hasn't accepted. Then it goes in her report with those.
+- Whenever her own change leaves its container in her report, she also hears at once "That isn't normal until you accept it in your report, so you won't be warned if someone undoes it." That goes by the container, so she hears it if she puts back one that a helper emptied. "Done" never adds it, nor does a renaming, and her history doesn't have it.
 - Feeling alike comes in groups: if salt feels like sugar, and sugar like citric acid, all three feel alike.
 - Whoever adds a container says what it feels like. If they aren't sure, she's warned as if it could pass for anything, until she settles it.
 - A visitor replaces a container by adding one with the name of one that she expects, ignoring capitals. If the old one feels like another that she expects, the new one is "not sure" unless they say that it feels like one of that group, the old one included. If the old one is "not sure", so is the new one, whatever they say. Accepting doesn't settle that. Her own answer always stands.

@@ -118,7 +118,7 @@ fn overrules_her(normal: Arrangement, name: Str, feel: Feel) -> Bool {
   })
 }
 
-pub spec fn Change.container_id(self, new_id: Int) -> Int {
+pub fn Change.container_id(self, new_id: Int) -> Int {
   match self {
     :add(_, _, _) => new_id
     :move(id, _) | :remove(id) | :empty(id) | :refill(id) | :put_back(id, _, _) => id

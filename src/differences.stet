@@ -21,7 +21,7 @@ pub fn Difference.expected(self) -> Placed? {
   }
 }
 
-pub spec fn Difference.container(self) -> Container {
+pub fn Difference.container(self) -> Container {
   match self {
     :added(placed) | :gone(placed) | :changed(_, placed) => placed.container
   }

@@ -2,6 +2,7 @@
 import calls
 import ./arrangement { Arrangement, Spot }
 import ./change { Change }
+import ./differences { Difference, differences }
 import ./kitchen_rules { are_requests_kept, has_no_new_comma, is_described_as_before, is_news_kept }
 import ./order { out_of_order }
 import ./ties { ties }
@@ -240,6 +241,17 @@ pub fn Kitchen.is_as_expected(self, shelf_id: Int) -> Bool {
 
   @normal.row(shelf_id).map(it => (it.id, it.is_empty))
     == @current.row(shelf_id).map(it => (it.id, it.is_empty))
+}
+
+// Whether her report has a sentence about that container.
+pub fn Kitchen.is_in_report(self, id: Int) -> Bool {
+  claim if @normal.has_distinct_ids() and @current.has_distinct_ids() {
+    result == any difference: Difference {
+      difference.is_true_of(@normal, @current) and difference.container().id == id
+    }
+  }
+
+  differences(@normal, @current).any(it => it.container().id == id)
 }
 
 pub fn Kitchen.new_id(edit self) -> Int {

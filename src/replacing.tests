@@ -11,7 +11,7 @@ import ./main { play }
 import ./people { helper_of }
 import ./report { report_of }
 import ./shelves
-import ./visits { container_id, moving, reporting, spot_on }
+import ./visits { Reported, container_id, moving, reporting, spot_on }
 
 // She has one shelf, and has noted that sugar and salt feel alike.
 pub fn baker() -> TestClient {
@@ -26,11 +26,11 @@ pub fn adding(
   name: ContainerName,
   likeness: Likeness,
   position: Int,
-) -> ExportCall<Text> {
+) -> ExportCall<Reported> {
   reporting(cook, :add(name, likeness, spot_on(cook, "Baking", position)))
 }
 
-pub fn removing(cook: TestClient, name: Str) -> ExportCall<Text> {
+pub fn removing(cook: TestClient, name: Str) -> ExportCall<Reported> {
   reporting(cook, :remove(container_id(cook, name)))
 }
 

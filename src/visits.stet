@@ -41,8 +41,11 @@ export mutation check_in(user: User, edit db: State, edit tx: Tx, cook_id: Text)
   db.tell_cook(edit tx, cook_id, "{name} checked in.")
 }
 
-// Returns the change in words. A position only makes sense on the shelves that the person saw, so
-// this is refused if they've changed since `revision`.
+// A change in words. It's waiting if it's the cook's own, and her report now has its container.
+pub data Reported { words: Text, is_waiting: Bool }
+
+// A position only makes sense on the shelves that the person saw, so this is refused if they've
+// changed since `revision`.
 export mutation report(
   user: User,
   edit db: State,
@@ -50,7 +53,7 @@ export mutation report(
   cook_id: Text,
   revision: Seen<Int>,
   change: Change,
-) -> Text {
+) -> Reported {
   var kitchen = access.kitchen(db, user, cook_id)
   revision.check_unchanged(
     kitchen.revision,
@@ -58,11 +61,13 @@ export mutation report(
   )
   is_cook = access.is_cook(user, cook_id)
   name = if is_cook { "You" } else { db.name_of(user.id) }
+  id = change.container_id(kitchen.revision + 1)
   words = record(edit kitchen, is_cook, user.id, name, tx.now, change)
+  is_waiting = is_cook and kitchen.is_in_report(id)
 
   db.save_kitchen(cook_id, kitchen)
   db.tell_cook(edit tx, cook_id, "{name} {words}.")
-  words
+  Reported { words, is_waiting }
 }
 
 // Its claims are just what `State.rules` needs, which keeps the proof for `report` short.

@@ -23,12 +23,12 @@ pub fn spot_on(cook: TestClient, shelf_name: Str, position: Int) -> Spot {
 }
 
 // The call that reports a change, from a page that's up to date now.
-pub fn reporting(cook: TestClient, change: Change) -> ExportCall<Text> {
+pub fn reporting(cook: TestClient, change: Change) -> ExportCall<Reported> {
   kitchen = cook.send(Server.shelves.mine())
   Server.visits.report(kitchen.cook_id, Seen.of(kitchen.revision), change)
 }
 
-pub fn moving(cook: TestClient, name: Str, shelf_name: Str, position: Int) -> ExportCall<Text> {
+pub fn moving(cook: TestClient, name: Str, shelf_name: Str, position: Int) -> ExportCall<Reported> {
   reporting(cook, :move(container_id(cook, name), spot_on(cook, shelf_name, position)))
 }
 

@@ -44,10 +44,17 @@ pub view ChangeDialogs(kitchen: ShelvesView, is_cook: Bool, edit opened: Opened)
   }
 }
 
-// Saves a change, and says in words what was saved.
-pub fn report(cook_id: Str, revision: Seen<Int>, change: Change) {
-  words = await Server.visits.report(cook_id, revision, change)
-  toasts.show("You {words}.", kind: :success)
+const not_normal = "That isn't normal until you accept it in your report, so you won't be warned if someone undoes it."
+
+// Saves a change, and says in words what was saved. A step only leads back to what's normal, so the
+// cook isn't told to accept it.
+pub fn report(cook_id: Str, revision: Seen<Int>, change: Change, is_step: Bool = false) {
+  saved = await Server.visits.report(cook_id, revision, change)
+  if saved.is_waiting and not is_step {
+    toasts.show("You {saved.words}. {not_normal}", kind: :warning, duration: 15s)
+  } else {
+    toasts.show("You {saved.words}.", kind: :success)
+  }
 }
 
 pub view DialogHeader(title: Str, on.close) {

@@ -18,7 +18,14 @@ pub view HowToPutBack(kitchen: ShelvesView) {
           view beside_first(step) {
             <button
               class="primary"
-              on.click={await report(kitchen.cook_id, @decision.seen, :move(step.id, step.to))}
+              on.click={
+                await report(
+                  kitchen.cook_id,
+                  @decision.seen,
+                  :move(step.id, step.to),
+                  is_step: true,
+                )
+              }
             >
               "Done"
             </button>
