@@ -5,6 +5,7 @@ import server/scenarios { TestClient }
 import ./alike { note_alike_by_name }
 import ./arrangement { ContainerName }
 import ./change { Likeness }
+import ./done { mara_and_ann }
 import ./findings { Findings }
 import ./home { new_cook }
 import ./main { play }
@@ -129,6 +130,31 @@ test "so does a helper's, if the old one felt like nothing else" with scenarios 
     expect mara.send(Server.alike.mine()).unknown.is_empty()
     expect news_for(mara)
       == ["New: rice, fourth from the left. The container feels like nothing else on your shelves."]
+  })
+}
+
+test "a spot gets a warning for what feels like its replacement, before she has accepted that"
+    with scenarios {
+  play(() => {
+    (mara, ann) = mara_and_ann()
+    _ = ann.send(removing(mara, "rice"))
+    _ = ann.send(adding(mara, "rice", :not_sure, 4))
+    expect findings_of(mara).mix_ups.is_empty()
+    _ = ann.send(moving(mara, "tea", "Baking", 4))
+    expect findings_of(mara).summary
+      == "1 place could fool your fingers. 4 containers are not as you expect."
+    swap = "Baking, fourth from the left, now holds tea instead of rice."
+    expect findings_of(mara).mix_ups
+      == ["{swap} They may feel alike. Look for rice fifth from the left."]
+
+    if each(true, false) {
+      note_alike_by_name(mara, ["rice", "tea"])
+      expect findings_of(mara).mix_ups
+        == ["{swap} They feel alike. Look for rice fifth from the left."]
+    } else {
+      mara.send(Server.alike.note_distinct(container_id(mara, "rice")))
+      expect findings_of(mara).mix_ups.is_empty()
+    }
   })
 }
 
