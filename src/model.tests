@@ -219,15 +219,25 @@ fn Model.warnings(self) -> List<Text> {
       (found, usual) = (@jars[it.jar], @jars[(@expected[row].get(index) else continue).jar])
       if is_same_thing(found.name, usual.name) { continue }
       swap = "Shelf {row}, {nth(index + 1)}, now holds {found.name} instead of {usual.name}."
-      if found.group is none or usual.group is none {
-        uncertain.push("{swap} They may feel alike. {@directions(usual.name, row)}")
-      } else if found.group == usual.group {
+      groups = [usual.group] + @replacements(@expected[row][index].jar).map(new => new.group)
+      if found.group is not none and groups.has(found.group) {
         certain.push("{swap} They feel alike. {@directions(usual.name, row)}")
+      } else if found.group is none or groups.has(none) {
+        uncertain.push("{swap} They may feel alike. {@directions(usual.name, row)}")
       }
     }
   }
 
   certain + uncertain
+}
+
+// The new jars with that one's name, wherever they stand. There are none unless it's gone.
+fn Model.replacements(self, jar: Int) -> List<Jar> {
+  if place_in(@real, jar) is not none { return [] }
+  (@real[0] + @real[1])
+    .filter(it => place_in(@expected, it.jar) is none)
+    .map(it => @jars[it.jar])
+    .filter(it => is_same_thing(it.name, @jars[jar].name))
 }
 
 fn Model.directions(self, name: Str, from_row: Int) -> Text {

@@ -2,9 +2,10 @@
 // wording in findings.stet on purpose, so that one slip can't change both.
 import unicode
 import ../share/words { capitalized, from_the_left, ordinal }
-import ./arrangement { Arrangement, Container, Placed, Spot }
+import ./arrangement { Arrangement, Container, Feel, Placed, Spot }
 import ./differences { Difference, MixUp }
 import ./findings { Findings, spot_in_words }
+import ./order { replaces }
 
 // All that a report on those shelves promises. A saved kitchen always meets the condition.
 pub spec fn is_faithful(found: Findings, normal: Arrangement, current: Arrangement) -> Bool {
@@ -63,7 +64,23 @@ pub spec fn is_real(mix_up: MixUp, normal: Arrangement, current: Arrangement) ->
   normal.at(mix_up.spot) == expected
     and current.at(mix_up.spot) == found
     and not is_same_thing(expected.name, found.name)
-    and (expected.feel == found.feel or expected.feel is :unknown or found.feel is :unknown)
+    and (found.feel is :unknown
+      or is_known_by(found.feel, expected, normal, current)
+      or is_known_by(:unknown, expected, normal, current))
+}
+
+// Whether a container that she expects has that feel, or its replacement has, wherever that stands.
+pub spec fn is_known_by(
+  feel: Feel,
+  expected: Container,
+  normal: Arrangement,
+  current: Arrangement,
+) -> Bool {
+  expected.feel == feel or any spot: Spot {
+    current.at(spot) is some(added)
+      and replaces(normal, current, added, expected)
+      and added.feel == feel
+  }
 }
 
 // Whether the text gives the spot, what's there now, what she expects there, and where that is.
