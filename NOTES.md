@@ -16,7 +16,7 @@ The report:
 6. Positions are counted from the left, starting at one.
 7. A change affects only the container that it names. It loses no other, and leaves them in their order.
 8. Every container that isn't where the cook expects it is reported, whether it was moved or only shifted. None is reported that's just as she expects.
-9. The report leads with every place where a container sits in the spot of another that feels like it.
+9. The report leads with every spot that holds something that feels like what she expects there, or like its replacement.
 10. Every visitor who hasn't checked out is named. Only their own check-out, or the cook's crossing them off, ends that.
 11. Whoever reports a change is a visitor until they check out, and can't then say that nothing changed.
 12. When a visitor replaces a container that she expects, and that feels like another, the new one is either in the same group or "not sure". If the old one is "not sure", so is the new one.
@@ -56,13 +56,13 @@ Putting things back:
 - Whoever adds a container says what it feels like. If they aren't sure, she's warned as if it could pass for anything, until she settles it.
 - A visitor replaces a container by adding one with the name of one that she expects, ignoring capitals. If the old one feels like another that she expects, the new one is "not sure" unless they say that it feels like one of that group, the old one included. If the old one is "not sure", so is the new one, whatever they say. Accepting doesn't settle that. Her own answer always stands.
 - A "New" sentence gives the feel after the position, and before any "The container is empty." It names the others on the shelves now that have that feel, in the order of the shelves and from the left. With more than three it names two, as in "basil, bay and 10 others". Otherwise it says "nothing else on your shelves", or for "not sure", "Check what the container feels like."
-- A new container with the same name as the one that it replaces, ignoring capitals, isn't a mix-up.
+- A spot has one warning at most, and a replacement in its own spot isn't one. A replacement's feel counts for that spot wherever it stands. They "may feel alike" if the warning is only because one of them is "not sure".
 - A comma (",") is refused when a container is added or renamed. A name that was already saved with one stays, and its container can still be moved, used up, put back and renamed.
 - No two containers on the shelves share a name, and nor do two shelves, ignoring capitals.
 - Whoever uses a container up says whether it stays. If it's gone, those to its right count one place further left. If it stays there empty, nothing shifts.
 - A container that was reported as gone can be put back while she still expects it. Whoever does so has to say whether it's empty.
 - A shelf is in order when each container that she expects there is in its spot, with only new ones to their right. Being empty doesn't matter. A replacement counts as the container that it replaces, whoever added it.
-- She can come to expect two containers of one name, by adding one while her report has the other as gone, or by accepting just the shelf where another shelf's replacement stands. One that's normal isn't a replacement, so the other shelf keeps its gap until she accepts that too, or the name is free again. If both are gone, a replacement counts as the one whose shelf it's on, or else as the first.
+- She can come to expect two containers of one name, by adding one while her report has the other as gone, or by accepting just the shelf where another shelf's replacement stands. One that's normal isn't a replacement, so the other shelf keeps its gap until she accepts that too, or the name is free again. If both are gone, a replacement is put back as the one whose shelf it's on, or else as the first, and its feel counts for both spots.
 - "How to put things back" lists the fewest moves that put the shelves in order. It's on the visitor's screen, on her shelves screen and, without buttons, at the check-out. It shows ten steps and counts the rest. Positions assume that the earlier steps are done.
 - Her container goes directly after the one that she expects before it, or first. A new one that's in the way goes to its shelf's right end. Steps go by destination shelf, then in her order, then new containers from the left. Among equally short lists, it leaves alone the container that she expects furthest left, then the next, and new ones last.
 - A shelf has a gap if one of its containers is gone and unreplaced. It isn't rearranged: other shelves' containers are taken home from it, and its own are brought to its right end. A sentence after the steps names each one that's gone.

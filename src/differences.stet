@@ -1,6 +1,8 @@
 // How the shelves as they are now differ from the normal ones, which the cook's fingers know.
 import unicode
 import ./arrangement { Arrangement, Container, Feel, Placed, Spot }
+import ./order { replacements, stands_for }
+import ./promises
 
 pub type Difference =
   | added(actual: Placed)
@@ -99,40 +101,76 @@ fn compare(before: Placed?, actual: Placed) -> Difference? {
   if is_same { none } else { :changed(expected, actual) }
 }
 
-// A spot where she could pick up the wrong container and not notice.
-pub data MixUp { spot: Spot, expected: Container, found: Container }
-
-// It's uncertain if nobody has said what one of the two feels like.
-pub fn MixUp.is_certain(self) -> Bool {
-  @expected.feel is not :unknown and @found.feel is not :unknown
-}
-
-// A container whose feel is unknown might feel like any other, so it gets the warning too.
-fn may_feel_alike(one: Feel, other: Feel) -> Bool {
-  one == other or one is :unknown or other is :unknown
-}
+// A spot where she could pick up the wrong container and not notice. It isn't certain if that's
+// only because nobody has said what a container feels like, so that it might feel like any other.
+pub data MixUp { spot: Spot, expected: Container, found: Container, is_certain: Bool }
 
 // A new container of the same thing in the same spot misleads nobody, so it isn't one of these.
 pub fn mix_ups(normal: Arrangement, current: Arrangement) -> List<MixUp> {
-  claim every spot: Spot {
-    if normal.at(spot) is some(expected) and current.at(spot) is some(found) {
-      result.has(MixUp { spot, expected, found })
-        == (unicode.name_key(expected.name) != unicode.name_key(found.name)
-          and (expected.feel == found.feel or expected.feel is :unknown or found.feel is :unknown))
-    }
+  claim every mix_up: MixUp {
+    result.has(mix_up) == promises.is_real(mix_up, normal, current)
   }
 
   claim result.all_distinct(mix_up => mix_up.spot)
-  claim every mix_up in result {
-    normal.at(mix_up.spot) == mix_up.expected and current.at(mix_up.spot) == mix_up.found
+
+  replacing = replacements(normal, current)
+  var all = List<MixUp>()
+  present = current.placements()
+  for index, Placed { container: found, spot } in present {
+    invariant all.all_distinct(mix_up => mix_up.spot)
+    invariant every mix_up: MixUp {
+      all.has(mix_up)
+        == (promises.is_real(mix_up, normal, current)
+          and present[..index].has(Placed { container: mix_up.found, spot: mix_up.spot }))
+    }
+
+    expected = normal.at(spot) else continue
+    proof {
+      knows_each_feel(found.feel, expected, spot, replacing, normal, current)
+      knows_each_feel(:unknown, expected, spot, replacing, normal, current)
+    }
+
+    has_its_feel = found.feel is not :unknown and is_known_by(found.feel, expected, spot, replacing)
+    is_in_doubt = found.feel is :unknown or is_known_by(:unknown, expected, spot, replacing)
+    if not (has_its_feel or is_in_doubt) { continue }
+    if unicode.name_key(expected.name) == unicode.name_key(found.name) { continue }
+    all.push(MixUp { spot, expected, found, is_certain: has_its_feel })
   }
 
-  current.placements().filter_map(placed => mix_up_at(normal, placed))
+  all
 }
 
-fn mix_up_at(normal: Arrangement, placed: Placed) -> MixUp? {
-  (expected, found) = (try normal.at(placed.spot), placed.container)
-  if not may_feel_alike(expected.feel, found.feel) { return none }
-  if unicode.name_key(expected.name) == unicode.name_key(found.name) { return none }
-  MixUp { spot: placed.spot, expected, found }
+// Her fingers may know the container that she expects at that spot, or the one that has replaced
+// it.
+fn is_known_by(feel: Feel, expected: Container, spot: Spot, replacing: [Placed]) -> Bool {
+  expected.feel == feel or replacing.any(it => it.spot == spot and it.container.feel == feel)
+}
+
+proof fn knows_each_feel(
+  feel: Feel,
+  expected: Container,
+  spot: Spot,
+  replacing: [Placed],
+  normal: Arrangement,
+  current: Arrangement,
+) {
+  require normal.at(spot) == expected and every it: Placed {
+    replacing.has(it) == (current.holds(it.container) and stands_for(normal, current, it))
+  }
+
+  claim is_known_by(feel, expected, spot, replacing)
+    == promises.is_known_by(feel, expected, normal, current)
+
+  prove every there: Spot {
+    if current.at(there) is some(container)
+        and container.feel == feel
+        and stands_for(normal, current, Placed { container, spot }) {
+      is_known_by(feel, expected, spot, replacing)
+    }
+  } by {
+    if current.at(there) is some(container)
+        and stands_for(normal, current, Placed { container, spot }) {
+      prove replacing.has(Placed { container, spot })
+    }
+  }
 }

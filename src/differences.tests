@@ -28,7 +28,7 @@ test "a container that was only shifted can be a mix-up" {
   var current = sample()
   current.take_off(pepper.id)
   expect mix_ups(sample(), current)
-    == [MixUp { spot: spot(spices, 3), expected: salt, found: sugar }]
+    == [MixUp { spot: spot(spices, 3), expected: salt, found: sugar, is_certain: true }]
 }
 
 test "containers that feel different aren't a mix-up" {
@@ -37,7 +37,7 @@ test "containers that feel different aren't a mix-up" {
 
 test "a newcomer whose feel is unknown is an uncertain mix-up" {
   found = mix_ups(sample(), after_placing(jar(30, "cornstarch", :unknown), spot(baking, 1)))
-  expect found.size == 1 and found[0].expected == flour and not found[0].is_certain()
+  expect found.size == 1 and found[0].expected == flour and not found[0].is_certain
 }
 
 test "a new container of the same thing in the same spot isn't a mix-up" {

@@ -23,7 +23,7 @@ pub fn findings(normal: Arrangement, current: Arrangement) -> Findings {
   claim promises.gives_no_false_all_clear(result, normal, current)
 
   changed = differences(normal, current)
-  certain_first = mix_ups(normal, current).sorted_by(mix_up => not mix_up.is_certain())
+  certain_first = mix_ups(normal, current).sorted_by(mix_up => not mix_up.is_certain)
   stock = stock_in(current)
   warnings = certain_first.map(mix_up => warning(current, stock, mix_up))
   prove every mix_up: MixUp {
@@ -75,7 +75,7 @@ fn warning(current: Arrangement, stock: [Stocked], mix_up: MixUp) -> Text {
 
   place = capitalized(spot_in_words(current, mix_up.spot))
   swap = "{place}, now holds {mix_up.found.name} instead of {mix_up.expected.name}."
-  likeness = if mix_up.is_certain() { "They feel alike." } else { "They may feel alike." }
+  likeness = if mix_up.is_certain { "They feel alike." } else { "They may feel alike." }
   "{swap} {likeness} {whereabouts(current, stock, mix_up)}"
 }
 

@@ -21,6 +21,8 @@ pub spec fn replaces(
   added: Container,
   expected: Container,
 ) -> Bool {
+  opaque
+
   not normal.has_container(added.id)
     and not current.has_container(expected.id)
     and key_of(added.name) == key_of(expected.name)
@@ -110,6 +112,33 @@ spec fn lists_the_gone(
         and not current.has_container(it.id)
         and key_of(it.name) == key)
   }
+}
+
+// Each replacement, with the spot where she expects the container that it replaces.
+pub fn replacements(normal: Arrangement, current: Arrangement) -> List<Placed> {
+  claim every it: Placed {
+    result.has(it) == (current.holds(it.container) and stands_for(normal, current, it))
+  }
+
+  (expected_ids, gone) = (normal.ids(), gone_by_name(normal, current))
+  var found = List<Placed>()
+  present = current.placements().map(it => it.container)
+  for index, container in present {
+    invariant every it: Placed {
+      found.has(it) == (present[..index].has(it.container) and stands_for(normal, current, it))
+    }
+
+    if expected_ids.has(container.id) { continue }
+    vacant = gone.get(key_of(container.name)) else continue
+    found.append(vacant.map(spot => Placed { container, spot }))
+  }
+
+  found
+}
+
+// Whether that container replaces the one that she expects at that spot.
+pub spec fn stands_for(normal: Arrangement, current: Arrangement, it: Placed) -> Bool {
+  normal.at(it.spot) is some(expected) and replaces(normal, current, it.container, expected)
 }
 
 // What she expects, with each replacement in the spot of the container that it replaces.

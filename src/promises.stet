@@ -64,8 +64,10 @@ pub spec fn is_real(mix_up: MixUp, normal: Arrangement, current: Arrangement) ->
   normal.at(mix_up.spot) == expected
     and current.at(mix_up.spot) == found
     and not is_same_thing(expected.name, found.name)
-    and (found.feel is :unknown
-      or is_known_by(found.feel, expected, normal, current)
+    and mix_up.is_certain
+      == (found.feel is not :unknown and is_known_by(found.feel, expected, normal, current))
+    and (mix_up.is_certain
+      or found.feel is :unknown
       or is_known_by(:unknown, expected, normal, current))
 }
 
@@ -76,6 +78,8 @@ pub spec fn is_known_by(
   normal: Arrangement,
   current: Arrangement,
 ) -> Bool {
+  opaque
+
   expected.feel == feel or any spot: Spot {
     current.at(spot) is some(added)
       and replaces(normal, current, added, expected)
@@ -83,12 +87,14 @@ pub spec fn is_known_by(
   }
 }
 
-// Whether the text gives the spot, what's there now, what she expects there, and where that is.
+// Whether the text gives the spot, what's there now, what she expects there, how sure it is that
+// they feel alike, and where hers is.
 pub spec fn warns_of(text: Text, current: Arrangement, mix_up: MixUp) -> Bool {
   opaque
 
   place = capitalized(spot_in_words(current, mix_up.spot))
-  text.starts_with("{place}, now holds {mix_up.found.name} instead of {mix_up.expected.name}.")
+  swap = "{place}, now holds {mix_up.found.name} instead of {mix_up.expected.name}."
+  text.starts_with("{swap} They {if mix_up.is_certain { "feel" } else { "may feel" }} alike.")
     and directs_her(text, current, mix_up.expected.name, mix_up.spot)
 }
 
