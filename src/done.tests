@@ -201,6 +201,31 @@ test "a shelf with a gap waits for its container to be put back" with scenarios,
   })
 }
 
+test "a container that's brought home to a shelf with a gap doesn't swap with one like it"
+    with scenarios, test_tabs {
+  play(() => {
+    (mara, ann) = mara_and_ann()
+    (gone, place) =
+      each(("rice", "second from the left, after flour"), ("flour", "first from the left"))
+    _ = ann.send(removing(mara, gone))
+    _ = ann.send(moving(mara, "sugar", "Drinks", 3))
+    tab = ann.open_tab("/kitchens/{id_of(mara)}")
+    expect tab.texts(css(".steps p"))
+      == ["Move sugar from Drinks, third from the left, to Baking, {place}."]
+
+    press_done(tab)
+    found = report_of(mara).changes.findings
+    if gone == "rice" {
+      expect found.mix_ups == [] and found.summary == "1 container is not as you expect."
+    } else {
+      // The gap itself has shifted the salt.
+      expect found.mix_ups == [
+        "Baking, second from the left, now holds salt instead of sugar. They feel alike. Look for sugar first from the left.",
+      ]
+    }
+  })
+}
+
 test "with no room for the first step, there's no button and no link" with scenarios, test_tabs {
   play(() => {
     mara = new_cook("Mara")
