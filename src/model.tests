@@ -371,7 +371,7 @@ fn Model.how_to_put_back(self) -> List<Text> {
     staying = if has_gap { here } else { @left_alone(row, wanted) }
     for index, jar in wanted {
       if staying.has(jar) { continue }
-      left = if has_gap or index >= hers.size {
+      left = if index >= hers.size {
         rows[row].last_where(it => it.jar != jar)?.jar
       } else {
         hers.get(index - 1)

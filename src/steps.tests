@@ -82,11 +82,24 @@ test "the steps put both shelves in order, and no shorter list does" {
   }
 }
 
-test "a shelf with a gap only loses what isn't its own, and gains its own at the right" {
-  for start, _ in distances_to(["abdx|e"]) {
+fn only(letters: Str, kept: Str) -> Text {
+  letters.bytes.filter(it => kept.has(it)).map(it => "{Char(it)}").join("")
+}
+
+// Each of these lacks one of hers, or two.
+test "on a shelf with a gap, the steps put none of hers out of her order, and rearrange nothing" {
+  set_time_limit(2m)
+  hers = each("bcd", "acD", "aBd", "abc", "ad", "bd")
+  for start, _ in distances_to(["{hers}x|e"]) {
     (top, some(low)) = start.cut('|') else never
-    brought = ["a", "b", "d"].filter(it => low.contains(it)).join("")
-    expect follow_all(start)
-      == "{top.replace("e", "")}{brought}|e{if low.has('x') { "x" } else { "" }}"
+    (new_top, some(new_low)) = follow_all(start).cut('|') else never
+    expect new_low == "e{only(low, "x")}" and only(new_top, top) == top.replace("e", "")
+    if only(top, hers) == only(hers, top) { expect only(new_top, hers) == hers }
+
+    // Each that's brought home is directly after the one before it that isn't gone, or else first.
+    for index, letter in hers.bytes {
+      if not low.has(letter) { continue }
+      expect "^{new_top}".contains("^{hers}"[index..index + 2])
+    }
   }
 }
