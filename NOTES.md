@@ -65,7 +65,7 @@ Putting things back:
 - She can come to expect two containers of one name, by adding one while her report has the other as gone, or by accepting just the shelf where another shelf's replacement stands. One that's normal isn't a replacement, so the other shelf keeps its gap until she accepts that too, or the name is free again. If both are gone, a replacement is put back as the one whose shelf it's on, or else as the first, and its feel counts for both spots.
 - "How to put things back" lists the fewest moves that put the shelves in order. It's on the visitor's screen, on her shelves screen and, without buttons, at the check-out. It shows ten steps and counts the rest. Positions assume that the earlier steps are done.
 - Her container goes directly after the one that she expects before it, or first. A new one that's in the way goes to its shelf's right end. Steps go by destination shelf, then in her order, then new containers from the left. Among equally short lists, it leaves alone the container that she expects furthest left, then the next, and new ones last.
-- A shelf has a gap if one of its containers is gone and unreplaced. It isn't rearranged: other shelves' containers are taken home from it, and its own are brought to its right end. A sentence after the steps names each one that's gone.
+- A shelf has a gap if one of its containers is gone and unreplaced. It isn't rearranged: other shelves' containers are taken home from it, and each of its own that's brought home goes directly after the nearest one that she expects before it, skipping any that's gone and unreplaced, or else first. A sentence after the steps names each one that's gone.
 - If a step would overfill a shelf, the whole list ends there by saying that there's no room, even if that's past the tenth step. So if two full shelves have swapped a container, someone has to make room first.
 - Only the first step has "Done", which reports an ordinary move. Her report links to the steps, and counts them as of when it was loaded, up to any that there's no room for.
 - She can ask for a shelf to be put back if it wasn't in order when her report was loaded, and is refused if it's in order by then. Her requests stay up to date in an open report, and her people see them above the shelves and at the check-out.

@@ -70,7 +70,7 @@ For her own edits (src/kitchen.stet and listing.stet):
 
 For putting things back (src/step_promises.stet and order.stet):
 - Each step can be done once those before it are. Its container is where it says, ends up where it says and after the neighbor that it names, and no other is lost or put out of order. None overfills a shelf.
-- Doing all the steps puts every shelf without a gap in order, unless the list ends by saying that there's no room. On a shelf with a gap, a step can put a container in the spot of one that feels like it.
+- Doing all the steps puts every shelf without a gap in order, unless the list ends by saying that there's no room. **A gap can still leave a mix-up** after the last step, since whatever is to its right stands one place further left, and that shelf isn't rearranged. Her report then warns of it.
 - It only says that there's no room on a shelf that's full by then. Another order of moves might still have worked.
 - A container that's said to leave a gap really is gone. Nothing replaces it, unless she expects another of that name too.
 - The list that's made for the screens has the first ten of those steps in words, the count of the rest, and the sentences for no room and for each gap.

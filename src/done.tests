@@ -188,16 +188,16 @@ test "a shelf with a gap waits for its container to be put back" with scenarios,
     gap =
       "Baking can't be put back while sugar is gone. If you have its container, put it back empty."
     expect steps_in(tab) == [
-      "Move rice from Drinks, second from the left, to Baking, third from the left, after flour.",
+      "Move rice from Drinks, second from the left, to Baking, second from the left, after salt.",
       gap,
     ]
     press_done(tab)
-    expect steps_in(tab) == [gap] and shown_on(tab, "Baking") == "salt, flour, rice"
+    expect steps_in(tab) == [gap] and shown_on(tab, "Baking") == "salt, rice, flour"
 
     _ = ann.send(reporting(mara, :put_back(sugar, spot_on(mara, "Baking", 1), true)))
     wait(2s)
     expect steps_in(tab)
-      == ["Move flour from Baking, third from the left, to Baking, first from the left."]
+      == ["Move flour from Baking, fourth from the left, to Baking, first from the left."]
   })
 }
 

@@ -117,7 +117,7 @@ fn Tidying.bring_home(edit self, shelf_id: Int, hers: [Int]) {
 
     if ids_on(@shelves, shelf_id).has(id) { continue }
     spec before = @shelves
-    @move_to_right_end(id, shelf_id)
+    @move_into_her_order(shelf_id, hers, index)
     proof if was.has_distinct_ids() { tends_on(id, shelf_id, hers, was, before, @shelves) }
   }
 }
@@ -150,12 +150,7 @@ fn Tidying.put_in_order(edit self, shelf_id: Int, hers: [Int], wanted_ids: Set<I
 
     if settled.has(id) { continue }
     spec before = @shelves
-    if index == 0 {
-      @move(id, Spot { shelf_id, position: 1 })
-    } else {
-      @move_after(id, shelf_id, hers[index - 1])
-    }
-
+    @move_into_her_order(shelf_id, hers, index)
     proof if is_sound {
       tends_on(id, shelf_id, hers, was, before, @shelves)
       hers_settles(index, shelf_id, hers, settled, before, @shelves)
@@ -266,6 +261,15 @@ fn longest_run(ranks: [Int]) -> List<Int> {
   }
 
   run
+}
+
+// Those before it in her order have to be home already.
+fn Tidying.move_into_her_order(edit self, shelf_id: Int, hers: [Int], index: Int) {
+  if index == 0 {
+    @move(hers[index], Spot { shelf_id, position: 1 })
+  } else {
+    @move_after(hers[index], shelf_id, hers[index - 1])
+  }
 }
 
 fn Tidying.move_after(edit self, id: Int, shelf_id: Int, left_id: Int) {
