@@ -14,11 +14,11 @@ type Pick = Int where 0 <= it <= 9
 type Row = Int where 0 <= it <= 1
 type Position = Int where 1 <= it <= 5
 type Tab = Int where 0 <= it <= 2
-type Word = Int where 0 <= it <= 7
+type Word = Int where 0 <= it <= 9
 type Feels = like(Pick) | nothing_else | not_sure
 
 const words: List<ContainerName> = [
-  "salt", "SALT", "sugar", "rice", "Rice", "oats", "oats,", "acid, citric",
+  "salt", "SALT", "sugar", "rice", "Rice", "rice.", "salt.", "oats", "oats,", "acid, citric",
 ]
 
 type Step =
@@ -73,11 +73,23 @@ fn place_in(rows: Rows, jar: Int) -> Place? {
   none
 }
 
-fn is_same_thing(name: Str, other: Str) -> Bool { name.lower_ascii() == other.lower_ascii() }
+// Its names only differ in capitals and periods. names.tests draws the other ways.
+fn sound_of(name: Str) -> Text { (name.strip_suffix(".") else name).lower_ascii() }
 
-fn Model.namesake(self, rows: Rows, name: Str, other_than: Int) -> Jar? {
+fn sounds_like(name: Str, other: Str) -> Bool { sound_of(name) == sound_of(other) }
+
+// If the kitchen has two names that sound the same, those are told apart by their spelling.
+fn Model.is_same_thing(self, name: Str, other: Str) -> Bool {
+  has_twins = [@real, @expected].any(rows => {
+    Set.of(@namesakes(rows, name, -1).map(it => it.name.lower_ascii())).size > 1
+  })
+
+  if has_twins { name.lower_ascii() == other.lower_ascii() } else { sounds_like(name, other) }
+}
+
+fn Model.namesakes(self, rows: Rows, name: Str, other_than: Int) -> List<Jar> {
   others = (rows[0] + rows[1]).filter(it => it.jar != other_than).map(it => @jars[it.jar])
-  others.first_where(it => is_same_thing(it.name, name))
+  others.filter(it => sounds_like(it.name, name))
 }
 
 // This and the next few return false if what's asked makes no sense. `to` is none for a jar that
@@ -89,7 +101,6 @@ fn Model.report(edit self, jar: Int, to: Place?, by_cook: Bool) -> Bool {
   for edit stood in changed { stood.retain(it => it.jar != jar) }
   if to is some(Place { row, position, is_empty }) {
     if position > changed[row].size + 1 { return false }
-    if @namesake(@real, @jars[jar].name, jar) is not none { return false }
     changed[row].insert(position - 1, Stood { jar, is_empty })
   }
 
@@ -105,7 +116,7 @@ fn Model.report(edit self, jar: Int, to: Place?, by_cook: Bool) -> Bool {
 }
 
 fn Model.add(edit self, id: Int, typed: Str, feels: Feels, to: Place, by_cook: Bool) -> Bool {
-  if typed.contains(",") { return false }
+  if typed.contains(",") or not @namesakes(@real, typed, -1).is_empty() { return false }
   if feels is :like(pick) and @last_place(@picked(pick)) is none { return false }
   said: Int? = match feels {
     :like(pick) => @jars[@picked(pick)].group
@@ -115,13 +126,16 @@ fn Model.add(edit self, id: Int, typed: Str, feels: Feels, to: Place, by_cook: B
 
   // Only she can say that a replacement has left a group of hers, or settle a doubt.
   usual = (@expected[0] + @expected[1]).map(it => @jars[it.jar])
-  replaced_groups = usual.filter(it => is_same_thing(it.name, typed)).filter_map(it => it.group)
+  replaced_groups = usual.filter(it => sounds_like(it.name, typed)).filter_map(it => it.group)
   leaves_a_group =
     replaced_groups.any(group => said != group and usual.count(it => it.group == group) > 1)
-  was_in_doubt = usual.any(it => is_same_thing(it.name, typed) and it.group is none)
+  was_in_doubt = usual.any(it => sounds_like(it.name, typed) and it.group is none)
   group = if (leaves_a_group or was_in_doubt) and not by_cook { none } else { said }
 
-  name = @namesake(@expected, typed, -1)?.name else Text(typed)
+  hers = @namesakes(@expected, typed, -1).map(it => it.name)
+  name = hers.first_where(it => it.lower_ascii() == typed.lower_ascii())
+    else hers.first()
+    else Text(typed)
   @jars.push(Jar { id, name, group })
   is_added = @report(@jars.size - 1, to, by_cook)
   if not is_added { _ = @jars.pop() }
@@ -135,7 +149,9 @@ fn Model.put(edit self, jar: Int, row: Int, position: Int, by_cook: Bool) -> Boo
 
 fn Model.put_back(edit self, jar: Int, to: Place, by_cook: Bool) -> Bool {
   is_gone = place_in(@real, jar) is none and place_in(@expected, jar) is not none
-  is_gone and @move(jar, to, by_cook)
+  name = @jars[jar].name
+  is_free = not @namesakes(@real, name, jar).any(it => @is_same_thing(it.name, name))
+  is_gone and is_free and @move(jar, to, by_cook)
 }
 
 fn Model.move(edit self, jar: Int, to: Place, by_cook: Bool) -> Bool {
@@ -148,7 +164,7 @@ fn Model.rename(edit self, jar: Int, name: Str) -> Bool {
   if place_in(@real, jar) is none { return false }
   if @jars[jar].name == name { return true }
   if name.contains(",") { return false }
-  if [@real, @expected].any(rows => @namesake(rows, name, jar) is not none) { return false }
+  if [@real, @expected].any(rows => not @namesakes(rows, name, jar).is_empty()) { return false }
   @jars[jar].name = name
   @outdate_pages()
   true
@@ -217,7 +233,7 @@ fn Model.warnings(self) -> List<Text> {
   for row, stood in @real {
     for index, it in stood {
       (found, usual) = (@jars[it.jar], @jars[(@expected[row].get(index) else continue).jar])
-      if is_same_thing(found.name, usual.name) { continue }
+      if @is_same_thing(found.name, usual.name) { continue }
       swap = "Shelf {row}, {nth(index + 1)}, now holds {found.name} instead of {usual.name}."
       groups = [usual.group] + @replacements(@expected[row][index].jar).map(new => new.group)
       if found.group is not none and groups.has(found.group) {
@@ -237,12 +253,12 @@ fn Model.replacements(self, jar: Int) -> List<Jar> {
   (@real[0] + @real[1])
     .filter(it => place_in(@expected, it.jar) is none)
     .map(it => @jars[it.jar])
-    .filter(it => is_same_thing(it.name, @jars[jar].name))
+    .filter(it => @is_same_thing(it.name, @jars[jar].name))
 }
 
 fn Model.directions(self, name: Str, from_row: Int) -> Text {
   for row, stood in @real {
-    index = stood.find_where(it => is_same_thing(@jars[it.jar].name, name) and not it.is_empty)
+    index = stood.find_where(it => @is_same_thing(@jars[it.jar].name, name) and not it.is_empty)
       else continue
     shelf = if row == from_row { "" } else { "on Shelf {row}, " }
     return "Look for {name} {shelf}{nth(index + 1)}."
@@ -307,7 +323,7 @@ fn Model.home(self, jar: Int) -> Place? {
   if place_in(@expected, jar) is some(usual) { return usual }
   replaced = (@expected[0] + @expected[1])
     .filter(
-      it => place_in(@real, it.jar) is none and is_same_thing(@jars[it.jar].name, @jars[jar].name)
+      it => place_in(@real, it.jar) is none and @is_same_thing(@jars[it.jar].name, @jars[jar].name)
     )
     .filter_map(it => place_in(@expected, it.jar))
   replaced.min_by(place => place.row != place_in(@real, jar)?.row)
@@ -389,11 +405,16 @@ fn Model.how_to_put_back(self) -> List<Text> {
 type Both { kitchen: Kitchen, model: Model }
 
 // Salt, sugar and citric acid feel alike, and so do tea and cocoa. The acid's name was saved when a
-// comma was allowed.
-fn Both.new() -> Both {
-  listed: List<(ContainerName, Int)> = [
+// comma was allowed. So were any twins, when a closing period made another name.
+fn Both.new(has_twins: Bool) -> Both {
+  var listed: List<(ContainerName, Int)> = [
     ("salt", 1), ("sugar", 1), ("tea", 2), ("acid, citric", 1), ("cocoa", 2), ("flour", 3),
   ]
+  if has_twins {
+    listed[1].0 = "salt."
+    listed[5].0 = "Tea."
+  }
+
   rows: Rows = List.filled_by(2, row => List.filled_by(3, i => Stood { jar: row * 3 + i }))
   var shelves = Arrangement {}
   for row, stood in rows {
@@ -456,7 +477,9 @@ fn Both.take_step(edit self, step: Step) {
   match step {
     :add(word, feels, row, position, by_cook) => @add(words[word], feels, row, position, by_cook)
     :replace(pick, feels, row, position, by_cook) => {
-      name = ContainerName.of(@model.jars[@model.picked(pick)].name.upper_ascii()) else never
+      was = @model.jars[@model.picked(pick)].name.upper_ascii()
+      retyped = if position % 2 == 0 { was } else { was.strip_suffix(".") else "{was}." }
+      name = ContainerName.of(retyped) else never
       @take_step(:use_up(pick, false))
       @add(name, feels, row, position, by_cook)
     }
@@ -574,8 +597,8 @@ fn Both.expect_to_agree(self) {
     == [0, 1].filter(row => not @model.is_in_order(row))
 }
 
-fn take_steps(steps: [Step]) {
-  var both = Both()
+fn take_steps(steps: [Step], has_twins: Bool = false) {
+  var both = Both(has_twins)
   for step in steps {
     both.take_step(step)
     both.expect_to_agree()
@@ -588,3 +611,7 @@ test "any series of changes, notes and acceptances agrees with the model" (steps
 
 // Generated lists tend to be short, and some states take many steps to reach.
 test "so does a long series" (steps: [Step; 40]) { take_steps(steps) }
+
+test "and one in a kitchen that was saved with names that sound the same" (steps: [Step; 20]) {
+  take_steps(steps, has_twins: true)
+}
