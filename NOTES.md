@@ -54,11 +54,12 @@ Putting things back:
 - Whenever her own change leaves its container in her report, she also hears at once "That isn't normal until you accept it in your report, so you won't be warned if someone undoes it." That goes by the container, so she hears it if she puts back one that a helper emptied. "Done" never adds it, nor does a renaming, and her history doesn't have it.
 - Feeling alike comes in groups: if salt feels like sugar, and sugar like citric acid, all three feel alike.
 - Whoever adds a container says what it feels like. If they aren't sure, she's warned as if it could pass for anything, until she settles it.
-- A visitor replaces a container by adding one with the name of one that she expects, ignoring capitals. If the old one feels like another that she expects, the new one is "not sure" unless they say that it feels like one of that group, the old one included. If the old one is "not sure", so is the new one, whatever they say. Accepting doesn't settle that. Her own answer always stands.
+- A visitor replaces a container by adding one with the same name as one that she expects, and it takes her spelling. If the old one feels like another that she expects, the new one is "not sure" unless they say that it feels like one of that group, the old one included. If the old one is "not sure", so is the new one, whatever they say. Accepting doesn't settle that. Her own answer always stands.
 - A "New" sentence gives the feel after the position, and before any "The container is empty." It names the others on the shelves now that have that feel, in the order of the shelves and from the left. With more than three it names two, as in "basil, bay and 10 others". Otherwise it says "nothing else on your shelves", or for "not sure", "Check what the container feels like."
 - A spot has one warning at most, and a replacement in its own spot isn't one. A replacement's feel counts for that spot wherever it stands. They "may feel alike" if the warning is only because one of them is "not sure".
 - A comma (",") is refused when a container is added or renamed. A name that was already saved with one stays, and its container can still be moved, used up, put back and renamed.
-- No two containers on the shelves share a name, and nor do two shelves, ignoring capitals.
+- No two containers on the shelves share a name, and nor do two shelves. README.md lists the differences that are ignored. Finding a container by part of its name ignores them too.
+- A kitchen that was saved with two names that sound the same keeps both. While she expects both, or both are on the shelves, they're told apart by spelling: swapping them can be a mix-up, and either can be put back beside the other. Neither name can be added, or given by renaming, while the other is on the shelves.
 - Whoever uses a container up says whether it stays. If it's gone, those to its right count one place further left. If it stays there empty, nothing shifts.
 - A container that was reported as gone can be put back while she still expects it. Whoever does so has to say whether it's empty.
 - A shelf is in order when each container that she expects there is in its spot, with only new ones to their right. Being empty doesn't matter. A replacement counts as the container that it replaces, whoever added it.

@@ -1,8 +1,10 @@
 // What someone can report about one container, and what that does to the shelves.
 import calls
-import unicode
 import ../share/limits { max_per_shelf }
-import ./arrangement { Arrangement, Container, ContainerName, Feel, Placed, Spot }
+import ./arrangement {
+  Arrangement, Container, ContainerName, Feel, Placed, Spot, are_namesakes, is_same_name, key_of,
+  spelling_of,
+}
 import ./findings { spot_in_words }
 import ./kitchen_rules { is_group_kept }
 
@@ -107,9 +109,9 @@ pub fn Change.by_visitor(self, current: Arrangement, normal: Arrangement, revisi
 
 // She may expect two of that name, if she added one while the report still had the other as gone.
 fn overrules_her(normal: Arrangement, name: Str, feel: Feel) -> Bool {
-  (expected, key) = (normal.placements(), unicode.name_key(name))
+  (expected, key) = (normal.placements(), key_of(name))
   expected.any(it => {
-    unicode.name_key(it.container.name) == key
+    key_of(it.container.name) == key
       and it.container.feel != feel
       and (it.container.feel is :unknown
         or expected.any(
@@ -149,7 +151,7 @@ pub spec fn Change.has_happened(
   match self {
     :add(name, likeness, to) => now.has_only_at(new_id, to)
       and now.at(to) is some(added)
-      and unicode.name_key(added.name) == unicode.name_key(name)
+      and key_of(added.name) == key_of(name)
       and not added.is_empty
       and match likeness {
         :like(other) => as_known(other, was, normal)?.feel == added.feel
@@ -193,8 +195,12 @@ spec fn Change.is_possible(self, current: Arrangement, normal: Arrangement, new_
       and has_room(current, id, placed.spot)
     :put_back(id, to, _) => not current.has_container(id)
       and normal.find(id) is some(placed)
-      and not current.has_name(placed.container.name)
       and has_room(current, id, to)
+      and every spot: Spot {
+        if current.at(spot) is some(other) {
+          not are_namesakes(other.name, placed.container.name, normal, current)
+        }
+      }
   }
 }
 
@@ -231,26 +237,28 @@ pub fn check_has_no_comma(name: Str) {
 // The report tells containers apart by name, so no two on the shelves may share one.
 pub fn check_name_is_free(current: Arrangement, name: Str, for_id: Int? = none) {
   claim fails == any spot: Spot {
-    current.at(spot) is some(other)
-      and other.id != for_id
-      and unicode.name_key(other.name) == unicode.name_key(name)
+    current.at(spot) is some(other) and other.id != for_id and key_of(other.name) == key_of(name)
   }
 
-  key = unicode.name_key(name)
-  for Placed { container, spot } in current.placements() {
-    if container.id != for_id and unicode.name_key(container.name) == key {
-      fail calls.invalid(
-        "There's already {container.name} at {spot_in_words(current, spot)}. Use a name that tells them apart, such as “spare {container.name}”."
-      )
+  key = key_of(name)
+  for placed in current.placements() {
+    if placed.container.id != for_id and key_of(placed.container.name) == key {
+      fail calls.invalid(name_is_taken(current, placed))
     }
   }
 }
 
-// A phone may capitalize what's typed. "Salt" that replaces her "salt" keeps her spelling.
+fn name_is_taken(current: Arrangement, by: Placed) -> Text {
+  name = by.container.name
+  "There's already {name} at {spot_in_words(current, by.spot)}. Use a name that tells them apart, such as “spare {name}”."
+}
+
+// A phone may capitalize what's typed. "Salt" that replaces her "salt" keeps her spelling. Of
+// twins, it takes the one that it's spelled like.
 fn as_she_spells_it(normal: Arrangement, typed: ContainerName) -> ContainerName {
-  key = unicode.name_key(typed)
-  namesake = normal.placements().first_where(it => unicode.name_key(it.container.name) == key)
-  namesake?.container.name else typed
+  key = key_of(typed)
+  hers = normal.placements().map(it => it.container.name).filter(name => key_of(name) == key)
+  hers.min_by(name => spelling_of(name) != spelling_of(typed)) else typed
 }
 
 pub fn standing(current: Arrangement, id: Int) -> Placed {
@@ -290,7 +298,11 @@ fn put_back(
 ) -> Text {
   if current.find(id) is not none { fail calls.invalid("That has already been put back.") }
   container = Container { ..standing(normal, id).container, is_empty }
-  check_name_is_free(current, container.name)
+
+  // It may go back beside its twin, but not its replacement.
+  namesake = current.placements()
+    .first_where(it => is_same_name(it.container.name, container.name, normal, current))
+  if namesake is some(it) { fail calls.invalid(name_is_taken(current, it)) }
   put(edit current, as_moved(container, normal.at(to), revision), to)
   note = if is_empty { ", with its container empty" } else { "" }
   "put {container.name} back at {spot_in_words(current, to)}{note}"

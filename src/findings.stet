@@ -1,8 +1,7 @@
 // Puts the differences into short sentences for a screen reader. A container's name may be singular
 // or plural, so no sentence has a verb that would have to agree with it.
-import unicode
 import ../share/words { capitalized, from_the_left, listed, ordinal }
-import ./arrangement { Arrangement, Container, Placed, Spot }
+import ./arrangement { Arrangement, Container, Placed, Spot, is_same_name, key_of }
 import ./differences { Difference, MixUp, differences, mix_ups }
 import ./promises { concerns, tells }
 
@@ -25,13 +24,13 @@ pub fn findings(normal: Arrangement, current: Arrangement) -> Findings {
   changed = differences(normal, current)
   certain_first = mix_ups(normal, current).sorted_by(mix_up => not mix_up.is_certain)
   stock = stock_in(current)
-  warnings = certain_first.map(mix_up => warning(current, stock, mix_up))
+  warnings = certain_first.map(mix_up => warning(normal, current, stock, mix_up))
   prove every mix_up: MixUp {
     if promises.is_real(mix_up, normal, current) { certain_first.has(mix_up) }
   }
 
   prove every i in 0..certain_first.size {
-    promises.warns_of(warnings[i], current, certain_first[i])
+    promises.warns_of(warnings[i], normal, current, certain_first[i])
   }
 
   Findings {
@@ -62,29 +61,32 @@ pub fn spot_in_words(arrangement: Arrangement, spot: Spot) -> Text {
 // ## Mix-ups
 
 // A container that isn't empty. Its name's key is worked out once, for all the warnings.
-data Stocked { name_key: Text, spot: Spot }
+data Stocked { name: Text, name_key: Text?, spot: Spot }
 
 fn stock_in(current: Arrangement) -> List<Stocked> {
-  current.placements()
-    .filter(it => not it.container.is_empty)
-    .map(it => Stocked { name_key: unicode.name_key(it.container.name), spot: it.spot })
+  current.placements().filter(it => not it.container.is_empty).map(it => Stocked {
+    name: it.container.name,
+    name_key: key_of(it.container.name),
+    spot: it.spot,
+  })
 }
 
-fn warning(current: Arrangement, stock: [Stocked], mix_up: MixUp) -> Text {
-  claim if stock == stock_in(current) { promises.warns_of(result, current, mix_up) }
+fn warning(normal: Arrangement, current: Arrangement, stock: [Stocked], mix_up: MixUp) -> Text {
+  claim if stock == stock_in(current) { promises.warns_of(result, normal, current, mix_up) }
 
   place = capitalized(spot_in_words(current, mix_up.spot))
   swap = "{place}, now holds {mix_up.found.name} instead of {mix_up.expected.name}."
   likeness = if mix_up.is_certain { "They feel alike." } else { "They may feel alike." }
-  "{swap} {likeness} {whereabouts(current, stock, mix_up)}"
+  "{swap} {likeness} {whereabouts(normal, current, stock, mix_up)}"
 }
 
 // This goes by name, in case the container that she expects has been replaced by a new one.
-fn whereabouts(current: Arrangement, stock: [Stocked], mix_up: MixUp) -> Text {
+fn whereabouts(normal: Arrangement, current: Arrangement, stock: [Stocked], mix_up: MixUp) -> Text {
   name = mix_up.expected.name
-  key = unicode.name_key(name)
-  Stocked { spot, .. } =
-    stock.first_where(it => it.name_key == key) else return "You're out of {name}."
+  key = key_of(name)
+  Stocked { spot, .. } = stock.first_where(
+    it => it.name_key == key and is_same_name(it.name, name, normal, current)
+  ) else return "You're out of {name}."
 
   if spot.shelf_id == mix_up.spot.shelf_id {
     "Look for {name} {from_the_left(spot.position)}."

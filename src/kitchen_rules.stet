@@ -1,7 +1,6 @@
 // How a saved kitchen may differ from what it was, for the rules in state.stet. No mutation calls
 // these, so one slip can't change both a mutation and the rule that it has to pass.
-import unicode
-import ./arrangement { Arrangement, Container, ContainerName, Feel, Placed, Spot }
+import ./arrangement { Arrangement, Container, ContainerName, Feel, Placed, Spot, key_of }
 import ./kitchen { Kitchen, Visit }
 import ./order { is_in_order, out_of_order }
 
@@ -117,7 +116,7 @@ pub spec fn are_groups_kept(was: Kitchen, now: Kitchen) -> Bool {
 pub spec fn is_group_kept(normal: Arrangement, added: Container) -> Bool {
   every usual: Spot, elsewhere: Spot {
     if normal.at(usual) is some(replaced)
-        and unicode.name_key(replaced.name) == unicode.name_key(added.name)
+        and key_of(replaced.name) == key_of(added.name)
         and (replaced.feel is :unknown
           or (elsewhere != usual and normal.at(elsewhere)?.feel == replaced.feel)) {
       added.feel == replaced.feel or added.feel is :unknown
@@ -131,7 +130,7 @@ fn keeps_group(normal: Arrangement, added: Container) -> Bool {
   expected = normal.placements()
   added.feel is :unknown or expected.all(replaced => {
     feel = replaced.container.feel
-    unicode.name_key(replaced.container.name) != unicode.name_key(added.name)
+    key_of(replaced.container.name) != key_of(added.name)
       or feel == added.feel
       or (feel is :group(_)
         and expected.all(other => other.spot == replaced.spot or other.container.feel != feel))

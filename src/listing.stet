@@ -3,7 +3,7 @@
 import calls
 import unicode
 import ../share/limits { max_per_shelf, max_shelves }
-import ./arrangement { Arrangement, Container, ContainerName, Feel, Shelf, ShelfName, Spot }
+import ./arrangement { Arrangement, Container, ContainerName, Feel, Shelf, ShelfName, Spot, key_of }
 import ./change { check_has_no_comma, check_name_is_free, standing }
 import ./kitchen { Kitchen }
 import ./kitchen_rules
@@ -99,8 +99,8 @@ const name_too_long =
   "A name can have 40 characters. Put a comma between one container and the next."
 
 fn check_shelf_name_is_free(current: Arrangement, name: Str, for_id: Int? = none) {
-  key = unicode.name_key(name)
-  if current.shelves.any((id, shelf) => id != for_id and unicode.name_key(shelf.name) == key) {
+  key = key_of(name)
+  if current.shelves.any((id, shelf) => id != for_id and key_of(shelf.name) == key) {
     fail calls.invalid("You already have a shelf called {name}.")
   }
 }
@@ -112,7 +112,11 @@ pub fn shelf(kitchen: Kitchen, id: Int) -> Shelf {
 pub fn rename_shelf(edit kitchen: Kitchen, id: Int, name: ShelfName) {
   claim if succeeds { only_describes(old kitchen, kitchen) }
 
-  check_shelf_name_is_free(kitchen.current, name, for_id: id)
+  // A shelf that was saved with a twin may keep its name.
+  if kitchen.current.shelf_name(id) != name {
+    check_shelf_name_is_free(kitchen.current, name, for_id: id)
+  }
+
   if edit kitchen.normal.shelves.get(id) is some(renamed) { renamed.name = name }
   if edit kitchen.current.shelves.get(id) is some(renamed) { renamed.name = name }
   kitchen.outdate_reports()
@@ -168,7 +172,7 @@ fn check_container_name_is_free(kitchen: Kitchen, name: Str, for_id: Int? = none
   claim if succeeds {
     every spot: Spot {
       if kitchen.current.at(spot) is some(other) and other.id != for_id {
-        unicode.name_key(other.name) != unicode.name_key(name)
+        key_of(other.name) != key_of(name)
       }
     }
   }

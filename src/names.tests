@@ -3,17 +3,19 @@ import test_tabs { css, role }
 import unicode
 import server/scenarios { TestClient }
 import ./alike { note_alike_by_name }
-import ./arrangement { ContainerName, ShelfName, baking, flour, spot }
-import ./change { Likeness }
+import ./arrangement { ContainerName, Shelf, ShelfName, baking, flour, jar, names_on, spot }
+import ./change { Change, Likeness }
 import ./done { mara_and_ann }
 import ./findings { findings }
-import ./kitchen { sample_kitchen }
+import ./kitchen { Kitchen, sample_kitchen }
 import ./listing
 import ./main { play }
+import ./order { out_of_order }
 import ./putting_back { putting_back }
 import ./replacing { adding, removing }
 import ./report { report_of }
 import ./shelves
+import ./state { may_save }
 import ./visits { moving, reporting, spot_on }
 
 fn replace_spice(
@@ -156,4 +158,82 @@ test "she finds a container however its name is typed" (hers: Typing, sought: Ty
     tab.type("Containers that feel alike", sought.of(spice))
     expect tab.count(role(:option)) == 1
   })
+}
+
+// ## A kitchen that was saved with twins
+
+const twin_shelf = 3
+const straight = jar(31, "za'atar", :group(31))
+const curly = jar(32, "za’atar", :group(31))
+
+// The two feel alike. The shelf's name has a twin too.
+fn kitchen_with_twins() -> Kitchen {
+  var kitchen = sample_kitchen()
+  kitchen.current.shelves[twin_shelf] = Shelf {
+    name: "Spice shelf.",
+    containers: [straight, curly, jar(33, "sumac")],
+  }
+
+  kitchen.normal = kitchen.current
+  kitchen
+}
+
+fn by_cook<E>(edit kitchen: Kitchen, make_edit: fn(edit Kitchen) fails E) {
+  was = copy kitchen
+  make_edit(edit kitchen)
+  expect may_save("mara", was, kitchen, "You accepted the shelves as normal.")
+}
+
+fn by_ann(edit kitchen: Kitchen, change: Change) {
+  was = copy kitchen
+  words = kitchen.record_for_visitor("ann", "Ann", Moment.epoch(), change)
+  expect may_save("ann", was, kitchen, "Ann {words}.")
+}
+
+test "twins can be moved, used up and renamed, and she can accept and list shelves" {
+  var kitchen = kitchen_with_twins()
+  by_cook(edit kitchen, it => listing.add_shelf(edit it, "Tins", "tea"))
+  by_cook(edit kitchen, it => listing.rename_shelf(edit it, twin_shelf, "Spice shelf."))
+  by_ann(edit kitchen, :move(straight.id, spot(twin_shelf, 3)))
+  by_ann(edit kitchen, :move(curly.id, spot(twin_shelf, 2)))
+  expect names_on(kitchen.current, twin_shelf) == "sumac, za’atar, za'atar"
+
+  (used, left) = each((straight.id, curly.id), (curly.id, straight.id))
+  by_ann(edit kitchen, each(Change.remove(used), Change.empty(used)))
+  by_cook(edit kitchen, it => it.accept(it.revision))
+  by_cook(edit kitchen, it => listing.add_shelf(edit it, "Drinks", "coffee"))
+  by_cook(edit kitchen, it => listing.rename_container(edit it, left, "spare za'atar"))
+  expect kitchen.normal.find(left)?.container.name == "spare za'atar"
+}
+
+test "twins that swap are still a mix-up, and she's sent to the right one" {
+  var kitchen = kitchen_with_twins()
+  by_ann(edit kitchen, :move(curly.id, spot(twin_shelf, 1)))
+  expect findings(kitchen.normal, kitchen.current).mix_ups == [
+    "Spice shelf., first from the left, now holds za’atar instead of za'atar. They feel alike. Look for za'atar second from the left.",
+    "Spice shelf., second from the left, now holds za'atar instead of za’atar. They feel alike. Look for za’atar first from the left.",
+  ]
+}
+
+test "a twin that's gone can be put back beside the other, but no more can be added" {
+  var kitchen = kitchen_with_twins()
+  by_ann(edit kitchen, :remove(straight.id))
+  expect findings(kitchen.normal, kitchen.current).mix_ups == [
+    "Spice shelf., first from the left, now holds za’atar instead of za'atar. They feel alike. You're out of za'atar.",
+  ]
+  expect kitchen.record(:add(each("za'atar", "zaʼatar"), :not_sure, spot(baking, 1))) fails e
+    and e.message.starts_with("There's already za’atar")
+
+  by_ann(edit kitchen, :put_back(straight.id, spot(twin_shelf, 1), false))
+  expect findings(kitchen.normal, kitchen.current).summary == "Nothing is reported out of place."
+}
+
+test "of two new twins, only the one that's spelled like hers replaces it" {
+  var kitchen = kitchen_with_twins()
+  kitchen.normal.shelves[twin_shelf].containers = [jar(30, "za’atar"), jar(33, "sumac")]
+  how = putting_back(kitchen.normal, kitchen.current)
+  expect how.notes == [] and how.steps.map(it => it.id) == [straight.id]
+  by_ann(edit kitchen, :move(straight.id, how.steps[0].to))
+  expect putting_back(kitchen.normal, kitchen.current).steps == []
+  expect out_of_order(kitchen.normal, kitchen.current) == []
 }

@@ -1,6 +1,6 @@
 // Whether a shelf is in order: each container that the cook expects there is in its spot, with only
 // new ones to their right. A replacement counts as the container that it replaces.
-import ./arrangement { Arrangement, Container, Placed, Spot, key_of }
+import ./arrangement { Arrangement, Container, Placed, Spot, are_namesakes, is_same_name, key_of }
 
 pub spec fn is_in_order(normal: Arrangement, current: Arrangement, shelf_id: Int) -> Bool {
   opaque
@@ -25,7 +25,7 @@ pub spec fn replaces(
 
   not normal.has_container(added.id)
     and not current.has_container(expected.id)
-    and key_of(added.name) == key_of(expected.name)
+    and are_namesakes(added.name, expected.name, normal, current)
 }
 
 // Whether she doesn't expect it, and it replaces nothing.
@@ -63,7 +63,7 @@ fn stands_in_order(
   for index, container in row {
     if hers.get(index)?.id == container.id { continue }
     if expected_ids.has(container.id) { return false }
-    vacant = gone.get(key_of(container.name)) else []
+    vacant = spots_left_for(container, normal, current, gone)
     fits = if index < hers.size {
       vacant.has(Spot { shelf_id, position: index + 1 })
     } else {
@@ -74,6 +74,25 @@ fn stands_in_order(
   }
 
   row.size >= hers.size
+}
+
+// The spots of the containers that a new one replaces.
+fn spots_left_for(
+  container: Container,
+  normal: Arrangement,
+  current: Arrangement,
+  gone: Map<Text?, List<Spot>>,
+) -> List<Spot> {
+  proved require lists_the_gone(gone, normal, current) and not normal.has_container(container.id)
+  claim every spot: Spot {
+    result.has(spot) == stands_for(normal, current, Placed { container, spot })
+  }
+
+  vacant = gone.get(key_of(container.name)) else return []
+  vacant.filter(spot => {
+    normal.at(spot) is some(expected)
+      and is_same_name(container.name, expected.name, normal, current)
+  })
 }
 
 // The spots of the containers that are gone, by their names' keys. She may expect two of one name,
@@ -129,7 +148,7 @@ pub fn replacements(normal: Arrangement, current: Arrangement) -> List<Placed> {
     }
 
     if expected_ids.has(container.id) { continue }
-    vacant = gone.get(key_of(container.name)) else continue
+    vacant = spots_left_for(container, normal, current, gone)
     found.append(vacant.map(spot => Placed { container, spot }))
   }
 
@@ -170,8 +189,8 @@ pub fn with_replacements(normal: Arrangement, current: Arrangement) -> Arrangeme
     }
 
     if expected_ids.has(container.id) { continue }
-    vacant = gone.get(key_of(container.name)) else continue
-    home = vacant.first_where(it => it.shelf_id == spot.shelf_id) else vacant[0]
+    vacant = spots_left_for(container, normal, current, gone)
+    home = vacant.first_where(it => it.shelf_id == spot.shelf_id) else vacant.first() else continue
     overwrite(edit wanted, home, container)
   }
 

@@ -1,8 +1,7 @@
 // What the cook's report has to say, for claims to use. None of this is built. It repeats the
 // wording in findings.stet on purpose, so that one slip can't change both.
-import unicode
 import ../share/words { capitalized, from_the_left, ordinal }
-import ./arrangement { Arrangement, Container, Feel, Placed, Spot }
+import ./arrangement { Arrangement, Container, Feel, Placed, Spot, are_namesakes }
 import ./differences { Difference, MixUp }
 import ./findings { Findings, spot_in_words }
 import ./order { replaces }
@@ -42,7 +41,7 @@ pub spec fn warns_of_each_mix_up(
 ) -> Bool {
   every mix_up: MixUp {
     if is_real(mix_up, normal, current) {
-      any text in warnings { warns_of(text, current, mix_up) }
+      any text in warnings { warns_of(text, normal, current, mix_up) }
     }
   }
 }
@@ -54,7 +53,7 @@ pub spec fn warns_of_nothing_else(
 ) -> Bool {
   every text in warnings {
     any mix_up: MixUp {
-      is_real(mix_up, normal, current) and warns_of(text, current, mix_up)
+      is_real(mix_up, normal, current) and warns_of(text, normal, current, mix_up)
     }
   }
 }
@@ -63,7 +62,7 @@ pub spec fn is_real(mix_up: MixUp, normal: Arrangement, current: Arrangement) ->
   (expected, found) = (mix_up.expected, mix_up.found)
   normal.at(mix_up.spot) == expected
     and current.at(mix_up.spot) == found
-    and not is_same_thing(expected.name, found.name)
+    and not are_namesakes(found.name, expected.name, normal, current)
     and mix_up.is_certain
       == (found.feel is not :unknown and is_known_by(found.feel, expected, normal, current))
     and (mix_up.is_certain
@@ -89,24 +88,30 @@ pub spec fn is_known_by(
 
 // Whether the text gives the spot, what's there now, what she expects there, how sure it is that
 // they feel alike, and where hers is.
-pub spec fn warns_of(text: Text, current: Arrangement, mix_up: MixUp) -> Bool {
+pub spec fn warns_of(text: Text, normal: Arrangement, current: Arrangement, mix_up: MixUp) -> Bool {
   opaque
 
   place = capitalized(spot_in_words(current, mix_up.spot))
   swap = "{place}, now holds {mix_up.found.name} instead of {mix_up.expected.name}."
   text.starts_with("{swap} They {if mix_up.is_certain { "feel" } else { "may feel" }} alike.")
-    and directs_her(text, current, mix_up.expected.name, mix_up.spot)
+    and directs_her(text, normal, current, mix_up.expected.name, mix_up.spot)
 }
 
 // Whether the text ends by sending her to a container of that name with something in it, or else
 // truly says that there's none.
-spec fn directs_her(text: Text, current: Arrangement, name: Text, from: Spot) -> Bool {
-  if not any spot: Spot { is_stocked(current, spot, name) } {
+spec fn directs_her(
+  text: Text,
+  normal: Arrangement,
+  current: Arrangement,
+  name: Text,
+  from: Spot,
+) -> Bool {
+  if not any spot: Spot { is_stocked(normal, current, spot, name) } {
     return text.ends_with("You're out of {name}.")
   }
 
   any spot: Spot {
-    is_stocked(current, spot, name)
+    is_stocked(normal, current, spot, name)
       and if spot.shelf_id == from.shelf_id {
         text.ends_with("Look for {name} {from_the_left(spot.position)}.")
       } else {
@@ -115,15 +120,10 @@ spec fn directs_her(text: Text, current: Arrangement, name: Text, from: Spot) ->
   }
 }
 
-spec fn is_stocked(current: Arrangement, spot: Spot, name: Text) -> Bool {
+spec fn is_stocked(normal: Arrangement, current: Arrangement, spot: Spot, name: Text) -> Bool {
   current.at(spot) is some(container)
-    and is_same_thing(container.name, name)
+    and are_namesakes(container.name, name, normal, current)
     and not container.is_empty
-}
-
-// Capitals make no difference to what she hears.
-spec fn is_same_thing(name: Str, other: Str) -> Bool {
-  unicode.name_key(name) == unicode.name_key(other)
 }
 
 // ## Differences

@@ -95,6 +95,18 @@ test "nobody changes a kitchen that they don't belong to" {
   expect not is_allowed("mara", db => db.kitchens.put("mara", Private("stranger", Kitchen {})))
 }
 
+// Whether that user may change Mara's kitchen from `was` to `now`, and add that to her history.
+pub fn may_save(user_id: Str, was: Kitchen, now: Kitchen, sentence: Str) -> Bool {
+  var before = sample_state()
+  before.save_kitchen("mara", was)
+  var after = copy before, tx = saved_state.fake_tx(user_id, Moment.epoch())
+  after.save_kitchen("mara", now)
+  add_entry(edit after, "2", sentence)
+  set_tally(edit after, user_id, 1)
+  saved_state.run_rules(before, after, edit tx)
+  tx.broken_rule is none
+}
+
 test "only the cook changes what's normal" {
   expect may_edit_kitchen("mara", it => it.normal.take_off(salt.id))
   expect not may_edit_kitchen("ann", it => it.normal.take_off(salt.id))
@@ -261,20 +273,15 @@ test "or by her acceptance of its shelf, which changes nothing else" {
 // The salt is on the baking shelf, so neither shelf is in order, and she has asked for the spices.
 // Whether that user may then make that edit, and add that sentence to her history.
 fn may_change_requests(user_id: Str, sentence: Str, make_edit: fn(edit Kitchen)) -> Bool {
-  var before = sample_state(), kitchen = visited_kitchen()
-  kitchen.normal.shelves[3] = Shelf { name: "Tins" }
-  kitchen.current.shelves[3] = Shelf { name: "Tins" }
-  _ = kitchen.record(:move(salt.id, spot(baking, 1)))
-  kitchen.requests = [spices]
-  before.save_kitchen("mara", kitchen)
+  var was = visited_kitchen()
+  was.normal.shelves[3] = Shelf { name: "Tins" }
+  was.current.shelves[3] = Shelf { name: "Tins" }
+  _ = was.record(:move(salt.id, spot(baking, 1)))
+  was.requests = [spices]
 
-  var after = copy before, tx = saved_state.fake_tx(user_id, Moment.epoch())
-  make_edit(edit kitchen)
-  after.save_kitchen("mara", kitchen)
-  add_entry(edit after, "2", sentence)
-  set_tally(edit after, user_id, 1)
-  saved_state.run_rules(before, after, edit tx)
-  tx.broken_rule is none
+  var now = copy was
+  make_edit(edit now)
+  may_save(user_id, was, now, sentence)
 }
 
 test "only the cook makes or withdraws a request, and her history says so" {

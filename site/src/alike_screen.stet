@@ -1,7 +1,7 @@
 // The cook's notes of which containers feel alike.
-import text_search
 import widgets/combobox { MultiSelect, Option }
 import widgets/toasts
+import ../../share/names { is_found_by }
 import ../../share/words { capitalized, listed }
 import ../../src/alike { Group, Named }
 import ./layout { Shell }
@@ -63,7 +63,7 @@ view AlikeForm(everything: [Named]) {
   var chosen = List<Option>()
   var typed = ""
   live options = everything
-    .filter(container => text_search.contains(container.name, @typed))
+    .filter(container => is_found_by(container.name, @typed))
     .map(container => Option { value: "{container.id}", label: container.name })
 
   <form

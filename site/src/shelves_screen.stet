@@ -1,5 +1,5 @@
 // The cook's shelves, where she lists them and looks things up.
-import text_search
+import ../../share/names { is_found_by }
 import ../../share/words { capitalized, from_the_left }
 import ../../src/shelf_views { ShelfView, ShelvesView }
 import ../../src/shelves
@@ -47,7 +47,7 @@ view Finder(kitchen: ShelvesView) {
 fn whereabouts(kitchen: ShelvesView, sought: Str) -> Text {
   var answers = List<Text>()
   for shelf in kitchen.shelves {
-    for found in shelf.containers.filter(it => text_search.contains(it.name, sought)) {
+    for found in shelf.containers.filter(it => is_found_by(it.name, sought)) {
       note = if found.is_empty { ", empty" } else { "" }
       answers.push(
         "{capitalized(found.name)}: {shelf.name}, {from_the_left(found.spot.position)}{note}."

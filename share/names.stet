@@ -1,0 +1,24 @@
+// What counts as the same name, to the server and to the page's searches.
+import text_search
+import unicode
+
+// A name without the differences that she can't hear, apart from capitals: the kind of apostrophe,
+// repeated spaces, zero-width spaces, one closing period and spaces at either end.
+pub fn as_heard(name: Str) -> Text {
+  var plain = "", is_after_space = false
+  for letter in name.chars {
+    if letter is '\u{200b}' | '\u{2060}' | '\u{feff}' { continue }
+    if letter.is_space() and is_after_space { continue }
+    is_after_space = letter.is_space()
+    plain.push_char(if letter is '’' | '‘' | 'ʼ' { '\'' } else { letter })
+  }
+
+  trimmed = unicode.trim(plain)
+  unicode.trim(trimmed.strip_suffix(".") else trimmed)
+}
+
+pub fn is_found_by(name: Str, sought: Str) -> Bool {
+  text_search.contains(as_heard(name), as_heard(sought))
+}
+
+expect as_heard(" za’atar \u{200b} mix .\u{200b} ") == "za'atar mix"
