@@ -121,8 +121,20 @@ pub fn Arrangement.twin_keys(self) -> Set<Text?> {
   claim every key: Text? { result.has(key) == @has_twins(key) }
 
   var spellings = Map<Text?, Text?>(), twins = Set<Text?>()
-  for placed in @placements() {
-    (key, spelling) = (key_of(placed.container.name), spelling_of(placed.container.name))
+  names = @placements().map(placed => placed.container.name)
+  for index, name in names {
+    invariant every key, spelling in spellings {
+      any it in names[..index] { key_of(it) == key and spelling_of(it) == spelling }
+    }
+
+    invariant every it in names[..index] {
+      spellings.get(key_of(it)) is some(spelling)
+        and (spelling == spelling_of(it) or twins.has(key_of(it)))
+    }
+
+    invariant every key in twins { @has_twins(key) }
+
+    (key, spelling) = (key_of(name), spelling_of(name))
     if spellings.get_or_insert(key, spelling) != spelling { twins.add(key) }
   }
 

@@ -6,7 +6,7 @@ import ./arrangement {
   spelling_of,
 }
 import ./findings { spot_in_words }
-import ./kitchen_rules { is_group_kept }
+import ./kitchen_rules { has_no_new_twins, is_group_kept }
 
 // What a new container feels like, according to whoever adds it.
 pub type Likeness = like(container_id: Int) | nothing_else | not_sure
@@ -56,6 +56,7 @@ pub fn Change.apply(self, edit current: Arrangement, normal: Arrangement, revisi
   // No two containers come to share an id or a name.
   claim if (old current).has_distinct_ids() { current.has_distinct_ids() }
   claim if (old current).has_distinct_names() { current.has_distinct_names() }
+  claim has_no_new_twins(normal, old current, current)
   claim if (old current).has_ids_up_to(revision) and normal.has_ids_up_to(revision) {
     current.has_ids_up_to(revision)
   }

@@ -82,6 +82,10 @@ fn warning(normal: Arrangement, current: Arrangement, stock: [Stocked], mix_up: 
 
 // This goes by name, in case the container that she expects has been replaced by a new one.
 fn whereabouts(normal: Arrangement, current: Arrangement, stock: [Stocked], mix_up: MixUp) -> Text {
+  claim if stock == stock_in(current) {
+    promises.directs_her(result, normal, current, mix_up.expected.name, mix_up.spot)
+  }
+
   name = mix_up.expected.name
   key = key_of(name)
   Stocked { spot, .. } = stock.first_where(

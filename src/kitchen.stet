@@ -3,7 +3,9 @@ import calls
 import ./arrangement { Arrangement, Spot }
 import ./change { Change }
 import ./differences { Difference, differences }
-import ./kitchen_rules { are_requests_kept, has_no_new_comma, is_described_as_before, is_news_kept }
+import ./kitchen_rules {
+  are_requests_kept, has_no_new_comma, has_no_new_twins, is_described_as_before, is_news_kept,
+}
 import ./order { out_of_order }
 import ./ties { ties }
 
@@ -85,6 +87,7 @@ pub fn Kitchen.record(edit self, change: Change) -> Text {
   claim identical(@requests, old @requests)
   claim if succeeds { is_described_as_before(old self, self) }
   claim if succeeds { has_no_new_comma(old self, self) }
+  claim if succeeds { has_no_new_twins(old @normal, old @current, @current) }
   claim if succeeds {
     @revision == old @revision + 1
       and change.has_happened(old @current, @current, @normal, @revision)
@@ -170,6 +173,7 @@ pub fn Kitchen.record_own(edit self, change: Change) -> Text {
 
   claim if succeeds { @follows(old self) }
   claim if succeeds { has_no_new_comma(old self, self) }
+  claim if succeeds { has_no_new_twins(old @normal, old @current, @current) }
   claim if succeeds and (old self).is_sound() { @is_sound() }
   claim if succeeds and (old @current).has_distinct_names() { @current.has_distinct_names() }
 
@@ -304,6 +308,7 @@ pub fn Kitchen.record_for_visitor(
   }
 
   claim if succeeds { has_no_new_comma(old self, self) }
+  claim if succeeds { has_no_new_twins(old @normal, old @current, @current) }
   claim if succeeds {
     @changes_by(visitor_id) == (old self).changes_by(visitor_id) + [result]
   }

@@ -80,6 +80,24 @@ spec fn is_known_name(kitchen: Kitchen, name: ContainerName) -> Bool {
   }
 }
 
+// Whether any two names on the shelves that sound the same were already in the kitchen together.
+pub fn adds_no_twins(was: Kitchen, now: Kitchen) -> Bool {
+  claim result == has_no_new_twins(was.normal, was.current, now.current)
+
+  twins = now.current.twin_keys()
+  if twins.is_empty() { return true }
+  (present, expected) = (was.current.twin_keys(), was.normal.twin_keys())
+  twins.all(key => present.has(key) or expected.has(key))
+}
+
+pub spec fn has_no_new_twins(normal: Arrangement, was: Arrangement, now: Arrangement) -> Bool {
+  opaque
+
+  every key: Text? {
+    if now.has_twins(key) { was.has_twins(key) or normal.has_twins(key) }
+  }
+}
+
 // Whether each new container that replaces one in a group of hers is in that group, or "not sure".
 // If the old one was "not sure", the new one has to be too.
 pub fn keeps_groups(was: Kitchen, now: Kitchen) -> Bool {

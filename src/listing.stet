@@ -13,6 +13,7 @@ spec fn only_describes(was: Kitchen, now: Kitchen) -> Bool {
   identical(now.visits, was.visits)
     and now.follows(was)
     and kitchen_rules.has_no_new_comma(was, now)
+    and kitchen_rules.has_no_new_twins(was.normal, was.current, now.current)
     and (identical(now, was)
       or kitchen_rules.are_requests_kept(was.requests, now.requests, now.normal, now.current))
     and (if was.is_sound() { now.is_sound() and kitchen_rules.is_news_kept(was, now) })
@@ -55,6 +56,7 @@ pub fn add_shelf(edit kitchen: Kitchen, name: ShelfName, contents: Str) {
     invariant every container in containers { not container.name.has(',') }
     invariant containers.all_distinct(container => container.id)
     invariant if (old kitchen.current).has_distinct_names() { kitchen.current.has_distinct_names() }
+    invariant kitchen_rules.has_no_new_twins(kitchen.normal, old kitchen.current, kitchen.current)
 
     check_container_name_is_free(kitchen, container_name)
     id = kitchen.new_id()

@@ -99,7 +99,7 @@ pub spec fn warns_of(text: Text, normal: Arrangement, current: Arrangement, mix_
 
 // Whether the text ends by sending her to a container of that name with something in it, or else
 // truly says that there's none.
-spec fn directs_her(
+pub spec fn directs_her(
   text: Text,
   normal: Arrangement,
   current: Arrangement,

@@ -224,6 +224,14 @@ pub State is saved_state.Stored {
     kept_names_differ = tx.keeps_rule("no two containers share a name", names_differ)
     proved require kept_names_differ
 
+    // That goes by spelling, since a kitchen may have been saved with two that only sound the same.
+    no_twins = each_kitchen_keeps(before, after, (_, was, now) => {
+      now.current == was.current or kitchen_rules.adds_no_twins(was, now)
+    })
+
+    kept_no_twins = tx.keeps_rule("no two names come to sound the same", no_twins)
+    proved require kept_no_twins
+
     no_commas = each_kitchen_keeps(before, after, (_, was, now) => {
       now.current == was.current or kitchen_rules.adds_no_comma(was, now)
     })

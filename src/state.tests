@@ -318,6 +318,17 @@ test "no two containers share a name" {
     == may_edit_kitchen("mara", it => { it.current.place(jar(it.new_id(), name), spot(baking, 1)) })
 }
 
+test "no two names come to sound the same" {
+  (name, is_free) = each((ContainerName("sea salt"), true), (ContainerName("salt."), false))
+  var was = sample_kitchen()
+
+  // It makes no difference that the kitchen has other twins, which may stay.
+  if each(false, true) { was.current.place(jar(30, "flour."), spot(baking, 1)) }
+  var now = copy was
+  now.current.place(jar(now.new_id(), name), spot(baking, 1))
+  expect may_save("mara", was, now, "You added it.") == is_free
+}
+
 test "no name with a comma is added" {
   id = each(sugar.id, 102)
   (name, is_plain) =

@@ -580,6 +580,7 @@ proof fn ends_in_order(
   claim is_in_order(normal, end, shelf_id)
 
   (hers, row) = (hers_on(wanted, current, shelf_id), end.row(shelf_id))
+  twins_stay(current, end)
   prove hers == wanted.row(shelf_id).map(it => it.id)
   prove are_home(end, shelf_id, hers) and are_lined_up(end, shelf_id, hers, wanted_ids)
   prove every id: Int {
@@ -612,6 +613,20 @@ proof fn ends_in_order(
   }
 
   both_parts_are_in_order(normal, end, shelf_id)
+}
+
+proof fn twins_stay(was: Arrangement, now: Arrangement) {
+  require was.has_distinct_ids() and has_same_containers(was, now)
+  claim every key: Text? { now.has_twins(key) == was.has_twins(key) }
+
+  prove every spot: Spot {
+    if was.at(spot) is some(it) { now.holds(it) }
+  } by {
+    if was.at(spot) is some(it) {
+      prove now.has_container(it.id)
+      prove now.at(spot_of(now, it.id)) == it
+    }
+  }
 }
 
 proof fn same_row_size(

@@ -85,6 +85,7 @@ fn record(
       and kitchen_rules.keeps_open_visits(was, kitchen, user_id)
       and kitchen_rules.is_news_kept(was, kitchen)
       and kitchen_rules.has_no_new_comma(was, kitchen)
+      and kitchen_rules.has_no_new_twins(was.normal, was.current, kitchen.current)
       and kitchen_rules.are_requests_kept(
         was.requests, kitchen.requests, kitchen.normal, kitchen.current,
       )
