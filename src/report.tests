@@ -1,5 +1,6 @@
 import test_tabs { BrowserTab, css }
 import server/scenarios { TestClient, becomes_true, wait }
+import ./done { mara_and_ann }
 import ./main { play }
 import ./people { helper_of, id_of }
 import ./shelves { cook_with_shelves }
@@ -136,6 +137,29 @@ test "after Back, a newer report isn't swapped in while she listens" with scenar
     expect sentences_in(tab).size == 2
     wait(5s)
     expect sentences_in(tab).size == 2 and tab.is_visible("Load the new report")
+  })
+}
+
+const loaded_again = "This report was loaded again, and may have changed."
+
+test "if a reload has lost her report, Back tells her first that this one was loaded again"
+    with scenarios, test_tabs {
+  play(() => {
+    (mara, ann) = mara_and_ann()
+    _ = ann.send(moving(mara, "coffee", "Drinks", 1))
+    tab = mara.open_tab("/")
+    expect not tab.is_visible(loaded_again)
+    tab.click("Shelves")
+    tab.reload()
+    _ = ann.send(moving(mara, "salt", "Baking", 2))
+    tab.back()
+    expect summary_in(tab)[..2]
+      == [loaded_again, "2 places could fool your fingers. 4 containers are not as you expect."]
+    expect tab.is_focused(css("#summary")) and tab.count(css(".mix-ups li")) == 2
+
+    tab.click("Shelves")
+    tab.click("Report")
+    expect not tab.is_visible(loaded_again)
   })
 }
 
