@@ -288,3 +288,64 @@ test "her report changes only when she asks, and she accepts just what it said" 
     for step in steps { sitting.take_step(step) }
   })
 }
+
+// ## However she goes back to it
+
+type Move = follow_link | type_address | reload | back | forward
+
+// `pages` is the tab's history, in which true is her report and false is her shelves. `heard` is
+// the report that she last loaded.
+type Browsing { sitting: Sitting, pages: List<Bool>, at: Int, heard: List<Text> }
+
+fn Browsing.go_on_to(edit self, is_report: Bool) {
+  @pages.truncate(@at + 1)
+  @pages.push(is_report)
+  @at += 1
+}
+
+// Ann changes something before each move, so the newest report is never one that Mara has heard.
+fn Browsing.make(edit self, move: Move) {
+  (tab, was_on_report) = (@sitting.tab, @pages[@at])
+  if (move is :back and @at == 0) or (move is :forward and @at == @pages.size - 1) { return }
+  @sitting.use_up()
+  match move {
+    :follow_link => tab.click(if was_on_report { "Shelves" } else { "Report" })
+    :type_address => tab.visit(if was_on_report { "/shelves" } else { "/" })
+    :reload => tab.reload()
+    :back => tab.back()
+    :forward => tab.forward()
+  }
+
+  match move {
+    :follow_link | :type_address => @go_on_to(not was_on_report)
+    :reload => {}
+    :back => @at -= 1
+    :forward => @at += 1
+  }
+
+  wait(2s)
+  if not @pages[@at] { return }
+  is_told = summary_in(tab)[0] == loaded_again
+  if move is :back | :forward and not is_told {
+    expect sentences_in(tab) == @heard
+  } else {
+    expect sentences_in(tab) == @sitting.unaccepted() and is_told == (move is :back | :forward)
+    expect not is_told or tab.is_focused(css("#summary"))
+  }
+
+  @heard = sentences_in(tab)
+}
+
+test "Back and Forward give her the report that she last loaded, or say that it was loaded again" (
+  moves: [Move; 4],
+) with scenarios, test_tabs {
+  set_time_limit(2m)
+  play(() => {
+    mara = cook_with_shelves()
+    sitting = Sitting { mara: copy mara, ann: helper_of(mara, "Ann"), tab: mara.open_tab("/") }
+    var browsing = Browsing { sitting, pages: [true], at: 0, heard: [] }
+    browsing.make(each(Move.follow_link, Move.type_address))
+    for move in moves { browsing.make(move) }
+    while browsing.at > 0 { browsing.make(:back) }
+  })
+}
