@@ -41,8 +41,13 @@ Putting things back:
 19. Following the steps as worded puts every shelf without a gap in order, unless the list says that there's no room.
 20. Only the cook makes or withdraws a request. Otherwise it stands until its shelf is in order.
 
+Going back:
+
+21. Going back to her report never gives her a different one without telling her.
+
 ## Other rules that a user would notice
-- An open report doesn't change under the cook. She's told that there's a newer one, and loads it when she likes. She can't accept while it's loading. Back returns to the report that she last loaded, and a link loads the newest. The list of visitors does stay up to date.
+- An open report doesn't change under the cook. She's told that there's a newer one, and loads it when she likes. She can't accept while it's loading. A link loads the newest. The list of visitors does stay up to date.
+- Back and Forward return to the report that she last loaded in that tab. If the page no longer has that one, as after a reload on another screen, she's put at the top of the newest, and first hears "This report was loaded again, and may have changed." Opening the app, following a link and reloading the report itself never say that.
 - She accepts the shelves as she loaded them, and the report is then loaded again. It has whatever changed in the meantime, and she can accept that separately.
 - She can also accept one shelf as she loaded it, with whatever was added, used up or refilled there. What she expects on the others stays. Her history says "You accepted Drinks as normal.", and she hears "Accepted Drinks." and then the newest report, which lists that shelf again if it has changed in the meantime.
 - If her loaded report has a container on another shelf than she expects, neither shelf can be accepted by itself. In place of each one's button she reads "Drinks can't be accepted by itself, because salt moved from Baking to Drinks.", which names the first such container. A replacement that was added on another shelf hasn't moved, so it doesn't count.

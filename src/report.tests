@@ -1,6 +1,6 @@
 import test_tabs { BrowserTab, css }
 import server/scenarios { TestClient, becomes_true, wait }
-import ./done { mara_and_ann }
+import ./done { cook_with_rack, mara_and_ann }
 import ./main { play }
 import ./people { helper_of, id_of }
 import ./shelves { cook_with_shelves }
@@ -160,6 +160,36 @@ test "if a reload has lost her report, Back tells her first that this one was lo
     tab.click("Shelves")
     tab.click("Report")
     expect not tab.is_visible(loaded_again)
+  })
+}
+
+// Measuring puts this in Chromium, which restores a page's scroll, and may restore the page itself.
+test "Back puts her at the top of a report that's loaded again, however she left it"
+    with scenarios, test_tabs {
+  set_time_limit(2m)
+  play(() => {
+    mara = cook_with_rack()
+    ann = helper_of(mara, "Ann")
+    _ = ann.send(moving(mara, "thyme", "Spice rack", 1))
+    tab = mara.open_tab("/")
+    tab.focus("Accept this as normal")
+    expect tab.bounding_box(css("#summary")).y < 0.0
+
+    (by_link, loads_another) = each((true, false), (true, true), (false, true))
+    if by_link { tab.press_in("Shelves", "enter") }
+    if loads_another { tab.visit("/people") } else { tab.reload() }
+    _ = ann.send(reporting(mara, :empty(container_id(mara, "bay"))))
+    if loads_another {
+      tab.click("Report")
+      tab.back()
+      if by_link { tab.back() }
+    }
+
+    tab.back()
+    wait(2s)
+    expect summary_in(tab)[0] == loaded_again and tab.is_focused(css("#summary"))
+    expect sentences_in(tab).any(it => it.ends_with("The container is empty."))
+    expect 0.0 <= tab.bounding_box(css("#summary")).y < 300.0
   })
 }
 

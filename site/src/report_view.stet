@@ -1,5 +1,4 @@
 // The cook's report.
-import router
 import widgets/dialog
 import ../../share/words { listed }
 import ../../src/findings { ShelfFindings }
@@ -7,39 +6,58 @@ import ../../src/report { Changes, Report, Visitor }
 import ../../src/requests { Request }
 import ./findings_view { MixUps, ShelfByShelf }
 import ./history_screen { EventList }
+import ./last_report { has_returned, last_revision, recall, remember }
 import ./requests_view { OwnRequest }
 import ./visitors_view { Visitors }
-
-// Back and Forward return to this. They draw a screen from its last results and then start it over
-// with fresh ones, which would otherwise swap the report while she listens.
-var last_loaded: Changes? = none
 
 // `latest` follows the server, but the changes on the page stay as they were when it was loaded,
 // until she asks for the new ones. So the text never shifts under her screen reader, and what she
 // accepts is what she was told.
 pub view ReportView(latest: Report) {
-  var loaded = if router.arrival is :back_forward {
-    @last_loaded else latest.changes
-  } else {
-    latest.changes
-  }
-
+  var loaded = if has_returned() { recall() else latest.changes } else { latest.changes }
+  var is_loaded_again = has_returned() and recall() is none
   var outcome = ""
   var is_accepting = false
   live is_busy = load_news.running or ask.running
   live has_news = latest.changes.revision > @loaded.revision
 
-  task remember {
+  task keep_for_back {
     restart on @loaded
 
-    @last_loaded = @loaded
+    remember(@loaded)
+  }
+
+  // Back scrolls to where she was in the other report, once this one is drawn.
+  task go_to_top {
+    run while @is_loaded_again
+
+    _ = await Window.next_frame()
+    Window.scroll("html", 0, 0)
+  }
+
+  // Back can show this page again just as she left it, without starting the view over.
+  task check_on_return {
+    loop {
+      await Window.wait_for(["pagehide"])
+      @is_loaded_again = false
+      await Window.wait_for(["pageshow"])
+      last = last_revision() else continue
+      if last == @loaded.revision { continue }
+      await until latest.changes.revision >= last
+      show(latest.changes, is_unasked: true)
+    }
+  }
+
+  fn show(changes: Changes, is_unasked: Bool = false) {
+    @loaded = changes
+    @is_loaded_again = is_unasked
+    @outcome = ""
+    Window.focus("summary")
   }
 
   fn load_latest() {
     fresh = (await Server.report.mine()) else return
-    @loaded = fresh.changes
-    @outcome = ""
-    Window.focus("summary")
+    show(fresh.changes)
   }
 
   // She can't accept while this runs, or the new report could arrive unheard behind the question.
@@ -102,7 +120,10 @@ pub view ReportView(latest: Report) {
       </div>
     }
   </div>
-  <div id="summary" class="summary" tabindex="-1">
+  <div id="summary" class="summary" tabindex="-1" autofocus={@is_loaded_again}>
+    if @is_loaded_again {
+      <p><strong>"This report was loaded again, and may have changed."</strong></p>
+    }
     if not @outcome.is_empty() { <p class="outcome">{@outcome}</p> }
     <p>
       if @has_news { "Out of date: " } {@loaded.findings.summary}
