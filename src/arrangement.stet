@@ -146,6 +146,7 @@ pub fn Arrangement.twin_keys(self) -> Set<Text?> {
 pub fn is_same_name(one: Str, other: Str, normal: Arrangement, current: Arrangement) -> Bool {
   claim result == are_namesakes(one, other, normal, current)
 
+  if one == other { return true }
   key = key_of(one)
   key == key_of(other)
     and (spelling_of(one) == spelling_of(other)
