@@ -51,7 +51,7 @@ const not_normal = "That isn't normal until you accept it in your report, so you
 pub fn report(cook_id: Str, revision: Seen<Int>, change: Change, is_step: Bool = false) {
   saved = await Server.visits.report(cook_id, revision, change)
   if saved.is_waiting and not is_step {
-    toasts.show("You {saved.words}. {not_normal}", kind: :warning, duration: 15s)
+    toasts.show("You {saved.words}. {not_normal}", kind: :warning)
   } else {
     toasts.show("You {saved.words}.", kind: :success)
   }
