@@ -2,14 +2,16 @@
 import test_tabs { css }
 import server/scenarios { kill, start }
 import ./alike { note_alike_by_name }
+import ./arrangement { ContainerName }
 import ./home { new_cook }
 import ./main { play }
 import ./one_shelf { accepting }
 import ./people { helper_of, id_of }
+import ./replacing { removing }
 import ./report { report_of }
 import ./requests { asking }
 import ./shelves
-import ./visits { moving }
+import ./visits { moving, reporting, spot_on }
 
 fn long_name(shelf: Int, position: Int) -> Text { "{shelf}-{position}".pad_end(40, 'W') }
 
@@ -41,6 +43,13 @@ test "thirty full shelves survive a restart with twenty reports still open" with
     mara.send(accepting(mara, "Shelf 20"))
     expect report_of(mara).changes.findings.summary == "570 containers are not as you expect."
     expect report_of(mara).changes.step_count == 19 and report_of(mara).requests.size == 19
+
+    expect mara.send(moving(mara, long_name(1, 1), "Shelf 1", 3)).is_waiting
+    expect not mara.send(moving(mara, long_name(29, 1), "Shelf 29", 3)).is_waiting
+    _ = ann.send(removing(mara, long_name(28, 0)))
+    retyped = ContainerName.of(long_name(28, 0).lower_ascii()) else never
+    _ = ann.send(reporting(mara, :add(retyped, :not_sure, spot_on(mara, "Shelf 28", 2))))
+    expect report_of(mara).changes.findings.mix_ups.size == 2
   })
 }
 
