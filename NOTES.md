@@ -1,7 +1,7 @@
 # Notes
 
 ## Open questions about the spec
-- **What should accepting one shelf do when a container has moved between it and another?** The ticket doesn't say, so neither shelf can be accepted by itself, and her report says why. Say that salt has gone from Baking to Drinks. Accepting Drinks would have her expect salt twice, or else close its gap on Baking and drop warnings that she hasn't accepted (rules 8 and 9). Accepting Baking would have her expect it nowhere, so it would be called new, and she'd never hear if it then ran out (rules 8 and 15). She can still accept any other shelf, or the whole report. The alternative is one button that names and accepts both.
+- **May a helper replace one of two saved names that sound the same?** Say that a kitchen was saved with za'atar and za’atar, and one is gone. It can be put back, but adding it anew is refused while the other is on the shelves, as for any name that's taken. The helper has to pick another name, so the shelf has a gap until she accepts. The alternative is to take the exact old spelling, which would let the pair last for ever.
 
 ## Rules that must always hold
 Who may do what:
@@ -64,7 +64,7 @@ Going back:
 - A spot has one warning at most, and a replacement in its own spot isn't one. A replacement's feel counts for that spot wherever it stands. They "may feel alike" if the warning is only because one of them is "not sure".
 - A comma (",") is refused when a container is added or renamed. A name that was already saved with one stays, and its container can still be moved, used up, put back and renamed.
 - No two containers on the shelves share a name, and nor do two shelves. README.md lists the differences that are ignored. Finding a container by part of its name ignores them too.
-- A kitchen that was saved with two names that sound the same keeps both. While she expects both, or both are on the shelves, they're told apart by spelling: swapping them can be a mix-up, and either can be put back beside the other. Neither name can be added, or given by renaming, while the other is on the shelves.
+- A kitchen that was saved with two names that sound the same keeps both, for shelves or containers. While she expects both containers, or both are on the shelves, they're told apart by spelling. So swapping them can be a mix-up, and if she expects both, either can be put back beside the other. Neither name can be added, or given by renaming, while the other is on the shelves.
 - Whoever uses a container up says whether it stays. If it's gone, those to its right count one place further left. If it stays there empty, nothing shifts.
 - A container that was reported as gone can be put back while she still expects it. Whoever does so has to say whether it's empty.
 - A shelf is in order when each container that she expects there is in its spot, with only new ones to their right. Being empty doesn't matter. A replacement counts as the container that it replaces, whoever added it.

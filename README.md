@@ -12,6 +12,16 @@ The cook lists her shelves, notes which containers feel alike, and invites her h
 
 It needs no settings. Create an account with the code that's printed, and press "Set up my kitchen". To try a helper's side, invite a second address and sign up with it in a private window.
 
+## Names that count as the same
+Two containers, or two shelves, have the same name if they differ only in these ways:
+- capitals, spaces at either end, or how an accent was typed
+- the kind of apostrophe (' ’ ‘ ʼ)
+- repeated spaces
+- zero-width spaces (U+200B, U+2060 and U+FEFF)
+- one closing period
+
+**That list is the limit.** Any other names count as different, even if they sound the same, such as "brown sugar" and "brownsugar", or "flour" and "flower". A kitchen that was saved with two such names, which are called *twins*, keeps both. They're told apart by their spelling for as long as it has both.
+
 ## Daily limits
 - An account may cause 2,000 history entries in a calendar day (UTC), over all kitchens. After that, anything of theirs that would add one is refused with "That's a lot for one day. Try again tomorrow.", and changes nothing. Checking out of an open visit, crossing someone off, leaving a kitchen and removing a person still work.
 - A cook may invite one address three times in 24 hours, within her 40 invitations. A fourth is refused with "You've invited that address 3 times in a day. Try again tomorrow.", and sends no mail. Withdrawing an invitation doesn't reset this.
@@ -23,7 +33,7 @@ The proofs are about the server, and nothing on the page is proved. They cover c
 
 Some words are used throughout:
 - What's *normal* is what the cook expects to find.
-- Two names are *the same* if they differ only in capitals, spaces at either end, or how an accent was typed. Names that only sound the same, such as za'atar and za’atar, count as different.
+- Two names are *the same* as described above. Which differences are ignored is only tested.
 - A *replacement* is a new container with the same name as one that she expects and that's gone.
 - A shelf is *in order* when each container that she expects there, or its replacement, is in its spot, with only new ones to their right. It has a *gap* if one is gone and unreplaced.
 
@@ -36,7 +46,7 @@ For everything that the server saves, even by code that's added later (src/state
 - Only its visitor or the cook ends a visit. Her history then says that she crossed them off, or that they checked out, with the true number of changes. So someone whose visit lists a change can't end it by saying that nothing changed.
 - If a shelf has changes that she hasn't accepted, only her acceptance alters which containers she expects there, their order, or which are empty. Her history records that acceptance.
 - Each report has a revision number, which never comes to stand for other shelves.
-- No two containers on the shelves have the same name. No container is in two places, either on the shelves or in what's normal, and both have the same shelves.
+- No two containers on the shelves have the same spelling, ignoring capitals. Nor do any become twins, unless there were already twins of that name on the shelves or in what's normal. No container is in two places, either on the shelves or in what's normal, and both have the same shelves.
 - No container on the shelves gets a name with a comma, unless that name was already on the shelves or in what's normal.
 - Only the cook makes or withdraws a request, and her history then says so. She can't make one for a shelf that's in order. Unless she withdraws it, a request ends just when its shelf is in order or is removed.
 - Nothing in the history is changed or removed.
@@ -45,7 +55,7 @@ For everything that the server saves, even by code that's added later (src/state
 Those are also checked at each save, apart from being in two places and having the same shelves. They start from an empty store, so they don't vouch for data that another release saved.
 
 For the report that the server sends her (src/promises.stet):
-- It has a warning for every spot where she expects one container and finds another with a different name, if they feel alike or either is "not sure". It has no other warnings. Each names the spot and both containers. It then sends her to a container that has the name she wants and isn't empty, or says that she's out if there's none.
+- It has a warning for every spot where she expects one container and finds another with a different name, if what's there feels like hers or like its replacement, wherever that stands, or one of them is "not sure". It has no other warnings. Each names the spot and both containers, and says "may feel alike" just if it's only because of a "not sure". It then sends her to a container that has the name she wants and isn't empty, or says that she's out if there's none.
 - It has a sentence for every container that was moved, shifted, added, emptied or refilled, or is gone, under each shelf concerned. The sentence names the container and its true position, and says if it was emptied or refilled. There's no sentence about a difference that isn't real.
 - The sentence for a new container says which others on the shelves have its feel, or that none has, or tells her to check if it's "not sure". With more than three others, it names two and counts the rest.
 - It only says that nothing is out of place if that's so.
@@ -61,10 +71,11 @@ For accepting (src/report.stet and ties.stet):
 For the function that makes a change (src/change.stet and kitchen.stet). That it's handed the change that the person sent is only tested. The one intended exception is a visitor's replacement, whose feel may become "not sure".
 - Positions are counted from the left. The container that the change names ends up as it says, at the position given and nowhere else. No other container is lost, altered or put out of order, and a change that's refused alters nothing.
 - A container that was used up only counts as stocked again if someone says that they refilled it, or put it back with some in it.
-- It takes any change that could have happened, unless that overfills a shelf, adds a name with a comma, repeats a name that's on the shelves, or puts back a container that she no longer expects. The server may still refuse a stale screen, a full visit or someone at their daily limit.
+- It takes any change that could have happened, unless that overfills a shelf, adds a name with a comma, repeats a name that's on the shelves (though a twin may be put back), or puts back a container that she no longer expects. The server may still refuse a stale screen, a full visit or someone at their daily limit.
 
 For her own edits (src/kitchen.stet and listing.stet):
 - Her own change doesn't alter what's normal on a shelf that has changes she hasn't accepted, and she can't remove such a shelf.
+- The function that decides whether her change is waiting says so just if her report has a difference for the container that it's asked about. That it's asked about the one that she changed, and what she then hears, are only tested.
 - Renaming or ungrouping a container alters no other.
 - The containers that she notes as alike then have the same feel, both on the shelves and in what's normal.
 
@@ -86,17 +97,17 @@ For who sees what (src/access.stet and privacy.stet):
 An account is made only by its owner, and keeps its name and address. That's checked at each save, and isn't proved.
 
 ## What's only tested
-- **The rest of the wording:** the order of the sentences, "moved" or "shifted", "feel alike" or "may feel alike", the summary's counts, a shelf's new order, the order of the names that a new container feels like, and the words for a change in a visit and in the history. The proofs also take on trust the words for positions, capital letters, and Stet's comparison of names.
+- **The rest of the wording:** the order of the sentences, "moved" or "shifted", that a spot's warning is given only once, the summary's counts, a shelf's new order, the order of the names that a new container feels like, and the words for a change in a visit and in the history. The proofs also take on trust the words for positions, capital letters, and the comparison of names.
 - **The rest of her notes:** that groups merge and other groups are left alone, that a visitor's word for a feel is doubted in no other case, that a renaming or an ungrouping takes effect, that a container is described the same way in what's normal and on the shelves, and that no two shelves share a name.
 - **The rest of the steps:** that they're the fewest, their order, which containers are left alone, how a shelf with a gap is treated, which container there's no room for, the count in her report, and that those left read the same after "Done", which is how anyone gets past the tenth.
 - **The rest of her requests:** that she can make and withdraw one, that repeating either changes nothing, that neither makes a report out of date, that a restart keeps them, and who is shown them.
 - **The rest of accepting:** how long a report can be accepted, the words of the refusals, which shelves her report offers, that her history gains just one entry, and that her other reports are then out of date. So is what her own change makes normal on a shelf with nothing to accept.
 - **The rest of the daily limits:** that a day ends at midnight UTC, that a restart keeps the counts, that the limit is exactly 2,000, and both limits on invitations.
-- **Everything on the page,** including that it leads with the mix-ups, and accepts the report that she heard. So are the positions and notes that the server sends for each jar on the other screens.
+- **Everything on the page,** including that it leads with the mix-ups, accepts the report that she heard, and tells her if Back has loaded it again. So are the positions and notes that the server sends for each jar on the other screens.
 - **That no other route leaks** a kitchen, a visit or an invitation, by its reply or its refusal, and that a stranger can't add to her history.
 - **What happens with stale screens,** simultaneous reports, lost replies and crashes.
 
-src/model.tests compares the kitchen and each warning, sentence, step and request with a plain model. Its random series move, add, replace, use up, put back, empty, refill, rename and regroup containers, and accept reports and single shelves, with up to three reports open at once. src/steps.tests follows the steps by their words alone from all 5,040 ways to stand six containers on two shelves, and checks that no shorter list exists. src/report.tests presses the report's buttons, its link and Back in random orders on a slow network, and compares what she accepts with what she heard.
+src/model.tests compares the kitchen and each warning, sentence, step and request with a plain model. Its random series move, add, replace, use up, put back, empty, refill, rename and regroup containers, and accept reports and single shelves, with up to three reports open at once. src/steps.tests follows the steps by their words alone from all 5,040 ways to stand six containers on two shelves, and checks that no shorter list exists. It does the same with a gap, and checks that no step puts her containers out of her order. src/names.tests tries random ways of typing a name wherever names are compared, and a kitchen with twins, which the model also starts from. src/own_changes.tests makes each kind of her own change after each kind of news. src/report.tests presses the report's buttons, its link and Back in random orders on a slow network, and compares what she accepts with what she heard. It also goes back and forward among links, typed addresses and reloads.
 
 The tests check labels, roles and focus, but **nobody has tried it with a real screen reader.** The app knows only what people tell it.
 

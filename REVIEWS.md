@@ -1,5 +1,7 @@
 # Reviews
 
+Bugs 3 and 4 are still open. Bugs 1, 2 and 5 have been fixed. Of the points for the owner, the step on a shelf with a gap and a closing period have been dealt with, and she's now told when her own change is waiting.
+
 ## 2027-01-09, at a5b2265
 
 Unless it says otherwise, Mara has Baking (flour, sugar, salt, rice) and Drinks (tea, coffee), sugar and salt feel alike, and Ann is her helper.
