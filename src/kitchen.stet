@@ -46,6 +46,8 @@ spec fn are_sound(
   earlier: Map<Int, Arrangement>,
   revision: Int,
 ) -> Bool {
+  opaque
+
   fits(current, current, revision)
     and fits(normal, current, revision)
     and every _, shown in earlier { fits(shown, current, revision) }

@@ -191,10 +191,25 @@ pub fn with_replacements(normal: Arrangement, current: Arrangement) -> Arrangeme
     if expected_ids.has(container.id) { continue }
     vacant = spots_left_for(container, normal, current, gone)
     home = vacant.first_where(it => it.shelf_id == spot.shelf_id) else vacant.first() else continue
+    proof has_one_replacement(normal, current, spot, home)
     overwrite(edit wanted, home, container)
   }
 
   wanted
+}
+
+// Even if the shelves have twins, nothing else replaces the container that the one at `spot` does.
+proof fn has_one_replacement(normal: Arrangement, current: Arrangement, spot: Spot, home: Spot) {
+  claim every other: Spot {
+    if current.has_distinct_names()
+        and normal.at(home) is some(expected)
+        and current.at(spot) is some(a)
+        and current.at(other) is some(b)
+        and replaces(normal, current, a, expected)
+        and replaces(normal, current, b, expected) {
+      a.id == b.id
+    }
+  }
 }
 
 // Whether each spot has what she expects there, or else its replacement.
