@@ -12,21 +12,31 @@ The cook lists her shelves, notes which containers feel alike, and invites her h
 
 It needs no settings. Create an account with the code that's printed, and press "Set up my kitchen". To try a helper's side, invite a second address and sign up with it in a private window.
 
-## Names that count as the same
-Two containers, or two shelves, have the same name if they differ only in these ways:
+## Limits
+A kitchen has up to 30 shelves of 30 containers, and 30 people. A visit has up to 200 changes. The cook can't note a guest while her report names 30 visitors, though her people can still check in.
+
+### Names
+A shelf's or a container's name has up to 40 characters. A container can't be given a name with a comma, though one that was saved with a comma keeps it and can still be used.
+
+No two containers on the shelves have the same name, and nor do two shelves. Names count as the same if they differ only in these ways:
 - capitals, spaces at either end, or how an accent was typed
 - the kind of apostrophe (' ’ ‘ ʼ)
 - repeated spaces
 - zero-width spaces (U+200B, U+2060 and U+FEFF)
 - one closing period
 
-**That list is the limit.** Any other names count as different, even if they sound the same, such as "brown sugar" and "brownsugar", or "flour" and "flower". A kitchen that was saved with two such names, which are called *twins*, keeps both. They're told apart by their spelling for as long as it has both.
+**That list is the limit.** Any other names count as different, even if they sound the same, such as "brown sugar" and "brownsugar", or "flour" and "flower". A kitchen that an earlier release saved with two names that now count as the same keeps both, and they're called *twins*.
 
-## Daily limits
-- An account may cause 2,000 history entries in a calendar day (UTC), over all kitchens. After that, anything of theirs that would add one is refused with "That's a lot for one day. Try again tomorrow.", and changes nothing. Checking out of an open visit, crossing someone off, leaving a kitchen and removing a person still work.
-- A cook may invite one address three times in 24 hours, within her 40 invitations. A fourth is refused with "You've invited that address 3 times in a day. Try again tomorrow.", and sends no mail. Withdrawing an invitation doesn't reset this.
+### A day's use
+- An account may cause 2,000 history entries in a calendar day (UTC), over all kitchens. After that, anything of theirs that would add one, including joining a kitchen or accepting, is refused with "That's a lot for one day. Try again tomorrow.", and changes nothing. Checking out of an open visit, crossing someone off, leaving a kitchen and removing a person count too, but still work. So does whatever adds no entry, such as listing a shelf.
+- A cook may send 40 invitations in 24 hours, and three to one address. A fourth is refused with "You've invited that address 3 times in a day. Try again tomorrow.", and sends no mail. An invitation counts even if it's withdrawn, declined or used.
 
 A restart resets neither count. **These limits don't stop someone with many accounts,** and anyone can create one.
+
+## Known limits
+- People may share a name, so two Anns sound the same in her report, and she could cross off the wrong one. A helper called "You" sounds like her in the history. Only her list of people has their addresses.
+- Accepting one shelf can end her request for another without warning, if all that kept it open was a replacement for a container that she no longer expects.
+- There's no way yet to delete a kitchen or an account, or to change an account's name or address.
 
 ## What's proved
 The proofs are about the server, and nothing on the page is proved. They cover calls that return, and trust the store to save what it's given.
