@@ -1,33 +1,5 @@
-pub const spices = 1
-pub const baking = 2
-
-pub fn jar(id: Int, name: ContainerName, feel: Feel? = none) -> Container {
-  Container { id, name, feel: feel else :group(id) }
-}
-
-// Salt, sugar and citric acid feel alike.
-pub const pepper = jar(11, "pepper")
-pub const cumin = jar(12, "cumin")
-pub const salt = jar(13, "salt", :group(13))
-pub const sugar = jar(14, "sugar", :group(13))
-pub const flour = jar(21, "flour")
-pub const acid = jar(22, "citric acid", :group(13))
-
-pub fn sample() -> Arrangement {
-  var arrangement = Arrangement {}
-  arrangement.shelves[spices] = Shelf {
-    name: "Spice shelf",
-    containers: [pepper, cumin, salt, sugar],
-  }
-
-  arrangement.shelves[baking] = Shelf { name: "Baking shelf", containers: [flour, acid] }
-  arrangement
-}
-
-pub fn spot(shelf_id: Int, position: Int) -> Spot { Spot { shelf_id, position } }
-
-pub fn names_on(arrangement: Arrangement, shelf_id: Int) -> Text {
-  arrangement.row(shelf_id).map(container => Text(container.name)).join(", ")
+import ./testing/samples {
+  acid, baking, cumin, flour, names_on, pepper, salt, sample, spices, spot, sugar,
 }
 
 test "positions are counted from the left, starting at one" {

@@ -1,5 +1,5 @@
-import ./arrangement { acid, baking, flour, names_on, pepper, salt, sample, spices, spot }
 import ./findings { findings }
+import ./testing/samples { acid, baking, flour, names_on, pepper, salt, sample, spices, spot }
 
 fn after(changes: [Change]) -> Arrangement {
   var current = sample()

@@ -1,9 +1,7 @@
 // A shelf's order has commas between its containers, so a name with one would sound like two.
 import test_tabs { css }
 import server/scenarios
-import ./arrangement { baking, jar, names_on, spices, spot }
 import ./change { Change }
-import ./kitchen { sample_kitchen }
 import ./kitchen_rules
 import ./listing
 import ./main { play }
@@ -11,6 +9,7 @@ import ./people { helper_of, id_of }
 import ./replacing { baker }
 import ./report { report_of }
 import ./shelves
+import ./testing/samples { baking, jar, names_on, sample_kitchen, spices, spot }
 
 const refusal = "A container's name can't have a comma."
 

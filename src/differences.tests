@@ -1,4 +1,6 @@
-import ./arrangement { acid, baking, cumin, flour, jar, pepper, salt, sample, spices, spot, sugar }
+import ./testing/samples {
+  acid, baking, cumin, flour, jar, pepper, salt, sample, spices, spot, sugar,
+}
 
 fn after_placing(container: Container, to: Spot) -> Arrangement {
   var current = sample()

@@ -1,4 +1,4 @@
-import ./arrangement { acid, baking, cumin, jar, pepper, salt, sample, spices, spot }
+import ./testing/samples { acid, baking, cumin, jar, pepper, salt, sample, spices, spot }
 
 fn moved(container: Container) -> Container { Container { ..container, moved_at: 1 } }
 

@@ -1,9 +1,7 @@
-import ./arrangement { baking, cumin, flour, names_on, pepper, salt, sample, spices, spot }
 import ./differences { differences }
 import ./findings { findings }
-
-pub fn sample_kitchen() -> Kitchen {
-  Kitchen { normal: sample(), current: sample(), revision: 100 }
+import ./testing/samples {
+  baking, cumin, flour, names_on, pepper, salt, sample, sample_kitchen, spices, spot,
 }
 
 test "accepting makes the reported shelves normal" {

@@ -1,6 +1,5 @@
-import ./arrangement { baking, flour, names_on, salt, spices, spot }
 import ./differences { differences }
-import ./kitchen { sample_kitchen }
+import ./testing/samples { baking, flour, names_on, salt, sample_kitchen, spices, spot }
 
 test "a shelf is listed from the left, and is normal at once" {
   var kitchen = Kitchen {}

@@ -1,6 +1,6 @@
 // Compares the kitchen and its report with a plain model, which is written from NOTES.md and shares
 // no code with them.
-import ./arrangement { Arrangement, ContainerName, Shelf, jar, spot }
+import ./arrangement { Arrangement, ContainerName, Shelf }
 import ./change { Change, Likeness }
 import ./findings { findings }
 import ./kitchen { Kitchen }
@@ -8,6 +8,7 @@ import ./listing
 import ./order { out_of_order }
 import ./putting_back { putting_back }
 import ./requests { drop_request, make_request }
+import ./testing/samples { jar, spot }
 
 // There are few of each, so that steps often concern the same jar, name or place.
 type Pick = Int where 0 <= it <= 9

@@ -3,11 +3,11 @@ import test_tabs { css, role }
 import unicode
 import server/scenarios { TestClient }
 import ./alike { note_alike_by_name }
-import ./arrangement { ContainerName, Shelf, ShelfName, baking, flour, jar, names_on, spot }
+import ./arrangement { ContainerName, Shelf, ShelfName }
 import ./change { Change, Likeness }
 import ./done { mara_and_ann }
 import ./findings { findings }
-import ./kitchen { Kitchen, sample_kitchen }
+import ./kitchen { Kitchen }
 import ./listing
 import ./main { play }
 import ./order { out_of_order }
@@ -16,6 +16,7 @@ import ./replacing { adding, removing }
 import ./report { report_of }
 import ./shelves
 import ./state { may_save }
+import ./testing/samples { baking, flour, jar, names_on, sample_kitchen, spot }
 import ./visits { moving, reporting, spot_on }
 
 fn replace_spice(

@@ -1,25 +1,4 @@
-import ./arrangement { ContainerName, Shelf, jar }
-
-// Reads shelves such as "Baking: flour salt; Drinks: tea". The same word is the same container, and
-// a capital makes it another of that name. The shelves' ids count from 0.
-pub fn shelves_of(text: Str) -> Arrangement {
-  var arrangement = Arrangement {}
-  for index, part in text.split(';').list() {
-    (name, some(words)) = part.cut(':') else never
-    containers = words.words()
-      .list()
-      .map(word => jar(id_for(word), ContainerName.of(word.lower_ascii()) else never))
-    arrangement.shelves[index] = Shelf { name: name.trim(), containers }
-  }
-
-  arrangement
-}
-
-fn id_for(word: Str) -> Int {
-  var id = 0
-  for byte in word.bytes { id = (id * 131 + byte) % 1_000_000_007 }
-  id
-}
+import ./testing/samples { jar, shelves_of }
 
 fn untidy(normal: Str, current: Str) -> Text {
   shelves = shelves_of(current)

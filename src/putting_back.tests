@@ -1,10 +1,4 @@
-import ./order { shelves_of }
-
-// All that's read out, in order. `shelves_of` says how the shelves are written.
-pub fn lines_for(normal: Str, current: Str) -> List<Text> {
-  PuttingBack { steps, notes } = putting_back(shelves_of(normal), shelves_of(current))
-  steps.map(step => step.sentence) + notes
-}
+import ./testing/samples { lines_for, shelves_of }
 
 const usual = "Baking: flour sugar salt rice; Drinks: tea coffee"
 

@@ -1,9 +1,7 @@
 // These tests break each rule in `State.rules` on purpose. The mutations never do, so nothing else
 // would notice if a rule were weakened or removed.
-import ./arrangement {
-  Container, ContainerName, Feel, Shelf, baking, flour, jar, salt, spices, spot, sugar,
-}
-import ./kitchen { sample_kitchen }
+import ./arrangement { Container, ContainerName, Feel, Shelf }
+import ./testing/samples { baking, flour, jar, salt, sample_kitchen, spices, spot, sugar }
 
 // A guest is in it, and so is Di, who has used up the flour.
 fn visited_kitchen() -> Kitchen {

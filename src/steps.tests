@@ -1,5 +1,5 @@
 // Follows the steps by their words alone, from every way to stand a few containers on two shelves.
-import ./putting_back { lines_for }
+import ./testing/samples { lines_for }
 
 // Each letter is a container, and a capital is a replacement. "|" comes between the two shelves.
 const expected = "abcd|e"

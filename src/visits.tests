@@ -5,11 +5,11 @@ import test_tabs { BrowserTab, css }
 import server/scenarios { TestClient, anonymous, becomes_true, kill, start, wait }
 import ./account { joined }
 import ./arrangement { Spot }
+import ./door
 import ./main { play }
 import ./people { helper_of, id_of, member_id }
 import ./report { report_of }
 import ./shelves { cook_with_shelves, shown_on }
-import ./door
 
 // The id of one of the cook's containers.
 pub fn container_id(cook: TestClient, name: Str) -> Int {
