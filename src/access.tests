@@ -4,15 +4,18 @@ import server/request_search
 import server/scenarios { TestClient, anonymous }
 import server/two_worlds
 import ./account { joined }
-import ./alike { note_alike_by_name }
+import ./alike
 import ./door
-import ./home { new_cook }
+import ./home
 import ./main { play }
-import ./people { helper_of, id_of, invite_by_name, member_id }
-import ./requests { asking }
+import ./people
 import ./reset { reset_code }
-import ./shelves { cook_with_shelves }
-import ./visits { container_id, moving }
+import ./shelves
+import ./testing/scenes {
+  asking, container_id, cook_with_shelves, helper_of, id_of, invite_by_name, member_id, moving,
+  new_cook, note_alike_by_name,
+}
+import ./visits
 
 // This finds each export by itself, and fails if one lets a user see or change another's kitchen.
 test "each route keeps kitchens apart" with scenarios {

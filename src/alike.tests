@@ -1,13 +1,9 @@
 import test_tabs { css, role }
-import server/scenarios { TestClient }
+import server/scenarios
 import ./main { play }
-import ./people { helper_of, id_of }
-import ./report { report_of, summary_in }
-import ./shelves { cook_with_shelves }
-import ./visits { container_id, moving }
-
-pub fn note_alike_by_name(cook: TestClient, names: [Str]) {
-  cook.send(Server.alike.note_alike(names.map(name => container_id(cook, name))))
+import ./report { summary_in }
+import ./testing/scenes {
+  container_id, cook_with_shelves, findings_of, helper_of, id_of, moving, note_alike_by_name,
 }
 
 test "the cook notes what feels alike, and later takes one out" with scenarios, test_tabs {
@@ -75,10 +71,10 @@ test "a helper's doubt is a warning until the cook settles it" with scenarios, t
     tab.type("What's in it", "cornstarch")
     tab.type("Position", "First from the left, before flour")
     tab.click("Add it")
-    expect report_of(mara).changes.findings.mix_ups.size == 1
+    expect findings_of(mara).mix_ups.size == 1
     expect ann.send(Server.alike.note_distinct(container_id(mara, "cornstarch"))) fails e
       and e.kind is :forbidden
     mara.open_tab("/alike").click("Nothing else feels like cornstarch")
-    expect report_of(mara).changes.findings.mix_ups.is_empty()
+    expect findings_of(mara).mix_ups.is_empty()
   })
 }

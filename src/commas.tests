@@ -5,11 +5,9 @@ import ./change { Change }
 import ./kitchen_rules
 import ./listing
 import ./main { play }
-import ./people { helper_of, id_of }
-import ./replacing { baker }
-import ./report { report_of }
 import ./shelves
 import ./testing/samples { baking, jar, names_on, sample_kitchen, spices, spot }
+import ./testing/scenes { baker, helper_of, id_of, report_of }
 
 const refusal = "A container's name can't have a comma."
 

@@ -6,13 +6,15 @@ import time
 import server/scenarios { StoredRow, TestClient, kill, move_clock, start, stored_rows }
 import ./door
 import ./main { play }
-import ./one_shelf { accepting }
-import ./people { helper_of, id_of, invite_by_name, member_id }
-import ./report { report_of }
-import ./requests { asking, withdrawing }
-import ./shelves { cook_with_shelves }
+import ./people
+import ./report
+import ./shelves
+import ./testing/scenes {
+  accepting, asking, cook_with_shelves, helper_of, id_of, invite_by_name, member_id, moving,
+  report_of, spice_shelf, withdrawing,
+}
 import ./visiting
-import ./visits { moving, spice_shelf }
+import ./visits
 
 const refusal = "That's a lot for one day. Try again tomorrow."
 

@@ -1,21 +1,12 @@
 // The steps on each screen, and their "Done" button.
 import test_tabs { BrowserTab, css, role }
-import server/scenarios { TestClient, wait }
-import ./alike { note_alike_by_name }
-import ./home { new_cook }
+import server/scenarios { wait }
 import ./main { play }
-import ./people { helper_of, id_of }
-import ./replacing { adding, baker, removing }
-import ./report { report_of, summary_in }
+import ./report { summary_in }
 import ./shelves { shown_on }
-import ./visits { container_id, moving, reporting, spot_on }
-
-// Mara has Baking and Drinks, and Ann is her helper.
-pub fn mara_and_ann() -> (TestClient, TestClient) {
-  mara = baker()
-  mara.send(Server.shelves.add("Drinks", "tea, coffee"))
-  ann = helper_of(mara, "Ann")
-  (mara, ann)
+import ./testing/scenes {
+  adding, container_id, cook_with_rack, findings_of, helper_of, id_of, mara_and_ann, moving,
+  new_cook, rack_spices, removing, reporting, spot_on,
 }
 
 pub fn steps_in(tab: BrowserTab) -> List<Text> { tab.texts(css("#put-back p")) }
@@ -23,18 +14,6 @@ pub fn steps_in(tab: BrowserTab) -> List<Text> { tab.texts(css("#put-back p")) }
 pub fn press_done(tab: BrowserTab) {
   wait(1s)
   tab.click("Done")
-}
-
-const spices: List<Text> = [
-  "basil", "bay", "cayenne", "cinnamon", "cloves", "cumin", "ginger", "nutmeg", "oregano",
-  "paprika", "pepper", "thyme",
-]
-
-pub fn cook_with_rack() -> TestClient {
-  cook = new_cook("Mara")
-  cook.send(Server.shelves.add("Spice rack", spices.join(", ")))
-  note_alike_by_name(cook, spices.map(name => name[..]))
-  cook
 }
 
 test "one move mends twelve warnings" with scenarios, test_tabs {
@@ -68,7 +47,7 @@ test "a reversed rack shows ten steps, to her by the link and to a visitor at th
   play(() => {
     mara = cook_with_rack()
     ann = helper_of(mara, "Ann")
-    for name in spices[1..] { _ = ann.send(moving(mara, name, "Spice rack", 1)) }
+    for name in rack_spices[1..] { _ = ann.send(moving(mara, name, "Spice rack", 1)) }
     tab = mara.open_tab("/")
     tab.click("11 moves would put things back.")
     lines = steps_in(tab)
@@ -90,7 +69,7 @@ test "the steps that are left read as they did, whoever presses Done" with scena
     (mara, ann) = mara_and_ann()
     _ = ann.send(moving(mara, "salt", "Drinks", 1))
     _ = ann.send(moving(mara, "tea", "Baking", 2))
-    _ = ann.send(adding(mara, "cocoa", :nothing_else, 1))
+    _ = ann.send(adding(mara, "cocoa", :nothing_else, "Baking", 1))
     tab = if each(true, false) {
       ann.open_tab("/kitchens/{id_of(mara)}")
     } else {
@@ -125,7 +104,7 @@ test "the step is the same however salt came to be before sugar" with scenarios,
       1 => { _ = ann.send(moving(mara, "sugar", "Baking", 3)) }
       else => {
         _ = ann.send(removing(mara, "sugar"))
-        _ = ann.send(adding(mara, "Sugar", :nothing_else, 3))
+        _ = ann.send(adding(mara, "Sugar", :nothing_else, "Baking", 3))
       }
     }
 
@@ -214,7 +193,7 @@ test "a container that's brought home to a shelf with a gap doesn't swap with on
       == ["Move sugar from Drinks, third from the left, to Baking, {place}."]
 
     press_done(tab)
-    found = report_of(mara).changes.findings
+    found = findings_of(mara)
     if gone == "rice" {
       expect found.mix_ups == [] and found.summary == "1 container is not as you expect."
     } else {
@@ -234,7 +213,7 @@ test "with no room for the first step, there's no button and no link" with scena
     mara.send(Server.shelves.add("Drinks", "tea, coffee"))
     ann = helper_of(mara, "Ann")
     _ = ann.send(moving(mara, "salt", "Drinks", 1))
-    _ = ann.send(adding(mara, "cocoa", :nothing_else, 30))
+    _ = ann.send(adding(mara, "cocoa", :nothing_else, "Baking", 30))
     tab = ann.open_tab("/kitchens/{id_of(mara)}")
     expect steps_in(tab) == ["There's no room on Baking for salt."]
       and not tab.is_visible(role(:button, "Done"))

@@ -1,11 +1,11 @@
 import test_tabs { css }
 import server/scenarios { checkpoint, wait }
 import ./main { play }
-import ./people { helper_of, id_of, member_id }
-import ./report { report_of, summary_in }
-import ./shelves { cook_with_shelves }
-import ./visits { moving, visit_tab }
+import ./people
+import ./report { summary_in }
+import ./testing/scenes { cook_with_shelves, helper_of, id_of, member_id, moving, report_of }
 import ./visiting
+import ./visits { visit_tab }
 
 test "a helper whom the cook notes as here is named until they check out"
     with scenarios, test_tabs {

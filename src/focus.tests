@@ -1,12 +1,11 @@
 // A screen reader loses its place if a press removes what had the focus, and nothing else takes it.
 import test_tabs { css }
 import server/scenarios
-import ./alike { note_alike_by_name }
-import ./home { new_cook }
-import ./main { play }
-import ./people { helper_of, invite_by_name }
-import ./shelves
 import ./door
+import ./home
+import ./main { play }
+import ./shelves
+import ./testing/scenes { helper_of, invite_by_name, new_cook, note_alike_by_name }
 
 // `presses` has a button on the screen, and then one in each dialog that follows.
 data Removal { is_cook: Bool, path: Text, presses: List<Text> }

@@ -1,12 +1,13 @@
 import calls { Seen }
 import test_tabs { css }
 import server/scenarios { wait }
-import ./main { play }
-import ./people { helper_of, id_of }
-import ./report { report_of }
-import ./shelves { cook_with_shelves }
-import ./visits { container_id, reporting }
 import ./door
+import ./main { play }
+import ./report
+import ./testing/scenes {
+  container_id, cook_with_shelves, emptying, helper_of, id_of, report_of, reporting,
+}
+import ./visits
 
 test "the history tells who did what and when, and the report has the latest"
     with scenarios, test_tabs {
@@ -14,7 +15,7 @@ test "the history tells who did what and when, and the report has the latest"
     mara = cook_with_shelves()
     (ann, bo, kitchen) = (helper_of(mara, "Ann"), helper_of(mara, "Bo"), id_of(mara))
     ann.send(Server.visits.check_in(kitchen))
-    _ = ann.send(reporting(mara, :empty(container_id(mara, "salt"))))
+    _ = ann.send(emptying(mara, "salt"))
     ann.send(Server.visits.check_out(kitchen, 1))
     wait(2h)
     bo.send(Server.visits.check_out(kitchen, 0))

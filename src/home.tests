@@ -1,14 +1,8 @@
 import test_tabs { open_tab }
-import server/scenarios { TestClient }
-import ./account { join_by_form, joined }
+import server/scenarios
+import ./account { join_by_form }
 import ./main { play }
-
-// Someone who has joined and set up a kitchen.
-pub fn new_cook(name: Str) -> TestClient {
-  cook = joined(name)
-  cook.send(Server.home.set_up_kitchen())
-  cook
-}
+import ./testing/scenes { new_cook }
 
 test "someone joins and sets up their kitchen" with scenarios, test_tabs {
   play(() => {

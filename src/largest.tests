@@ -1,17 +1,14 @@
 // The largest kitchen that the limits allow, and the longest names.
 import test_tabs { css }
 import server/scenarios { kill, start }
-import ./alike { note_alike_by_name }
 import ./arrangement { ContainerName }
-import ./home { new_cook }
 import ./main { play }
-import ./one_shelf { accepting }
-import ./people { helper_of, id_of }
-import ./replacing { removing }
-import ./report { report_of }
-import ./requests { asking }
+import ./report
 import ./shelves
-import ./visits { moving, reporting, spot_on }
+import ./testing/scenes {
+  accepting, adding, asking, findings_of, helper_of, id_of, moving, new_cook, note_alike_by_name,
+  removing, report_of,
+}
 
 fn long_name(shelf: Int, position: Int) -> Text { "{shelf}-{position}".pad_end(40, 'W') }
 
@@ -34,22 +31,22 @@ test "thirty full shelves survive a restart with twenty reports still open" with
     kill()
     start([])
     mara.send(Server.report.accept(loaded))
-    expect report_of(mara).changes.findings.summary == "600 containers are not as you expect."
+    expect findings_of(mara).summary == "600 containers are not as you expect."
 
     for shelf in 1..=20 { mara.send(asking(mara, "Shelf {shelf}")) }
     expect report_of(mara).changes.step_count == 20 and report_of(mara).requests.size == 20
     expect mara.send(Server.shelves.mine()).putting_back.notes == ["And 10 more."]
 
     mara.send(accepting(mara, "Shelf 20"))
-    expect report_of(mara).changes.findings.summary == "570 containers are not as you expect."
+    expect findings_of(mara).summary == "570 containers are not as you expect."
     expect report_of(mara).changes.step_count == 19 and report_of(mara).requests.size == 19
 
     expect mara.send(moving(mara, long_name(1, 1), "Shelf 1", 3)).is_waiting
     expect not mara.send(moving(mara, long_name(29, 1), "Shelf 29", 3)).is_waiting
     _ = ann.send(removing(mara, long_name(28, 0)))
     retyped = ContainerName.of(long_name(28, 0).lower_ascii()) else never
-    _ = ann.send(reporting(mara, :add(retyped, :not_sure, spot_on(mara, "Shelf 28", 2))))
-    expect report_of(mara).changes.findings.mix_ups.size == 2
+    _ = ann.send(adding(mara, retyped, :not_sure, "Shelf 28", 2))
+    expect findings_of(mara).mix_ups.size == 2
   })
 }
 

@@ -2,22 +2,21 @@
 import test_tabs { css, role }
 import unicode
 import server/scenarios { TestClient }
-import ./alike { note_alike_by_name }
 import ./arrangement { ContainerName, Shelf, ShelfName }
 import ./change { Change, Likeness }
-import ./done { mara_and_ann }
 import ./findings { findings }
 import ./kitchen { Kitchen }
 import ./listing
 import ./main { play }
 import ./order { out_of_order }
 import ./putting_back { putting_back }
-import ./replacing { adding, removing }
-import ./report { report_of }
+import ./report
 import ./shelves
 import ./state { may_save }
 import ./testing/samples { baking, flour, jar, names_on, sample_kitchen, spot }
-import ./visits { moving, reporting, spot_on }
+import ./testing/scenes {
+  adding, findings_of, mara_and_ann, moving, note_alike_by_name, removing, report_of,
+}
 
 fn replace_spice(
   cook: TestClient,
@@ -28,11 +27,11 @@ fn replace_spice(
   position: Int,
 ) {
   _ = helper.send(removing(cook, listed))
-  _ = helper.send(reporting(cook, :add(typed, likeness, spot_on(cook, "Spices", position))))
+  _ = helper.send(adding(cook, typed, likeness, "Spices", position))
 }
 
 fn has_no_warning_or_gap(cook: TestClient) -> Bool {
-  report_of(cook).changes.findings.mix_ups.is_empty()
+  findings_of(cook).mix_ups.is_empty()
     and cook.send(Server.shelves.mine()).putting_back.notes.is_empty()
 }
 
@@ -44,13 +43,12 @@ test "a name with the other kind of apostrophe is a replacement, and keeps her n
     note_alike_by_name(mara, ["za'atar", "cumin"])
     replace_spice(mara, ann, "za'atar", "za’atar", :nothing_else, 1)
     expect has_no_warning_or_gap(mara)
-    expect report_of(mara).changes.findings.shelves[0].sentences[1]
+    expect findings_of(mara).shelves[0].sentences[1]
       == "New: za'atar, first from the left. Check what the container feels like."
 
     mara.send(Server.report.accept(report_of(mara).changes.revision))
     _ = ann.send(moving(mara, "cumin", "Spices", 1))
-    expect report_of(mara).changes.findings.mix_ups.map(it => it.contains("They may feel alike."))
-      == [true, true]
+    expect findings_of(mara).mix_ups.map(it => it.contains("They may feel alike.")) == [true, true]
   })
 }
 
@@ -61,11 +59,11 @@ test "a closing period, a repeated space or a zero-width space makes no other na
     replace_spice(mara, ann, "paprika.", "paprika", :not_sure, 3)
     expect has_no_warning_or_gap(mara)
 
-    _ = ann.send(adding(mara, "brown sugar", :not_sure, 5))
-    expect ann.send(adding(mara, "brown  sugar", :not_sure, 6)) fails e
+    _ = ann.send(adding(mara, "brown sugar", :not_sure, "Baking", 5))
+    expect ann.send(adding(mara, "brown  sugar", :not_sure, "Baking", 6)) fails e
       and e.message.starts_with("There's already brown sugar at Baking, fifth from the left.")
     for name in [ContainerName("FLOUR"), ContainerName("flour\u{200b}")] {
-      expect ann.send(adding(mara, name, :not_sure, 6)) fails e
+      expect ann.send(adding(mara, name, :not_sure, "Baking", 6)) fails e
         and e.message.starts_with("There's already flour at Baking, first from the left.")
     }
 
@@ -73,7 +71,7 @@ test "a closing period, a repeated space or a zero-width space makes no other na
       and e.message == "You already have a shelf called drinks."
     expect mara.send(Server.shelves.add("Drinks.", "")) fails e
       and e.message == "You already have a shelf called Drinks.."
-    _ = ann.send(adding(mara, "brownsugar", :not_sure, 6))
+    _ = ann.send(adding(mara, "brownsugar", :not_sure, "Baking", 6))
   })
 }
 

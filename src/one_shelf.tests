@@ -1,34 +1,26 @@
 // The cook accepts one shelf of her report.
-import calls { ExportCall }
 import tasks
 import test_tabs { BrowserTab, css }
 import server/scenarios { TestClient, kill, start, wait }
-import ./done { mara_and_ann, press_done, steps_in }
-import ./main { play }
-import ./people { id_of }
-import ./replacing { removing }
-import ./report { report_of, sentences_in, summary_in }
-import ./requests { asked_for, asking, own_history }
-import ./shelves { shown_on }
-import ./visits { container_id, moving, reporting, spot_on }
+import ./done { press_done, steps_in }
 import ./home
-
-// The call that accepts a shelf, from a report that's up to date now.
-pub fn accepting(cook: TestClient, shelf: Str) -> ExportCall<()> {
-  Server.report.accept_shelf(report_of(cook).changes.revision, spot_on(cook, shelf, 1).shelf_id)
+import ./main { play }
+import ./report { sentences_in, summary_in }
+import ./shelves { shown_on }
+import ./testing/scenes {
+  accepting, adding, asked_for, asking, container_id, emptying, findings_of, id_of, mara_and_ann,
+  moving, own_history, removing, report_of, reporting, spot_on,
 }
 
 // Ann has swapped the salt and the sugar on Baking, and added cocoa to Drinks.
 fn after_a_visit() -> (TestClient, TestClient) {
   (mara, ann) = mara_and_ann()
   _ = ann.send(moving(mara, "salt", "Baking", 2))
-  _ = ann.send(reporting(mara, :add("cocoa", :nothing_else, spot_on(mara, "Drinks", 1))))
+  _ = ann.send(adding(mara, "cocoa", :nothing_else, "Drinks", 1))
   (mara, ann)
 }
 
-fn listed_shelves(cook: TestClient) -> List<Text> {
-  report_of(cook).changes.findings.shelves.map(it => it.name)
-}
+fn listed_shelves(cook: TestClient) -> List<Text> { findings_of(cook).shelves.map(it => it.name) }
 
 const out_of_date = "This report is out of date, so nothing was accepted. Load the new one."
 
@@ -78,7 +70,7 @@ test "of two shelves that are accepted at once, one is, and a change that races 
       taken = if replies[0].status() < 300 { 0 } else { 1 }
       expect replies[1 - taken].contains(out_of_date)
       expect own_history(mara) == ["You accepted {names[taken]} as normal."]
-      sentences = report_of(mara).changes.findings.shelves.flat_map(it => it.sentences)
+      sentences = findings_of(mara).shelves.flat_map(it => it.sentences)
       expect sentences.any(it => it.starts_with("Tea ran out.")) == (replies[2].status() == 200)
       expect listed_shelves(mara).has("Baking") == (taken == 1)
     })
@@ -161,7 +153,7 @@ test "she's warned about that shelf's request, and can accept the shelves in tur
     expect summary_in(tab) == ["Accepted Drinks.", all_clear, ann_is_here]
 
     _ = ann.send(moving(mara, "salt", "Baking", 3))
-    expect report_of(mara).changes.findings.mix_ups[0]
+    expect findings_of(mara).mix_ups[0]
       == "Baking, second from the left, now holds sugar instead of salt. They feel alike. Look for salt third from the left."
   })
 }
@@ -171,7 +163,7 @@ test "accepting a shelf covers what was used up there" with scenarios, test_tabs
     (mara, ann) = mara_and_ann()
     tea = container_id(mara, "tea")
     _ = ann.send(removing(mara, "tea"))
-    _ = ann.send(reporting(mara, :empty(container_id(mara, "rice"))))
+    _ = ann.send(emptying(mara, "rice"))
     (report, tab) = (mara.open_tab("/"), ann.open_tab("/kitchens/{id_of(mara)}"))
     expect steps_in(tab)[0].starts_with("Drinks can't be put back while tea is gone.")
       and tab.is_visible("Put back tea")
@@ -198,7 +190,7 @@ test "accepting a shelf makes her other open report out of date" with scenarios,
     expect other.has_text(css("body"), out_of_date) and other.is_visible("Load the new report")
     expect other.is_focused("Accept Baking as normal")
     expect own_history(mara) == ["You accepted Drinks as normal."]
-    expect report_of(mara).changes.findings.mix_ups.size == 2
+    expect findings_of(mara).mix_ups.size == 2
   })
 }
 
@@ -268,7 +260,7 @@ test "a shelf is accepted once on a bad network, without a change that overtakes
     _ = ann.send(removing(mara, "coffee"))
     wait(45s)
     expect summary_in(tab)[0] == "Accepted Drinks." and own_history(mara).size == 1
-    expect report_of(mara).changes.findings.shelves[1].sentences
+    expect findings_of(mara).shelves[1].sentences
       == ["Coffee ran out. The container that was third from the left is gone."]
   })
 }

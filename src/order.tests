@@ -1,4 +1,4 @@
-import ./testing/samples { jar, shelves_of }
+import ./testing/samples { shelves_of }
 
 fn untidy(normal: Str, current: Str) -> Text {
   shelves = shelves_of(current)

@@ -1,13 +1,11 @@
 // What the cook hears when a change of her own has to wait in her report.
 import test_tabs { BrowserTab, css }
 import server/scenarios { wait }
-import ./done { mara_and_ann, press_done }
+import ./done { press_done }
 import ./main { play }
-import ./one_shelf { accepting }
-import ./people { id_of }
-import ./replacing { adding, removing }
-import ./report { report_of }
-import ./visits { container_id, moving, reporting }
+import ./testing/scenes {
+  accepting, adding, emptying, findings_of, id_of, mara_and_ann, moving, removing, report_of,
+}
 
 const not_normal = "That isn't normal until you accept it in your report, so you won't be warned if someone undoes it."
 
@@ -44,7 +42,7 @@ test "she hears at once that her change is waiting, and her history doesn't say 
     with scenarios, test_tabs {
   play(() => {
     (mara, ann) = mara_and_ann()
-    _ = ann.send(reporting(mara, :empty(container_id(mara, "rice"))))
+    _ = ann.send(emptying(mara, "rice"))
     tab = mara.open_tab("/shelves")
     move_in(tab, "salt", "Baking", 2)
     moved = "You moved salt from Baking, third from the left, to Baking, second from the left."
@@ -55,7 +53,7 @@ test "she hears at once that her change is waiting, and her history doesn't say 
     expect heard_in(tab) == "You added icing sugar at Baking, fifth from the left. {not_normal}"
     mara.send(accepting(mara, "Baking"))
     _ = ann.send(moving(mara, "salt", "Baking", 3))
-    expect report_of(mara).changes.findings.mix_ups.size == 2
+    expect findings_of(mara).mix_ups.size == 2
   })
 }
 
@@ -144,24 +142,20 @@ test "she's told that it isn't normal just when her report then has that contain
     (news, deed) = (News.all[each(0..News.all.size)], Deed.all[each(0..Deed.all.size)])
     match news {
       :nothing => {}
-      :emptied => {
-        _ = ann.send(reporting(mara, :empty(container_id(mara, "salt"))))
-      }
+      :emptied => { _ = ann.send(emptying(mara, "salt")) }
       :moved => { _ = ann.send(moving(mara, "salt", "Baking", 2)) }
       :moved_away => { _ = ann.send(moving(mara, "salt", "Drinks", 1)) }
       :gone | :replaced => { _ = ann.send(removing(mara, "salt")) }
-      :neighbor_emptied => {
-        _ = ann.send(reporting(mara, :empty(container_id(mara, "rice"))))
-      }
+      :neighbor_emptied => { _ = ann.send(emptying(mara, "rice")) }
       :elsewhere => { _ = ann.send(moving(mara, "coffee", "Drinks", 1)) }
     }
 
-    if news is :replaced { _ = ann.send(adding(mara, "salt", :not_sure, 3)) }
+    if news is :replaced { _ = ann.send(adding(mara, "salt", :not_sure, "Baking", 3)) }
     tab = mara.open_tab("/shelves")
     if not do_to_salt(tab, deed) { return }
 
     // The salt that was replaced is another container than the one that she has changed.
-    sentences = report_of(mara).changes.findings.shelves.flat_map(shelf => shelf.sentences)
+    sentences = findings_of(mara).shelves.flat_map(shelf => shelf.sentences)
     is_in_report = if news is :replaced or deed is :add {
       sentences.any(it => it.starts_with("New: salt"))
     } else {

@@ -1,31 +1,11 @@
-import email { Email }
 import test_tabs { css }
 import server/scenarios {
-  TestClient, becomes_true, checkpoint, consistently, kill, last_as_reply, move_clock, start, wait,
+  becomes_true, checkpoint, consistently, kill, last_as_reply, move_clock, start, wait,
 }
 import ./account { joined }
-import ./home { new_cook }
 import ./main { play }
-import ./shelves
+import ./testing/scenes { helper_of, id_of, invite_by_name, member_id, new_cook }
 import ./visiting
-
-pub fn invite_by_name(cook: TestClient, name: Str) {
-  cook.send(Server.people.invite(Email.read("{name}@example.com") else never))
-}
-
-pub fn id_of(cook: TestClient) -> Text { cook.send(Server.shelves.mine()).cook_id }
-
-// Someone who has joined, and has taken up the cook's invitation.
-pub fn helper_of(cook: TestClient, name: Str) -> TestClient {
-  helper = joined(name)
-  invite_by_name(cook, name)
-  helper.send(Server.visiting.join(id_of(cook)))
-  helper
-}
-
-pub fn member_id(cook: TestClient, name: Str) -> Text {
-  (cook.send(Server.people.list()).members.first_where(it => it.name == name) else never).id
-}
 
 test "an invitation is for one address, however it's capitalized, and can come first"
     with scenarios {

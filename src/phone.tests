@@ -1,11 +1,9 @@
 // A shelf that's longer than a phone, or any other screen, is wide.
 import test_tabs { css }
 import server/scenarios { wait }
-import ./done { cook_with_rack }
 import ./main { play }
-import ./people { helper_of, id_of }
 import ./shelves { shown_on }
-import ./visits { moving }
+import ./testing/scenes { cook_with_rack, helper_of, id_of, moving }
 
 test "on any screen a long shelf is one row, which scrolls to its last jar"
     with scenarios, test_tabs {

@@ -1,4 +1,4 @@
-import ./testing/samples { lines_for, shelves_of }
+import ./testing/samples { lines_for }
 
 const usual = "Baking: flour sugar salt rice; Drinks: tea coffee"
 

@@ -1,41 +1,14 @@
 // What becomes of the cook's notes when a container is replaced, and what she hears of a new one.
-import calls { ExportCall }
 import test_tabs { css }
 import server/scenarios { TestClient }
-import ./alike { note_alike_by_name }
-import ./arrangement { ContainerName }
+import ./alike
 import ./change { Likeness }
-import ./done { mara_and_ann }
-import ./findings { Findings }
-import ./home { new_cook }
 import ./main { play }
-import ./people { helper_of }
-import ./report { report_of }
-import ./shelves
-import ./visits { Reported, container_id, moving, reporting, spot_on }
-
-// She has one shelf, and has noted that sugar and salt feel alike.
-pub fn baker() -> TestClient {
-  cook = new_cook("Mara")
-  cook.send(Server.shelves.add("Baking", "flour, sugar, salt, rice"))
-  note_alike_by_name(cook, ["sugar", "salt"])
-  cook
+import ./report
+import ./testing/scenes {
+  adding, baker, container_id, emptying, findings_of, helper_of, mara_and_ann, moving,
+  note_alike_by_name, removing, report_of,
 }
-
-pub fn adding(
-  cook: TestClient,
-  name: ContainerName,
-  likeness: Likeness,
-  position: Int,
-) -> ExportCall<Reported> {
-  reporting(cook, :add(name, likeness, spot_on(cook, "Baking", position)))
-}
-
-pub fn removing(cook: TestClient, name: Str) -> ExportCall<Reported> {
-  reporting(cook, :remove(container_id(cook, name)))
-}
-
-fn findings_of(cook: TestClient) -> Findings { report_of(cook).changes.findings }
 
 // What her report says about the new containers, from the left.
 fn news_for(cook: TestClient) -> List<Text> {
@@ -51,7 +24,7 @@ test "a helper's replacement that leaves her group is in doubt until she settles
     ann = helper_of(mara, "Ann")
     _ = ann.send(removing(mara, "sugar"))
     likeness = each(Likeness.nothing_else, Likeness.like(container_id(mara, "rice")))
-    _ = ann.send(adding(mara, "Sugar", likeness, 3))
+    _ = ann.send(adding(mara, "Sugar", likeness, "Baking", 3))
     expect findings_of(mara).summary
       == "2 places could fool your fingers. 3 containers are not as you expect."
     expect findings_of(mara).mix_ups == [
@@ -75,7 +48,7 @@ test "a doubt that she has accepted passes to a helper's next replacement, but n
     mara = baker()
     ann = helper_of(mara, "Ann")
     _ = ann.send(removing(mara, "sugar"))
-    _ = ann.send(adding(mara, "sugar", :nothing_else, 2))
+    _ = ann.send(adding(mara, "sugar", :nothing_else, "Baking", 2))
     mara.send(Server.report.accept(report_of(mara).changes.revision))
 
     _ = ann.send(removing(mara, "sugar"))
@@ -83,12 +56,12 @@ test "a doubt that she has accepted passes to a helper's next replacement, but n
       (Likeness.nothing_else, "nothing else on your shelves"),
       (Likeness.like(container_id(mara, "salt")), "salt"),
     )
-    _ = ann.send(adding(mara, "sugar", likeness, 2))
+    _ = ann.send(adding(mara, "sugar", likeness, "Baking", 2))
     expect news_for(mara)
       == ["New: sugar, second from the left. Check what the container feels like."]
 
     _ = ann.send(removing(mara, "sugar"))
-    _ = mara.send(adding(mara, "sugar", likeness, 2))
+    _ = mara.send(adding(mara, "sugar", likeness, "Baking", 2))
     expect news_for(mara)
       == ["New: sugar, second from the left. The container feels like {her_words}."]
   })
@@ -100,7 +73,7 @@ test "a replacement stays in her group if the helper says that it feels like one
     mara = baker()
     (ann, like) = (helper_of(mara, "Ann"), container_id(mara, each("sugar", "salt")))
     _ = ann.send(removing(mara, "sugar"))
-    _ = ann.send(adding(mara, "Sugar", :like(like), 3))
+    _ = ann.send(adding(mara, "Sugar", :like(like), "Baking", 3))
     expect findings_of(mara).mix_ups == [
       salt_for_sugar,
       "Baking, third from the left, now holds sugar instead of salt. They feel alike. Look for salt second from the left.",
@@ -113,7 +86,7 @@ test "her own answer about a replacement stands" with scenarios {
   play(() => {
     mara = baker()
     _ = helper_of(mara, "Ann").send(removing(mara, "sugar"))
-    _ = mara.send(adding(mara, "sugar", :nothing_else, 3))
+    _ = mara.send(adding(mara, "sugar", :nothing_else, "Baking", 3))
     expect findings_of(mara).mix_ups == [salt_for_sugar]
     expect news_for(mara)
       == ["New: sugar, third from the left. The container feels like nothing else on your shelves."]
@@ -125,7 +98,7 @@ test "so does a helper's, if the old one felt like nothing else" with scenarios 
     mara = baker()
     ann = helper_of(mara, "Ann")
     _ = ann.send(removing(mara, "rice"))
-    _ = ann.send(adding(mara, "rice", :nothing_else, 4))
+    _ = ann.send(adding(mara, "rice", :nothing_else, "Baking", 4))
     expect findings_of(mara).mix_ups.is_empty()
     expect mara.send(Server.alike.mine()).unknown.is_empty()
     expect news_for(mara)
@@ -138,7 +111,7 @@ test "a spot gets a warning for what feels like its replacement, before she has 
   play(() => {
     (mara, ann) = mara_and_ann()
     _ = ann.send(removing(mara, "rice"))
-    _ = ann.send(adding(mara, "rice", :not_sure, 4))
+    _ = ann.send(adding(mara, "rice", :not_sure, "Baking", 4))
     expect findings_of(mara).mix_ups.is_empty()
     _ = ann.send(moving(mara, "tea", "Baking", 4))
     expect findings_of(mara).summary
@@ -163,15 +136,15 @@ test "she hears which others a new container feels like, or two and a count"
   play(() => {
     mara = baker()
     (ann, like_salt) = (helper_of(mara, "Ann"), Likeness.like(container_id(mara, "salt")))
-    _ = ann.send(adding(mara, "cocoa", like_salt, 5))
-    _ = ann.send(reporting(mara, :empty(container_id(mara, "cocoa"))))
+    _ = ann.send(adding(mara, "cocoa", like_salt, "Baking", 5))
+    _ = ann.send(emptying(mara, "cocoa"))
     expect news_for(mara) == [
       "New: cocoa, fifth from the left. The container feels like sugar and salt. The container is empty.",
     ]
-    _ = ann.send(adding(mara, "bran", like_salt, 6))
+    _ = ann.send(adding(mara, "bran", like_salt, "Baking", 6))
     expect news_for(mara)[1]
       == "New: bran, sixth from the left. The container feels like sugar, salt and cocoa."
-    _ = ann.send(adding(mara, "tea", like_salt, 7))
+    _ = ann.send(adding(mara, "tea", like_salt, "Baking", 7))
     expect mara.open_tab("/").texts(css(".by-shelf li")) == [
       "New: cocoa, fifth from the left. The container feels like sugar, salt and 2 others. The container is empty.",
       "New: bran, sixth from the left. The container feels like sugar, salt and 2 others.",

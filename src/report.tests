@@ -1,13 +1,13 @@
 import test_tabs { BrowserTab, css }
 import server/scenarios { TestClient, becomes_true, wait }
-import ./done { cook_with_rack, mara_and_ann }
-import ./main { play }
-import ./people { helper_of, id_of }
-import ./shelves { cook_with_shelves }
-import ./visits { container_id, moving, reporting }
 import ./home
-
-pub fn report_of(cook: TestClient) -> Report { cook.send(Server.report.mine()) else never }
+import ./main { play }
+import ./shelves
+import ./testing/scenes {
+  cook_with_rack, cook_with_shelves, emptying, findings_of, helper_of, id_of, mara_and_ann, moving,
+  report_of, reporting,
+}
+import ./visits
 
 pub fn summary_in(tab: BrowserTab) -> List<Text> { tab.texts(css("#summary p")) }
 
@@ -62,7 +62,7 @@ test "her acceptance leaves out a change made after she loaded the page" with sc
     // Each of these has the page fetch the report again.
     is_hidden = each(false, true)
     if is_hidden { tab.hide() }
-    _ = ann.send(reporting(mara, :empty(container_id(mara, "flour"))))
+    _ = ann.send(emptying(mara, "flour"))
     if is_hidden { tab.show() }
     expect becomes_true(5s, () => tab.is_visible("Load the new report"))
     expect sentences_in(tab).size == 2
@@ -82,9 +82,9 @@ test "nor does it cover one that overtakes it on a slow network" with scenarios,
     tab = mara.open_tab("/")
     tab.set_network(each(:late_request(3s), :lost_request(1), :lost_reply(1), :repeat(3s)))
     press_accept(tab)
-    _ = ann.send(reporting(mara, :empty(container_id(mara, "flour"))))
+    _ = ann.send(emptying(mara, "flour"))
     wait(45s)
-    expect report_of(mara).changes.findings.shelves.map(it => it.name) == ["Baking shelf"]
+    expect findings_of(mara).shelves.map(it => it.name) == ["Baking shelf"]
   })
 }
 
@@ -94,7 +94,7 @@ test "nor one that a slow load brings while she's being asked" with scenarios, t
     ann = helper_of(mara, "Ann")
     _ = ann.send(moving(mara, "cumin", "Spice shelf", 1))
     tab = mara.open_tab("/")
-    _ = ann.send(reporting(mara, :empty(container_id(mara, "flour"))))
+    _ = ann.send(emptying(mara, "flour"))
     wait(2s)
     tab.set_network(:late_reply(1500ms), only: "report/mine")
     tab.click("Load the new report")
@@ -120,7 +120,7 @@ test "she's told of news, and can load it and then accept it" with scenarios, te
     wait(1s)
     tab.click("Load the new report")
     press_accept(tab)
-    expect report_of(mara).changes.findings.shelves.is_empty()
+    expect findings_of(mara).shelves.is_empty()
   })
 }
 
@@ -131,7 +131,7 @@ test "after Back, a newer report isn't swapped in while she listens" with scenar
     _ = ann.send(moving(mara, "cumin", "Spice shelf", 1))
     tab = mara.open_tab("/")
     tab.click("Shelves")
-    _ = ann.send(reporting(mara, :empty(container_id(mara, "flour"))))
+    _ = ann.send(emptying(mara, "flour"))
     tab.set_network(:late_reply(1500ms), only: "report/mine")
     tab.back()
     expect sentences_in(tab).size == 2
@@ -178,7 +178,7 @@ test "Back puts her at the top of a report that's loaded again, however she left
     (by_link, loads_another) = each((true, false), (true, true), (false, true))
     if by_link { tab.press_in("Shelves", "enter") }
     if loads_another { tab.visit("/people") } else { tab.reload() }
-    _ = ann.send(reporting(mara, :empty(container_id(mara, "bay"))))
+    _ = ann.send(emptying(mara, "bay"))
     if loads_another {
       tab.click("Report")
       tab.back()
@@ -204,7 +204,7 @@ test "an old page can't undo what she has accepted on another" with scenarios, t
     wait(2s)
     press_accept(old_tab)
     expect old_tab.has_text(css("body"), "This report is out of date, so nothing was accepted.")
-    expect report_of(mara).changes.findings.shelves.is_empty()
+    expect findings_of(mara).shelves.is_empty()
   })
 }
 
@@ -312,7 +312,7 @@ test "her report changes only when she asks, and she accepts just what it said" 
   play(() => {
     mara = cook_with_shelves()
     ann = helper_of(mara, "Ann")
-    _ = ann.send(reporting(mara, :empty(container_id(mara, "flour"))))
+    _ = ann.send(emptying(mara, "flour"))
     var sitting = Sitting { mara: copy mara, ann, tab: mara.open_tab("/") }
     sitting.take_step(:use_up)
     for step in steps { sitting.take_step(step) }

@@ -1,34 +1,14 @@
-import calls { Edit, ExportCall }
+import calls { Edit }
 import tasks
 import test_tabs { BrowserTab, css }
-import server/scenarios { TestClient, becomes_true, kill, start, wait }
-import ./done { mara_and_ann, press_done, steps_in }
-import ./history
-import ./main { play }
-import ./people { helper_of, id_of }
-import ./replacing { removing }
-import ./report { report_of }
-import ./shelves
-import ./visits { container_id, moving, reporting, spot_on }
+import server/scenarios { becomes_true, kill, start, wait }
+import ./done { press_done, steps_in }
 import ./home
-
-pub fn asking(cook: TestClient, shelf: Str) -> ExportCall<()> {
-  Server.requests.ask(spot_on(cook, shelf, 1).shelf_id)
-}
-
-pub fn withdrawing(cook: TestClient, shelf: Str) -> ExportCall<()> {
-  Server.requests.withdraw(spot_on(cook, shelf, 1).shelf_id)
-}
-
-pub fn asked_for(cook: TestClient) -> List<Text> {
-  report_of(cook).requests.map(it => it.shelf_name)
-}
-
-// What she has done herself, newest first.
-pub fn own_history(cook: TestClient) -> List<Text> {
-  cook.send(Server.history.page(none)).events
-    .map(it => it.sentence)
-    .filter(it => it.starts_with("You "))
+import ./main { play }
+import ./shelves
+import ./testing/scenes {
+  adding, asked_for, asking, container_id, emptying, helper_of, id_of, mara_and_ann, moving,
+  own_history, removing, report_of, spot_on, withdrawing,
 }
 
 const asked = "You asked for Baking to be put back."
@@ -102,7 +82,7 @@ test "a renaming ends a request if it makes another shelf's replacement just a n
   play(() => {
     (mara, ann) = mara_and_ann()
     _ = ann.send(removing(mara, "sugar"))
-    _ = ann.send(reporting(mara, :add("sugar", :not_sure, spot_on(mara, "Drinks", 3))))
+    _ = ann.send(adding(mara, "sugar", :not_sure, "Drinks", 3))
     for shelf in ["Baking", "Drinks"] { mara.send(asking(mara, shelf)) }
     _ = mara.send(
       Server.shelves.rename_container(container_id(mara, "sugar"), Edit.of("sugar", "cocoa"))
@@ -228,9 +208,7 @@ test "an open report has a request for a shelf that was in order when it was loa
     with scenarios, test_tabs {
   play(() => {
     (mara, ann) = mara_and_ann()
-    if each(false, true) {
-      _ = ann.send(reporting(mara, :empty(container_id(mara, "flour"))))
-    }
+    if each(false, true) { _ = ann.send(emptying(mara, "flour")) }
 
     report = mara.open_tab("/")
     _ = ann.send(moving(mara, "rice", "Baking", 1))

@@ -1,18 +1,8 @@
 import test_tabs { BrowserTab, css }
-import server/scenarios { TestClient }
+import server/scenarios
 import ./account { joined }
-import ./home { new_cook }
 import ./main { play }
-import ./people { helper_of }
-import ./visits { container_id, reporting }
-
-// A cook with two shelves.
-pub fn cook_with_shelves(name: Str = "Mara") -> TestClient {
-  cook = new_cook(name)
-  cook.send(Server.shelves.add("Spice shelf", "pepper, cumin, salt, sugar"))
-  cook.send(Server.shelves.add("Baking shelf", "flour, citric acid"))
-  cook
-}
+import ./testing/scenes { cook_with_shelves, emptying, helper_of, new_cook, removing }
 
 // The containers that a tab shows on a shelf.
 pub fn shown_on(tab: BrowserTab, shelf: Str) -> Text {
@@ -100,8 +90,8 @@ test "the cook's shelves show a helper's changes, and she can put them right"
   play(() => {
     mara = cook_with_shelves()
     ann = helper_of(mara, "Ann")
-    _ = ann.send(reporting(mara, :remove(container_id(mara, "cumin"))))
-    _ = ann.send(reporting(mara, :empty(container_id(mara, "flour"))))
+    _ = ann.send(removing(mara, "cumin"))
+    _ = ann.send(emptying(mara, "flour"))
     tab = mara.open_tab("/shelves")
     expect tab.texts(css(".shelf:first-child .jar"))
       == ["1 pepper", "2 salt out of place", "3 sugar out of place"]

@@ -1,39 +1,15 @@
-import calls { ExportCall }
 import tasks
 import test_server { NetworkMode }
 import test_tabs { BrowserTab, css }
 import server/scenarios { TestClient, anonymous, becomes_true, kill, start, wait }
 import ./account { joined }
-import ./arrangement { Spot }
 import ./door
 import ./main { play }
-import ./people { helper_of, id_of, member_id }
-import ./report { report_of }
-import ./shelves { cook_with_shelves, shown_on }
-
-// The id of one of the cook's containers.
-pub fn container_id(cook: TestClient, name: Str) -> Int {
-  containers = cook.send(Server.shelves.mine()).shelves.flat_map(shelf => shelf.containers)
-  (containers.first_where(container => container.name == name) else never).id
-}
-
-pub fn spot_on(cook: TestClient, shelf_name: Str, position: Int) -> Spot {
-  shelves = cook.send(Server.shelves.mine()).shelves
-  Spot { shelf_id: (shelves.first_where(it => it.name == shelf_name) else never).id, position }
-}
-
-// The call that reports a change, from a page that's up to date now.
-pub fn reporting(cook: TestClient, change: Change) -> ExportCall<Reported> {
-  kitchen = cook.send(Server.shelves.mine())
-  Server.visits.report(kitchen.cook_id, Seen.of(kitchen.revision), change)
-}
-
-pub fn moving(cook: TestClient, name: Str, shelf_name: Str, position: Int) -> ExportCall<Reported> {
-  reporting(cook, :move(container_id(cook, name), spot_on(cook, shelf_name, position)))
-}
-
-pub fn spice_shelf(cook: TestClient) -> Text {
-  cook.send(Server.shelves.mine()).shelves[0].containers.map(it => Text(it.name)).join(", ")
+import ./people
+import ./shelves { shown_on }
+import ./testing/scenes {
+  container_id, cook_with_shelves, emptying, findings_of, helper_of, id_of, member_id, moving,
+  report_of, reporting, spice_shelf,
 }
 
 test "someone who has reported a change can't say that nothing changed" with scenarios {
@@ -207,7 +183,7 @@ test "a container that was reported as gone by mistake can be put back" with sce
     tab.type("Position", "Second from the left, between pepper and salt (its usual spot)")
     tab.type("Is there anything in it?", "Yes, it has some in it")
     tab.click("It's there now")
-    expect report_of(mara).changes.findings.shelves.is_empty()
+    expect findings_of(mara).shelves.is_empty()
   })
 }
 
@@ -221,7 +197,7 @@ test "putting back an empty container doesn't hide that it ran out" with scenari
     tab.click("Put back flour")
     tab.type("Position", "First from the left, before citric acid (its usual spot)")
     tab.click("It's there now")
-    expect report_of(mara).changes.findings.shelves
+    expect findings_of(mara).shelves
       .any(shelf => { shelf.sentences[0].starts_with("Flour ran out.") })
 
     wait(1s)
@@ -230,7 +206,7 @@ test "putting back an empty container doesn't hide that it ran out" with scenari
     expect tab.is_visible(
       "You put flour back at Baking shelf, first from the left, with its container empty."
     )
-    expect report_of(mara).changes.findings.shelves[0].sentences
+    expect findings_of(mara).shelves[0].sentences
       == ["Flour ran out. The empty container is still first from the left."]
   })
 }
@@ -356,7 +332,7 @@ test "whatever happens as they read back, a check-out confirms the changes that 
   play(() => {
     mara = cook_with_shelves()
     (ann, kitchen) = (helper_of(mara, "Ann"), id_of(mara))
-    _ = ann.send(reporting(mara, :empty(container_id(mara, "flour"))))
+    _ = ann.send(emptying(mara, "flour"))
     tab = ann.open_tab("/kitchens/{kitchen}")
     tab.click("Check out with 1 change")
     for index, event in events {
@@ -365,9 +341,7 @@ test "whatever happens as they read back, a check-out confirms the changes that 
         :crossed_off => if visitor is some(it) { mara.send(Server.door.cross_off(Seen.of(it))) }
         :checks_out_elsewhere =>
           ann.send(Server.visits.check_out(kitchen, visitor?.change_count else 0))
-        :reports_elsewhere => {
-          _ = ann.send(reporting(mara, :empty(container_id(mara, ["salt", "sugar"][index]))))
-        }
+        :reports_elsewhere => { _ = ann.send(emptying(mara, ["salt", "sugar"][index])) }
       }
 
       wait(2s)
