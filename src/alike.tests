@@ -1,10 +1,10 @@
 import test_tabs { css, role }
 import server/scenarios
 import ./main { play }
-import ./report { summary_in }
 import ./testing/scenes {
   container_id, cook_with_shelves, findings_of, helper_of, id_of, moving, note_alike_by_name,
 }
+import ./testing/tabs { add_in, summary_in }
 
 test "the cook notes what feels alike, and later takes one out" with scenarios, test_tabs {
   play(() => {
@@ -67,10 +67,7 @@ test "a helper's doubt is a warning until the cook settles it" with scenarios, t
 
     // Ann skips the question of what it feels like.
     tab = ann.open_tab("/kitchens/{id_of(mara)}")
-    tab.click("Add a container to Baking shelf")
-    tab.type("What's in it", "cornstarch")
-    tab.type("Position", "First from the left, before flour")
-    tab.click("Add it")
+    add_in(tab, "cornstarch", "First from the left, before flour", "Baking shelf")
     expect findings_of(mara).mix_ups.size == 1
     expect ann.send(Server.alike.note_distinct(container_id(mara, "cornstarch"))) fails e
       and e.kind is :forbidden

@@ -8,6 +8,7 @@ import ./main { play }
 import ./shelves
 import ./testing/samples { baking, jar, names_on, sample_kitchen, spices, spot }
 import ./testing/scenes { baker, helper_of, id_of, report_of }
+import ./testing/tabs { add_in }
 
 const refusal = "A container's name can't have a comma."
 
@@ -17,10 +18,7 @@ test "a comma is refused when a container is added or renamed, and nothing chang
     mara = baker()
     visit = helper_of(mara, "Ann").open_tab("/kitchens/{id_of(mara)}")
     (shelves_before, report_before) = (mara.send(Server.shelves.mine()), report_of(mara))
-    visit.click("Add a container to Baking")
-    visit.type("What's in it", "beans, black")
-    visit.type("Position", "First from the left, before flour")
-    visit.click("Add it")
+    add_in(visit, "beans, black", "First from the left, before flour", "Baking")
     expect visit.has_text(css("dialog"), refusal)
 
     tab = mara.open_tab("/shelves")

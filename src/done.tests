@@ -1,20 +1,13 @@
 // The steps on each screen, and their "Done" button.
-import test_tabs { BrowserTab, css, role }
+import test_tabs { css, role }
 import server/scenarios { wait }
 import ./main { play }
-import ./report { summary_in }
-import ./shelves { shown_on }
+import ./shelves
 import ./testing/scenes {
   adding, container_id, cook_with_rack, findings_of, helper_of, id_of, mara_and_ann, moving,
   new_cook, rack_spices, removing, reporting, spot_on,
 }
-
-pub fn steps_in(tab: BrowserTab) -> List<Text> { tab.texts(css("#put-back p")) }
-
-pub fn press_done(tab: BrowserTab) {
-  wait(1s)
-  tab.click("Done")
-}
+import ./testing/tabs { press_done, shown_on, steps_in, summary_in }
 
 test "one move mends twelve warnings" with scenarios, test_tabs {
   play(() => {

@@ -2,10 +2,10 @@ import test_tabs { css }
 import server/scenarios { checkpoint, wait }
 import ./main { play }
 import ./people
-import ./report { summary_in }
 import ./testing/scenes { cook_with_shelves, helper_of, id_of, member_id, moving, report_of }
+import ./testing/tabs { summary_in, visit_tab }
 import ./visiting
-import ./visits { visit_tab }
+import ./visits
 
 test "a helper whom the cook notes as here is named until they check out"
     with scenarios, test_tabs {

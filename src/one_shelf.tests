@@ -1,15 +1,16 @@
 // The cook accepts one shelf of her report.
 import tasks
-import test_tabs { BrowserTab, css }
+import test_tabs { css }
 import server/scenarios { TestClient, kill, start, wait }
-import ./done { press_done, steps_in }
 import ./home
 import ./main { play }
-import ./report { sentences_in, summary_in }
-import ./shelves { shown_on }
+import ./shelves
 import ./testing/scenes {
   accepting, adding, asked_for, asking, container_id, emptying, findings_of, id_of, mara_and_ann,
   moving, own_history, removing, report_of, reporting, spot_on,
+}
+import ./testing/tabs {
+  press_accept, press_done, question_in, sentences_in, shown_on, steps_in, summary_in,
 }
 
 // Ann has swapped the salt and the sugar on Baking, and added cocoa to Drinks.
@@ -78,14 +79,6 @@ test "of two shelves that are accepted at once, one is, and a change that races 
 }
 
 // ## Through the page
-
-fn press_accept(tab: BrowserTab, shelf: Str) {
-  wait(1s)
-  tab.click("Accept {shelf} as normal")
-  tab.click("Accept")
-}
-
-fn question_in(tab: BrowserTab) -> List<Text> { tab.texts(css("dialog h2, dialog p")) }
 
 const ann_is_here = "Ann hasn't checked out, so something may be unreported."
 const all_clear = "Nothing is reported out of place."
@@ -229,7 +222,7 @@ test "a move between two shelves keeps either from being accepted, and she's tol
     press_accept(tab, "Tins")
     expect summary_in(tab)[1]
       == "1 place could fool your fingers. 3 containers are not as you expect."
-    press_accept(tab, "this")
+    press_accept(tab)
     expect summary_in(tab)[..2] == ["Accepted.", all_clear]
   })
 }

@@ -1,11 +1,11 @@
 // What the cook hears when a change of her own has to wait in her report.
 import test_tabs { BrowserTab, css }
 import server/scenarios { wait }
-import ./done { press_done }
 import ./main { play }
 import ./testing/scenes {
   accepting, adding, emptying, findings_of, id_of, mara_and_ann, moving, removing, report_of,
 }
+import ./testing/tabs { add_in, move_in, open_jar, press_done, put_back_in }
 
 const not_normal = "That isn't normal until you accept it in your report, so you won't be warned if someone undoes it."
 
@@ -14,42 +14,18 @@ fn heard_in(tab: BrowserTab) -> Text {
   (tab.texts(css("[data-kind]")).first() else never).replace(" ×", "")
 }
 
-fn open_jar(tab: BrowserTab, name: Str) {
-  wait(1s)
-  tab.click(css(".jar[aria-label^='{name},']"))
-}
-
-fn choose_position(tab: BrowserTab, position: Int) {
-  tab.type("Position", tab.texts(css("select[required] option"))[position])
-}
-
-fn move_in(tab: BrowserTab, name: Str, shelf: Str, position: Int) {
-  open_jar(tab, name)
-  tab.type("Shelf", shelf)
-  choose_position(tab, position)
-  tab.click("It's there now")
-}
-
-fn add_in(tab: BrowserTab, name: Str, shelf: Str, position: Int) {
-  wait(1s)
-  tab.click("Add a container to {shelf}")
-  tab.type("What's in it", name)
-  choose_position(tab, position)
-  tab.click("Add it")
-}
-
 test "she hears at once that her change is waiting, and her history doesn't say so"
     with scenarios, test_tabs {
   play(() => {
     (mara, ann) = mara_and_ann()
     _ = ann.send(emptying(mara, "rice"))
     tab = mara.open_tab("/shelves")
-    move_in(tab, "salt", "Baking", 2)
+    move_in(tab, "salt", "Second", "Baking")
     moved = "You moved salt from Baking, third from the left, to Baking, second from the left."
     expect heard_in(tab) == "{moved} {not_normal}"
     expect report_of(mara).lately[0].sentence == moved
 
-    add_in(tab, "icing sugar", "Baking", 5)
+    add_in(tab, "icing sugar", "Fifth", "Baking")
     expect heard_in(tab) == "You added icing sugar at Baking, fifth from the left. {not_normal}"
     mara.send(accepting(mara, "Baking"))
     _ = ann.send(moving(mara, "salt", "Baking", 3))
@@ -62,15 +38,15 @@ test "she doesn't if it's normal at once, or puts the container back, or is a st
   play(() => {
     (mara, ann) = mara_and_ann()
     visit = ann.open_tab("/kitchens/{id_of(mara)}")
-    move_in(visit, "salt", "Baking", 2)
+    move_in(visit, "salt", "Second", "Baking")
     expect heard_in(visit)
       == "You moved salt from Baking, third from the left, to Baking, second from the left."
 
     tab = mara.open_tab("/shelves")
-    move_in(tab, "coffee", "Drinks", 1)
+    move_in(tab, "coffee", "First", "Drinks")
     expect heard_in(tab)
       == "You moved coffee from Drinks, second from the left, to Drinks, first from the left."
-    move_in(tab, "salt", "Baking", 3)
+    move_in(tab, "salt", "Third", "Baking")
     expect heard_in(tab)
       == "You moved salt from Baking, second from the left, to Baking, third from the left."
 
@@ -99,7 +75,7 @@ fn do_to_salt(tab: BrowserTab, deed: Deed) -> Bool {
   is_there = tab.count(css(".jar[aria-label^='salt,']")) == 1
   (shelf, position) = match deed {
     :add => {
-      if not is_there { add_in(tab, "salt", "Drinks", 3) }
+      if not is_there { add_in(tab, "salt", "Third", "Drinks") }
       return not is_there
     }
     :empty_or_refill | :use_up => {
@@ -116,19 +92,15 @@ fn do_to_salt(tab: BrowserTab, deed: Deed) -> Bool {
       )
       return true
     }
-    :put_first => ("Baking", 1)
-    :put_in_its_spot => ("Baking", 3)
-    :put_away => ("Drinks", 2)
+    :put_first => ("Baking", "First")
+    :put_in_its_spot => ("Baking", "Third")
+    :put_away => ("Drinks", "Second")
   }
 
   if is_there {
-    move_in(tab, "salt", shelf, position)
+    move_in(tab, "salt", position, shelf)
   } else {
-    tab.click("Put back salt")
-    tab.type("Is there anything in it?", "Yes, it has some in it")
-    tab.type("Shelf", shelf)
-    choose_position(tab, position)
-    tab.click("It's there now")
+    put_back_in(tab, "salt", position, shelf)
   }
 
   not tab.is_visible("That's where it already is. Choose its new place.")

@@ -7,16 +7,8 @@ import ./testing/scenes {
   cook_with_rack, cook_with_shelves, emptying, findings_of, helper_of, id_of, mara_and_ann, moving,
   report_of, reporting,
 }
+import ./testing/tabs { press_accept, sentences_in, summary_in }
 import ./visits
-
-pub fn summary_in(tab: BrowserTab) -> List<Text> { tab.texts(css("#summary p")) }
-
-pub fn sentences_in(tab: BrowserTab) -> List<Text> { tab.texts(css(".by-shelf li")) }
-
-fn press_accept(tab: BrowserTab) {
-  tab.click("Accept this as normal")
-  tab.click("Accept")
-}
 
 test "with nothing reported there's nothing to accept" with scenarios, test_tabs {
   play(() => {

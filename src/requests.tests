@@ -2,7 +2,6 @@ import calls { Edit }
 import tasks
 import test_tabs { BrowserTab, css }
 import server/scenarios { becomes_true, kill, start, wait }
-import ./done { press_done, steps_in }
 import ./home
 import ./main { play }
 import ./shelves
@@ -10,6 +9,7 @@ import ./testing/scenes {
   adding, asked_for, asking, container_id, emptying, helper_of, id_of, mara_and_ann, moving,
   own_history, removing, report_of, spot_on, withdrawing,
 }
+import ./testing/tabs { press_done, steps_in }
 
 const asked = "You asked for Baking to be put back."
 

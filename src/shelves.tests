@@ -1,13 +1,9 @@
-import test_tabs { BrowserTab, css }
+import test_tabs { css }
 import server/scenarios
 import ./account { joined }
 import ./main { play }
 import ./testing/scenes { cook_with_shelves, emptying, helper_of, new_cook, removing }
-
-// The containers that a tab shows on a shelf.
-pub fn shown_on(tab: BrowserTab, shelf: Str) -> Text {
-  tab.texts(css(".jars[aria-label='{shelf}'] .jar-name")).join(", ")
-}
+import ./testing/tabs { add_in, choose_place, put_back_in, shown_on }
 
 test "the cook lists a shelf, and hears each container's position" with scenarios, test_tabs {
   play(() => {
@@ -63,16 +59,12 @@ test "the cook moves, adds, renames and uses up containers, and it's all normal 
       "Third from the left, between cumin and sugar (its usual spot)",
       "Fourth from the left, after sugar",
     ]
-    tab.type("Shelf", "Baking shelf")
-    tab.type("Position", "Second from the left, between flour and citric acid")
+    choose_place(tab, "Second from the left, between flour and citric acid", "Baking shelf")
     tab.click("It's there now")
     expect shown_on(tab, "Baking shelf") == "flour, salt, citric acid"
     expect tab.is_focused(css("h2", text: "Baking shelf"))
 
-    tab.click("Add a container to Spice shelf")
-    tab.type("What's in it", "cloves")
-    tab.type("Position", "First from the left, before pepper")
-    tab.click("Add it")
+    add_in(tab, "cloves", "First from the left, before pepper", "Spice shelf")
     expect tab.is_visible("You added cloves at Spice shelf, first from the left.")
 
     tab.click("cumin, third from the left")
@@ -102,10 +94,7 @@ test "the cook's shelves show a helper's changes, and she can put them right"
       "It's listed at Spice shelf, second from the left. Its usual spot is Spice shelf, third from the left."
     )
     tab.click("Close")
-    tab.click("Put back cumin")
-    tab.type("Position", "Second from the left, between pepper and salt (its usual spot)")
-    tab.type("Is there anything in it?", "Yes, it has some in it")
-    tab.click("It's there now")
+    put_back_in(tab, "cumin", "Second from the left, between pepper and salt (its usual spot)")
     tab.click("flour, first from the left, empty")
     tab.click("It's been refilled")
     tab.click("Report")

@@ -6,11 +6,11 @@ import ./account { joined }
 import ./door
 import ./main { play }
 import ./people
-import ./shelves { shown_on }
 import ./testing/scenes {
   container_id, cook_with_shelves, emptying, findings_of, helper_of, id_of, member_id, moving,
   report_of, reporting, spice_shelf,
 }
+import ./testing/tabs { add_in, choose_place, put_back_in, shown_on, visit_tab }
 
 test "someone who has reported a change can't say that nothing changed" with scenarios {
   play(() => {
@@ -107,10 +107,6 @@ test "the cook isn't a visitor in her own kitchen" with scenarios {
 
 // ## Through the page
 
-pub fn visit_tab(cook: TestClient, name: Str) -> BrowserTab {
-  helper_of(cook, name).open_tab("/kitchens/{id_of(cook)}")
-}
-
 fn visitor_names(cook: TestClient) -> List<Text> { report_of(cook).visitors.map(it => it.name) }
 
 test "a helper checks in, and confirms that nothing changed" with scenarios, test_tabs {
@@ -131,11 +127,13 @@ test "a helper reports changes, reads them back and checks out" with scenarios, 
     tab = visit_tab(mara, "Ann")
     tab.click("flour, first from the left")
     tab.click("Used up, and the container stays")
-    tab.click("Add a container to Baking shelf")
-    tab.type("What's in it", "baking soda")
-    tab.type("Position", "Second from the left, between flour and citric acid")
-    tab.type("By touch alone, it feels like", "citric acid")
-    tab.click("Add it")
+    add_in(
+      tab,
+      "baking soda",
+      "Second from the left, between flour and citric acid",
+      "Baking shelf",
+      feels_like: "citric acid",
+    )
     expect tab.is_visible("flour, first from the left, empty")
     expect tab.is_visible("baking soda, second from the left, new, could pass for citric acid")
     expect tab.is_visible("citric acid, third from the left, out of place")
@@ -179,10 +177,7 @@ test "a container that was reported as gone by mistake can be put back" with sce
     expect not tab.is_visible("Rename")
     tab.click("Used up, and the container is gone")
     expect shown_on(tab, "Spice shelf") == "pepper, salt, sugar"
-    tab.click("Put back cumin")
-    tab.type("Position", "Second from the left, between pepper and salt (its usual spot)")
-    tab.type("Is there anything in it?", "Yes, it has some in it")
-    tab.click("It's there now")
+    put_back_in(tab, "cumin", "Second from the left, between pepper and salt (its usual spot)")
     expect findings_of(mara).shelves.is_empty()
   })
 }
@@ -195,7 +190,7 @@ test "putting back an empty container doesn't hide that it ran out" with scenari
     _ = ann.send(reporting(mara, :remove(flour)))
     tab = visit_tab(mara, "Bo")
     tab.click("Put back flour")
-    tab.type("Position", "First from the left, before citric acid (its usual spot)")
+    choose_place(tab, "First from the left, before citric acid (its usual spot)")
     tab.click("It's there now")
     expect findings_of(mara).shelves
       .any(shelf => { shelf.sentences[0].starts_with("Flour ran out.") })
@@ -290,7 +285,7 @@ test "a position isn't saved if the shelf changed while it was being chosen"
     mara = cook_with_shelves()
     (tab, bo) = (visit_tab(mara, "Ann"), helper_of(mara, "Bo"))
     tab.click("pepper, first from the left")
-    tab.type("Position", "Second from the left, between cumin and salt")
+    choose_place(tab, "Second from the left, between cumin and salt")
     _ = bo.send(moving(mara, "sugar", "Spice shelf", 1))
     wait(2s)
     tab.click("It's there now")

@@ -1,9 +1,9 @@
-// A shelf that's longer than a phone, or any other screen, is wide.
+// A shelf that is longer than the screen is wide, on a screen of any width.
 import test_tabs { css }
 import server/scenarios { wait }
 import ./main { play }
-import ./shelves { shown_on }
 import ./testing/scenes { cook_with_rack, helper_of, id_of, moving }
+import ./testing/tabs { move_in, shown_on }
 
 test "on any screen a long shelf is one row, which scrolls to its last jar"
     with scenarios, test_tabs {
@@ -44,9 +44,7 @@ test "on a wide screen the twelfth jar can be reached and moved" with scenarios,
     tab.resize(1280, 800)
     twelfth = "thyme, twelfth from the left"
     expect tab.bounding_box(twelfth).y == tab.bounding_box("basil, first from the left").y
-    tab.click(twelfth)
-    tab.type("Position", "First from the left, before basil")
-    tab.click("It's there now")
+    move_in(tab, twelfth, "First from the left, before basil")
     expect shown_on(tab, "Spice rack").starts_with("thyme, basil")
   })
 }
