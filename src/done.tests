@@ -173,6 +173,28 @@ test "a shelf with a gap waits for its container to be put back" with scenarios,
   })
 }
 
+test "a shelf that has lost everything has no steps, and a sentence for each gap"
+    with scenarios, test_tabs {
+  play(() => {
+    (mara, ann) = mara_and_ann()
+    for name in ["tea", "coffee"] { _ = ann.send(removing(mara, name)) }
+    tab = mara.open_tab("/")
+    expect tab.texts(css(".by-shelf h3, .by-shelf li, .by-shelf p")) == [
+      "Drinks",
+      "Tea ran out. The container that was first from the left is gone.",
+      "Coffee ran out. The container that was second from the left is gone.",
+      "There's nothing on this shelf now.",
+    ]
+    expect tab.count(css(".to-steps")) == 0
+
+    tab.click("Shelves")
+    expect steps_in(tab) == [
+      "Drinks can't be put back while tea is gone. If you have its container, put it back empty.",
+      "Drinks can't be put back while coffee is gone. If you have its container, put it back empty.",
+    ]
+  })
+}
+
 test "a container that's brought home to a shelf with a gap doesn't swap with one like it"
     with scenarios, test_tabs {
   play(() => {

@@ -2,7 +2,9 @@ import test_tabs { css }
 import server/scenarios { checkpoint, wait }
 import ./main { play }
 import ./people
-import ./testing/scenes { cook_with_shelves, helper_of, id_of, member_id, moving, report_of }
+import ./testing/scenes {
+  cook_with_shelves, helper_of, id_of, mara_and_ann, member_id, moving, report_of,
+}
 import ./testing/tabs { summary_in, visit_tab }
 import ./visiting
 import ./visits
@@ -35,6 +37,17 @@ test "a guest is named until the cook crosses them off" with scenarios, test_tab
     tab.click("Cross off The plumber")
     tab.click(css("dialog button", text: "Cross off"))
     expect summary_in(tab)[1] == "Nobody is still checked in."
+  })
+}
+
+test "she can note thirty visitors, and a helper can still check in after that" with scenarios {
+  play(() => {
+    (mara, ann) = mara_and_ann()
+    for number in 1..=30 { mara.send(Server.door.note_guest("Guest {number}")) }
+    expect mara.send(Server.door.note_guest("The plumber")) fails e
+      and e.message == "Your report already names 30 visitors. Cross some off first."
+    ann.send(Server.visits.check_in(id_of(mara)))
+    expect report_of(mara).visitors.size == 31
   })
 }
 

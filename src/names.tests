@@ -1,5 +1,6 @@
 // Names that sound the same are the same, unless a kitchen was saved with both.
-import test_tabs { css, role }
+import calls { Edit }
+import test_tabs { role }
 import unicode
 import server/scenarios { TestClient }
 import ./arrangement { ContainerName, Shelf, ShelfName }
@@ -15,8 +16,9 @@ import ./shelves
 import ./state { may_save }
 import ./testing/samples { baking, flour, jar, names_on, sample_kitchen, spot }
 import ./testing/scenes {
-  adding, findings_of, mara_and_ann, moving, note_alike_by_name, removing, report_of,
+  adding, findings_of, mara_and_ann, moving, note_alike_by_name, removing, report_of, spot_on,
 }
+import ./testing/tabs { find_in }
 
 fn replace_spice(
   cook: TestClient,
@@ -72,6 +74,19 @@ test "a closing period, a repeated space or a zero-width space makes no other na
     expect mara.send(Server.shelves.add("Drinks.", "")) fails e
       and e.message == "You already have a shelf called Drinks.."
     _ = ann.send(adding(mara, "brownsugar", :not_sure, "Baking", 6))
+  })
+}
+
+test "a shelf can take another spelling of its own name, which outdates her report" with scenarios {
+  play(() => {
+    (mara, ann) = mara_and_ann()
+    _ = ann.send(moving(mara, "salt", "Baking", 2))
+    (loaded, drinks) = (report_of(mara).changes.revision, spot_on(mara, "Drinks", 1).shelf_id)
+    expect mara.send(Server.shelves.rename(drinks, Edit.of("Drinks", "drinks."))) == "drinks."
+    expect mara.send(Server.report.accept(loaded)) fails e
+      and e.message == "This report is out of date, so nothing was accepted. Load the new one."
+    expect mara.send(Server.shelves.rename(drinks, Edit.of("drinks.", "BAKING"))) fails e
+      and e.message == "You already have a shelf called BAKING."
   })
 }
 
@@ -149,9 +164,7 @@ test "she finds a container however its name is typed" (hers: Typing, sought: Ty
     (mara, _) = mara_and_ann()
     mara.send(Server.shelves.add("Spices", hers.of(spice)))
     tab = mara.open_tab("/shelves")
-    tab.type("Find a container", sought.of(spice))
-    tab.click("Find")
-    expect tab.has_text(css(".finder"), ": Spices, first from the left.")
+    expect find_in(tab, sought.of(spice)).ends_with(": Spices, first from the left.")
 
     tab.click("Alike")
     tab.type("Containers that feel alike", sought.of(spice))

@@ -9,7 +9,7 @@ import ./testing/scenes {
   adding, asked_for, asking, container_id, emptying, helper_of, id_of, mara_and_ann, moving,
   own_history, removing, report_of, spot_on, withdrawing,
 }
-import ./testing/tabs { press_done, steps_in }
+import ./testing/tabs { press_done, question_in, steps_in }
 
 const asked = "You asked for Baking to be put back."
 
@@ -201,6 +201,24 @@ test "the warning names each request, even one that's slow to be saved" with sce
       css("dialog"),
       "This may end your request for Baking. This may end your request for Drinks.",
     )
+  })
+}
+
+test "the warning has her requests in the order that she made them" with scenarios, test_tabs {
+  play(() => {
+    (mara, ann) = mara_and_ann()
+    _ = ann.send(moving(mara, "coffee", "Drinks", 1))
+    report = mara.open_tab("/")
+    report.click("Ask for Drinks to be put back")
+    _ = ann.send(moving(mara, "salt", "Baking", 2))
+    wait(2s)
+    report.click("Load the new report")
+    report.click(ask_for_baking)
+    report.click("Accept this as normal")
+    expect question_in(report) == [
+      "Accept this as normal?",
+      "From now on, your report will compare the shelves with this order. This may end your request for Drinks. This may end your request for Baking.",
+    ]
   })
 }
 

@@ -2,8 +2,8 @@ import test_tabs { css }
 import server/scenarios
 import ./account { joined }
 import ./main { play }
-import ./testing/scenes { cook_with_shelves, emptying, helper_of, new_cook, removing }
-import ./testing/tabs { add_in, choose_place, put_back_in, shown_on }
+import ./testing/scenes { cook_with_shelves, emptying, helper_of, mara_and_ann, new_cook, removing }
+import ./testing/tabs { add_in, choose_place, find_in, put_back_in, question_in, shown_on }
 
 test "the cook lists a shelf, and hears each container's position" with scenarios, test_tabs {
   play(() => {
@@ -24,12 +24,22 @@ test "the cook lists a shelf, and hears each container's position" with scenario
 test "the cook finds a container by part of its name" with scenarios, test_tabs {
   play(() => {
     tab = cook_with_shelves().open_tab("/shelves")
-    tab.type("Find a container", "ACID")
-    tab.click("Find")
-    expect tab.is_visible("Citric acid: Baking shelf, second from the left.")
-    tab.type("Find a container", "tea")
-    tab.click("Find")
-    expect tab.is_visible("Nothing on your shelves is called tea.")
+    expect find_in(tab, "ACID") == "Citric acid: Baking shelf, second from the left."
+    expect find_in(tab, "tea") == "Nothing on your shelves is called tea."
+  })
+}
+
+test "she finds a container that's empty, but not one that's gone" with scenarios, test_tabs {
+  play(() => {
+    (mara, ann) = mara_and_ann()
+    _ = ann.send(emptying(mara, "rice"))
+    _ = ann.send(removing(mara, "coffee"))
+    tab = mara.open_tab("/shelves")
+    expect find_in(tab, "RI") == "Rice: Baking, fourth from the left, empty."
+    expect find_in(tab, "coffee") == "Nothing on your shelves is called coffee."
+    tab.click("Put back coffee")
+    expect question_in(tab)
+      == ["Coffee", "It was reported as gone from Drinks, second from the left."]
   })
 }
 

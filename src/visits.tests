@@ -7,10 +7,10 @@ import ./door
 import ./main { play }
 import ./people
 import ./testing/scenes {
-  container_id, cook_with_shelves, emptying, findings_of, helper_of, id_of, member_id, moving,
-  report_of, reporting, spice_shelf,
+  container_id, cook_with_shelves, emptying, findings_of, helper_of, id_of, mara_and_ann, member_id,
+  moving, report_of, reporting, spice_shelf,
 }
-import ./testing/tabs { add_in, choose_place, put_back_in, shown_on, visit_tab }
+import ./testing/tabs { add_in, choose_place, move_in, put_back_in, shown_on, visit_tab }
 
 test "someone who has reported a change can't say that nothing changed" with scenarios {
   play(() => {
@@ -23,6 +23,23 @@ test "someone who has reported a change can't say that nothing changed" with sce
     expect ann.send(Server.visits.mine(kitchen)).since is not none
     ann.send(Server.visits.check_out(kitchen, 1))
     expect ann.send(Server.visits.mine(kitchen)).since is none
+  })
+}
+
+test "a visit has up to 200 changes, and they can carry on after checking out" with scenarios {
+  set_time_limit(2m)
+  play(() => {
+    (mara, ann) = mara_and_ann()
+    for turn in 0..200 { _ = ann.send(moving(mara, "salt", "Baking", 2 + turn % 2)) }
+    move = moving(mara, "salt", "Baking", 2)
+    expect ann.send(move) fails e
+      and e.message == "That's a lot for one visit. Check out, and then carry on reporting."
+    expect findings_of(mara).summary == "Nothing is reported out of place."
+
+    ann.send(Server.visits.check_out(id_of(mara), 200))
+    expect report_of(mara).lately[0].sentence == "Ann checked out after 200 changes."
+    _ = ann.send(move)
+    expect findings_of(mara).mix_ups.size == 2
   })
 }
 
@@ -148,6 +165,24 @@ test "a helper reports changes, reads them back and checks out" with scenarios, 
     ]
     tab.click("That's everything, check me out")
     expect tab.is_visible("You're checked out.") and visitor_names(mara).is_empty()
+  })
+}
+
+test "a helper is shown her warnings, on their screen and at the check-out"
+    with scenarios, test_tabs {
+  play(() => {
+    (mara, ann) = mara_and_ann()
+    tab = ann.open_tab("/kitchens/{id_of(mara)}")
+    move_in(tab, "salt", "Second")
+    lines: List<Text> = [
+      "Can you put these right before you go?",
+      "If you do, report that here too. Otherwise Mara will be warned:",
+      "Baking, second from the left, now holds salt instead of sugar. They feel alike. Look for sugar third from the left.",
+      "Baking, third from the left, now holds sugar instead of salt. They feel alike. Look for salt second from the left.",
+    ]
+    expect tab.texts(css(".mix-ups h3, .mix-ups p, .mix-ups li")) == lines
+    tab.click("Check out with 1 change")
+    expect tab.texts(css("dialog .mix-ups h3, dialog .mix-ups p, dialog .mix-ups li")) == lines
   })
 }
 

@@ -37,6 +37,13 @@ pub fn press_accept(tab: BrowserTab, shelf: Str? = none) {
   tab.click("Accept")
 }
 
+// Looks for a container on her shelves screen, and returns the answer.
+pub fn find_in(tab: BrowserTab, sought: Str) -> Text {
+  tab.type("Find a container", sought)
+  tab.click("Find")
+  tab.texts(css(".finder p")).join("")
+}
+
 // ## The dialogs for a change
 
 // `jar` is a container's name, or its whole label, such as "salt, third from the left".
