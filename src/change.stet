@@ -1,12 +1,9 @@
 // What someone can report about one container, and what that does to the shelves.
 import calls
 import ../share/limits { max_per_shelf }
-import ./arrangement {
-  Arrangement, Container, ContainerName, Feel, Placed, Spot, are_namesakes, is_same_name, key_of,
-  spelling_of,
-}
+import ./arrangement { Arrangement, Container, ContainerName, Feel, Placed, Spot, are_namesakes, is_same_name, key_of, spelling_of }
 import ./findings { spot_in_words }
-import ./kitchen_rules { has_no_new_twins, is_group_kept }
+import ./kitchen_rules { adds_no_twins_spec, inherits_feel_spec }
 
 // What a new container feels like, according to whoever adds it.
 pub type Likeness = like(container_id: Int) | nothing_else | not_sure
@@ -56,7 +53,7 @@ pub fn Change.apply(self, edit current: Arrangement, normal: Arrangement, revisi
   // No two containers come to share an id or a name.
   claim if (old current).has_distinct_ids() { current.has_distinct_ids() }
   claim if (old current).has_distinct_names() { current.has_distinct_names() }
-  claim has_no_new_twins(normal, old current, current)
+  claim adds_no_twins_spec(normal, old current, current)
   claim if (old current).has_ids_up_to(revision) and normal.has_ids_up_to(revision) {
     current.has_ids_up_to(revision)
   }
@@ -99,7 +96,7 @@ pub fn Change.by_visitor(self, current: Arrangement, normal: Arrangement, revisi
         and result.has_happened(current, now, normal, revision)
         and now.at(spot) is some(it)
         and it.id == result.container_id(revision) {
-      current.has_container(it.id) or normal.has_container(it.id) or is_group_kept(normal, it)
+      current.has_container(it.id) or normal.has_container(it.id) or inherits_feel_spec(normal, it)
     }
   }
 

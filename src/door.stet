@@ -49,7 +49,7 @@ fn end_seen_visit(edit kitchen: Kitchen, seen: Seen<Visitor>) -> Text {
 
   claim if succeeds {
     every id, visit in was.visits {
-      kitchen.visits.has(id) or result == kitchen_rules.crossing_off(visit)
+      kitchen.visits.has(id) or result == kitchen_rules.crossing_off_entry(visit)
     }
   }
 

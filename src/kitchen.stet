@@ -3,9 +3,7 @@ import calls
 import ./arrangement { Arrangement, Spot }
 import ./change { Change }
 import ./differences { Difference, differences }
-import ./kitchen_rules {
-  are_requests_kept, has_no_new_comma, has_no_new_twins, is_described_as_before, is_news_kept,
-}
+import ./kitchen_rules { adds_no_comma_spec, adds_no_twins_spec, keeps_descriptions_spec, keeps_requests_spec, keeps_unaccepted_spec }
 import ./order { out_of_order }
 import ./ties { ties }
 
@@ -87,9 +85,9 @@ pub fn Kitchen.follows(self, before: Kitchen) -> Bool {
 pub fn Kitchen.record(edit self, change: Change) -> Text {
   claim identical(@normal, old @normal) and identical(@visits, old @visits)
   claim identical(@requests, old @requests)
-  claim if succeeds { is_described_as_before(old self, self) }
-  claim if succeeds { has_no_new_comma(old self, self) }
-  claim if succeeds { has_no_new_twins(old @normal, old @current, @current) }
+  claim if succeeds { keeps_descriptions_spec(old self, self) }
+  claim if succeeds { adds_no_comma_spec(old self, self) }
+  claim if succeeds { adds_no_twins_spec(old @normal, old @current, @current) }
   claim if succeeds {
     @revision == old @revision + 1
       and change.has_happened(old @current, @current, @normal, @revision)
@@ -129,7 +127,7 @@ pub fn Kitchen.accept(edit self, revision: Int) {
 
   claim if succeeds { kitchen_rules.is_acceptance(old self, self) }
   claim if succeeds {
-    are_requests_kept(old @requests, @requests, @normal, @current)
+    keeps_requests_spec(old @requests, @requests, @normal, @current)
   }
 
   claim identical(@current, old @current) and identical(@visits, old @visits)
@@ -145,11 +143,11 @@ pub fn Kitchen.accept(edit self, revision: Int) {
 pub fn Kitchen.accept_shelf(edit self, revision: Int, shelf_id: Int) -> Text {
   spec was = old self
   claim if succeeds {
-    is_news_kept(was, self) or kitchen_rules.shelf_acceptance_news(was, self) == result
+    keeps_unaccepted_spec(was, self) or kitchen_rules.shelf_acceptance_entry(was, self) == result
   }
 
   claim if succeeds {
-    are_requests_kept(was.requests, @requests, @normal, @current)
+    keeps_requests_spec(was.requests, @requests, @normal, @current)
   }
 
   claim identical(@current, was.current) and identical(@visits, was.visits)
@@ -170,12 +168,12 @@ pub fn Kitchen.accept_shelf(edit self, revision: Int, shelf_id: Int) -> Text {
 pub fn Kitchen.record_own(edit self, change: Change) -> Text {
   claim identical(@visits, old @visits)
   claim if succeeds {
-    are_requests_kept(old @requests, @requests, @normal, @current)
+    keeps_requests_spec(old @requests, @requests, @normal, @current)
   }
 
   claim if succeeds { @follows(old self) }
-  claim if succeeds { has_no_new_comma(old self, self) }
-  claim if succeeds { has_no_new_twins(old @normal, old @current, @current) }
+  claim if succeeds { adds_no_comma_spec(old self, self) }
+  claim if succeeds { adds_no_twins_spec(old @normal, old @current, @current) }
   claim if succeeds and (old self).is_sound() { @is_sound() }
   claim if succeeds and (old @current).has_distinct_names() { @current.has_distinct_names() }
 
@@ -185,7 +183,7 @@ pub fn Kitchen.record_own(edit self, change: Change) -> Text {
       and @current.differs_only_in(change.container_id(old @revision + 1), old @current)
   }
 
-  claim is_news_kept(old self, self)
+  claim keeps_unaccepted_spec(old self, self)
   claim every shelf_id: Int {
     (old self).is_as_expected(shelf_id) or @normal.row(shelf_id) == (old @normal).row(shelf_id)
   }
@@ -276,7 +274,7 @@ pub fn Kitchen.outdate_reports(edit self) {
 
 // A request ends for good once its shelf is in order.
 fn unmet(requests: [Int], normal: Arrangement, current: Arrangement) -> List<Int> {
-  claim are_requests_kept(requests, result, normal, current)
+  claim keeps_requests_spec(requests, result, normal, current)
 
   if requests.is_empty() { return [] }
   untidy = out_of_order(normal, current)
@@ -303,14 +301,14 @@ pub fn Kitchen.record_for_visitor(
   change: Change,
 ) -> Text {
   claim if succeeds { @visits.has(visitor_id) and @follows(old self) }
-  claim if succeeds { is_described_as_before(old self, self) }
-  claim if succeeds { kitchen_rules.are_groups_kept(old self, self) }
+  claim if succeeds { keeps_descriptions_spec(old self, self) }
+  claim if succeeds { kitchen_rules.keeps_groups_spec(old self, self) }
   claim if succeeds {
-    are_requests_kept(old @requests, @requests, @normal, @current)
+    keeps_requests_spec(old @requests, @requests, @normal, @current)
   }
 
-  claim if succeeds { has_no_new_comma(old self, self) }
-  claim if succeeds { has_no_new_twins(old @normal, old @current, @current) }
+  claim if succeeds { adds_no_comma_spec(old self, self) }
+  claim if succeeds { adds_no_twins_spec(old @normal, old @current, @current) }
   claim if succeeds {
     @changes_by(visitor_id) == (old self).changes_by(visitor_id) + [result]
   }

@@ -1,5 +1,9 @@
 // How a saved kitchen may differ from what it was, for the rules in state.stet. No mutation calls
 // these, so one slip can't change both a mutation and the rule that it has to pass.
+//
+// A check that runs at each save, such as `adds_no_comma`, is proved equal to the spec below it,
+// `adds_no_comma_spec`. The spec says the rule as plainly as it can, and is what claims use. A
+// function whose name ends in `_entry` gives the sentence that her history has to gain.
 import ./arrangement { Arrangement, Container, ContainerName, Feel, Placed, Spot, key_of }
 import ./kitchen { Kitchen, Visit }
 import ./order { is_in_order, out_of_order }
@@ -9,7 +13,7 @@ import ./order { is_in_order, out_of_order }
 // Whether the shelves have the names that they had, and each container that isn't new has its name
 // and its feel.
 pub fn keeps_descriptions(was: Kitchen, now: Kitchen) -> Bool {
-  claim result == is_described_as_before(was, now)
+  claim result == keeps_descriptions_spec(was, now)
 
   known = Set.of(descriptions(was.current) + descriptions(was.normal))
   was.current.shelves.all((id, shelf) => now.current.shelves.get(id)?.name == shelf.name)
@@ -17,7 +21,7 @@ pub fn keeps_descriptions(was: Kitchen, now: Kitchen) -> Bool {
     and descriptions(now.current).all(it => it.id > was.revision or known.has(it))
 }
 
-pub spec fn is_described_as_before(was: Kitchen, now: Kitchen) -> Bool {
+pub spec fn keeps_descriptions_spec(was: Kitchen, now: Kitchen) -> Bool {
   opaque
 
   has_same_shelves = every id: Int {
@@ -52,7 +56,7 @@ fn descriptions(arrangement: Arrangement) -> List<Description> {
 
 // Whether each name with a comma was already there. A shelf's order is told with commas between.
 pub fn adds_no_comma(was: Kitchen, now: Kitchen) -> Bool {
-  claim result == has_no_new_comma(was, now)
+  claim result == adds_no_comma_spec(was, now)
 
   known = (was.current.placements() + was.normal.placements()).map(it => it.container.name)
   prove every name: ContainerName { known.has(name) == is_known_name(was, name) }
@@ -66,7 +70,7 @@ pub fn adds_no_comma(was: Kitchen, now: Kitchen) -> Bool {
   true
 }
 
-pub spec fn has_no_new_comma(was: Kitchen, now: Kitchen) -> Bool {
+pub spec fn adds_no_comma_spec(was: Kitchen, now: Kitchen) -> Bool {
   opaque
 
   every spot: Spot {
@@ -82,7 +86,7 @@ spec fn is_known_name(kitchen: Kitchen, name: ContainerName) -> Bool {
 
 // Whether any two names on the shelves that sound the same were already in the kitchen together.
 pub fn adds_no_twins(was: Kitchen, now: Kitchen) -> Bool {
-  claim result == has_no_new_twins(was.normal, was.current, now.current)
+  claim result == adds_no_twins_spec(was.normal, was.current, now.current)
 
   twins = now.current.twin_keys()
   if twins.is_empty() { return true }
@@ -90,7 +94,7 @@ pub fn adds_no_twins(was: Kitchen, now: Kitchen) -> Bool {
   twins.all(key => present.has(key) or expected.has(key))
 }
 
-pub spec fn has_no_new_twins(normal: Arrangement, was: Arrangement, now: Arrangement) -> Bool {
+pub spec fn adds_no_twins_spec(normal: Arrangement, was: Arrangement, now: Arrangement) -> Bool {
   opaque
 
   every key: Text? {
@@ -101,7 +105,7 @@ pub spec fn has_no_new_twins(normal: Arrangement, was: Arrangement, now: Arrange
 // Whether each new container that replaces one in a group of hers is in that group, or "not sure".
 // If the old one was "not sure", the new one has to be too.
 pub fn keeps_groups(was: Kitchen, now: Kitchen) -> Bool {
-  claim result == are_groups_kept(was, now)
+  claim result == keeps_groups_spec(was, now)
 
   known_ids =
     Set.of((was.current.placements() + was.normal.placements()).map(it => it.container.id))
@@ -110,7 +114,7 @@ pub fn keeps_groups(was: Kitchen, now: Kitchen) -> Bool {
   }
 
   for Placed { container, spot } in now.current.placements() {
-    if not known_ids.has(container.id) and not keeps_group(was.normal, container) {
+    if not known_ids.has(container.id) and not inherits_feel(was.normal, container) {
       prove now.current.at(spot) == container
       return false
     }
@@ -119,31 +123,21 @@ pub fn keeps_groups(was: Kitchen, now: Kitchen) -> Bool {
   true
 }
 
-pub spec fn are_groups_kept(was: Kitchen, now: Kitchen) -> Bool {
+pub spec fn keeps_groups_spec(was: Kitchen, now: Kitchen) -> Bool {
   opaque
 
   every spot: Spot {
     if now.current.at(spot) is some(it) {
       was.current.has_container(it.id)
         or was.normal.has_container(it.id)
-        or is_group_kept(was.normal, it)
+        or inherits_feel_spec(was.normal, it)
     }
   }
 }
 
-pub spec fn is_group_kept(normal: Arrangement, added: Container) -> Bool {
-  every usual: Spot, elsewhere: Spot {
-    if normal.at(usual) is some(replaced)
-        and key_of(replaced.name) == key_of(added.name)
-        and (replaced.feel is :unknown
-          or (elsewhere != usual and normal.at(elsewhere)?.feel == replaced.feel)) {
-      added.feel == replaced.feel or added.feel is :unknown
-    }
-  }
-}
-
-fn keeps_group(normal: Arrangement, added: Container) -> Bool {
-  claim result == is_group_kept(normal, added)
+// The same for one new container.
+fn inherits_feel(normal: Arrangement, added: Container) -> Bool {
+  claim result == inherits_feel_spec(normal, added)
 
   expected = normal.placements()
   added.feel is :unknown or expected.all(replaced => {
@@ -155,11 +149,22 @@ fn keeps_group(normal: Arrangement, added: Container) -> Bool {
   })
 }
 
+pub spec fn inherits_feel_spec(normal: Arrangement, added: Container) -> Bool {
+  every usual: Spot, elsewhere: Spot {
+    if normal.at(usual) is some(replaced)
+        and key_of(replaced.name) == key_of(added.name)
+        and (replaced.feel is :unknown
+          or (elsewhere != usual and normal.at(elsewhere)?.feel == replaced.feel)) {
+      added.feel == replaced.feel or added.feel is :unknown
+    }
+  }
+}
+
 // ## What's normal
 
 // Whether she still expects the same on each shelf that has changes she hasn't accepted.
-pub fn keeps_news(was: Kitchen, now: Kitchen) -> Bool {
-  claim result == is_news_kept(was, now)
+pub fn keeps_unaccepted(was: Kitchen, now: Kitchen) -> Bool {
+  claim result == keeps_unaccepted_spec(was, now)
 
   was.current.shelves.all((id, _) => {
     expected = layout(was.normal, id)
@@ -167,7 +172,7 @@ pub fn keeps_news(was: Kitchen, now: Kitchen) -> Bool {
   })
 }
 
-pub spec fn is_news_kept(was: Kitchen, now: Kitchen) -> Bool {
+pub spec fn keeps_unaccepted_spec(was: Kitchen, now: Kitchen) -> Bool {
   opaque
 
   every id, _ in was.current.shelves {
@@ -189,7 +194,7 @@ pub fn is_acceptance(was: Kitchen, now: Kitchen) -> Bool {
 
 // What her history has to say if she has accepted one shelf. It's none unless that shelf is now
 // expected as some report showed it, and nothing else has changed, there or on the shelves.
-pub fn shelf_acceptance_news(was: Kitchen, now: Kitchen) -> Text? {
+pub fn shelf_acceptance_entry(was: Kitchen, now: Kitchen) -> Text? {
   // Having a claim also keeps this body out of the rules' proofs.
   claim if result is not none { now.current == was.current }
 
@@ -207,7 +212,7 @@ pub fn shelf_acceptance_news(was: Kitchen, now: Kitchen) -> Text? {
 
 // Whether her requests are those that she had, less any whose shelf is now in order.
 pub fn keeps_requests(was: Kitchen, now: Kitchen) -> Bool {
-  claim result == are_requests_kept(was.requests, now.requests, now.normal, now.current)
+  claim result == keeps_requests_spec(was.requests, now.requests, now.normal, now.current)
 
   if was.requests.is_empty() { return now.requests.is_empty() }
   untidy = out_of_order(now.normal, now.current)
@@ -216,7 +221,7 @@ pub fn keeps_requests(was: Kitchen, now: Kitchen) -> Bool {
 }
 
 // This takes just the fields that matter, so that it's plainly still true when a visit changes.
-pub spec fn are_requests_kept(
+pub spec fn keeps_requests_spec(
   was: [Int],
   now: [Int],
   normal: Arrangement,
@@ -231,7 +236,7 @@ pub spec fn are_requests_kept(
 
 // What her history has to say if she has made or withdrawn a request. It's none if any other
 // request has changed too, or she has asked for a shelf that's in order.
-pub fn request_news(was: Kitchen, now: Kitchen) -> Text? {
+pub fn request_entry(was: Kitchen, now: Kitchen) -> Text? {
   // Having a claim also keeps this body out of the rules' proofs.
   claim if result is not none { now.requests != was.requests }
 
@@ -263,12 +268,12 @@ pub fn carries_on(visit: Visit, later: Visit) -> Bool {
 }
 
 // What her history has to say when she ends a visit.
-pub fn crossing_off(visit: Visit) -> Text {
+pub fn crossing_off_entry(visit: Visit) -> Text {
   "You crossed off {visit.name}, who hadn't checked out."
 }
 
 // What it has to say when the visitor does.
-pub fn checking_out(name: Str, visit: Visit) -> Text {
+pub fn checking_out_entry(name: Str, visit: Visit) -> Text {
   if visit.changes.is_empty() {
     return "{name} checked out, and confirmed that nothing changed."
   }

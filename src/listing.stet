@@ -12,11 +12,11 @@ import ./kitchen_rules
 spec fn only_describes(was: Kitchen, now: Kitchen) -> Bool {
   identical(now.visits, was.visits)
     and now.follows(was)
-    and kitchen_rules.has_no_new_comma(was, now)
-    and kitchen_rules.has_no_new_twins(was.normal, was.current, now.current)
+    and kitchen_rules.adds_no_comma_spec(was, now)
+    and kitchen_rules.adds_no_twins_spec(was.normal, was.current, now.current)
     and (identical(now, was)
-      or kitchen_rules.are_requests_kept(was.requests, now.requests, now.normal, now.current))
-    and (if was.is_sound() { now.is_sound() and kitchen_rules.is_news_kept(was, now) })
+      or kitchen_rules.keeps_requests_spec(was.requests, now.requests, now.normal, now.current))
+    and (if was.is_sound() { now.is_sound() and kitchen_rules.keeps_unaccepted_spec(was, now) })
     and (if was.current.has_distinct_names() { now.current.has_distinct_names() })
 }
 
@@ -56,7 +56,7 @@ pub fn add_shelf(edit kitchen: Kitchen, name: ShelfName, contents: Str) {
     invariant every container in containers { not container.name.has(',') }
     invariant containers.all_distinct(container => container.id)
     invariant if (old kitchen.current).has_distinct_names() { kitchen.current.has_distinct_names() }
-    invariant kitchen_rules.has_no_new_twins(kitchen.normal, old kitchen.current, kitchen.current)
+    invariant kitchen_rules.adds_no_twins_spec(kitchen.normal, old kitchen.current, kitchen.current)
 
     check_container_name_is_free(kitchen, container_name)
     id = kitchen.new_id()
@@ -128,7 +128,7 @@ pub fn rename_shelf(edit kitchen: Kitchen, id: Int, name: ShelfName) {
 pub fn remove_shelf(edit kitchen: Kitchen, id: Int) {
   claim if succeeds { only_describes(old kitchen, kitchen) }
 
-  // She can't lose the news of a change by removing the shelf that it happened on.
+  // She can't miss a change by removing the shelf that it happened on.
   claim succeeds == (old kitchen).is_as_expected(id)
 
   if not kitchen.is_as_expected(id) {

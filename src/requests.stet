@@ -4,7 +4,7 @@ import calls
 import server/backend { Tx, User }
 import ./access
 import ./kitchen { Kitchen }
-import ./kitchen_rules { request_news }
+import ./kitchen_rules { request_entry }
 import ./listing
 import ./order { out_of_order }
 import ./state { State }
@@ -35,7 +35,7 @@ export mutation withdraw(user: User, edit db: State, edit tx: Tx, shelf_id: Int)
 // her page can still be accepted.
 pub fn make_request(edit kitchen: Kitchen, shelf_id: Int) -> Text {
   claim identical(kitchen, Kitchen { ..old kitchen, requests: kitchen.requests })
-  claim if succeeds { request_news(old kitchen, kitchen) == result }
+  claim if succeeds { request_entry(old kitchen, kitchen) == result }
 
   name = Text(listing.shelf(kitchen, shelf_id).name)
   if not out_of_order(kitchen.normal, kitchen.current).has(shelf_id) {
@@ -49,7 +49,7 @@ pub fn make_request(edit kitchen: Kitchen, shelf_id: Int) -> Text {
 pub fn drop_request(edit kitchen: Kitchen, shelf_id: Int) -> Text {
   proved require kitchen.requests.has(shelf_id)
   claim identical(kitchen, Kitchen { ..old kitchen, requests: kitchen.requests })
-  claim request_news(old kitchen, kitchen) == result
+  claim request_entry(old kitchen, kitchen) == result
 
   kitchen.requests.retain(id => id != shelf_id)
   "You withdrew your request for {kitchen.current.shelf_name(shelf_id)}."

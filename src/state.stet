@@ -163,9 +163,9 @@ pub State is saved_state.Stored {
       was.visits.all((id, visit) => {
         if now.visits.has(id) { return true }
         ending = if cook_id == tx.user_id {
-          kitchen_rules.crossing_off(visit)
+          kitchen_rules.crossing_off_entry(visit)
         } else {
-          kitchen_rules.checking_out(before.name_of(id), visit)
+          kitchen_rules.checking_out_entry(before.name_of(id), visit)
         }
 
         tells_cook(before, after, cook_id, ending)
@@ -181,21 +181,21 @@ pub State is saved_state.Stored {
     kept_past_stays = tx.keeps_rule("a revision always stands for the same shelves", past_stays)
     proved require kept_past_stays
 
-    news_stays = each_kitchen_keeps(before, after, (cook_id, was, now) => {
-      if kitchen_rules.keeps_news(was, now) { return true }
-      if kitchen_rules.shelf_acceptance_news(was, now) is some(news) {
-        if tells_cook(before, after, cook_id, news) { return true }
+    unaccepted_stay = each_kitchen_keeps(before, after, (cook_id, was, now) => {
+      if kitchen_rules.keeps_unaccepted(was, now) { return true }
+      if kitchen_rules.shelf_acceptance_entry(was, now) is some(entry) {
+        if tells_cook(before, after, cook_id, entry) { return true }
       }
 
       kitchen_rules.is_acceptance(was, now)
         and tells_cook(before, after, cook_id, "You accepted the shelves as normal.")
     })
 
-    tx.guard_rule("a reported change only becomes normal by her acceptance", news_stays)
+    tx.guard_rule("a reported change only becomes normal by her acceptance", unaccepted_stay)
 
     requests_stand = each_kitchen_keeps(before, after, (cook_id, was, now) => {
-      if cook_id == tx.user_id and kitchen_rules.request_news(was, now) is some(news) {
-        if tells_cook(before, after, cook_id, news) { return true }
+      if cook_id == tx.user_id and kitchen_rules.request_entry(was, now) is some(entry) {
+        if tells_cook(before, after, cook_id, entry) { return true }
       }
 
       now.requests == was.requests or kitchen_rules.keeps_requests(was, now)
@@ -246,7 +246,7 @@ pub State is saved_state.Stored {
     // Soundness has no guard, which would read every container of twenty reports at each change.
     if not tx.skips_proof {
       proved require if before.is_sound() { after.is_sound() }
-      proved require if before.is_sound() { news_stays }
+      proved require if before.is_sound() { unaccepted_stay }
     }
 
     added = history.size() - before.history.size()

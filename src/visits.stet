@@ -83,10 +83,10 @@ fn record(
   claim if succeeds {
     kitchen.follows(was)
       and kitchen_rules.keeps_open_visits(was, kitchen, user_id)
-      and kitchen_rules.is_news_kept(was, kitchen)
-      and kitchen_rules.has_no_new_comma(was, kitchen)
-      and kitchen_rules.has_no_new_twins(was.normal, was.current, kitchen.current)
-      and kitchen_rules.are_requests_kept(
+      and kitchen_rules.keeps_unaccepted_spec(was, kitchen)
+      and kitchen_rules.adds_no_comma_spec(was, kitchen)
+      and kitchen_rules.adds_no_twins_spec(was.normal, was.current, kitchen.current)
+      and kitchen_rules.keeps_requests_spec(
         was.requests, kitchen.requests, kitchen.normal, kitchen.current,
       )
   }
@@ -96,8 +96,8 @@ fn record(
   claim if succeeds and was.current.has_distinct_names() { kitchen.current.has_distinct_names() }
   claim if succeeds and not is_cook {
     identical(kitchen.normal, was.normal)
-      and kitchen_rules.is_described_as_before(was, kitchen)
-      and kitchen_rules.are_groups_kept(was, kitchen)
+      and kitchen_rules.keeps_descriptions_spec(was, kitchen)
+      and kitchen_rules.keeps_groups_spec(was, kitchen)
       and kitchen.changes_by(user_id).size > was.changes_by(user_id).size
   }
 
