@@ -83,8 +83,25 @@ pub State is saved_state.Stored {
     guard_visits(before, after, edit tx)
     guard_requests(before, after, edit tx)
     guard_history(before, after, edit tx)
+
+    // Soundness has no guard, which would read every container of twenty reports at each change.
+    // This line has to stay here, since only a function that has a `proved require` of its own
+    // passes its helpers' on to the mutations.
+    if not tx.skips_proof {
+      proved require if before.is_sound() { after.is_sound() }
+    }
   }
 }
+
+pub spec fn State.is_sound(self) -> Bool {
+  every cook_id: Text {
+    if @kitchens.row(cook_id)?.read(private_rows.read_as(cook_id)) is some(kitchen) {
+      kitchen.is_sound()
+    }
+  }
+}
+
+pub proof fn new_state_is_sound() { claim State {}.is_sound() }
 
 pub fn State.name_of(self, user_id: Str) -> Text { @accounts.get(user_id)?.name else "" }
 
@@ -189,25 +206,12 @@ fn guard_normal(before: State, after: State, edit tx: saved_state.Tx) {
       and tells_cook(before, after, cook_id, "You accepted the shelves as normal.")
   })
 
+  // Its proof needs the kitchens to be sound, so this one is guarded and proved in two steps.
   tx.guard_rule("a reported change only becomes normal by her acceptance", unaccepted_stay)
-
-  // That's proved for sound kitchens, and so is that they stay sound. Soundness has no guard, which
-  // would read every container of twenty reports at each change.
   if not tx.skips_proof {
     proved require if before.is_sound() { unaccepted_stay }
-    proved require if before.is_sound() { after.is_sound() }
   }
 }
-
-pub spec fn State.is_sound(self) -> Bool {
-  every cook_id: Text {
-    if @kitchens.row(cook_id)?.read(private_rows.read_as(cook_id)) is some(kitchen) {
-      kitchen.is_sound()
-    }
-  }
-}
-
-pub proof fn new_state_is_sound() { claim State {}.is_sound() }
 
 // ## Rules about names and feels
 
