@@ -1,7 +1,10 @@
 // What someone can report about one container, and what that does to the shelves.
 import calls
 import ../share/limits { max_per_shelf }
-import ./arrangement { Arrangement, Container, ContainerName, Feel, Placed, Spot, are_namesakes, is_same_name, key_of, spelling_of }
+import ./arrangement {
+  Arrangement, Container, ContainerName, Feel, Placed, Spot, are_namesakes, is_same_name, key_of,
+  spelling_of,
+}
 import ./findings { spot_in_words }
 import ./kitchen_rules { adds_no_twins_spec, inherits_feel_spec }
 

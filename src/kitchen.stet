@@ -3,7 +3,10 @@ import calls
 import ./arrangement { Arrangement, Spot }
 import ./change { Change }
 import ./differences { Difference, differences }
-import ./kitchen_rules { adds_no_comma_spec, adds_no_twins_spec, keeps_descriptions_spec, keeps_requests_spec, keeps_unaccepted_spec }
+import ./kitchen_rules {
+  keeps_change_rules, keeps_descriptions_spec, keeps_requests_spec, keeps_shelf_rules,
+  keeps_unaccepted_spec, keeps_visitor_rules,
+}
 import ./order { out_of_order }
 import ./ties { ties }
 
@@ -85,18 +88,15 @@ pub fn Kitchen.follows(self, before: Kitchen) -> Bool {
 pub fn Kitchen.record(edit self, change: Change) -> Text {
   claim identical(@normal, old @normal) and identical(@visits, old @visits)
   claim identical(@requests, old @requests)
-  claim if succeeds { keeps_descriptions_spec(old self, self) }
-  claim if succeeds { adds_no_comma_spec(old self, self) }
-  claim if succeeds { adds_no_twins_spec(old @normal, old @current, @current) }
+  claim if succeeds {
+    keeps_shelf_rules(old self, self) and keeps_descriptions_spec(old self, self)
+  }
+
   claim if succeeds {
     @revision == old @revision + 1
       and change.has_happened(old @current, @current, @normal, @revision)
       and @current.differs_only_in(change.container_id(@revision), old @current)
   }
-
-  claim if succeeds { @follows(old self) }
-  claim if succeeds and (old self).is_sound() { @is_sound() }
-  claim if succeeds and (old @current).has_distinct_names() { @current.has_distinct_names() }
 
   var changed = copy @current
   next = @revision + 1
@@ -167,15 +167,7 @@ pub fn Kitchen.accept_shelf(edit self, revision: Int, shelf_id: Int) -> Text {
 // that has changes she hasn't accepted, it goes in her report with those.
 pub fn Kitchen.record_own(edit self, change: Change) -> Text {
   claim identical(@visits, old @visits)
-  claim if succeeds {
-    keeps_requests_spec(old @requests, @requests, @normal, @current)
-  }
-
-  claim if succeeds { @follows(old self) }
-  claim if succeeds { adds_no_comma_spec(old self, self) }
-  claim if succeeds { adds_no_twins_spec(old @normal, old @current, @current) }
-  claim if succeeds and (old self).is_sound() { @is_sound() }
-  claim if succeeds and (old @current).has_distinct_names() { @current.has_distinct_names() }
+  claim if succeeds { keeps_change_rules(old self, self) }
 
   // It affects one container, and never hides what someone else has done.
   claim if succeeds {
@@ -300,24 +292,18 @@ pub fn Kitchen.record_for_visitor(
   now: Moment,
   change: Change,
 ) -> Text {
-  claim if succeeds { @visits.has(visitor_id) and @follows(old self) }
-  claim if succeeds { keeps_descriptions_spec(old self, self) }
-  claim if succeeds { kitchen_rules.keeps_groups_spec(old self, self) }
   claim if succeeds {
-    keeps_requests_spec(old @requests, @requests, @normal, @current)
+    keeps_change_rules(old self, self) and keeps_visitor_rules(old self, self, visitor_id)
   }
 
-  claim if succeeds { adds_no_comma_spec(old self, self) }
-  claim if succeeds { adds_no_twins_spec(old @normal, old @current, @current) }
   claim if succeeds {
-    @changes_by(visitor_id) == (old self).changes_by(visitor_id) + [result]
+    @visits.has(visitor_id)
+      and @changes_by(visitor_id) == (old self).changes_by(visitor_id) + [result]
   }
 
   claim if succeeds { kitchen_rules.keeps_open_visits(old self, self, visitor_id) }
   claim identical(@normal, old @normal)
   claim every id: Text { id == visitor_id or @visits.get(id) == (old @visits).get(id) }
-  claim if succeeds and (old self).is_sound() { @is_sound() }
-  claim if succeeds and (old @current).has_distinct_names() { @current.has_distinct_names() }
 
   if @changes_by(visitor_id).size >= max_changes_per_visit {
     fail calls.invalid("That's a lot for one visit. Check out, and then carry on reporting.")

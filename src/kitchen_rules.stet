@@ -8,6 +8,34 @@ import ./arrangement { Arrangement, Container, ContainerName, Feel, Placed, Spot
 import ./kitchen { Kitchen, Visit }
 import ./order { is_in_order, out_of_order }
 
+// ## What the functions that edit a kitchen claim
+
+// The store's rules are proved from these lists, so add a new rule's spec to the one that it's for.
+
+// For any edit of the shelves, including the cook's own account of them.
+pub spec fn keeps_shelf_rules(was: Kitchen, now: Kitchen) -> Bool {
+  now.follows(was)
+    and adds_no_comma_spec(was, now)
+    and adds_no_twins_spec(was.normal, was.current, now.current)
+    and (if was.is_sound() { now.is_sound() })
+    and (if was.current.has_distinct_names() { now.current.has_distinct_names() })
+}
+
+// For a change that anyone reports, once it's ready to save.
+pub spec fn keeps_change_rules(was: Kitchen, now: Kitchen) -> Bool {
+  keeps_shelf_rules(was, now)
+    and keeps_unaccepted_spec(was, now)
+    and keeps_requests_spec(was.requests, now.requests, now.normal, now.current)
+}
+
+// A visitor's change has to keep these as well.
+pub spec fn keeps_visitor_rules(was: Kitchen, now: Kitchen, visitor_id: Str) -> Bool {
+  identical(now.normal, was.normal)
+    and keeps_descriptions_spec(was, now)
+    and keeps_groups_spec(was, now)
+    and now.changes_by(visitor_id).size > was.changes_by(visitor_id).size
+}
+
 // ## Names and feels
 
 // Whether the shelves have the names that they had, and each container that isn't new has its name

@@ -11,13 +11,10 @@ import ./kitchen_rules
 // What each edit here has to keep to.
 spec fn only_describes(was: Kitchen, now: Kitchen) -> Bool {
   identical(now.visits, was.visits)
-    and now.follows(was)
-    and kitchen_rules.adds_no_comma_spec(was, now)
-    and kitchen_rules.adds_no_twins_spec(was.normal, was.current, now.current)
+    and kitchen_rules.keeps_shelf_rules(was, now)
     and (identical(now, was)
       or kitchen_rules.keeps_requests_spec(was.requests, now.requests, now.normal, now.current))
-    and (if was.is_sound() { now.is_sound() and kitchen_rules.keeps_unaccepted_spec(was, now) })
-    and (if was.current.has_distinct_names() { now.current.has_distinct_names() })
+    and (if was.is_sound() { kitchen_rules.keeps_unaccepted_spec(was, now) })
 }
 
 spec fn changes_no_other(was: Kitchen, now: Kitchen, id: Int) -> Bool {

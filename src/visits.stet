@@ -80,26 +80,10 @@ fn record(
   change: Change,
 ) -> Text {
   spec was = old kitchen
-  claim if succeeds {
-    kitchen.follows(was)
-      and kitchen_rules.keeps_open_visits(was, kitchen, user_id)
-      and kitchen_rules.keeps_unaccepted_spec(was, kitchen)
-      and kitchen_rules.adds_no_comma_spec(was, kitchen)
-      and kitchen_rules.adds_no_twins_spec(was.normal, was.current, kitchen.current)
-      and kitchen_rules.keeps_requests_spec(
-        was.requests, kitchen.requests, kitchen.normal, kitchen.current,
-      )
-  }
-
+  claim if succeeds { kitchen_rules.keeps_change_rules(was, kitchen) }
+  claim if succeeds and not is_cook { kitchen_rules.keeps_visitor_rules(was, kitchen, user_id) }
+  claim if succeeds { kitchen_rules.keeps_open_visits(was, kitchen, user_id) }
   claim every id, _ in was.visits { kitchen.visits.has(id) }
-  claim if succeeds and was.is_sound() { kitchen.is_sound() }
-  claim if succeeds and was.current.has_distinct_names() { kitchen.current.has_distinct_names() }
-  claim if succeeds and not is_cook {
-    identical(kitchen.normal, was.normal)
-      and kitchen_rules.keeps_descriptions_spec(was, kitchen)
-      and kitchen_rules.keeps_groups_spec(was, kitchen)
-      and kitchen.changes_by(user_id).size > was.changes_by(user_id).size
-  }
 
   if is_cook {
     kitchen.record_own(change)
