@@ -1,6 +1,4 @@
 // Where everything in a kitchen stands: shelves, each a row of containers from left to right.
-import unicode
-import ../share/names { as_heard }
 
 pub type ShelfName = Text
   where not it.is_blank() and it.char_count() <= 40, "Name the shelf, in up to 40 characters."
@@ -55,111 +53,6 @@ pub spec fn Arrangement.has_distinct_ids(self) -> Bool {
   }
 }
 
-// Whether a name picks out one container, by its spelling.
-pub spec fn Arrangement.has_distinct_names(self) -> Bool {
-  opaque
-
-  every one: Spot, other: Spot {
-    if @at(one) is some(a)
-        and @at(other) is some(b)
-        and spelling_of(a.name) == spelling_of(b.name) {
-      a.id == b.id
-    }
-  }
-}
-
-// Tests `has_distinct_names` without comparing every pair.
-pub fn Arrangement.names_differ(self) -> Bool {
-  claim result == @has_distinct_names()
-
-  var by_name = Map<Text, Placed>()
-  placements = @placements()
-  for index, placed in placements {
-    invariant every done in placements[..index] {
-      spelling_of(done.container.name) is some(key)
-        and by_name.get(key)?.container.id == done.container.id
-    }
-
-    invariant every key, other in by_name {
-      spelling_of(other.container.name) == key and @at(other.spot) == other.container
-    }
-
-    key = spelling_of(placed.container.name) else panic("every name has a spelling")
-    if by_name.get(key) is some(namesake) and namesake.container.id != placed.container.id {
-      prove @at(namesake.spot) == namesake.container and @at(placed.spot) == placed.container
-      return false
-    }
-
-    by_name[key] = placed
-  }
-
-  true
-}
-
-// Names that sound the same have the same key. To a proof this and the next are none if memory runs
-// out, so that it needn't rule that out.
-pub fn key_of(name: Str) -> Text? { as_heard(try spelling_of(name)) }
-
-// This ignores only capitals, spaces at either end and how an accent was typed.
-pub fn spelling_of(name: Str) -> Text? { unicode.name_key(name) }
-
-// Twins are names that sound the same and are spelled differently. They can't be added, but a
-// kitchen that was saved with them keeps them.
-pub spec fn Arrangement.has_twins(self, key: Text?) -> Bool {
-  opaque
-
-  any one: Spot, other: Spot {
-    @at(one) is some(a)
-      and @at(other) is some(b)
-      and key_of(a.name) == key
-      and key_of(b.name) == key
-      and spelling_of(a.name) != spelling_of(b.name)
-  }
-}
-
-pub fn Arrangement.twin_keys(self) -> Set<Text?> {
-  claim every key: Text? { result.has(key) == @has_twins(key) }
-
-  var spellings = Map<Text?, Text?>(), twins = Set<Text?>()
-  names = @placements().map(placed => placed.container.name)
-  for index, name in names {
-    invariant every key, spelling in spellings {
-      any it in names[..index] { key_of(it) == key and spelling_of(it) == spelling }
-    }
-
-    invariant every it in names[..index] {
-      spellings.get(key_of(it)) is some(spelling)
-        and (spelling == spelling_of(it) or twins.has(key_of(it)))
-    }
-
-    invariant every key in twins { @has_twins(key) }
-
-    (key, spelling) = (key_of(name), spelling_of(name))
-    if spellings.get_or_insert(key, spelling) != spelling { twins.add(key) }
-  }
-
-  twins
-}
-
-// Whether the two names mean the same thing in that kitchen. Twins are two things to her, so they
-// go by their spelling.
-pub fn is_same_name(one: Str, other: Str, normal: Arrangement, current: Arrangement) -> Bool {
-  claim result == are_namesakes(one, other, normal, current)
-
-  if one == other { return true }
-  key = key_of(one)
-  key == key_of(other)
-    and (spelling_of(one) == spelling_of(other)
-      or not (normal.twin_keys().has(key) or current.twin_keys().has(key)))
-}
-
-pub spec fn are_namesakes(one: Str, other: Str, normal: Arrangement, current: Arrangement) -> Bool {
-  key_of(one) == key_of(other)
-    and if normal.has_twins(key_of(one)) or current.has_twins(key_of(one)) {
-      spelling_of(one) == spelling_of(other)
-    }
-}
-
 // Whether any higher id is free for a new shelf or container.
 pub spec fn Arrangement.has_ids_up_to(self, highest: Int) -> Bool {
   shelves_are_low = every id: Int { not @shelves.has(id) or id <= highest }
@@ -170,10 +63,6 @@ pub spec fn Arrangement.has_ids_up_to(self, highest: Int) -> Bool {
 
 pub spec fn Arrangement.has_container(self, id: Int) -> Bool {
   any spot: Spot { @at(spot)?.id == id }
-}
-
-pub spec fn Arrangement.has_name(self, name: Str) -> Bool {
-  any spot: Spot { @at(spot) is some(it) and key_of(it.name) == key_of(name) }
 }
 
 pub spec fn Arrangement.holds(self, container: Container) -> Bool {

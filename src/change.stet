@@ -1,12 +1,13 @@
 // What someone can report about one container, and what that does to the shelves.
 import calls
 import ../share/limits { max_per_shelf }
-import ./arrangement {
-  Arrangement, Container, ContainerName, Feel, Placed, Spot, are_namesakes, is_same_name, key_of,
-  spelling_of,
-}
+import ./arrangement { Arrangement, Container, ContainerName, Feel, Placed, Spot }
 import ./findings { spot_in_words }
 import ./kitchen_rules { adds_no_twins_spec, inherits_feel_spec }
+import ./names {
+  as_she_spells_it, check_has_no_comma, check_name_is_free, has_distinct_spellings_spec,
+  is_name_taken, mean_the_same, mean_the_same_spec, refusal_for_name, sound_of,
+}
 
 // What a new container feels like, according to whoever adds it.
 pub type Likeness = like(container_id: Int) | nothing_else | not_sure
@@ -55,7 +56,7 @@ pub fn Change.apply(self, edit current: Arrangement, normal: Arrangement, revisi
 
   // No two containers come to share an id or a name.
   claim if (old current).has_distinct_ids() { current.has_distinct_ids() }
-  claim if (old current).has_distinct_names() { current.has_distinct_names() }
+  claim if has_distinct_spellings_spec(old current) { has_distinct_spellings_spec(current) }
   claim adds_no_twins_spec(normal, old current, current)
   claim if (old current).has_ids_up_to(revision) and normal.has_ids_up_to(revision) {
     current.has_ids_up_to(revision)
@@ -110,9 +111,9 @@ pub fn Change.by_visitor(self, current: Arrangement, normal: Arrangement, revisi
 
 // She may expect two of that name, if she added one while the report still had the other as gone.
 fn overrules_her(normal: Arrangement, name: Str, feel: Feel) -> Bool {
-  (expected, key) = (normal.placements(), key_of(name))
+  (expected, sound) = (normal.placements(), sound_of(name))
   expected.any(it => {
-    key_of(it.container.name) == key
+    sound_of(it.container.name) == sound
       and it.container.feel != feel
       and (it.container.feel is :unknown
         or expected.any(
@@ -152,7 +153,7 @@ pub spec fn Change.has_happened(
   match self {
     :add(name, likeness, to) => now.has_only_at(new_id, to)
       and now.at(to) is some(added)
-      and key_of(added.name) == key_of(name)
+      and sound_of(added.name) == sound_of(name)
       and not added.is_empty
       and match likeness {
         :like(other) => as_known(other, was, normal)?.feel == added.feel
@@ -184,7 +185,7 @@ spec fn Change.is_possible(self, current: Arrangement, normal: Arrangement, new_
   match self {
     :add(name, likeness, to) => has_room(current, new_id, to)
       and not name.has(',')
-      and not current.has_name(name)
+      and not is_name_taken(current, name)
       and if likeness is :like(other) {
         current.has_container(other) or normal.has_container(other)
       }
@@ -199,7 +200,7 @@ spec fn Change.is_possible(self, current: Arrangement, normal: Arrangement, new_
       and has_room(current, id, to)
       and every spot: Spot {
         if current.at(spot) is some(other) {
-          not are_namesakes(other.name, placed.container.name, normal, current)
+          not mean_the_same_spec(other.name, placed.container.name, normal, current)
         }
       }
   }
@@ -227,39 +228,6 @@ pub fn Change.shelf_ids(self, current: Arrangement, normal: Arrangement) -> List
 
 fn shelves_with(id: Int, current: Arrangement, normal: Arrangement) -> List<Int> {
   [current.find(id), normal.find(id)].filter_map(placed => placed?.spot.shelf_id)
-}
-
-// In a shelf's order, "beans, black" would sound like two containers. This isn't part of
-// ContainerName, since a name that was saved with a comma stays.
-pub fn check_has_no_comma(name: Str) {
-  if name.has(',') { fail calls.invalid("A container's name can't have a comma.") }
-}
-
-// The report tells containers apart by name, so no two on the shelves may share one.
-pub fn check_name_is_free(current: Arrangement, name: Str, for_id: Int? = none) {
-  claim fails == any spot: Spot {
-    current.at(spot) is some(other) and other.id != for_id and key_of(other.name) == key_of(name)
-  }
-
-  key = key_of(name)
-  for placed in current.placements() {
-    if placed.container.id != for_id and key_of(placed.container.name) == key {
-      fail calls.invalid(name_is_taken(current, placed))
-    }
-  }
-}
-
-fn name_is_taken(current: Arrangement, by: Placed) -> Text {
-  name = by.container.name
-  "There's already {name} at {spot_in_words(current, by.spot)}. Use a name that tells them apart, such as “spare {name}”."
-}
-
-// A phone may capitalize what's typed. "Salt" that replaces her "salt" keeps her spelling. Of
-// twins, it takes the one that it's spelled like.
-fn as_she_spells_it(normal: Arrangement, typed: ContainerName) -> ContainerName {
-  key = key_of(typed)
-  hers = normal.placements().map(it => it.container.name).filter(name => key_of(name) == key)
-  hers.min_by(name => spelling_of(name) != spelling_of(typed)) else typed
 }
 
 pub fn standing(current: Arrangement, id: Int) -> Placed {
@@ -302,8 +270,8 @@ fn put_back(
 
   // It may go back beside its twin, but not its replacement.
   namesake = current.placements()
-    .first_where(it => is_same_name(it.container.name, container.name, normal, current))
-  if namesake is some(it) { fail calls.invalid(name_is_taken(current, it)) }
+    .first_where(it => mean_the_same(it.container.name, container.name, normal, current))
+  if namesake is some(it) { fail calls.invalid(refusal_for_name(current, it)) }
   put(edit current, as_moved(container, normal.at(to), revision), to)
   note = if is_empty { ", with its container empty" } else { "" }
   "put {container.name} back at {spot_in_words(current, to)}{note}"

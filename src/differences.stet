@@ -1,5 +1,6 @@
 // How the shelves as they are now differ from the normal ones, which the cook's fingers know.
-import ./arrangement { Arrangement, Container, Feel, Placed, Spot, is_same_name }
+import ./arrangement { Arrangement, Container, Feel, Placed, Spot }
+import ./names { mean_the_same }
 import ./order { replacements, stands_for }
 import ./promises
 
@@ -132,7 +133,7 @@ pub fn mix_ups(normal: Arrangement, current: Arrangement) -> List<MixUp> {
     has_its_feel = found.feel is not :unknown and is_known_by(found.feel, expected, spot, replacing)
     is_in_doubt = found.feel is :unknown or is_known_by(:unknown, expected, spot, replacing)
     if not (has_its_feel or is_in_doubt) { continue }
-    if is_same_name(found.name, expected.name, normal, current) { continue }
+    if mean_the_same(found.name, expected.name, normal, current) { continue }
     all.push(MixUp { spot, expected, found, is_certain: has_its_feel })
   }
 

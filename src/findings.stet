@@ -1,8 +1,9 @@
 // Puts the differences into short sentences for a screen reader. A container's name may be singular
 // or plural, so no sentence has a verb that would have to agree with it.
 import ../share/words { capitalized, from_the_left, listed, ordinal }
-import ./arrangement { Arrangement, Container, Placed, Spot, is_same_name, key_of }
+import ./arrangement { Arrangement, Container, Placed, Spot }
 import ./differences { Difference, MixUp, differences, mix_ups }
+import ./names { mean_the_same, sound_of }
 import ./promises { concerns, tells }
 
 // `order` gives the whole row as it is now.
@@ -60,13 +61,13 @@ pub fn spot_in_words(arrangement: Arrangement, spot: Spot) -> Text {
 
 // ## Mix-ups
 
-// A container that isn't empty. Its name's key is worked out once, for all the warnings.
-data Stocked { name: Text, name_key: Text?, spot: Spot }
+// A container that isn't empty. Its name's sound is worked out once, for all the warnings.
+data Stocked { name: Text, sound: Text?, spot: Spot }
 
 fn stock_in(current: Arrangement) -> List<Stocked> {
   current.placements().filter(it => not it.container.is_empty).map(it => Stocked {
     name: it.container.name,
-    name_key: key_of(it.container.name),
+    sound: sound_of(it.container.name),
     spot: it.spot,
   })
 }
@@ -87,9 +88,9 @@ fn whereabouts(normal: Arrangement, current: Arrangement, stock: [Stocked], mix_
   }
 
   name = mix_up.expected.name
-  key = key_of(name)
+  sound = sound_of(name)
   Stocked { spot, .. } = stock.first_where(
-    it => it.name_key == key and is_same_name(it.name, name, normal, current)
+    it => it.sound == sound and mean_the_same(it.name, name, normal, current)
   ) else return "You're out of {name}."
 
   if spot.shelf_id == mix_up.spot.shelf_id {

@@ -4,8 +4,9 @@
 // A check that runs at each save, such as `adds_no_comma`, is proved equal to the spec below it,
 // `adds_no_comma_spec`. The spec says the rule as plainly as it can, and is what claims use. A
 // function whose name ends in `_entry` gives the sentence that her history has to gain.
-import ./arrangement { Arrangement, Container, ContainerName, Feel, Placed, Spot, key_of }
+import ./arrangement { Arrangement, Container, ContainerName, Feel, Placed, Spot }
 import ./kitchen { Kitchen, Visit }
+import ./names { has_distinct_spellings_spec, has_twins, sound_of, twin_sounds }
 import ./order { is_in_order, out_of_order }
 
 // ## What the functions that edit a kitchen claim
@@ -18,7 +19,7 @@ pub spec fn keeps_shelf_rules(was: Kitchen, now: Kitchen) -> Bool {
     and adds_no_comma_spec(was, now)
     and adds_no_twins_spec(was.normal, was.current, now.current)
     and (if was.is_sound() { now.is_sound() })
-    and (if was.current.has_distinct_names() { now.current.has_distinct_names() })
+    and (if has_distinct_spellings_spec(was.current) { has_distinct_spellings_spec(now.current) })
 }
 
 // For a change that anyone reports, once it's ready to save.
@@ -116,17 +117,17 @@ spec fn is_known_name(kitchen: Kitchen, name: ContainerName) -> Bool {
 pub fn adds_no_twins(was: Kitchen, now: Kitchen) -> Bool {
   claim result == adds_no_twins_spec(was.normal, was.current, now.current)
 
-  twins = now.current.twin_keys()
+  twins = twin_sounds(now.current)
   if twins.is_empty() { return true }
-  (present, expected) = (was.current.twin_keys(), was.normal.twin_keys())
-  twins.all(key => present.has(key) or expected.has(key))
+  (present, expected) = (twin_sounds(was.current), twin_sounds(was.normal))
+  twins.all(sound => present.has(sound) or expected.has(sound))
 }
 
 pub spec fn adds_no_twins_spec(normal: Arrangement, was: Arrangement, now: Arrangement) -> Bool {
   opaque
 
-  every key: Text? {
-    if now.has_twins(key) { was.has_twins(key) or normal.has_twins(key) }
+  every sound: Text? {
+    if has_twins(now, sound) { has_twins(was, sound) or has_twins(normal, sound) }
   }
 }
 
@@ -170,7 +171,7 @@ fn inherits_feel(normal: Arrangement, added: Container) -> Bool {
   expected = normal.placements()
   added.feel is :unknown or expected.all(replaced => {
     feel = replaced.container.feel
-    key_of(replaced.container.name) != key_of(added.name)
+    sound_of(replaced.container.name) != sound_of(added.name)
       or feel == added.feel
       or (feel is :group(_)
         and expected.all(other => other.spot == replaced.spot or other.container.feel != feel))
@@ -180,7 +181,7 @@ fn inherits_feel(normal: Arrangement, added: Container) -> Bool {
 pub spec fn inherits_feel_spec(normal: Arrangement, added: Container) -> Bool {
   every usual: Spot, elsewhere: Spot {
     if normal.at(usual) is some(replaced)
-        and key_of(replaced.name) == key_of(added.name)
+        and sound_of(replaced.name) == sound_of(added.name)
         and (replaced.feel is :unknown
           or (elsewhere != usual and normal.at(elsewhere)?.feel == replaced.feel)) {
       added.feel == replaced.feel or added.feel is :unknown

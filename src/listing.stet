@@ -3,10 +3,14 @@
 import calls
 import unicode
 import ../share/limits { max_per_shelf, max_shelves }
-import ./arrangement { Arrangement, Container, ContainerName, Feel, Shelf, ShelfName, Spot, key_of }
-import ./change { check_has_no_comma, check_name_is_free, standing }
+import ./arrangement { Arrangement, Container, ContainerName, Feel, Shelf, ShelfName, Spot }
+import ./change { standing }
 import ./kitchen { Kitchen }
 import ./kitchen_rules
+import ./names {
+  check_has_no_comma, check_name_is_free_in_both, check_shelf_name_is_free,
+  has_distinct_spellings_spec,
+}
 
 // What each edit here has to keep to.
 spec fn only_describes(was: Kitchen, now: Kitchen) -> Bool {
@@ -52,10 +56,13 @@ pub fn add_shelf(edit kitchen: Kitchen, name: ShelfName, contents: Str) {
     invariant every container in containers { shelf_id < container.id <= kitchen.revision }
     invariant every container in containers { not container.name.has(',') }
     invariant containers.all_distinct(container => container.id)
-    invariant if (old kitchen.current).has_distinct_names() { kitchen.current.has_distinct_names() }
+    invariant if has_distinct_spellings_spec(old kitchen.current) {
+      has_distinct_spellings_spec(kitchen.current)
+    }
+
     invariant kitchen_rules.adds_no_twins_spec(kitchen.normal, old kitchen.current, kitchen.current)
 
-    check_container_name_is_free(kitchen, container_name)
+    check_name_is_free_in_both(kitchen.normal, kitchen.current, container_name)
     id = kitchen.new_id()
     containers.push(Container { id, name: container_name, feel: :group(id) })
     kitchen.current.shelves[shelf_id] = Shelf { name, containers }
@@ -97,13 +104,6 @@ fn read_names(contents: Str) -> List<ContainerName> {
 const name_too_long =
   "A name can have 40 characters. Put a comma between one container and the next."
 
-fn check_shelf_name_is_free(current: Arrangement, name: Str, for_id: Int? = none) {
-  key = key_of(name)
-  if current.shelves.any((id, shelf) => id != for_id and key_of(shelf.name) == key) {
-    fail calls.invalid("You already have a shelf called {name}.")
-  }
-}
-
 pub fn shelf(kitchen: Kitchen, id: Int) -> Shelf {
   kitchen.current.shelves.get(id) else fail calls.invalid("That shelf has been removed.")
 }
@@ -142,7 +142,10 @@ pub fn remove_shelf(edit kitchen: Kitchen, id: Int) {
         == (if spot.shelf_id == id { none } else { (old kitchen.current).at(spot) })
   }
 
-  prove if (old kitchen.current).has_distinct_names() { kitchen.current.has_distinct_names() }
+  prove if has_distinct_spellings_spec(old kitchen.current) {
+    has_distinct_spellings_spec(kitchen.current)
+  }
+
   prove if (old kitchen).is_sound() {
     kitchen.current.has_distinct_ids() and kitchen.normal.has_distinct_ids()
   }
@@ -162,26 +165,8 @@ pub fn rename_container(edit kitchen: Kitchen, id: Int, name: ContainerName) {
 
   if standing(kitchen.current, id).container.name == name { return }
   check_has_no_comma(name)
-  check_container_name_is_free(kitchen, name, for_id: id)
+  check_name_is_free_in_both(kitchen.normal, kitchen.current, name, for_id: id)
   describe(edit kitchen, it => if it.id == id { Container { ..it, name } } else { it })
-}
-
-// A container that's gone keeps its name until she has accepted that.
-fn check_container_name_is_free(kitchen: Kitchen, name: Str, for_id: Int? = none) {
-  claim if succeeds {
-    every spot: Spot {
-      if kitchen.current.at(spot) is some(other) and other.id != for_id {
-        key_of(other.name) != key_of(name)
-      }
-    }
-  }
-
-  check_name_is_free(kitchen.current, name, for_id)
-  check_name_is_free(kitchen.normal, name, for_id) catch _ {
-    fail calls.invalid(
-      "Your report says that {name} ran out. Accept that before you use its name again."
-    )
-  }
 }
 
 // Whatever already felt like one of them now feels like them all.

@@ -1,6 +1,7 @@
 // Whether a shelf is in order: each container that the cook expects there is in its spot, with only
 // new ones to their right. A replacement counts as the container that it replaces.
-import ./arrangement { Arrangement, Container, Placed, Spot, are_namesakes, is_same_name, key_of }
+import ./arrangement { Arrangement, Container, Placed, Spot }
+import ./names { has_distinct_spellings_spec, mean_the_same, mean_the_same_spec, sound_of }
 
 pub spec fn is_in_order(normal: Arrangement, current: Arrangement, shelf_id: Int) -> Bool {
   opaque
@@ -25,7 +26,7 @@ pub spec fn replaces(
 
   not normal.has_container(added.id)
     and not current.has_container(expected.id)
-    and are_namesakes(added.name, expected.name, normal, current)
+    and mean_the_same_spec(added.name, expected.name, normal, current)
 }
 
 // Whether she doesn't expect it, and it replaces nothing.
@@ -88,15 +89,15 @@ fn spots_left_for(
     result.has(spot) == stands_for(normal, current, Placed { container, spot })
   }
 
-  vacant = gone.get(key_of(container.name)) else return []
+  vacant = gone.get(sound_of(container.name)) else return []
   vacant.filter(spot => {
     normal.at(spot) is some(expected)
-      and is_same_name(container.name, expected.name, normal, current)
+      and mean_the_same(container.name, expected.name, normal, current)
   })
 }
 
-// The spots of the containers that are gone, by their names' keys. She may expect two of one name,
-// if she added one while the report had the other as gone.
+// The spots of the containers that are gone, by their names' sounds. She may expect two of one
+// name, if she added one while the report had the other as gone.
 fn gone_by_name(normal: Arrangement, current: Arrangement) -> Map<Text?, List<Spot>> {
   claim lists_the_gone(result, normal, current)
 
@@ -104,16 +105,16 @@ fn gone_by_name(normal: Arrangement, current: Arrangement) -> Map<Text?, List<Sp
   var gone = Map<Text?, List<Spot>>()
   expected = normal.placements()
   for index, Placed { container, spot } in expected {
-    invariant every key: Text?, listed: Spot {
-      (gone.get(key) is some(spots) and spots.has(listed)) == any it in expected[..index] {
+    invariant every sound: Text?, listed: Spot {
+      (gone.get(sound) is some(spots) and spots.has(listed)) == any it in expected[..index] {
         it.spot == listed
           and not present_ids.has(it.container.id)
-          and key_of(it.container.name) == key
+          and sound_of(it.container.name) == sound
       }
     }
 
     if not present_ids.has(container.id) {
-      gone.get_or_insert(key_of(container.name), []).push(spot)
+      gone.get_or_insert(sound_of(container.name), []).push(spot)
     }
   }
 
@@ -125,11 +126,11 @@ spec fn lists_the_gone(
   normal: Arrangement,
   current: Arrangement,
 ) -> Bool {
-  every key: Text?, spot: Spot {
-    (gone.get(key) is some(spots) and spots.has(spot))
+  every sound: Text?, spot: Spot {
+    (gone.get(sound) is some(spots) and spots.has(spot))
       == (normal.at(spot) is some(it)
         and not current.has_container(it.id)
-        and key_of(it.name) == key)
+        and sound_of(it.name) == sound)
   }
 }
 
@@ -164,7 +165,7 @@ pub spec fn stands_for(normal: Arrangement, current: Arrangement, it: Placed) ->
 pub fn with_replacements(normal: Arrangement, current: Arrangement) -> Arrangement {
   claim result.has_shelves_of(normal) and is_filled_in(result, normal, current)
   claim if normal.has_distinct_ids() and current.has_distinct_ids() { result.has_distinct_ids() }
-  claim if current.has_distinct_names() { leaves_out_only_new(result, normal, current) }
+  claim if has_distinct_spellings_spec(current) { leaves_out_only_new(result, normal, current) }
 
   (expected_ids, gone) = (normal.ids(), gone_by_name(normal, current))
   var wanted = normal
@@ -180,7 +181,7 @@ pub fn with_replacements(normal: Arrangement, current: Arrangement) -> Arrangeme
       wanted.has_distinct_ids()
     }
 
-    invariant if current.has_distinct_names() {
+    invariant if has_distinct_spellings_spec(current) {
       every it in present[..index] {
         normal.has_container(it.container.id)
           or wanted.has_container(it.container.id)
@@ -201,7 +202,7 @@ pub fn with_replacements(normal: Arrangement, current: Arrangement) -> Arrangeme
 // Even if the shelves have twins, nothing else replaces the container that the one at `spot` does.
 proof fn has_one_replacement(normal: Arrangement, current: Arrangement, spot: Spot, home: Spot) {
   claim every other: Spot {
-    if current.has_distinct_names()
+    if has_distinct_spellings_spec(current)
         and normal.at(home) is some(expected)
         and current.at(spot) is some(a)
         and current.at(other) is some(b)

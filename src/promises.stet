@@ -1,9 +1,10 @@
 // What the cook's report has to say, for claims to use. None of this is built. It repeats the
 // wording in findings.stet on purpose, so that one slip can't change both.
 import ../share/words { capitalized, from_the_left, ordinal }
-import ./arrangement { Arrangement, Container, Feel, Placed, Spot, are_namesakes }
+import ./arrangement { Arrangement, Container, Feel, Placed, Spot }
 import ./differences { Difference, MixUp }
 import ./findings { Findings, spot_in_words }
+import ./names { mean_the_same_spec }
 import ./order { replaces }
 
 // All that a report on those shelves promises. A saved kitchen always meets the condition.
@@ -62,7 +63,7 @@ pub spec fn is_real(mix_up: MixUp, normal: Arrangement, current: Arrangement) ->
   (expected, found) = (mix_up.expected, mix_up.found)
   normal.at(mix_up.spot) == expected
     and current.at(mix_up.spot) == found
-    and not are_namesakes(found.name, expected.name, normal, current)
+    and not mean_the_same_spec(found.name, expected.name, normal, current)
     and mix_up.is_certain
       == (found.feel is not :unknown and is_known_by(found.feel, expected, normal, current))
     and (mix_up.is_certain
@@ -122,7 +123,7 @@ pub spec fn directs_her(
 
 spec fn is_stocked(normal: Arrangement, current: Arrangement, spot: Spot, name: Text) -> Bool {
   current.at(spot) is some(container)
-    and are_namesakes(container.name, name, normal, current)
+    and mean_the_same_spec(container.name, name, normal, current)
     and not container.is_empty
 }
 

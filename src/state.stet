@@ -7,6 +7,7 @@ import server/saved_state
 import server/store
 import ./kitchen { Kitchen }
 import ./kitchen_rules
+import ./names { has_distinct_spellings }
 
 // A form shows the message that follows each `where`.
 pub type UserName = Text
@@ -235,13 +236,14 @@ fn guard_names_and_feels(before: State, after: State, edit tx: saved_state.Tx) {
   proved require kept_groups_stay
 
   // A proof starts from any rows at all, so this lets off a kitchen that already broke it.
-  names_differ = all_kitchen_changes(before, after, (_, old_kitchen, new_kitchen) => {
+  spellings_differ = all_kitchen_changes(before, after, (_, old_kitchen, new_kitchen) => {
     now = new_kitchen else return true
-    now.current.names_differ() or (old_kitchen is some(was) and not was.current.names_differ())
+    has_distinct_spellings(now.current)
+      or (old_kitchen is some(was) and not has_distinct_spellings(was.current))
   })
 
-  kept_names_differ = tx.keeps_rule("no two containers share a name", names_differ)
-  proved require kept_names_differ
+  kept_spellings_differ = tx.keeps_rule("no two containers share a name", spellings_differ)
+  proved require kept_spellings_differ
 
   // That goes by spelling, since a kitchen may have been saved with two that only sound the same.
   no_twins = each_kitchen_keeps(before, after, (_, was, now) => {

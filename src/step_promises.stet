@@ -1,7 +1,7 @@
 // What following the steps has to achieve, and the lemmas that show it. None of this is built.
 import ../share/words { from_the_left }
-import ./arrangement
-import ./arrangement { Arrangement, Container, Placed, Spot, key_of }
+import ./arrangement { Arrangement, Container, Placed, Spot }
+import ./names { has_distinct_spellings_spec, has_twins, sound_of }
 import ./order { is_filled_in, is_in_order, is_new, leaves_out_only_new, replaces }
 import ./putting_back { PuttingBack }
 import ./steps { Plan, Step }
@@ -29,7 +29,7 @@ pub spec fn leaves_a_gap(gone: Placed, normal: Arrangement, current: Arrangement
   has_namesake = any spot: Spot {
     spot != gone.spot
       and normal.at(spot) is some(other)
-      and key_of(other.name) == key_of(gone.container.name)
+      and sound_of(other.name) == sound_of(gone.container.name)
   }
 
   normal.at(gone.spot) == gone.container
@@ -74,7 +74,7 @@ spec fn gap_in_words(gone: Placed, current: Arrangement) -> Text {
 
 // What's true of every saved kitchen.
 pub spec fn can_plan(normal: Arrangement, current: Arrangement) -> Bool {
-  normal.has_distinct_ids() and current.has_distinct_ids() and current.has_distinct_names()
+  normal.has_distinct_ids() and current.has_distinct_ids() and has_distinct_spellings_spec(current)
 }
 
 // Whether the step can be done as it says, and takes the shelves from `was` to `now`.
@@ -617,7 +617,7 @@ proof fn ends_in_order(
 
 proof fn twins_stay(was: Arrangement, now: Arrangement) {
   require was.has_distinct_ids() and has_same_containers(was, now)
-  claim every key: Text? { now.has_twins(key) == was.has_twins(key) }
+  claim every sound: Text? { has_twins(now, sound) == has_twins(was, sound) }
 
   prove every spot: Spot {
     if was.at(spot) is some(it) { now.holds(it) }

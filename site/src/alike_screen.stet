@@ -1,7 +1,7 @@
 // The cook's notes of which containers feel alike.
 import widgets/combobox { MultiSelect, Option }
 import widgets/toasts
-import ../../share/names { is_found_by }
+import ../../share/hearing { is_found_by }
 import ../../share/words { capitalized, listed }
 import ../../src/alike { Group, Named }
 import ./layout { Shell }

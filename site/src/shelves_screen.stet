@@ -1,5 +1,5 @@
 // The cook's shelves, where she lists them and looks things up.
-import ../../share/names { is_found_by }
+import ../../share/hearing { is_found_by }
 import ../../share/words { capitalized, from_the_left }
 import ../../src/shelf_views { ShelfView, ShelvesView }
 import ../../src/shelves

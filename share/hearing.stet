@@ -1,4 +1,5 @@
-// What counts as the same name, to the server and to the page's searches.
+// The differences between names that she can't hear, which the page's searches ignore. The server
+// ignores them too, and src/names.stet has the rest of what makes two names the same.
 import text_search
 import unicode
 
