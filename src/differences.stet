@@ -1,8 +1,8 @@
 // How the shelves as they are now differ from the normal ones, which the cook's fingers know.
 import ./arrangement { Arrangement, Container, Feel, Placed, Spot }
 import ./names { mean_the_same }
-import ./order { replacements, stands_for }
 import ./promises
+import ./replacements { Replacement, all_replacements, lists_the_replacements, stands_for }
 
 pub type Difference =
   | added(actual: Placed)
@@ -113,7 +113,7 @@ pub fn mix_ups(normal: Arrangement, current: Arrangement) -> List<MixUp> {
 
   claim result.all_distinct(mix_up => mix_up.spot)
 
-  replacing = replacements(normal, current)
+  replacing = all_replacements(normal, current)
   var all = List<MixUp>()
   present = current.placements()
   for index, Placed { container: found, spot } in present {
@@ -142,21 +142,21 @@ pub fn mix_ups(normal: Arrangement, current: Arrangement) -> List<MixUp> {
 
 // Her fingers may know the container that she expects at that spot, or the one that has replaced
 // it.
-fn is_known_by(feel: Feel, expected: Container, spot: Spot, replacing: [Placed]) -> Bool {
-  expected.feel == feel or replacing.any(it => it.spot == spot and it.container.feel == feel)
+fn is_known_by(feel: Feel, expected: Container, spot: Spot, replacing: [Replacement]) -> Bool {
+  expected.feel == feel or replacing.any(it => it.home == spot and it.container.feel == feel)
 }
+
+// ## Lemmas
 
 proof fn knows_each_feel(
   feel: Feel,
   expected: Container,
   spot: Spot,
-  replacing: [Placed],
+  replacing: [Replacement],
   normal: Arrangement,
   current: Arrangement,
 ) {
-  require normal.at(spot) == expected and every it: Placed {
-    replacing.has(it) == (current.holds(it.container) and stands_for(normal, current, it))
-  }
+  require normal.at(spot) == expected and lists_the_replacements(replacing, normal, current)
 
   claim is_known_by(feel, expected, spot, replacing)
     == promises.is_known_by(feel, expected, normal, current)
@@ -164,13 +164,12 @@ proof fn knows_each_feel(
   prove every there: Spot {
     if current.at(there) is some(container)
         and container.feel == feel
-        and stands_for(normal, current, Placed { container, spot }) {
+        and stands_for(normal, current, container, spot) {
       is_known_by(feel, expected, spot, replacing)
     }
   } by {
-    if current.at(there) is some(container)
-        and stands_for(normal, current, Placed { container, spot }) {
-      prove replacing.has(Placed { container, spot })
+    if current.at(there) is some(container) and stands_for(normal, current, container, spot) {
+      prove replacing.has(Replacement { container, home: spot })
     }
   }
 }

@@ -5,7 +5,7 @@ import ./arrangement { Arrangement, Container, Feel, Placed, Spot }
 import ./differences { Difference, MixUp }
 import ./findings { Findings, spot_in_words }
 import ./names { mean_the_same_spec }
-import ./order { replaces }
+import ./replacements { replaces }
 
 // All that a report on those shelves promises. A saved kitchen always meets the condition.
 pub spec fn is_faithful(found: Findings, normal: Arrangement, current: Arrangement) -> Bool {

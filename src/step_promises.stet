@@ -2,8 +2,9 @@
 import ../share/words { from_the_left }
 import ./arrangement { Arrangement, Container, Placed, Spot }
 import ./names { has_distinct_spellings_spec, has_twins, sound_of }
-import ./order { is_filled_in, is_in_order, is_new, leaves_out_only_new, replaces }
+import ./order { is_in_order }
 import ./putting_back { PuttingBack }
+import ./replacements { is_filled_in, is_new, leaves_out_only_new, replaces }
 import ./steps { Plan, Step }
 
 // Whether following the steps leads to `end`, where every shelf is in order unless the plan names a

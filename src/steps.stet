@@ -2,7 +2,7 @@
 // belong on a shelf, in her order. step_promises.stet has the terms that the claims use.
 import ../share/limits { max_per_shelf }
 import ./arrangement { Arrangement, Container, Placed, Spot }
-import ./order { with_replacements }
+import ./replacements { with_replacements }
 import ./step_promises {
   all_end_in_order, are_home, are_lined_up, are_settled, can_plan, gaps_are_real, has_gap,
   has_had_turn, has_moved, has_same_containers, hers_are_wanted, hers_on, hers_settles, is_on,
