@@ -1,14 +1,16 @@
 // The fewest moves that put the shelves in order. `hers` is always the ids of the containers that
-// belong on a shelf, in her order. step_promises.stet has the terms that the claims use.
+// belong on a shelf, in her order. step_promises.stet says what `plan` achieves, and
+// step_lemmas.stet has the terms that the other claims use.
 import ../share/limits { max_per_shelf }
 import ./arrangement { Arrangement, Container, Placed, Spot }
 import ./replacements { with_replacements }
-import ./step_promises {
-  all_end_in_order, are_home, are_lined_up, are_settled, can_plan, gaps_are_real, has_gap,
-  has_had_turn, has_moved, has_same_containers, hers_are_wanted, hers_on, hers_settles, is_on,
-  is_step, leads, leads_on, leaves_a_gap, new_one_settles, only_tends, position_of, puts_in_order,
-  rank, settled_are_lined_up, spot_of, step_has_moved, tends_on, turns_last,
+import ./step_lemmas {
+  all_end_in_order, are_home, are_lined_up, are_settled, gaps_are_real, has_gap, has_had_turn,
+  has_moved, has_same_containers, hers_are_wanted, hers_on, hers_settles, is_on, leads_on,
+  new_one_settles, only_tends, position_of, rank, settled_are_lined_up, spot_of, step_has_moved,
+  tends_on, turns_last,
 }
+import ./step_promises { can_plan, is_step, leads, leaves_a_gap, puts_in_order }
 
 // The spots assume that the earlier steps are done. `after` names what's then to its left.
 pub data Step { container: Container, from: Spot, to: Spot, after: Text? }
