@@ -139,7 +139,7 @@ pub fn Kitchen.accept(edit self, revision: Int) {
 }
 
 // The same for one shelf of that page. Returns what to put in her history. Its claims are just what
-// `State.rules` needs, and `report.accepts_just_that_shelf` has the rest.
+// `State.rules` needs, and `acceptances.accepts_just_that_shelf` has the rest.
 pub fn Kitchen.accept_shelf(edit self, revision: Int, shelf_id: Int) -> Text {
   spec was = old self
   claim if succeeds {

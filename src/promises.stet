@@ -4,8 +4,10 @@ import ../share/words { capitalized, from_the_left, ordinal }
 import ./arrangement { Arrangement, Container, Feel, Placed, Spot }
 import ./differences { Difference, MixUp }
 import ./findings { Findings, spot_in_words }
+import ./kitchen { Kitchen }
 import ./names { mean_the_same_spec }
 import ./replacements { replaces }
+import ./report { Report }
 
 // All that a report on those shelves promises. A saved kitchen always meets the condition.
 pub spec fn is_faithful(found: Findings, normal: Arrangement, current: Arrangement) -> Bool {
@@ -225,5 +227,15 @@ pub spec fn tells_nothing_else(found: Findings, normal: Arrangement, current: Ar
           and tells(text, current, shelf.id, difference)
       }
     }
+  }
+}
+
+// ## Visitors
+
+pub spec fn names_each_visitor(report: Report, kitchen: Kitchen) -> Bool {
+  report.visitors.size == kitchen.visits.size and every id, visit in kitchen.visits {
+    report.visitors.any(visitor => {
+      visitor.id == id and visitor.name == visit.name and visitor.change_count == visit.changes.size
+    })
   }
 }

@@ -1,7 +1,7 @@
-// The cook's report, and her acceptance of it.
+// The cook's report, and her acceptance of it. promises.stet and acceptances.stet say what's proved
+// of them.
 import server/backend { Tx, User }
 import ./access
-import ./arrangement { Arrangement }
 import ./findings { Findings, findings }
 import ./history
 import ./history { Event }
@@ -11,7 +11,7 @@ import ./promises
 import ./requests { Request, requests_in }
 import ./state { State }
 import ./steps { plan }
-import ./ties { is_tied, ties }
+import ./ties { ties }
 
 // What she can accept, which `revision` stands for. `step_count` moves would put it back, and
 // `out_of_order` has the ids of the shelves that she can ask about. `ties` says why she can't
@@ -46,7 +46,7 @@ export query mine(user: User, db: State) -> Report? {
   // others.
   claim if succeeds and result is some(sent) and access.find_own_kitchen(db, user) is some(saved) {
     promises.is_faithful(sent.changes.findings, saved.normal, saved.current)
-      and names_each_visitor(sent, saved)
+      and promises.names_each_visitor(sent, saved)
       and saved.shown_at(sent.changes.revision) == saved.current
   }
 
@@ -54,17 +54,9 @@ export query mine(user: User, db: State) -> Report? {
   report_on(kitchen, history.events_before(db, user, none, lately_count).events)
 }
 
-spec fn names_each_visitor(report: Report, kitchen: Kitchen) -> Bool {
-  report.visitors.size == kitchen.visits.size and every id, visit in kitchen.visits {
-    report.visitors.any(visitor => {
-      visitor.id == id and visitor.name == visit.name and visitor.change_count == visit.changes.size
-    })
-  }
-}
-
 fn report_on(kitchen: Kitchen, lately: [Event]) -> Report {
   // Everyone who hasn't checked out is named.
-  claim names_each_visitor(result, kitchen)
+  claim promises.names_each_visitor(result, kitchen)
   claim result.changes.findings == findings(kitchen.normal, kitchen.current)
 
   // The revision that her page sends back is the one for the shelves that it told her about.
@@ -113,78 +105,4 @@ export mutation accept_shelf(
   sentence = kitchen.accept_shelf(revision, shelf_id)
   db.save_kitchen(user.id, kitchen)
   db.tell_cook(edit tx, user.id, sentence)
-}
-
-// Nothing calls this. As a claim on `accept`, it would hide that one's body from the rules' proofs.
-pub fn accepts_just_what_was_shown(
-  user: User,
-  edit db: State,
-  edit tx: Tx,
-  revision: Int,
-) -> ProofOnly<Bool> {
-  claim result
-
-  was = access.find_own_kitchen(db, user) else return proof_only(true)
-  is_at_limit = db.entries_today(tx.user_id, tx.now) >= 2000
-  accept(user, edit db, edit tx, revision) catch _ {
-    return proof_only(was.shown_at(revision) is none or is_at_limit)
-  }
-
-  now = access.find_own_kitchen(db, user) else return proof_only(false)
-  proof_only(
-    was.shown_at(revision) == now.normal
-      and identical(now.current, was.current)
-      and identical(now.visits, was.visits)
-      and now.follows(was)
-  )
-}
-
-// The same for `accept_shelf`.
-pub fn accepts_just_that_shelf(
-  user: User,
-  edit db: State,
-  edit tx: Tx,
-  revision: Int,
-  shelf_id: Int,
-) -> ProofOnly<Bool> {
-  claim result
-
-  was = access.find_own_kitchen(db, user) else return proof_only(true)
-  is_at_limit = db.entries_today(tx.user_id, tx.now) >= 2000
-  spec is_possible = was.shown_at(revision) is some(shown)
-    and shown.shelves.has(shelf_id)
-    and not is_tied(was.normal, shown, shelf_id)
-  accept_shelf(user, edit db, edit tx, revision, shelf_id) catch _ {
-    return proof_only(if was.is_sound() { not is_possible or is_at_limit })
-  }
-
-  now = access.find_own_kitchen(db, user) else return proof_only(false)
-  heard = was.shown_at(revision) else return proof_only(false)
-  prove takes_only(shelf_id, heard, was.normal, now.normal)
-  prove if was.is_sound() { is_possible }
-  prove if was.is_sound() { forgets_nothing(heard, was.normal, now.normal) }
-  proof_only(
-    takes_only(shelf_id, heard, was.normal, now.normal)
-      and (if was.is_sound() {
-        is_possible and forgets_nothing(heard, was.normal, now.normal)
-      })
-      and identical(now.current, was.current)
-      and identical(now.visits, was.visits)
-      and now.follows(was)
-  )
-}
-
-// Whether she expects that shelf as it was shown, and each other one as she did before.
-spec fn takes_only(shelf_id: Int, shown: Arrangement, was: Arrangement, now: Arrangement) -> Bool {
-  every id: Int {
-    now.shelves.get(id) == if id == shelf_id { shown.shelves.get(id) } else { was.shelves.get(id) }
-  }
-}
-
-// Whether she still expects each container that she did, unless she was told that it's gone. One
-// that she had stopped expecting could run out without her hearing of it.
-spec fn forgets_nothing(shown: Arrangement, was: Arrangement, now: Arrangement) -> Bool {
-  every id: Int {
-    if was.has_container(id) and shown.has_container(id) { now.has_container(id) }
-  }
 }
