@@ -3,6 +3,7 @@
 import server/backend { Tx, User }
 import ./access
 import ./arrangement { Arrangement }
+import ./promised_limits
 import ./report
 import ./state { State }
 import ./ties { is_tied }
@@ -16,7 +17,7 @@ pub fn accepts_just_what_was_shown(
   claim result
 
   was = access.find_own_kitchen(db, user) else return proof_only(true)
-  is_at_limit = db.entries_today(tx.user_id, tx.now) >= 2000
+  is_at_limit = db.entries_today(tx.user_id, tx.now) >= promised_limits.entries_a_day
   report.accept(user, edit db, edit tx, revision) catch _ {
     return proof_only(was.shown_at(revision) is none or is_at_limit)
   }
@@ -40,7 +41,7 @@ pub fn accepts_just_that_shelf(
   claim result
 
   was = access.find_own_kitchen(db, user) else return proof_only(true)
-  is_at_limit = db.entries_today(tx.user_id, tx.now) >= 2000
+  is_at_limit = db.entries_today(tx.user_id, tx.now) >= promised_limits.entries_a_day
   spec is_possible = was.shown_at(revision) is some(shown)
     and shown.shelves.has(shelf_id)
     and not is_tied(was.normal, shown, shelf_id)

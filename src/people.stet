@@ -5,6 +5,7 @@ import server/backend { Now, Tx, User }
 import ../share/limits { invitation_days, max_people }
 import ./access
 import ./invitation_mail
+import ./promised_limits
 import ./state { Invitation, State }
 
 const max_invitations_a_day = 40
@@ -49,9 +50,9 @@ fn count_invitation(
   email: Str,
   now: Moment,
 ) {
-  claim if succeeds { invited_at.size <= 40 }
+  claim if succeeds { invited_at.size <= promised_limits.invitations_a_day }
   claim if succeeds {
-    invited_addresses.count(((address, _)) => address == email) <= 3
+    invited_addresses.count(((address, _)) => address == email) <= promised_limits.invitations_to_an_address
   }
 
   invited_addresses.retain(((_, at)) => now - at < 24h)

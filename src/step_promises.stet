@@ -4,6 +4,7 @@ import ../share/words { from_the_left }
 import ./arrangement { Arrangement, Placed, Spot }
 import ./names { has_distinct_spellings_spec, sound_of }
 import ./order { is_in_order }
+import ./promised_limits
 import ./putting_back { PuttingBack }
 import ./replacements { replaces }
 import ./steps { Plan, Step }
@@ -17,7 +18,7 @@ pub spec fn puts_in_order(
   end: Arrangement,
 ) -> Bool {
   leads(plan.steps, current, end) and match plan.no_room {
-    some(no_room) => end.row(no_room.shelf_id).size >= 30
+    some(no_room) => end.row(no_room.shelf_id).size >= promised_limits.per_shelf
     none => every shelf_id: Int {
       plan.gone.any(it => it.spot.shelf_id == shelf_id) or is_in_order(normal, end, shelf_id)
     }
@@ -48,13 +49,14 @@ pub spec fn leaves_a_gap(gone: Placed, normal: Arrangement, current: Arrangement
 pub spec fn tells_the_plan(sent: PuttingBack, plan: Plan, current: Arrangement) -> Bool {
   opaque
 
-  sent.steps.size == min(plan.steps.size, 10)
+  shown = promised_limits.shown_steps
+  sent.steps.size == min(plan.steps.size, shown)
     and (every i in 0..sent.steps.size {
       sent.steps[i].id == plan.steps[i].container.id
         and sent.steps[i].to == plan.steps[i].to
         and sent.steps[i].sentence == step_in_words(plan.steps[i], current)
     })
-    and (if plan.steps.size > 10 { sent.notes.has("And {plan.steps.size - 10} more.") })
+    and (if plan.steps.size > shown { sent.notes.has("And {plan.steps.size - shown} more.") })
     and (if plan.no_room is some(it) {
       sent.notes.has("There's no room on {current.shelf_name(it.shelf_id)} for {it.name}.")
     })
@@ -88,7 +90,7 @@ pub spec fn is_step(step: Step, was: Arrangement, now: Arrangement) -> Bool {
     and now.at(to) == step.container
     and now.has_only_at(id, to)
     and now.differs_only_in(id, was)
-    and now.row(to.shelf_id).size <= 30
+    and now.row(to.shelf_id).size <= promised_limits.per_shelf
     and step.after == now.row(to.shelf_id).get(to.position - 2)?.name
 }
 

@@ -3,6 +3,7 @@
 // step_lemmas.stet has the terms that the other claims use.
 import ../share/limits { max_per_shelf }
 import ./arrangement { Arrangement, Container, Placed, Spot }
+import ./promised_limits
 import ./replacements { with_replacements }
 import ./step_lemmas {
   all_end_in_order, are_home, are_lined_up, are_settled, gaps_are_real, has_gap, has_had_turn,
@@ -61,7 +62,10 @@ fn Tidying.put_all_in_order(
   }
 
   claim identical(@start, old @start)
-  claim if fails full { @shelves.row(full.shelf_id).size >= 30 }
+  claim if fails full {
+    @shelves.row(full.shelf_id).size >= promised_limits.per_shelf
+  }
+
   claim if succeeds and is_sound {
     has_same_containers(current, @shelves) and every id: Int {
       if wanted.shelves.has(id) { has_had_turn(id, wanted, current, wanted_ids, @shelves) }
@@ -104,7 +108,10 @@ fn Tidying.put_all_in_order(
 fn Tidying.bring_home(edit self, shelf_id: Int, hers: [Int]) {
   spec was = old @shelves
   claim identical(@start, old @start)
-  claim if fails full { @shelves.row(full.shelf_id).size >= 30 }
+  claim if fails full {
+    @shelves.row(full.shelf_id).size >= promised_limits.per_shelf
+  }
+
   claim if succeeds and was.has_distinct_ids() {
     only_tends(shelf_id, hers, was, @shelves) and are_home(@shelves, shelf_id, hers)
   }
@@ -131,7 +138,10 @@ fn Tidying.put_in_order(edit self, shelf_id: Int, hers: [Int], wanted_ids: Set<I
     and hers.all_distinct(id => id)
     and every id in hers { wanted_ids.has(id) }
   claim identical(@start, old @start)
-  claim if fails full { @shelves.row(full.shelf_id).size >= 30 }
+  claim if fails full {
+    @shelves.row(full.shelf_id).size >= promised_limits.per_shelf
+  }
+
   claim if succeeds and is_sound {
     only_tends(shelf_id, hers, was, @shelves)
       and are_home(@shelves, shelf_id, hers)
@@ -276,7 +286,10 @@ fn Tidying.move_into_her_order(edit self, shelf_id: Int, hers: [Int], index: Int
 
 fn Tidying.move_after(edit self, id: Int, shelf_id: Int, left_id: Int) {
   claim identical(@start, old @start)
-  claim if fails full { @shelves.row(full.shelf_id).size >= 30 }
+  claim if fails full {
+    @shelves.row(full.shelf_id).size >= promised_limits.per_shelf
+  }
+
   claim if succeeds and (old @shelves).has_distinct_ids() {
     has_moved(id, shelf_id, old @shelves, @shelves)
       and position_of(@shelves, id) == position_of(@shelves, left_id) + 1
@@ -290,7 +303,10 @@ fn Tidying.move_after(edit self, id: Int, shelf_id: Int, left_id: Int) {
 
 fn Tidying.move_to_right_end(edit self, id: Int, shelf_id: Int) {
   claim identical(@start, old @start)
-  claim if fails full { @shelves.row(full.shelf_id).size >= 30 }
+  claim if fails full {
+    @shelves.row(full.shelf_id).size >= promised_limits.per_shelf
+  }
+
   claim if succeeds and (old @shelves).has_distinct_ids() {
     has_moved(id, shelf_id, old @shelves, @shelves) and every other: Int {
       if other != id and is_on(@shelves, other, shelf_id) {
@@ -305,7 +321,10 @@ fn Tidying.move_to_right_end(edit self, id: Int, shelf_id: Int) {
 fn Tidying.move(edit self, id: Int, to: Spot) {
   spec others = (old @shelves).row_without(to.shelf_id, id)
   claim identical(@start, old @start)
-  claim if fails full { @shelves.row(full.shelf_id).size >= 30 }
+  claim if fails full {
+    @shelves.row(full.shelf_id).size >= promised_limits.per_shelf
+  }
+
   claim if succeeds {
     @shelves.row(to.shelf_id).size == others.size + 1
       and every i in 0..to.position - 1 { @shelves.row(to.shelf_id)[i] == others[i] }
