@@ -1,5 +1,5 @@
-// Proves that accepting makes normal just what her report showed. Nothing calls this code. As claims
-// on the mutations, these would hide their bodies from the rules' proofs.
+// Proves that accepting makes normal just what her report showed. Nothing calls this code. As
+// claims on the mutations, these would hide their bodies from the rules' proofs.
 import server/backend { Tx, User }
 import ./access
 import ./arrangement { Arrangement }

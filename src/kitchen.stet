@@ -191,6 +191,12 @@ pub fn Kitchen.record_own(edit self, change: Change) -> Text {
   }
 
   @outdate_reports()
+
+  // With `keeps_change_rules` all at once, the proof is near the prover's budget.
+  prove keeps_requests_spec(old @requests, @requests, @normal, @current)
+  prove keeps_unaccepted_spec(old self, self)
+  prove if (old self).is_sound() { @is_sound() }
+  prove keeps_shelf_rules(old self, self)
   words
 }
 

@@ -263,6 +263,19 @@ pub spec fn keeps_requests_spec(
   }
 }
 
+// The same, but only if the shelves or what's normal have changed. Written out in the store's rule,
+// this can't be proved of withdrawing a request.
+pub fn ends_met_requests(was: Kitchen, now: Kitchen) -> Bool {
+  claim result == ends_met_requests_spec(was, now)
+
+  (now.current == was.current and now.normal == was.normal) or keeps_requests(was, now)
+}
+
+pub spec fn ends_met_requests_spec(was: Kitchen, now: Kitchen) -> Bool {
+  (now.current == was.current and now.normal == was.normal)
+    or keeps_requests_spec(was.requests, now.requests, now.normal, now.current)
+}
+
 // What her history has to say if she has made or withdrawn a request. It's none if any other
 // request has changed too, or she has asked for a shelf that's in order.
 pub fn request_entry(was: Kitchen, now: Kitchen) -> Text? {

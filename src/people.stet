@@ -52,7 +52,8 @@ fn count_invitation(
 ) {
   claim if succeeds { invited_at.size <= promised_limits.invitations_a_day }
   claim if succeeds {
-    invited_addresses.count(((address, _)) => address == email) <= promised_limits.invitations_to_an_address
+    invited_addresses.count(((address, _)) => address == email)
+      <= promised_limits.invitations_to_an_address
   }
 
   invited_addresses.retain(((_, at)) => now - at < 24h)

@@ -4,7 +4,7 @@ import calls
 import server/backend { Tx, User }
 import ./access
 import ./kitchen { Kitchen }
-import ./kitchen_rules { request_entry }
+import ./kitchen_rules { ends_met_requests_spec, request_entry }
 import ./listing
 import ./order { out_of_order }
 import ./state { State }
@@ -50,6 +50,7 @@ pub fn drop_request(edit kitchen: Kitchen, shelf_id: Int) -> Text {
   proved require kitchen.requests.has(shelf_id)
   claim identical(kitchen, Kitchen { ..old kitchen, requests: kitchen.requests })
   claim request_entry(old kitchen, kitchen) == result
+  claim ends_met_requests_spec(old kitchen, kitchen)
 
   kitchen.requests.retain(id => id != shelf_id)
   "You withdrew your request for {kitchen.current.shelf_name(shelf_id)}."

@@ -319,11 +319,8 @@ fn guard_requests(before: State, after: State, edit tx: saved_state.Tx) {
   kept_requests_stand = tx.keeps_rule("only the cook makes or withdraws a request", requests_stand)
   proved require kept_requests_stand
 
-  requests_end = each_kitchen_keeps(before, after, (_, was, now) => {
-    (now.current == was.current and now.normal == was.normal)
-      or kitchen_rules.keeps_requests(was, now)
-  })
-
+  requests_end =
+    each_kitchen_keeps(before, after, (_, was, now) => kitchen_rules.ends_met_requests(was, now))
   kept_requests_end = tx.keeps_rule("a request ends once its shelf is in order", requests_end)
   proved require kept_requests_end
 }
