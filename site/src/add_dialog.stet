@@ -4,9 +4,10 @@ import widgets/dialog
 import ../../src/arrangement { ContainerName, Spot }
 import ../../src/change { Likeness }
 import ../../src/shelf_views { ShelvesView }
-import ./change_dialogs { DialogHeader, report }
+import ./change_dialogs { DialogHeader }
 import ./layout { Field }
 import ./place_fields { PlaceFields }
+import ./saving { save_change }
 
 pub view AddDialog(kitchen: ShelvesView, first_shelf_id: Int, on.done: Int, on.close) {
   var shelf_id = first_shelf_id
@@ -15,7 +16,7 @@ pub view AddDialog(kitchen: ShelvesView, first_shelf_id: Int, on.done: Int, on.c
 
   fn send(name: ContainerName, feels_like: Text) {
     to = Spot { shelf_id: @shelf_id, position: @position else return }
-    await report(kitchen.cook_id, @decision.seen, :add(name.trim(), likeness(feels_like), to))
+    await save_change(kitchen.cook_id, @decision.seen, :add(name.trim(), likeness(feels_like), to))
     await on.done(to.shelf_id)
   }
 

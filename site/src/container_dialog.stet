@@ -8,9 +8,10 @@ import ../../src/arrangement { Spot }
 import ../../src/change { Change }
 import ../../src/shelf_views { ContainerView, ShelvesView }
 import ../../src/shelves
-import ./change_dialogs { DialogHeader, report }
+import ./change_dialogs { DialogHeader }
 import ./layout { Field }
 import ./place_fields { PlaceFields }
+import ./saving { save_change }
 
 type Contents = stocked | empty
 
@@ -28,7 +29,7 @@ pub view ContainerDialog(
   live is_gone = container.standing is :gone
 
   fn send(change: Change, on_shelf: Int) {
-    await report(kitchen.cook_id, @decision.seen, change)
+    await save_change(kitchen.cook_id, @decision.seen, change)
     await on.done(on_shelf)
   }
 

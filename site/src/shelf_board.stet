@@ -3,8 +3,9 @@ import calls { Seen }
 import extra/sortable
 import ../../src/arrangement { Spot }
 import ../../src/shelf_views { ContainerView, ShelfView, ShelvesView }
-import ./change_dialogs { ChangeDialogs, Opened, report }
+import ./change_dialogs { ChangeDialogs, Opened }
 import ./jar { GoneList, Jar }
+import ./saving { save_change }
 
 data Drop { id: Int, to: Spot }
 
@@ -35,7 +36,7 @@ pub view ShelfBoard(kitchen: ShelvesView) {
     var revision = first_revision
     while @unsaved.first() is some(Drop { id, to }) {
       // allow(unchecked-edit): they dropped it between the jars that the board showed at the time.
-      await report(cook_id, Seen.of(revision), :move(id, to))
+      await save_change(cook_id, Seen.of(revision), :move(id, to))
       _ = @unsaved.remove(0)
       revision += 1
     }

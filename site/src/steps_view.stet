@@ -3,7 +3,7 @@ import calls
 import router
 import ../../src/putting_back { PuttingBack, StepView }
 import ../../src/shelf_views { ShelvesView }
-import ./change_dialogs { report }
+import ./saving { save_change }
 
 // This is drawn even with nothing to say. So it notices each change that someone else makes, and
 // takes the focus when a step is done.
@@ -19,7 +19,7 @@ pub view HowToPutBack(kitchen: ShelvesView) {
             <button
               class="primary"
               on.click={
-                await report(
+                await save_change(
                   kitchen.cook_id,
                   @decision.seen,
                   :move(step.id, step.to),
