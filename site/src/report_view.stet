@@ -1,67 +1,34 @@
 // The cook's report.
-import widgets/dialog
 import ../../share/words { listed }
 import ../../src/findings { ShelfFindings }
-import ../../src/report { Changes, Report, Visitor }
-import ../../src/requests { Request }
+import ../../src/history { Event }
+import ../../src/report { Report, Visitor }
+import ../../src/requests
+import ./accepting { AcceptAll, AcceptShelf, confirm_and_accept, outcome_of }
 import ./findings_view { MixUps, ShelfByShelf }
 import ./history_screen { EventList }
-import ./last_report { has_returned, last_revision, recall, remember }
-import ./requests_view { OwnRequest }
+import ./last_report { BackNotice, Loaded, first_loaded }
+import ./requests_view { OtherRequests, ShelfRequest }
 import ./visitors_view { Visitors }
 
 // `latest` follows the server, but the changes on the page stay as they were when it was loaded,
 // until she asks for the new ones. So the text never shifts under her screen reader, and what she
-// accepts is what she was told.
+// accepts is what she was told. This view only decides when that report is swapped, which is why
+// it has the three things that mustn't overlap: loading, asking and accepting.
 pub view ReportView(latest: Report) {
-  var loaded = if has_returned() { recall() else latest.changes } else { latest.changes }
-  var is_loaded_again = has_returned() and recall() is none
-  var outcome = ""
+  var loaded = first_loaded(latest.changes)
   var is_accepting = false
-  live is_busy = load_news.running or ask.running
-  live has_news = latest.changes.revision > @loaded.revision
-
-  task keep_for_back {
-    restart on @loaded
-
-    remember(@loaded)
-  }
-
-  // Back scrolls to where she was in the other report, once this one is drawn.
-  task go_to_top {
-    run while @is_loaded_again
-
-    _ = await Window.next_frame()
-    Window.scroll("html", 0, 0)
-  }
-
-  // Back can show this page again just as she left it, without starting the view over.
-  task check_on_return {
-    loop {
-      await Window.wait_for(["pagehide"])
-      @is_loaded_again = false
-      await Window.wait_for(["pageshow"])
-      last = last_revision() else continue
-      if last == @loaded.revision { continue }
-      await until latest.changes.revision >= last
-      show(latest.changes, is_unasked: true)
-    }
-  }
-
-  fn show(changes: Changes, is_unasked: Bool = false) {
-    @loaded = changes
-    @is_loaded_again = is_unasked
-    @outcome = ""
-    Window.focus("summary")
-  }
+  live changes = @loaded.changes
+  live is_busy = load_newer.running or ask.running
 
   fn load_latest() {
     fresh = (await Server.report.mine()) else return
-    show(fresh.changes)
+    @loaded = Loaded { changes: fresh.changes }
+    Window.focus("summary")
   }
 
   // She can't accept while this runs, or the new report could arrive unheard behind the question.
-  action load_news() {
+  action load_newer() {
     skip if running
 
     await load_latest()
@@ -80,126 +47,86 @@ pub view ReportView(latest: Report) {
     if @is_accepting { return }
     @is_accepting = true
     on_exit(() => { @is_accepting = false })
-    if only is some(shelf) {
-      await accept_shelf(heard_revision, shelf)
-    } else {
-      await accept_all(heard_revision)
-    }
-  }
-
-  fn accept_all(heard_revision: Int) {
-    detail = "From now on, your report will compare the shelves with this order.{warnings_for(latest.requests)}"
-    if not await dialog.confirm("Accept this as normal?", detail, accept: "Accept") { return }
-    await Server.report.accept(heard_revision)
+    if not await confirm_and_accept(heard_revision, only, latest.requests) { return }
     await load_latest()
-    @outcome = if @loaded.findings.shelves.is_empty() {
-      "Accepted."
-    } else {
-      "Accepted, apart from what changed after you loaded the report. Here's what is left."
-    }
+    @loaded.outcome = outcome_of(only, @changes.findings)
   }
 
-  fn accept_shelf(heard_revision: Int, shelf: ShelfFindings) {
-    detail = warnings_for(latest.requests.filter(it => it.shelf_id == shelf.id)).trim()
-    if not await dialog.confirm("Accept {shelf.name} as normal?", detail, accept: "Accept") {
-      return
+  <Summary latest={latest} loaded={@loaded} on.load_newer={load_newer()}>
+    <BackNotice latest={latest.changes} loaded={edit @loaded}/>
+  </Summary>
+  <MixUps findings={@changes.findings}/>
+  <StepsLink count={@changes.step_count}/>
+  <div class="keeps-focus" tabindex="-1"><Visitors visitors={latest.visitors}/></div>
+  <ShelfByShelf findings={@changes.findings}>
+    view after_shelf(shelf) {
+      <ShelfRequest
+        shelf={shelf}
+        requests={latest.requests}
+        can_ask={@changes.out_of_order.has(shelf.id)}
+        on.ask={ask(shelf.id)}
+      />
+      <AcceptShelf
+        name={shelf.name}
+        tie={@changes.ties.get(shelf.id)}
+        is_busy={@is_busy}
+        on.accept={await accept(@changes.revision, copy shelf)}
+      />
     }
-
-    await Server.report.accept_shelf(heard_revision, shelf.id)
-    await load_latest()
-    @outcome = "Accepted {shelf.name}."
+  </ShelfByShelf>
+  <OtherRequests shelves={@changes.findings.shelves} requests={latest.requests}/>
+  if not @changes.findings.shelves.is_empty() {
+    <AcceptAll is_busy={@is_busy} on.accept={await accept(@changes.revision, none)}/>
   }
+  <Lately events={latest.lately}/>
+}
+
+// The top of the screen. `children` is what she has to hear before the summary.
+view Summary(latest: Report, loaded: Loaded, children: view(), on.load_newer) {
+  live has_newer = latest.changes.revision > loaded.changes.revision
 
   <title>"Your kitchen. {latest.changes.findings.summary}"</title>
   <h1>"Your kitchen"</h1>
   <div role="alert" class="news">
-    if @has_news {
+    if @has_newer {
       <div class="notice">
         <p>"There's a newer report, which says: {latest.changes.findings.summary}"</p>
-        <button on.click={load_news()}>"Load the new report"</button>
+        <button on.click={on.load_newer()}>"Load the new report"</button>
       </div>
     }
   </div>
-  <div id="summary" class="summary" tabindex="-1" autofocus={@is_loaded_again}>
-    if @is_loaded_again {
-      <p><strong>"This report was loaded again, and may have changed."</strong></p>
-    }
-    if not @outcome.is_empty() { <p class="outcome">{@outcome}</p> }
+  <div id="summary" class="summary" tabindex="-1" autofocus={loaded.is_loaded_again}>
+    children()
+    if not loaded.outcome.is_empty() { <p class="outcome">{loaded.outcome}</p> }
     <p>
-      if @has_news { "Out of date: " } {@loaded.findings.summary}
+      if @has_newer { "Out of date: " } {loaded.changes.findings.summary}
     </p>
     <p role="status">{who_is_here(latest.visitors)}</p>
   </div>
   if not latest.has_shelves {
     <p class="empty"><a href="/shelves">"Begin by listing your shelves."</a></p>
   }
-  <MixUps findings={@loaded.findings}/>
-  if @loaded.step_count > 0 {
-    <p class="to-steps">
-      <a href="/shelves#put-back">
-        "{@loaded.step_count.with_noun("move", "moves")} would put things back."
-      </a>
-    </p>
-  }
-  <div class="keeps-focus" tabindex="-1"><Visitors visitors={latest.visitors}/></div>
-  <ShelfByShelf findings={@loaded.findings}>
-    view after_shelf(shelf) {
-      <div class="keeps-focus" tabindex="-1">
-        if latest.requests.first_where(it => it.shelf_id == shelf.id) is some(request) {
-          <OwnRequest request={request}/>
-        } else if @loaded.out_of_order.has(shelf.id) {
-          <button class="small" on.click={ask(shelf.id)}>
-            "Ask for {shelf.name} to be put back"
-          </button>
-        }
-      </div>
-      if @loaded.ties.get(shelf.id) is some(reason) {
-        <p class="muted">{reason}</p>
-      } else {
-        <div>
-          <button
-            class="small"
-            disabled={@is_busy}
-            on.click={await accept(@loaded.revision, copy shelf)}
-          >
-            "Accept {shelf.name} as normal"
-          </button>
-        </div>
-      }
-    }
-  </ShelfByShelf>
-
-  // On another page she may have asked about a shelf that this report doesn't have.
-  <div class="keeps-focus" tabindex="-1">
-    for request in latest.requests
-        if not @loaded.findings.shelves.any(it => it.id == request.shelf_id) {
-      <OwnRequest request={request}/>
-    }
-  </div>
-  if not @loaded.findings.shelves.is_empty() {
-    <div class="accept">
-      <button class="primary" disabled={@is_busy} on.click={await accept(@loaded.revision, none)}>
-        "Accept this as normal"
-      </button>
-      <p class="muted">
-        "Or ask someone to put things back. What's back in place leaves the report."
-      </p>
-    </div>
-  }
-  if not latest.lately.is_empty() {
-    <section>
-      <h2>"Lately"</h2>
-      <EventList events={latest.lately}/>
-    </section>
-  }
-}
-
-fn warnings_for(requests: [Request]) -> Text {
-  requests.map(it => " This may end your request for {it.shelf_name}.").join("")
 }
 
 fn who_is_here(visitors: [Visitor]) -> Text {
   if visitors.is_empty() { return "Nobody is still checked in." }
   verb = if visitors.size == 1 { "hasn't" } else { "haven't" }
   "{listed(visitors.map(it => it.name))} {verb} checked out, so something may be unreported."
+}
+
+view StepsLink(count: Int) {
+  if count > 0 {
+    <p class="to-steps">
+      <a href="/shelves#put-back">"{count.with_noun("move", "moves")} would put things back."</a>
+    </p>
+  }
+}
+
+view Lately(events: [Event]) {
+  if not events.is_empty() {
+    <section>
+      <h2>"Lately"</h2>
+      <EventList events={events}/>
+    </section>
+  }
 }
