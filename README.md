@@ -1,16 +1,82 @@
 # Third Jar From the Left
 
-A kitchen check-out for helpers that tells a blind cook, in plain text, which containers are no longer where her fingers expect them.
+This web app tells a blind cook, in plain text, which containers are no longer where her fingers expect them.
 
-> Spice shelf, third from the left, now holds sugar instead of salt. They feel alike. Look for salt second from the left.
+The cook lists her shelves, notes which containers feel alike, and invites her helpers and housemates. Before they leave, they report what they moved, added or used up, or confirm that nothing changed. Her first screen is a report for her screen reader, which leads with the spots that could fool her and names anyone who hasn't checked out. She can accept what she has heard, whole or a shelf at a time, or ask for a shelf to be put back. She and her people are then told the fewest moves that would do it.
 
-The cook lists her shelves, notes which containers feel alike, and invites her helpers and housemates. Before they leave, they report what they moved, added or used up, or confirm that nothing changed. Her first screen is the report: the mix-ups, then anyone who hasn't checked out, then each shelf's changes. She can accept what she has read as the new normal, whole or a shelf at a time, or ask for a shelf to be put back. She and her people are told the fewest moves that would do it. NOTES.md has the rules, and REVIEWS.md has the known bugs.
+## Try it
+It needs no settings. This starts the server, which prints any mail that it would send:
 
-    stet run --watch    # serves it at http://127.0.0.1:8081, and prints the mail that it would send
-    stet prove          # proves the claims
-    stet test           # runs the tests, which need Node 22.15 or later, and Chromium
+    stet run --watch
 
-It needs no settings. Create an account with the code that's printed, and press "Set up my kitchen". To try a helper's side, invite a second address and sign up with it in a private window.
+1. Open http://127.0.0.1:8081 and press "Create an account". Enter `mara@example.com`, the name `Mara` and the password `a-password`, and press "Join". Copy the code that the server prints into "Code", and press "Join" again.
+2. Press "Set up my kitchen". Name a shelf `Baking`, give its containers as `flour, sugar, salt, rice`, and press "Add shelf".
+3. Go to "Alike", and pick sugar and salt. Close the list with Escape, and press "These feel alike".
+4. Go to "People", enter `ann@example.com`, and press "Invite".
+5. In a private window, create an account in the same way for `ann@example.com`, named `Ann`. Press "Join Mara's kitchen".
+6. As Ann, press the salt. Choose the position "Second from the left, between flour and sugar", and press "It's there now".
+7. As Mara, go to "Report". This is what she hears:
+
+> 2 places could fool your fingers. 2 containers are not as you expect.
+>
+> Ann hasn't checked out, so something may be unreported.
+>
+> **Check before you use these**
+> - Baking, second from the left, now holds salt instead of sugar. They feel alike. Look for sugar third from the left.
+> - Baking, third from the left, now holds sugar instead of salt. They feel alike. Look for salt second from the left.
+
+Mara can now press "Accept this as normal" or "Ask for Baking to be put back". Ann's screen shows the one move that puts it back. If Ann presses "Done" there, Mara's next report says "Nothing is reported out of place."
+
+## Words
+- What's *normal* is what the cook expects to find. The report compares the shelves with that.
+- A *replacement* is a new container with the same name as one that she expects and that's gone.
+- A shelf is *in order* when each container that she expects there, or its replacement, is in its spot, with only new ones to their right. It has a *gap* if one is gone and unreplaced.
+- A container's feel is *not sure* if whoever added it couldn't say what it feels like.
+
+NOTES.md has the rules in full.
+
+## What's proved
+`stet prove` shows that these hold for every input. The proofs are about the server alone. They cover calls that return, trust the store to save what it's given, and don't vouch for data that another release saved.
+
+**Her report tells the truth** (src/promises.stet).
+- It warns of every spot where she'd find a container with another name that feels like the one she expects there, or like its replacement, or where one of them is "not sure". It gives no other warnings. Each sends her to a container of the name she wants that isn't empty, or truly says that she's out.
+- It has a sentence, with the true position, for every container that was moved, shifted, added, emptied or refilled, or is gone, and for no others. It says what a new one feels like, or tells her to check.
+- It only says that nothing is out of place if that's so, and it names everyone who hasn't checked out.
+
+**She accepts just what that report showed** (src/acceptances.stet). That holds for the whole report and for one shelf, and neither moves a container or checks anyone out. She's refused only if the report is too out of date, she's at her daily limit, or that shelf isn't there or has had a container move to or from another.
+
+**A change does what it says** (src/change.stet). The function that makes one puts its container where it says, and loses, alters or reorders no other. It takes any change that could have happened, within the limits below, unless it puts back a container that she no longer expects. That it's handed the change that the person sent is only tested, and the server may first refuse a stale screen.
+
+**The steps work** (src/step_promises.stet). Each can be done as it says, and doing them all puts every shelf without a gap in order, unless the list says that there's no room. The screens are sent the first ten in words. That they're the fewest is only tested.
+
+**Nothing that's saved can break these rules,** even by code that's added later (src/state.stet).
+- Only the cook and the people she has let in change her kitchen. They come in only by her unexpired invitation, and only they or she can end that.
+- Only she changes what's normal, adds, removes or renames a shelf, or changes the name or the feel of a container that's already there. A visitor's replacement for one that feels like another, or is "not sure", keeps that feel or is "not sure".
+- On a shelf with changes that she hasn't accepted, only her acceptance alters which containers she expects, their order, or which are empty.
+- A visitor who changes the shelves has it listed in an open visit. Only they or she can end that, and her history then says that she crossed them off, or gives the true number of changes.
+- Only she makes or withdraws a request. Otherwise it ends just when its shelf is in order or is removed.
+- No container is in two places. No two on the shelves come to have the same name, and none gets a name with a comma, apart from names that the kitchen already had.
+- Nothing in the history is changed or removed. Past an account's daily limit, it only adds an entry to end a visit or a membership.
+
+**None of this app's limits traps anyone** (src/endings.stet). A member can always check out of an open visit, and leave. The cook can always cross off a visitor and remove a person. The server can still turn a request away, as it does after 100,000 saves by one account in a day.
+
+**A kitchen is private** (src/access.stet and privacy.stet). The server opens it only for its cook and her people, and the history only for her. The visitor's screen tells a helper nothing of anyone else's visit, and a stranger nothing of the kitchen. That doesn't cover how long a reply takes.
+
+`stet prove --list-claims` has the exact claims, and some smaller ones.
+
+## What's only tested
+`stet test` runs the tests, which need Node 22.15 or later, and Chromium. Anything that has no claim is at most tested. These matter most:
+- **Everything on the page.** That includes that it leads with the warnings, that the report she accepts is the one she heard, and that she's told if Back has loaded it again.
+- **Which names count as the same,** and the words for positions. The proofs take both on trust.
+- **The rest of the wording,** such as the order of the sentences, "moved" or "shifted", the summary's counts and the words for a change in the history.
+- **Most of what her own edits do,** such as merging groups that feel alike, and making her own change normal at once.
+- **How long a report can be accepted,** how the steps treat a shelf with a gap, and when a day's limits start again.
+- **That no other route leaks** a kitchen, a visit or an invitation.
+- **What happens with stale screens,** simultaneous reports, lost replies and crashes.
+
+That an account is made only by its owner, and keeps its name and address, isn't proved either, but is checked at each save.
+
+Besides plain cases, the tests compare the kitchen with a simple model over random series of changes, and follow the steps from all 5,040 ways to stand six containers on two shelves. They check labels, roles and focus, but **nobody has tried the app with a real screen reader.** It also knows only what people tell it.
 
 ## Limits
 A kitchen has up to 30 shelves of 30 containers, and 30 people. A visit has up to 200 changes. The cook can't note a guest while her report names 30 visitors, though her people can still check in.
@@ -34,95 +100,38 @@ No two containers on the shelves have the same name, and nor do two shelves. Nam
 A restart resets neither count. **These limits don't stop someone with many accounts,** and anyone can create one.
 
 ## Known limits
-- People may share a name, so two Anns sound the same in her report, and she could cross off the wrong one. A helper called "You" sounds like her in the history. Only her list of people has their addresses.
+These two are bugs:
+- If a visitor checks out, reports a change on the same page and is then crossed off, their screen wrongly says "You're checked out.", and doesn't offer "Nothing changed, check me out".
+- The "Report" link does nothing while she's on her report, where it should load the newest. "Load the new report" works.
+
+These can cost her a warning:
+- Accepting one shelf loads the others again without saying that they've changed, so she may go on to accept a change that she hasn't heard.
+- While her own change is waiting in her report, a helper is asked to undo it, and she gets no warning if they do. She's told so when she makes it.
+- A helper can end her note about a container that she hasn't accepted yet, by reporting it gone and adding it again as feeling like nothing else.
+- A position that was chosen in a container's dialog is dropped if they then press "Used up, and the container stays".
+- "Used up, and the container is gone" is one press. If it's her own slip on a shelf with nothing to accept, she can't put the container back, and its note is lost.
+- A shelf's list is split at commas and line breaks only, and isn't read back. So `flour, plain` is two containers, `flour; sugar` and `盐，糖` are one each, and a closing period stays in the last name.
+
+These can mislead her, or leave her stuck:
+- Renaming a replacement before she accepts it tells her that she's out of the old name, and she can't rename it back until she accepts.
+- If she accepts the shelf where another shelf's replacement stands, her report says that it ran out, and her request for the other shelf can't be met.
 - Accepting one shelf can end her request for another without warning, if all that kept it open was a replacement for a container that she no longer expects.
+- If she moves a container from one shelf to another that has unaccepted changes, neither can then be accepted by itself.
+- "1 move would put things back." is said even if a gap or a full shelf means that it wouldn't, and a gap can leave a mix-up after the last step. The list may also say that there's no room when another order of moves would make some.
+- The Alike screen leaves out a container that's gone, so it can say that she has no notes while her report warns of one.
+- People may share a name, so two Anns sound the same in her report, and she could cross off the wrong one. A helper called "You" sounds like her in the history. Only her list of people has their addresses.
+
+These matter to whoever runs it:
+- A huge kitchen can take gigabytes of disk within the daily limits, and anyone can create one. With 900 long names, each move writes about 1.6 MB, and with names of emoji, 30 helpers reached 6 GB in four minutes.
 - There's no way yet to delete a kitchen or an account, or to change an account's name or address.
 
-## What's proved
-The proofs are about the server, and nothing on the page is proved. They cover calls that return, and trust the store to save what it's given.
-
-Some words are used throughout:
-- What's *normal* is what the cook expects to find.
-- Two names are *the same* as described above. Which differences are ignored is only tested.
-- A *replacement* is a new container with the same name as one that she expects and that's gone.
-- A shelf is *in order* when each container that she expects there, or its replacement, is in its spot, with only new ones to their right. It has a *gap* if one is gone and unreplaced.
-
-For everything that the server saves, even by code that's added later (src/state.stet):
-- Only the cook changes what's normal. Nobody but her and the people she has let in changes the shelves or the visits.
-- Only she invites people. They come in only by an unexpired invitation to their address, and only they or she can end that.
-- A visitor can't add, remove or rename a shelf, or change the name or the feel of a container that's already there.
-- If she expects two containers that feel alike, a visitor's replacement for one has that feel too, or is "not sure". If the one that she expects is "not sure", so is their replacement.
-- A visitor who changes the shelves has an open visit afterward, with a longer list of changes. While a visit is open, its list is only added to, and only by its visitor.
-- Only its visitor or the cook ends a visit. Her history then says that she crossed them off, or that they checked out, with the true number of changes. So someone whose visit lists a change can't end it by saying that nothing changed.
-- If a shelf has changes that she hasn't accepted, only her acceptance alters which containers she expects there, their order, or which are empty. Her history records that acceptance.
-- Each report has a revision number, which never comes to stand for other shelves.
-- No two containers on the shelves have the same spelling, ignoring capitals. Nor do any become twins, unless there were already twins of that name on the shelves or in what's normal. No container is in two places, either on the shelves or in what's normal, and both have the same shelves.
-- No container on the shelves gets a name with a comma, unless that name was already on the shelves or in what's normal.
-- Only the cook makes or withdraws a request, and her history then says so. She can't make one for a shelf that's in order. Unless she withdraws it, a request ends just when its shelf is in order or is removed.
-- Nothing in the history is changed or removed.
-- Each history entry counts toward the day of the account that caused it. Past the daily limit, an entry is only added to end a visit or a membership.
-
-Those are also checked at each save, apart from being in two places and having the same shelves. They start from an empty store, so they don't vouch for data that another release saved.
-
-For the report that the server sends her (src/promises.stet):
-- It has a warning for every spot where she expects one container and finds another with a different name, if what's there feels like hers or like its replacement, wherever that stands, or one of them is "not sure". It has no other warnings. Each names the spot and both containers, and says "may feel alike" just if it's only because of a "not sure". It then sends her to a container that has the name she wants and isn't empty, or says that she's out if there's none.
-- It has a sentence for every container that was moved, shifted, added, emptied or refilled, or is gone, under each shelf concerned. The sentence names the container and its true position, and says if it was emptied or refilled. There's no sentence about a difference that isn't real.
-- The sentence for a new container says which others on the shelves have its feel, or that none has, or tells her to check if it's "not sure". With more than three others, it names two and counts the rest.
-- It only says that nothing is out of place if that's so.
-- It lists every open visit, with its name and its number of changes, and no others.
-- Its revision number is the one for the shelves that it describes.
-
-For accepting (src/report.stet and ties.stet):
-- Accepting a report makes the shelves normal exactly as that report showed them. Accepting one shelf does that for just that shelf. Neither moves a container or checks anyone out.
-- After accepting a shelf she still expects every container that she did, unless that report showed it as gone.
-- Either is refused just if the report is too out of date, or she has reached her daily limit. One shelf is also refused if the report has no such shelf, or shows that a container moved between it and another. A replacement on another shelf isn't a move.
-- That the report she accepts is the one that she heard depends on the page, so it's only tested.
-
-For the function that makes a change (src/change.stet and kitchen.stet). That it's handed the change that the person sent is only tested. The one intended exception is a visitor's replacement, whose feel may become "not sure".
-- Positions are counted from the left. The container that the change names ends up as it says, at the position given and nowhere else. No other container is lost, altered or put out of order, and a change that's refused alters nothing.
-- A container that was used up only counts as stocked again if someone says that they refilled it, or put it back with some in it.
-- It takes any change that could have happened, unless that overfills a shelf, adds a name with a comma, repeats a name that's on the shelves (though a twin may be put back), or puts back a container that she no longer expects. The server may still refuse a stale screen, a full visit or someone at their daily limit.
-
-For her own edits (src/kitchen.stet and listing.stet):
-- Her own change doesn't alter what's normal on a shelf that has changes she hasn't accepted, and she can't remove such a shelf.
-- The function that decides whether her change is waiting says so just if her report has a difference for the container that it's asked about. That it's asked about the one that she changed, and what she then hears, are only tested.
-- Renaming or ungrouping a container alters no other.
-- The containers that she notes as alike then have the same feel, both on the shelves and in what's normal.
-
-For putting things back (src/step_promises.stet and order.stet):
-- Each step can be done once those before it are. Its container is where it says, ends up where it says and after the neighbor that it names, and no other is lost or put out of order. None overfills a shelf.
-- Doing all the steps puts every shelf without a gap in order, unless the list ends by saying that there's no room. **A gap can still leave a mix-up** after the last step, since whatever is to its right stands one place further left, and that shelf isn't rearranged. Her report then warns of it.
-- It only says that there's no room on a shelf that's full by then. Another order of moves might still have worked.
-- A container that's said to leave a gap really is gone. Nothing replaces it, unless she expects another of that name too.
-- The list that's made for the screens has the first ten of those steps in words, the count of the rest, and the sentences for no room and for each gap.
-
-For leaving (src/endings.stet), however many entries anyone has caused:
-- A member can check out of their open visit, by confirming its list, and can leave the kitchen. The cook can cross off any visitor as her report lists them, and can remove anyone. That's about this app's own refusals. The server can still turn a request away, as it does after 100,000 saves by one account in a day.
-
-For who sees what (src/access.stet and privacy.stet):
-- The server opens a kitchen only for its cook or someone she has let in, and the history only for her.
-- The visitor's screen gets the same reply or refusal whoever else has a visit. For someone who hasn't been let in, it's the same whatever is in the kitchen. That doesn't cover how long a reply takes, or the other routes.
-
-## What's checked at run time
-An account is made only by its owner, and keeps its name and address. That's checked at each save, and isn't proved.
-
-## What's only tested
-- **The rest of the wording:** the order of the sentences, "moved" or "shifted", that a spot's warning is given only once, the summary's counts, a shelf's new order, the order of the names that a new container feels like, and the words for a change in a visit and in the history. The proofs also take on trust the words for positions, capital letters, and the comparison of names.
-- **The rest of her notes:** that groups merge and other groups are left alone, that a visitor's word for a feel is doubted in no other case, that a renaming or an ungrouping takes effect, that a container is described the same way in what's normal and on the shelves, and that no two shelves share a name.
-- **The rest of the steps:** that they're the fewest, their order, which containers are left alone, how a shelf with a gap is treated, which container there's no room for, the count in her report, and that those left read the same after "Done", which is how anyone gets past the tenth.
-- **The rest of her requests:** that she can make and withdraw one, that repeating either changes nothing, that neither makes a report out of date, that a restart keeps them, and who is shown them.
-- **The rest of accepting:** how long a report can be accepted, the words of the refusals, which shelves her report offers, that her history gains just one entry, and that her other reports are then out of date. So is what her own change makes normal on a shelf with nothing to accept.
-- **The rest of the daily limits:** that a day ends at midnight UTC, that a restart keeps the counts, that the limit is exactly 2,000, and both limits on invitations.
-- **Everything on the page,** including that it leads with the mix-ups, accepts the report that she heard, and tells her if Back has loaded it again. So are the positions and notes that the server sends for each jar on the other screens.
-- **That no other route leaks** a kitchen, a visit or an invitation, by its reply or its refusal, and that a stranger can't add to her history.
-- **What happens with stale screens,** simultaneous reports, lost replies and crashes.
-
-src/model.tests compares the kitchen and each warning, sentence, step and request with a plain model. Its random series move, add, replace, use up, put back, empty, refill, rename and regroup containers, and accept reports and single shelves, with up to three reports open at once. src/steps.tests follows the steps by their words alone from all 5,040 ways to stand six containers on two shelves, and checks that no shorter list exists. It does the same with a gap, and checks that no step puts her containers out of her order. src/names.tests tries random ways of typing a name wherever names are compared, and a kitchen with twins, which the model also starts from. src/own_changes.tests makes each kind of her own change after each kind of news. src/report.tests presses the report's buttons, its link and Back in random orders on a slow network, and compares what she accepts with what she heard. It also goes back and forward among links, typed addresses and reloads.
-
-The tests check labels, roles and focus, but **nobody has tried it with a real screen reader.** The app knows only what people tell it.
-
 ## The code
-Start with src/arrangement.stet, differences.stet, findings.stet, ties.stet and kitchen.stet, which are plain functions. So are order.stet, steps.stet and putting_back.stet, which say how to put things back. src/state.stet has the saved data and its rules, with their details in kitchen_rules.stet, and src/access.stet says who may see what. src/promises.stet, step_promises.stet, endings.stet and privacy.stet are only for proofs. src/routes.stet lists the files that the screens in site/src/ call. After changing a saved type, run `stet accept`.
+The server is in src/, the page is in site/src/, and both can use share/. AGENTS.md has advice on changing them.
+- Start with arrangement.stet, change.stet and kitchen.stet, which are plain functions on a kitchen. names.stet says what makes two names the same, and replacements.stet what replaces what.
+- differences.stet and findings.stet work out the report. order.stet, steps.stet and putting_back.stet say how to put things back.
+- state.stet has the saved data and its rules, with their details in kitchen_rules.stet. access.stet says who may see what, and routes.stet lists the files that the page calls.
+- promises.stet, step_promises.stet, promised_limits.stet, acceptances.stet, endings.stet and privacy.stet only say what's proved, and step_lemmas.stet is only for proving it.
+- src/testing/ has the helpers that the tests share.
 
 The page uses Stet's look, icons, dialog, toasts, relative_time, MultiSelect and, for a visitor's shelves, extra/sortable. It leaves out these:
 - extra/sortable on the cook's own shelves, where a handle on every jar would double what she has to listen through.
